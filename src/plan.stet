@@ -12,6 +12,7 @@ pub data Plan {
   workflows: List<WorkflowPlan> = [],
   resources: List<ResourcePlan> = [],
   outages: List<Outage> = [],
+  hosts_by_kind: Map<Text, List<ServiceId>> = Map(),
 }
 
 pub data ServicePlan { name: Text }
@@ -31,10 +32,24 @@ pub data ResourcePlan {
   host: ServiceId,
   owner: WorkflowId?,  // This is none for a resource that exists from the start.
   needs: List<ResourceId> = [],
+  height: Height = (0, 0),
 }
+
+// A resource only ever rests on lower ones. The pair is the layer of its kind, and then its depth
+// within that layer, which only matters where kinds rest on one another in a loop.
+pub type Height = (Int, Int)
 
 pub data Outage { service: ServiceId, start: Millis, length: Millis }
 
 pub fn WorkflowPlan.created(self) -> List<ResourceId> {
   @steps.filter_map(step => if step is :create(resource) { resource } else { none })
 }
+
+// Whether `user` may use `candidate` in place of `lost`. Without the test of heights, two rescues
+// could leave resources resting on each other, and then neither could ever be removed.
+pub fn Plan.is_substitute(self, candidate: ResourceId, lost: ResourceId, user: ResourceId) -> Bool {
+  candidate.kind == lost.kind and candidate.height < user.height and not user.needs.has(candidate)
+}
+
+// The services that have resources of this kind in the script, in the order they were declared.
+pub fn Plan.providers(self, kind: Str) -> [ServiceId] { @hosts_by_kind[kind] }

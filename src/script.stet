@@ -1,5 +1,6 @@
 // Reads a script into a Plan. README.md describes the language.
 import graph
+import ./kinds
 import ./plan { Millis, Outage, Plan, ResourceId, ResourcePlan, ServiceId, ServicePlan, Step }
 import ./plan { WorkflowId, WorkflowPlan }
 
@@ -27,7 +28,9 @@ pub fn parse(text: Str) -> Plan fails ScriptError {
   for line in lines { parser.define(line) }
   for line in lines { parser.schedule_cancel(line) }
 
-  parser.refuse_deadlock()
+  order = parser.creation_order()
+  kinds.assign_heights(edit parser.plan, order)
+  kinds.list_providers(edit parser.plan)
   take parser.plan
 }
 
@@ -155,19 +158,22 @@ fn Parser.add_resource(edit self, line: Line, owner: WorkflowId?) {
   @plan.resources.push(ResourcePlan { name, kind, host, owner, needs: needs.into_list() })
 }
 
-// A step waits for the step before it and for all that it uses, so a loop of those never starts.
-fn Parser.refuse_deadlock(self) {
+// Returns an order in which the resources could be created. A step waits for the step before it and
+// for all that it uses, so a loop of those would never start, and is refused.
+fn Parser.creation_order(self) -> List<ResourceId> {
   var waits_for = @plan.resources.map(resource => resource.needs.map(need => Int(need)))
   for workflow in @plan.workflows {
     created = workflow.created()
     for at in 1..created.size { waits_for[Int(created[at])].push(Int(created[at - 1])) }
   }
 
-  _ = graph.Graph.of_lists(waits_for).reverse_toposort() catch cycle {
+  order = graph.Graph.of_lists(waits_for).reverse_toposort() catch cycle {
     names = cycle.nodes.map(node => @plan.resources[ResourceId(node)].name)
     fail ScriptError {
       line_number: @resources.lines[names[0]],
       problem: "'{names[0]}' waits for itself: {names.join(" -> ")} -> {names[0]}",
     }
   }
+
+  order.map(node => ResourceId(node))
 }
