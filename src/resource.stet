@@ -1,0 +1,89 @@
+// The life of one resource, as its host records it. These rules hold for calls in any order.
+import ./plan { ResourceId }
+
+pub type Stage =
+  | planned  // not created yet
+  | open     // exists, and accepts users
+  | closing  // exists, but only until its users have left
+  | removed
+  | skipped  // undone before it was created, so it never will be
+
+pub type Resource {
+  pub readonly stage: Stage = :planned,
+  pub readonly users: Set<ResourceId> = Set(),
+}
+  // Whatever has a user exists.
+  claim @users.is_empty() or @stage is :open | :closing
+
+  // No stage comes twice, so nothing is created or removed twice.
+  claim every method { @stage == old @stage or is_next(old @stage, @stage) }
+
+  // Only an open resource accepts new users.
+  claim every method { old @stage == :open or (old @users).has_all(@users) }
+
+spec fn is_next(before: Stage, after: Stage) -> Bool {
+  (before, after) is (:planned, :open | :skipped) | (:open, :closing) | (:closing, :removed)
+}
+
+pub fn Resource.planned() -> Resource { Resource {} }
+
+pub fn Resource.existing() -> Resource { Resource { stage: :open } }
+
+pub fn Resource.exists(self) -> Bool { @stage is :open | :closing }
+
+// Returns false if it's too late, since the undo came first.
+pub fn Resource.create(edit self) -> Bool {
+  claim result == (old @stage == :planned)
+  claim @stage == if result { :open } else { old @stage }
+  claim @users == old @users
+
+  if @stage != :planned { return false }
+  @stage = :open
+  true
+}
+
+// Returns whether the user was accepted.
+pub fn Resource.lend(edit self, user: ResourceId) -> Bool {
+  claim result == (old @stage == :open)
+  claim @stage == old @stage
+  claim @users.has_all(old @users) and (not result or @users.has(user))
+
+  if @stage != :open { return false }
+  @users.add(user)
+  true
+}
+
+pub fn Resource.release(edit self, user: ResourceId) {
+  claim @stage == old @stage
+  claim every other: ResourceId {
+    @users.has(other) == (other != user and (old @users).has(other))
+  }
+
+  @users.swap_remove(user)
+}
+
+// Begins the undo. Returns false if it had begun already.
+pub fn Resource.withdraw(edit self) -> Bool {
+  claim result == (old @stage is :planned | :open)
+  claim @stage is :closing | :removed | :skipped
+  claim @users == old @users
+
+  match @stage {
+    :planned => @stage = :skipped
+    :open => @stage = :closing
+    :closing | :removed | :skipped => return false
+  }
+
+  true
+}
+
+// Returns true if this call removed it.
+pub fn Resource.remove_if_unused(edit self) -> Bool {
+  claim result == (old @stage == :closing and (old @users).is_empty())
+  claim @stage == if result { :removed } else { old @stage }
+  claim @users == old @users
+
+  if @stage != :closing or not @users.is_empty() { return false }
+  @stage = :removed
+  true
+}
