@@ -1,0 +1,130 @@
+// The rules that a service follows for the resources that it hosts. It records who uses each one,
+// and when one is undone, it evicts those users and waits for the last of them to leave.
+import ./plan { Plan, ResourceId, ServiceId }
+import ./protocol { Effects, Need, Request }
+import ./resource { Resource }
+
+pub type Host {
+  resources: Map<ResourceId, Resource>,                    // in order of preference as substitutes
+  early_users: Map<ResourceId, List<ResourceId>> = Map(),  // those who wait for a planned resource
+}
+
+pub fn Host.new(plan: Plan, service: ServiceId) -> Host {
+  var resources = Map<ResourceId, Resource>()
+
+  // What exists from the start is never withdrawn, so it makes the best substitute.
+  for id: ResourceId, each in plan.resources {
+    if each.host == service and each.owner is none { resources[id] = Resource.existing() }
+  }
+
+  for id: ResourceId, each in plan.resources {
+    if each.host == service and each.owner is not none { resources[id] = Resource.planned() }
+  }
+
+  Host { resources }
+}
+
+pub fn Host.handle(edit self, plan: Plan, request: Request, edit effects: Effects) {
+  match request {
+    :borrow(need) => @borrow(plan, need, edit effects)
+    :find_substitute(need) => match @substitute_for(plan, need) {
+      some(substitute) => @lend(plan, substitute, need, edit effects)
+      none => effects.reply(plan, need.user, :refused(need.named))
+    }
+    :release(resource, user) => {
+      @resources[resource].release(user)
+      effects.report(:released(resource, user))
+      @remove_if_unused(plan, resource, edit effects)
+    }
+    :create(resource, rests_on) => @create(plan, resource, rests_on, edit effects)
+    :move(need, from, to) => if @resources[need.user].exists() {  // An undo may have overtaken it.
+      effects.report(:moved(need.user, from, to))
+      effects.reply(plan, need.user, :moved(need.named))
+    }
+    :undo(resource) => @undo(plan, resource, edit effects)
+  }
+}
+
+fn Host.borrow(edit self, plan: Plan, need: Need, edit effects: Effects) {
+  if @resources[need.named].stage == :planned {
+    @early_users.get_or_insert(need.named, []).push(need.user)
+  } else {
+    @lend(plan, need.named, need, edit effects)
+  }
+}
+
+fn Host.lend(edit self, plan: Plan, resource: ResourceId, need: Need, edit effects: Effects) {
+  if @resources[resource].lend(need.user) {
+    effects.report(:lent(resource, need.user))
+    effects.reply(plan, need.user, :granted(need.named, resource))
+  } else {
+    effects.reply(plan, need.user, :refused(need.named))
+  }
+}
+
+// A resource that the user already has doesn't count, so two lost networks need two substitutes.
+fn Host.substitute_for(self, plan: Plan, need: Need) -> ResourceId? {
+  claim if result is some(found) {
+    @resources.get(found) is some(resource) and is_on_offer(plan, need, found, resource)
+  }
+
+  claim if result is none {
+    every id, resource in @resources { not is_on_offer(plan, need, id, resource) }
+  }
+
+  for id, resource in @resources {
+    if resource.stage == :open
+        and plan.is_substitute(id, need.named, need.user)
+        and not resource.users.has(need.user) {
+      return id
+    }
+  }
+
+  none
+}
+
+spec fn is_on_offer(plan: Plan, need: Need, id: ResourceId, resource: Resource) -> Bool {
+  resource.stage == :open
+    and not resource.users.has(need.user)
+    and plan.is_substitute(id, need.named, need.user)
+}
+
+fn Host.create(
+  edit self,
+  plan: Plan,
+  resource: ResourceId,
+  rests_on: [ResourceId],
+  edit effects: Effects,
+) {
+  if not @resources[resource].create() { return }
+  effects.report(:created(resource, rests_on))
+  effects.reply(plan, resource, :created)
+  @answer_early_users(plan, resource, edit effects)
+}
+
+fn Host.undo(edit self, plan: Plan, resource: ResourceId, edit effects: Effects) {
+  if not @resources[resource].withdraw() { return }
+
+  if @resources[resource].stage == :skipped {
+    effects.reply(plan, resource, :undone)
+    @answer_early_users(plan, resource, edit effects)
+    return
+  }
+
+  effects.report(:closed(resource))
+  for user in @resources[resource].users { effects.reply(plan, user, :evicted(resource)) }
+  @remove_if_unused(plan, resource, edit effects)
+}
+
+fn Host.answer_early_users(edit self, plan: Plan, resource: ResourceId, edit effects: Effects) {
+  users = @early_users.swap_remove(resource) else return
+  for user in users {
+    @lend(plan, resource, Need { user, named: resource }, edit effects)
+  }
+}
+
+fn Host.remove_if_unused(edit self, plan: Plan, resource: ResourceId, edit effects: Effects) {
+  if not @resources[resource].remove_if_unused() { return }
+  effects.report(:removed(resource))
+  effects.reply(plan, resource, :undone)
+}

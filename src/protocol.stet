@@ -1,0 +1,48 @@
+// What hosts and workflows say to each other, and what they report having done.
+//
+// The rules may assume that each message arrives exactly once, but nothing about their order.
+import ./plan { Plan, ResourceId, ServiceId, WorkflowId }
+
+// One of the things that `user` rests on, identified by the resource that the script names for it.
+pub data Need { user: ResourceId, named: ResourceId }
+
+// From a step to a host.
+pub type Request =
+  | borrow(Need)           // answered by granted or refused
+  | find_substitute(Need)  // answered by granted or refused
+  | release(resource: ResourceId, user: ResourceId)
+  | create(ResourceId, rests_on: List<ResourceId>)  // answered by created
+  | move(Need, from: ResourceId, to: ResourceId)    // answered by moved
+  | undo(ResourceId)                                // answered by undone
+
+// From a host to a step.
+pub type Reply =
+  | granted(named: ResourceId, resource: ResourceId)
+  | refused(named: ResourceId)
+  | created
+  | moved(named: ResourceId)
+  | undone
+  | evicted(ResourceId)  // This resource is closing, so move off it or be undone.
+
+// To a workflow. A step is identified by the resource that it creates.
+pub type Notice = for_step(ResourceId, Reply)
+
+pub type Message = to_host(ServiceId, Request) | to_workflow(WorkflowId, Notice)
+
+pub type Event =
+  | created(ResourceId, rests_on: List<ResourceId>)
+  | lent(resource: ResourceId, user: ResourceId)
+  | released(resource: ResourceId, user: ResourceId)
+  | moved(user: ResourceId, from: ResourceId, to: ResourceId)
+  | closed(ResourceId)
+  | removed(ResourceId)
+
+// All that comes of handling a message.
+pub data Effects { messages: List<Message> = [], events: List<Event> = [] }
+
+pub fn Effects.reply(edit self, plan: Plan, step: ResourceId, take reply: Reply) {
+  owner = step.owner else panic("only a step's resource uses others, or is created or undone")
+  @messages.push(:to_workflow(owner, :for_step(step, reply)))
+}
+
+pub fn Effects.report(edit self, take event: Event) { @events.push(event) }
