@@ -40,6 +40,11 @@ pub type Event =
 // All that comes of handling a message.
 pub data Effects { messages: List<Message> = [], events: List<Event> = [] }
 
+// Sends a request to the service that hosts `resource`.
+pub fn Effects.ask_host(edit self, plan: Plan, resource: ResourceId, take request: Request) {
+  @messages.push(:to_host(resource.host, request))
+}
+
 pub fn Effects.reply(edit self, plan: Plan, step: ResourceId, take reply: Reply) {
   owner = step.owner else panic("only a step's resource uses others, or is created or undone")
   @messages.push(:to_workflow(owner, :for_step(step, reply)))
