@@ -1,0 +1,95 @@
+// Decides when a workflow that has run its last step may finish.
+//
+// Such a workflow promises that it will be unwound only if one that it relies on is. Take a group
+// of promises that name nobody outside the group. No member can be the first of them to be unwound,
+// so none ever is. That holds even if workflows rely on each other in a loop, and however old the
+// promises are, since a workflow only changes what it relies on after one of those has failed.
+import ./plan { WorkflowId }
+
+// A workflow promises again, with a higher version, whenever one of its resources has moved.
+pub data Promise { from: WorkflowId, version: Int, relies_on: List<WorkflowId> }
+
+// The promises that one workflow has gathered, including its own.
+pub type Promises {
+  pub readonly owner: WorkflowId,
+  pub readonly latest: Map<WorkflowId, Promise>,
+  pub readonly group: Set<WorkflowId>,    // the owner, and all that its promise leads to
+  pub readonly missing: Set<WorkflowId>,  // the members whose promises haven't come
+}
+  claim @group.has(@owner)
+  claim every member in @group {
+    @missing.has(member) or stays_within(@latest, member, @group)
+  }
+
+spec fn stays_within(
+  latest: Map<WorkflowId, Promise>,
+  member: WorkflowId,
+  group: Set<WorkflowId>,
+) -> Bool {
+  latest.has(member) and every other in latest[member].relies_on { group.has(other) }
+}
+
+pub fn Promises.new(owner: WorkflowId) -> Promises {
+  Promises { owner, latest: Map(), group: Set.of([owner]), missing: Set.of([owner]) }
+}
+
+pub fn Promises.is_complete(self) -> Bool {
+  // The owner, and everyone that it relies on directly or through others, has promised.
+  claim if result {
+    @group.has(@owner) and every member in @group { stays_within(@latest, member, @group) }
+  }
+
+  @missing.is_empty()
+}
+
+// Returns the workflows whose promises this one shows to be missing.
+pub fn Promises.record(edit self, promise: Promise) -> List<WorkflowId> {
+  // No promise is made up.
+  claim every from, kept in @latest {
+    (from == promise.from and kept == promise) or (old @latest).get(from) == kept
+  }
+
+  claim @owner == old @owner
+
+  var start = promise.from
+  if @latest.get(promise.from) is some(earlier) {
+    if promise.version <= earlier.version { return [] }
+
+    // Some members may no longer matter, and those will never promise, so begin the group again.
+    start = @owner
+    @group = Set.of([@owner])
+    @missing = Set.of([@owner])
+  }
+
+  @latest[promise.from] = promise
+  if not @missing.swap_remove(start) { return [] }
+
+  var found_missing = List<WorkflowId>(), to_visit: List<WorkflowId> = [start]
+  while to_visit.pop() is some(member) {
+    invariant @group.has(@owner)
+    invariant every each in @group {
+      @missing.has(each) or to_visit.has(each) or stays_within(@latest, each, @group)
+    }
+
+    known = @latest.get(member) else {
+      @missing.add(member)
+      found_missing.push(member)
+      continue
+    }
+
+    for at, other in known.relies_on {
+      invariant @group.has(@owner)
+      invariant every seen in known.relies_on[..at] { @group.has(seen) }
+      invariant every each in @group {
+        each == member
+          or @missing.has(each)
+          or to_visit.has(each)
+          or stays_within(@latest, each, @group)
+      }
+
+      if @group.add(other) { to_visit.push(other) }
+    }
+  }
+
+  found_missing
+}

@@ -1,0 +1,51 @@
+const a = WorkflowId(0)
+const b = WorkflowId(1)
+const c = WorkflowId(2)
+
+fn first(from: WorkflowId, relies_on: [WorkflowId]) -> Promise {
+  Promise { from, version: 1, relies_on }
+}
+
+test "workflows that rely on each other in a loop can finish once all have promised" {
+  var promises = Promises.new(a)
+  expect promises.record(first(a, [b])) == [b]
+  expect promises.record(first(b, [c])) == [c]
+  expect not promises.is_complete()
+  expect promises.record(first(c, [a])) == [] and promises.is_complete()
+}
+
+test "a newer promise drops whoever is no longer relied on, and an older one is ignored" {
+  var promises = Promises.new(a)
+  _ = promises.record(first(a, [b]))
+  _ = promises.record(first(b, [c]))
+  _ = promises.record(Promise { from: b, version: 3, relies_on: [] })
+  expect promises.is_complete()
+  _ = promises.record(Promise { from: b, version: 2, relies_on: [c] })
+  expect promises.is_complete()
+}
+
+type Few = Int where 0 <= it <= 3
+
+test "the group is complete just when all that the newest promises lead to have promised" (
+  arrivals: List<(Few, Few, List<Few>)>,
+) {
+  var promises = Promises.new(a), newest = Map<Int, (Int, List<Few>)>(), named = Set.of([0])
+  for (from, version, others) in arrivals {
+    relies_on = others.map(other => WorkflowId(other))
+    missing = promises.record(Promise { from: WorkflowId(from), version, relies_on })
+    named.extend(missing.map(workflow => Int(workflow)))
+    if not newest.has(from) or newest[from].0 < version { newest[from] = (version, others) }
+
+    var reached = Set.of([0])
+    for _ in 0..4 {
+      for workflow, (_, next) in newest {
+        if reached.has(workflow) {
+          for other in next { reached.add(other) }
+        }
+      }
+    }
+
+    expect promises.is_complete() == reached.all(workflow => newest.has(workflow))
+    expect reached.all(workflow => newest.has(workflow) or named.has(workflow))
+  }
+}
