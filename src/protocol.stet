@@ -1,7 +1,8 @@
 // What hosts and workflows say to each other, and what they report having done.
 //
 // The rules may assume that each message arrives exactly once, but nothing about their order.
-import ./plan { Plan, ResourceId, ServiceId, WorkflowId }
+import ./plan { Millis, Plan, ResourceId, ServiceId, WorkflowId }
+import ./promises { Promise }
 
 // One of the things that `user` rests on, identified by the resource that the script names for it.
 pub data Need { user: ResourceId, named: ResourceId }
@@ -24,10 +25,18 @@ pub type Reply =
   | undone
   | evicted(ResourceId)  // This resource is closing, so move off it or be undone.
 
-// To a workflow. A step is identified by the resource that it creates.
-pub type Notice = for_step(ResourceId, Reply)
+// To a workflow.
+pub type Notice =
+  | for_step(ResourceId, Reply)  // A step is identified by the resource that it creates.
+  | wake
+  | cancel
+  | ask_promise(asker: WorkflowId)
+  | promise(Promise)
 
 pub type Message = to_host(ServiceId, Request) | to_workflow(WorkflowId, Notice)
+
+// Why a workflow is unwound.
+pub type Cause = failed | canceled | stranded(user: ResourceId, lost: ResourceId)
 
 pub type Event =
   | created(ResourceId, rests_on: List<ResourceId>)
@@ -36,9 +45,18 @@ pub type Event =
   | moved(user: ResourceId, from: ResourceId, to: ResourceId)
   | closed(ResourceId)
   | removed(ResourceId)
+  | waiting(WorkflowId)
+  | finished(WorkflowId)
+  | unwinding(WorkflowId, Cause)
+  | unwound(WorkflowId)
+  | canceled_too_late(WorkflowId)
 
 // All that comes of handling a message.
-pub data Effects { messages: List<Message> = [], events: List<Event> = [] }
+pub data Effects {
+  messages: List<Message> = [],
+  reminders: List<(Millis, Message)> = [],  // messages to send after a delay
+  events: List<Event> = [],
+}
 
 // Sends a request to the service that hosts `resource`.
 pub fn Effects.ask_host(edit self, plan: Plan, resource: ResourceId, take request: Request) {
@@ -47,7 +65,15 @@ pub fn Effects.ask_host(edit self, plan: Plan, resource: ResourceId, take reques
 
 pub fn Effects.reply(edit self, plan: Plan, step: ResourceId, take reply: Reply) {
   owner = step.owner else panic("only a step's resource uses others, or is created or undone")
-  @messages.push(:to_workflow(owner, :for_step(step, reply)))
+  @notify(owner, :for_step(step, reply))
+}
+
+pub fn Effects.notify(edit self, workflow: WorkflowId, take notice: Notice) {
+  @messages.push(:to_workflow(workflow, notice))
+}
+
+pub fn Effects.notify_after(edit self, delay: Millis, workflow: WorkflowId, take notice: Notice) {
+  @reminders.push((delay, :to_workflow(workflow, notice)))
 }
 
 pub fn Effects.report(edit self, take event: Event) { @events.push(event) }

@@ -1,0 +1,76 @@
+import ./plan { ResourceId }
+import ./protocol { Event }
+import ./script
+
+// Runs workflows on one service, s. Messages arrive in order, and reminders when all else is quiet.
+fn events_of(workflows: Str) -> List<Event> {
+  plan = script.parse("{workflows}\nservice s")
+  var effects = Effects {}
+  var service = Service.start(plan, ServiceId(0), edit effects)
+  loop {
+    message = if not effects.messages.is_empty() {
+      effects.messages.remove(0)
+    } else {
+      soonest = effects.reminders.find_min_by(((delay, _)) => delay) else return effects.events
+      effects.reminders.remove(soonest).1
+    }
+
+    service.handle(plan, message, edit effects)
+  }
+}
+
+fn endings_of(workflows: Str) -> List<Event> {
+  events_of(workflows).filter(event => {
+    event is :finished(_) | :unwinding(_, _) | :unwound(_) | :canceled_too_late(_)
+  })
+}
+
+const first = WorkflowId(0)
+const second = WorkflowId(1)
+const lan = ResourceId(0)
+const web = ResourceId(1)
+const makes_lan = "workflow first on s\ncreate network lan on s\nwait 100"
+const uses_lan = "workflow second on s\ncreate server web on s using lan"
+
+test "a dependent finishes only after the workflow that it relies on" {
+  expect endings_of("{makes_lan}\n{uses_lan}") == [:finished(first), :finished(second)]
+}
+
+test "a dependent with no substitute is undone before what it uses" {
+  expect events_of("{makes_lan}\nfail\n{uses_lan}") == [
+    :created(lan, []),
+    :lent(lan, web),
+    :created(web, [lan]),
+    :waiting(second),
+    :unwinding(first, :failed),
+    :closed(lan),
+    :unwinding(second, :stranded(web, lan)),
+    :closed(web),
+    :removed(web),
+    :unwound(second),
+    :released(lan, web),
+    :removed(lan),
+    :unwound(first),
+  ]
+}
+
+test "a dependent with a substitute finishes" {
+  expect endings_of("{makes_lan}\n{uses_lan}\ncancel first at 50\nexisting network spare on s")
+    == [:unwinding(first, :canceled), :finished(second), :unwound(first)]
+}
+
+test "a cancel is too late for a workflow that has promised" {
+  expect endings_of("{makes_lan}\n{uses_lan}\ncancel second at 50")
+    == [:canceled_too_late(second), :finished(first), :finished(second)]
+}
+
+test "workflows that rely on each other finish together, or are unwound together" {
+  both = "{uses_lan}\n{makes_lan}\ncreate monitor probe on s using web"
+  expect endings_of(both).map(event => event is :finished(_)) == [true, true]
+  expect endings_of("{both}\nfail").count(event => event is :unwound(_)) == 2
+}
+
+test "a workflow that creates nothing still ends" {
+  expect endings_of("workflow first on s\nworkflow second on s\nfail")
+    == [:finished(first), :unwinding(second, :failed), :unwound(second)]
+}
