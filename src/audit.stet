@@ -1,0 +1,141 @@
+// Checks a run against the rules in NOTES.md, one event at a time. It calls none of the nodes'
+// code, so that a mistake there isn't repeated here.
+import ./plan { Plan, ResourceId, WorkflowId }
+import ./protocol { Cause, Event }
+import ./world { World }
+
+pub table Breach     | message: Str {
+  removed_in_use     | "a resource was removed while it had a user"
+  lent_when_closed   | "a resource that wasn't open accepted a user"
+  unrecorded_use     | "a resource came to rest on one that it hadn't borrowed"
+  incompatible       | "a resource came to rest on one of the wrong kind"
+  substitute_ignored | "a workflow was unwound although a substitute was open"
+  out_of_turn        | "a step or a workflow did something twice, or out of turn"
+  unrelated_touched  | "a workflow was disturbed for no reason"
+  finish_undone      | "a finished workflow, or something that it rests on, was undone"
+  never_ended        | "a workflow never ended"
+  left_behind        | "a resource or a hold was left behind"
+}
+
+// Adds the event to the world, unless it breaks a rule.
+pub fn observe(plan: Plan, edit world: World, event: Event) fails Breach {
+  check_event(plan, world, event)
+  world.apply(event)
+}
+
+// Checks a world in which nothing more will happen.
+pub fn check_end(world: World) fails Breach {
+  for workflow in world.workflows.items {
+    ensure(workflow.status is :finished | :unwound(_), :never_ended)
+  }
+
+  for resource in world.resources.items {
+    ensure(resource.borrowers == resource.dependents, :left_behind)
+  }
+}
+
+fn ensure(holds: Bool, otherwise: Breach) {
+  if not holds { fail otherwise }
+}
+
+fn check_event(plan: Plan, world: World, event: Event) {
+  match event {
+    :created(resource, rests_on) => {
+      ensure(world.resources[resource].presence == :absent, :out_of_turn)
+      ensure(resource.owner is some(owner) and not has_ended(world, owner), :out_of_turn)
+      ensure(Set.of(rests_on).size == resource.needs.size == rests_on.size, :incompatible)
+      for at, base in rests_on { check_use(plan, world, resource, resource.needs[at], base) }
+    }
+    :lent(resource, _) => ensure(world.resources[resource].presence == :open, :lent_when_closed)
+    :released(resource, user) => {
+      ensure(world.resources[resource].borrowers.has(user), :out_of_turn)
+      ensure(not world.resources[resource].dependents.has(user), :unrecorded_use)
+    }
+    :moved(user, from, to) => {
+      ensure(world.resources[user].rests_on.has(from), :out_of_turn)
+      ensure(not world.resources[user].rests_on.has(to), :incompatible)
+      check_use(plan, world, user, from, to)
+    }
+    :closed(resource) => {
+      ensure(world.resources[resource].presence == :open, :out_of_turn)
+      ensure(is_withdrawn(plan, world, resource), :unrelated_touched)
+      for user in world.resources[resource].dependents {
+        ensure(
+          user.owner is some(owner) and world.workflows[owner].status != :finished,
+          :finish_undone,
+        )
+      }
+    }
+    :removed(resource) => {
+      record = world.resources[resource]
+      ensure(record.presence == :closing, :out_of_turn)
+      ensure(record.dependents.is_empty() and record.borrowers.is_empty(), :removed_in_use)
+    }
+    :waiting(workflow) => {
+      ensure(world.workflows[workflow].status == :running, :out_of_turn)
+      ensure(not workflow.steps.has(:give_up), :out_of_turn)
+      ensure(plan.workflows[workflow].created().all(each => world.exists(each)), :out_of_turn)
+    }
+    :finished(workflow) => {
+      ensure(world.workflows[workflow].status == :waiting, :out_of_turn)
+      for resource in plan.workflows[workflow].created() {
+        bases = world.resources[resource].rests_on
+        ensure(not bases.any(base => is_withdrawn(plan, world, base)), :finish_undone)
+      }
+    }
+    :unwinding(workflow, cause) => check_unwinding(plan, world, workflow, cause)
+    :unwound(workflow) => {
+      ensure(world.workflows[workflow].status is :unwinding(_), :out_of_turn)
+      ensure(not plan.workflows[workflow].created().any(each => world.exists(each)), :left_behind)
+    }
+    :canceled_too_late(workflow) => {
+      ensure(world.workflows[workflow].status is :waiting | :finished, :out_of_turn)
+    }
+  }
+}
+
+fn has_ended(world: World, workflow: WorkflowId) -> Bool {
+  world.workflows[workflow].status is :finished | :unwound(_)
+}
+
+fn is_withdrawn(plan: Plan, world: World, resource: ResourceId) -> Bool {
+  resource.owner is some(owner) and world.workflows[owner].status is :unwinding(_) | :unwound(_)
+}
+
+// Checks that `user` may rest on `base`, where it would otherwise rest on `usual`.
+fn check_use(plan: Plan, world: World, user: ResourceId, usual: ResourceId, base: ResourceId) {
+  ensure(world.resources[base].borrowers.has(user), :unrecorded_use)
+  ensure(base.kind == usual.kind, :incompatible)
+  ensure(base == usual or is_withdrawn(plan, world, usual), :unrelated_touched)
+}
+
+fn check_unwinding(plan: Plan, world: World, workflow: WorkflowId, cause: Cause) {
+  status = world.workflows[workflow].status
+  ensure(status != :finished, :finish_undone)
+  ensure(status is :running | :waiting, :out_of_turn)
+  match cause {
+    :failed => ensure(workflow.steps.has(:give_up), :unrelated_touched)
+    :canceled => ensure(status == :running and workflow.cancel_times.size > 0, :unrelated_touched)
+    :stranded(user, lost) => {
+      is_needed = world.resources[lost].borrowers.has(user)
+        or (user.needs.has(lost) and world.resources[user].presence == :absent)
+      ensure(user.owner == workflow and is_needed, :unrelated_touched)
+      ensure(is_withdrawn(plan, world, lost), :unrelated_touched)
+      ensure(not had_substitute(plan, world, user, lost), :substitute_ignored)
+    }
+  }
+}
+
+// A search takes time, so it only has to find what was open from before the failure until now.
+fn had_substitute(plan: Plan, world: World, user: ResourceId, lost: ResourceId) -> Bool {
+  culprit = lost.owner else panic("only a workflow's resource is withdrawn")
+  failed_at = world.workflows[culprit].unwinding_since
+  for at, record in world.resources.items {
+    candidate = ResourceId(at)
+    if record.presence != :open or record.opened_at >= failed_at { continue }
+    if candidate.kind != lost.kind or candidate.height >= user.height { continue }
+    if not user.needs.has(candidate) and not record.borrowers.has(user) { return true }
+  }
+
+  false
+}

@@ -1,0 +1,84 @@
+// What an observer who sees every event knows. No node can see this. It's for the audit and the
+// report, and so it's worked out from the events alone.
+import ./plan { Plan, ResourceId, WorkflowId }
+import ./protocol { Cause, Event }
+
+pub type Presence = absent | open | closing | removed
+
+pub data ResourceRecord {
+  presence: Presence,
+  rests_on: List<ResourceId> = [],      // what meets each of its needs now
+  dependents: Set<ResourceId> = Set(),  // the existing resources that rest on it
+  borrowers: Set<ResourceId> = Set(),   // the users that its host has recorded
+  opened_at: Int = 0,
+}
+
+pub type Status = running | waiting | finished | unwinding(Cause) | unwound(Cause)
+
+pub data WorkflowRecord {
+  status: Status = :running,
+  unwinding_since: Int = 0,
+  was_canceled_too_late: Bool = false,
+}
+
+pub type World {
+  pub readonly resources: SideTable<ResourceId, ResourceRecord>,
+  pub readonly workflows: SideTable<WorkflowId, WorkflowRecord>,
+  pub readonly removals: List<ResourceId> = [],  // in order
+  ticks: Int = 0,  // This orders each `opened_at` against each `unwinding_since`.
+}
+
+pub fn World.new(plan: Plan) -> World {
+  World {
+    resources: SideTable.filled_by(plan.resources, resource => {
+      ResourceRecord { presence: if resource.owner is none { :open } else { :absent } }
+    }),
+    workflows: SideTable.filled(plan.workflows, WorkflowRecord {}),
+  }
+}
+
+pub fn World.exists(self, resource: ResourceId) -> Bool {
+  @resources[resource].presence is :open | :closing
+}
+
+// The event has to have passed the audit.
+pub fn World.apply(edit self, event: Event) {
+  match event {
+    :created(resource, rests_on) => {
+      edit record = @resources[resource]
+      record.presence = :open
+      record.rests_on = rests_on
+      record.opened_at = @ticks
+      for base in rests_on { @resources[base].dependents.add(resource) }
+    }
+    :lent(resource, user) => @resources[resource].borrowers.add(user)
+    :released(resource, user) => @resources[resource].borrowers.swap_remove(user)
+    :moved(user, from, to) => {
+      at = @resources[user].rests_on.find(from) else panic("the audit checks each move")
+      @resources[user].rests_on[at] = to
+      @resources[from].dependents.swap_remove(user)
+      @resources[to].dependents.add(user)
+    }
+    :closed(resource) => @resources[resource].presence = :closing
+    :removed(resource) => {
+      @resources[resource].presence = :removed
+      for base in replace(edit @resources[resource].rests_on, []) {
+        @resources[base].dependents.swap_remove(resource)
+      }
+
+      @removals.push(resource)
+    }
+    :waiting(workflow) => @workflows[workflow].status = :waiting
+    :finished(workflow) => @workflows[workflow].status = :finished
+    :unwinding(workflow, cause) => {
+      @ticks += 1
+      @workflows[workflow].status = :unwinding(cause)
+      @workflows[workflow].unwinding_since = @ticks
+    }
+    :unwound(workflow) => {
+      :unwinding(cause) = @workflows[workflow].status else panic("the audit checks each ending")
+      @workflows[workflow].status = :unwound(cause)
+    }
+    :canceled_too_late(workflow) => @workflows[workflow].was_canceled_too_late = true
+  }
+}
