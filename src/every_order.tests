@@ -1,0 +1,134 @@
+// Runs small scripts with their messages in every possible order, under the audit. A wait or a
+// cancel is one more message here, so these cover every timing too.
+import ./audit
+import ./plan { Plan, ServiceId }
+import ./protocol { Effects, Message }
+import ./script
+import ./service { Service }
+import ./world { Presence, World }
+
+type State { services: List<Service>, world: World, in_flight: List<Int> }
+
+type Explorer {
+  plan: Plan,
+  messages: Set<Message> = Set(),  // A message is known by its position here.
+  seen: Map<(List<Int>, List<(Presence, Int)>), List<State>> = Map(),
+  to_visit: List<State> = [],
+}
+
+fn Explorer.reach(edit self, take state: State, effects: Effects) {
+  for event in effects.events { audit.observe(@plan, edit state.world, event) }
+  for message in effects.messages + effects.reminders.map(((_, later)) => later) {
+    @messages.add(message)
+    state.in_flight.push(@messages.position(message) else panic("it was just added"))
+  }
+
+  state.in_flight.sort()
+  outline = state.world.resources.items.map(record => (record.presence, record.borrowers.size))
+  edit alike = @seen.get_or_insert((state.in_flight, outline), [])
+  if not alike.has(state) {
+    alike.push(state)
+    @to_visit.push(state)
+  }
+}
+
+// Returns each way that the workflows can end, with a letter for each: Finished or Unwound.
+fn endings(workflows: Str) -> List<Text> {
+  plan = script.parse("service s\nservice t\n{workflows}")
+  var explorer = Explorer { plan }, start = Effects {}, found = Set<Text>()
+  services = List.filled_by(2, id => Service.start(plan, ServiceId(id), edit start))
+  explorer.reach(State { services, world: World.new(plan), in_flight: [] }, start)
+
+  while explorer.to_visit.pop() is some(state) {
+    if state.in_flight.is_empty() {
+      audit.check_end(state.world)
+      letters =
+        state.world.workflows.items.map(each => if each.status == :finished { "F" } else { "U" })
+      found.add(letters.join(""))
+    }
+
+    for at in 0..state.in_flight.size {
+      var next = copy state, effects = Effects {}
+      message = explorer.messages.key_at(next.in_flight.remove(at))
+      next.services[Int(service.recipient(plan, message))].handle(plan, message, edit effects)
+      explorer.reach(next, effects)
+    }
+  }
+
+  found.into_list().sorted()
+}
+
+const network = "workflow network on s\ncreate network lan on s"
+const app = "workflow app on t\ncreate server web on t using lan"
+
+test "with no substitute, the dependent shares its provider's fate" {
+  expect endings("{network}\n{app}\ncancel network at 0") == ["FF", "UU"]
+}
+
+test "with a lasting substitute, the dependent always finishes" {
+  expect endings("{network}\nfail\n{app}\nexisting network spare on t") == ["UF"]
+}
+
+test "a dependent may be canceled at any point of its rescue" {
+  expect endings("{network}\nfail\n{app}\nexisting network spare on t\ncancel app at 0")
+    == ["UF", "UU"]
+}
+
+test "a substitute may itself be withdrawn" {
+  expect endings("""
+    {network}
+    fail
+    {app}
+    workflow backup on t
+    create network spare on t
+    cancel backup at 0
+    """)
+    == ["UFF", "UUF", "UUU"]
+}
+
+test "a rescue in the middle of a chain spares the end of it" {
+  expect endings("""
+    workflow site on s
+    create app blog on s using web
+    {app}
+    {network}
+    fail
+    existing network spare on s
+    """)
+    == ["FFU"]
+}
+
+test "an undo passes along a whole chain" {
+  expect endings("{network}\nfail\n{app}\nworkflow site on s\ncreate app blog on s using web")
+    == ["UUU"]
+}
+
+test "workflows that rely on each other end the same way" {
+  expect endings(
+    "{network}\ncreate monitor probe on s using web\n{app}\ncancel network at 0\ncancel app at 0"
+  ) == ["FF", "UU"]
+}
+
+test "two lost networks can't share one substitute" {
+  expect endings("""
+    {network}
+    create network wan on t
+    fail
+    {app} wan
+    existing network spare on t
+    """)
+    == ["UU"]
+}
+
+test "two rescues never leave resources resting on each other" {
+  expect endings("""
+    workflow base on s
+    create proxy root on s
+    fail
+    workflow left on s
+    create proxy a on s using root
+    workflow right on s
+    create proxy b on s using root
+    """)
+    == ["UUU"]
+}
