@@ -1,0 +1,135 @@
+// Runs a Service over a network that loses and repeats packets, on a machine that may crash.
+//
+// A message is sent again until it's acknowledged, and a repeat is ignored. Each packet that
+// changes anything is written to the journal before it's answered. The rules are deterministic, so
+// reading the journal back rebuilds all that a crash lost, including the messages that were still
+// to send.
+import ./plan { Plan, ServiceId }
+import ./protocol { Effects, Event, Message }
+import ./service { Service }
+
+// Milliseconds since the run began.
+pub type Time = Int
+
+pub data Packet { from: ServiceId, to: ServiceId, serial: Int, body: Body }
+pub type Body = message(Message) | acknowledgment
+
+// All that survives a crash.
+pub type Journal { entries: List<(Time, Packet)> = [] }
+
+// Asks for a call of `send_when_due`.
+pub data Timer { due: Time, serial: Int }
+
+pub data Output { packets: List<Packet> = [], timers: List<Timer> = [], events: List<Event> = [] }
+
+type Unacknowledged { message: Message, first_due: Time }
+
+pub type Node {
+  id: ServiceId,
+  service: Service,
+  outbox: Map<Int, Unacknowledged> = Map(),  // by serial number
+  next_serial: Int = 0,
+  handled: Set<(ServiceId, Int)> = Set(),
+}
+
+const longest_pause = 60_000
+
+pub fn Journal.new() -> Journal { Journal {} }
+
+// Starts a node, for the first time or after a crash. The journal's events have happened already,
+// so they aren't reported again.
+pub fn Node.boot(
+  plan: Plan,
+  id: ServiceId,
+  journal: Journal,
+  now: Time,
+  edit output: Output,
+) -> Node {
+  var effects = Effects {}, replayed = Output {}
+  var node = Node { id, service: Service.start(plan, id, edit effects) }
+  node.queue(effects, 0, edit replayed)
+  for (time, packet) in journal.entries { node.apply(plan, packet, time, edit replayed) }
+
+  for serial, pending in node.outbox {
+    output.timers.push(Timer { due: max(now, pending.first_due), serial })
+  }
+
+  node
+}
+
+pub fn Node.receive(
+  edit self,
+  plan: Plan,
+  packet: Packet,
+  now: Time,
+  edit journal: Journal,
+  edit output: Output,
+) {
+  if not @is_repeat(packet) {
+    journal.entries.push((now, packet))
+    @apply(plan, packet, now, edit output)
+  }
+
+  if packet.body is :message(_) {
+    output.packets.push(Packet {
+      from: @id,
+      to: packet.from,
+      serial: packet.serial,
+      body: :acknowledgment,
+    })
+  }
+}
+
+// Sends a message unless it has been acknowledged, and sets the timer for the next try.
+pub fn Node.send_when_due(
+  self,
+  plan: Plan,
+  timer: Timer,
+  now: Time,
+  round_trip: Int,
+  edit output: Output,
+) {
+  pending = @outbox.get(timer.serial) else return
+  to = service.recipient(plan, pending.message)
+  output.packets.push(Packet {
+    from: @id,
+    to,
+    serial: timer.serial,
+    body: :message(pending.message),
+  })
+
+  // The pauses grow with the message's age, so that a long outage costs few packets.
+  backoff = min((now - pending.first_due) / 4, longest_pause)
+  output.timers.push(Timer { due: now + round_trip + 1 + backoff, serial: timer.serial })
+}
+
+fn Node.is_repeat(self, packet: Packet) -> Bool {
+  match packet.body {
+    :message(_) => @handled.has((packet.from, packet.serial))
+    :acknowledgment => not @outbox.has(packet.serial)
+  }
+}
+
+fn Node.apply(edit self, plan: Plan, packet: Packet, now: Time, edit output: Output) {
+  match packet.body {
+    :message(message) => {
+      var effects = Effects {}
+      @handled.add((packet.from, packet.serial))
+      @service.handle(plan, message, edit effects)
+      @queue(effects, now, edit output)
+    }
+    :acknowledgment => @outbox.swap_remove(packet.serial)
+  }
+}
+
+fn Node.queue(edit self, take effects: Effects, now: Time, edit output: Output) {
+  for message in take effects.messages { @post(message, now, edit output) }
+  for (delay, message) in take effects.reminders { @post(message, now + delay, edit output) }
+  output.events.append(take effects.events)
+}
+
+fn Node.post(edit self, take message: Message, due: Time, edit output: Output) {
+  @outbox[@next_serial] = Unacknowledged { message, first_due: due }
+  output.timers.push(Timer { due, serial: @next_serial })
+  @next_serial += 1
+}
