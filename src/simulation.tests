@@ -1,0 +1,58 @@
+import ./plan { ResourceId }
+import ./script
+
+const chain = """
+  service net
+  service compute
+  workflow network on net
+    create network lan on net
+    wait 100
+    fail
+  workflow app on compute
+    create server web on compute using lan
+  """
+
+const rough = Faults { max_delay: 50, loss: 30, repeat: 30, crashes: 6 }
+
+fn timeline(text: Str) -> List<(Time, Happening)> {
+  run = simulate_plan(script.parse(text), Faults {}, 1)
+  expect run.breach is none
+  run.history
+    .filter(entry => entry.happening is :crashed | :restarted | :event(:removed(_)))
+    .map(entry => (entry.time, entry.happening))
+}
+
+const web_removed = Happening.event(:removed(ResourceId(1)))
+const lan_removed = Happening.event(:removed(ResourceId(0)))
+
+test "with no faults, only the waits take time" {
+  expect timeline(chain) == [(100, web_removed), (100, lan_removed)]
+}
+
+test "a resource stays while the service of its user is down, through overlapping outages" {
+  happenings = timeline("{chain}\ncrash compute at 50 for 500\ncrash compute at 60 for 940")
+  expect happenings.map(((_, what)) => what) == [:crashed, :restarted, web_removed, lan_removed]
+  expect happenings[1].0 == 1000
+}
+
+test "a seed always gives the same run" (seed: Int) {
+  plan = script.parse(chain)
+  expect simulate_plan(plan, rough, seed) == simulate_plan(plan, rough, seed)
+}
+
+test "every kind of fault really happens" {
+  plan = script.parse(chain)
+  runs = List.filled_by(10, seed => simulate_plan(plan, rough, seed))
+  expect runs.all(run => run.breach is none and run.traffic.crashes <= rough.crashes)
+  expect runs.any(run => {
+    run.traffic.lost > 0
+      and run.traffic.repeated > 0
+      and run.traffic.overtaken > 0
+      and run.traffic.crashes > 0
+  })
+}
+
+test "a run ends even at the worst settings" {
+  worst = Faults { max_delay: Millis.max_value(), loss: 99, repeat: 99, crashes: 100 }
+  expect simulate_plan(script.parse(chain), worst, 1).breach is none
+}
