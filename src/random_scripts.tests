@@ -1,0 +1,131 @@
+// Runs random scripts with random faults. Few kinds and many needs make the workflows tangle.
+import random
+import ./helpers { resource_named }
+import ./plan { Plan }
+import ./script
+import ./simulation { Faults, Run }
+
+type Made { owner: Int?, kind: Int, needs: List<Int> }
+
+const workflow_count = 6
+
+// Each resource uses earlier ones. If `is_layered`, it only uses those of a lower kind.
+fn random_resources(edit rng: random.Rng, is_layered: Bool) -> List<Made> {
+  var made = List<Made>()
+  for _ in 0..rng.between(2, 14) {
+    kind = rng.below(3)
+    if rng.below(10) == 0 {
+      made.push(Made { owner: none, kind, needs: [] })
+      continue
+    }
+
+    usable =
+      List.filled_by(made.size, at => at).filter(at => not is_layered or made[at].kind < kind)
+    made.push(Made {
+      owner: rng.below(workflow_count),
+      kind,
+      needs: rng.sample(usable, min(rng.below(4), usable.size)),
+    })
+  }
+
+  made
+}
+
+// `extra_lines` gives what follows a workflow's step, and it's told when there are no more steps.
+fn script_of(made: [Made], extra_lines: fn(Int, Bool) -> Text) -> Text {
+  var text = "service s0\nservice s1\nservice s2\n"
+  for at, each in made {
+    if each.owner is none { text += "existing k{each.kind} r{at} on s{at % 3}\n" }
+  }
+
+  for workflow in 0..workflow_count {
+    text += "workflow w{workflow} on s{workflow % 3}\n"
+    for at, each in made {
+      if each.owner != workflow { continue }
+      text += "create k{each.kind} r{at} on s{at % 3}"
+      if not each.needs.is_empty() {
+        text += " using {each.needs.map(need => "r{need}").join(" ")}"
+      }
+
+      text += "\n{extra_lines(workflow, false)}\n"
+    }
+
+    text += "{extra_lines(workflow, true)}\n"
+  }
+
+  text
+}
+
+fn run_with_faults(plan: Plan, edit rng: random.Rng) -> Run {
+  faults = Faults {
+    max_delay: u32(rng.below(60)),
+    loss: rng.below(40),
+    repeat: rng.below(40),
+    crashes: rng.below(10),
+  }
+
+  simulation.simulate_plan(plan, faults, rng.below(1_000_000))
+}
+
+test "no rule is broken, whenever workflows fail or are canceled" (seed: Int) {
+  var rng = random.new(seed)
+  for _ in 0..10 {
+    text = script_of(random_resources(edit rng, is_layered: false), (workflow, is_last) => {
+      match rng.below(12) {
+        0..=3 => "wait {rng.below(400)}"
+        4 => "fail"
+        5..=7 if is_last => "cancel w{workflow} at {rng.below(800)}"
+        8 if is_last => "crash s{rng.below(3)} at {rng.below(800)} for {rng.below(400)}"
+        else => ""
+      }
+    })
+
+    expect run_with_faults(script.parse(text), edit rng).breach is none
+  }
+}
+
+fn Made.survives(self, unwound: Set<Int>) -> Bool {
+  not (@owner is some(owner) and unwound.has(owner))
+}
+
+// A workflow is unwound if it fails, or if one of its resources needs more of some kind than the
+// workflows that survive, and what exists from the start, can supply.
+fn model_of_unwound(made: [Made], failing: Set<Int>) -> Set<Int> {
+  var unwound = copy failing
+  for _ in 0..workflow_count {
+    for each in made {
+      for kind in 0..3 {
+        wanted = each.needs.count(need => made[need].kind == kind)
+        left = made.count(other => other.kind == kind and other.survives(unwound))
+        if left < wanted and each.owner is some(owner) { unwound.add(owner) }
+      }
+    }
+  }
+
+  unwound
+}
+
+test "if all is built before anything fails, just the workflows that a model names are unwound" (
+  seed: Int,
+) {
+  var rng = random.new(seed)
+  for _ in 0..10 {
+    made = random_resources(edit rng, is_layered: true)
+    failing = Set.of([rng.below(workflow_count), rng.below(workflow_count)])
+    text = script_of(made, (workflow, is_last) => {
+      if is_last and failing.has(workflow) { "wait 10000000\nfail" } else { "" }
+    })
+
+    plan = script.parse(text)
+    run = run_with_faults(plan, edit rng)
+    unwound = model_of_unwound(made, failing)
+    expect run.breach is none
+    for workflow, record in run.world.workflows.items {
+      expect (record.status is :unwound(_)) == unwound.has(workflow)
+    }
+
+    for at, each in made {
+      expect run.world.exists(resource_named(plan, "r{at}")) == each.survives(unwound)
+    }
+  }
+}
