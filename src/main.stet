@@ -1,15 +1,48 @@
-// The command, which reads a script and checks it.
+// The command, which reads a script, simulates it and reports how each workflow ended.
 import cli
 import io
 import system
+import ./plan { Millis, Plan }
+import ./report
 import ./script
+import ./simulation { Faults, Percent }
 
-// Checks a script of workflows.
+// Runs a script of workflows on simulated services, and shows which finished, which were rescued
+// and why the others were unwound.
 data Options {
   script: cli.FileOrDash,  // the script, or - for standard input
+  seed: Size = 1,          // decides every delay and fault
+  delay: Millis = 20,      // the longest that a packet takes
+  loss: Percent = 10,      // how many packets are lost
+  repeat: Percent = 5,     // how many packets arrive twice
+  crashes: Size = 2,       // the most random crashes, besides the script's own
 }
 
-Options is cli.Cli { script as "SCRIPT" }
+Options is cli.Cli {
+  script as "SCRIPT", delay as "--delay MS", loss as "--loss PERCENT", repeat as "--repeat PERCENT"
+}
+
+type Unusable { reason: Text }
+
+// `breach` says which rule was broken, if the audit found one.
+type Answer { text: Text, breach: Text? }
+
+fn Options.faults(self) -> Faults {
+  Faults { max_delay: @delay, loss: @loss, repeat: @repeat, crashes: @crashes }
+}
+
+fn read_plan(file: cli.FileOrDash) -> Plan {
+  contents = io.reader_or_stdin(file.path()).read_all() catch e { fail Unusable { reason: "{e}" } }
+  text = contents.utf8() else fail Unusable { reason: "the script isn't UTF-8" }
+  script.parse(text.trim_prefix("\u{feff}")) catch e {
+    fail Unusable { reason: "line {e.line_number}: {e.problem}" }
+  }
+}
+
+fn run_once(plan: Plan, faults: Faults, seed: Int) -> Answer {
+  run = simulation.simulate_plan(plan, faults, seed)
+  Answer { text: report.summary(plan, run), breach: run.breach.map(breach => "{breach.message}") }
+}
 
 fn report_error(exit_code: u8, message: Str) -> u8 {
   io.report(exit_code, "unwind: {system.unquoted_line(message)}")
@@ -17,12 +50,13 @@ fn report_error(exit_code: u8, message: Str) -> u8 {
 
 fn main() -> u8 {
   options = cli.read<Options>("unwind") catch e { return cli.report(e) }
-  contents = io.reader_or_stdin(options.script.path()).read_all() catch e {
-    return report_error(2, "{e}")
+  plan = read_plan(options.script) catch e { return report_error(2, e.reason) }
+  answer = run_once(plan, options.faults(), options.seed)
+
+  verdict = if answer.breach is none { "Every rule held.\n" } else { "" }
+  io.with_stdout(print => print(answer.text + verdict)) catch e {
+    return report_error(3, "the output is incomplete: {e.text()}")
   }
 
-  text = contents.utf8() else return report_error(2, "the script isn't UTF-8")
-  plan = script.parse(text) catch e { return report_error(2, "line {e.line_number}: {e.problem}") }
-  Console.print(plan.workflows.size.with_noun("workflow"))
-  0
+  if answer.breach is some(breach) { report_error(1, "a rule was broken: {breach}") } else { 0 }
 }

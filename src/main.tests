@@ -1,22 +1,110 @@
 // These tests run the real main on a simulated machine.
-import server/scenarios { CommandResult, run_command }
+import server/scenarios { CommandResult, run_command, write_file }
+import ./plan { ServiceId }
 
-fn with_tool(scene: fn()) { scenarios.run(main, autostart: false, scene) }
+const provisioning: [u8] = embed "../examples/provisioning.txt"
+const mutual: [u8] = embed "../examples/mutual.txt"
+const no_faults = "--delay 0 --loss 0 --repeat 0 --crashes 0"
+
+fn with_tool(scene: fn()) {
+  scenarios.run(main, autostart: false, () => {
+    write_file("provisioning", provisioning)
+    write_file("mutual", mutual)
+    scene()
+  })
+}
 
 fn refusal(message: Str) -> CommandResult {
   CommandResult { exit_code: 2, stderr: "unwind: {message}\n" }
 }
 
-test "a script is read from standard input" with scenarios {
+const provisioning_outcomes = """
+  Workflows
+    network     unwound   it failed
+    shop        rescued   web uses spare in place of lan, which network withdrew
+    storefront  finished
+    database    unwound   db needed disk, which network withdrew, and no other volume could stand in
+    reports     unwound   nightly needed db, which database withdrew, and no other database could stand in
+    logging     finished
+  """
+
+test "the report says who finished, who was rescued and why the rest were unwound" with scenarios {
+  rest = """
+    Removed, in this order
+      nightly  job       on compute
+      db       database  on compute
+      disk     volume    on storage
+      lan      network   on net
+
+    Still standing
+      spare  network   on net
+      web    server    on compute  using spare
+      front  balancer  on net      using web
+      logs   bucket    on storage
+
+    83 packets sent: 9 lost, 1 repeated, 7 out of order. 3 crashes.
+    Every rule held.
+    """
+
   with_tool(() => {
-    expect run_command("-", input: "service s\nworkflow w on s")
-      == CommandResult { stdout: "1 workflow\n" }
+    expect run_command("provisioning")
+      == CommandResult { stdout: "{provisioning_outcomes}\n\n{rest}\n" }
   })
 }
 
-test "a missing or wrong script is refused" with scenarios {
+test "other faults don't change those outcomes" with scenarios {
   with_tool(() => {
-    expect run_command("absent") == refusal("\"absent\": no such file or folder")
-    expect run_command("-", input: "\nwait") == refusal("line 2: expected 'wait MS'")
+    for options in [no_faults, "--seed 2 --crashes 9", "--seed 3 --loss 30 --repeat 50"] {
+      expect run_command("provisioning {options}").stdout.starts_with(provisioning_outcomes)
+    }
   })
+}
+
+test "a cancel is reported, whether or not it's in time" with scenarios {
+  with_tool(() => {
+    expect run_command("mutual --delay 5000").stdout.contains("platform  unwound  it was canceled")
+    expect run_command("mutual {no_faults}").stdout
+      .contains("platform  finished  a cancel came after its last step, too late")
+  })
+}
+
+test "a script may come from standard input, and its names can't control the terminal"
+    with scenarios {
+  with_tool(() => {
+    output = run_command("-", input: "\u{feff}service s\r\nworkflow w\u{1b}c on s").stdout
+    expect output.starts_with("Workflows\n  w\u{fffd}c  finished\n")
+  })
+}
+
+test "a missing or wrong script, or a wrong option, is refused" with scenarios {
+  with_tool(() => {
+    write_file("binary", [u8(255)])
+    expect run_command("absent") == refusal("\"absent\": no such file or folder")
+    expect run_command("binary") == refusal("the script isn't UTF-8")
+    expect run_command("-", input: "\nwait") == refusal("line 2: expected 'wait MS'")
+    expect run_command("mutual --loss 100") == refusal("--loss must be 0 to 99 (see --help)")
+  })
+}
+
+// The nodes are told that only the first service has networks, so they miss the spare one.
+fn misleading_plan() -> Plan {
+  var plan = script.parse("""
+    service s
+    service t
+    existing network spare on t
+    workflow network on s
+      create network lan on s
+      fail
+    workflow app on s
+      create server web on s using lan
+    """)
+
+  plan.hosts_by_kind["network"] = [ServiceId(0)]
+  plan
+}
+
+test "a run stops at a broken rule, and says which" {
+  answer = run_once(misleading_plan(), Faults {}, 1)
+  expect answer.breach == "a workflow was unwound although a substitute was open"
+  expect answer.text.contains("app      unsettled")
 }
