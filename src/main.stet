@@ -6,6 +6,7 @@ import ./plan { Millis, Plan }
 import ./report
 import ./script
 import ./simulation { Faults, Percent }
+import ./timeline
 
 // Runs a script of workflows on simulated services, and shows which finished, which were rescued
 // and why the others were unwound.
@@ -16,6 +17,7 @@ data Options {
   loss: Percent = 10,      // how many packets are lost
   repeat: Percent = 5,     // how many packets arrive twice
   crashes: Size = 2,       // the most random crashes, besides the script's own
+  trace: Bool,             // also list everything that happened
 }
 
 Options is cli.Cli {
@@ -39,9 +41,13 @@ fn read_plan(file: cli.FileOrDash) -> Plan {
   }
 }
 
-fn run_once(plan: Plan, faults: Faults, seed: Int) -> Answer {
+fn run_once(plan: Plan, faults: Faults, seed: Int, is_traced: Bool) -> Answer {
   run = simulation.simulate_plan(plan, faults, seed)
-  Answer { text: report.summary(plan, run), breach: run.breach.map(breach => "{breach.message}") }
+  history = if is_traced { timeline.text(plan, run) } else { "" }
+  Answer {
+    text: history + report.summary(plan, run),
+    breach: run.breach.map(breach => "{breach.message}"),
+  }
 }
 
 fn report_error(exit_code: u8, message: Str) -> u8 {
@@ -51,7 +57,7 @@ fn report_error(exit_code: u8, message: Str) -> u8 {
 fn main() -> u8 {
   options = cli.read<Options>("unwind") catch e { return cli.report(e) }
   plan = read_plan(options.script) catch e { return report_error(2, e.reason) }
-  answer = run_once(plan, options.faults(), options.seed)
+  answer = run_once(plan, options.faults(), options.seed, options.trace)
 
   verdict = if answer.breach is none { "Every rule held.\n" } else { "" }
   io.with_stdout(print => print(answer.text + verdict)) catch e {

@@ -76,6 +76,49 @@ test "a script may come from standard input, and its names can't control the ter
   })
 }
 
+test "a trace lists each event before the report" with scenarios {
+  input = """
+    service s
+    service t
+    existing network spare on s
+    workflow network on s
+      create network lan on s
+      wait 100
+      fail
+    workflow app on t
+      create server web on t using lan
+    cancel app at 10
+    crash t at 50 for 70
+    """
+
+  // The eviction is sent again at 118 ms, while t is still down, and then at 123 ms.
+  expected = """
+    Timeline
+      0 ms    s  creates lan
+      0 ms    s  records that web uses lan
+      0 ms    t  creates web on lan
+      0 ms    t  has run every step of app
+      10 ms   t  refuses to cancel app: it's too late
+      50 ms   t  crashes
+      100 ms  s  begins to unwind network: it failed
+      100 ms  s  closes lan to new users
+      120 ms  t  restarts
+      123 ms  s  records that web uses spare
+      123 ms  t  moves web from lan to spare
+      123 ms  t  finishes app
+      123 ms  s  records that web has left lan
+      123 ms  s  removes lan
+      123 ms  s  has unwound network
+
+    Workflows
+    """
+
+  with_tool(() => {
+    expect run_command("- --trace {no_faults}", input: input).stdout.first_bytes(expected.size)
+      == expected
+  })
+}
+
 test "a missing or wrong script, or a wrong option, is refused" with scenarios {
   with_tool(() => {
     write_file("binary", [u8(255)])
@@ -104,7 +147,7 @@ fn misleading_plan() -> Plan {
 }
 
 test "a run stops at a broken rule, and says which" {
-  answer = run_once(misleading_plan(), Faults {}, 1)
+  answer = run_once(misleading_plan(), Faults {}, 1, is_traced: false)
   expect answer.breach == "a workflow was unwound although a substitute was open"
   expect answer.text.contains("app      unsettled")
 }
