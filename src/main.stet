@@ -6,6 +6,7 @@ import ./plan { Millis, Plan }
 import ./report
 import ./script
 import ./simulation { Faults, Percent }
+import ./tally { Tally }
 import ./timeline
 
 // Runs a script of workflows on simulated services, and shows which finished, which were rescued
@@ -18,7 +19,10 @@ data Options {
   repeat: Percent = 5,     // how many packets arrive twice
   crashes: Size = 2,       // the most random crashes, besides the script's own
   trace: Bool,             // also list everything that happened
-}
+  runs: Runs?,             // try this many seeds, from --seed up, and count the outcomes
+} where not trace or runs is none, "--trace shows one run, so it can't go with --runs"
+
+type Runs = Size where it >= 1
 
 Options is cli.Cli {
   script as "SCRIPT", delay as "--delay MS", loss as "--loss PERCENT", repeat as "--repeat PERCENT"
@@ -50,6 +54,20 @@ fn run_once(plan: Plan, faults: Faults, seed: Int, is_traced: Bool) -> Answer {
   }
 }
 
+fn run_many(plan: Plan, faults: Faults, first_seed: Size, runs: Runs) -> Answer {
+  var counted = Tally.new()
+  for seed in first_seed..first_seed + runs {
+    run = simulation.simulate_plan(plan, faults, seed)
+    if run.breach is some(breach) {
+      return Answer { text: counted.text(plan), breach: "{breach.message}, with --seed {seed}" }
+    }
+
+    counted.add(plan, run.world)
+  }
+
+  Answer { text: counted.text(plan), breach: none }
+}
+
 fn report_error(exit_code: u8, message: Str) -> u8 {
   io.report(exit_code, "unwind: {system.unquoted_line(message)}")
 }
@@ -57,7 +75,10 @@ fn report_error(exit_code: u8, message: Str) -> u8 {
 fn main() -> u8 {
   options = cli.read<Options>("unwind") catch e { return cli.report(e) }
   plan = read_plan(options.script) catch e { return report_error(2, e.reason) }
-  answer = run_once(plan, options.faults(), options.seed, options.trace)
+  answer = match options.runs {
+    some(runs) => run_many(plan, options.faults(), options.seed, runs)
+    none => run_once(plan, options.faults(), options.seed, options.trace)
+  }
 
   verdict = if answer.breach is none { "Every rule held.\n" } else { "" }
   io.with_stdout(print => print(answer.text + verdict)) catch e {

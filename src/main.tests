@@ -119,6 +119,25 @@ test "a trace lists each event before the report" with scenarios {
   })
 }
 
+test "many runs are counted, and agree with the same seeds run one at a time" with scenarios {
+  with_tool(() => {
+    reports = List.filled_by(9, at => run_command("mutual --seed {5 + at}").stdout)
+    finished = reports.count(text => text.contains("platform  finished"))
+    expect 0 < finished < 9
+
+    expected = """
+      Outcomes of 9 runs
+        workflow  finished  rescued  unwound
+        platform  {finished}         0        {9 - finished}
+        app       {finished}         0        {9 - finished}
+
+      Every rule held.
+      """
+
+    expect run_command("mutual --seed 5 --runs 9") == CommandResult { stdout: "{expected}\n" }
+  })
+}
+
 test "a missing or wrong script, or a wrong option, is refused" with scenarios {
   with_tool(() => {
     write_file("binary", [u8(255)])
@@ -126,6 +145,9 @@ test "a missing or wrong script, or a wrong option, is refused" with scenarios {
     expect run_command("binary") == refusal("the script isn't UTF-8")
     expect run_command("-", input: "\nwait") == refusal("line 2: expected 'wait MS'")
     expect run_command("mutual --loss 100") == refusal("--loss must be 0 to 99 (see --help)")
+    expect run_command("mutual --runs 0") == refusal("--runs must be at least 1 (see --help)")
+    expect run_command("mutual --runs 2 --trace")
+      == refusal("--trace shows one run, so it can't go with --runs (see --help)")
   })
 }
 
@@ -150,4 +172,9 @@ test "a run stops at a broken rule, and says which" {
   answer = run_once(misleading_plan(), Faults {}, 1, is_traced: false)
   expect answer.breach == "a workflow was unwound although a substitute was open"
   expect answer.text.contains("app      unsettled")
+}
+
+test "many runs stop at a broken rule, and name its seed" {
+  expect run_many(misleading_plan(), Faults {}, 7, 3).breach
+    == "a workflow was unwound although a substitute was open, with --seed 7"
 }
