@@ -109,6 +109,19 @@ test "workflows that rely on each other end the same way" {
   ) == ["FF", "UU"]
 }
 
+test "workflows in a loop finish after one of them is rescued" {
+  expect endings("""
+    workflow site on s
+    create bucket logs on s
+    create app blog on s using web
+    {app} logs
+    {network}
+    fail
+    existing network spare on s
+    """)
+    == ["FFU"]
+}
+
 test "two lost networks can't share one substitute" {
   expect endings("""
     {network}

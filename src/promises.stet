@@ -3,10 +3,11 @@
 // Such a workflow promises that it will be unwound only if one that it relies on is. Take a group
 // of promises that name nobody outside the group. No member can be the first of them to be unwound,
 // so none ever is. That holds even if workflows rely on each other in a loop, and however old the
-// promises are, since a workflow only changes what it relies on after one of those has failed.
+// promises are, since a resource only moves after the workflow that it relied on has failed. In the
+// same way, a group that lacks some promises can only fail through the members that it lacks.
 import ./plan { WorkflowId }
 
-// A workflow promises again, with a higher version, whenever one of its resources has moved.
+// A workflow promises again, with a higher version, whenever what it relies on has changed.
 pub data Promise { from: WorkflowId, version: Int, relies_on: List<WorkflowId> }
 
 // The promises that one workflow has gathered, including its own.

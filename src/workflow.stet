@@ -18,12 +18,16 @@ pub type Workflow {
   promises: Promises,
   pub readonly stage: Stage = :running,
   next_step: Size = 0,
-  version: Int = 0,  // of its latest promise
+  version: Int = 0,         // of its latest promise
+  shared: Promise? = none,  // the latest that it has given to others
   asked: Set<WorkflowId> = Set(),
   askers: List<WorkflowId> = [],
 }
   claim @promises.owner == @id
   claim if @stage == :finished { @promises.missing.is_empty() }
+
+  // It gives no promise while it could still fail by itself, or be canceled.
+  claim if @stage == :running { @shared is none }
   claim every method { may_follow(old @stage, @stage) }
 
 // A finished workflow stays finished, and one that has begun to unwind never finishes.
@@ -63,7 +67,10 @@ pub fn Workflow.handle(edit self, plan: Plan, notice: Notice, edit effects: Effe
       :waiting | :finished => effects.report(:canceled_too_late(@id))
       :unwinding | :unwound => {}
     }
-    :ask_promise(asker) => @answer(asker, edit effects)
+    :ask_promise(asker) => {
+      @askers.push(asker)
+      @tell(asker, edit effects)
+    }
     :promise(promise) => if @stage == :waiting { @gather(promise, edit effects) }
   }
 }
@@ -121,41 +128,18 @@ fn Workflow.end_if_undone(edit self, edit effects: Effects) {
   }
 }
 
-// A workflow that's later in the script than this one is only answered when this one has finished.
-// Otherwise each link of a long chain would gather the promises of all the links before it. That
-// can't deadlock, since the earliest workflow of any group is answered by all the rest.
-fn Workflow.shares_early_with(self, asker: WorkflowId) -> Bool { asker < @id }
+fn Workflow.new_promise(edit self, take relies_on: List<WorkflowId>) -> Promise {
+  @version += 1
+  Promise { from: @id, version: @version, relies_on }
+}
 
+// The workflow's own gathering begins from the owners of what it holds now.
 fn Workflow.promise(edit self, plan: Plan, edit effects: Effects) {
   require @stage == :waiting
 
-  var relies_on = Set<WorkflowId>()
-  for _, step in @steps { relies_on.extend(step.held().filter_map(held => held.owner)) }
-
-  @version += 1
-  promise = Promise { from: @id, version: @version, relies_on: relies_on.into_list() }
-  for asker in @askers {
-    if @shares_early_with(asker) { effects.notify(asker, :promise(promise)) }
-  }
-
-  @gather(promise, edit effects)
-}
-
-// What a finished workflow relies on can't fail either, so nobody has to ask further.
-fn Workflow.final_promise(self) -> Promise {
-  Promise { from: @id, version: @version + 1, relies_on: [] }
-}
-
-fn Workflow.answer(edit self, asker: WorkflowId, edit effects: Effects) {
-  match @stage {
-    :running => @askers.push(asker)
-    :waiting => {
-      @askers.push(asker)
-      if @shares_early_with(asker) { effects.notify(asker, :promise(@promises.latest[@id])) }
-    }
-    :finished => effects.notify(asker, :promise(@final_promise()))
-    :unwinding | :unwound => {}  // Its evictions will reach whoever relies on it.
-  }
+  var owners = Set<WorkflowId>()
+  for _, step in @steps { owners.extend(step.held().filter_map(held => held.owner)) }
+  @gather(@new_promise(owners.into_list()), edit effects)
 }
 
 fn Workflow.gather(edit self, promise: Promise, edit effects: Effects) {
@@ -165,10 +149,39 @@ fn Workflow.gather(edit self, promise: Promise, edit effects: Effects) {
     if @asked.add(other) { effects.notify(other, :ask_promise(@id)) }
   }
 
+  @share_progress(edit effects)
   if not @promises.is_complete() { return }
+
   @stage = :finished
   effects.report(:finished(@id))
+  @shared = @new_promise([])
   for asker in @askers {
-    if not @shares_early_with(asker) { effects.notify(asker, :promise(@final_promise())) }
+    if asker > @id { @tell(asker, edit effects) }
   }
+}
+
+// Promises the earlier askers that this workflow relies on just those that it hasn't heard from.
+//
+// If everyone gathered every promise, a chain of n workflows would send n * n of them. So a
+// workflow shares nothing until it has heard from all that are later in the script, and it makes
+// later ones wait until it has finished. That can't deadlock: news passes down from the last
+// workflow of a group to the first, which can then finish, and so on up.
+fn Workflow.share_progress(edit self, edit effects: Effects) {
+  require @stage == :waiting
+
+  if not @promises.missing.all(other => other < @id) { return }
+
+  // A new promise sets off more of them, so the old one stays unless it names a workflow that no
+  // longer matters, and so may never finish.
+  if @shared is some(shared) and shared.relies_on.all(other => @promises.group.has(other)) {
+    return
+  }
+
+  @shared = @new_promise(@promises.missing.keys())
+  for asker in @askers { @tell(asker, edit effects) }
+}
+
+fn Workflow.tell(self, asker: WorkflowId, edit effects: Effects) {
+  promise = @shared else return
+  if @stage == :finished or asker < @id { effects.notify(asker, :promise(promise)) }
 }
