@@ -8,6 +8,20 @@ pub type Host {
   resources: Map<ResourceId, Resource>,                    // in order of preference as substitutes
   early_users: Map<ResourceId, List<ResourceId>> = Map(),  // those who wait for a planned resource
 }
+  claim every method {
+    every id, before in old @resources {
+      @resources.has(id) and stays_withdrawn(before, @resources[id])
+    }
+  }
+
+// What has been withdrawn gains no users and never opens again, and what's gone stays gone.
+spec fn stays_withdrawn(before: Resource, after: Resource) -> Bool {
+  match before.stage {
+    :planned | :open => true
+    :closing => after.stage is :closing | :removed and before.users.has_all(after.users)
+    :removed | :skipped => after.stage == before.stage
+  }
+}
 
 pub fn Host.new(plan: Plan, service: ServiceId) -> Host {
   var resources = Map<ResourceId, Resource>()
@@ -25,6 +39,18 @@ pub fn Host.new(plan: Plan, service: ServiceId) -> Host {
 }
 
 pub fn Host.handle(edit self, plan: Plan, request: Request, edit effects: Effects) {
+  // Only a release takes a user off a resource. Whatever has a user exists, so until then it stays.
+  claim every id, before in old @resources {
+    every user in before.users {
+      request == :release(id, user) or @resources[id].users.has(user)
+    }
+  }
+
+  // Only its own undo withdraws a resource.
+  claim every id, before in old @resources {
+    if before.stage == :open { request == :undo(id) or @resources[id].stage == :open }
+  }
+
   match request {
     :borrow(need) => @borrow(plan, need, edit effects)
     :find_substitute(need) => match @substitute_for(plan, need) {
