@@ -21,3 +21,22 @@ SPEC.md is a brief, so these are decisions that its owner may want otherwise.
 6. Finished means finished: such a workflow is never unwound, and nor is anything that it rests on.
 7. Whatever crashes, and in whatever order messages come, every workflow ends, and an unwound one
    leaves nothing behind.
+
+## Other rules that a user would notice
+- Services are asked for a substitute in the order that they're declared. Each offers what exists
+  from the start first, and otherwise goes by the script's order.
+- A substitute that appears while a search is under way may be missed.
+- A resource never uses the same one twice, so two lost networks need two substitutes, and what a
+  step names already is no substitute.
+- Where kinds rest on one another in a loop, as a proxy may on a proxy, a substitute must also have
+  a shorter stack of those kinds beneath it, in the script, than its user has. Otherwise two rescues
+  could leave resources resting on each other.
+- A step whose resource is withdrawn before it can be used, or is never created, looks for a
+  substitute too. A workflow counts as rescued if it finishes with any substitute.
+- A workflow's steps are undone in the order of their dependencies. Those that don't use each other
+  are undone in any order.
+- If several things would unwind a workflow, the report gives the first that it heard of.
+- A script whose steps wait for each other in a loop is refused.
+- A service's messages to itself take no time and meet no network faults. A `wait` or a `cancel`
+  that falls due while its service is down takes effect after the restart.
+- A random crash lasts up to 200 ms.
