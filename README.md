@@ -55,7 +55,7 @@ rule, 2 for a wrong script or option, and 3 if the output couldn't be written.
 - **A node** (src/node.stet) journals each message and resends until it's acknowledged. A crash loses
   all but the journal. Creating or removing a resource is taken to be atomic with its journal entry.
 
-A chain or a ring of 10,000 workflows takes a second or two. A dense tangle costs far more: 1,000
+A chain or a ring of 10,000 workflows takes a few seconds at most. A dense tangle costs far more: 1,000
 workflows that all rely on one another take 3 seconds and 700 MB.
 
 ## What's proved, and what's tested
@@ -65,14 +65,15 @@ workflows that all rely on one another take 3 seconds and 700 MB.
   it's gone it stays gone, so it can't be removed twice.
 - A host's search finds a substitute whenever it has an open, compatible one that the user doesn't
   hold yet. Which ones count as compatible is only tested.
-- A workflow gives no promise while it's running. It has finished only if it holds a promise from
-  each workflow that its own promise leads to. That promises name the right workflows is only tested.
+- A workflow has no promise to give while it's running. It has finished only if it holds one from
+  each workflow that its own leads to. That promises name the right workflows is only tested.
 - An eviction alone never unwinds a workflow, and a cancel unwinds only one that's running.
 
 **Checked on every run.** A service panics rather than unwind a finished workflow, or finish one that
 it has begun to unwind. An audit (src/audit.stet), which shares only the script's plan with the
 services, checks their events against all seven rules in NOTES.md, and stops at the first breach.
 
-**Only tested:** that the services keep those rules together, that every run ends, the journal and
-resending, the parser and the report. Ten small scripts are run with their messages in every possible
-order. Random scripts are run with random faults, and compared with a model of who should be unwound.
+**Only tested:** that a service's messages and events match its records, that the services keep the
+seven rules together, that every run ends, the journal and resending, the parser and the report. Ten
+small scripts are run with their messages in every possible order. Random scripts are run with random
+faults, and compared with a model of who should be unwound.
