@@ -68,6 +68,105 @@ test "a cancel is reported, whether or not it's in time" with scenarios {
   })
 }
 
+// Expects a script's whole report, up to the verdict.
+fn expect_report(options: Str, input: Str, report: Str) {
+  with_tool(() => {
+    expect run_command("- {options}", input: input)
+      == CommandResult { stdout: "{report}\nEvery rule held.\n" }
+  })
+}
+
+// In these, `app` shares its service with an unrelated workflow, and is canceled in an outage.
+fn expect_ending(steps: Str, crash_at: Int, ending: Str) {
+  input = """
+    service compute
+    workflow other on compute
+      wait 100
+    workflow app on compute
+      {steps}
+    cancel app at 1000
+    crash compute at {crash_at} for 6000
+    """
+
+  traffic = "0 packets sent: 0 lost, 0 repeated, 0 out of order. 1 crash."
+  expect_report(
+    "--crashes 0",
+    input,
+    "Workflows\n  other  finished\n  app    {ending}\n\n{traffic}",
+  )
+}
+
+const canceled = "unwound   it was canceled"
+
+test "a cancel counts from its own time, though its service is down" with scenarios {
+  expect_ending("wait 5000", crash_at: 900, canceled)
+}
+
+test "a wait that runs out in an outage isn't done until the restart" with scenarios {
+  expect_ending("wait 500", crash_at: 300, canceled)
+}
+
+test "a workflow that was canceled in an outage begins no further step" with scenarios {
+  expect_ending(
+    "wait 5000\n{each("create bucket logs on compute", "fail")}",
+    crash_at: 900,
+    canceled,
+  )
+}
+
+test "a cancel in an outage is too late if the last step was done before it" with scenarios {
+  expect_ending("wait 500", crash_at: 900, "finished  a cancel came after its last step, too late")
+}
+
+const always_unwound = """
+  Outcomes of 1,000 runs
+    workflow  finished  rescued  unwound
+    app       0         0        1,000
+
+  """
+
+test "no seed loses a cancel, to the script's crash or to random ones" with scenarios {
+  (options, rest) = each(
+    ("--runs 1000", "wait 5000\ncancel app at 1000\ncrash compute at 900 for 6000"),
+    ("--runs 1000 --crashes 10", "wait 100\ncancel app at 90"),
+  )
+
+  input = "service net\nservice compute\nworkflow app on compute\ncreate server web on net\n{rest}"
+  expect_report(options, input, always_unwound)
+}
+
+test "a cancel in an outage rescues or unwinds dependents as usual" with scenarios {
+  input = """
+    service net
+    service compute
+    existing network spare on net
+    workflow network on net
+      create network lan on compute
+      create volume disk on compute
+      wait 3000
+    workflow shop on compute
+      create server web on compute using lan
+    workflow database on compute
+      create database db on compute using disk
+    workflow logging on net
+      create bucket logs on compute
+    cancel network at 2000
+    crash net at 1900 for 3000
+    """
+
+  outcomes = """
+    Outcomes of 1,000 runs
+      workflow  finished  rescued  unwound
+      network   0         0        1,000
+      shop      0         1,000    0
+      database  0         0        1,000
+      logging   1,000     0        0
+
+    """
+
+  expect_report("--runs 1000", input, outcomes)
+}
+
 test "a script may come from standard input, and its names can't control the terminal"
     with scenarios {
   with_tool(() => {
