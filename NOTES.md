@@ -5,8 +5,6 @@ SPEC.md is a brief, so these are decisions that its owner may want otherwise.
 
 - **Can a finished workflow be undone?** Taken as no. A workflow that has run its last step waits
   until nothing that it relies on can fail any more, and only then finishes.
-- **How late can a workflow be canceled?** Until its last step is done. After that, others may finish
-  on its word, so a cancel is reported as too late, even if the workflow is still waiting.
 - **What is a compatible substitute?** A resource of the same kind, on any service, that exists and
   isn't being removed. It may belong to an unfinished workflow. One that's yet to be created isn't
   waited for.
@@ -21,6 +19,8 @@ SPEC.md is a brief, so these are decisions that its owner may want otherwise.
 6. Finished means finished: such a workflow is never unwound, and nor is anything that it rests on.
 7. Whatever crashes, and in whatever order messages come, every workflow ends, and an unwound one
    leaves nothing behind.
+8. If I cancel a workflow before its last step is done, it's unwound, whatever crashes and whatever
+   else is running. A run in which such a cancel is lost never ends with "Every rule held."
 
 ## Other rules that a user would notice
 - Services are asked for a substitute in the order that they're declared. Each offers what exists
@@ -35,8 +35,15 @@ SPEC.md is a brief, so these are decisions that its owner may want otherwise.
   substitute too. A workflow counts as rescued if it finishes with any substitute.
 - A workflow's steps are undone in the order of their dependencies. Those that don't use each other
   are undone in any order.
-- If several things would unwind a workflow, the report gives the first that it heard of.
+- A cancel counts from the time that the script gives it, even if the workflow's service is down
+  then. After the restart the workflow begins no further step, though a `create` that it had already
+  asked for may still be done, and then undone.
+- The last step is done when the timeline says "has run every step". After that, others may finish on
+  the workflow's word, so a cancel is reported as too late, even if the workflow is still waiting.
+- If a cancel and the end of a step fall in the same millisecond, either may come first.
+- If several things would unwind a workflow, the report gives the first that it heard of. It's taken
+  to have heard of a cancel at the cancel's own time.
 - A script whose steps wait for each other in a loop is refused.
-- A service's messages to itself take no time and meet no network faults. A `wait` or a `cancel`
-  that falls due while its service is down takes effect after the restart.
+- A service's messages to itself take no time and meet no network faults. A `wait` that runs out
+  while its service is down isn't done until the restart.
 - A random crash lasts up to 200 ms.

@@ -71,9 +71,9 @@ workflows that all rely on one another take 3 seconds and 700 MB.
 
 **Checked on every run.** A service panics rather than unwind a finished workflow, or finish one that
 it has begun to unwind. An audit (src/audit.stet), which shares only the script's plan with the
-services, checks their events against all seven rules in NOTES.md, and stops at the first breach.
+services, checks their events against all eight rules in NOTES.md, and stops at the first breach.
 
 **Only tested:** that a service's messages and events match its records, that the services keep the
-seven rules together, that every run ends, the journal and resending, the parser and the report. Ten
+eight rules together, that every run ends, the journal and resending, the parser and the report. Ten
 small scripts are run with their messages in every possible order. Random scripts are run with random
 faults, and compared with a model of who should be unwound.

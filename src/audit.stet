@@ -1,6 +1,6 @@
 // Checks a run against the rules in NOTES.md, one event at a time. It calls none of the nodes'
 // code, so that a mistake there isn't repeated here.
-import ./plan { Plan, ResourceId, WorkflowId }
+import ./plan { Plan, ResourceId, Time, WorkflowId }
 import ./protocol { Cause, Event }
 import ./world { World }
 
@@ -13,13 +13,14 @@ pub table Breach     | message: Str {
   out_of_turn        | "a step or a workflow did something twice, or out of turn"
   unrelated_touched  | "a workflow was disturbed for no reason"
   finish_undone      | "a finished workflow, or something that it rests on, was undone"
+  cancel_lost        | "a workflow ran its last step after it was canceled"
   never_ended        | "a workflow never ended"
   left_behind        | "a resource or a hold was left behind"
 }
 
 // Adds the event to the world, unless it breaks a rule.
-pub fn observe(plan: Plan, edit world: World, event: Event) fails Breach {
-  check_event(plan, world, event)
+pub fn observe(plan: Plan, edit world: World, event: Event, now: Time) fails Breach {
+  check_event(plan, world, event, now)
   world.apply(event)
 }
 
@@ -38,7 +39,7 @@ fn ensure(holds: Bool, otherwise: Breach) {
   if not holds { fail otherwise }
 }
 
-fn check_event(plan: Plan, world: World, event: Event) {
+fn check_event(plan: Plan, world: World, event: Event, now: Time) {
   match event {
     :created(resource, rests_on) => {
       ensure(world.resources[resource].presence == :absent, :out_of_turn)
@@ -75,6 +76,7 @@ fn check_event(plan: Plan, world: World, event: Event) {
       ensure(world.workflows[workflow].status == :running, :out_of_turn)
       ensure(not workflow.steps.has(:give_up), :out_of_turn)
       ensure(plan.workflows[workflow].created().all(each => world.exists(each)), :out_of_turn)
+      ensure(workflow.cancel_times.all(time => time >= now), :cancel_lost)
     }
     :finished(workflow) => {
       ensure(world.workflows[workflow].status == :waiting, :out_of_turn)
@@ -83,7 +85,7 @@ fn check_event(plan: Plan, world: World, event: Event) {
         ensure(not bases.any(base => is_withdrawn(plan, world, base)), :finish_undone)
       }
     }
-    :unwinding(workflow, cause) => check_unwinding(plan, world, workflow, cause)
+    :unwinding(workflow, cause) => check_unwinding(plan, world, workflow, cause, now)
     :unwound(workflow) => {
       ensure(world.workflows[workflow].status is :unwinding(_), :out_of_turn)
       ensure(not plan.workflows[workflow].created().any(each => world.exists(each)), :left_behind)
@@ -109,13 +111,16 @@ fn check_use(plan: Plan, world: World, user: ResourceId, usual: ResourceId, base
   ensure(base == usual or is_withdrawn(plan, world, usual), :unrelated_touched)
 }
 
-fn check_unwinding(plan: Plan, world: World, workflow: WorkflowId, cause: Cause) {
+fn check_unwinding(plan: Plan, world: World, workflow: WorkflowId, cause: Cause, now: Time) {
   status = world.workflows[workflow].status
   ensure(status != :finished, :finish_undone)
   ensure(status is :running | :waiting, :out_of_turn)
   match cause {
     :failed => ensure(workflow.steps.has(:give_up), :unrelated_touched)
-    :canceled => ensure(status == :running and workflow.cancel_times.size > 0, :unrelated_touched)
+    :canceled => {
+      is_due = workflow.cancel_times.any(time => time <= now)
+      ensure(status == :running and is_due, :unrelated_touched)
+    }
     :stranded(user, lost) => {
       is_needed = world.resources[lost].borrowers.has(user)
         or (user.needs.has(lost) and world.resources[user].presence == :absent)

@@ -34,9 +34,9 @@ const stranded = Event.unwinding(second, :stranded(web, lan))
 // Audits the events that follow `built`.
 fn audit(parts: [List<Event>]) -> World {
   var world = World.new(example)
-  for event in built { observe(example, edit world, event) }
+  for event in built { observe(example, edit world, event, now: 0) }
   for part in parts {
-    for event in part { observe(example, edit world, event) }
+    for event in part { observe(example, edit world, event, now: 0) }
   }
 
   world
@@ -77,6 +77,20 @@ test "a workflow is only disturbed for a reason" {
   expect audit([
     [:created(spare, []), :lent(spare, web), :moved(web, lan, spare)],
   ]) fails :unrelated_touched
+}
+
+// Audits the first event of a workflow that's canceled at 300 ms and at 100 ms.
+fn audit_canceled(event: Event, now: Time) {
+  plan = script.parse("service s\nworkflow first on s\ncancel first at 300\ncancel first at 100")
+  var world = World.new(plan)
+  observe(plan, edit world, event, now)
+}
+
+test "a cancel counts from its own time, and either may come first in a tie with the last step" {
+  expect audit_canceled(:unwinding(first, :canceled), now: 99) fails :unrelated_touched
+  expect audit_canceled(:unwinding(first, :canceled), now: each(100, 101)) succeeds
+  expect audit_canceled(:waiting(first), now: each(99, 100)) succeeds
+  expect audit_canceled(:waiting(first), now: each(101, 301)) fails :cancel_lost
 }
 
 test "a workflow can't finish on what's withdrawn, before or after" {

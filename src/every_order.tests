@@ -1,13 +1,14 @@
 // Runs small scripts with their messages in every possible order, under the audit. A wait or a
-// cancel is one more message here, so these cover every timing too.
+// cancel is one more message here, so these cover every timing too. Cancels are all at 0 ms, and
+// the clock may pass that at any point, as it does when an outage holds one up.
 import ./audit
-import ./plan { Plan, ServiceId }
+import ./plan { Plan, ServiceId, Time }
 import ./protocol { Effects, Message }
 import ./script
 import ./service { Service }
 import ./world { Presence, World }
 
-type State { services: List<Service>, world: World, in_flight: List<Int> }
+type State { services: List<Service>, world: World, in_flight: List<Int>, now: Time = 0 }
 
 type Explorer {
   plan: Plan,
@@ -17,7 +18,7 @@ type Explorer {
 }
 
 fn Explorer.reach(edit self, take state: State, effects: Effects) {
-  for event in effects.events { audit.observe(@plan, edit state.world, event) }
+  for event in effects.events { audit.observe(@plan, edit state.world, event, state.now) }
   for message in effects.messages + effects.reminders.map(((_, later)) => later) {
     @messages.add(message)
     state.in_flight.push(@messages.position(message) else panic("it was just added"))
@@ -35,6 +36,7 @@ fn Explorer.reach(edit self, take state: State, effects: Effects) {
 // Returns each way that the workflows can end, with a letter for each: Finished or Unwound.
 fn endings(workflows: Str) -> List<Text> {
   plan = script.parse("service s\nservice t\n{workflows}")
+  has_cancels = plan.workflows.any(workflow => not workflow.cancel_times.is_empty())
   var explorer = Explorer { plan }, start = Effects {}, found = Set<Text>()
   services = List.filled_by(2, id => Service.start(plan, ServiceId(id), edit start))
   explorer.reach(State { services, world: World.new(plan), in_flight: [] }, start)
@@ -46,6 +48,8 @@ fn endings(workflows: Str) -> List<Text> {
         state.world.workflows.items.map(each => if each.status == :finished { "F" } else { "U" })
       found.add(letters.join(""))
     }
+
+    if has_cancels and state.now == 0 { explorer.reach(State { ..state, now: 1 }, Effects {}) }
 
     for at in 0..state.in_flight.size {
       var next = copy state, effects = Effects {}

@@ -4,12 +4,9 @@
 // changes anything is written to the journal before it's answered. The rules are deterministic, so
 // reading the journal back rebuilds all that a crash lost, including the messages that were still
 // to send.
-import ./plan { Plan, ServiceId }
+import ./plan { Plan, ServiceId, Time }
 import ./protocol { Effects, Event, Message }
 import ./service { Service }
-
-// Milliseconds since the run began.
-pub type Time = Int
 
 pub data Packet { from: ServiceId, to: ServiceId, serial: Int, body: Body }
 pub type Body = message(Message) | acknowledgment

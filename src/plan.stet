@@ -7,6 +7,9 @@ pub type ResourceId = index of Plan.resources
 // A length of simulated time. Its range keeps the clock, which adds these up, from overflowing.
 pub type Millis = u32
 
+// Milliseconds since the run began.
+pub type Time = Int
+
 pub data Plan {
   services: List<ServicePlan> = [],
   workflows: List<WorkflowPlan> = [],

@@ -1,7 +1,8 @@
 // Runs random scripts with random faults. Few kinds and many needs make the workflows tangle.
 import random
 import ./helpers { resource_named }
-import ./plan { Plan }
+import ./plan { Plan, Time, WorkflowId }
+import ./protocol { Event }
 import ./script
 import ./simulation { Faults, Run }
 
@@ -81,6 +82,61 @@ test "no rule is broken, whenever workflows fail or are canceled" (seed: Int) {
     })
 
     expect run_with_faults(script.parse(text), edit rng).breach is none
+  }
+}
+
+fn time_of(run: Run, is_wanted: fn(Event) -> Bool) -> Time? {
+  run.history.first_where(entry => entry.happening is :event(event) and is_wanted(event))?.time
+}
+
+// Judges a workflow by the timeline and the time of its first cancel, without the audit's help.
+fn expect_cancel_counts(plan: Plan, run: Run, id: WorkflowId, canceled_at: Time) {
+  record = run.world.workflows[id]
+  if time_of(run, event => event == :waiting(id)) is some(done_at) {
+    expect done_at <= canceled_at
+    expect record.status != :finished or record.was_canceled_too_late
+    return
+  }
+
+  began = time_of(run, event => event is :unwinding(workflow, _) and workflow == id)
+  expect began is some(time)
+    and record.status is :unwound(cause)
+    and (time == canceled_at or (cause == :canceled) == (time > canceled_at))
+  expect not record.was_canceled_too_late
+
+  var earliest_start = 0
+  for step in plan.workflows[id].steps {
+    if step is :wait(length) { earliest_start += length }
+    :create(resource) = step else continue
+    created_at = time_of(run, event => event is :created(made, _) and made == resource) else return
+    expect earliest_start <= canceled_at
+    earliest_start = created_at
+  }
+}
+
+// The times are multiples of 50 ms, so that they often tie.
+test "a cancel before the last step stops its workflow, whatever is down or running" (seed: Int) {
+  var rng = random.new(seed)
+  for _ in 0..10 {
+    var text = script_of(random_resources(edit rng, is_layered: false), (_, _) => {
+      match rng.below(12) {
+        0..=6 => "wait {50 * rng.below(8)}"
+        7 => "wait {50 * rng.below(8)}\nfail"
+        else => ""
+      }
+    })
+
+    for _ in 0..workflow_count {
+      text += "cancel w{rng.below(workflow_count)} at {50 * rng.below(16)}\n"
+      text += "crash s{rng.below(3)} at {50 * rng.below(16)} for {50 * rng.below(12)}\n"
+    }
+
+    plan = script.parse(text)
+    run = run_with_faults(plan, edit rng)
+    expect run.breach is none
+    for id: WorkflowId, workflow in plan.workflows {
+      if workflow.cancel_times.min() is some(first) { expect_cancel_counts(plan, run, id, first) }
+    }
   }
 }
 

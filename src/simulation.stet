@@ -1,8 +1,8 @@
 // Runs a plan's nodes on a simulated network, with faults that a seed decides, under the audit.
 import random
 import ./audit { Breach }
-import ./node { Journal, Node, Output, Packet, Time, Timer }
-import ./plan { Millis, Plan, ServiceId }
+import ./node { Journal, Node, Output, Packet, Timer }
+import ./plan { Millis, Plan, ServiceId, Time }
 import ./protocol { Event }
 import ./world { World }
 
@@ -134,7 +134,7 @@ fn Simulation.arrive(edit self, plan: Plan, packet: Packet, sent_as: Int) fails 
   @received += 1
   for event in output.events {
     @record(id, :event(event))
-    audit.observe(plan, edit @run.world, event)
+    audit.observe(plan, edit @run.world, event, @now)
   }
 
   // This is the worst moment for a crash: the work is done, and nobody has been told. A crash just
