@@ -54,7 +54,12 @@ fn endings(workflows: Str) -> List<Text> {
     for at in 0..state.in_flight.size {
       var next = copy state, effects = Effects {}
       message = explorer.messages.key_at(next.in_flight.remove(at))
-      next.services[Int(service.recipient(plan, message))].handle(plan, message, edit effects)
+      next.services[Int(service.recipient(plan, message))].handle(
+        plan,
+        message,
+        state.now,
+        edit effects,
+      )
       explorer.reach(next, effects)
     }
   }

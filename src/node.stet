@@ -112,7 +112,7 @@ fn Node.apply(edit self, plan: Plan, packet: Packet, now: Time, edit output: Out
     :message(message) => {
       var effects = Effects {}
       @handled.add((packet.from, packet.serial))
-      @service.handle(plan, message, edit effects)
+      @service.handle(plan, message, now, edit effects)
       @queue(effects, now, edit output)
     }
     :acknowledgment => @outbox.swap_remove(packet.serial)

@@ -1,6 +1,6 @@
 // All the rules of one node. A service hosts some resources, and coordinates some workflows.
 import ./host { Host }
-import ./plan { Plan, ServiceId, WorkflowId }
+import ./plan { Plan, ServiceId, Time, WorkflowId }
 import ./protocol { Effects, Message }
 import ./workflow { Workflow }
 
@@ -17,10 +17,10 @@ pub fn Service.start(plan: Plan, id: ServiceId, edit effects: Effects) -> Servic
   Service { host: Host.new(plan, id), workflows }
 }
 
-pub fn Service.handle(edit self, plan: Plan, message: Message, edit effects: Effects) {
+pub fn Service.handle(edit self, plan: Plan, message: Message, now: Time, edit effects: Effects) {
   match message {
     :to_host(_, request) => @host.handle(plan, request, edit effects)
-    :to_workflow(workflow, notice) => @workflows[workflow].handle(plan, notice, edit effects)
+    :to_workflow(workflow, notice) => @workflows[workflow].handle(plan, notice, now, edit effects)
   }
 }
 

@@ -3,6 +3,7 @@ import ./protocol { Event }
 import ./script
 
 // Runs workflows on one service, s. Messages arrive in order, and reminders when all else is quiet.
+// The clock stands still, so a cancel only counts once it arrives.
 fn events_of(workflows: Str) -> List<Event> {
   plan = script.parse("{workflows}\nservice s")
   var effects = Effects {}
@@ -15,7 +16,7 @@ fn events_of(workflows: Str) -> List<Event> {
       effects.reminders.remove(soonest).1
     }
 
-    service.handle(plan, message, edit effects)
+    service.handle(plan, message, now: 0, edit effects)
   }
 }
 

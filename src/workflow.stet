@@ -1,6 +1,6 @@
 // The rules that a service follows for a workflow that it coordinates: run the steps in order, then
 // wait until nothing that it relies on can fail, or else undo them all.
-import ./plan { Plan, ResourceId, WorkflowId }
+import ./plan { Millis, Plan, ResourceId, Time, WorkflowId }
 import ./promises { Promise, Promises }
 import ./protocol { Cause, Effects, Notice, Reply }
 import ./step { StepState }
@@ -16,6 +16,7 @@ pub type Workflow {
   id: WorkflowId,
   steps: Map<ResourceId, StepState>,
   promises: Promises,
+  first_cancel: Millis?,  // the earliest time at which the script cancels it
   pub readonly stage: Stage = :running,
   next_step: Size = 0,
   version: Int = 0,         // of its latest promise
@@ -29,6 +30,7 @@ pub type Workflow {
   // It gives no promise while it could still fail by itself, or be canceled.
   claim if @stage == :running { @shared is none }
   claim every method { may_follow(old @stage, @stage) }
+  claim every method { @first_cancel == old @first_cancel }
 
 // A finished workflow stays finished, and one that has begun to unwind never finishes.
 spec fn may_follow(before: Stage, after: Stage) -> Bool {
@@ -41,14 +43,23 @@ spec fn may_follow(before: Stage, after: Stage) -> Bool {
 }
 
 pub fn Workflow.start(plan: Plan, id: WorkflowId, edit effects: Effects) -> Workflow {
+  claim every now: Time {
+    result.is_canceled_before(now) == any time in plan.workflows[id].cancel_times { time < now }
+  }
+
   effects.notify(id, :wake)
   for time in id.cancel_times { effects.notify_after(time, id, :cancel) }
 
   steps = Map.of(plan.workflows[id].created(), resource => (resource, StepState.new(resource)))
-  Workflow { id, steps, promises: Promises.new(id) }
+  Workflow { id, steps, promises: Promises.new(id), first_cancel: id.cancel_times.min() }
 }
 
-pub fn Workflow.handle(edit self, plan: Plan, notice: Notice, edit effects: Effects) {
+pub fn Workflow.handle(edit self, plan: Plan, notice: Notice, now: Time, edit effects: Effects) {
+  // Once a cancel's time has passed, a running workflow gets no further, whatever it hears first.
+  claim if old @stage == :running and @is_canceled_before(now) {
+    @stage is :unwinding | :unwound and @next_step == old @next_step
+  }
+
   // A cancel stops a workflow that's running, and never breaks a promise.
   claim if notice is :cancel {
     if old @stage == :running { @stage is :unwinding | :unwound } else { @stage == old @stage }
@@ -73,6 +84,10 @@ pub fn Workflow.handle(edit self, plan: Plan, notice: Notice, edit effects: Effe
     }
     :promise(promise) => if @stage == :waiting { @gather(promise, edit effects) }
   }
+}
+
+fn Workflow.is_canceled_before(self, now: Time) -> Bool {
+  @first_cancel is some(time) and time < now
 }
 
 fn Workflow.run_next_step(edit self, plan: Plan, edit effects: Effects) {
