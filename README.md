@@ -39,7 +39,7 @@ rule, 2 for a wrong script or option, and 3 if the output couldn't be written.
 | `create KIND NAME on SERVICE [using RESOURCE...]` | A step, which waits until what it uses exists |
 | `wait MS` | A step that takes that many simulated milliseconds |
 | `fail` | A step that fails, so the workflow is unwound |
-| `cancel WORKFLOW at MS` | Unwinds the workflow, unless its last step is done by then |
+| `cancel WORKFLOW at MS` | Unwinds the workflow, even if its service is down, unless its last step is done by then |
 | `crash SERVICE at MS for MS` | Takes a service down, and restarts it from its journal |
 
 `#` begins a comment, indentation is ignored, and a name can be used above its declaration.
@@ -51,7 +51,8 @@ rule, 2 for a wrong script or option, and 3 if the output couldn't be written.
   It leaves the old one only once it has moved, or been removed itself.
 - **A workflow** (src/workflow.stet) is unwound if a step finds no substitute, which evicts its own
   users in turn. After its last step, it finishes once all that it relies on have promised not to
-  fail (src/promises.stet), so workflows that rely on each other can finish too.
+  fail (src/promises.stet), so workflows that rely on each other can finish too. It looks at the
+  clock before it handles any message, so nothing can overtake a cancel whose time has passed.
 - **A node** (src/node.stet) journals each message and resends until it's acknowledged. A crash loses
   all but the journal. Creating or removing a resource is taken to be atomic with its journal entry.
 
@@ -68,6 +69,9 @@ workflows that all rely on one another take 3 seconds and 700 MB.
 - A workflow has no promise to give while it's running. It has finished only if it holds one from
   each workflow that its own leads to. That promises name the right workflows is only tested.
 - An eviction alone never unwinds a workflow, and a cancel unwinds only one that's running.
+- A workflow that's still running after the time of a cancel begins to unwind at its next message,
+  whatever that is, and begins no further step. That it's told the right time, gets a message after a
+  restart and gives the cancel as its reason is only tested.
 
 **Checked on every run.** A service panics rather than unwind a finished workflow, or finish one that
 it has begun to unwind. An audit (src/audit.stet), which shares only the script's plan with the
@@ -76,4 +80,4 @@ services, checks their events against all eight rules in NOTES.md, and stops at 
 **Only tested:** that a service's messages and events match its records, that the services keep the
 eight rules together, that every run ends, the journal and resending, the parser and the report. Ten
 small scripts are run with their messages in every possible order. Random scripts are run with random
-faults, and compared with a model of who should be unwound.
+faults, and compared with a model of who should be unwound, and with the times of their cancels.

@@ -2,8 +2,8 @@
 //
 // A message is sent again until it's acknowledged, and a repeat is ignored. Each packet that
 // changes anything is written to the journal before it's answered. The rules are deterministic, so
-// reading the journal back rebuilds all that a crash lost, including the messages that were still
-// to send.
+// reading the journal back, each packet with the time at which it came, rebuilds all that a crash
+// lost, including the messages that were still to send.
 import ./plan { Plan, ServiceId, Time }
 import ./protocol { Effects, Event, Message }
 import ./service { Service }

@@ -67,8 +67,13 @@ pub fn Workflow.handle(edit self, plan: Plan, notice: Notice, now: Time, edit ef
 
   // It isn't unwound by an eviction alone, or by another workflow's asking or promising.
   claim if notice is :for_step(_, :evicted(_)) | :ask_promise(_) | :promise(_) {
-    @stage == old @stage or @stage == :finished
+    @stage == old @stage
+      or @stage == :finished
+      or (old @stage == :running and @is_canceled_before(now))
   }
+
+  // After a restart, anything may come ahead of a cancel that fell due in the outage.
+  if @stage == :running and @is_canceled_before(now) { @unwind(plan, :canceled, edit effects) }
 
   match notice {
     :for_step(resource, reply) => @pass_to_step(plan, resource, reply, edit effects)

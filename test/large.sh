@@ -31,3 +31,6 @@ for shape in forward backward ring; do
 done
 
 expect_count rescue fail rescued 9999
+
+# The cancel and the end of the wait both fall in an outage.
+expect_count forward "cancel w0 at 99000000\ncrash s0 at 98000000 for 9000000" unwound 10000
