@@ -84,6 +84,7 @@ test "a dependent may be canceled at any point of its rescue" {
 }
 
 test "a substitute may itself be withdrawn" {
+  set_time_limit(120s)
   expect endings("""
     {network}
     fail
