@@ -15,6 +15,10 @@ const stacks = """
     create proxy outer on s using inner
     create proxy spare on s using layered
     create proxy outermost on s using outer
+    create cache left on s
+    create cache right on s
+    create cache both on s using left right
+    create cache single on s using left
   """
 
 fn substitutes(lost: Str, user: Str) -> Text {
@@ -35,6 +39,11 @@ test "any resource of the same kind is a substitute, unless the step names it al
 test "a proxy may move to another proxy, but not to itself or to one that rests on it" {
   expect substitutes("inner", "outer") == "spare"
   expect substitutes("outer", "outermost") == "inner spare"
+}
+
+test "a stack is as tall as its tallest part, however many parts it has" {
+  expect substitutes("left", "both") == ""
+  expect substitutes("left", "single") == "right"
 }
 
 test "each provider of a kind is listed once, in the order of the services" {

@@ -144,6 +144,51 @@ fn Made.survives(self, unwound: Set<Int>) -> Bool {
   not (@owner is some(owner) and unwound.has(owner))
 }
 
+// Whether one kind is the other, or rests on it directly or through the third.
+fn leads_to(made: [Made], upper: Int, lower: Int) -> Bool {
+  var reached = Set.of([upper])
+  for _ in 0..2 {
+    for each in made {
+      if reached.has(each.kind) { reached.extend(each.needs.map(need => made[need].kind)) }
+    }
+  }
+
+  reached.has(lower)
+}
+
+fn share_loop(made: [Made], one: Made, other: Made) -> Bool {
+  leads_to(made, one.kind, other.kind) and leads_to(made, other.kind, one.kind)
+}
+
+// The tallest stack beneath a resource, of the kinds that are in a loop with its own.
+fn stack_beneath(made: [Made], top: Made) -> Int {
+  looped = top.needs.filter(need => share_loop(made, top, made[need]))
+  looped.map(need => 1 + stack_beneath(made, made[need])).max() else 0
+}
+
+// The rule in NOTES.md for what may meet a need of this kind, worked out without the plan.
+fn can_supply(made: [Made], base: Made, kind: Int, user: Made) -> Bool {
+  base.kind == kind
+    and (not share_loop(made, base, user) or stack_beneath(made, base) < stack_beneath(made, user))
+}
+
+test "the substitutes are those that a model names, even where kinds form a loop" (seed: Int) {
+  var rng = random.new(seed)
+  for _ in 0..10 {
+    made = random_resources(edit rng, is_layered: false)
+    plan = script.parse(script_of(made, (_, _) => ""))
+    ids = List.filled_by(made.size, at => resource_named(plan, "r{at}"))
+    for at, user in made {
+      for lost in user.needs {
+        for other, candidate in made {
+          expect plan.is_substitute(ids[other], ids[lost], ids[at])
+            == (can_supply(made, candidate, made[lost].kind, user) and not user.needs.has(other))
+        }
+      }
+    }
+  }
+}
+
 // A workflow is unwound if it fails, or if one of its resources needs more of some kind than the
 // workflows that survive, and what exists from the start, can supply.
 fn model_of_unwound(made: [Made], failing: Set<Int>) -> Set<Int> {
@@ -152,7 +197,8 @@ fn model_of_unwound(made: [Made], failing: Set<Int>) -> Set<Int> {
     for each in made {
       for kind in 0..3 {
         wanted = each.needs.count(need => made[need].kind == kind)
-        left = made.count(other => other.kind == kind and other.survives(unwound))
+        if wanted == 0 { continue }
+        left = made.count(other => other.survives(unwound) and can_supply(made, other, kind, each))
         if left < wanted and each.owner is some(owner) { unwound.add(owner) }
       }
     }
@@ -165,8 +211,8 @@ test "if all is built before anything fails, just the workflows that a model nam
   seed: Int,
 ) {
   var rng = random.new(seed)
-  for _ in 0..10 {
-    made = random_resources(edit rng, is_layered: true)
+  for round in 0..20 {
+    made = random_resources(edit rng, is_layered: round < 10)
     failing = Set.of([rng.below(workflow_count), rng.below(workflow_count)])
     text = script_of(made, (workflow, is_last) => {
       if is_last and failing.has(workflow) { "wait 10000000\nfail" } else { "" }
