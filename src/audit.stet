@@ -9,6 +9,7 @@ pub table Breach     | message: Str {
   lent_when_closed   | "a resource that wasn't open accepted a user"
   unrecorded_use     | "a resource came to rest on one that it hadn't borrowed"
   incompatible       | "a resource came to rest on one of the wrong kind"
+  stacked_too_high   | "a resource came to rest on one that could come to rest on it"
   substitute_ignored | "a workflow was unwound although a substitute was open"
   out_of_turn        | "a step or a workflow did something twice, or out of turn"
   unrelated_touched  | "a workflow was disturbed for no reason"
@@ -108,7 +109,10 @@ fn is_withdrawn(plan: Plan, world: World, resource: ResourceId) -> Bool {
 fn check_use(plan: Plan, world: World, user: ResourceId, usual: ResourceId, base: ResourceId) {
   ensure(world.resources[base].borrowers.has(user), :unrecorded_use)
   ensure(base.kind == usual.kind, :incompatible)
-  ensure(base == usual or is_withdrawn(plan, world, usual), :unrelated_touched)
+  ensure(world.stacks[base].can_carry(world.stacks[user]), :stacked_too_high)
+  if base == usual { return }
+  ensure(is_withdrawn(plan, world, usual), :unrelated_touched)
+  ensure(not user.needs.has(base), :incompatible)
 }
 
 fn check_unwinding(plan: Plan, world: World, workflow: WorkflowId, cause: Cause, now: Time) {
@@ -138,7 +142,8 @@ fn had_substitute(plan: Plan, world: World, user: ResourceId, lost: ResourceId) 
   for at, record in world.resources.items {
     candidate = ResourceId(at)
     if record.presence != :open or record.opened_at >= failed_at { continue }
-    if candidate.kind != lost.kind or candidate.height >= user.height { continue }
+    if candidate.kind != lost.kind { continue }
+    if not world.stacks[candidate].can_carry(world.stacks[user]) { continue }
     if not user.needs.has(candidate) and not record.borrowers.has(user) { return true }
   }
 

@@ -61,6 +61,89 @@ test "a substitute that was open before the failure can't be passed over" {
   expect audit([withdrawn, [:created(spare, []), stranded]]) succeeds
 }
 
+// Proxies rest on proxies here. `bare` has a shorter stack than `left`, and `right` doesn't.
+const proxies = script.parse("""
+  service s
+  workflow first on s
+    create proxy root on s
+    fail
+  workflow second on s
+    create proxy left on s using root
+  workflow third on s
+    create proxy right on s using root
+  workflow fourth on s
+    create proxy bare on s
+  """)
+
+const root = ResourceId(0)
+const left = ResourceId(1)
+const right = ResourceId(2)
+const bare = ResourceId(3)
+const left_built: List<Event> = [:lent(root, left), :created(left, [root])]
+const left_stranded = Event.unwinding(second, :stranded(left, root))
+
+// The services' heights are wiped, since the audit mustn't rely on them.
+fn audit_proxies(before_failure: [Event], after_failure: [Event]) {
+  var plan = copy proxies
+  for edit resource in plan.resources { resource.height = (0, 0) }
+
+  var events: List<Event> = [:created(root, []), :lent(root, right), :created(right, [root])]
+  events.extend(before_failure)
+  events.extend([:unwinding(first, :failed), :closed(root)])
+  events.extend(after_failure)
+
+  audit_of(plan, events)
+}
+
+test "where kinds form a loop, only a substitute with a shorter stack can't be passed over" {
+  expect audit_proxies(left_built, [left_stranded]) succeeds
+  expect audit_proxies(left_built + [:created(bare, [])], [left_stranded]) fails :substitute_ignored
+}
+
+test "a resource can't move to one that could come to rest on it, or be created there" {
+  expect audit_proxies(left_built, [
+    :lent(right, left),
+    :moved(left, root, right),
+  ]) fails :stacked_too_high
+  expect audit_proxies(left_built, [
+    :lent(left, left),
+    :moved(left, root, left),
+  ]) fails :stacked_too_high
+  expect audit_proxies([], [:lent(right, left), :created(left, [right])]) fails :stacked_too_high
+
+  borrowed: List<Event> = [:created(bare, []), :lent(bare, left)]
+  expect audit_proxies(left_built, borrowed + [:moved(left, root, bare)]) succeeds
+  expect audit_proxies([], borrowed + [:created(left, [bare])]) succeeds
+}
+
+// The first two resources are `lan` and `web`, as in `example`.
+const two_networks = script.parse("""
+  service s
+  workflow first on s
+    create network lan on s
+    fail
+  workflow second on s
+    create server web on s using lan wan
+  existing network spare on s
+  existing network wan on s
+  """)
+
+const wan = ResourceId(3)
+
+fn audit_of(plan: Plan, events: [Event]) {
+  var world = World.new(plan)
+  for event in events { observe(plan, edit world, event, now: 0) }
+}
+
+test "what a step names already is no substitute" {
+  before: List<Event> = [:created(lan, []), :lent(wan, web), :lent(spare, web)]
+  expect audit_of(two_networks, before + withdrawn + [:created(web, [spare, wan])]) succeeds
+  expect audit_of(
+    two_networks,
+    before + withdrawn + [:created(web, [wan, spare])],
+  ) fails :incompatible
+}
+
 test "nothing is done or undone twice" {
   expect audit([[:created(lan, [])]]) fails :out_of_turn
   expect audit([

@@ -5,6 +5,7 @@ import ./plan { Plan, Time, WorkflowId }
 import ./protocol { Event }
 import ./script
 import ./simulation { Faults, Run }
+import ./stacks
 
 type Made { owner: Int?, kind: Int, needs: List<Int> }
 
@@ -172,17 +173,25 @@ fn can_supply(made: [Made], base: Made, kind: Int, user: Made) -> Bool {
     and (not share_loop(made, base, user) or stack_beneath(made, base) < stack_beneath(made, user))
 }
 
-test "the substitutes are those that a model names, even where kinds form a loop" (seed: Int) {
+test "the services and the audit agree with a model on what may stand in, even in a loop" (
+  seed: Int,
+) {
   var rng = random.new(seed)
   for _ in 0..10 {
     made = random_resources(edit rng, is_layered: false)
     plan = script.parse(script_of(made, (_, _) => ""))
     ids = List.filled_by(made.size, at => resource_named(plan, "r{at}"))
+    measured = stacks.measure(plan)
     for at, user in made {
       for lost in user.needs {
         for other, candidate in made {
+          is_fit = can_supply(made, candidate, made[lost].kind, user)
           expect plan.is_substitute(ids[other], ids[lost], ids[at])
-            == (can_supply(made, candidate, made[lost].kind, user) and not user.needs.has(other))
+            == (is_fit and not user.needs.has(other))
+
+          if candidate.kind == made[lost].kind {
+            expect measured[ids[other]].can_carry(measured[ids[at]]) == is_fit
+          }
         }
       }
     }

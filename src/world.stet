@@ -1,7 +1,8 @@
 // What an observer who sees every event knows. No node can see this. It's for the audit and the
-// report, and so it's worked out from the events alone.
+// report, and so it's worked out from the script and the events alone.
 import ./plan { Plan, ResourceId, WorkflowId }
 import ./protocol { Cause, Event }
+import ./stacks { Stack }
 
 pub type Presence = absent | open | closing | removed
 
@@ -24,6 +25,7 @@ pub data WorkflowRecord {
 pub type World {
   pub readonly resources: SideTable<ResourceId, ResourceRecord>,
   pub readonly workflows: SideTable<WorkflowId, WorkflowRecord>,
+  pub readonly stacks: SideTable<ResourceId, Stack>,
   pub readonly removals: List<ResourceId> = [],  // in order
   ticks: Int = 0,  // This orders each `opened_at` against each `unwinding_since`.
 }
@@ -34,6 +36,7 @@ pub fn World.new(plan: Plan) -> World {
       ResourceRecord { presence: if resource.owner is none { :open } else { :absent } }
     }),
     workflows: SideTable.filled(plan.workflows, WorkflowRecord {}),
+    stacks: stacks.measure(plan),
   }
 }
 
