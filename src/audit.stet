@@ -139,13 +139,16 @@ fn check_unwinding(plan: Plan, world: World, workflow: WorkflowId, cause: Cause,
 fn had_substitute(plan: Plan, world: World, user: ResourceId, lost: ResourceId) -> Bool {
   culprit = lost.owner else panic("only a workflow's resource is withdrawn")
   failed_at = world.workflows[culprit].unwinding_since
+  var borrowed = 0
   for at, record in world.resources.items {
     candidate = ResourceId(at)
     if record.presence != :open or record.opened_at >= failed_at { continue }
-    if candidate.kind != lost.kind { continue }
+    if candidate.kind != lost.kind or user.needs.has(candidate) { continue }
     if not world.stacks[candidate].can_carry(world.stacks[user]) { continue }
-    if not user.needs.has(candidate) and not record.borrowers.has(user) { return true }
+    if not record.borrowers.has(user) { return true }
+    borrowed += 1
   }
 
-  false
+  // Those that it has borrowed are only spoken for if it has as many other losses to make good.
+  borrowed >= user.needs.count(need => need.kind == lost.kind and is_withdrawn(plan, world, need))
 }

@@ -144,6 +144,21 @@ test "what a step names already is no substitute" {
   ) fails :incompatible
 }
 
+test "a substitute that was borrowed has to be used, unless another loss took it" {
+  expect audit([
+    [:created(spare, [])],
+    withdrawn,
+    [:lent(spare, web), stranded],
+  ]) fails :substitute_ignored
+
+  events: List<Event> = [:created(lan, []), :unwinding(first, :failed), :lent(spare, web), stranded]
+  expect audit_of(two_networks, events) fails :substitute_ignored
+
+  var both_lost = copy two_networks
+  both_lost.resources[wan].owner = first
+  expect audit_of(both_lost, events) succeeds
+}
+
 test "nothing is done or undone twice" {
   expect audit([[:created(lan, [])]]) fails :out_of_turn
   expect audit([
