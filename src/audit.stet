@@ -1,6 +1,6 @@
 // Checks a run against the rules in NOTES.md, one event at a time. It calls none of the nodes'
 // code, so that a mistake there isn't repeated here.
-import ./plan { Plan, ResourceId, Time, WorkflowId }
+import ./plan { Plan, ResourceId, Step, Time, WorkflowId }
 import ./protocol { Cause, Event }
 import ./world { World }
 
@@ -14,7 +14,7 @@ pub table Breach     | message: Str {
   out_of_turn        | "a step or a workflow did something twice, or out of turn"
   unrelated_touched  | "a workflow was disturbed for no reason"
   finish_undone      | "a finished workflow, or something that it rests on, was undone"
-  cancel_lost        | "a workflow ran its last step after it was canceled"
+  cancel_lost        | "a workflow carried on after it was canceled"
   never_ended        | "a workflow never ended"
   left_behind        | "a resource or a hold was left behind"
 }
@@ -22,7 +22,7 @@ pub table Breach     | message: Str {
 // Adds the event to the world, unless it breaks a rule.
 pub fn observe(plan: Plan, edit world: World, event: Event, now: Time) fails Breach {
   check_event(plan, world, event, now)
-  world.apply(event)
+  world.apply(plan, event, now)
 }
 
 // Checks a world in which nothing more will happen.
@@ -44,7 +44,12 @@ fn check_event(plan: Plan, world: World, event: Event, now: Time) {
   match event {
     :created(resource, rests_on) => {
       ensure(world.resources[resource].presence == :absent, :out_of_turn)
-      ensure(resource.owner is some(owner) and not has_ended(world, owner), :out_of_turn)
+      owner = resource.owner else fail Breach.out_of_turn
+      ensure(not has_ended(world, owner), :out_of_turn)
+      ensure(is_its_turn(plan, world, owner, :create(resource), now), :out_of_turn)
+
+      // It may have been asked for long ago, so it only has to have been possible to ask in time.
+      check_no_cancel_before(world, owner, world.next_turn(plan, owner).earliest_start)
       ensure(Set.of(rests_on).size == resource.needs.size == rests_on.size, :incompatible)
       for at, base in rests_on { check_use(plan, world, resource, resource.needs[at], base) }
     }
@@ -75,9 +80,9 @@ fn check_event(plan: Plan, world: World, event: Event, now: Time) {
     }
     :waiting(workflow) => {
       ensure(world.workflows[workflow].status == :running, :out_of_turn)
-      ensure(not workflow.steps.has(:give_up), :out_of_turn)
+      ensure(is_its_turn(plan, world, workflow, none, now), :out_of_turn)
       ensure(plan.workflows[workflow].created().all(each => world.exists(each)), :out_of_turn)
-      ensure(workflow.cancel_times.all(time => time >= now), :cancel_lost)
+      check_no_cancel_before(world, workflow, now)
     }
     :finished(workflow) => {
       ensure(world.workflows[workflow].status == :waiting, :out_of_turn)
@@ -93,8 +98,24 @@ fn check_event(plan: Plan, world: World, event: Event, now: Time) {
     }
     :canceled_too_late(workflow) => {
       ensure(world.workflows[workflow].status is :waiting | :finished, :out_of_turn)
+      ensure(is_cancel_due(world, workflow, now), :out_of_turn)
     }
   }
+}
+
+// Whether the steps before `step` are all done, waits included. None stands for the end.
+fn is_its_turn(plan: Plan, world: World, workflow: WorkflowId, step: Step?, now: Time) -> Bool {
+  turn = world.next_turn(plan, workflow)
+  turn.step == step and turn.earliest_start <= now
+}
+
+fn is_cancel_due(world: World, workflow: WorkflowId, now: Time) -> Bool {
+  world.workflows[workflow].first_cancel is some(time) and time <= now
+}
+
+// In a tie, either may come first.
+fn check_no_cancel_before(world: World, workflow: WorkflowId, time: Time) {
+  ensure(not is_cancel_due(world, workflow, time - 1), :cancel_lost)
 }
 
 fn has_ended(world: World, workflow: WorkflowId) -> Bool {
@@ -119,11 +140,12 @@ fn check_unwinding(plan: Plan, world: World, workflow: WorkflowId, cause: Cause,
   status = world.workflows[workflow].status
   ensure(status != :finished, :finish_undone)
   ensure(status is :running | :waiting, :out_of_turn)
+  if status == :running and cause != :canceled { check_no_cancel_before(world, workflow, now) }
+
   match cause {
-    :failed => ensure(workflow.steps.has(:give_up), :unrelated_touched)
+    :failed => ensure(is_its_turn(plan, world, workflow, :give_up, now), :unrelated_touched)
     :canceled => {
-      is_due = workflow.cancel_times.any(time => time <= now)
-      ensure(status == :running and is_due, :unrelated_touched)
+      ensure(status == :running and is_cancel_due(world, workflow, now), :unrelated_touched)
     }
     :stranded(user, lost) => {
       is_needed = world.resources[lost].borrowers.has(user)

@@ -52,7 +52,7 @@ test "a substitute has to be borrowed, and of the same kind" {
   expect audit([withdrawn, [:created(spare, []), :moved(web, lan, spare)]]) fails :unrecorded_use
   expect audit([
     withdrawn,
-    [:created(disk, []), :lent(disk, web), :moved(web, lan, disk)],
+    [:created(spare, []), :created(disk, []), :lent(disk, web), :moved(web, lan, disk)],
   ]) fails :incompatible
 }
 
@@ -189,6 +189,70 @@ test "a cancel counts from its own time, and either may come first in a tie with
   expect audit_canceled(:unwinding(first, :canceled), now: each(100, 101)) succeeds
   expect audit_canceled(:waiting(first), now: each(99, 100)) succeeds
   expect audit_canceled(:waiting(first), now: each(101, 301)) fails :cancel_lost
+}
+
+// Audits events with their times. The ids are those of `example`.
+fn audit_timed(cancel_at: Time, events: [(Time, Event)]) {
+  plan = script.parse("""
+    service s
+    workflow first on s
+      create network lan on s
+      fail
+    workflow second on s
+      wait 20
+      wait 30
+      create server web on s using lan
+      create network spare on s
+      wait 40
+      fail
+    cancel second at {cancel_at}
+    """)
+
+  var world = World.new(plan)
+  for event in built[..2] { observe(plan, edit world, event, now: 0) }
+  for (time, event) in events { observe(plan, edit world, event, time) }
+}
+
+const web_created = Event.created(web, [lan])
+const spare_created = Event.created(spare, [])
+const second_failed = Event.unwinding(second, :failed)
+
+test "steps are done in order, and only once the waits before them are over" {
+  expect audit_timed(999, [(50, web_created), (50, spare_created), (90, second_failed)]) succeeds
+  expect audit_timed(999, [(49, web_created)]) fails :out_of_turn
+  expect audit_timed(999, [(50, spare_created)]) fails :out_of_turn
+  expect audit_timed(999, [(50, web_created), (90, second_failed)]) fails :unrelated_touched
+  expect audit_timed(999, [
+    (50, web_created),
+    (60, spare_created),
+    (99, second_failed),
+  ]) fails :unrelated_touched
+  expect audit_timed(999, [
+    (50, web_created),
+    (50, spare_created),
+    (90, :waiting(second)),
+  ]) fails :out_of_turn
+}
+
+test "a canceled workflow can't go on to fail, or be stranded" {
+  failing = [(50, web_created), (50, spare_created), (90, second_failed)]
+  expect audit_timed(90, failing) succeeds
+  expect audit_timed(89, failing) fails :cancel_lost
+
+  stranding = [(0, withdrawn[0]), (90, stranded)]
+  expect audit_timed(90, stranding) succeeds
+  expect audit_timed(89, stranding) fails :cancel_lost
+}
+
+test "a create may land after a cancel, but only if it could have been asked for before it" {
+  expect audit_timed(50, [(70, web_created)]) succeeds
+  expect audit_timed(49, [(70, web_created)]) fails :cancel_lost
+  expect audit_timed(70, [(70, web_created), (80, spare_created)]) succeeds
+  expect audit_timed(69, [(70, web_created), (80, spare_created)]) fails :cancel_lost
+}
+
+test "only a cancel that's due can be too late" {
+  expect audit([[:canceled_too_late(second)]]) fails :out_of_turn
 }
 
 test "a workflow can't finish on what's withdrawn, before or after" {

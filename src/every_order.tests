@@ -1,20 +1,31 @@
-// Runs small scripts with their messages in every possible order, under the audit. A wait or a
-// cancel is one more message here, so these cover every timing too. Cancels are all at 0 ms, and
+// Runs small scripts with their messages in every possible order, under the audit. Any message
+// may be held up, so the scripts need no waits to cover every timing. Cancels are all at 0 ms, and
 // the clock may pass that at any point, as it does when an outage holds one up.
 import ./audit
 import ./plan { Plan, ServiceId, Time }
 import ./protocol { Effects, Message }
 import ./script
 import ./service { Service }
-import ./world { Presence, World }
+import ./world { World }
 
 type State { services: List<Service>, world: World, in_flight: List<Int>, now: Time = 0 }
 
 type Explorer {
   plan: Plan,
   messages: Set<Message> = Set(),  // A message is known by its position here.
-  seen: Map<(List<Int>, List<(Presence, Int)>), List<State>> = Map(),
+  seen: Map<List<Int>, List<State>> = Map(),
   to_visit: List<State> = [],
+}
+
+// Equal worlds have the same outline, and few others do, which saves comparing most of them.
+fn outline(world: World) -> List<Int> {
+  var numbers = world.removals.map(resource => Int(resource))
+  for each in world.resources.items {
+    numbers.extend([Int(each.presence), each.borrowers.size, each.opened_at])
+  }
+
+  for each in world.workflows.items { numbers.extend([each.created_at, each.unwinding_since]) }
+  numbers
 }
 
 fn Explorer.reach(edit self, take state: State, effects: Effects) {
@@ -25,8 +36,7 @@ fn Explorer.reach(edit self, take state: State, effects: Effects) {
   }
 
   state.in_flight.sort()
-  outline = state.world.resources.items.map(record => (record.presence, record.borrowers.size))
-  edit alike = @seen.get_or_insert((state.in_flight, outline), [])
+  edit alike = @seen.get_or_insert(state.in_flight + [state.now] + outline(state.world), [])
   if not alike.has(state) {
     alike.push(state)
     @to_visit.push(state)

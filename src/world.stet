@@ -1,6 +1,6 @@
 // What an observer who sees every event knows. No node can see this. It's for the audit and the
 // report, and so it's worked out from the script and the events alone.
-import ./plan { Plan, ResourceId, WorkflowId }
+import ./plan { Millis, Plan, ResourceId, Step, Time, WorkflowId }
 import ./protocol { Cause, Event }
 import ./stacks { Stack }
 
@@ -17,7 +17,10 @@ pub data ResourceRecord {
 pub type Status = running | waiting | finished | unwinding(Cause) | unwound(Cause)
 
 pub data WorkflowRecord {
+  first_cancel: Millis?,
   status: Status = :running,
+  steps_seen: Size = 0,  // up to and including its latest `create`
+  created_at: Time = 0,  // when that was
   unwinding_since: Int = 0,
   was_canceled_too_late: Bool = false,
 }
@@ -35,7 +38,9 @@ pub fn World.new(plan: Plan) -> World {
     resources: SideTable.filled_by(plan.resources, resource => {
       ResourceRecord { presence: if resource.owner is none { :open } else { :absent } }
     }),
-    workflows: SideTable.filled(plan.workflows, WorkflowRecord {}),
+    workflows: SideTable.filled_by(plan.workflows, workflow => {
+      WorkflowRecord { first_cancel: workflow.cancel_times.min() }
+    }),
     stacks: stacks.measure(plan),
   }
 }
@@ -44,8 +49,22 @@ pub fn World.exists(self, resource: ResourceId) -> Bool {
   @resources[resource].presence is :open | :closing
 }
 
+// A workflow's next step that an observer can see, which is any but a `wait`. If `step` is none,
+// there are no more.
+pub data Turn { step: Step?, position: Size, earliest_start: Time }
+
+pub fn World.next_turn(self, plan: Plan, workflow: WorkflowId) -> Turn {
+  var position = @workflows[workflow].steps_seen, earliest_start = @workflows[workflow].created_at
+  while workflow.steps.get(position) is some(:wait(length)) {
+    position += 1
+    earliest_start += length
+  }
+
+  Turn { step: workflow.steps.get(position), position, earliest_start }
+}
+
 // The event has to have passed the audit.
-pub fn World.apply(edit self, event: Event) {
+pub fn World.apply(edit self, plan: Plan, event: Event, now: Time) {
   match event {
     :created(resource, rests_on) => {
       edit record = @resources[resource]
@@ -53,6 +72,10 @@ pub fn World.apply(edit self, event: Event) {
       record.rests_on = rests_on
       record.opened_at = @ticks
       for base in rests_on { @resources[base].dependents.add(resource) }
+
+      owner = resource.owner else panic("the audit checks each create")
+      @workflows[owner].steps_seen = @next_turn(plan, owner).position + 1
+      @workflows[owner].created_at = now
     }
     :lent(resource, user) => @resources[resource].borrowers.add(user)
     :released(resource, user) => @resources[resource].borrowers.swap_remove(user)
