@@ -14,6 +14,7 @@ pub table Breach     | message: Str {
   out_of_turn        | "a step or a workflow did something twice, or out of turn"
   unrelated_touched  | "a workflow was disturbed for no reason"
   finish_undone      | "a finished workflow, or something that it rests on, was undone"
+  finished_early     | "a workflow finished while one that it rests on could still fail"
   cancel_lost        | "a workflow carried on after it was canceled"
   never_ended        | "a workflow never ended"
   left_behind        | "a resource or a hold was left behind"
@@ -86,9 +87,10 @@ fn check_event(plan: Plan, world: World, event: Event, now: Time) {
     }
     :finished(workflow) => {
       ensure(world.workflows[workflow].status == :waiting, :out_of_turn)
-      for resource in plan.workflows[workflow].created() {
-        bases = world.resources[resource].rests_on
-        ensure(not bases.any(base => is_withdrawn(plan, world, base)), :finish_undone)
+      for each in world.foundations(plan, workflow) {
+        status = world.workflows[each].status
+        ensure(status is not :unwinding(_) | :unwound(_), :finish_undone)
+        ensure(status != :running, :finished_early)
       }
     }
     :unwinding(workflow, cause) => check_unwinding(plan, world, workflow, cause, now)

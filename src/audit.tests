@@ -256,8 +256,37 @@ test "only a cancel that's due can be too late" {
 }
 
 test "a workflow can't finish on what's withdrawn, before or after" {
-  expect audit([[:finished(second)], withdrawn]) fails :finish_undone
+  expect audit([[:finished(second)], withdrawn]) fails :finished_early
   expect audit([withdrawn, [:finished(second)]]) fails :finish_undone
+
+  // The audit wouldn't let it finish here, so this goes around it.
+  var world = audit([])
+  world.apply(example, :finished(second), now: 0)
+  observe(example, edit world, withdrawn[0], now: 0)
+  expect observe(example, edit world, withdrawn[1], now: 0) fails :finish_undone
+  expect observe(example, edit world, stranded, now: 0) fails :finish_undone
+}
+
+test "a workflow can't finish while one that it rests on through another is running" {
+  chain = script.parse("""
+    service s
+    workflow first on s
+      create network lan on s
+    workflow second on s
+      create server web on s using lan
+    workflow third on s
+      create app blog on s using web
+    cancel first at 0
+    """)
+
+  blog = ResourceId(2)
+  before = built + [:lent(web, blog), :created(blog, [web]), :waiting(third)]
+  expect audit_of(chain, before + [:finished(third)]) fails :finished_early
+  expect audit_of(chain, before + [:waiting(first), :finished(third)]) succeeds
+  expect audit_of(
+    chain,
+    before + [:unwinding(first, :canceled), :finished(third)],
+  ) fails :finish_undone
 }
 
 test "every workflow has to end, with nothing left behind" {

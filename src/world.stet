@@ -1,5 +1,6 @@
 // What an observer who sees every event knows. No node can see this. It's for the audit and the
 // report, and so it's worked out from the script and the events alone.
+import graph
 import ./plan { Millis, Plan, ResourceId, Step, Time, WorkflowId }
 import ./protocol { Cause, Event }
 import ./stacks { Stack }
@@ -23,6 +24,7 @@ pub data WorkflowRecord {
   created_at: Time = 0,  // when that was
   unwinding_since: Int = 0,
   was_canceled_too_late: Bool = false,
+  is_beneath_finished: Bool = false,
 }
 
 pub type World {
@@ -63,6 +65,15 @@ pub fn World.next_turn(self, plan: Plan, workflow: WorkflowId) -> Turn {
   Turn { step: workflow.steps.get(position), position, earliest_start }
 }
 
+// A workflow and all that it rests on, directly or through others. Those that are beneath a
+// finished one already are left out, so that a run visits each only once.
+pub fn World.foundations(self, plan: Plan, workflow: WorkflowId) -> Set<WorkflowId> {
+  graph.reachable([workflow], user => {
+    bases = plan.workflows[user].created().flat_map(resource => copy @resources[resource].rests_on)
+    bases.filter_map(base => base.owner).filter(owner => not @workflows[owner].is_beneath_finished)
+  })
+}
+
 // The event has to have passed the audit.
 pub fn World.apply(edit self, plan: Plan, event: Event, now: Time) {
   match event {
@@ -95,7 +106,10 @@ pub fn World.apply(edit self, plan: Plan, event: Event, now: Time) {
       @removals.push(resource)
     }
     :waiting(workflow) => @workflows[workflow].status = :waiting
-    :finished(workflow) => @workflows[workflow].status = :finished
+    :finished(workflow) => {
+      @workflows[workflow].status = :finished
+      for each in @foundations(plan, workflow) { @workflows[each].is_beneath_finished = true }
+    }
     :unwinding(workflow, cause) => {
       @ticks += 1
       @workflows[workflow].status = :unwinding(cause)
