@@ -4,7 +4,7 @@
 // Once the resource may exist, the step lets go of something only after the host has confirmed that
 // the resource has moved or is gone. That is what puts removals in a safe order.
 import ./plan { Plan, ResourceId }
-import ./protocol { Effects, Need, Reply }
+import ./protocol { Effects, Message, Need, Reply }
 
 pub type Stage = planned | borrowing | creating | done | undoing | undone
 
@@ -24,6 +24,59 @@ pub type StepState {
   links: Map<ResourceId, Link> = Map(),  // by the resource that the script names
   evictions: Set<ResourceId> = Set(),    // These are kept, since one can overtake its grant.
 }
+  claim every _, link in @links { link.suits(@stage) }
+
+  // No resource is held twice, so letting go of it for one need can't take it from another.
+  claim every one, first in @links {
+    every other, second in @links {
+      every base: ResourceId {
+        if first.holds(base) and second.holds(base) { one == other }
+      }
+    }
+  }
+
+spec fn Link.suits(self, stage: Stage) -> Bool {
+  match self {
+    :requested => stage is :borrowing | :undoing
+    :holding(_) => stage is not :planned | :undone
+    :searching(search) => stage is :borrowing | :undoing or (stage == :done and search.is_held)
+    :moving(from, to) => stage is :done | :undoing and from != to
+  }
+}
+
+spec fn Link.holds(self, base: ResourceId) -> Bool {
+  match self {
+    :requested => false
+    :holding(held) => held == base
+    :searching(search) => search.is_held and search.lost == base
+    :moving(from, to) => from == base or to == base
+  }
+}
+
+pub spec fn StepState.holds(self, base: ResourceId) -> Bool {
+  any _, link in @links { link.holds(base) }
+}
+
+// What a step may send, by the state that it's left in. It only puts its resource on what it holds,
+// and only releases what it no longer holds.
+pub spec fn StepState.may_send(self, message: Message) -> Bool {
+  :to_host(_, request) = message else return false
+  match request {
+    :borrow(need) | :find_substitute(need) => need.user == @resource
+    :release(base, user) => user == @resource and not @holds(base)
+    :create(resource, bases) => {
+      resource == @resource and @stage == :creating and every base in bases { @holds(base) }
+    }
+    :move(need, from, to) => need.user == @resource and @links.get(need.named) == :moving(from, to)
+    :undo(resource) => resource == @resource and @stage == :undoing
+  }
+}
+
+// Whether the host's reply shows that the step's resource isn't on `base`, and never will be.
+spec fn StepState.has_left(self, base: ResourceId, reply: Reply) -> Bool {
+  reply is :undone
+    or (reply is :moved(named) and @links.get(named) is some(:moving(from, _)) and from == base)
+}
 
 // What a reply means for the step's workflow.
 pub type News = done | moved | stranded(lost: ResourceId) | undone
@@ -32,6 +85,10 @@ pub fn StepState.new(resource: ResourceId) -> StepState { StepState { resource }
 
 pub fn StepState.begin(edit self, plan: Plan, edit effects: Effects) {
   require @stage == :planned
+  claim @stage is :borrowing | :creating
+  claim every message in effects.messages {
+    (old effects.messages).has(message) or @may_send(message)
+  }
 
   @stage = :borrowing
   for named in plan.resources[@resource].needs {
@@ -45,12 +102,35 @@ pub fn StepState.begin(edit self, plan: Plan, edit effects: Effects) {
 // A step that never began is undone too, so that nobody waits for its resource any longer.
 pub fn StepState.undo(edit self, plan: Plan, edit effects: Effects) {
   require not @is_called_off()
+  claim every message in effects.messages {
+    (old effects.messages).has(message) or @may_send(message)
+  }
+
+  claim @stage == :undoing and identical(@links, old @links)
 
   @stage = :undoing
   effects.ask_host(plan, @resource, :undo(@resource))
 }
 
 pub fn StepState.handle(edit self, plan: Plan, reply: Reply, edit effects: Effects) -> News? {
+  claim every message in effects.messages {
+    (old effects.messages).has(message) or @may_send(message)
+  }
+
+  // From when it asks for its resource, it holds on to everything until the host says it has left.
+  claim every base: ResourceId {
+    if old @stage != :borrowing and (old self).holds(base) {
+      @holds(base) or (old self).has_left(base, reply)
+    }
+  }
+
+  // It never goes back to borrowing, so that covers all of the resource's life.
+  claim if @stage == :borrowing { old @stage == :borrowing }
+
+  if not @expects(reply) {
+    panic("a host only answers what it was asked, and lends nothing twice")
+  }
+
   if @is_called_off() { return @wind_down(plan, reply, edit effects) }
 
   var news: News? = none
@@ -85,6 +165,8 @@ pub fn StepState.handle(edit self, plan: Plan, reply: Reply, edit effects: Effec
 
 // Everything that the step has borrowed and not yet released.
 pub fn StepState.held(self) -> List<ResourceId> {
+  claim every base: ResourceId { result.has(base) == @holds(base) }
+
   var held = List<ResourceId>()
   for _, link in @links {
     match link {
@@ -100,6 +182,19 @@ pub fn StepState.held(self) -> List<ResourceId> {
 
 fn StepState.is_called_off(self) -> Bool { @stage is :undoing | :undone }
 
+fn StepState.expects(self, reply: Reply) -> Bool {
+  match reply {
+    :granted(named, granted) => @is_asking(named) and not @held().has(granted)
+    :refused(named) => @is_asking(named)
+    :created => @stage == :creating or @is_called_off()
+    :moved(_) | :undone | :evicted(_) => true
+  }
+}
+
+fn StepState.is_asking(self, named: ResourceId) -> Bool {
+  @is_called_off() or @links[named] is :requested | :searching(_)
+}
+
 fn StepState.need(self, named: ResourceId) -> Need { Need { user: @resource, named } }
 
 fn StepState.release(self, plan: Plan, held: ResourceId, edit effects: Effects) {
@@ -113,6 +208,8 @@ fn StepState.accept(
   granted: ResourceId,
   edit effects: Effects,
 ) {
+  proved require @stage is :borrowing | :done and not @holds(granted)
+
   if @links[named] is :searching(search) and search.is_held {
     if @stage == :done {
       @links[named] = :moving(search.lost, granted)
@@ -135,6 +232,9 @@ fn StepState.ask_next_provider(
   search: Search,
   edit effects: Effects,
 ) -> Bool {
+  proved require Link.searching(search).suits(@stage)
+  proved require if search.is_held { @links.get(named) is some(link) and link.holds(search.lost) }
+
   provider = plan.providers(named.kind).get(search.providers_asked) else return false
   @links[named] = :searching(Search { ..search, providers_asked: search.providers_asked + 1 })
   effects.messages.push(:to_host(provider, :find_substitute(@need(named))))
@@ -142,6 +242,8 @@ fn StepState.ask_next_provider(
 }
 
 fn StepState.advance(edit self, plan: Plan, edit effects: Effects) {
+  proved require not @is_called_off()
+
   // A move mustn't overtake the create, so evictions wait until that's confirmed.
   if @stage == :creating { return }
 

@@ -86,3 +86,11 @@ test "a grant that comes after the undo is handed back" {
   expect step.sends(:undone) == []
   expect step.sends(:granted(lan, lan)) == [east(:release(lan, web))]
 }
+
+test "a step stops at a reply that it didn't ask for, or at a second loan of what it holds" {
+  var step = step_after([:granted(lan, lan), :created])
+  expect not step.expects(each(Reply.granted(lan, spare), :refused(lan), :created))
+
+  _ = step.sends(:evicted(lan))
+  expect step.expects(:granted(lan, spare)) and not step.expects(:granted(lan, lan))
+}
