@@ -3,8 +3,8 @@
 //
 // Once the resource may exist, the step lets go of something only after the host has confirmed that
 // the resource has moved or is gone. That is what puts removals in a safe order.
-import ./plan { Plan, ResourceId }
-import ./protocol { Effects, Message, Need, Reply }
+import ./plan { Plan, ResourceId, ServiceId }
+import ./protocol { Effects, Message, Need, Reply, Request }
 
 pub type Stage = planned | borrowing | creating | done | undoing | undone
 
@@ -78,6 +78,32 @@ spec fn StepState.has_left(self, base: ResourceId, reply: Reply) -> Bool {
     or (reply is :moved(named) and @links.get(named) is some(:moving(from, _)) and from == base)
 }
 
+spec fn StepState.providers_asked(self, named: ResourceId) -> Int {
+  if @links.get(named) is some(:searching(search)) { search.providers_asked } else { 0 }
+}
+
+spec fn providers_of(plan: Plan, named: ResourceId) -> [ServiceId] {
+  resource = plan.resources.get(Int(named)) else return []
+  plan.hosts_by_kind.get(resource.kind) else []
+}
+
+// Whether the search for this need has just gone to the provider at `position`.
+spec fn StepState.has_asked(
+  self,
+  plan: Plan,
+  named: ResourceId,
+  position: Int,
+  effects: Effects,
+) -> Bool {
+  @providers_asked(named) == position + 1
+    and providers_of(plan, named).get(position) is some(provider)
+    and effects.messages.has(:to_host(provider, :find_substitute(Need { user: @resource, named })))
+}
+
+spec fn has_sent(effects: Effects, request: Request) -> Bool {
+  any message in effects.messages { message is :to_host(_, sent) and sent == request }
+}
+
 // What a reply means for the step's workflow.
 pub type News = done | moved | stranded(lost: ResourceId) | undone
 
@@ -126,6 +152,33 @@ pub fn StepState.handle(edit self, plan: Plan, reply: Reply, edit effects: Effec
 
   // It never goes back to borrowing, so that covers all of the resource's life.
   claim if @stage == :borrowing { old @stage == :borrowing }
+
+  // Whatever it has been lent, it either still holds or has just released.
+  claim every base: ResourceId {
+    if (old self).holds(base) or (reply is :granted(_, granted) and granted == base) {
+      @holds(base) or has_sent(effects, :release(base, @resource))
+    }
+  }
+
+  // It asks for its resource just once.
+  claim every message in effects.messages {
+    if message is :to_host(_, :create(_, _)) {
+      (old effects.messages).has(message) or old @stage == :borrowing
+    }
+  }
+
+  // It's stranded only when the last provider refuses.
+  claim if result is some(:stranded(_)) {
+    reply is :refused(named) and (old self).providers_asked(named) >= providers_of(plan, named).size
+  }
+
+  // A search skips no provider: it begins with the first, and goes on to the next at each refusal.
+  claim every named, link in @links {
+    if link is :searching(_) and (old @links).get(named) != link {
+      position = if reply == :refused(named) { (old self).providers_asked(named) } else { 0 }
+      @has_asked(plan, named, position, effects)
+    }
+  }
 
   if not @expects(reply) {
     panic("a host only answers what it was asked, and lends nothing twice")
@@ -243,6 +296,20 @@ fn StepState.ask_next_provider(
 
 fn StepState.advance(edit self, plan: Plan, edit effects: Effects) {
   proved require not @is_called_off()
+  claim @resource == old @resource
+  claim @stage == old @stage or (old @stage == :borrowing and @stage == :creating)
+  claim every base: ResourceId { @holds(base) == (old self).holds(base) }
+  claim every message in old effects.messages { effects.messages.has(message) }
+  claim every message in effects.messages {
+    (old effects.messages).has(message)
+      or (@may_send(message)
+        and (old @stage == :borrowing or message is not :to_host(_, :create(_, _))))
+  }
+
+  claim every named, link in old @links { link is :holding(_) or @links.get(named) == link }
+  claim every named, link in @links {
+    (old @links).get(named) == link or @has_asked(plan, named, 0, effects)
+  }
 
   // A move mustn't overtake the create, so evictions wait until that's confirmed.
   if @stage == :creating { return }
