@@ -1,7 +1,7 @@
 // The rules that a service follows for the resources that it hosts. It records who uses each one,
 // and when one is undone, it evicts those users and waits for the last of them to leave.
 import ./plan { Plan, ResourceId, ServiceId }
-import ./protocol { Effects, Need, Request }
+import ./protocol { Effects, Event, Message, Need, Reply, Request }
 import ./resource { Resource }
 
 pub type Host {
@@ -20,6 +20,39 @@ spec fn stays_withdrawn(before: Resource, after: Resource) -> Bool {
     :planned | :open => true
     :closing => after.stage is :closing | :removed and before.users.has_all(after.users)
     :removed | :skipped => after.stage == before.stage
+  }
+}
+
+// Whether the records bear out a reply. Steps let go of what they hold on the strength of these.
+spec fn Host.bears_out(self, message: Message) -> Bool {
+  :to_workflow(_, :for_step(step, reply)) = message else return false
+  match reply {
+    :granted(_, base) => @resources.get(base) is some(record) and record.users.has(step)
+    :created => @stage_of(step) == :open
+    :undone => @stage_of(step) is some(:removed | :skipped)
+    :evicted(base) => @stage_of(base) is some(:closing | :removed)
+    :moved(_) | :refused(_) => true
+  }
+}
+
+// Whether an event tells of a change that was really made. The audit and the report go by these.
+spec fn is_change(before: Host, after: Host, event: Event) -> Bool {
+  match event {
+    :created(id, _) => before.stage_of(id) == :planned and after.stage_of(id) == :open
+    :lent(id, user) => after.stage_of(id) == :open and after.resources[id].users.has(user)
+    :released(id, user) => after.resources.get(id) is some(record) and not record.users.has(user)
+    :moved(user, _, _) => after.stage_of(user) is some(:open | :closing)
+    :closed(id) => before.stage_of(id) == :open and after.stage_of(id) is some(:closing | :removed)
+    :removed(id) => before.stage_of(id) is some(:open | :closing) and after.stage_of(id) == :removed
+    else => false
+  }
+}
+
+spec fn Host.stage_of(self, id: ResourceId) -> resource.Stage? { @resources.get(id)?.stage }
+
+spec fn has_replied(effects: Effects, step: ResourceId, reply: Reply) -> Bool {
+  any message in effects.messages {
+    message is :to_workflow(_, :for_step(to, sent)) and to == step and sent == reply
   }
 }
 
@@ -49,6 +82,48 @@ pub fn Host.handle(edit self, plan: Plan, request: Request, edit effects: Effect
   // Only its own undo withdraws a resource.
   claim every id, before in old @resources {
     if before.stage == :open { request == :undo(id) or @resources[id].stage == :open }
+  }
+
+  claim every message in effects.messages {
+    (old effects.messages).has(message) or @bears_out(message)
+  }
+
+  claim every event in effects.events {
+    (old effects.events).has(event) or is_change(old self, self, event)
+  }
+
+  // A move is confirmed only to the step that asked for it, and only once it's made.
+  claim every message in effects.messages {
+    if message is :to_workflow(_, :for_step(step, :moved(named))) {
+      (old effects.messages).has(message)
+        or (request is :move(need, from, to)
+          and need == Need { user: step, named }
+          and effects.events.has(:moved(step, from, to)))
+    }
+  }
+
+  // A search is granted a substitute if there's one on offer here, and is otherwise refused.
+  claim if request is :find_substitute(need) {
+    if any id, record in old @resources { is_on_offer(plan, need, id, record) } {
+      any id, record in old @resources {
+        is_on_offer(plan, need, id, record)
+          and has_replied(effects, need.user, :granted(need.named, id))
+      }
+    } else {
+      has_replied(effects, need.user, :refused(need.named))
+    }
+  }
+
+  // Every user hears that a resource is closing.
+  claim if request is :undo(id) and (old self).stage_of(id) == :open {
+    every user in (old @resources)[id].users { has_replied(effects, user, :evicted(id)) }
+  }
+
+  // No removal goes unreported, to the audit or to the step that waits for it.
+  claim every id: ResourceId {
+    if @stage_of(id) == :removed and (old self).stage_of(id) != :removed {
+      effects.events.has(:removed(id)) and has_replied(effects, id, :undone)
+    }
   }
 
   match request {
@@ -143,6 +218,18 @@ fn Host.undo(edit self, plan: Plan, resource: ResourceId, edit effects: Effects)
 }
 
 fn Host.answer_early_users(edit self, plan: Plan, resource: ResourceId, edit effects: Effects) {
+  claim every id: ResourceId { @stage_of(id) == (old self).stage_of(id) }
+  claim every id, before in old @resources { @resources[id].users.has_all(before.users) }
+  claim every message in effects.messages {
+    (old effects.messages).has(message)
+      or (message is :to_workflow(_, :for_step(_, :granted(_, _) | :refused(_)))
+        and @bears_out(message))
+  }
+
+  claim every event in effects.events {
+    (old effects.events).has(event) or (event is :lent(_, _) and is_change(self, self, event))
+  }
+
   users = @early_users.swap_remove(resource) else return
   for user in users {
     @lend(plan, resource, Need { user, named: resource }, edit effects)
