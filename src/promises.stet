@@ -17,6 +17,7 @@ pub type Promises {
   pub readonly group: Set<WorkflowId>,    // the owner, and all that its promise leads to
   pub readonly missing: Set<WorkflowId>,  // the members whose promises haven't come
 }
+  claim every from, promise in @latest { promise.from == from }
   claim @group.has(@owner)
   claim every member in @group {
     @missing.has(member) or stays_within(@latest, member, @group)
@@ -28,6 +29,65 @@ spec fn stays_within(
   group: Set<WorkflowId>,
 ) -> Bool {
   latest.has(member) and every other in latest[member].relies_on { group.has(other) }
+}
+
+// Any course of events: the workflows that are ever unwound, and when each begins to be.
+pub type Failures = Map<WorkflowId, Size>
+
+// What a promise means: if its maker is unwound, then one that it names was unwound before.
+pub spec fn Promise.is_kept(self, failures: Failures) -> Bool {
+  time = failures.get(@from) else return true
+  any other in @relies_on { fails_before(failures, other, time) }
+}
+
+spec fn fails_before(failures: Failures, workflow: WorkflowId, time: Int) -> Bool {
+  failures.get(workflow) is some(earlier) and earlier < time
+}
+
+// Whether the owner can safely make this promise, on the strength of those that it has gathered.
+pub spec fn Promises.backs(self, summary: Promise) -> Bool {
+  summary.from == @owner
+    and not @missing.has(@owner)
+    and every other in @missing { summary.relies_on.has(other) }
+}
+
+// Such a promise is kept whenever those that were gathered are.
+pub proof fn summary_is_kept(promises: Promises, summary: Promise, failures: Failures) {
+  require promises.backs(summary), every _, each in promises.latest { each.is_kept(failures) }
+  claim summary.is_kept(failures)
+
+  if failures.get(promises.owner) is some(time) {
+    failure_comes_from_missing(promises, failures, promises.owner, time)
+  }
+}
+
+// With none missing, the owner is never unwound, unless a promise is broken.
+pub proof fn complete_means_safe(promises: Promises, failures: Failures) {
+  require promises.missing.is_empty(), every _, each in promises.latest { each.is_kept(failures) }
+  claim not failures.has(promises.owner)
+
+  if failures.get(promises.owner) is some(time) {
+    failure_comes_from_missing(promises, failures, promises.owner, time)
+  }
+}
+
+// Each failure leads to an earlier one in the group, until that's of a member who hasn't promised.
+proof fn failure_comes_from_missing(
+  promises: Promises,
+  failures: Failures,
+  member: WorkflowId,
+  time: Size,
+) {
+  require every _, each in promises.latest { each.is_kept(failures) }
+  require promises.group.has(member), not promises.missing.has(member), failures.get(member) == time
+  claim any other in promises.missing { fails_before(failures, other, time) }
+  decreases time
+
+  named = promises.latest[member].relies_on
+  if named.first_where(other => fails_before(failures, other, time)) is some(cause)
+      and not promises.missing.has(cause) {
+    failure_comes_from_missing(promises, failures, cause, failures[cause])
+  }
 }
 
 pub fn Promises.new(owner: WorkflowId) -> Promises {
@@ -48,6 +108,14 @@ pub fn Promises.record(edit self, promise: Promise) -> List<WorkflowId> {
   // No promise is made up.
   claim every from, kept in @latest {
     (from == promise.from and kept == promise) or (old @latest).get(from) == kept
+  }
+
+  // None is lost, except to a newer one from the same workflow.
+  claim every from, kept in old @latest { from == promise.from or @latest.get(from) == kept }
+  claim if (old @latest).get(promise.from) is some(earlier) and promise.version <= earlier.version {
+    @latest.get(promise.from) == earlier
+  } else {
+    @latest.get(promise.from) == promise
   }
 
   claim @owner == old @owner
