@@ -19,7 +19,7 @@ type Link =
 type Search { lost: ResourceId, is_held: Bool, providers_asked: Size = 0 }
 
 pub type StepState {
-  resource: ResourceId,
+  pub readonly resource: ResourceId,
   pub readonly stage: Stage = :planned,
   links: Map<ResourceId, Link> = Map(),  // by the resource that the script names
   evictions: Set<ResourceId> = Set(),    // These are kept, since one can overtake its grant.
@@ -55,6 +55,13 @@ spec fn Link.holds(self, base: ResourceId) -> Bool {
 
 pub spec fn StepState.holds(self, base: ResourceId) -> Bool {
   any _, link in @links { link.holds(base) }
+}
+
+// Whether it's done, and `base` is where the host last confirmed its resource to be.
+pub spec fn StepState.rests_on(self, base: ResourceId) -> Bool {
+  @stage == :done and any _, link in @links {
+    if link is :moving(from, _) { from == base } else { link.holds(base) }
+  }
 }
 
 // What a step may send, by the state that it's left in. It only puts its resource on what it holds,
@@ -139,6 +146,7 @@ pub fn StepState.undo(edit self, plan: Plan, edit effects: Effects) {
 }
 
 pub fn StepState.handle(edit self, plan: Plan, reply: Reply, edit effects: Effects) -> News? {
+  claim @resource == old @resource
   claim every message in effects.messages {
     (old effects.messages).has(message) or @may_send(message)
   }
@@ -158,6 +166,11 @@ pub fn StepState.handle(edit self, plan: Plan, reply: Reply, edit effects: Effec
     if (old self).holds(base) or (reply is :granted(_, granted) and granted == base) {
       @holds(base) or has_sent(effects, :release(base, @resource))
     }
+  }
+
+  // Its workflow hears whenever it comes to rest on something new.
+  claim every base: ResourceId {
+    if @rests_on(base) { (old self).rests_on(base) or result is some(:done | :moved) }
   }
 
   // It asks for its resource just once.
@@ -299,6 +312,10 @@ fn StepState.advance(edit self, plan: Plan, edit effects: Effects) {
   claim @resource == old @resource
   claim @stage == old @stage or (old @stage == :borrowing and @stage == :creating)
   claim every base: ResourceId { @holds(base) == (old self).holds(base) }
+  claim every base: ResourceId {
+    if @rests_on(base) { (old self).rests_on(base) }
+  }
+
   claim every message in old effects.messages { effects.messages.has(message) }
   claim every message in effects.messages {
     (old effects.messages).has(message)

@@ -26,6 +26,7 @@ pub type Workflow {
 }
   claim @promises.owner == @id
   claim if @stage == :finished { @promises.missing.is_empty() }
+  claim if @promises.latest.get(@id) is some(own) { own.version <= @version }
 
   // It gives no promise while it could still fail by itself, or be canceled.
   claim if @stage == :running { @shared is none }
@@ -40,6 +41,40 @@ spec fn may_follow(before: Stage, after: Stage) -> Bool {
     :unwinding => after is :unwinding | :unwound
     :finished | :unwound => after == before
   }
+}
+
+// Whether its own promise names the owner of everything that its resources rest on.
+spec fn Workflow.names_its_bases(self, plan: Plan) -> Bool {
+  own = @promises.latest.get(@id) else return false
+  every _, step in @steps {
+    every base: ResourceId {
+      if step.rests_on(base) and owner_of(plan, base) is some(owner) { own.relies_on.has(owner) }
+    }
+  }
+}
+
+spec fn owner_of(plan: Plan, resource: ResourceId) -> WorkflowId? {
+  plan.resources.get(Int(resource))?.owner
+}
+
+// Whether it shares, and has sent since `earlier`, no promise but the one that it had `shared`, and
+// summaries that are backed by those that it has gathered.
+spec fn Workflow.promises_soundly(
+  self,
+  shared: Promise?,
+  earlier: Effects,
+  effects: Effects,
+) -> Bool {
+  (@shared == shared or (@shared is some(summary) and @promises.backs(summary)))
+    and every message in effects.messages {
+      if message is :to_workflow(_, :promise(promise)) {
+        earlier.messages.has(message) or promise == shared or @promises.backs(promise)
+      }
+    }
+}
+
+spec fn Workflow.has_same_news_as(self, before: Workflow) -> Bool {
+  every from, kept in @promises.latest { from == @id or before.promises.latest.get(from) == kept }
 }
 
 pub fn Workflow.start(plan: Plan, id: WorkflowId, edit effects: Effects) -> Workflow {
@@ -72,6 +107,18 @@ pub fn Workflow.handle(edit self, plan: Plan, notice: Notice, now: Time, edit ef
       or (old @stage == :running and @is_canceled_before(now))
   }
 
+  // While it waits, and when it finishes, its own promise is up to date.
+  claim if old @stage == :running or (old @stage == :waiting and (old self).names_its_bases(plan)) {
+    if @stage is :waiting | :finished { @names_its_bases(plan) }
+  }
+
+  claim @promises_soundly(old @shared, old effects, effects)
+
+  // What it has gathered from others is what they sent.
+  claim every from, kept in @promises.latest {
+    from == @id or (old @promises.latest).get(from) == kept or notice == :promise(kept)
+  }
+
   // After a restart, anything may come ahead of a cancel that fell due in the outage.
   if @stage == :running and @is_canceled_before(now) { @unwind(plan, :canceled, edit effects) }
 
@@ -87,7 +134,10 @@ pub fn Workflow.handle(edit self, plan: Plan, notice: Notice, now: Time, edit ef
       @askers.push(asker)
       @tell(asker, edit effects)
     }
-    :promise(promise) => if @stage == :waiting { @gather(promise, edit effects) }
+    :promise(promise) => {
+      if promise.from == @id { panic("a workflow never asks for its own promise") }
+      if @stage == :waiting { @gather(promise, edit effects) }
+    }
   }
 }
 
@@ -97,6 +147,9 @@ fn Workflow.is_canceled_before(self, now: Time) -> Bool {
 
 fn Workflow.run_next_step(edit self, plan: Plan, edit effects: Effects) {
   require @stage == :running
+  claim if @stage is :waiting | :finished { @names_its_bases(plan) }
+  claim @promises_soundly(old @shared, old effects, effects)
+  claim @has_same_news_as(old self)
 
   step = plan.workflows[@id].steps.get(@next_step) else {
     @stage = :waiting
@@ -120,6 +173,14 @@ fn Workflow.pass_to_step(
   reply: Reply,
   edit effects: Effects,
 ) {
+  claim if reply is :evicted(_) { @stage == old @stage }
+  claim if old @stage == :running or (old @stage == :waiting and (old self).names_its_bases(plan)) {
+    if @stage is :waiting | :finished { @names_its_bases(plan) }
+  }
+
+  claim @promises_soundly(old @shared, old effects, effects)
+  claim @has_same_news_as(old self)
+
   news = @steps[resource].handle(plan, reply, edit effects) else return
   match news {
     :done => @run_next_step(plan, edit effects)
@@ -132,6 +193,11 @@ fn Workflow.pass_to_step(
 // All the steps are undone at once, and their hosts find the order: each waits for its users.
 fn Workflow.unwind(edit self, plan: Plan, cause: Cause, edit effects: Effects) {
   require @stage is :running | :waiting
+  claim @stage is :unwinding | :unwound
+  claim identical(self, Workflow { ..old self, steps: @steps, stage: @stage })
+  claim every message in effects.messages {
+    (old effects.messages).has(message) or message is :to_host(_, :undo(_))
+  }
 
   @stage = :unwinding
   effects.report(:unwinding(@id, cause))
@@ -156,16 +222,58 @@ fn Workflow.new_promise(edit self, take relies_on: List<WorkflowId>) -> Promise 
 // The workflow's own gathering begins from the owners of what it holds now.
 fn Workflow.promise(edit self, plan: Plan, edit effects: Effects) {
   require @stage == :waiting
+  claim @names_its_bases(plan)
+  claim @promises_soundly(old @shared, old effects, effects)
+  claim @has_same_news_as(old self)
+
+  @gather(@new_promise(@owners_of_held(plan)), edit effects)
+}
+
+fn Workflow.owners_of_held(self, plan: Plan) -> List<WorkflowId> {
+  claim every _, step in @steps {
+    every base: ResourceId {
+      if step.holds(base) and owner_of(plan, base) is some(owner) { result.has(owner) }
+    }
+  }
 
   var owners = Set<WorkflowId>()
-  for _, step in @steps { owners.extend(step.held().filter_map(held => held.owner)) }
-  @gather(@new_promise(owners.into_list()), edit effects)
+  for _, step in @steps {
+    invariant every id, each in @steps {
+      every base: ResourceId {
+        if not _rest.has(id) and each.holds(base) and owner_of(plan, base) is some(owner) {
+          owners.has(owner)
+        }
+      }
+    }
+
+    for held in step.held() {
+      if held.owner is some(owner) { owners.add(owner) }
+    }
+  }
+
+  owners.into_list()
 }
 
 fn Workflow.gather(edit self, promise: Promise, edit effects: Effects) {
   require @stage == :waiting
+  proved require promise.from != @id or promise.version <= @version
+  claim @id == old @id and identical(@steps, old @steps)
+  claim @promises_soundly(old @shared, old effects, effects)
+  claim every from, kept in @promises.latest {
+    kept == promise or (old @promises.latest).get(from) == kept
+  }
+
+  claim if promise.from != @id {
+    @promises.latest.get(@id) == (old @promises.latest).get(@id)
+  } else if not ((old @promises.latest).get(@id) is some(own) and promise.version <= own.version) {
+    @promises.latest.get(@id) == promise
+  }
 
   for other in @promises.record(promise) {
+    invariant every message in effects.messages {
+      (old effects.messages).has(message) or message is :to_workflow(_, :ask_promise(_))
+    }
+
     if @asked.add(other) { effects.notify(other, :ask_promise(@id)) }
   }
 
@@ -176,6 +284,8 @@ fn Workflow.gather(edit self, promise: Promise, edit effects: Effects) {
   effects.report(:finished(@id))
   @shared = @new_promise([])
   for asker in @askers {
+    invariant @promises_soundly(old @shared, old effects, effects)
+
     if asker > @id { @tell(asker, edit effects) }
   }
 }
@@ -188,6 +298,8 @@ fn Workflow.gather(edit self, promise: Promise, edit effects: Effects) {
 // workflow of a group to the first, which can then finish, and so on up.
 fn Workflow.share_progress(edit self, edit effects: Effects) {
   require @stage == :waiting
+  claim identical(self, Workflow { ..old self, shared: @shared, version: @version })
+  claim @promises_soundly(old @shared, old effects, effects)
 
   if not @promises.missing.all(other => other < @id) { return }
 
@@ -202,6 +314,11 @@ fn Workflow.share_progress(edit self, edit effects: Effects) {
 }
 
 fn Workflow.tell(self, asker: WorkflowId, edit effects: Effects) {
+  claim every message in effects.messages {
+    (old effects.messages).has(message)
+      or (message is :to_workflow(_, :promise(sent)) and sent == @shared)
+  }
+
   promise = @shared else return
   if @stage == :finished or asker < @id { effects.notify(asker, :promise(promise)) }
 }
