@@ -64,6 +64,11 @@ pub spec fn StepState.rests_on(self, base: ResourceId) -> Bool {
   }
 }
 
+// Whether it's `before`, with the undo asked for and nothing else changed.
+pub spec fn StepState.is_undoing(self, before: StepState) -> Bool {
+  identical(self, StepState { ..before, stage: :undoing })
+}
+
 // What a step may send, by the state that it's left in. It only puts its resource on what it holds,
 // and only releases what it no longer holds.
 pub spec fn StepState.may_send(self, message: Message) -> Bool {
@@ -80,7 +85,7 @@ pub spec fn StepState.may_send(self, message: Message) -> Bool {
 }
 
 // Whether the host's reply shows that the step's resource isn't on `base`, and never will be.
-spec fn StepState.has_left(self, base: ResourceId, reply: Reply) -> Bool {
+pub spec fn StepState.has_left(self, base: ResourceId, reply: Reply) -> Bool {
   reply is :undone
     or (reply is :moved(named) and @links.get(named) is some(:moving(from, _)) and from == base)
 }
@@ -118,7 +123,12 @@ pub fn StepState.new(resource: ResourceId) -> StepState { StepState { resource }
 
 pub fn StepState.begin(edit self, plan: Plan, edit effects: Effects) {
   require @stage == :planned
-  claim @stage is :borrowing | :creating
+  claim @resource == old @resource and @stage is :borrowing | :creating
+  claim every message in effects.messages {
+    (old effects.messages).has(message)
+      or message is :to_host(_, :borrow(_) | :find_substitute(_) | :create(_, _))
+  }
+
   claim every message in effects.messages {
     (old effects.messages).has(message) or @may_send(message)
   }
@@ -139,7 +149,7 @@ pub fn StepState.undo(edit self, plan: Plan, edit effects: Effects) {
     (old effects.messages).has(message) or @may_send(message)
   }
 
-  claim @stage == :undoing and identical(@links, old @links)
+  claim @is_undoing(old self)
 
   @stage = :undoing
   effects.ask_host(plan, @resource, :undo(@resource))

@@ -24,6 +24,7 @@ pub type Workflow {
   asked: Set<WorkflowId> = Set(),
   askers: List<WorkflowId> = [],
 }
+  claim every resource, step in @steps { step.resource == resource }
   claim @promises.owner == @id
   claim if @stage == :finished { @promises.missing.is_empty() }
   claim if @promises.latest.get(@id) is some(own) { own.version <= @version }
@@ -77,6 +78,34 @@ spec fn Workflow.has_same_news_as(self, before: Workflow) -> Bool {
   every from, kept in @promises.latest { from == @id or before.promises.latest.get(from) == kept }
 }
 
+// Whether the steps that have asked for their resources still hold all that they did `before`,
+// except what `notice` shows that one of them has left.
+spec fn Workflow.keeps_holds(self, before: Workflow, notice: Notice) -> Bool {
+  every resource, step in before.steps {
+    every base: ResourceId {
+      if step.stage != :borrowing and step.holds(base) {
+        (@steps.get(resource) is some(now) and now.holds(base))
+          or (notice is :for_step(to, reply) and to == resource and step.has_left(base, reply))
+      }
+    }
+  }
+}
+
+// Whether all that it has released since `earlier` are holds that its steps have given up.
+spec fn Workflow.releases_safely(self, earlier: Effects, effects: Effects) -> Bool {
+  every message in effects.messages {
+    if message is :to_host(_, :release(base, user)) {
+      earlier.messages.has(message) or (@steps.get(user) is some(step) and not step.holds(base))
+    }
+  }
+}
+
+spec fn sends_no_release(earlier: Effects, effects: Effects) -> Bool {
+  every message in effects.messages {
+    earlier.messages.has(message) or message is not :to_host(_, :release(_, _))
+  }
+}
+
 pub fn Workflow.start(plan: Plan, id: WorkflowId, edit effects: Effects) -> Workflow {
   claim every now: Time {
     result.is_canceled_before(now) == any time in plan.workflows[id].cancel_times { time < now }
@@ -106,6 +135,9 @@ pub fn Workflow.handle(edit self, plan: Plan, notice: Notice, now: Time, edit ef
       or @stage == :finished
       or (old @stage == :running and @is_canceled_before(now))
   }
+
+  // It adds no release to its steps' own, and makes none of them forget a hold.
+  claim @keeps_holds(old self, notice) and @releases_safely(old effects, effects)
 
   // While it waits, and when it finishes, its own promise is up to date.
   claim if old @stage == :running or (old @stage == :waiting and (old self).names_its_bases(plan)) {
@@ -147,6 +179,12 @@ fn Workflow.is_canceled_before(self, now: Time) -> Bool {
 
 fn Workflow.run_next_step(edit self, plan: Plan, edit effects: Effects) {
   require @stage == :running
+  claim sends_no_release(old effects, effects)
+  claim every resource, step in old @steps {
+    @steps.get(resource) is some(now)
+      and (step.stage == :planned or every base: ResourceId { now.holds(base) == step.holds(base) })
+  }
+
   claim if @stage is :waiting | :finished { @names_its_bases(plan) }
   claim @promises_soundly(old @shared, old effects, effects)
   claim @has_same_news_as(old self)
@@ -174,6 +212,8 @@ fn Workflow.pass_to_step(
   edit effects: Effects,
 ) {
   claim if reply is :evicted(_) { @stage == old @stage }
+  claim @keeps_holds(old self, :for_step(resource, reply))
+  claim @releases_safely(old effects, effects)
   claim if old @stage == :running or (old @stage == :waiting and (old self).names_its_bases(plan)) {
     if @stage is :waiting | :finished { @names_its_bases(plan) }
   }
@@ -194,6 +234,10 @@ fn Workflow.pass_to_step(
 fn Workflow.unwind(edit self, plan: Plan, cause: Cause, edit effects: Effects) {
   require @stage is :running | :waiting
   claim @stage is :unwinding | :unwound
+  claim every resource, step in old @steps {
+    @steps.get(resource) is some(now) and now.is_undoing(step)
+  }
+
   claim identical(self, Workflow { ..old self, steps: @steps, stage: @stage })
   claim every message in effects.messages {
     (old effects.messages).has(message) or message is :to_host(_, :undo(_))
@@ -223,6 +267,7 @@ fn Workflow.new_promise(edit self, take relies_on: List<WorkflowId>) -> Promise 
 fn Workflow.promise(edit self, plan: Plan, edit effects: Effects) {
   require @stage == :waiting
   claim @names_its_bases(plan)
+  claim identical(@steps, old @steps) and sends_no_release(old effects, effects)
   claim @promises_soundly(old @shared, old effects, effects)
   claim @has_same_news_as(old self)
 
@@ -258,6 +303,7 @@ fn Workflow.gather(edit self, promise: Promise, edit effects: Effects) {
   require @stage == :waiting
   proved require promise.from != @id or promise.version <= @version
   claim @id == old @id and identical(@steps, old @steps)
+  claim sends_no_release(old effects, effects)
   claim @promises_soundly(old @shared, old effects, effects)
   claim every from, kept in @promises.latest {
     kept == promise or (old @promises.latest).get(from) == kept
@@ -285,6 +331,7 @@ fn Workflow.gather(edit self, promise: Promise, edit effects: Effects) {
   @shared = @new_promise([])
   for asker in @askers {
     invariant @promises_soundly(old @shared, old effects, effects)
+    invariant sends_no_release(old effects, effects)
 
     if asker > @id { @tell(asker, edit effects) }
   }
@@ -299,6 +346,7 @@ fn Workflow.gather(edit self, promise: Promise, edit effects: Effects) {
 fn Workflow.share_progress(edit self, edit effects: Effects) {
   require @stage == :waiting
   claim identical(self, Workflow { ..old self, shared: @shared, version: @version })
+  claim sends_no_release(old effects, effects)
   claim @promises_soundly(old @shared, old effects, effects)
 
   if not @promises.missing.all(other => other < @id) { return }
