@@ -94,6 +94,10 @@ spec fn StepState.providers_asked(self, named: ResourceId) -> Int {
   if @links.get(named) is some(:searching(search)) { search.providers_asked } else { 0 }
 }
 
+pub spec fn StepState.is_last_refusal(self, plan: Plan, reply: Reply) -> Bool {
+  reply is :refused(named) and @providers_asked(named) >= providers_of(plan, named).size
+}
+
 spec fn providers_of(plan: Plan, named: ResourceId) -> [ServiceId] {
   resource = plan.resources.get(Int(named)) else return []
   plan.hosts_by_kind.get(resource.kind) else []
@@ -191,9 +195,7 @@ pub fn StepState.handle(edit self, plan: Plan, reply: Reply, edit effects: Effec
   }
 
   // It's stranded only when the last provider refuses.
-  claim if result is some(:stranded(_)) {
-    reply is :refused(named) and (old self).providers_asked(named) >= providers_of(plan, named).size
-  }
+  claim if result is some(:stranded(_)) { (old self).is_last_refusal(plan, reply) }
 
   // A search skips no provider: it begins with the first, and goes on to the next at each refusal.
   claim every named, link in @links {

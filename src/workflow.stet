@@ -106,6 +106,16 @@ spec fn sends_no_release(earlier: Effects, effects: Effects) -> Bool {
   }
 }
 
+spec fn Workflow.is_about_to_fail(self, plan: Plan) -> Bool {
+  @stage == :running
+    and plan.workflows.get(Int(@id)) is some(own)
+    and own.steps.get(@next_step) == :give_up
+}
+
+spec fn Workflow.is_stranded_by(self, plan: Plan, resource: ResourceId, reply: Reply) -> Bool {
+  @steps.get(resource) is some(step) and step.is_last_refusal(plan, reply)
+}
+
 pub fn Workflow.start(plan: Plan, id: WorkflowId, edit effects: Effects) -> Workflow {
   claim every now: Time {
     result.is_canceled_before(now) == any time in plan.workflows[id].cancel_times { time < now }
@@ -134,6 +144,18 @@ pub fn Workflow.handle(edit self, plan: Plan, notice: Notice, now: Time, edit ef
     @stage == old @stage
       or @stage == :finished
       or (old @stage == :running and @is_canceled_before(now))
+  }
+
+  // An overdue cancel is given as the reason, whatever else the message would have led to.
+  claim if old @stage == :running and @is_canceled_before(now) {
+    effects.events.has(:unwinding(@id, :canceled))
+  }
+
+  // Only a cancel, its own `fail` or the refusal that strands a step unwinds it.
+  claim if old @stage is :running | :waiting and @stage is :unwinding | :unwound {
+    (old @stage == :running and (notice is :cancel or @is_canceled_before(now)))
+      or (old self).is_about_to_fail(plan)
+      or (notice is :for_step(resource, reply) and (old self).is_stranded_by(plan, resource, reply))
   }
 
   // It adds no release to its steps' own, and makes none of them forget a hold.
@@ -179,6 +201,8 @@ fn Workflow.is_canceled_before(self, now: Time) -> Bool {
 
 fn Workflow.run_next_step(edit self, plan: Plan, edit effects: Effects) {
   require @stage == :running
+  claim if @stage is :unwinding | :unwound { (old self).is_about_to_fail(plan) }
+  claim every event in old effects.events { effects.events.has(event) }
   claim sends_no_release(old effects, effects)
   claim every resource, step in old @steps {
     @steps.get(resource) is some(now)
@@ -212,6 +236,11 @@ fn Workflow.pass_to_step(
   edit effects: Effects,
 ) {
   claim if reply is :evicted(_) { @stage == old @stage }
+  claim every event in old effects.events { effects.events.has(event) }
+  claim if old @stage is :running | :waiting and @stage is :unwinding | :unwound {
+    (old self).is_about_to_fail(plan) or (old self).is_stranded_by(plan, resource, reply)
+  }
+
   claim @keeps_holds(old self, :for_step(resource, reply))
   claim @releases_safely(old effects, effects)
   claim if old @stage == :running or (old @stage == :waiting and (old self).names_its_bases(plan)) {
@@ -225,7 +254,11 @@ fn Workflow.pass_to_step(
   match news {
     :done => @run_next_step(plan, edit effects)
     :moved => if @stage == :waiting { @promise(plan, edit effects) }
-    :stranded(lost) => @unwind(plan, :stranded(resource, lost), edit effects)
+    :stranded(lost) => {
+      // Without this step, the proof takes a long search.
+      prove (old self).is_stranded_by(plan, resource, reply)
+      @unwind(plan, :stranded(resource, lost), edit effects)
+    }
     :undone => @end_if_undone(edit effects)
   }
 }
@@ -233,7 +266,7 @@ fn Workflow.pass_to_step(
 // All the steps are undone at once, and their hosts find the order: each waits for its users.
 fn Workflow.unwind(edit self, plan: Plan, cause: Cause, edit effects: Effects) {
   require @stage is :running | :waiting
-  claim @stage is :unwinding | :unwound
+  claim @stage is :unwinding | :unwound and effects.events.has(:unwinding(@id, cause))
   claim every resource, step in old @steps {
     @steps.get(resource) is some(now) and now.is_undoing(step)
   }
@@ -266,7 +299,8 @@ fn Workflow.new_promise(edit self, take relies_on: List<WorkflowId>) -> Promise 
 // The workflow's own gathering begins from the owners of what it holds now.
 fn Workflow.promise(edit self, plan: Plan, edit effects: Effects) {
   require @stage == :waiting
-  claim @names_its_bases(plan)
+  claim @stage is :waiting | :finished and @names_its_bases(plan)
+  claim every event in old effects.events { effects.events.has(event) }
   claim identical(@steps, old @steps) and sends_no_release(old effects, effects)
   claim @promises_soundly(old @shared, old effects, effects)
   claim @has_same_news_as(old self)
@@ -302,7 +336,7 @@ fn Workflow.owners_of_held(self, plan: Plan) -> List<WorkflowId> {
 fn Workflow.gather(edit self, promise: Promise, edit effects: Effects) {
   require @stage == :waiting
   proved require promise.from != @id or promise.version <= @version
-  claim @id == old @id and identical(@steps, old @steps)
+  claim @id == old @id and identical(@steps, old @steps) and @stage is :waiting | :finished
   claim sends_no_release(old effects, effects)
   claim @promises_soundly(old @shared, old effects, effects)
   claim every from, kept in @promises.latest {
