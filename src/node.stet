@@ -33,6 +33,33 @@ const longest_pause = 60_000
 
 pub fn Journal.new() -> Journal { Journal {} }
 
+// Whether a crash now would lose nothing: the node is exactly what its journal rebuilds.
+spec fn Node.is_saved_in(self, plan: Plan, journal: Journal) -> Bool {
+  replayed(plan, @id, journal.entries) is some(rebuilt) and identical(rebuilt, self)
+}
+
+spec fn replayed(plan: Plan, id: ServiceId, entries: [(Time, Packet)]) -> Node? {
+  (time, packet) = entries.last() else return first_state(plan, id)
+  next_state(try replayed(plan, id, entries[..entries.size - 1]), plan, packet, time)
+}
+
+// To a proof, these two are none where the code would panic.
+fn first_state(plan: Plan, id: ServiceId) -> Node? { Node.new(plan, id) }
+
+fn next_state(take node: Node, plan: Plan, packet: Packet, now: Time) -> Node? {
+  _ = node.apply(plan, packet, now)
+  node
+}
+
+fn Node.new(plan: Plan, id: ServiceId) -> Node {
+  claim result.id == id
+
+  var effects = Effects {}
+  var node = Node { id, service: Service.start(plan, id, edit effects) }
+  _ = node.queue(effects, 0)
+  node
+}
+
 // Starts a node, for the first time or after a crash. The journal's events have happened already,
 // so they aren't reported again.
 pub fn Node.boot(
@@ -42,10 +69,23 @@ pub fn Node.boot(
   now: Time,
   edit output: Output,
 ) -> Node {
-  var effects = Effects {}, replayed = Output {}
-  var node = Node { id, service: Service.start(plan, id, edit effects) }
-  node.queue(effects, 0, edit replayed)
-  for (time, packet) in journal.entries { node.apply(plan, packet, time, edit replayed) }
+  claim result.id == id and result.is_saved_in(plan, journal)
+
+  // Every message that was still to send gets a timer, and none is early.
+  claim every serial, pending in result.outbox {
+    any timer in output.timers { timer.serial == serial and timer.due >= pending.first_due }
+  }
+
+  claim output.events == old output.events
+
+  var node = Node.new(plan, id)
+  for at, (time, packet) in journal.entries {
+    invariant node.id == id
+    invariant replayed(plan, id, journal.entries[..at]) is some(rebuilt)
+      and identical(rebuilt, node)
+
+    _ = node.apply(plan, packet, time)
+  }
 
   for serial, pending in node.outbox {
     output.timers.push(Timer { due: max(now, pending.first_due), serial })
@@ -60,11 +100,24 @@ pub fn Node.receive(
   packet: Packet,
   now: Time,
   edit journal: Journal,
-  edit output: Output,
-) {
+) -> Output {
+  claim if (old self).is_saved_in(plan, old journal) { @is_saved_in(plan, journal) }
+
+  // A message is handled the first time that it comes, and never again.
+  claim every key in old @handled { @handled.has(key) }
+  claim if packet.body is :message(_) {
+    @handled.has((packet.from, packet.serial))
+      and if (old @handled).has((packet.from, packet.serial)) {
+        identical(self, old self) and result.events.is_empty()
+      } else {
+        next_state(old self, plan, packet, now) is some(next) and identical(next, self)
+      }
+  }
+
+  var output = Output {}
   if not @is_repeat(packet) {
     journal.entries.push((now, packet))
-    @apply(plan, packet, now, edit output)
+    output = @apply(plan, packet, now)
   }
 
   if packet.body is :message(_) {
@@ -75,6 +128,8 @@ pub fn Node.receive(
       body: :acknowledgment,
     })
   }
+
+  output
 }
 
 // Sends a message unless it has been acknowledged, and sets the timer for the next try.
@@ -107,22 +162,26 @@ fn Node.is_repeat(self, packet: Packet) -> Bool {
   }
 }
 
-fn Node.apply(edit self, plan: Plan, packet: Packet, now: Time, edit output: Output) {
+fn Node.apply(edit self, plan: Plan, packet: Packet, now: Time) -> Output {
   match packet.body {
     :message(message) => {
       var effects = Effects {}
       @handled.add((packet.from, packet.serial))
       @service.handle(plan, message, now, edit effects)
-      @queue(effects, now, edit output)
+      @queue(effects, now)
     }
-    :acknowledgment => @outbox.swap_remove(packet.serial)
+    :acknowledgment => {
+      @outbox.swap_remove(packet.serial)
+      Output {}
+    }
   }
 }
 
-fn Node.queue(edit self, take effects: Effects, now: Time, edit output: Output) {
+fn Node.queue(edit self, take effects: Effects, now: Time) -> Output {
+  var output = Output { events: take effects.events }
   for message in take effects.messages { @post(message, now, edit output) }
   for (delay, message) in take effects.reminders { @post(message, now + delay, edit output) }
-  output.events.append(take effects.events)
+  output
 }
 
 fn Node.post(edit self, take message: Message, due: Time, edit output: Output) {

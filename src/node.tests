@@ -30,9 +30,7 @@ fn Machine.new(id: ServiceId) -> Machine {
 }
 
 fn Machine.receive(edit self, packet: Packet) -> Output {
-  var output = Output {}
-  @node.receive(example, packet, 10, edit @journal, edit output)
-  output
+  @node.receive(example, packet, 10, edit @journal)
 }
 
 fn Machine.fire(self, timer: Timer) -> Output {

@@ -127,10 +127,9 @@ fn Simulation.arrive(edit self, plan: Plan, packet: Packet, sent_as: Int) fails 
     if sent_as < newest { @run.traffic.overtaken += 1 } else { newest = sent_as }
   }
 
-  var output = Output {}
   edit machine = @machines[id]
   edit node = machine.node else return
-  node.receive(plan, packet, @now, edit machine.journal, edit output)
+  output = node.receive(plan, packet, @now, edit machine.journal)
   @received += 1
   for event in output.events {
     @record(id, :event(event))
