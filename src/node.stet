@@ -28,6 +28,9 @@ pub type Node {
   next_serial: Int = 0,
   handled: Set<(ServiceId, Int)> = Set(),
 }
+  // No serial number is used twice, so no message is taken for a repeat of another.
+  claim every serial, _ in @outbox { serial < @next_serial }
+  claim every method { @next_serial >= old @next_serial }
 
 const longest_pause = 60_000
 
@@ -51,6 +54,10 @@ fn next_state(take node: Node, plan: Plan, packet: Packet, now: Time) -> Node? {
   node
 }
 
+spec fn Output.has_timer(self, serial: Int, not_before: Time) -> Bool {
+  any timer in @timers { timer.serial == serial and timer.due >= not_before }
+}
+
 fn Node.new(plan: Plan, id: ServiceId) -> Node {
   claim result.id == id
 
@@ -72,9 +79,7 @@ pub fn Node.boot(
   claim result.id == id and result.is_saved_in(plan, journal)
 
   // Every message that was still to send gets a timer, and none is early.
-  claim every serial, pending in result.outbox {
-    any timer in output.timers { timer.serial == serial and timer.due >= pending.first_due }
-  }
+  claim every serial, pending in result.outbox { output.has_timer(serial, pending.first_due) }
 
   claim output.events == old output.events
 
@@ -114,6 +119,15 @@ pub fn Node.receive(
       }
   }
 
+  // A message waits in the outbox until its own acknowledgment comes, and a new one gets a timer.
+  claim every serial, pending in old @outbox {
+    @outbox.get(serial) == pending or (packet.body is :acknowledgment and packet.serial == serial)
+  }
+
+  claim every serial, pending in @outbox {
+    (old @outbox).has(serial) or result.has_timer(serial, pending.first_due)
+  }
+
   var output = Output {}
   if not @is_repeat(packet) {
     journal.entries.push((now, packet))
@@ -141,6 +155,14 @@ pub fn Node.send_when_due(
   round_trip: Int,
   edit output: Output,
 ) {
+  claim if @outbox.get(timer.serial) is some(pending) {
+    output.packets.last() is some(sent)
+      and sent.from == @id
+      and sent.serial == timer.serial
+      and sent.body == :message(pending.message)
+      and any next in output.timers { next.serial == timer.serial }
+  }
+
   pending = @outbox.get(timer.serial) else return
   to = service.recipient(plan, pending.message)
   output.packets.push(Packet {
@@ -178,6 +200,11 @@ fn Node.apply(edit self, plan: Plan, packet: Packet, now: Time) -> Output {
 }
 
 fn Node.queue(edit self, take effects: Effects, now: Time) -> Output {
+  claim every serial, pending in old @outbox { @outbox.get(serial) == pending }
+  claim every serial, pending in @outbox {
+    (old @outbox).has(serial) or result.has_timer(serial, pending.first_due)
+  }
+
   var output = Output { events: take effects.events }
   for message in take effects.messages { @post(message, now, edit output) }
   for (delay, message) in take effects.reminders { @post(message, now + delay, edit output) }
