@@ -1,19 +1,67 @@
 // Works out what a search for a substitute has to know about the kinds of resources in a plan.
 import graph
-import ./plan { Plan, ResourceId }
+import ./plan { Height, Plan, ResourceId, ResourcePlan }
 
-// `order` has each resource after those that it needs.
+// Whether `height` is right for a resource with these needs. It's higher than each of them, and its
+// depth is no more than that takes.
+spec fn is_just_above(height: Height, needs: [ResourceId], heights: [Height?]) -> Bool {
+  (every need in needs {
+    heights.get(Int(need)) is some(some(below)) and below < height
+  })
+    and (height.1 == 0 or any need in needs {
+      heights.get(Int(need)) is some(some(below))
+        and below.0 == height.0
+        and below.1 + 1 == height.1
+    })
+}
+
+pub spec fn has_right_heights(resources: [ResourcePlan]) -> Bool {
+  every resource in resources {
+    is_just_above(resource.height, resource.needs, resources.map(each => some(each.height)))
+      and every other in resources {
+        other.kind != resource.kind or other.height.0 == resource.height.0
+      }
+  }
+}
+
+// `order` has each resource once, after those that it needs.
 pub fn assign_heights(edit plan: Plan, order: [ResourceId]) {
+  claim has_right_heights(plan.resources)
+
   layers = layers_of_kinds(plan)
+  var heights = List<Height?>.filled(plan.resources.size, none)
   for resource in order {
-    layer = layers[resource.kind]
-    var depth = 0
-    for need in resource.needs {
-      if need.height.0 == layer { depth = max(depth, need.height.1 + 1) }
+    invariant heights.size == plan.resources.size
+    invariant every at, each in heights {
+      if each is some(height) {
+        is_just_above(height, plan.resources[ResourceId(at)].needs, heights)
+          and layers.get(plan.resources[ResourceId(at)].kind) == height.0
+      }
     }
 
-    plan.resources[resource].height = (layer, depth)
+    if heights[Int(resource)] is not none { panic("the order has each resource once") }
+    heights[Int(resource)] = height_above(resource.needs, layers[resource.kind], heights)
   }
+
+  for at, edit resource in plan.resources {
+    resource.height = heights[Int(at)] else panic("the order has every resource")
+  }
+}
+
+fn height_above(needs: [ResourceId], layer: Int, heights: [Height?]) -> Height {
+  claim result.0 == layer and is_just_above(result, needs, heights)
+
+  var depth = 0
+  for need in needs {
+    below = heights[Int(need)] else panic("the order has each resource after its needs")
+    if below.0 > layer {
+      panic("no kind is in a lower layer than one that it rests on")
+    }
+
+    if below.0 == layer { depth = max(depth, below.1 + 1) }
+  }
+
+  (layer, depth)
 }
 
 // A kind is in a higher layer than the kinds that it rests on, and kinds in a loop share a layer.
@@ -32,7 +80,16 @@ fn layers_of_kinds(plan: Plan) -> Map<Text, Int> {
   layers
 }
 
+// Whether a search for any kind will ask every service that hosts one.
+pub spec fn lists_every_provider(plan: Plan) -> Bool {
+  every resource in plan.resources {
+    plan.hosts_by_kind.get(resource.kind) is some(hosts) and hosts.has(resource.host)
+  }
+}
+
 pub fn list_providers(edit plan: Plan) {
+  claim lists_every_provider(plan)
+
   for resource in plan.resources {
     plan.hosts_by_kind.get_or_insert(resource.kind, []).push(resource.host)
   }

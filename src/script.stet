@@ -20,6 +20,10 @@ type Parser {
 }
 
 pub fn parse(text: Str) -> Plan fails ScriptError {
+  claim if succeeds {
+    kinds.has_right_heights(result.resources) and kinds.lists_every_provider(result)
+  }
+
   lines = split_lines(text)
   var parser = Parser {}
 
