@@ -2,6 +2,7 @@
 // may be held up, so the scripts need no waits to cover every timing. Cancels are all at 0 ms, and
 // the clock may pass that at any point, as it does when an outage holds one up.
 import ./audit
+import ./helpers { ending_of, outline }
 import ./plan { Plan, ServiceId, Time }
 import ./protocol { Effects, Message }
 import ./script
@@ -15,17 +16,6 @@ type Explorer {
   messages: Set<Message> = Set(),  // A message is known by its position here.
   seen: Map<List<Int>, List<State>> = Map(),
   to_visit: List<State> = [],
-}
-
-// Equal worlds have the same outline, and few others do, which saves comparing most of them.
-fn outline(world: World) -> List<Int> {
-  var numbers = world.removals.map(resource => Int(resource))
-  for each in world.resources.items {
-    numbers.extend([Int(each.presence), each.borrowers.size, each.opened_at])
-  }
-
-  for each in world.workflows.items { numbers.extend([each.created_at, each.unwinding_since]) }
-  numbers
 }
 
 fn Explorer.reach(edit self, take state: State, effects: Effects) {
@@ -43,7 +33,7 @@ fn Explorer.reach(edit self, take state: State, effects: Effects) {
   }
 }
 
-// Returns each way that the workflows can end, with a letter for each: Finished or Unwound.
+// Returns each way that the workflows can end.
 fn endings(workflows: Str) -> List<Text> {
   plan = script.parse("service s\nservice t\n{workflows}")
   has_cancels = plan.workflows.any(workflow => not workflow.cancel_times.is_empty())
@@ -52,12 +42,7 @@ fn endings(workflows: Str) -> List<Text> {
   explorer.reach(State { services, world: World.new(plan), in_flight: [] }, start)
 
   while explorer.to_visit.pop() is some(state) {
-    if state.in_flight.is_empty() {
-      audit.check_end(state.world)
-      letters =
-        state.world.workflows.items.map(each => if each.status == :finished { "F" } else { "U" })
-      found.add(letters.join(""))
-    }
+    if state.in_flight.is_empty() { found.add(ending_of(state.world)) }
 
     if has_cancels and state.now == 0 { explorer.reach(State { ..state, now: 1 }, Effects {}) }
 

@@ -1,5 +1,7 @@
-// Lets tests refer to the parts of a plan by their names in the script.
+// What several modules' tests share.
+import ./audit
 import ./plan { Plan, ResourceId, WorkflowId }
+import ./world { World }
 
 pub fn resource_named(plan: Plan, name: Str) -> ResourceId {
   ResourceId(plan.resources.find_where(each => each.name == name) else panic("no such resource"))
@@ -7,4 +9,21 @@ pub fn resource_named(plan: Plan, name: Str) -> ResourceId {
 
 pub fn workflow_named(plan: Plan, name: Str) -> WorkflowId {
   WorkflowId(plan.workflows.find_where(each => each.name == name) else panic("no such workflow"))
+}
+
+// Equal worlds have the same outline, and few others do, which saves comparing most of them.
+pub fn outline(world: World) -> List<Int> {
+  var numbers = world.removals.map(resource => Int(resource))
+  for each in world.resources.items {
+    numbers.extend([Int(each.presence), each.borrowers.size, each.opened_at])
+  }
+
+  for each in world.workflows.items { numbers.extend([each.created_at, each.unwinding_since]) }
+  numbers
+}
+
+// Audits the end of a run, and gives a letter for each workflow: Finished or Unwound.
+pub fn ending_of(world: World) -> Text {
+  audit.check_end(world)
+  world.workflows.items.map(each => if each.status == :finished { "F" } else { "U" }).join("")
 }
