@@ -167,6 +167,42 @@ test "nothing is done or undone twice" {
   ]) fails :out_of_turn
 }
 
+test "no other event comes twice, or out of turn" {
+  expect audit([withdrawn, [:closed(lan)]]) fails :out_of_turn
+  expect audit([withdrawn, [:unwinding(first, :failed)]]) fails :out_of_turn
+  expect audit([[:waiting(second)]]) fails :out_of_turn
+  expect audit([[:finished(third)]]) fails :out_of_turn
+  expect audit([[:unwound(third)]]) fails :out_of_turn
+  expect audit([[:released(lan, disk)]]) fails :out_of_turn
+  expect audit([[:moved(web, spare, disk)]]) fails :out_of_turn
+  expect audit_canceled(:canceled_too_late(first), now: 100) fails :out_of_turn
+  expect audit_of(example, [
+    :created(lan, []),
+    withdrawn[0],
+    stranded,
+    :unwound(second),
+    :created(web, [lan]),
+  ]) fails :out_of_turn
+}
+
+test "each need is met, by a resource of its own" {
+  expect audit_of(example, [:created(lan, []), :created(web, [])]) fails :incompatible
+
+  var both_lost = copy two_networks
+  both_lost.resources[wan].owner = first
+  before: List<Event> = [:created(lan, []), withdrawn[0], :lent(spare, web), :lent(lan, web)]
+  expect audit_of(both_lost, before + [:created(web, [spare, spare])]) fails :incompatible
+  expect audit_of(
+    both_lost,
+    before + [:created(web, [lan, spare]), :moved(web, lan, spare)],
+  ) fails :incompatible
+}
+
+test "a workflow is only stranded by a loss of its own" {
+  expect audit([withdrawn, [:unwinding(third, :stranded(web, lan))]]) fails :unrelated_touched
+  expect audit([withdrawn, [:unwinding(third, :stranded(disk, lan))]]) fails :unrelated_touched
+}
+
 test "a workflow is only disturbed for a reason" {
   expect audit([[:unwinding(third, :failed)]]) fails :unrelated_touched
   expect audit([[:unwinding(third, :canceled)]]) fails :unrelated_touched
