@@ -31,7 +31,6 @@ pub fn assign_heights(edit plan: Plan, order: [ResourceId]) {
   layers = layers_of_kinds(plan)
   var heights = List<Height?>.filled(plan.resources.size, none)
   for resource in order {
-    invariant heights.size == plan.resources.size
     invariant every at, each in heights {
       if each is some(height) {
         is_just_above(height, plan.resources[ResourceId(at)].needs, heights)

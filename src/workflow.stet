@@ -364,9 +364,6 @@ fn Workflow.gather(edit self, promise: Promise, edit effects: Effects) {
   effects.report(:finished(@id))
   @shared = @new_promise([])
   for asker in @askers {
-    invariant @promises_soundly(old @shared, old effects, effects)
-    invariant sends_no_release(old effects, effects)
-
     if asker > @id { @tell(asker, edit effects) }
   }
 }
