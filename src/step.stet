@@ -262,11 +262,23 @@ fn StepState.is_called_off(self) -> Bool { @stage is :undoing | :undone }
 
 fn StepState.expects(self, reply: Reply) -> Bool {
   match reply {
-    :granted(named, granted) => @is_asking(named) and not @held().has(granted)
+    :granted(named, granted) => @is_asking(named) and not @has_borrowed(granted)
     :refused(named) => @is_asking(named)
     :created => @stage == :creating or @is_called_off()
     :moved(_) | :undone | :evicted(_) => true
   }
+}
+
+// This runs at every grant, so it doesn't build the list that `held` does.
+fn StepState.has_borrowed(self, base: ResourceId) -> Bool {
+  claim result == @holds(base)
+
+  @links.any((_, link) => match link {
+    :requested => false
+    :holding(held) => held == base
+    :searching(search) => search.is_held and search.lost == base
+    :moving(from, to) => base == from or base == to
+  })
 }
 
 fn StepState.is_asking(self, named: ResourceId) -> Bool {
