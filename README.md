@@ -57,27 +57,71 @@ rule, 2 for a wrong script or option, and 3 if the output couldn't be written.
   all but the journal. Creating or removing a resource is taken to be atomic with its journal entry.
 
 A chain or a ring of 10,000 workflows takes a few seconds at most. A dense tangle costs far more: 1,000
-workflows that all rely on one another take 3 seconds and 700 MB.
+workflows that all rely on one another take 3 seconds and 700 MB, and with 20 needs each, 20 seconds
+and 4 GB.
 
 ## What's proved, and what's tested
-**Proved** of one service's records, whatever messages it gets, in any order:
+The rules are the eight in NOTES.md. Each proof is about one host, step, workflow or node, whatever it's
+sent and in any order, for the calls that don't panic. **That the parts together keep the rules isn't
+proved.** It's checked on every run, and tested.
+
+### Proved
+**Safe removal (rules 1, 2 and 4)**
 - A resource that has a recorded user exists, and only that user's release takes it off the record.
 - A resource is withdrawn only by its own undo. It then gains no users, never opens again, and once
   it's gone it stays gone, so it can't be removed twice.
-- A host's search finds a substitute whenever it has an open, compatible one that the user doesn't
-  hold yet. Which ones count as compatible is only tested.
-- A workflow has no promise to give while it's running. It has finished only if it holds one from
-  each workflow that its own leads to. That promises name the right workflows is only tested.
-- An eviction alone never unwinds a workflow, and a cancel unwinds only one that's running.
-- A workflow that's still running after the time of a cancel begins to unwind at its next message,
-  whatever that is, and begins no further step. That it's told the right time, gets a message after a
-  restart and gives the cancel as its reason is only tested.
+- A step only puts its resource on what it holds, and never releases what it still holds. Once it has
+  asked for the resource, it gives up a hold only when told that the resource has moved off it, or is
+  gone. Its workflow sends no other release.
+- A host grants only what it has recorded, confirms an undo only when the resource is gone for good,
+  and confirms only the move that it was asked for. The events that it reports agree with its records.
+  It keeps no record of what a resource rests on, so that part of a create or a move is only audited.
 
-**Checked on every run.** A service panics rather than unwind a finished workflow, or finish one that
-it has begun to unwind. An audit (src/audit.stet), which shares only the script's plan with the
-services, checks their events against all eight rules in NOTES.md, and stops at the first breach.
+**Substitutes, and who is unwound (rules 3 and 5)**
+- Only a cancel, its own `fail` or a stranded step unwinds a workflow. A step is stranded only once it
+  has asked each listed provider in turn, and every service that hosts the kind is listed.
+- A host grants a substitute whenever it has an open, compatible one that the user doesn't hold yet.
+- Compatibility goes by heights. In every script that's accepted, each resource is higher than all that
+  it needs, and its stack is counted no taller than it is. Which kinds form a loop, and the one line
+  that compares kinds and heights (`Plan.is_substitute`), are only tested.
 
-**Only tested:** that a service's messages and events match its records, that the services keep the
-eight rules together, that every run ends, the journal and resending, the parser and the report. Ten
-small scripts are run with their messages in every possible order. Random scripts are run with random
-faults, and compared with a model of who should be unwound, and with the times of their cancels.
+**Finishing (rule 6)**
+- A workflow has no promise to give while it's running. While it waits, and when it finishes, its own
+  promise names the owner of everything that its steps know their resources to rest on.
+- It has finished only if it holds a promise from each workflow that its own leads to. What it tells
+  others names all those that it's still missing.
+- A promise means "I'm unwound only if one of these is unwound first". If those that a workflow holds
+  are kept, then so is what it tells others, and with none missing it's never unwound, even in a loop.
+  That a workflow keeps its own promise takes hosts and steps together, and is only audited.
+
+**Crashes and endings (rule 7)**
+- After each packet and each restart, a node is exactly what its journal replays to, times included.
+  That the simulation hands it the right journal is only tested.
+- A node handles a message once, however often it comes. What's in its outbox stays there until it's
+  acknowledged, and gets a timer when it's posted, after each try and after a restart. That every
+  message reaches the outbox, and goes to the right service, is only tested.
+- A host tells every user when a resource closes, and reports every removal. A step holds or has
+  released all that it was lent. That every run ends isn't proved.
+
+**Cancels (rule 8)**
+- A cancel unwinds only a workflow that's running. One that's still running after a cancel's time begins
+  to unwind at its next message, whatever that is, gives the cancel as its reason, and begins no further
+  step. That it's told the right time, and gets a message after a restart, is only tested.
+
+### Checked on every run
+- An audit (src/audit.stet) checks the services' events against all eight rules, and stops at the first
+  breach. It shares only the parsed script and the graph library with them, and measures stacks for
+  itself (src/stacks.stet). It also stops at what could have done harm: a resource on one that could
+  come to rest on it, a finish while anything beneath can still fail, or a step out of order. It only
+  expects a search to find what was open before the failure, and can't report a run that never ends.
+- A service panics rather than unwind a finished workflow, or finish one that it has begun to unwind. It
+  also panics at a reply that a live step didn't ask for, a second loan of what a step holds, or being
+  sent a workflow's own promise. The proofs above rely on those checks.
+- Working out heights panics if the graph library puts resources or kinds in a wrong order.
+
+### Only tested
+- Ten small scripts are run with their messages in every order. Five tiny ones are run on whole nodes
+  in every order, with a restart compared in every state, and one lost acknowledgment anywhere.
+- Random scripts, with and without loops of kinds, are run with random faults. They're compared with
+  models of what may stand in and of who should be unwound, and with the times of their cancels.
+- The audit is tried on wrong runs. The parser, the simulated network and the report have examples.
