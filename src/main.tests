@@ -167,6 +167,55 @@ test "a cancel in an outage rescues or unwinds dependents as usual" with scenari
   expect_report("--runs 1000", input, outcomes)
 }
 
+// `shop` loses `lan`. Each of these tests adds another network, which owes nothing to `web`.
+fn expect_rescue_by_spare(others: Str) {
+  input = """
+    service s
+    service t
+    workflow network on s
+      create network lan on s
+      wait 5000
+      fail
+    workflow shop on t
+      create server web on t using lan
+    {others}
+    """
+
+  with_tool(() => {
+    expect run_command("-", input: input).stdout
+      .contains("rescued   web uses spare in place of lan, which network withdrew")
+  })
+}
+
+// A step that never runs, and shares no resource with the others, but closes a loop of kinds.
+const lab = "workflow lab on t\nfail\ncreate server box on t\ncreate vpc nested on t using box"
+
+test "a network on a server that's there from the start can rescue another server" with scenarios {
+  expect_rescue_by_spare("""
+    existing server gateway on s
+    workflow tunnel on t
+      create network spare on s using gateway
+      wait {each(0, 9000)}
+    """)
+}
+
+test "a finished workflow's network can rescue a server, whatever it rests on" with scenarios {
+  expect_rescue_by_spare("""
+    workflow tunnel on t
+      create server gateway on s
+      create network spare on s using gateway
+    """)
+}
+
+test "an unrelated workflow doesn't stop a rescue by a finished one" with scenarios {
+  expect_rescue_by_spare("""
+    workflow backup on t
+      create vpc cloud on s
+      create network spare on s using cloud
+    {each("", lab)}
+    """)
+}
+
 test "a script may come from standard input, and its names can't control the terminal"
     with scenarios {
   with_tool(() => {
