@@ -1,6 +1,6 @@
 // Runs random scripts with random faults. Few kinds and many needs make the workflows tangle.
 import random
-import ./helpers { resource_named }
+import ./helpers { resource_named, workflow_named }
 import ./plan { Plan, Time, WorkflowId }
 import ./protocol { Event }
 import ./script
@@ -141,8 +141,8 @@ test "a cancel before the last step stops its workflow, whatever is down or runn
   }
 }
 
-fn Made.survives(self, unwound: Set<Int>) -> Bool {
-  not (@owner is some(owner) and unwound.has(owner))
+fn Made.belongs_to(self, workflows: Set<Int>) -> Bool {
+  @owner is some(owner) and workflows.has(owner)
 }
 
 // Whether one kind is the other, or rests on it directly or through the third.
@@ -167,10 +167,13 @@ fn stack_beneath(made: [Made], top: Made) -> Int {
   looped.map(need => 1 + stack_beneath(made, made[need])).max() else 0
 }
 
-// The rule in NOTES.md for what may meet a need of this kind, worked out without the plan.
+// The rule in NOTES.md for what may meet a need of this kind before its workflow has finished,
+// worked out without the plan.
 fn can_supply(made: [Made], base: Made, kind: Int, user: Made) -> Bool {
   base.kind == kind
-    and (not share_loop(made, base, user) or stack_beneath(made, base) < stack_beneath(made, user))
+    and (base.needs.all(need => made[need].owner is none)
+      or not share_loop(made, base, user)
+      or stack_beneath(made, base) < stack_beneath(made, user))
 }
 
 test "the services and the audit agree with a model on what may stand in, even in a loop" (
@@ -198,16 +201,34 @@ test "the services and the audit agree with a model on what may stand in, even i
   }
 }
 
+// The failing workflows, and all that rely on them. The rest finish without waiting for a failure.
+fn model_of_affected(made: [Made], failing: Set<Int>) -> Set<Int> {
+  var affected = copy failing
+  for _ in 0..workflow_count {
+    for each in made {
+      is_affected = each.needs.any(need => made[need].belongs_to(affected))
+      if is_affected and each.owner is some(owner) { affected.add(owner) }
+    }
+  }
+
+  affected
+}
+
 // A workflow is unwound if it fails, or if one of its resources needs more of some kind than the
-// workflows that survive, and what exists from the start, can supply.
-fn model_of_unwound(made: [Made], failing: Set<Int>) -> Set<Int> {
+// workflows that survive, and what exists from the start, can supply. What a finished workflow made
+// can supply anyone.
+fn model_of_unwound(made: [Made], failing: Set<Int>, unfinished: Set<Int>) -> Set<Int> {
   var unwound = copy failing
   for _ in 0..workflow_count {
     for each in made {
       for kind in 0..3 {
         wanted = each.needs.count(need => made[need].kind == kind)
-        if wanted == 0 { continue }
-        left = made.count(other => other.survives(unwound) and can_supply(made, other, kind, each))
+        left = made.count(other => {
+          other.kind == kind
+            and not other.belongs_to(unwound)
+            and (not other.belongs_to(unfinished) or can_supply(made, other, kind, each))
+        })
+
         if left < wanted and each.owner is some(owner) { unwound.add(owner) }
       }
     }
@@ -220,7 +241,7 @@ test "if all is built before anything fails, just the workflows that a model nam
   seed: Int,
 ) {
   var rng = random.new(seed)
-  for round in 0..20 {
+  for round in 0..30 {
     made = random_resources(edit rng, is_layered: round < 10)
     failing = Set.of([rng.below(workflow_count), rng.below(workflow_count)])
     text = script_of(made, (workflow, is_last) => {
@@ -229,14 +250,46 @@ test "if all is built before anything fails, just the workflows that a model nam
 
     plan = script.parse(text)
     run = run_with_faults(plan, edit rng)
-    unwound = model_of_unwound(made, failing)
     expect run.breach is none
-    for workflow, record in run.world.workflows.items {
-      expect (record.status is :unwound(_)) == unwound.has(workflow)
+
+    // These only differ where a rescued workflow may or may not finish in time to rescue another.
+    at_most = model_of_unwound(made, failing, unfinished: model_of_affected(made, failing))
+    var at_least = copy at_most
+    for _ in 0..workflow_count {
+      at_least = model_of_unwound(made, failing, unfinished: at_least)
     }
 
-    for at, each in made {
-      expect run.world.exists(resource_named(plan, "r{at}")) == each.survives(unwound)
+    var unwound = Set<Int>()
+    for workflow, record in run.world.workflows.items {
+      if record.status is :unwound(_) { unwound.add(workflow) }
     }
+
+    expect at_most.has_all(unwound) and unwound.has_all(at_least)
+    if round < 10 { expect at_least == at_most }
+    for at, each in made {
+      expect run.world.exists(resource_named(plan, "r{at}")) == not each.belongs_to(unwound)
+    }
+  }
+}
+
+test "whatever a finished workflow made can stand in, however the kinds rest on one another" (
+  seed: Int,
+) {
+  var rng = random.new(seed)
+  for _ in 0..20 {
+    made = random_resources(edit rng, is_layered: false)
+    text = script_of(made, (_, _) => "") + """
+      workflow doomed on s0
+        create k{made[rng.below(made.size)].kind} lost on s1
+        wait 10000000
+        fail
+      workflow dependent on s1
+        create k{rng.below(3)} top on s2 using lost
+      """
+
+    plan = script.parse(text)
+    run = run_with_faults(plan, edit rng)
+    expect run.breach is none
+    expect run.world.workflows[workflow_named(plan, "dependent")].status == :finished
   }
 }

@@ -4,12 +4,15 @@ import graph { Graph }
 import ./plan { Plan, ResourceId }
 
 // Kinds that rest on one another in a loop share a group. `depth` is the tallest stack of that
-// group's kinds beneath the resource.
-pub data Stack { group: Int, depth: Int }
+// group's kinds beneath the resource. It can't move if nothing that it needs can be withdrawn.
+pub data Stack { group: Int, depth: Int, can_move: Bool }
 
 // For a base of a kind that the user needs. While every use passes this test, resources can't rest
-// on each other: a loop of them would lie within one group, and be shallower at every step.
-pub fn Stack.can_carry(self, user: Stack) -> Bool { @group != user.group or @depth < user.depth }
+// on each other: a loop of them would lie within one group, have none that can't move, and be
+// shallower at every step.
+pub fn Stack.can_carry(self, user: Stack) -> Bool {
+  not @can_move or @group != user.group or @depth < user.depth
+}
 
 pub fn measure(plan: Plan) -> SideTable<ResourceId, Stack> {
   groups = groups_of(plan)
@@ -20,7 +23,11 @@ pub fn measure(plan: Plan) -> SideTable<ResourceId, Stack> {
   })
 
   bases_first = within_group.reverse_toposort() catch _ { panic("a script has no loop of needs") }
-  var stacks = groups.map(group => Stack { group, depth: 0 })
+  var stacks = List.filled_by(groups.size, at => {
+    can_move = plan.resources[ResourceId(at)].needs.any(need => need.owner is not none)
+    Stack { group: groups[at], depth: 0, can_move }
+  })
+
   for user in bases_first {
     stacks[user].depth =
       within_group.successors(user).map(base => stacks[base].depth + 1).max() else 0
