@@ -28,9 +28,10 @@ SPEC.md is a brief, so these are decisions that its owner may want otherwise.
 - A substitute that appears while a search is under way may be missed.
 - A resource never uses the same one twice, so two lost networks need two substitutes, and what a
   step names already is no substitute.
-- Where kinds rest on one another in a loop, as a proxy may on a proxy, a substitute must also have
-  a shorter stack of those kinds beneath it, in the script, than its user has. Otherwise two rescues
-  could leave resources resting on each other.
+- Where kinds rest on one another in a loop, as a proxy may on a proxy, a substitute that may yet move
+  must also have a shorter stack of those kinds beneath it, in the script, than its user has. Otherwise
+  two rescues could leave resources resting on each other. It can't move if it needs only what exists
+  from the start, or once its service has heard that its workflow has finished.
 - A step whose resource is withdrawn before it can be used, or is never created, looks for a
   substitute too. A workflow counts as rescued if it finishes with any substitute.
 - A workflow's steps are undone in the order of their dependencies. Those that don't use each other

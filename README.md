@@ -51,8 +51,9 @@ rule, 2 for a wrong script or option, and 3 if the output couldn't be written.
   It leaves the old one only once it has moved, or been removed itself.
 - **A workflow** (src/workflow.stet) is unwound if a step finds no substitute, which evicts its own
   users in turn. After its last step, it finishes once all that it relies on have promised not to
-  fail (src/promises.stet), so workflows that rely on each other can finish too. It looks at the
-  clock before it handles any message, so nothing can overtake a cancel whose time has passed.
+  fail (src/promises.stet), so workflows that rely on each other can finish too. Where kinds form a
+  loop, it then tells the hosts, since what can no longer move is safe to offer to anyone. It looks at
+  the clock before it handles any message, so nothing can overtake a cancel whose time has passed.
 - **A node** (src/node.stet) journals each message and resends until it's acknowledged. A crash loses
   all but the journal. Creating or removing a resource is taken to be atomic with its journal entry.
 

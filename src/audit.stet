@@ -64,6 +64,10 @@ fn check_event(plan: Plan, world: World, event: Event, now: Time) {
       ensure(not world.resources[user].rests_on.has(to), :incompatible)
       check_use(plan, world, user, from, to)
     }
+    :made_permanent(resource) => {
+      ensure(world.resources[resource].permanent_at is none, :out_of_turn)
+      ensure(is_finished_work(plan, world, resource), :out_of_turn)
+    }
     :closed(resource) => {
       ensure(world.resources[resource].presence == :open, :out_of_turn)
       ensure(is_withdrawn(plan, world, resource), :unrelated_touched)
@@ -124,6 +128,10 @@ fn has_ended(world: World, workflow: WorkflowId) -> Bool {
   world.workflows[workflow].status is :finished | :unwound(_)
 }
 
+fn is_finished_work(plan: Plan, world: World, resource: ResourceId) -> Bool {
+  resource.owner is some(owner) and world.workflows[owner].status == :finished
+}
+
 fn is_withdrawn(plan: Plan, world: World, resource: ResourceId) -> Bool {
   resource.owner is some(owner) and world.workflows[owner].status is :unwinding(_) | :unwound(_)
 }
@@ -132,7 +140,10 @@ fn is_withdrawn(plan: Plan, world: World, resource: ResourceId) -> Bool {
 fn check_use(plan: Plan, world: World, user: ResourceId, usual: ResourceId, base: ResourceId) {
   ensure(world.resources[base].borrowers.has(user), :unrecorded_use)
   ensure(base.kind == usual.kind, :incompatible)
-  ensure(world.stacks[base].can_carry(world.stacks[user]), :stacked_too_high)
+  ensure(
+    is_finished_work(plan, world, base) or world.stacks[base].can_carry(world.stacks[user]),
+    :stacked_too_high,
+  )
   if base == usual { return }
   ensure(is_withdrawn(plan, world, usual), :unrelated_touched)
   ensure(not user.needs.has(base), :incompatible)
@@ -168,7 +179,8 @@ fn had_substitute(plan: Plan, world: World, user: ResourceId, lost: ResourceId) 
     candidate = ResourceId(at)
     if record.presence != :open or record.opened_at >= failed_at { continue }
     if candidate.kind != lost.kind or user.needs.has(candidate) { continue }
-    if not world.stacks[candidate].can_carry(world.stacks[user]) { continue }
+    was_permanent = record.permanent_at is some(tick) and tick < failed_at
+    if not was_permanent and not world.stacks[candidate].can_carry(world.stacks[user]) { continue }
     if not record.borrowers.has(user) { return true }
     borrowed += 1
   }

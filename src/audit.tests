@@ -116,6 +116,34 @@ test "a resource can't move to one that could come to rest on it, or be created 
   expect audit_proxies([], borrowed + [:created(left, [bare])]) succeeds
 }
 
+test "a finished workflow's resource may be of any height, and counts once its host has heard" {
+  plan = script.parse("""
+    service s
+    workflow first on s
+      create network lan on s
+      fail
+    workflow second on s
+      create server web on s using lan
+    workflow third on s
+      create server gateway on s
+      create network vpn on s using gateway
+    """)
+
+  (gateway, vpn) = (ResourceId(2), ResourceId(3))
+  waiting =
+    built + [:created(gateway, []), :lent(gateway, vpn), :created(vpn, [gateway]), :waiting(third)]
+  finished = waiting + [:finished(third)]
+  heard: List<Event> = [:made_permanent(vpn)]
+  moved: List<Event> = [:lent(vpn, web), :moved(web, lan, vpn)]
+
+  expect audit_of(plan, waiting + withdrawn + moved) fails :stacked_too_high
+  expect audit_of(plan, finished + heard + withdrawn + moved) succeeds
+  expect audit_of(plan, finished + heard + withdrawn + [stranded]) fails :substitute_ignored
+  expect audit_of(plan, finished + withdrawn + heard + [stranded]) succeeds
+  expect audit_of(plan, waiting + heard) fails :out_of_turn
+  expect audit_of(plan, finished + heard + heard) fails :out_of_turn
+}
+
 // The first two resources are `lan` and `web`, as in `example`.
 const two_networks = script.parse("""
   service s

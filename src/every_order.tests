@@ -150,3 +150,16 @@ test "two rescues never leave resources resting on each other" {
     """)
     == ["UUU"]
 }
+
+test "a taller resource rescues a dependent only once its workflow has finished" {
+  set_time_limit(120s)
+  expect endings("""
+    {network}
+    fail
+    {app}
+    workflow tunnel on s
+    create server gateway on s
+    create network vpn on s using gateway
+    """)
+    == ["UFF", "UUF"]
+}

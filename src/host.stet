@@ -5,8 +5,9 @@ import ./protocol { Effects, Event, Message, Need, Reply, Request }
 import ./resource { Resource }
 
 pub type Host {
-  resources: Map<ResourceId, Resource>,                    // in order of preference as substitutes
+  resources: Map<ResourceId, Resource>,  // in order of preference as substitutes
   early_users: Map<ResourceId, List<ResourceId>> = Map(),  // those who wait for a planned resource
+  permanent: Set<ResourceId> = Set(),  // those whose workflows have said that they've finished
 }
   claim every method {
     every id, before in old @resources {
@@ -42,6 +43,7 @@ spec fn is_change(before: Host, after: Host, event: Event) -> Bool {
     :lent(id, user) => after.stage_of(id) == :open and after.resources[id].users.has(user)
     :released(id, user) => after.resources.get(id) is some(record) and not record.users.has(user)
     :moved(user, _, _) => after.stage_of(user) is some(:open | :closing)
+    :made_permanent(id) => after.permanent.has(id)
     :closed(id) => before.stage_of(id) == :open and after.stage_of(id) is some(:closing | :removed)
     :removed(id) => before.stage_of(id) is some(:open | :closing) and after.stage_of(id) == :removed
     else => false
@@ -84,6 +86,11 @@ pub fn Host.handle(edit self, plan: Plan, request: Request, edit effects: Effect
     if before.stage == :open { request == :undo(id) or @resources[id].stage == :open }
   }
 
+  // A resource is permanent from when its workflow says so.
+  claim every id: ResourceId {
+    @permanent.has(id) == ((old @permanent).has(id) or request == :make_permanent(id))
+  }
+
   claim every message in effects.messages {
     (old effects.messages).has(message) or @bears_out(message)
   }
@@ -104,9 +111,9 @@ pub fn Host.handle(edit self, plan: Plan, request: Request, edit effects: Effect
 
   // A search is granted a substitute if there's one on offer here, and is otherwise refused.
   claim if request is :find_substitute(need) {
-    if any id, record in old @resources { is_on_offer(plan, need, id, record) } {
+    if any id, record in old @resources { (old self).offers(plan, need, id, record) } {
       any id, record in old @resources {
-        is_on_offer(plan, need, id, record)
+        (old self).offers(plan, need, id, record)
           and has_replied(effects, need.user, :granted(need.named, id))
       }
     } else {
@@ -143,6 +150,10 @@ pub fn Host.handle(edit self, plan: Plan, request: Request, edit effects: Effect
       effects.reply(plan, need.user, :moved(need.named))
     }
     :undo(resource) => @undo(plan, resource, edit effects)
+    :make_permanent(resource) => {
+      @permanent.add(resource)
+      effects.report(:made_permanent(resource))
+    }
   }
 }
 
@@ -166,16 +177,16 @@ fn Host.lend(edit self, plan: Plan, resource: ResourceId, need: Need, edit effec
 // A resource that the user already has doesn't count, so two lost networks need two substitutes.
 fn Host.substitute_for(self, plan: Plan, need: Need) -> ResourceId? {
   claim if result is some(found) {
-    @resources.get(found) is some(resource) and is_on_offer(plan, need, found, resource)
+    @resources.get(found) is some(resource) and @offers(plan, need, found, resource)
   }
 
   claim if result is none {
-    every id, resource in @resources { not is_on_offer(plan, need, id, resource) }
+    every id, resource in @resources { not @offers(plan, need, id, resource) }
   }
 
   for id, resource in @resources {
     if resource.stage == :open
-        and plan.is_substitute(id, need.named, need.user)
+        and plan.is_substitute(id, need.named, need.user, @permanent.has(id))
         and not resource.users.has(need.user) {
       return id
     }
@@ -184,10 +195,10 @@ fn Host.substitute_for(self, plan: Plan, need: Need) -> ResourceId? {
   none
 }
 
-spec fn is_on_offer(plan: Plan, need: Need, id: ResourceId, resource: Resource) -> Bool {
+spec fn Host.offers(self, plan: Plan, need: Need, id: ResourceId, resource: Resource) -> Bool {
   resource.stage == :open
     and not resource.users.has(need.user)
-    and plan.is_substitute(id, need.named, need.user)
+    and plan.is_substitute(id, need.named, need.user, @permanent.has(id))
 }
 
 fn Host.create(

@@ -26,7 +26,9 @@ fn substitutes(lost: Str, user: Str) -> Text {
   (lost_id, user_id) = (resource_named(plan, lost), resource_named(plan, user))
   var names = List<Text>()
   for candidate: ResourceId, resource in plan.resources {
-    if plan.is_substitute(candidate, lost_id, user_id) { names.push(resource.name) }
+    if plan.is_substitute(candidate, lost_id, user_id, is_permanent: false) {
+      names.push(resource.name)
+    }
   }
 
   names.join(" ")

@@ -7,7 +7,7 @@ import ./promises { Promise }
 // One of the things that `user` rests on, identified by the resource that the script names for it.
 pub data Need { user: ResourceId, named: ResourceId }
 
-// From a step to a host.
+// To a host. All but the last are from a step.
 pub type Request =
   | borrow(Need)           // answered by granted or refused
   | find_substitute(Need)  // answered by granted or refused
@@ -15,6 +15,7 @@ pub type Request =
   | create(ResourceId, rests_on: List<ResourceId>)  // answered by created
   | move(Need, from: ResourceId, to: ResourceId)    // answered by moved
   | undo(ResourceId)                                // answered by undone
+  | make_permanent(ResourceId)                      // Its workflow has finished.
 
 // From a host to a step.
 pub type Reply =
@@ -43,6 +44,7 @@ pub type Event =
   | lent(resource: ResourceId, user: ResourceId)
   | released(resource: ResourceId, user: ResourceId)
   | moved(user: ResourceId, from: ResourceId, to: ResourceId)
+  | made_permanent(ResourceId)
   | closed(ResourceId)
   | removed(ResourceId)
   | waiting(WorkflowId)

@@ -189,7 +189,7 @@ test "the services and the audit agree with a model on what may stand in, even i
       for lost in user.needs {
         for other, candidate in made {
           is_fit = can_supply(made, candidate, made[lost].kind, user)
-          expect plan.is_substitute(ids[other], ids[lost], ids[at])
+          expect plan.is_substitute(ids[other], ids[lost], ids[at], is_permanent: false)
             == (is_fit and not user.needs.has(other))
 
           if candidate.kind == made[lost].kind {

@@ -26,6 +26,7 @@ fn describe(plan: Plan, event: Event) -> Text {
     :lent(resource, user) => "records that {user.name} uses {resource.name}"
     :released(resource, user) => "records that {user.name} has left {resource.name}"
     :moved(user, from, to) => "moves {user.name} from {from.name} to {to.name}"
+    :made_permanent(resource) => "records that {resource.name} is there for good"
     :closed(resource) => "closes {resource.name} to new users"
     :removed(resource) => "removes {resource.name}"
     :waiting(workflow) => "has run every step of {workflow.name}"

@@ -190,7 +190,7 @@ pub fn Workflow.handle(edit self, plan: Plan, notice: Notice, now: Time, edit ef
     }
     :promise(promise) => {
       if promise.from == @id { panic("a workflow never asks for its own promise") }
-      if @stage == :waiting { @gather(promise, edit effects) }
+      if @stage == :waiting { @gather(plan, promise, edit effects) }
     }
   }
 }
@@ -305,7 +305,7 @@ fn Workflow.promise(edit self, plan: Plan, edit effects: Effects) {
   claim @promises_soundly(old @shared, old effects, effects)
   claim @has_same_news_as(old self)
 
-  @gather(@new_promise(@owners_of_held(plan)), edit effects)
+  @gather(plan, @new_promise(@owners_of_held(plan)), edit effects)
 }
 
 fn Workflow.owners_of_held(self, plan: Plan) -> List<WorkflowId> {
@@ -333,7 +333,7 @@ fn Workflow.owners_of_held(self, plan: Plan) -> List<WorkflowId> {
   owners.into_list()
 }
 
-fn Workflow.gather(edit self, promise: Promise, edit effects: Effects) {
+fn Workflow.gather(edit self, plan: Plan, promise: Promise, edit effects: Effects) {
   require @stage == :waiting
   proved require promise.from != @id or promise.version <= @version
   claim @id == old @id and identical(@steps, old @steps) and @stage is :waiting | :finished
@@ -365,6 +365,12 @@ fn Workflow.gather(edit self, promise: Promise, edit effects: Effects) {
   @shared = @new_promise([])
   for asker in @askers {
     if asker > @id { @tell(asker, edit effects) }
+  }
+
+  for resource, _ in @steps {
+    if plan.resources[resource].may_be_too_high() {
+      effects.ask_host(plan, resource, :make_permanent(resource))
+    }
   }
 }
 

@@ -13,6 +13,7 @@ pub data ResourceRecord {
   dependents: Set<ResourceId> = Set(),  // the existing resources that rest on it
   borrowers: Set<ResourceId> = Set(),   // the users that its host has recorded
   opened_at: Int = 0,
+  permanent_at: Int? = none,  // when its host heard that its workflow had finished
 }
 
 pub type Status = running | waiting | finished | unwinding(Cause) | unwound(Cause)
@@ -32,7 +33,8 @@ pub type World {
   pub readonly workflows: SideTable<WorkflowId, WorkflowRecord>,
   pub readonly stacks: SideTable<ResourceId, Stack>,
   pub readonly removals: List<ResourceId> = [],  // in order
-  ticks: Int = 0,  // This orders each `opened_at` against each `unwinding_since`.
+  // This orders each `opened_at` and `permanent_at` against each `unwinding_since`.
+  ticks: Int = 0,
 }
 
 pub fn World.new(plan: Plan) -> World {
@@ -96,6 +98,7 @@ pub fn World.apply(edit self, plan: Plan, event: Event, now: Time) {
       @resources[from].dependents.swap_remove(user)
       @resources[to].dependents.add(user)
     }
+    :made_permanent(resource) => @resources[resource].permanent_at = @ticks
     :closed(resource) => @resources[resource].presence = :closing
     :removed(resource) => {
       @resources[resource].presence = :removed
