@@ -81,9 +81,29 @@ pub fn Host.handle(edit self, plan: Plan, request: Request, edit effects: Effect
     }
   }
 
-  // Only its own undo withdraws a resource.
+  // Only its own undo withdraws a resource, whether or not it has been created.
   claim every id, before in old @resources {
-    if before.stage == :open { request == :undo(id) or @resources[id].stage == :open }
+    if before.stage is :planned | :open {
+      request == :undo(id) or @resources[id].stage == before.stage or @resources[id].stage == :open
+    }
+  }
+
+  // A step is lent what it names if that's open, and is kept waiting if it's yet to be created.
+  claim if request is :borrow(need) {
+    match (old self).stage_of(need.named) {
+      some(:open) => has_replied(effects, need.user, :granted(need.named, need.named))
+      some(:planned) => effects == old effects and @early_users[need.named].has(need.user)
+      else => has_replied(effects, need.user, :refused(need.named))
+    }
+  }
+
+  // Only a search is refused while what the step names hasn't been withdrawn.
+  claim every message in effects.messages {
+    if message is :to_workflow(_, :for_step(_, :refused(named))) {
+      (old effects.messages).has(message)
+        or request is :find_substitute(_)
+        or @stage_of(named) is some(:closing | :removed | :skipped)
+    }
   }
 
   // A resource is permanent from when its workflow says so.
@@ -233,8 +253,10 @@ fn Host.answer_early_users(edit self, plan: Plan, resource: ResourceId, edit eff
   claim every id, before in old @resources { @resources[id].users.has_all(before.users) }
   claim every message in effects.messages {
     (old effects.messages).has(message)
-      or (message is :to_workflow(_, :for_step(_, :granted(_, _) | :refused(_)))
-        and @bears_out(message))
+      or (message is :to_workflow(_, :for_step(_, :granted(_, _))) and @bears_out(message))
+      or (message is :to_workflow(_, :for_step(_, :refused(named)))
+        and named == resource
+        and @stage_of(resource) != :open)
   }
 
   claim every event in effects.events {
