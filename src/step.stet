@@ -195,6 +195,11 @@ pub fn StepState.handle(edit self, plan: Plan, reply: Reply, edit effects: Effec
     }
   }
 
+  // No reply makes it ask for an undo.
+  claim every message in effects.messages {
+    (old effects.messages).has(message) or message is not :to_host(_, :undo(_))
+  }
+
   // It's stranded only when the last provider refuses.
   claim if result is some(:stranded(_)) { (old self).is_last_refusal(plan, reply) }
 

@@ -106,6 +106,25 @@ spec fn sends_no_release(earlier: Effects, effects: Effects) -> Bool {
   }
 }
 
+// Whether, since `earlier`, it has asked to undo only its own resources and only as it began to
+// unwind, and to make permanent only its own and only once it has finished.
+spec fn Workflow.tells_hosts_truly(
+  self,
+  before: Stage,
+  earlier: Effects,
+  effects: Effects,
+) -> Bool {
+  every message in effects.messages {
+    earlier.messages.has(message) or match message {
+      :to_host(_, :undo(resource)) => {
+        @steps.has(resource) and before is :running | :waiting and @stage is :unwinding | :unwound
+      }
+      :to_host(_, :make_permanent(resource)) => @steps.has(resource) and @stage == :finished
+      else => true
+    }
+  }
+}
+
 spec fn Workflow.is_about_to_fail(self, plan: Plan) -> Bool {
   @stage == :running
     and plan.workflows.get(Int(@id)) is some(own)
@@ -161,6 +180,9 @@ pub fn Workflow.handle(edit self, plan: Plan, notice: Notice, now: Time, edit ef
   // It adds no release to its steps' own, and makes none of them forget a hold.
   claim @keeps_holds(old self, notice) and @releases_safely(old effects, effects)
 
+  // Its resources are withdrawn only when it's unwound, and then just once.
+  claim @tells_hosts_truly(old @stage, old effects, effects)
+
   // While it waits, and when it finishes, its own promise is up to date.
   claim if old @stage == :running or (old @stage == :waiting and (old self).names_its_bases(plan)) {
     if @stage is :waiting | :finished { @names_its_bases(plan) }
@@ -204,6 +226,7 @@ fn Workflow.run_next_step(edit self, plan: Plan, edit effects: Effects) {
   claim if @stage is :unwinding | :unwound { (old self).is_about_to_fail(plan) }
   claim every event in old effects.events { effects.events.has(event) }
   claim sends_no_release(old effects, effects)
+  claim @tells_hosts_truly(old @stage, old effects, effects)
   claim every resource, step in old @steps {
     @steps.get(resource) is some(now)
       and (step.stage == :planned or every base: ResourceId { now.holds(base) == step.holds(base) })
@@ -243,6 +266,7 @@ fn Workflow.pass_to_step(
 
   claim @keeps_holds(old self, :for_step(resource, reply))
   claim @releases_safely(old effects, effects)
+  claim @tells_hosts_truly(old @stage, old effects, effects)
   claim if old @stage == :running or (old @stage == :waiting and (old self).names_its_bases(plan)) {
     if @stage is :waiting | :finished { @names_its_bases(plan) }
   }
@@ -273,7 +297,8 @@ fn Workflow.unwind(edit self, plan: Plan, cause: Cause, edit effects: Effects) {
 
   claim identical(self, Workflow { ..old self, steps: @steps, stage: @stage })
   claim every message in effects.messages {
-    (old effects.messages).has(message) or message is :to_host(_, :undo(_))
+    (old effects.messages).has(message)
+      or (message is :to_host(_, :undo(resource)) and @steps.has(resource))
   }
 
   @stage = :unwinding
@@ -302,6 +327,7 @@ fn Workflow.promise(edit self, plan: Plan, edit effects: Effects) {
   claim @stage is :waiting | :finished and @names_its_bases(plan)
   claim every event in old effects.events { effects.events.has(event) }
   claim identical(@steps, old @steps) and sends_no_release(old effects, effects)
+  claim @tells_hosts_truly(old @stage, old effects, effects)
   claim @promises_soundly(old @shared, old effects, effects)
   claim @has_same_news_as(old self)
 
@@ -338,6 +364,7 @@ fn Workflow.gather(edit self, plan: Plan, promise: Promise, edit effects: Effect
   proved require promise.from != @id or promise.version <= @version
   claim @id == old @id and identical(@steps, old @steps) and @stage is :waiting | :finished
   claim sends_no_release(old effects, effects)
+  claim @tells_hosts_truly(old @stage, old effects, effects)
   claim @promises_soundly(old @shared, old effects, effects)
   claim every from, kept in @promises.latest {
     kept == promise or (old @promises.latest).get(from) == kept
@@ -383,7 +410,10 @@ fn Workflow.gather(edit self, plan: Plan, promise: Promise, edit effects: Effect
 fn Workflow.share_progress(edit self, edit effects: Effects) {
   require @stage == :waiting
   claim identical(self, Workflow { ..old self, shared: @shared, version: @version })
-  claim sends_no_release(old effects, effects)
+  claim every message in effects.messages {
+    (old effects.messages).has(message) or message is :to_workflow(_, _)
+  }
+
   claim @promises_soundly(old @shared, old effects, effects)
 
   if not @promises.missing.all(other => other < @id) { return }
