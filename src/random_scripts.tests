@@ -1,7 +1,7 @@
 // Runs random scripts with random faults. Few kinds and many needs make the workflows tangle.
 import random
 import ./helpers { resource_named, workflow_named }
-import ./plan { Plan, Time, WorkflowId }
+import ./plan { Plan, ResourceId, Time, WorkflowId }
 import ./protocol { Event }
 import ./script
 import ./simulation { Faults, Run }
@@ -199,6 +199,44 @@ test "the services and the audit agree with a model on what may stand in, even i
       }
     }
   }
+}
+
+// The audit excuses a search for missing whatever was created after the failure. With no faults, a
+// search takes no time, so there's no such excuse.
+test "a search that takes no time misses nothing, even what's newer than the failure" (seed: Int) {
+  var rng = random.new(seed)
+  for _ in 0..20 {
+    made = random_resources(edit rng, is_layered: false)
+    plan = script.parse(script_of(made, (_, _) => {
+      "wait {rng.below(400)}\n{if rng.below(6) == 0 { "fail" } else { "" }}"
+    }))
+
+    run = simulation.simulate_plan(plan, Faults {}, 1)
+    expect run.breach is none
+    ids = List.filled_by(made.size, at => resource_named(plan, "r{at}"))
+    for entry in run.history {
+      :event(:unwinding(_, :stranded(user, lost))) = entry.happening else continue
+      stranded = made[ids.find(user) else panic("it's in the script")]
+      kind = made[ids.find(lost) else panic("it's in the script")].kind
+      var available = 0
+      for at, base in made {
+        if can_supply(made, base, kind, stranded)
+            and is_open_across(plan, run, ids[at], entry.time) {
+          available += 1
+        }
+      }
+
+      expect available < stranded.needs.count(need => made[need].kind == kind)
+    }
+  }
+}
+
+// Whether a resource was open from before this millisecond until after it.
+fn is_open_across(plan: Plan, run: Run, resource: ResourceId, time: Time) -> Bool {
+  created_at = time_of(run, event => event is :created(made, _) and made == resource)
+  closed_at = time_of(run, event => event == :closed(resource))
+  (resource.owner is none or (created_at is some(start) and start < time))
+    and not (closed_at is some(end) and end <= time)
 }
 
 // The failing workflows, and all that rely on them. The rest finish without waiting for a failure.
