@@ -58,8 +58,8 @@ rule, 2 for a wrong script or option, and 3 if the output couldn't be written.
   all but the journal. Creating or removing a resource is taken to be atomic with its journal entry.
 
 A chain or a ring of 10,000 workflows takes a few seconds at most. A dense tangle costs far more: 1,000
-workflows that all rely on one another take 3 seconds and 700 MB, and with 20 needs each, 20 seconds
-and 4 GB.
+workflows that all rely on one another take 2 seconds and 300 MB, and with 20 needs each, 12 seconds
+and 1 GB.
 
 ## What's proved, and what's tested
 The rules are the eight in NOTES.md. Each proof is about one host, step, workflow or node, whatever it's

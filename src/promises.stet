@@ -7,8 +7,10 @@
 // same way, a group that lacks some promises can only fail through the members that it lacks.
 import ./plan { WorkflowId }
 
-// A workflow promises again, with a higher version, whenever what it relies on has changed.
-pub data Promise { from: WorkflowId, version: Int, relies_on: List<WorkflowId> }
+// A workflow promises again, with a higher version, whenever what it relies on has changed. The
+// list is shared, since each of n workflows may journal and keep n promises that each name n
+// others.
+pub data Promise { from: WorkflowId, version: Int, relies_on: Frozen<List<WorkflowId>> }
 
 // The promises that one workflow has gathered, including its own.
 pub type Promises {

@@ -2,9 +2,11 @@ const a = WorkflowId(0)
 const b = WorkflowId(1)
 const c = WorkflowId(2)
 
-fn first(from: WorkflowId, relies_on: [WorkflowId]) -> Promise {
-  Promise { from, version: 1, relies_on }
+fn numbered(version: Int, from: WorkflowId, take relies_on: List<WorkflowId>) -> Promise {
+  Promise { from, version, relies_on: Frozen.of(relies_on) }
 }
+
+fn first(from: WorkflowId, relies_on: [WorkflowId]) -> Promise { numbered(1, from, relies_on) }
 
 test "workflows that rely on each other in a loop can finish once all have promised" {
   var promises = Promises.new(a)
@@ -18,9 +20,9 @@ test "a newer promise drops whoever is no longer relied on, and an older one is 
   var promises = Promises.new(a)
   _ = promises.record(first(a, [b]))
   _ = promises.record(first(b, [c]))
-  _ = promises.record(Promise { from: b, version: 3, relies_on: [] })
+  _ = promises.record(numbered(3, b, []))
   expect promises.is_complete()
-  _ = promises.record(Promise { from: b, version: 2, relies_on: [c] })
+  _ = promises.record(numbered(2, b, [c]))
   expect promises.is_complete()
 }
 
@@ -32,7 +34,7 @@ test "the group is complete just when all that the newest promises lead to have 
   var promises = Promises.new(a), newest = Map<Int, (Int, List<Few>)>(), named = Set.of([0])
   for (from, version, others) in arrivals {
     relies_on = others.map(other => WorkflowId(other))
-    missing = promises.record(Promise { from: WorkflowId(from), version, relies_on })
+    missing = promises.record(numbered(version, WorkflowId(from), relies_on))
     named.extend(missing.map(workflow => Int(workflow)))
     if not newest.has(from) or newest[from].0 < version { newest[from] = (version, others) }
 

@@ -318,7 +318,7 @@ fn Workflow.end_if_undone(edit self, edit effects: Effects) {
 
 fn Workflow.new_promise(edit self, take relies_on: List<WorkflowId>) -> Promise {
   @version += 1
-  Promise { from: @id, version: @version, relies_on }
+  Promise { from: @id, version: @version, relies_on: Frozen.of(relies_on) }
 }
 
 // The workflow's own gathering begins from the owners of what it holds now.
