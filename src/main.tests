@@ -299,6 +299,13 @@ test "a missing or wrong script, or a wrong option, is refused" with scenarios {
   })
 }
 
+test "the help gives one lower limit for --runs" with scenarios {
+  with_tool(() => {
+    help = run_command("--help").stdout.lines().first_where(line => line.contains("--runs N"))
+    expect help is some(line) and line.ends_with("count the outcomes (at least 1)")
+  })
+}
+
 // The nodes are told that only the first service has networks, so they miss the spare one.
 fn misleading_plan() -> Plan {
   var plan = script.parse("""
