@@ -22,7 +22,7 @@ data Options {
   runs: Runs?,             // try this many seeds, from --seed up, and count the outcomes
 } where not trace or runs is none, "--trace shows one run, so it can't go with --runs"
 
-type Runs = Size where it >= 1
+type Runs = Int where it >= 1
 
 Options is cli.Cli {
   script as "SCRIPT", delay as "--delay MS", loss as "--loss PERCENT", repeat as "--repeat PERCENT"
@@ -56,7 +56,8 @@ fn run_once(plan: Plan, faults: Faults, seed: Int, is_traced: Bool) -> Answer {
 
 fn run_many(plan: Plan, faults: Faults, first_seed: Size, runs: Runs) -> Answer {
   var counted = Tally.new()
-  for seed in first_seed..first_seed + runs {
+  for done in 0..runs {
+    seed = first_seed + done
     run = simulation.simulate_plan(plan, faults, seed)
     if run.breach is some(breach) {
       return Answer { text: counted.text(plan), breach: "{breach.message}, with --seed {seed}" }
