@@ -28,7 +28,8 @@ Build it with `stet build`, and then:
 
 `--delay`, `--loss`, `--repeat` and `--crashes` set the faults (see `--help`), and the same seed
 always gives the same run. The exit code is 0 however the workflows end, 1 if the services broke a
-rule, 2 for a wrong script or option, and 3 if the output couldn't be written.
+rule, 2 for a wrong script or option, and 3 if the output couldn't be written. A closed pipe, as with
+`| head`, ends it quietly with 141.
 
 ## Scripts
 | Line | Meaning |
@@ -57,9 +58,9 @@ rule, 2 for a wrong script or option, and 3 if the output couldn't be written.
 - **A node** (src/node.stet) journals each message and resends until it's acknowledged. A crash loses
   all but the journal. Creating or removing a resource is taken to be atomic with its journal entry.
 
-A chain or a ring of 10,000 workflows takes a few seconds at most. A dense tangle costs far more: 1,000
-workflows that all rely on one another take 2 seconds and 300 MB, and with 20 needs each, 12 seconds
-and 1 GB.
+A chain or a ring of 10,000 workflows takes a few seconds, and twice as many can take five times as long.
+A dense tangle costs far more: 1,000 workflows that all rely on one another take 2 seconds and 300 MB,
+and with 20 needs each, 12 seconds and 1 GB.
 
 ## What's proved, and what's tested
 The rules are the eight in NOTES.md. Each proof is about one host, step, workflow or node, whatever it's
@@ -71,6 +72,7 @@ proved.** It's checked on every run, and tested.
 - A resource that has a recorded user exists, and only that user's release takes it off the record.
 - A resource is withdrawn only by its own undo. It then gains no users, never opens again, and once
   it's gone it stays gone, so it can't be removed twice.
+- A workflow asks to undo only its own resources, and only as it begins to unwind.
 - A step only puts its resource on what it holds, and never releases what it still holds. Once it has
   asked for the resource, it gives up a hold only when told that the resource has moved off it, or is
   gone. Its workflow sends no other release.
@@ -81,10 +83,13 @@ proved.** It's checked on every run, and tested.
 **Substitutes, and who is unwound (rules 3 and 5)**
 - Only a cancel, its own `fail` or a stranded step unwinds a workflow. A step is stranded only once it
   has asked each listed provider in turn, and every service that hosts the kind is listed.
-- A host grants a substitute whenever it has an open, compatible one that the user doesn't hold yet.
-- Compatibility goes by heights. In every script that's accepted, each resource is higher than all that
-  it needs, and its stack is counted no taller than it is. Which kinds form a loop, and the one line
-  that compares kinds and heights (`Plan.is_substitute`), are only tested.
+- A host lends a step what it names if that's open, and refuses only if it has been withdrawn. It grants
+  a substitute whenever it has an open, compatible one that the user doesn't hold yet.
+- A host takes a resource to be permanent just when it has been told so, and a workflow says that only
+  of its own resources, once it has finished. That it does say so is only tested.
+- For a resource that may yet move, compatibility goes by heights. In every script that's accepted, each
+  resource is higher than all that it needs, and its stack is counted no taller than it is. Which kinds
+  form a loop, and the rule that decides what's compatible (`Plan.is_substitute`), are only tested.
 
 **Finishing (rule 6)**
 - A workflow has no promise to give while it's running. While it waits, and when it finishes, its own
@@ -114,15 +119,16 @@ proved.** It's checked on every run, and tested.
   breach. It shares only the parsed script and the graph library with them, and measures stacks for
   itself (src/stacks.stet). It also stops at what could have done harm: a resource on one that could
   come to rest on it, a finish while anything beneath can still fail, or a step out of order. It only
-  expects a search to find what was open before the failure, and can't report a run that never ends.
+  expects a search to find what was on offer before the failure, and can't report a run that never ends.
 - A service panics rather than unwind a finished workflow, or finish one that it has begun to unwind. It
   also panics at a reply that a live step didn't ask for, a second loan of what a step holds, or being
   sent a workflow's own promise. The proofs above rely on those checks.
 - Working out heights panics if the graph library puts resources or kinds in a wrong order.
 
 ### Only tested
-- Ten small scripts are run with their messages in every order. Five tiny ones are run on whole nodes
+- Eleven small scripts are run with their messages in every order. Five tiny ones are run on whole nodes
   in every order, with a restart compared in every state, and one lost acknowledgment anywhere.
 - Random scripts, with and without loops of kinds, are run with random faults. They're compared with
   models of what may stand in and of who should be unwound, and with the times of their cancels.
+  Without faults, a search has to find even what was created after the failure.
 - The audit is tried on wrong runs. The parser, the simulated network and the report have examples.

@@ -180,7 +180,7 @@ pub fn Workflow.handle(edit self, plan: Plan, notice: Notice, now: Time, edit ef
   // It adds no release to its steps' own, and makes none of them forget a hold.
   claim @keeps_holds(old self, notice) and @releases_safely(old effects, effects)
 
-  // Its resources are withdrawn only when it's unwound, and then just once.
+  // It withdraws its resources only as it begins to unwind, and never again.
   claim @tells_hosts_truly(old @stage, old effects, effects)
 
   // While it waits, and when it finishes, its own promise is up to date.
