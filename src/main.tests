@@ -1,6 +1,7 @@
 // These tests run the real main on a simulated machine.
 import server/scenarios { CommandResult, run_command, write_file }
 import ./plan { ServiceId }
+import ./report { Outcome }
 
 const provisioning: [u8] = embed "../examples/provisioning.txt"
 const mutual: [u8] = embed "../examples/mutual.txt"
@@ -214,6 +215,242 @@ test "an unrelated workflow doesn't stop a rescue by a finished one" with scenar
       create network spare on s using cloud
     {each("", lab)}
     """)
+}
+
+// The report of 1,000 runs in which each workflow always ends the same way.
+fn same_every_time(endings: [(Str, Outcome)]) -> Text {
+  var text = "Outcomes of 1,000 runs\n  workflow  finished  rescued  unwound\n"
+  for (workflow, outcome) in endings {
+    counts = match outcome {
+      :finished => "1,000     0        0"
+      :rescued => "0         1,000    0"
+      :unwound => "0         0        1,000"
+      :unsettled => panic("every workflow ends")
+    }
+
+    text += "  {workflow.pad_end(10)}{counts}\n"
+  }
+
+  text
+}
+
+// `lab` shares nothing with the others, but closes a loop of kinds.
+fn shop_beside_lab(service: Str, first_step: Str) -> Text {
+  """
+    service net
+    service compute
+    workflow network on net
+      create network lan on net
+      wait 10000
+      fail
+    workflow backup on net
+      create vpc cloud on net
+      create network spare on net using cloud
+      wait 60000
+    workflow shop on {service}
+      {first_step}
+      create server web on {service} using lan
+    workflow lab on {service}
+      create server box on {service}
+      create vpc sandbox on net using box
+    """
+}
+
+const no_traffic = "0 packets sent: 0 lost, 0 repeated, 0 out of order. 0 crashes."
+
+test "an unfinished, sound network stands in, before or after its user is created" with scenarios {
+  expect_report(
+    "--runs 1000",
+    shop_beside_lab("compute", each("", "wait 20000")),
+    same_every_time([
+      ("network", :unwound),
+      ("backup", :finished),
+      ("shop", :rescued),
+      ("lab", :finished),
+    ]),
+  )
+}
+
+test "a rescue by a taller resource is reported like any other" with scenarios {
+  expected = """
+    Workflows
+      network  unwound   it failed
+      backup   finished
+      shop     rescued   web uses spare in place of lan, which network withdrew
+      lab      finished
+
+    Removed, in this order
+      lan  network  on net
+
+    Still standing
+      cloud    vpc      on net
+      spare    network  on net  using cloud
+      web      server   on net  using spare
+      box      server   on net
+      sandbox  vpc      on net  using box
+
+    {no_traffic}
+    """
+
+  expect_report("--crashes 0", shop_beside_lab("net", ""), expected)
+}
+
+test "a sound proxy stands in, though it rests on one that its user names" with scenarios {
+  input = """
+    service net
+    workflow first on net
+      create proxy gone on net
+      wait 10000
+      fail
+    workflow second on net
+      create proxy root on net
+      create proxy tall on net using root
+      wait 60000
+    workflow shop on net
+      create proxy front on net using gone root
+    """
+
+  expected = """
+    Workflows
+      first   unwound   it failed
+      second  finished
+      shop    rescued   front uses tall in place of gone, which first withdrew
+
+    Removed, in this order
+      gone  proxy  on net
+
+    Still standing
+      root   proxy  on net
+      tall   proxy  on net  using root
+      front  proxy  on net  using tall, root
+
+    {no_traffic}
+    """
+
+  expect_report("--crashes 0", input, expected)
+}
+
+// `web` moves onto `spare`, which rests on `cloud`. Then `cloud` needs a server, and `web` is
+// lower.
+const two_failures = """
+  workflow core on net
+    create network base on net
+    wait 60000
+  workflow network on net
+    create network lan on net
+    wait 10000
+    fail
+  workflow hardware on net
+    create server node on net using base
+    wait 20000
+    fail
+  """
+
+test "a lower resource is passed over once it has come to rest on its user" with scenarios {
+  input = """
+    service net
+    {two_failures}
+    workflow backup on net
+      create vpc cloud on net using node
+      create network spare on net using cloud
+    workflow shop on net
+      create server web on net using lan base
+    """
+
+  expected = """
+    Workflows
+      core      finished
+      network   unwound   it failed
+      hardware  unwound   it failed
+      backup    unwound   cloud needed node, which hardware withdrew, and no other server could stand in
+      shop      unwound   web needed spare, which backup withdrew, and no other network could stand in
+
+    Removed, in this order
+      lan    network  on net
+      web    server   on net
+      spare  network  on net
+      cloud  vpc      on net
+      node   server   on net
+
+    Still standing
+      base  network  on net
+
+    {no_traffic}
+    """
+
+  expect_report("--crashes 0", input, expected)
+}
+
+test "a search goes on after it has passed one over" with scenarios {
+  input = """
+    service net
+    service compute
+    service edge
+    existing server metal on edge
+    {two_failures}
+    workflow backup on net
+      create vpc cloud on edge using node
+      create network spare on net using cloud
+    workflow shop on compute
+      create server web on compute using lan base
+    """
+
+  expect_report("--runs 1000", input, same_every_time([
+    ("core", :finished),
+    ("network", :unwound),
+    ("hardware", :unwound),
+    ("backup", :rescued),
+    ("shop", :rescued),
+  ]))
+}
+
+test "two resources that each need the other's kind don't rescue each other" with scenarios {
+  input = """
+    service net
+    service compute
+    workflow network on net
+      create network lan on net
+      create server old on compute
+      wait 10000
+      fail
+    workflow shop on compute
+      create server web on compute using lan
+    workflow tunnel on net
+      create network vpn on net using old
+    """
+
+  expect_report("--runs 1000", input, same_every_time([
+    ("network", :unwound),
+    ("shop", :unwound),
+    ("tunnel", :unwound),
+  ]))
+}
+
+test "a lower resource stands in while it's being rescued itself" with scenarios {
+  input = """
+    service net
+    service compute
+    existing vpc backbone on compute
+    workflow network on net
+      create vpc cloud on net
+      create network lan on net using cloud
+      wait 10000
+      fail
+    workflow backup on net
+      create network spare on net using cloud
+    workflow shop on compute
+      create server web on compute using lan
+    workflow lab on compute
+      create server box on compute
+      create vpc sandbox on net using box
+    """
+
+  expect_report("--runs 1000", input, same_every_time([
+    ("network", :unwound),
+    ("backup", :rescued),
+    ("shop", :rescued),
+    ("lab", :finished),
+  ]))
 }
 
 test "a script may come from standard input, and its names can't control the terminal"
