@@ -170,7 +170,9 @@ fn check_unwinding(plan: Plan, world: World, workflow: WorkflowId, cause: Cause,
   }
 }
 
-// A search takes time, so it only has to find what was open from before the failure until now.
+// A search takes time, so it only has to find what was open from before the failure until now. The
+// audit can't tell when news of a rescue has got around, so it only counts a resource as sound if
+// it always has been.
 fn had_substitute(plan: Plan, world: World, user: ResourceId, lost: ResourceId) -> Bool {
   culprit = lost.owner else panic("only a workflow's resource is withdrawn")
   failed_at = world.workflows[culprit].unwinding_since
@@ -180,7 +182,8 @@ fn had_substitute(plan: Plan, world: World, user: ResourceId, lost: ResourceId) 
     if record.presence != :open or record.opened_at >= failed_at { continue }
     if candidate.kind != lost.kind or user.needs.has(candidate) { continue }
     was_permanent = record.permanent_at is some(tick) and tick < failed_at
-    if not was_permanent and not world.stacks[candidate].can_carry(world.stacks[user]) { continue }
+    is_lower = world.stacks[candidate].can_carry(world.stacks[user])
+    if record.was_ever_unsound and not was_permanent and not is_lower { continue }
     if not record.borrowers.has(user) { return true }
     borrowed += 1
   }

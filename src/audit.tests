@@ -116,32 +116,54 @@ test "a resource can't move to one that could come to rest on it, or be created 
   expect audit_proxies([], borrowed + [:created(left, [bare])]) succeeds
 }
 
-test "a finished workflow's resource may be of any height, and counts once its host has heard" {
-  plan = script.parse("""
-    service s
-    workflow first on s
-      create network lan on s
-      fail
-    workflow second on s
-      create server web on s using lan
-    workflow third on s
-      create server gateway on s
-      create network vpn on s using gateway
-    """)
+// `vpn` is taller than `web`. The first two resources are `lan` and `web`, as in `example`.
+const tunnel = script.parse("""
+  service s
+  workflow first on s
+    create network lan on s
+    fail
+  workflow second on s
+    create server web on s using lan
+  workflow third on s
+    create vpc cloud on s using gateway
+    create network vpn on s using cloud
+  workflow fourth on s
+    create server gateway on s
+    fail
+  existing server metal on s
+  """)
 
-  (gateway, vpn) = (ResourceId(2), ResourceId(3))
+const cloud = ResourceId(2)
+const vpn = ResourceId(3)
+const gateway = ResourceId(4)
+const metal = ResourceId(5)
+
+const cloud_built: List<Event> =
+  built + [:created(gateway, []), :lent(gateway, cloud), :created(cloud, [gateway])]
+
+const vpn_built: List<Event> = [:lent(cloud, vpn), :created(vpn, [cloud]), :waiting(third)]
+const gateway_closed: List<Event> = [:unwinding(WorkflowId(3), :failed), :closed(gateway)]
+
+test "a taller resource can't be passed over, unless something beneath it has been withdrawn" {
+  stranding = withdrawn + [stranded]
+  expect audit_of(tunnel, cloud_built + vpn_built + stranding) fails :substitute_ignored
+  expect audit_of(tunnel, cloud_built + vpn_built + gateway_closed + stranding) succeeds
+  expect audit_of(tunnel, cloud_built + gateway_closed + vpn_built + stranding) succeeds
+}
+
+test "a finished workflow's resource may be of any height, and counts once its host has heard" {
   waiting =
-    built + [:created(gateway, []), :lent(gateway, vpn), :created(vpn, [gateway]), :waiting(third)]
+    cloud_built + vpn_built + gateway_closed + [:lent(metal, cloud), :moved(cloud, gateway, metal)]
   finished = waiting + [:finished(third)]
   heard: List<Event> = [:made_permanent(vpn)]
   moved: List<Event> = [:lent(vpn, web), :moved(web, lan, vpn)]
 
-  expect audit_of(plan, waiting + withdrawn + moved) fails :stacked_too_high
-  expect audit_of(plan, finished + heard + withdrawn + moved) succeeds
-  expect audit_of(plan, finished + heard + withdrawn + [stranded]) fails :substitute_ignored
-  expect audit_of(plan, finished + withdrawn + heard + [stranded]) succeeds
-  expect audit_of(plan, waiting + heard) fails :out_of_turn
-  expect audit_of(plan, finished + heard + heard) fails :out_of_turn
+  expect audit_of(tunnel, waiting + withdrawn + moved) fails :stacked_too_high
+  expect audit_of(tunnel, finished + heard + withdrawn + moved) succeeds
+  expect audit_of(tunnel, finished + heard + withdrawn + [stranded]) fails :substitute_ignored
+  expect audit_of(tunnel, finished + withdrawn + heard + [stranded]) succeeds
+  expect audit_of(tunnel, waiting + heard) fails :out_of_turn
+  expect audit_of(tunnel, finished + heard + heard) fails :out_of_turn
 }
 
 // The first two resources are `lan` and `web`, as in `example`.

@@ -1,4 +1,5 @@
 // Runs random scripts with random faults. Few kinds and many needs make the workflows tangle.
+import graph
 import random
 import ./helpers { resource_named, workflow_named }
 import ./plan { Plan, ResourceId, Time, WorkflowId }
@@ -6,6 +7,7 @@ import ./protocol { Event }
 import ./script
 import ./simulation { Faults, Run }
 import ./stacks
+import ./world { World }
 
 type Made { owner: Int?, kind: Int, needs: List<Int> }
 
@@ -167,8 +169,8 @@ fn stack_beneath(made: [Made], top: Made) -> Int {
   looped.map(need => 1 + stack_beneath(made, made[need])).max() else 0
 }
 
-// The rule in NOTES.md for what may meet a need of this kind before its workflow has finished,
-// worked out without the plan.
+// The rule in NOTES.md for what may meet a need of this kind even while it isn't sound, worked out
+// without the plan.
 fn can_supply(made: [Made], base: Made, kind: Int, user: Made) -> Bool {
   base.kind == kind
     and (base.needs.all(need => made[need].owner is none)
@@ -218,10 +220,14 @@ test "a search that takes no time misses nothing, even what's newer than the fai
       :event(:unwinding(_, :stranded(user, lost))) = entry.happening else continue
       stranded = made[ids.find(user) else panic("it's in the script")]
       kind = made[ids.find(lost) else panic("it's in the script")].kind
+      before = world_before(plan, run, entry.time)
       var available = 0
       for at, base in made {
-        if can_supply(made, base, kind, stranded)
-            and is_open_across(plan, run, ids[at], entry.time) {
+        if base.kind != kind or not is_open_across(plan, run, ids[at], entry.time) { continue }
+        beneath = graph.reachable([ids[at]], each => copy before.resources[each].rests_on)
+        is_sound = beneath.all(each => is_open_across(plan, run, each, entry.time))
+        if is_sound
+            or (can_supply(made, base, kind, stranded) and not was_above(run, ids[at], user)) {
           available += 1
         }
       }
@@ -229,6 +235,29 @@ test "a search that takes no time misses nothing, even what's newer than the fai
       expect available < stranded.needs.count(need => made[need].kind == kind)
     }
   }
+}
+
+fn world_before(plan: Plan, run: Run, time: Time) -> World {
+  var world = World.new(plan)
+  for entry in run.history {
+    if entry.time < time and entry.happening is :event(event) {
+      world.apply(plan, event, entry.time)
+    }
+  }
+
+  world
+}
+
+// Whether the loans of the whole run, taken together, put `top` on `base`.
+fn was_above(run: Run, top: ResourceId, base: ResourceId) -> Bool {
+  graph
+    .reachable([top], above => {
+      run.history.filter_map(entry => match entry.happening {
+        :event(:lent(below, user)) if user == above => some(below)
+        else => none
+      })
+    })
+    .has(base)
 }
 
 // Whether a resource was open from before this millisecond until after it.
@@ -239,35 +268,29 @@ fn is_open_across(plan: Plan, run: Run, resource: ResourceId, time: Time) -> Boo
     and not (closed_at is some(end) and end <= time)
 }
 
-// The failing workflows, and all that rely on them. The rest finish without waiting for a failure.
-fn model_of_affected(made: [Made], failing: Set<Int>) -> Set<Int> {
-  var affected = copy failing
-  for _ in 0..workflow_count {
-    for each in made {
-      is_affected = each.needs.any(need => made[need].belongs_to(affected))
-      if is_affected and each.owner is some(owner) { affected.add(owner) }
-    }
-  }
-
-  affected
+// Whether neither a resource nor anything beneath it belongs to these workflows.
+fn stays_sound(made: [Made], top: Made, unwound: Set<Int>) -> Bool {
+  not top.belongs_to(unwound) and top.needs.all(need => stays_sound(made, made[need], unwound))
 }
 
 // A workflow is unwound if it fails, or if one of its resources needs more of some kind than the
-// workflows that survive, and what exists from the start, can supply. What a finished workflow made
-// can supply anyone.
-fn model_of_unwound(made: [Made], failing: Set<Int>, unfinished: Set<Int>) -> Set<Int> {
+// workflows that survive, and what exists from the start, can supply. What stays sound can supply
+// anyone, and `counts(base, user)` says what else does.
+fn model_of_unwound(made: [Made], failing: Set<Int>, counts: fn(Int, Int) -> Bool) -> Set<Int> {
   var unwound = copy failing
   for _ in 0..workflow_count {
-    for each in made {
+    for user, each in made {
       for kind in 0..3 {
-        wanted = each.needs.count(need => made[need].kind == kind)
-        left = made.count(other => {
-          other.kind == kind
-            and not other.belongs_to(unwound)
-            and (not other.belongs_to(unfinished) or can_supply(made, other, kind, each))
-        })
+        var missing = each.needs.count(need => made[need].kind == kind)
+        for base, other in made {
+          if other.kind == kind
+              and not other.belongs_to(unwound)
+              and (stays_sound(made, other, unwound) or counts(base, user)) {
+            missing -= 1
+          }
+        }
 
-        if left < wanted and each.owner is some(owner) { unwound.add(owner) }
+        if missing > 0 and each.owner is some(owner) { unwound.add(owner) }
       }
     }
   }
@@ -290,12 +313,13 @@ test "if all is built before anything fails, just the workflows that a model nam
     run = run_with_faults(plan, edit rng)
     expect run.breach is none
 
-    // These only differ where a rescued workflow may or may not finish in time to rescue another.
-    at_most = model_of_unwound(made, failing, unfinished: model_of_affected(made, failing))
-    var at_least = copy at_most
-    for _ in 0..workflow_count {
-      at_least = model_of_unwound(made, failing, unfinished: at_least)
-    }
+    // These only differ where a resource may or may not be sound again in time to rescue another.
+    ids = List.filled_by(made.size, at => resource_named(plan, "r{at}"))
+    at_least = model_of_unwound(made, failing, (base, user) => base != user)
+    at_most = model_of_unwound(made, failing, (base, user) => {
+      can_supply(made, made[base], made[base].kind, made[user])
+        and not was_above(run, ids[base], ids[user])
+    })
 
     var unwound = Set<Int>()
     for workflow, record in run.world.workflows.items {
@@ -305,7 +329,7 @@ test "if all is built before anything fails, just the workflows that a model nam
     expect at_most.has_all(unwound) and unwound.has_all(at_least)
     if round < 10 { expect at_least == at_most }
     for at, each in made {
-      expect run.world.exists(resource_named(plan, "r{at}")) == not each.belongs_to(unwound)
+      expect run.world.exists(ids[at]) == not each.belongs_to(unwound)
     }
   }
 }
@@ -329,5 +353,51 @@ test "whatever a finished workflow made can stand in, however the kinds rest on 
     run = run_with_faults(plan, edit rng)
     expect run.breach is none
     expect run.world.workflows[workflow_named(plan, "dependent")].status == :finished
+  }
+}
+
+// Two workflows fail early. By the time that `lost` is created, all that's left is sound again.
+test "the first sound resource in the order of preference stands in, whatever else goes on" (
+  seed: Int,
+) {
+  var rng = random.new(seed)
+  for _ in 0..20 {
+    made = random_resources(edit rng, is_layered: false)
+    failing = [rng.below(workflow_count), rng.below(workflow_count)]
+    kind = made[rng.below(made.size)].kind
+    text = script_of(made, (workflow, is_last) => {
+      if not is_last {
+        ""
+      } else if failing.has(workflow) {
+        "wait 1000000\nfail"
+      } else {
+        "wait 90000000"
+      }
+    })
+
+    plan = script.parse(
+      text + """
+        workflow doomed on s0
+          wait 10000000
+          create k{kind} lost on s1
+          wait 10000000
+          fail
+        workflow dependent on s1
+          wait {if rng.chance(0.5) { 30000000 } else { 0 }}
+          create k{rng.below(3)} top on s2 using lost
+        """
+    )
+
+    run = run_with_faults(plan, edit rng)
+    expect run.breach is none
+    standing = List
+      .filled_by(made.size, at => resource_named(plan, "r{at}"))
+      .filter(id => plan.resources[id].kind == "k{kind}" and run.world.exists(id))
+    best = standing
+      .sorted_by(
+        id => (Int(plan.resources[id].host), plan.resources[id].owner is not none, Int(id))
+      )
+      .first_items(1)
+    expect run.world.resources[resource_named(plan, "top")].rests_on == best
   }
 }

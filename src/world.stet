@@ -13,7 +13,8 @@ pub data ResourceRecord {
   dependents: Set<ResourceId> = Set(),  // the existing resources that rest on it
   borrowers: Set<ResourceId> = Set(),   // the users that its host has recorded
   opened_at: Int = 0,
-  permanent_at: Int? = none,  // when its host heard that its workflow had finished
+  permanent_at: Int? = none,       // when its host heard that its workflow had finished
+  was_ever_unsound: Bool = false,  // It has been closed, or has rested on what was ever unsound.
 }
 
 pub type Status = running | waiting | finished | unwinding(Cause) | unwound(Cause)
@@ -84,7 +85,7 @@ pub fn World.apply(edit self, plan: Plan, event: Event, now: Time) {
       record.presence = :open
       record.rests_on = rests_on
       record.opened_at = @ticks
-      for base in rests_on { @resources[base].dependents.add(resource) }
+      for base in rests_on { @put_on(base, resource) }
 
       owner = resource.owner else panic("the audit checks each create")
       @workflows[owner].steps_seen = @next_turn(plan, owner).position + 1
@@ -96,10 +97,13 @@ pub fn World.apply(edit self, plan: Plan, event: Event, now: Time) {
       at = @resources[user].rests_on.find(from) else panic("the audit checks each move")
       @resources[user].rests_on[at] = to
       @resources[from].dependents.swap_remove(user)
-      @resources[to].dependents.add(user)
+      @put_on(to, user)
     }
     :made_permanent(resource) => @resources[resource].permanent_at = @ticks
-    :closed(resource) => @resources[resource].presence = :closing
+    :closed(resource) => {
+      @resources[resource].presence = :closing
+      @mark_unsound(resource)
+    }
     :removed(resource) => {
       @resources[resource].presence = :removed
       for base in replace(edit @resources[resource].rests_on, []) {
@@ -124,4 +128,18 @@ pub fn World.apply(edit self, plan: Plan, event: Event, now: Time) {
     }
     :canceled_too_late(workflow) => @workflows[workflow].was_canceled_too_late = true
   }
+}
+
+fn World.put_on(edit self, base: ResourceId, user: ResourceId) {
+  @resources[base].dependents.add(user)
+  if @resources[base].was_ever_unsound { @mark_unsound(user) }
+}
+
+// Whatever is above a marked resource is marked already, so a run visits each only once.
+fn World.mark_unsound(edit self, resource: ResourceId) {
+  above = graph.reachable([resource], base => {
+    @resources[base].dependents.keys().filter(user => not @resources[user].was_ever_unsound)
+  })
+
+  for each in above { @resources[each].was_ever_unsound = true }
 }
