@@ -9,7 +9,7 @@ pub table Breach     | message: Str {
   lent_when_closed   | "a resource that wasn't open accepted a user"
   unrecorded_use     | "a resource came to rest on one that it hadn't borrowed"
   incompatible       | "a resource came to rest on one of the wrong kind"
-  stacked_too_high   | "a resource came to rest on one that could come to rest on it"
+  rests_on_itself    | "a resource came to rest on itself, directly or through others"
   substitute_ignored | "a workflow was unwound although a substitute was open"
   out_of_turn        | "a step or a workflow did something twice, or out of turn"
   unrelated_touched  | "a workflow was disturbed for no reason"
@@ -140,10 +140,7 @@ fn is_withdrawn(plan: Plan, world: World, resource: ResourceId) -> Bool {
 fn check_use(plan: Plan, world: World, user: ResourceId, usual: ResourceId, base: ResourceId) {
   ensure(world.resources[base].borrowers.has(user), :unrecorded_use)
   ensure(base.kind == usual.kind, :incompatible)
-  ensure(
-    is_finished_work(plan, world, base) or world.stacks[base].can_carry(world.stacks[user]),
-    :stacked_too_high,
-  )
+  ensure(not world.would_loop(user, base), :rests_on_itself)
   if base == usual { return }
   ensure(is_withdrawn(plan, world, usual), :unrelated_touched)
   ensure(not user.needs.has(base), :incompatible)

@@ -100,16 +100,19 @@ test "where kinds form a loop, only a substitute with a shorter stack can't be p
   expect audit_proxies(left_built + [:created(bare, [])], [left_stranded]) fails :substitute_ignored
 }
 
-test "a resource can't move to one that could come to rest on it, or be created there" {
-  expect audit_proxies(left_built, [
-    :lent(right, left),
-    :moved(left, root, right),
-  ]) fails :stacked_too_high
+test "a resource can't move onto itself, or onto one that has come to rest on it" {
+  left_on_right: List<Event> = [:lent(right, left), :moved(left, root, right)]
+  right_on_left: List<Event> = [:lent(left, right), :moved(right, root, left)]
+  expect audit_proxies(left_built, left_on_right) succeeds
+  expect audit_proxies(left_built, left_on_right + right_on_left) fails :rests_on_itself
   expect audit_proxies(left_built, [
     :lent(left, left),
     :moved(left, root, left),
-  ]) fails :stacked_too_high
-  expect audit_proxies([], [:lent(right, left), :created(left, [right])]) fails :stacked_too_high
+  ]) fails :rests_on_itself
+  expect audit_proxies(
+    [],
+    [:lent(right, left), :created(left, [right])] + right_on_left,
+  ) fails :rests_on_itself
 
   borrowed: List<Event> = [:created(bare, []), :lent(bare, left)]
   expect audit_proxies(left_built, borrowed + [:moved(left, root, bare)]) succeeds
@@ -151,6 +154,14 @@ test "a taller resource can't be passed over, unless something beneath it has be
   expect audit_of(tunnel, cloud_built + gateway_closed + vpn_built + stranding) succeeds
 }
 
+test "a resource can't move onto a lower one that rests on it through others" {
+  events = cloud_built + vpn_built + withdrawn + [:lent(vpn, web), :moved(web, lan, vpn)]
+  expect audit_of(
+    tunnel,
+    events + gateway_closed + [:lent(web, cloud), :moved(cloud, gateway, web)],
+  ) fails :rests_on_itself
+}
+
 test "a finished workflow's resource may be of any height, and counts once its host has heard" {
   waiting =
     cloud_built + vpn_built + gateway_closed + [:lent(metal, cloud), :moved(cloud, gateway, metal)]
@@ -158,7 +169,7 @@ test "a finished workflow's resource may be of any height, and counts once its h
   heard: List<Event> = [:made_permanent(vpn)]
   moved: List<Event> = [:lent(vpn, web), :moved(web, lan, vpn)]
 
-  expect audit_of(tunnel, waiting + withdrawn + moved) fails :stacked_too_high
+  expect audit_of(tunnel, waiting + withdrawn + moved) succeeds
   expect audit_of(tunnel, finished + heard + withdrawn + moved) succeeds
   expect audit_of(tunnel, finished + heard + withdrawn + [stranded]) fails :substitute_ignored
   expect audit_of(tunnel, finished + withdrawn + heard + [stranded]) succeeds

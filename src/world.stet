@@ -36,6 +36,7 @@ pub type World {
   pub readonly removals: List<ResourceId> = [],  // in order
   // This orders each `opened_at` and `permanent_at` against each `unwinding_since`.
   ticks: Int = 0,
+  is_in_order: Bool = true,  // Every use so far has passed `Stack.can_carry`.
 }
 
 pub fn World.new(plan: Plan) -> World {
@@ -52,6 +53,17 @@ pub fn World.new(plan: Plan) -> World {
 
 pub fn World.exists(self, resource: ResourceId) -> Bool {
   @resources[resource].presence is :open | :closing
+}
+
+// Whether `user` would rest on itself, if it were put on `base`.
+pub fn World.would_loop(self, user: ResourceId, base: ResourceId) -> Bool {
+  // These two tests of the stacks only save time.
+  if @is_in_order and @stacks[base].can_carry(@stacks[user]) { return false }
+  beneath = graph.reachable([base], each => {
+    @resources[each].rests_on.filter(next => @stacks[next].group == @stacks[user].group)
+  })
+
+  beneath.has(user)
 }
 
 // A workflow's next step that an observer can see, which is any but a `wait`. If `step` is none,
@@ -132,6 +144,7 @@ pub fn World.apply(edit self, plan: Plan, event: Event, now: Time) {
 
 fn World.put_on(edit self, base: ResourceId, user: ResourceId) {
   @resources[base].dependents.add(user)
+  if not @stacks[base].can_carry(@stacks[user]) { @is_in_order = false }
   if @resources[base].was_ever_unsound { @mark_unsound(user) }
 }
 
