@@ -11,6 +11,7 @@ pub table Breach     | message: Str {
   incompatible       | "a resource came to rest on one of the wrong kind"
   rests_on_itself    | "a resource came to rest on itself, directly or through others"
   substitute_ignored | "a workflow was unwound although a substitute was open"
+  sound_passed_over  | "a sound substitute was passed over"
   out_of_turn        | "a step or a workflow did something twice, or out of turn"
   unrelated_touched  | "a workflow was disturbed for no reason"
   finish_undone      | "a finished workflow, or something that it rests on, was undone"
@@ -68,6 +69,9 @@ fn check_event(plan: Plan, world: World, event: Event, now: Time) {
       ensure(world.resources[resource].permanent_at is none, :out_of_turn)
       ensure(is_finished_work(plan, world, resource), :out_of_turn)
     }
+    :earmarked(candidate, _) => ensure(world.resources[candidate].presence != :absent, :out_of_turn)
+    :passed_over(candidate, _, _) =>
+      ensure(world.resources[candidate].was_ever_unsound, :sound_passed_over)
     :closed(resource) => {
       ensure(world.resources[resource].presence == :open, :out_of_turn)
       ensure(is_withdrawn(plan, world, resource), :unrelated_touched)
@@ -178,9 +182,11 @@ fn had_substitute(plan: Plan, world: World, user: ResourceId, lost: ResourceId) 
     candidate = ResourceId(at)
     if record.presence != :open or record.opened_at >= failed_at { continue }
     if candidate.kind != lost.kind or user.needs.has(candidate) { continue }
-    was_permanent = record.permanent_at is some(tick) and tick < failed_at
-    is_lower = world.stacks[candidate].can_carry(world.stacks[user])
-    if record.was_ever_unsound and not was_permanent and not is_lower { continue }
+    must_count = not record.was_ever_unsound
+      or (record.permanent_at is some(tick) and tick < failed_at)
+      or (world.stacks[candidate].can_carry(world.stacks[user])
+        and not world.may_have_rested_on(candidate, user))
+    if not must_count { continue }
     if not record.borrowers.has(user) { return true }
     borrowed += 1
   }

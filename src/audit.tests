@@ -162,6 +162,46 @@ test "a resource can't move onto a lower one that rests on it through others" {
   ) fails :rests_on_itself
 }
 
+test "a lower resource may be passed over only if it has rested on its user, or was about to" {
+  plan = script.parse("""
+    service s
+    workflow first on s
+      create network lan on s
+      create server old on s using lan
+      fail
+    workflow second on s
+      create server web on s using lan
+    workflow third on s
+      create network tunnel on s using old
+    """)
+
+  (old_server, server, network) = (ResourceId(1), ResourceId(2), ResourceId(3))
+  events: List<Event> = [
+    :created(lan, []),
+    :lent(lan, old_server),
+    :created(old_server, [lan]),
+    :lent(lan, server),
+    :created(server, [lan]),
+    :lent(old_server, network),
+    :created(network, [old_server]),
+    :unwinding(first, :failed),
+    :closed(lan),
+    :closed(old_server),
+  ]
+
+  ending = Event.unwinding(third, :stranded(network, old_server))
+  expect audit_of(plan, events + [ending]) fails :substitute_ignored
+  expect audit_of(plan, events + [:earmarked(network, server), ending]) succeeds
+}
+
+test "a host can't turn down what has always been sound, or earmark what doesn't exist yet" {
+  refusal = Event.passed_over(vpn, web, each(:soundness, :loops))
+  events = cloud_built + vpn_built + withdrawn
+  expect audit_of(tunnel, events + [refusal]) fails :sound_passed_over
+  expect audit_of(tunnel, events + gateway_closed + [refusal]) succeeds
+  expect audit_of(tunnel, cloud_built + withdrawn + [:earmarked(vpn, web)]) fails :out_of_turn
+}
+
 test "a finished workflow's resource may be of any height, and counts once its host has heard" {
   waiting =
     cloud_built + vpn_built + gateway_closed + [:lent(metal, cloud), :moved(cloud, gateway, metal)]

@@ -151,7 +151,7 @@ test "two rescues never leave resources resting on each other" {
     == ["UUU"]
 }
 
-test "a taller resource rescues a dependent only once its workflow has finished" {
+test "a taller resource rescues a dependent, if it's created in time" {
   set_time_limit(120s)
   expect endings("""
     {network}

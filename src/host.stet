@@ -1,13 +1,16 @@
 // The rules that a service follows for the resources that it hosts. It records who uses each one,
 // and when one is undone, it evicts those users and waits for the last of them to leave.
 import ./plan { Plan, ResourceId, ServiceId }
-import ./protocol { Effects, Event, Message, Need, Reply, Request }
+import ./protocol { Concern, Effects, Event, Message, Need, Offer, Reply, Request }
 import ./resource { Resource }
+import ./vetting { Vetting }
 
 pub type Host {
   resources: Map<ResourceId, Resource>,  // in order of preference as substitutes
   early_users: Map<ResourceId, List<ResourceId>> = Map(),  // those who wait for a planned resource
   permanent: Set<ResourceId> = Set(),  // those whose workflows have said that they've finished
+  bases: Map<ResourceId, List<ResourceId>> = Map(),  // what each created resource rests on now
+  vetting: Vetting = Vetting.new(),
 }
   claim every method {
     every id, before in old @resources {
@@ -131,9 +134,9 @@ pub fn Host.handle(edit self, plan: Plan, request: Request, edit effects: Effect
 
   // A search is granted a substitute if there's one on offer here, and is otherwise refused.
   claim if request is :find_substitute(need) {
-    if any id, record in old @resources { (old self).offers(plan, need, id, record) } {
+    if any id, record in old @resources { (old self).offers(plan, need, none, id, record) } {
       any id, record in old @resources {
-        (old self).offers(plan, need, id, record)
+        (old self).offers(plan, need, none, id, record)
           and has_replied(effects, need.user, :granted(need.named, id))
       }
     } else {
@@ -155,10 +158,7 @@ pub fn Host.handle(edit self, plan: Plan, request: Request, edit effects: Effect
 
   match request {
     :borrow(need) => @borrow(plan, need, edit effects)
-    :find_substitute(need) => match @substitute_for(plan, need) {
-      some(substitute) => @lend(plan, substitute, need, edit effects)
-      none => effects.reply(plan, need.user, :refused(need.named))
-    }
+    :find_substitute(need) => @search(plan, need, none, edit effects)
     :release(resource, user) => {
       @resources[resource].release(user)
       effects.report(:released(resource, user))
@@ -166,6 +166,11 @@ pub fn Host.handle(edit self, plan: Plan, request: Request, edit effects: Effect
     }
     :create(resource, rests_on) => @create(plan, resource, rests_on, edit effects)
     :move(need, from, to) => if @resources[need.user].exists() {  // An undo may have overtaken it.
+      for edit base in @bases[need.user] {
+        if base == from { base = to }
+      }
+
+      @vetting.drop_earmark(need)
       effects.report(:moved(need.user, from, to))
       effects.reply(plan, need.user, :moved(need.named))
     }
@@ -174,6 +179,12 @@ pub fn Host.handle(edit self, plan: Plan, request: Request, edit effects: Effect
       @permanent.add(resource)
       effects.report(:made_permanent(resource))
     }
+    :vet(offer) => @vetting.begin(plan, offer, edit effects)
+    :vetted(offer, is_fit) => @conclude(plan, offer, is_fit, edit effects)
+    :ask_bases(need, resource, concern) => {
+      effects.ask_host(plan, need.user, :bases(need, @answer_survey(plan, resource, concern)))
+    }
+    :bases(need, answer) => @vetting.record(plan, need, answer, edit effects)
   }
 }
 
@@ -194,19 +205,44 @@ fn Host.lend(edit self, plan: Plan, resource: ResourceId, need: Need, edit effec
   }
 }
 
+// Those that are vetted come in the script's order, so a search goes on `after` the last of them.
+fn Host.search(edit self, plan: Plan, need: Need, after: ResourceId?, edit effects: Effects) {
+  candidate = @substitute_for(plan, need, after) else {
+    effects.reply(plan, need.user, :refused(need.named))
+    return
+  }
+
+  if plan.may_come_to_rest_on(candidate, need.user) and not @permanent.has(candidate) {
+    effects.ask_host(plan, need.user, :vet(Offer { need, candidate }))
+  } else {
+    @lend(plan, candidate, need, edit effects)
+  }
+}
+
+// While it was vetted, the candidate may have closed, or gone to another of the user's needs.
+fn Host.conclude(edit self, plan: Plan, offer: Offer, is_fit: Bool, edit effects: Effects) {
+  record = @resources[offer.candidate]
+  if is_fit and record.stage == :open and not record.users.has(offer.need.user) {
+    @lend(plan, offer.candidate, offer.need, edit effects)
+  } else {
+    @search(plan, offer.need, offer.candidate, edit effects)
+  }
+}
+
 // A resource that the user already has doesn't count, so two lost networks need two substitutes.
-fn Host.substitute_for(self, plan: Plan, need: Need) -> ResourceId? {
+fn Host.substitute_for(self, plan: Plan, need: Need, after: ResourceId?) -> ResourceId? {
   claim if result is some(found) {
-    @resources.get(found) is some(resource) and @offers(plan, need, found, resource)
+    @resources.get(found) is some(resource) and @offers(plan, need, after, found, resource)
   }
 
   claim if result is none {
-    every id, resource in @resources { not @offers(plan, need, id, resource) }
+    every id, resource in @resources { not @offers(plan, need, after, id, resource) }
   }
 
   for id, resource in @resources {
+    if after is some(last) and id <= last { continue }
     if resource.stage == :open
-        and plan.is_substitute(id, need.named, need.user, @permanent.has(id))
+        and plan.is_substitute(id, need.named, need.user, is_sound: true)
         and not resource.users.has(need.user) {
       return id
     }
@@ -215,10 +251,36 @@ fn Host.substitute_for(self, plan: Plan, need: Need) -> ResourceId? {
   none
 }
 
-spec fn Host.offers(self, plan: Plan, need: Need, id: ResourceId, resource: Resource) -> Bool {
+spec fn Host.offers(
+  self,
+  plan: Plan,
+  need: Need,
+  after: ResourceId?,
+  id: ResourceId,
+  resource: Resource,
+) -> Bool {
   resource.stage == :open
     and not resource.users.has(need.user)
-    and plan.is_substitute(id, need.named, need.user, @permanent.has(id))
+    and not (after is some(last) and id <= last)
+    and plan.is_substitute(id, need.named, need.user, is_sound: true)
+}
+
+// Where a survey has to look next. It can leave out what never changes, and a loop of resources
+// lies within one layer.
+fn Host.answer_survey(
+  edit self,
+  plan: Plan,
+  resource: ResourceId,
+  concern: Concern,
+) -> List<ResourceId>? {
+  if @permanent.has(resource) { return [] }
+  bases = @bases[resource].filter(base => base.owner is not none)
+  match concern {
+    :soundness => if @resources[resource].stage == :open { bases } else { none }
+    :loops => {
+      (bases + @vetting.let_past(resource)).filter(base => base.height.0 == resource.height.0)
+    }
+  }
 }
 
 fn Host.create(
@@ -229,6 +291,8 @@ fn Host.create(
   edit effects: Effects,
 ) {
   if not @resources[resource].create() { return }
+  @bases[resource] = rests_on
+  @vetting.drop_earmarks(resource)
   effects.report(:created(resource, rests_on))
   effects.reply(plan, resource, :created)
   @answer_early_users(plan, resource, edit effects)

@@ -26,7 +26,7 @@ fn substitutes(lost: Str, user: Str) -> Text {
   (lost_id, user_id) = (resource_named(plan, lost), resource_named(plan, user))
   var names = List<Text>()
   for candidate: ResourceId, resource in plan.resources {
-    if plan.is_substitute(candidate, lost_id, user_id, is_permanent: false) {
+    if plan.is_substitute(candidate, lost_id, user_id, is_sound: false) {
       names.push(resource.name)
     }
   }

@@ -48,21 +48,29 @@ pub fn WorkflowPlan.created(self) -> List<ResourceId> {
   @steps.filter_map(step => if step is :create(resource) { resource } else { none })
 }
 
-// Whether `user` may use `candidate` in place of `lost`. One that may yet move has to be lower, or
-// two rescues could leave resources resting on each other, and then neither could ever be removed.
-// It can't move once its workflow has finished, or if all that it needs exists from the start.
+// Whether `user` may be offered `candidate` in place of `lost`. One that isn't sound has to be
+// lower, so that resources which have all lost the same base don't move onto one another in turn.
 pub fn Plan.is_substitute(
   self,
   candidate: ResourceId,
   lost: ResourceId,
   user: ResourceId,
-  is_permanent: Bool,
+  is_sound: Bool,
 ) -> Bool {
   candidate.kind == lost.kind
-    and (is_permanent
-      or candidate.height < user.height
-      or candidate.needs.all(need => need.owner is none))
+    and (is_sound or candidate.height < user.height or not @can_move(candidate))
+    and candidate != user
     and not user.needs.has(candidate)
+}
+
+// Whether some series of rescues might put `candidate` on `user`, which needs its kind. That takes
+// a loop of kinds, and a need of the candidate's that leads back into it.
+pub fn Plan.may_come_to_rest_on(self, candidate: ResourceId, user: ResourceId) -> Bool {
+  candidate.height.0 == user.height.0 and candidate.height.1 > 0 and @can_move(candidate)
+}
+
+fn Plan.can_move(self, resource: ResourceId) -> Bool {
+  resource.needs.any(need => need.owner is not none)
 }
 
 // Any other resource is lower than all that need its kind, so it gains nothing by being permanent.

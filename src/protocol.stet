@@ -7,7 +7,13 @@ import ./promises { Promise }
 // One of the things that `user` rests on, identified by the resource that the script names for it.
 pub data Need { user: ResourceId, named: ResourceId }
 
-// To a host. All but the last are from a step.
+// A substitute that its host would lend, if the user's host finds it fit.
+pub data Offer { need: Need, candidate: ResourceId }
+
+// What a survey of the resources beneath a candidate looks for.
+pub type Concern = soundness | loops
+
+// To a host, from a step, a workflow or another host.
 pub type Request =
   | borrow(Need)           // answered by granted or refused
   | find_substitute(Need)  // answered by granted or refused
@@ -16,6 +22,10 @@ pub type Request =
   | move(Need, from: ResourceId, to: ResourceId)    // answered by moved
   | undo(ResourceId)                                // answered by undone
   | make_permanent(ResourceId)                      // Its workflow has finished.
+  | vet(Offer)                                      // answered by vetted
+  | vetted(Offer, is_fit: Bool)
+  | ask_bases(Need, ResourceId, Concern)  // answered by bases
+  | bases(Need, List<ResourceId>?)  // This is none if soundness was asked for, and is lacking.
 
 // From a host to a step.
 pub type Reply =
@@ -45,6 +55,8 @@ pub type Event =
   | released(resource: ResourceId, user: ResourceId)
   | moved(user: ResourceId, from: ResourceId, to: ResourceId)
   | made_permanent(ResourceId)
+  | earmarked(candidate: ResourceId, user: ResourceId)
+  | passed_over(candidate: ResourceId, user: ResourceId, Concern)
   | closed(ResourceId)
   | removed(ResourceId)
   | waiting(WorkflowId)

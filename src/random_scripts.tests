@@ -191,8 +191,11 @@ test "the services and the audit agree with a model on what may stand in, even i
       for lost in user.needs {
         for other, candidate in made {
           is_fit = can_supply(made, candidate, made[lost].kind, user)
-          expect plan.is_substitute(ids[other], ids[lost], ids[at], is_permanent: false)
-            == (is_fit and not user.needs.has(other))
+          is_new = other != at and not user.needs.has(other)
+          expect plan.is_substitute(ids[other], ids[lost], ids[at], is_sound: false)
+            == (is_fit and is_new)
+          expect plan.is_substitute(ids[other], ids[lost], ids[at], is_sound: true)
+            == (candidate.kind == made[lost].kind and is_new)
 
           if candidate.kind == made[lost].kind {
             expect measured[ids[other]].can_carry(measured[ids[at]]) == is_fit
@@ -248,12 +251,12 @@ fn world_before(plan: Plan, run: Run, time: Time) -> World {
   world
 }
 
-// Whether the loans of the whole run, taken together, put `top` on `base`.
+// Whether the loans and earmarks of the whole run, taken together, put `top` on `base`.
 fn was_above(run: Run, top: ResourceId, base: ResourceId) -> Bool {
   graph
     .reachable([top], above => {
       run.history.filter_map(entry => match entry.happening {
-        :event(:lent(below, user)) if user == above => some(below)
+        :event(:lent(below, user) | :earmarked(below, user)) if user == above => some(below)
         else => none
       })
     })

@@ -81,7 +81,7 @@ pub spec fn StepState.may_send(self, message: Message) -> Bool {
     }
     :move(need, from, to) => need.user == @resource and @links.get(need.named) == :moving(from, to)
     :undo(resource) => resource == @resource and @stage == :undoing
-    :make_permanent(_) => false
+    else => false
   }
 }
 

@@ -27,6 +27,11 @@ fn describe(plan: Plan, event: Event) -> Text {
     :released(resource, user) => "records that {user.name} has left {resource.name}"
     :moved(user, from, to) => "moves {user.name} from {from.name} to {to.name}"
     :made_permanent(resource) => "records that {resource.name} is there for good"
+    :earmarked(candidate, user) => "earmarks {candidate.name} for {user.name}"
+    :passed_over(candidate, user, :soundness) =>
+      "passes over {candidate.name} for {user.name}: it isn't sound"
+    :passed_over(candidate, user, :loops) =>
+      "passes over {candidate.name} for {user.name}: they'd rest on each other"
     :closed(resource) => "closes {resource.name} to new users"
     :removed(resource) => "removes {resource.name}"
     :waiting(workflow) => "has run every step of {workflow.name}"

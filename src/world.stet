@@ -12,6 +12,7 @@ pub data ResourceRecord {
   rests_on: List<ResourceId> = [],      // what meets each of its needs now
   dependents: Set<ResourceId> = Set(),  // the existing resources that rest on it
   borrowers: Set<ResourceId> = Set(),   // the users that its host has recorded
+  sought: Set<ResourceId> = Set(),      // all that has ever been lent to it, or earmarked for it
   opened_at: Int = 0,
   permanent_at: Int? = none,       // when its host heard that its workflow had finished
   was_ever_unsound: Bool = false,  // It has been closed, or has rested on what was ever unsound.
@@ -66,6 +67,11 @@ pub fn World.would_loop(self, user: ResourceId, base: ResourceId) -> Bool {
   beneath.has(user)
 }
 
+// Whether all the uses so far, and the rescues that were begun, would together put `top` on `base`.
+pub fn World.may_have_rested_on(self, top: ResourceId, base: ResourceId) -> Bool {
+  graph.reachable([top], each => @resources[each].sought.keys()).has(base)
+}
+
 // A workflow's next step that an observer can see, which is any but a `wait`. If `step` is none,
 // there are no more.
 pub data Turn { step: Step?, position: Size, earliest_start: Time }
@@ -103,7 +109,12 @@ pub fn World.apply(edit self, plan: Plan, event: Event, now: Time) {
       @workflows[owner].steps_seen = @next_turn(plan, owner).position + 1
       @workflows[owner].created_at = now
     }
-    :lent(resource, user) => @resources[resource].borrowers.add(user)
+    :lent(resource, user) => {
+      @resources[resource].borrowers.add(user)
+      @resources[user].sought.add(resource)
+    }
+    :earmarked(candidate, user) => @resources[user].sought.add(candidate)
+    :passed_over(_, _, _) => {}
     :released(resource, user) => @resources[resource].borrowers.swap_remove(user)
     :moved(user, from, to) => {
       at = @resources[user].rests_on.find(from) else panic("the audit checks each move")

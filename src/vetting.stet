@@ -1,0 +1,108 @@
+// The rules by which a resource's host vets a substitute for it, where kinds form a loop. It
+// surveys all that the candidate rests on, by asking the host of each in turn.
+//
+// A candidate that's no lower than its user is first surveyed for soundness. That's only to spare
+// futile moves, which could also get in the way of other rescues. What rules out a loop is this:
+// - The host earmarks the candidate, and then surveys it for the user, following earmarks as well
+//   as bases. So of several rescues that would make a loop, the last to earmark finds the others.
+// - A lower candidate needs no survey, since a loop has to go up somewhere, and that use has one.
+//   But if such a survey has been past the user already, it has missed this earmark. So from then
+//   on, every candidate for that user is surveyed.
+import ./plan { Plan, ResourceId }
+import ./protocol { Concern, Effects, Need, Offer }
+
+// `found` has the candidate and what's beneath it. All before `answered` have given their bases.
+type Survey { offer: Offer, concern: Concern, found: Set<ResourceId>, answered: Size = 0 }
+
+pub type Vetting {
+  earmarks: Map<ResourceId, Map<ResourceId, ResourceId>> = Map(),  // by user, and what it names
+  surveyed: Set<ResourceId> = Set(),  // those here that a survey for loops has been past
+  surveys: Map<Need, Survey> = Map(),  // A need has one search at a time, and so one offer.
+}
+
+pub fn Vetting.new() -> Vetting { Vetting {} }
+
+pub fn Vetting.begin(edit self, plan: Plan, offer: Offer, edit effects: Effects) {
+  @drop_earmark(offer.need)
+  if offer.candidate.height < offer.need.user.height {
+    @earmark(plan, offer, edit effects)
+  } else {
+    @begin_survey(plan, offer, :soundness, edit effects)
+  }
+}
+
+// Takes a host's answer to the latest question of this need's survey.
+pub fn Vetting.record(
+  edit self,
+  plan: Plan,
+  need: Need,
+  answer: List<ResourceId>?,
+  edit effects: Effects,
+) {
+  var survey = @surveys.swap_remove(need) else panic("a host only answers what it was asked")
+  (offer, concern) = (survey.offer, survey.concern)
+  some(bases) = answer else return @pass_over(plan, offer, concern, edit effects)
+  if bases.has(need.user) { return @pass_over(plan, offer, concern, edit effects) }
+
+  survey.found.extend(bases)
+  survey.answered += 1
+  if survey.answered < survey.found.size {
+    @ask_next(plan, survey, edit effects)
+  } else if concern == :soundness {
+    @earmark(plan, offer, edit effects)
+  } else {
+    give_verdict(plan, offer, true, edit effects)
+  }
+}
+
+// Lets a survey for loops past one of this host's resources, and returns what that may move onto.
+pub fn Vetting.let_past(edit self, resource: ResourceId) -> List<ResourceId> {
+  @surveyed.add(resource)
+  earmarks = @earmarks.get(resource) else return []
+  earmarks.values()
+}
+
+// The need has been met, so what meets it is among the user's bases.
+pub fn Vetting.drop_earmark(edit self, need: Need) {
+  if edit @earmarks.get(need.user) is some(earmarks) { earmarks.swap_remove(need.named) }
+}
+
+pub fn Vetting.drop_earmarks(edit self, user: ResourceId) { @earmarks.swap_remove(user) }
+
+fn Vetting.earmark(edit self, plan: Plan, offer: Offer, edit effects: Effects) {
+  user = offer.need.user
+  @earmarks.get_or_insert(user, Map())[offer.need.named] = offer.candidate
+  effects.report(:earmarked(offer.candidate, user))
+
+  if offer.candidate.height < user.height and not @surveyed.has(user) {
+    give_verdict(plan, offer, true, edit effects)
+  } else {
+    @begin_survey(plan, offer, :loops, edit effects)
+  }
+}
+
+fn Vetting.begin_survey(
+  edit self,
+  plan: Plan,
+  offer: Offer,
+  concern: Concern,
+  edit effects: Effects,
+) {
+  @ask_next(plan, Survey { offer, concern, found: Set.of([offer.candidate]) }, edit effects)
+}
+
+fn Vetting.ask_next(edit self, plan: Plan, take survey: Survey, edit effects: Effects) {
+  (need, next) = (survey.offer.need, survey.found.key_at(survey.answered))
+  effects.ask_host(plan, next, :ask_bases(need, next, survey.concern))
+  @surveys[need] = survey
+}
+
+fn Vetting.pass_over(edit self, plan: Plan, offer: Offer, concern: Concern, edit effects: Effects) {
+  @drop_earmark(offer.need)
+  effects.report(:passed_over(offer.candidate, offer.need.user, concern))
+  give_verdict(plan, offer, false, edit effects)
+}
+
+fn give_verdict(plan: Plan, offer: Offer, is_fit: Bool, edit effects: Effects) {
+  effects.ask_host(plan, offer.candidate, :vetted(offer, is_fit))
+}
