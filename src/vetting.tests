@@ -1,0 +1,139 @@
+// Races rescues against each other on a host, with its messages in every order. Whole workflows
+// would have too many states, so the test plays the steps: each searches when it's evicted, and
+// moves onto what it's granted.
+import graph
+import ./host { Host }
+import ./plan { ServiceId }
+import ./protocol { Request }
+import ./script
+
+// `bases` is the test's own record of what each resource rests on.
+type State { host: Host, bases: List<List<ResourceId>>, in_flight: List<Int> }
+
+type Explorer {
+  plan: Plan,
+  requests: Set<Request> = Set(),  // A request is known by its position here.
+  seen: Map<(List<Int>, List<List<ResourceId>>), List<State>> = Map(),
+  to_visit: List<State> = [],
+}
+
+fn Explorer.reach(edit self, take state: State, sent: [Request]) {
+  for request in sent {
+    @requests.add(request)
+    state.in_flight.push(@requests.position(request) else panic("it was just added"))
+  }
+
+  state.in_flight.sort()
+  edit alike = @seen.get_or_insert((state.in_flight, state.bases), [])
+  if not alike.has(state) {
+    alike.push(state)
+    @to_visit.push(state)
+  }
+}
+
+// Returns the requests that follow from this one.
+fn State.handle(edit self, plan: Plan, request: Request) -> List<Request> {
+  var effects = Effects {}
+  @host.handle(plan, request, edit effects)
+  if request is :move(need, from, to) {
+    expect not graph.reachable([to], each => copy @bases[Int(each)]).has(need.user)
+    @bases[Int(need.user)] =
+      @bases[Int(need.user)].map(base => if base == from { to } else { base })
+  }
+
+  effects.messages.filter_map(message => match message {
+    :to_host(_, next) => some(next)
+    :to_workflow(_, :for_step(user, :evicted(named))) => :find_substitute(Need { user, named })
+    :to_workflow(_, :for_step(user, :granted(named, to))) if to != named => {
+      :move(Need { user, named }, named, to)
+    }
+    else => none
+  })
+}
+
+// Builds all the resources, and then withdraws those whose names begin with "old". Returns each set
+// of moves that can come of it.
+fn outcomes(steps: Str) -> List<Text> {
+  plan = script.parse("service s\nworkflow w on s\n{steps}")
+  bases = plan.resources.map(resource => copy resource.needs)
+  var start = State { host: Host.new(plan, ServiceId(0)), bases, in_flight: [] }
+  var undos = List<Request>()
+  for user: ResourceId, resource in plan.resources {
+    for named in resource.needs { _ = start.handle(plan, :borrow(Need { user, named })) }
+    _ = start.handle(plan, :create(user, resource.needs))
+    if resource.name.starts_with("old") { undos.push(:undo(user)) }
+  }
+
+  var explorer = Explorer { plan }, found = Set<Text>()
+  explorer.reach(start, undos)
+  while explorer.to_visit.pop() is some(state) {
+    if state.in_flight.is_empty() { found.add(moves_in(plan, state)) }
+    for at in 0..state.in_flight.size {
+      var next = copy state
+      sent = next.handle(plan, explorer.requests.key_at(next.in_flight.remove(at)))
+      explorer.reach(next, sent)
+    }
+  }
+
+  found.into_list().sorted()
+}
+
+fn moves_in(plan: Plan, state: State) -> Text {
+  var moves = List<Text>()
+  for user, resource in plan.resources {
+    for base in state.bases[Int(user)] {
+      if not resource.needs.has(base) { moves.push("{resource.name} on {base.name}") }
+    }
+  }
+
+  moves.join(", ")
+}
+
+test "of two rescues that would make a loop, at most one goes ahead" {
+  expect outcomes("""
+    create network old_lan on s
+    create server old_box on s
+    create server web on s using old_lan
+    create network vpn on s using old_box
+    """)
+    == ["", "vpn on web", "web on vpn"]
+}
+
+test "of three rescues that would make a loop, at most two go ahead" {
+  set_time_limit(120s)
+  found = outcomes("""
+    create red old_red on s
+    create green old_green on s
+    create blue old_blue on s
+    create red r on s using old_green
+    create green g on s using old_blue
+    create blue b on s using old_red
+    """)
+
+  expect found
+    == ["", "b on r", "g on b", "g on b, b on r", "r on g", "r on g, b on r", "r on g, g on b"]
+}
+
+test "a move onto a lower resource can't slip past the survey for a taller one" {
+  expect outcomes("""
+    create network old_lan on s
+    create network base on s
+    create server old_box on s using base
+    create vpc cloud on s using old_box
+    create network spare on s using cloud
+    create server web on s using old_lan base
+    """)
+    == ["cloud on web", "web on spare"]
+}
+
+test "a taller resource that has lost the same base never gets in the way of a lower one's rescue" {
+  expect outcomes("""
+    create proxy old on s
+    create cache near on s
+    create cache far on s using near
+    create proxy high on s using old far
+    create proxy low on s using old
+    create cache closer on s using low
+    """)
+    == ["high on low"]
+}
