@@ -1,5 +1,6 @@
 // The rules that a service follows for the resources that it hosts. It records who uses each one,
 // and when one is undone, it evicts those users and waits for the last of them to leave.
+import ./footings { Footings }
 import ./plan { Plan, ResourceId, ServiceId }
 import ./protocol { Concern, Effects, Event, Message, Need, Offer, Reply, Request }
 import ./resource { Resource }
@@ -9,7 +10,7 @@ pub type Host {
   resources: Map<ResourceId, Resource>,  // in order of preference as substitutes
   early_users: Map<ResourceId, List<ResourceId>> = Map(),  // those who wait for a planned resource
   permanent: Set<ResourceId> = Set(),  // those whose workflows have said that they've finished
-  bases: Map<ResourceId, List<ResourceId>> = Map(),  // what each created resource rests on now
+  footings: Footings = Footings.new(),
   vetting: Vetting = Vetting.new(),
 }
   claim every method {
@@ -166,11 +167,9 @@ pub fn Host.handle(edit self, plan: Plan, request: Request, edit effects: Effect
     }
     :create(resource, rests_on) => @create(plan, resource, rests_on, edit effects)
     :move(need, from, to) => if @resources[need.user].exists() {  // An undo may have overtaken it.
-      for edit base in @bases[need.user] {
-        if base == from { base = to }
-      }
-
+      @footings.move(need.user, from, to)
       @vetting.drop_earmark(need)
+      @review_if_open(plan, need.user, edit effects)
       effects.report(:moved(need.user, from, to))
       effects.reply(plan, need.user, :moved(need.named))
     }
@@ -182,9 +181,14 @@ pub fn Host.handle(edit self, plan: Plan, request: Request, edit effects: Effect
     :vet(offer) => @vetting.begin(plan, offer, edit effects)
     :vetted(offer, is_fit) => @conclude(plan, offer, is_fit, edit effects)
     :ask_bases(need, resource, concern) => {
-      effects.ask_host(plan, need.user, :bases(need, @answer_survey(plan, resource, concern)))
+      answer = @answer_survey(plan, resource, concern, edit effects)
+      effects.ask_host(plan, need.user, :bases(need, answer))
     }
     :bases(need, answer) => @vetting.record(plan, need, answer, edit effects)
+    :news(user, base, standing) => {
+      @footings.hear(base, standing)
+      @review_if_open(plan, user, edit effects)
+    }
   }
 }
 
@@ -200,6 +204,7 @@ fn Host.lend(edit self, plan: Plan, resource: ResourceId, need: Need, edit effec
   if @resources[resource].lend(need.user) {
     effects.report(:lent(resource, need.user))
     effects.reply(plan, need.user, :granted(need.named, resource))
+    @footings.warn_if_unsound(plan, resource, need.user, edit effects)
   } else {
     effects.reply(plan, need.user, :refused(need.named))
   }
@@ -242,7 +247,7 @@ fn Host.substitute_for(self, plan: Plan, need: Need, after: ResourceId?) -> Reso
   for id, resource in @resources {
     if after is some(last) and id <= last { continue }
     if resource.stage == :open
-        and plan.is_substitute(id, need.named, need.user, is_sound: true)
+        and plan.is_substitute(id, need.named, need.user, @seems_sound(id))
         and not resource.users.has(need.user) {
       return id
     }
@@ -262,7 +267,17 @@ spec fn Host.offers(
   resource.stage == :open
     and not resource.users.has(need.user)
     and not (after is some(last) and id <= last)
-    and plan.is_substitute(id, need.named, need.user, is_sound: true)
+    and plan.is_substitute(id, need.named, need.user, @seems_sound(id))
+}
+
+// For an open resource, as far as this host has heard.
+fn Host.seems_sound(self, resource: ResourceId) -> Bool {
+  @footings.seems_sound(resource) or @permanent.has(resource)
+}
+
+fn Host.review_if_open(edit self, plan: Plan, resource: ResourceId, edit effects: Effects) {
+  record = @resources[resource]
+  if record.stage == :open { @footings.review(plan, resource, record, edit effects) }
 }
 
 // Where a survey has to look next. It can leave out what never changes, and a loop of resources
@@ -272,11 +287,16 @@ fn Host.answer_survey(
   plan: Plan,
   resource: ResourceId,
   concern: Concern,
+  edit effects: Effects,
 ) -> List<ResourceId>? {
   if @permanent.has(resource) { return [] }
-  bases = @bases[resource].filter(base => base.owner is not none)
+  bases = @footings.bases[resource].filter(base => base.owner is not none)
   match concern {
-    :soundness => if @resources[resource].stage == :open { bases } else { none }
+    :soundness => if @footings.review(plan, resource, @resources[resource], edit effects) {
+      bases
+    } else {
+      none
+    }
     :loops => {
       (bases + @vetting.let_past(resource)).filter(base => base.height.0 == resource.height.0)
     }
@@ -291,8 +311,9 @@ fn Host.create(
   edit effects: Effects,
 ) {
   if not @resources[resource].create() { return }
-  @bases[resource] = rests_on
+  @footings.place(resource, rests_on)
   @vetting.drop_earmarks(resource)
+  @review_if_open(plan, resource, edit effects)
   effects.report(:created(resource, rests_on))
   effects.reply(plan, resource, :created)
   @answer_early_users(plan, resource, edit effects)

@@ -1,5 +1,6 @@
+import ./helpers { resource_named }
 import ./plan { WorkflowId }
-import ./protocol { Event, Message, Reply }
+import ./protocol { Event, Message, Reply, Standing }
 import ./script
 
 const example = script.parse("""
@@ -69,4 +70,73 @@ test "only a resource that exists can move" {
     == Effects { messages: [to(web, :moved(lan))], events: [:moved(web, lan, spare)] }
   _ = host.answer(:undo(web))
   expect host.answer(:move(web_on_lan, spare, other)) == Effects {}
+}
+
+const proxies = script.parse("""
+  service s
+  workflow w on s
+    create proxy root on s
+    create proxy low on s using root
+    create proxy high on s using low
+    create proxy other on s
+    create proxy front on s using other
+    create proxy late on s using low
+  service t
+  existing proxy ground on t
+  """)
+
+fn proxy(name: Str) -> ResourceId { resource_named(proxies, name) }
+
+// Returns what the host sends to hosts.
+fn Host.tells(edit self, request: Request) -> List<Request> {
+  var effects = Effects {}
+  @handle(proxies, request, edit effects)
+  effects.messages.filter_map(message => if message is :to_host(_, sent) { sent } else { none })
+}
+
+// `front` has lost `other`, and `root` has closed, though no news of that has been sent.
+fn host_of_proxies() -> Host {
+  var host = Host.new(proxies, ServiceId(0))
+  for name in ["root", "low", "high", "other", "front"] {
+    (user, needs) = (proxy(name), proxies.resources[proxy(name)].needs)
+    for named in needs { _ = host.tells(:borrow(Need { user, named })) }
+    _ = host.tells(:create(user, needs))
+  }
+
+  expect host.tells(:undo(proxy("root"))) == [] and host.tells(:undo(proxy("other"))) == []
+  host
+}
+
+fn news(user: Str, base: Str, is_sound: Bool, version: Int) -> Request {
+  :news(proxy(user), proxy(base), Standing { is_sound, version })
+}
+
+fn rescue_of_low() -> Request {
+  :move(Need { user: proxy("low"), named: proxy("root") }, proxy("root"), proxy("ground"))
+}
+
+test "a taller resource isn't offered while the latest news is that it's unsound" {
+  var host = host_of_proxies()
+  need = Need { user: proxy("front"), named: proxy("other") }
+  expect host.substitute_for(proxies, need, none) == proxy("low")
+
+  warning = news("high", "low", is_sound: false, version: 1)
+  expect host.tells(news("low", "root", is_sound: false, version: 1)) == [warning]
+  expect host.substitute_for(proxies, need, none) is none
+
+  all_clear = news("high", "low", is_sound: true, version: 2)
+  expect host.tells(rescue_of_low()) == [all_clear]
+  _ = host.tells(all_clear)
+  _ = host.tells(warning)
+  expect host.substitute_for(proxies, need, proxy("low")) == proxy("high")
+}
+
+test "a new user is warned too, and hears of the rescue even if it has left" {
+  var host = host_of_proxies()
+  _ = host.tells(news("low", "root", is_sound: false, version: 1))
+  expect host.tells(:borrow(Need { user: proxy("late"), named: proxy("low") }))
+    == [news("late", "low", is_sound: false, version: 1)]
+
+  _ = host.tells(:release(proxy("low"), proxy("late")))
+  expect host.tells(rescue_of_low()).has(news("late", "low", is_sound: true, version: 2))
 }

@@ -13,6 +13,9 @@ pub data Offer { need: Need, candidate: ResourceId }
 // What a survey of the resources beneath a candidate looks for.
 pub type Concern = soundness | loops
 
+// What a resource's host knows of its soundness. The version goes up at each change.
+pub data Standing { is_sound: Bool, version: Int }
+
 // To a host, from a step, a workflow or another host.
 pub type Request =
   | borrow(Need)           // answered by granted or refused
@@ -26,6 +29,7 @@ pub type Request =
   | vetted(Offer, is_fit: Bool)
   | ask_bases(Need, ResourceId, Concern)  // answered by bases
   | bases(Need, List<ResourceId>?)  // This is none if soundness was asked for, and is lacking.
+  | news(user: ResourceId, base: ResourceId, Standing)
 
 // From a host to a step.
 pub type Reply =

@@ -42,7 +42,9 @@ pub fn Vetting.record(
   var survey = @surveys.swap_remove(need) else panic("a host only answers what it was asked")
   (offer, concern) = (survey.offer, survey.concern)
   some(bases) = answer else return @pass_over(plan, offer, concern, edit effects)
-  if bases.has(need.user) { return @pass_over(plan, offer, concern, edit effects) }
+  if concern == :loops and bases.has(need.user) {
+    return @pass_over(plan, offer, concern, edit effects)
+  }
 
   survey.found.extend(bases)
   survey.answered += 1

@@ -12,7 +12,6 @@ pub data ResourceRecord {
   rests_on: List<ResourceId> = [],      // what meets each of its needs now
   dependents: Set<ResourceId> = Set(),  // the existing resources that rest on it
   borrowers: Set<ResourceId> = Set(),   // the users that its host has recorded
-  sought: Set<ResourceId> = Set(),      // all that has ever been lent to it, or earmarked for it
   opened_at: Int = 0,
   permanent_at: Int? = none,       // when its host heard that its workflow had finished
   was_ever_unsound: Bool = false,  // It has been closed, or has rested on what was ever unsound.
@@ -34,7 +33,8 @@ pub type World {
   pub readonly resources: SideTable<ResourceId, ResourceRecord>,
   pub readonly workflows: SideTable<WorkflowId, WorkflowRecord>,
   pub readonly stacks: SideTable<ResourceId, Stack>,
-  pub readonly removals: List<ResourceId> = [],  // in order
+  pub readonly removals: List<ResourceId> = [],    // in order
+  sought: SideTable<ResourceId, Set<ResourceId>>,  // all that was ever lent to each, or earmarked
   // This orders each `opened_at` and `permanent_at` against each `unwinding_since`.
   ticks: Int = 0,
   is_in_order: Bool = true,  // Every use so far has passed `Stack.can_carry`.
@@ -49,6 +49,7 @@ pub fn World.new(plan: Plan) -> World {
       WorkflowRecord { first_cancel: workflow.cancel_times.min() }
     }),
     stacks: stacks.measure(plan),
+    sought: SideTable.filled(plan.resources, Set()),
   }
 }
 
@@ -69,7 +70,7 @@ pub fn World.would_loop(self, user: ResourceId, base: ResourceId) -> Bool {
 
 // Whether all the uses so far, and the rescues that were begun, would together put `top` on `base`.
 pub fn World.may_have_rested_on(self, top: ResourceId, base: ResourceId) -> Bool {
-  graph.reachable([top], each => @resources[each].sought.keys()).has(base)
+  graph.reachable([top], each => @sought[each].keys()).has(base)
 }
 
 // A workflow's next step that an observer can see, which is any but a `wait`. If `step` is none,
@@ -111,9 +112,9 @@ pub fn World.apply(edit self, plan: Plan, event: Event, now: Time) {
     }
     :lent(resource, user) => {
       @resources[resource].borrowers.add(user)
-      @resources[user].sought.add(resource)
+      @sought[user].add(resource)
     }
-    :earmarked(candidate, user) => @resources[user].sought.add(candidate)
+    :earmarked(candidate, user) => @sought[user].add(candidate)
     :passed_over(_, _, _) => {}
     :released(resource, user) => @resources[resource].borrowers.swap_remove(user)
     :moved(user, from, to) => {

@@ -1,0 +1,91 @@
+// What a host's resources rest on, and what it has heard of their soundness. A host doesn't offer a
+// taller resource that it knows to be unsound. Otherwise each search in a failing chain would have
+// all the rest of the chain vetted, one by one. No loop is ruled out by this, so news may be late.
+//
+// The news begins when a survey reaches a resource that has closed, and passes up to all that rest
+// on it. So a run in which nothing taller is offered has none.
+import bitset { BitSet }
+import ./plan { Plan, ResourceId }
+import ./protocol { Effects, Standing }
+import ./resource { Resource }
+
+// `versions` and `unsound` have the standings of the host's resources, and of their bases. A search
+// may test every resource, so that takes just a bit.
+pub type Footings {
+  pub readonly bases: Map<ResourceId, List<ResourceId>> = Map(),  // of each that has been created
+  versions: Map<ResourceId, Int> = Map(),
+  unsound: BitSet = BitSet.new(),
+  warned: Map<ResourceId, Set<ResourceId>> = Map(),  // who has been told that each is unsound
+}
+
+pub fn Footings.new() -> Footings { Footings {} }
+
+pub fn Footings.place(edit self, resource: ResourceId, bases: [ResourceId]) {
+  @bases[resource] = bases
+}
+
+pub fn Footings.move(edit self, resource: ResourceId, from: ResourceId, to: ResourceId) {
+  for edit base in @bases[resource] {
+    if base == from { base = to }
+  }
+}
+
+// News may overtake older news.
+pub fn Footings.hear(edit self, resource: ResourceId, standing: Standing) {
+  if standing.version <= @standing_of(resource).version { return }
+  @versions[resource] = standing.version
+  if standing.is_sound { @unsound.remove(Int(resource)) } else { @unsound.add(Int(resource)) }
+}
+
+// Each user of a base gets its own news, but the first to come is enough for all.
+pub fn Footings.seems_sound(self, resource: ResourceId) -> Bool {
+  @versions.is_empty() or (not @unsound.has(Int(resource)) and @has_sound_bases(resource))
+}
+
+// Works out whether one of the host's resources is sound, and spreads the news if that has changed.
+pub fn Footings.review(
+  edit self,
+  plan: Plan,
+  resource: ResourceId,
+  record: Resource,
+  edit effects: Effects,
+) -> ignorable Bool {
+  is_sound = record.stage == :open and @has_sound_bases(resource)
+  before = @standing_of(resource)
+  if is_sound == before.is_sound { return is_sound }
+
+  standing = Standing { is_sound, version: before.version + 1 }
+  @hear(resource, standing)
+  if not is_sound {
+    for user in record.users { @warn_if_unsound(plan, resource, user, edit effects) }
+  } else if @warned.swap_remove(resource) is some(warned) {
+    // Even if a user has left, its host still believes the warning.
+    for user in warned {
+      effects.ask_host(plan, user, :news(user, resource, standing))
+    }
+  }
+
+  is_sound
+}
+
+pub fn Footings.warn_if_unsound(
+  edit self,
+  plan: Plan,
+  resource: ResourceId,
+  user: ResourceId,
+  edit effects: Effects,
+) {
+  standing = @standing_of(resource)
+  if standing.is_sound { return }
+  @warned.get_or_insert(resource, Set()).add(user)
+  effects.ask_host(plan, user, :news(user, resource, standing))
+}
+
+fn Footings.has_sound_bases(self, resource: ResourceId) -> Bool {
+  bases = @bases.get(resource) else return true
+  not bases.any(base => @unsound.has(Int(base)))
+}
+
+fn Footings.standing_of(self, resource: ResourceId) -> Standing {
+  Standing { is_sound: not @unsound.has(Int(resource)), version: @versions.get(resource) else 0 }
+}
