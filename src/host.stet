@@ -178,13 +178,16 @@ pub fn Host.handle(edit self, plan: Plan, request: Request, edit effects: Effect
       @permanent.add(resource)
       effects.report(:made_permanent(resource))
     }
-    :vet(offer) => @vetting.begin(plan, offer, edit effects)
-    :vetted(offer, is_fit) => @conclude(plan, offer, is_fit, edit effects)
-    :ask_bases(need, resource, concern) => {
-      answer = @answer_survey(plan, resource, concern, edit effects)
-      effects.ask_host(plan, need.user, :bases(need, answer))
+    // A step that's being undone needs no answer, so its search ends here.
+    :vet(offer) => if @resources[offer.need.user].stage is :planned | :open {
+      @vetting.begin(plan, offer, edit effects)
     }
-    :bases(need, answer) => @vetting.record(plan, need, answer, edit effects)
+    :vetted(offer, is_fit) => @conclude(plan, offer, is_fit, edit effects)
+    :ask_bases(survey, resource) => {
+      answer = @answer_survey(plan, resource, survey.concern, edit effects)
+      effects.messages.push(:to_host(survey.host, :bases(survey, answer)))
+    }
+    :bases(survey, answer) => @vetting.record(plan, survey, answer, edit effects)
     :news(user, base, standing) => {
       @footings.hear(base, standing)
       @review_if_open(plan, user, edit effects)

@@ -140,3 +140,10 @@ test "a new user is warned too, and hears of the rescue even if it has left" {
   _ = host.tells(:release(proxy("low"), proxy("late")))
   expect host.tells(rescue_of_low()).has(news("late", "low", is_sound: true, version: 2))
 }
+
+test "nothing is vetted for a resource that has been withdrawn" {
+  var host = host_of_proxies()
+  need = Need { user: proxy("front"), named: proxy("other") }
+  _ = host.tells(:undo(need.user))
+  expect host.tells(:vet(Offer { need, candidate: proxy("low") })) == []
+}

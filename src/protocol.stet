@@ -13,6 +13,9 @@ pub data Offer { need: Need, candidate: ResourceId }
 // What a survey of the resources beneath a candidate looks for.
 pub type Concern = soundness | loops
 
+// A host runs one survey at a time for each candidate and concern.
+pub data SurveyId { host: ServiceId, candidate: ResourceId, concern: Concern }
+
 // What a resource's host knows of its soundness. The version goes up at each change.
 pub data Standing { is_sound: Bool, version: Int }
 
@@ -27,8 +30,8 @@ pub type Request =
   | make_permanent(ResourceId)                      // Its workflow has finished.
   | vet(Offer)                                      // answered by vetted
   | vetted(Offer, is_fit: Bool)
-  | ask_bases(Need, ResourceId, Concern)  // answered by bases
-  | bases(Need, List<ResourceId>?)  // This is none if soundness was asked for, and is lacking.
+  | ask_bases(SurveyId, ResourceId)     // answered by bases
+  | bases(SurveyId, List<ResourceId>?)  // This is none if soundness was asked for, and is lacking.
   | news(user: ResourceId, base: ResourceId, Standing)
 
 // From a host to a step.

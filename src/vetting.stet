@@ -9,15 +9,21 @@
 //   But if such a survey has been past the user already, it has missed this earmark. So from then
 //   on, every candidate for that user is surveyed.
 import ./plan { Plan, ResourceId }
-import ./protocol { Concern, Effects, Need, Offer }
+import ./protocol { Concern, Effects, Need, Offer, SurveyId }
 
-// `found` has the candidate and what's beneath it. All before `answered` have given their bases.
-type Survey { offer: Offer, concern: Concern, found: Set<ResourceId>, answered: Size = 0 }
+// Many users may be offered the same candidate, so their offers share a survey. One that comes
+// after it has begun has to wait for the next, since it may have missed an earmark.
+type Survey {
+  offers: List<Offer>,
+  found: Set<ResourceId>,  // the candidate, and what's beneath it
+  answered: Size = 0,      // how many of those have given their bases
+  latecomers: List<Offer> = [],
+}
 
 pub type Vetting {
   earmarks: Map<ResourceId, Map<ResourceId, ResourceId>> = Map(),  // by user, and what it names
   surveyed: Set<ResourceId> = Set(),  // those here that a survey for loops has been past
-  surveys: Map<Need, Survey> = Map(),  // A need has one search at a time, and so one offer.
+  surveys: Map<SurveyId, Survey> = Map(),
 }
 
 pub fn Vetting.new() -> Vetting { Vetting {} }
@@ -27,33 +33,34 @@ pub fn Vetting.begin(edit self, plan: Plan, offer: Offer, edit effects: Effects)
   if offer.candidate.height < offer.need.user.height {
     @earmark(plan, offer, edit effects)
   } else {
-    @begin_survey(plan, offer, :soundness, edit effects)
+    @ask_for_survey(plan, offer, :soundness, edit effects)
   }
 }
 
-// Takes a host's answer to the latest question of this need's survey.
+// Takes a host's answer to a survey's latest question.
 pub fn Vetting.record(
   edit self,
   plan: Plan,
-  need: Need,
+  id: SurveyId,
   answer: List<ResourceId>?,
   edit effects: Effects,
 ) {
-  var survey = @surveys.swap_remove(need) else panic("a host only answers what it was asked")
-  (offer, concern) = (survey.offer, survey.concern)
-  some(bases) = answer else return @pass_over(plan, offer, concern, edit effects)
-  if concern == :loops and bases.has(need.user) {
-    return @pass_over(plan, offer, concern, edit effects)
+  var survey = @surveys.swap_remove(id) else panic("a host only answers what it was asked")
+  if answer is some(bases) {
+    survey.found.extend(bases)
+    survey.answered += 1
+    if survey.answered < survey.found.size { return @ask_next(plan, id, survey, edit effects) }
   }
 
-  survey.found.extend(bases)
-  survey.answered += 1
-  if survey.answered < survey.found.size {
-    @ask_next(plan, survey, edit effects)
-  } else if concern == :soundness {
-    @earmark(plan, offer, edit effects)
-  } else {
-    give_verdict(plan, offer, true, edit effects)
+  if not survey.latecomers.is_empty() { @begin_survey(plan, id, survey.latecomers, edit effects) }
+  for offer in survey.offers {
+    if answer is none or survey.found.has(offer.need.user) {
+      @pass_over(plan, offer, id.concern, edit effects)
+    } else if id.concern == :soundness {
+      @earmark(plan, offer, edit effects)
+    } else {
+      give_verdict(plan, offer, true, edit effects)
+    }
   }
 }
 
@@ -79,24 +86,45 @@ fn Vetting.earmark(edit self, plan: Plan, offer: Offer, edit effects: Effects) {
   if offer.candidate.height < user.height and not @surveyed.has(user) {
     give_verdict(plan, offer, true, edit effects)
   } else {
-    @begin_survey(plan, offer, :loops, edit effects)
+    @ask_for_survey(plan, offer, :loops, edit effects)
   }
 }
 
-fn Vetting.begin_survey(
+fn Vetting.ask_for_survey(
   edit self,
   plan: Plan,
   offer: Offer,
   concern: Concern,
   edit effects: Effects,
 ) {
-  @ask_next(plan, Survey { offer, concern, found: Set.of([offer.candidate]) }, edit effects)
+  id = SurveyId { host: offer.need.user.host, candidate: offer.candidate, concern }
+  if edit @surveys.get(id) is some(survey) {
+    survey.latecomers.push(offer)
+  } else {
+    @begin_survey(plan, id, [offer], edit effects)
+  }
 }
 
-fn Vetting.ask_next(edit self, plan: Plan, take survey: Survey, edit effects: Effects) {
-  (need, next) = (survey.offer.need, survey.found.key_at(survey.answered))
-  effects.ask_host(plan, next, :ask_bases(need, next, survey.concern))
-  @surveys[need] = survey
+fn Vetting.begin_survey(
+  edit self,
+  plan: Plan,
+  id: SurveyId,
+  offers: [Offer],
+  edit effects: Effects,
+) {
+  @ask_next(plan, id, Survey { offers, found: Set.of([id.candidate]) }, edit effects)
+}
+
+fn Vetting.ask_next(
+  edit self,
+  plan: Plan,
+  id: SurveyId,
+  take survey: Survey,
+  edit effects: Effects,
+) {
+  next = survey.found.key_at(survey.answered)
+  effects.ask_host(plan, next, :ask_bases(id, next))
+  @surveys[id] = survey
 }
 
 fn Vetting.pass_over(edit self, plan: Plan, offer: Offer, concern: Concern, edit effects: Effects) {

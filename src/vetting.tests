@@ -51,8 +51,9 @@ fn State.handle(edit self, plan: Plan, request: Request) -> List<Request> {
   })
 }
 
-// Builds all the resources, and then withdraws those whose names begin with "old". Returns each set
-// of moves that can come of it.
+// Builds all the resources, and withdraws those whose names begin with "gone", one at a time. Then
+// it withdraws all that begin with "old" at once, and returns each set of moves that can come of
+// it.
 fn outcomes(steps: Str) -> List<Text> {
   plan = script.parse("service s\nworkflow w on s\n{steps}")
   bases = plan.resources.map(resource => copy resource.needs)
@@ -62,6 +63,12 @@ fn outcomes(steps: Str) -> List<Text> {
     for named in resource.needs { _ = start.handle(plan, :borrow(Need { user, named })) }
     _ = start.handle(plan, :create(user, resource.needs))
     if resource.name.starts_with("old") { undos.push(:undo(user)) }
+  }
+
+  for gone: ResourceId, resource in plan.resources {
+    if not resource.name.starts_with("gone") { continue }
+    var pending: List<Request> = [:undo(gone)]
+    while pending.pop() is some(request) { pending.extend(start.handle(plan, request)) }
   }
 
   var explorer = Explorer { plan }, found = Set<Text>()
@@ -136,4 +143,41 @@ test "a taller resource that has lost the same base never gets in the way of a l
     create cache closer on s using low
     """)
     == ["high on low"]
+}
+
+// `old_box` comes last, so that `edge` and `cloud` are both offered `web` first.
+test "an offer that comes after a survey has begun doesn't rely on it" {
+  set_time_limit(120s)
+  found = outcomes("""
+    create network old_lan on s
+    create network base on s
+    create vpc cloud on s using old_box
+    create network spare on s using cloud
+    create server web on s using old_lan base
+    create server old_gate on s
+    create vpc edge on s using old_gate
+    workflow other on s
+    create server old_box on s using base
+    """)
+
+  expect found.has("cloud on web, edge on web") and found.has("web on spare, edge on web")
+}
+
+// `web` and `db` have each moved up already. Then `vpn` and `disk` each find one of them lower.
+test "of two moves onto lower resources that would make a loop, at most one goes ahead" {
+  found = outcomes("""
+    create network gone_lan on s
+    create volume gone_disk on s
+    create network lan on s
+    create volume store on s
+    create server old_web on s using lan
+    create database old_db on s using store
+    create network vpn on s using old_db
+    create volume disk on s using old_web
+    create server web on s using gone_lan lan
+    create database db on s using gone_disk store
+    """)
+
+  earlier = "web on vpn, db on disk"
+  expect found == ["disk on web, {earlier}", "vpn on db, {earlier}", earlier]
 }

@@ -3,15 +3,19 @@
 # faults. Each takes seconds, and would take hours if every search had every candidate surveyed.
 set -eu
 
-# Writes a script with the last workflow first, so that the tallest resources are preferred.
+# Writes a script in which r0 fails. Unless the shape is "all", the last workflow comes first, so that
+# the tallest resources are preferred.
 generate() {
   awk -v shape="$1" -v last="$2" -v n=10000 'BEGIN {
     print "service s0\nservice s1\nservice s2"
-    for (i = n - 1; i >= 0; i--) {
+    for (at = 0; at < n; at++) {
+      i = shape == "all" ? at : n - 1 - at
       print "workflow w" i " on s" i % 3
-      base = shape == "star" ? 0 : i - 1
-      print "create proxy r" i " on s" (i + 1) % 3 (i == 0 ? "" : " using r" base)
-      if (i == 0) print "wait 100000000\nfail"
+      using = " using r" (shape == "star" || (shape == "tower" && i > n / 2) ? 0 : i - 1)
+      if (i == 0 || (shape == "tower" && i == 1)) using = ""
+      print "create proxy r" i " on s" (i + 1) % 3 using
+      if (i == 0 || shape == "all") print "wait 100000000\nfail"
+      else if (using == "") print "wait 200000000"
     }
     print last
   }'
@@ -28,3 +32,9 @@ expect_count star "" unwound 10000
 
 # After a long outage, what was lost isn't sent again for up to a minute.
 expect_count star "crash s2 at 99999000 for 1000000" unwound 10000
+
+# Half of them move onto the top of the other half, which is unfinished, so they have to share surveys.
+expect_count tower "" rescued 4999
+
+# Each workflow of a chain fails just after its search has begun, which has to end that search.
+expect_count all "" unwound 10000
