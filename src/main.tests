@@ -453,6 +453,39 @@ test "a lower resource stands in while it's being rescued itself" with scenarios
   ]))
 }
 
+// With some seeds, `upper` crashes before it hears that `top` has left `mid`. Then `low` moves onto
+// `top`, which can only go once `low` has, and `low` only once nothing holds `mid`.
+test "a workflow that's canceled just after a move doesn't hold up the rest for ever"
+    with scenarios {
+  input = """
+    service s
+    service t
+    existing tunnel spare on s
+    workflow base on s
+      create proxy root on s
+      wait 3000
+      fail
+    workflow lower on s
+      create proxy low on s using root
+    workflow middle on s
+      create tunnel mid on s using low
+      wait 9000
+    workflow upper on t
+      create proxy top on s using mid
+      wait 9000
+    cancel middle at 1000
+    crash t at 1040 for 5000
+    cancel upper at 4000
+    """
+
+  expect_report("--runs 1000", input, same_every_time([
+    ("base", :unwound),
+    ("lower", :unwound),
+    ("middle", :unwound),
+    ("upper", :unwound),
+  ]))
+}
+
 test "a script may come from standard input, and its names can't control the terminal"
     with scenarios {
   with_tool(() => {
