@@ -183,6 +183,13 @@ pub fn StepState.handle(edit self, plan: Plan, reply: Reply, edit effects: Effec
     }
   }
 
+  // Even as it's undone, it keeps no hold on a base that it has left, if that could close a loop.
+  claim every base: ResourceId {
+    if (old self).has_left(base, reply) and @holds(base) {
+      not plan.may_come_to_rest_on(base, @resource)
+    }
+  }
+
   // Its workflow hears whenever it comes to rest on something new.
   claim every base: ResourceId {
     if @rests_on(base) { (old self).rests_on(base) or result is some(:done | :moved) }
@@ -384,7 +391,13 @@ fn StepState.wind_down(edit self, plan: Plan, reply: Reply, edit effects: Effect
       return :undone
     }
     :granted(_, unwanted) => @release(plan, unwanted, edit effects)
-    :refused(_) | :created | :moved(_) | :evicted(_) => {}
+    // What's beneath the old base may now move onto this resource, which would then wait for it.
+    :moved(named) => if @links.get(named) is some(:moving(from, to))
+        and plan.may_come_to_rest_on(from, @resource) {
+      @links[named] = :holding(to)
+      @release(plan, from, edit effects)
+    }
+    :refused(_) | :created | :evicted(_) => {}
   }
 
   none
