@@ -50,6 +50,8 @@ pub fn Footings.review(
   record: Resource,
   edit effects: Effects,
 ) -> ignorable Bool {
+  claim effects.only_confers(old effects)
+
   is_sound = record.stage == :open and @has_sound_bases(resource)
   before = @standing_of(resource)
   if is_sound == before.is_sound { return is_sound }
@@ -75,6 +77,8 @@ pub fn Footings.warn_if_unsound(
   user: ResourceId,
   edit effects: Effects,
 ) {
+  claim effects.only_confers(old effects)
+
   standing = @standing_of(resource)
   if standing.is_sound { return }
   @warned.get_or_insert(resource, Set()).add(user)

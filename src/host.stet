@@ -2,7 +2,9 @@
 // and when one is undone, it evicts those users and waits for the last of them to leave.
 import ./footings { Footings }
 import ./plan { Plan, ResourceId, ServiceId }
-import ./protocol { Concern, Effects, Event, Message, Need, Offer, Reply, Request }
+import ./protocol {
+  Concern, Effects, Event, Message, Need, Offer, Reply, Request, is_between_hosts,
+}
 import ./resource { Resource }
 import ./vetting { Vetting }
 
@@ -30,7 +32,7 @@ spec fn stays_withdrawn(before: Resource, after: Resource) -> Bool {
 
 // Whether the records bear out a reply. Steps let go of what they hold on the strength of these.
 spec fn Host.bears_out(self, message: Message) -> Bool {
-  :to_workflow(_, :for_step(step, reply)) = message else return false
+  :to_workflow(_, :for_step(step, reply)) = message else return is_between_hosts(message)
   match reply {
     :granted(_, base) => @resources.get(base) is some(record) and record.users.has(step)
     :created => @stage_of(step) == :open
@@ -48,6 +50,7 @@ spec fn is_change(before: Host, after: Host, event: Event) -> Bool {
     :released(id, user) => after.resources.get(id) is some(record) and not record.users.has(user)
     :moved(user, _, _) => after.stage_of(user) is some(:open | :closing)
     :made_permanent(id) => after.permanent.has(id)
+    :earmarked(_, _) | :passed_over(_, _, _) => true  // These change no resource.
     :closed(id) => before.stage_of(id) == :open and after.stage_of(id) is some(:closing | :removed)
     :removed(id) => before.stage_of(id) is some(:open | :closing) and after.stage_of(id) == :removed
     else => false
@@ -60,6 +63,34 @@ spec fn has_replied(effects: Effects, step: ResourceId, reply: Reply) -> Bool {
   any message in effects.messages {
     message is :to_workflow(_, :for_step(to, sent)) and to == step and sent == reply
   }
+}
+
+// Whether one of the substitutes on offer has been lent or sent to be vetted, or else there's none,
+// and the search has been refused.
+spec fn Host.has_searched(
+  self,
+  plan: Plan,
+  need: Need,
+  after: ResourceId?,
+  effects: Effects,
+) -> Bool {
+  if any id, record in @resources { @offers(plan, need, after, id, record) } {
+    any id, record in @resources {
+      @offers(plan, need, after, id, record)
+        and (has_replied(effects, need.user, :granted(need.named, id))
+          or any message in effects.messages {
+            message is :to_host(_, :vet(offer)) and offer == Offer { need, candidate: id }
+          })
+    }
+  } else {
+    has_replied(effects, need.user, :refused(need.named))
+  }
+}
+
+spec fn Host.can_lend(self, offer: Offer) -> Bool {
+  @resources.get(offer.candidate) is some(record)
+    and record.stage == :open
+    and not record.users.has(offer.need.user)
 }
 
 pub fn Host.new(plan: Plan, service: ServiceId) -> Host {
@@ -105,7 +136,7 @@ pub fn Host.handle(edit self, plan: Plan, request: Request, edit effects: Effect
   claim every message in effects.messages {
     if message is :to_workflow(_, :for_step(_, :refused(named))) {
       (old effects.messages).has(message)
-        or request is :find_substitute(_)
+        or request is :find_substitute(_) | :vetted(_, _)
         or @stage_of(named) is some(:closing | :removed | :skipped)
     }
   }
@@ -133,15 +164,27 @@ pub fn Host.handle(edit self, plan: Plan, request: Request, edit effects: Effect
     }
   }
 
-  // A search is granted a substitute if there's one on offer here, and is otherwise refused.
-  claim if request is :find_substitute(need) {
-    if any id, record in old @resources { (old self).offers(plan, need, none, id, record) } {
-      any id, record in old @resources {
-        (old self).offers(plan, need, none, id, record)
-          and has_replied(effects, need.user, :granted(need.named, id))
-      }
+  // A search is refused only if there's no substitute on offer here.
+  claim if request is :find_substitute(need) { (old self).has_searched(plan, need, none, effects) }
+
+  // One that's found fit is lent if it still can be, and one that's passed over doesn't end the
+  // search.
+  claim if request is :vetted(offer, is_fit) {
+    if is_fit and (old self).can_lend(offer) {
+      has_replied(effects, offer.need.user, :granted(offer.need.named, offer.candidate))
     } else {
-      has_replied(effects, need.user, :refused(need.named))
+      (old self).has_searched(plan, offer.need, offer.candidate, effects)
+    }
+  }
+
+  // A substitute that could come to rest on its user is lent only once it has been found fit.
+  claim every message in effects.messages {
+    if message is :to_workflow(_, :for_step(user, :granted(named, candidate))) {
+      (old effects.messages).has(message)
+        or candidate == named
+        or @permanent.has(candidate)
+        or not plan.may_come_to_rest_on(candidate, user)
+        or request == :vetted(Offer { need: Need { user, named }, candidate }, true)
     }
   }
 
@@ -341,7 +384,10 @@ fn Host.answer_early_users(edit self, plan: Plan, resource: ResourceId, edit eff
   claim every id, before in old @resources { @resources[id].users.has_all(before.users) }
   claim every message in effects.messages {
     (old effects.messages).has(message)
-      or (message is :to_workflow(_, :for_step(_, :granted(_, _))) and @bears_out(message))
+      or is_between_hosts(message)
+      or (message is :to_workflow(_, :for_step(_, :granted(named, lent)))
+        and lent == named
+        and @bears_out(message))
       or (message is :to_workflow(_, :for_step(_, :refused(named)))
         and named == resource
         and @stage_of(resource) != :open)

@@ -19,7 +19,7 @@ pub data SurveyId { host: ServiceId, candidate: ResourceId, concern: Concern }
 // What a resource's host knows of its soundness. The version goes up at each change.
 pub data Standing { is_sound: Bool, version: Int }
 
-// To a host, from a step, a workflow or another host.
+// To a host. The first six are from a step, the next from a workflow, and the rest from a host.
 pub type Request =
   | borrow(Need)           // answered by granted or refused
   | find_substitute(Need)  // answered by granted or refused
@@ -31,7 +31,7 @@ pub type Request =
   | vet(Offer)                                      // answered by vetted
   | vetted(Offer, is_fit: Bool)
   | ask_bases(SurveyId, ResourceId)     // answered by bases
-  | bases(SurveyId, List<ResourceId>?)  // This is none if soundness was asked for, and is lacking.
+  | bases(SurveyId, List<ResourceId>?)  // A survey for soundness gets none if that's lacking.
   | news(user: ResourceId, base: ResourceId, Standing)
 
 // From a host to a step.
@@ -77,6 +77,20 @@ pub data Effects {
   messages: List<Message> = [],
   reminders: List<(Millis, Message)> = [],  // messages to send after a delay
   events: List<Event> = [],
+}
+
+pub spec fn is_between_hosts(message: Message) -> Bool {
+  message is :to_host(_, :vet(_) | :vetted(_, _) | :ask_bases(_, _) | :bases(_, _) | :news(_, _, _))
+}
+
+// Whether all that's new since `earlier` is the hosts' own talk about substitutes.
+pub spec fn Effects.only_confers(self, earlier: Effects) -> Bool {
+  (every message in earlier.messages { @messages.has(message) })
+    and (every event in earlier.events { @events.has(event) })
+    and (every message in @messages { earlier.messages.has(message) or is_between_hosts(message) })
+    and every event in @events {
+      earlier.events.has(event) or event is :earmarked(_, _) | :passed_over(_, _, _)
+    }
 }
 
 // Sends a request to the service that hosts `resource`.

@@ -25,10 +25,44 @@ pub type Vetting {
   surveyed: Set<ResourceId> = Set(),  // those here that a survey for loops has been past
   surveys: Map<SurveyId, Survey> = Map(),
 }
+  claim every _, survey in @surveys { survey.answered < survey.found.size }
+  claim every method { @surveyed.has_all(old @surveyed) }
+
+spec fn Vetting.has_earmarked(self, offer: Offer) -> Bool {
+  @earmarks.get(offer.need.user) is some(earmarks)
+    and earmarks.get(offer.need.named) == offer.candidate
+}
+
+// Whether the candidate is lower than its user, and no survey for loops has been past that.
+spec fn Vetting.needs_no_survey(self, plan: Plan, offer: Offer) -> Bool {
+  plan.resources.get(Int(offer.candidate)) is some(candidate)
+    and plan.resources.get(Int(offer.need.user)) is some(user)
+    and candidate.height < user.height
+    and not @surveyed.has(offer.need.user)
+}
+
+// Whether this is the last answer that the survey waited for, the offer has been in the survey from
+// its start, and nothing beneath the candidate is the user.
+spec fn Survey.clears(self, offer: Offer, bases: [ResourceId]) -> Bool {
+  @offers.has(offer)
+    and @answered + 1 >= @found.size
+    and (every base in bases { @found.has(base) })
+    and not @found.has(offer.need.user)
+}
 
 pub fn Vetting.new() -> Vetting { Vetting {} }
 
 pub fn Vetting.begin(edit self, plan: Plan, offer: Offer, edit effects: Effects) {
+  claim effects.only_confers(old effects)
+
+  // An offer is found fit at once only if it needs no survey, and even then it's earmarked.
+  claim every message in effects.messages {
+    if message is :to_host(_, :vetted(vetted, _)) {
+      (old effects.messages).has(message)
+        or (vetted == offer and @needs_no_survey(plan, offer) and @has_earmarked(offer))
+    }
+  }
+
   @drop_earmark(offer.need)
   if offer.candidate.height < offer.need.user.height {
     @earmark(plan, offer, edit effects)
@@ -45,6 +79,30 @@ pub fn Vetting.record(
   answer: List<ResourceId>?,
   edit effects: Effects,
 ) {
+  claim effects.only_confers(old effects)
+
+  // Any other offer is found fit only by a complete survey for loops.
+  claim every message in effects.messages {
+    if message is :to_host(_, :vetted(offer, true)) {
+      (old effects.messages).has(message)
+        or @needs_no_survey(plan, offer)
+        or (id.concern == :loops
+          and answer is some(bases)
+          and (old @surveys)[id].clears(offer, bases))
+    }
+  }
+
+  // Until a survey is complete it goes on, and forgets nothing that it has been told of.
+  claim if answer is some(bases) and (old @surveys).get(id) is some(before) {
+    if before.answered + 1 < before.found.size or any base in bases { not before.found.has(base) } {
+      @surveys.get(id) is some(after)
+        and after.offers == before.offers
+        and after.answered == before.answered + 1
+        and after.found.has_all(before.found)
+        and every base in bases { after.found.has(base) }
+    }
+  }
+
   var survey = @surveys.swap_remove(id) else panic("a host only answers what it was asked")
   if answer is some(bases) {
     survey.found.extend(bases)
@@ -66,6 +124,11 @@ pub fn Vetting.record(
 
 // Lets a survey for loops past one of this host's resources, and returns what that may move onto.
 pub fn Vetting.let_past(edit self, resource: ResourceId) -> List<ResourceId> {
+  claim @surveyed.has(resource)
+  claim every offer: Offer {
+    if offer.need.user == resource and @has_earmarked(offer) { result.has(offer.candidate) }
+  }
+
   @surveyed.add(resource)
   earmarks = @earmarks.get(resource) else return []
   earmarks.values()
@@ -122,6 +185,8 @@ fn Vetting.ask_next(
   take survey: Survey,
   edit effects: Effects,
 ) {
+  require survey.answered < survey.found.size
+
   next = survey.found.key_at(survey.answered)
   effects.ask_host(plan, next, :ask_bases(id, next))
   @surveys[id] = survey
