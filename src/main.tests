@@ -537,6 +537,29 @@ test "a trace lists each event before the report" with scenarios {
   })
 }
 
+test "a trace says what was earmarked, and why a substitute was passed over" with scenarios {
+  input = """
+    service net
+    {two_failures}
+    workflow backup on net
+      create vpc cloud on net using node
+      create network spare on net using cloud
+      create server sibling on net using spare
+    workflow shop on net
+      create server web on net using lan base
+    """
+
+  with_tool(() => {
+    lines = run_command("- --trace --crashes 0", input: input).stdout.lines().map(line => "{line}")
+    expect lines.filter(line => line.contains("earmarks") or line.contains("passes over")) == [
+      "  10000 ms  net  earmarks spare for web",
+      "  20000 ms  net  passes over sibling for cloud: it isn't sound",
+      "  20000 ms  net  earmarks web for cloud",
+      "  20000 ms  net  passes over web for cloud: they'd rest on each other",
+    ]
+  })
+}
+
 test "many runs are counted, and agree with the same seeds run one at a time" with scenarios {
   with_tool(() => {
     reports = List.filled_by(9, at => run_command("mutual --seed {5 + at}").stdout)
