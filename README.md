@@ -45,11 +45,32 @@ rule, 2 for a wrong script or option, and 3 if the output couldn't be written. A
 
 `#` begins a comment, indentation is ignored, and a name can be used above its declaration.
 
+## Substitutes
+A resource is *sound* if it exists, and neither it nor anything that it now rests on, directly or through
+others, has been withdrawn. One that was rescued is sound again once news of its move has got around.
+
+A resource of the right kind that's sound throughout a search can stand in, whether or not its workflow
+has finished. One that isn't sound, but hasn't been withdrawn itself, can stand in too. But where kinds
+rest on one another in a loop, as a proxy may on a proxy, it then has to be *lower* than its user: to have
+a shorter stack of those kinds beneath it in the script. So these can still be passed over:
+- What the user already has, or names.
+- **A substitute that appears after its service has refused.** Each service is asked once, and goes through
+  its resources once, so one that appears or becomes sound after its turn there is missed too.
+- In a loop of kinds, one that's no lower than its user and isn't sound, even if it's about to be rescued,
+  or has been but the news is still on its way.
+- One that rests on its user, or would if another rescue that's under way went ahead. At most one of two
+  such rescues does, and it may be that neither does.
+
+A search goes on past each of these, and `--trace` shows those that were checked and turned down.
+
 ## How it works
 - **A host** (src/host.stet) records each resource's users. Asked to undo one, it closes it to new
   users, evicts the present ones, and removes it when the last has left.
 - **A step** (src/step.stet) that's evicted asks each service for an open resource of the same kind.
   It leaves the old one only once it has moved, or been removed itself.
+- **Vetting** (src/vetting.stet) keeps resources from resting on each other, where kinds form a loop.
+  Before a substitute is lent, the user's host asks what it rests on, host by host. Hosts remember what
+  has turned out to be unsound until it's rescued (src/footings.stet), and don't offer it meanwhile.
 - **A workflow** (src/workflow.stet) is unwound if a step finds no substitute, which evicts its own
   users in turn. After its last step, it finishes once all that it relies on have promised not to
   fail (src/promises.stet), so workflows that rely on each other can finish too. Where kinds form a
@@ -58,12 +79,13 @@ rule, 2 for a wrong script or option, and 3 if the output couldn't be written. A
 - **A node** (src/node.stet) journals each message and resends until it's acknowledged. A crash loses
   all but the journal. Creating or removing a resource is taken to be atomic with its journal entry.
 
-A chain or a ring of 10,000 workflows takes a few seconds, and twice as many can take five times as long.
+A chain, a ring or a star of 10,000 workflows takes a few seconds, and twice as many can take five times
+as long. With 5,000 separate failures in one chain of a single kind, it can take a minute or more.
 A dense tangle costs far more: 1,000 workflows that all rely on one another take 2 seconds and 300 MB,
 and with 20 needs each, 12 seconds and 1 GB.
 
 ## What's proved, and what's tested
-The rules are the eight in NOTES.md. Each proof is about one host, step, workflow or node, whatever it's
+The rules are the nine in NOTES.md. Each proof is about one host, step, workflow or node, whatever it's
 sent and in any order, for the calls that don't panic. **That the parts together keep the rules isn't
 proved.** It's checked on every run, and tested.
 
@@ -78,18 +100,28 @@ proved.** It's checked on every run, and tested.
   gone. Its workflow sends no other release.
 - A host grants only what it has recorded, confirms an undo only when the resource is gone for good,
   and confirms only the move that it was asked for. The events that it reports agree with its records.
-  It keeps no record of what a resource rests on, so that part of a create or a move is only audited.
+  That a create or a move reports the right bases is only audited.
 
 **Substitutes, and who is unwound (rules 3 and 5)**
 - Only a cancel, its own `fail` or a stranded step unwinds a workflow. A step is stranded only once it
   has asked each listed provider in turn, and every service that hosts the kind is listed.
-- A host lends a step what it names if that's open, and refuses only if it has been withdrawn. It grants
-  a substitute whenever it has an open, compatible one that the user doesn't hold yet.
+- A host lends a step what it names if that's open, and refuses only if it has been withdrawn. It refuses
+  a search only if it has nothing more to offer, going by what it has heard of soundness. It lends a
+  substitute that's found fit if it still can, and otherwise goes on to later ones. That what it has
+  heard is true, and that vetting finds every sound substitute fit, are only audited and tested.
 - A host takes a resource to be permanent just when it has been told so, and a workflow says that only
   of its own resources, once it has finished. That it does say so is only tested.
-- For a resource that may yet move, compatibility goes by heights. In every script that's accepted, each
-  resource is higher than all that it needs, and its stack is counted no taller than it is. Which kinds
-  form a loop, and the rule that decides what's compatible (`Plan.is_substitute`), are only tested.
+- In every script that's accepted, each resource is higher than all that it needs, and its stack is
+  counted no taller than it is. Which kinds form a loop, and the rule that decides what's offered
+  (`Plan.is_substitute`), are only tested.
+
+**Loops of resources (rule 9)**
+- A host lends a substitute that could come to rest on its user only once it has been found fit, unless
+  it's permanent. Which ones could (`Plan.may_come_to_rest_on`) is only tested.
+- An offer is found fit only by a survey that it was in from the start, that has had as many answers as
+  it has found resources, and that hasn't found the user. The exception is a lower resource, for a user
+  that no such survey has been past. That hosts answer surveys truly, and that all this rules out every
+  loop, are only audited and tested.
 
 **Finishing (rule 6)**
 - A workflow has no promise to give while it's running. While it waits, and when it finishes, its own
@@ -107,7 +139,8 @@ proved.** It's checked on every run, and tested.
   acknowledged, and gets a timer when it's posted, after each try and after a restart. That every
   message reaches the outbox, and goes to the right service, is only tested.
 - A host tells every user when a resource closes, and reports every removal. A step holds or has
-  released all that it was lent. That every run ends isn't proved.
+  released all that it was lent. Even as it's undone, it lets go of a base that it has left, if that
+  could come to rest on its resource. That every run ends isn't proved.
 
 **Cancels (rule 8)**
 - A cancel unwinds only a workflow that's running. One that's still running after a cancel's time begins
@@ -115,20 +148,24 @@ proved.** It's checked on every run, and tested.
   step. That it's told the right time, and gets a message after a restart, is only tested.
 
 ### Checked on every run
-- An audit (src/audit.stet) checks the services' events against all eight rules, and stops at the first
+- An audit (src/audit.stet) checks the services' events against all nine rules, and stops at the first
   breach. It shares only the parsed script and the graph library with them, and measures stacks for
-  itself (src/stacks.stet). It also stops at what could have done harm: a resource on one that could
-  come to rest on it, a finish while anything beneath can still fail, or a step out of order. It only
-  expects a search to find what was on offer before the failure, and can't report a run that never ends.
+  itself (src/stacks.stet). It also stops at what could have done harm: a finish while anything beneath
+  can still fail, or a step out of order. It can't report a run that never ends.
+- The audit only expects a search to find what was there before the failure. That's whatever has always
+  been sound, what was permanent by then, and any lower resource, unless the run's loans and earmarks,
+  taken together, put that on its user. It doesn't check the order of preference.
 - A service panics rather than unwind a finished workflow, or finish one that it has begun to unwind. It
   also panics at a reply that a live step didn't ask for, a second loan of what a step holds, or being
-  sent a workflow's own promise. The proofs above rely on those checks.
+  sent a workflow's own promise, or an answer to no survey. The proofs above rely on those checks.
 - Working out heights panics if the graph library puts resources or kinds in a wrong order.
 
 ### Only tested
 - Eleven small scripts are run with their messages in every order. Five tiny ones are run on whole nodes
   in every order, with a restart compared in every state, and one lost acknowledgment anywhere.
+- In six scripts, rescues race each other on one host, in every order, to make a loop or to block another.
 - Random scripts, with and without loops of kinds, are run with random faults. They're compared with
   models of what may stand in and of who should be unwound, and with the times of their cancels.
+  The first sound substitute in the order of preference has to be taken, even if it was once rescued.
   Without faults, a search has to find even what was created after the failure.
 - The audit is tried on wrong runs. The parser, the simulated network and the report have examples.
