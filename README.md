@@ -118,10 +118,10 @@ proved.** It's checked on every run, and tested.
 **Loops of resources (rule 9)**
 - A host lends a substitute that could come to rest on its user only once it has been found fit, unless
   it's permanent. Which ones could (`Plan.may_come_to_rest_on`) is only tested.
-- An offer is found fit only by a survey that it was in from the start, that has had as many answers as
-  it has found resources, and that hasn't found the user. The exception is a lower resource, for a user
-  that no such survey has been past. That hosts answer surveys truly, and that all this rules out every
-  loop, are only audited and tested.
+- An offer is found fit only by a survey that has had as many answers as it has found resources, and
+  that hasn't found the user. The exception is a lower resource, for a user that no such survey has been
+  past. That hosts answer surveys truly, that a late offer waits for the next survey, and that all this
+  rules out every loop, are only audited and tested.
 
 **Finishing (rule 6)**
 - A workflow has no promise to give while it's running. While it waits, and when it finishes, its own

@@ -5,9 +5,9 @@
 // futile moves, which could also get in the way of other rescues. What rules out a loop is this:
 // - The host earmarks the candidate, and then surveys it for the user, following earmarks as well
 //   as bases. So of several rescues that would make a loop, the last to earmark finds the others.
-// - A lower candidate needs no survey, since a loop has to go up somewhere, and that use has one.
-//   But if such a survey has been past the user already, it has missed this earmark. So from then
-//   on, every candidate for that user is surveyed.
+// - A lower candidate needs no survey, since a loop has to go up somewhere, and the rescue that
+//   goes up is surveyed. But if a survey has been past the user already, it has missed this
+//   earmark. So from then on, every candidate for that user is surveyed.
 import ./plan { Plan, ResourceId }
 import ./protocol { Concern, Effects, Need, Offer, SurveyId }
 
