@@ -7,31 +7,43 @@ None. The owner has decided these:
   refused is missed, even if an outage then holds the search up.
 - **A finished workflow is never undone.** A workflow that has run its last step waits until nothing
   that it relies on can fail any more, and only then finishes.
-- **Compatible means of the same kind,** on any service. A substitute may belong to an unfinished
-  workflow. One that's yet to be created isn't waited for, and what the user has or names doesn't count.
+- **Compatible means of the same kind, and with every tag of what the step names,** on any service. A
+  substitute may belong to an unfinished workflow. One that's yet to be created isn't waited for, and
+  what the user has or names doesn't count.
+- **Nobody waits for a place, or gives one up for another.** The first rescue that a host records gets
+  the place, and each lost resource is searched for by itself.
 - **A workflow is unwound whole,** if even one of its resources has no substitute.
 
 ## Rules that must always hold
 1. Nothing is removed from under me: a resource goes only after all its users have moved or been undone.
 2. A resource that's being removed accepts no new users.
-3. My workflow isn't unwound for someone else's failure while a sound substitute is there throughout
-   the search, or one of the others that README.md says may stand in. A run that passes over one that
-   has been sound since before anything failed never ends with "Every rule held."
+3. My workflow isn't unwound for someone else's failure while a sound, compatible substitute has a free
+   place throughout the search, or one of the others that README.md says may stand in does. A run that
+   passes over one that has been sound, and has had a free place, since before anything failed never
+   ends with "Every rule held."
 4. No step is done twice, or undone twice.
 5. A workflow that neither failed, nor was canceled, nor relied on what was withdrawn, is untouched.
 6. Finished means finished: such a workflow is never unwound, and nor is anything that it rests on.
 7. Whatever crashes, and in whatever order messages come, every workflow ends, and an unwound one
-   leaves no resource and no hold behind.
+   leaves no resource and no hold behind, and no place taken or kept.
 8. If I cancel a workflow before its last step is done, it's unwound, whatever crashes and whatever
    else is running. A run in which such a cancel is lost never ends with "Every rule held."
 9. No resource ever rests on itself, directly or through others, whatever crashes and however many
    rescues are under way at once.
+10. No resource ever has more users than its limit, and no rescue takes a place that's kept for someone
+    else, whatever crashes and however messages are reordered. A step never waits or fails for lack of
+    room on what it names.
+11. My resource never rests on a substitute that lacks a tag of what I named, even in a second rescue.
 
 ## Other rules that a user would notice
 - Services are asked for a substitute in the order that they're declared. Each offers what exists
   from the start first, and otherwise goes by the script's order.
 - A resource never uses the same one twice, so two lost networks need two substitutes, and what a
   step names already is no substitute.
+- A step that comes after a `fail` counts towards a limit, and has a place kept until the failure.
+- Once a host has freed the place that it kept for a step, it refuses that step, even if the step had
+  asked before its workflow was unwound.
+- Tags are compared letter for letter, so `eu` isn't `EU`.
 - For soundness, a resource is withdrawn from when its host closes it, which may be a little after its
   workflow has begun to unwind.
 - Where kinds rest on one another in a loop, a rescue may wait for any service that hosts something
