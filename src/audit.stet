@@ -1,7 +1,7 @@
 // Checks a run against the rules in NOTES.md, one event at a time. It calls none of the nodes'
 // code, so that a mistake there isn't repeated here.
 import ./plan { Plan, ResourceId, Step, Time, WorkflowId }
-import ./protocol { Cause, Event }
+import ./protocol { Cause, Event, Need, Stranding }
 import ./world { World }
 
 pub table Breach     | message: Str {
@@ -9,6 +9,7 @@ pub table Breach     | message: Str {
   lent_when_closed   | "a resource that wasn't open accepted a user"
   unrecorded_use     | "a resource came to rest on one that it hadn't borrowed"
   incompatible       | "a resource came to rest on one of the wrong kind"
+  lacks_tag          | "a resource came to rest on one that lacks a tag of what it names"
   rests_on_itself    | "a resource came to rest on itself, directly or through others"
   substitute_ignored | "a workflow was unwound although a substitute was open"
   sound_passed_over  | "a sound substitute was passed over"
@@ -53,7 +54,9 @@ fn check_event(plan: Plan, world: World, event: Event, now: Time) {
       // It may have been asked for long ago, so it only has to have been possible to ask in time.
       check_no_cancel_before(world, owner, world.next_turn(plan, owner).earliest_start)
       ensure(Set.of(rests_on).size == resource.needs.size == rests_on.size, :incompatible)
-      for at, base in rests_on { check_use(plan, world, resource, resource.needs[at], base) }
+      for at, named in resource.needs {
+        check_use(plan, world, Need { user: resource, named }, named, rests_on[at])
+      }
     }
     :lent(resource, _) => ensure(world.resources[resource].presence == :open, :lent_when_closed)
     :released(resource, user) => {
@@ -61,9 +64,9 @@ fn check_event(plan: Plan, world: World, event: Event, now: Time) {
       ensure(not world.resources[resource].dependents.has(user), :unrecorded_use)
     }
     :moved(user, from, to) => {
-      ensure(world.resources[user].rests_on.has(from), :out_of_turn)
+      at = world.resources[user].rests_on.find(from) else fail Breach.out_of_turn
       ensure(not world.resources[user].rests_on.has(to), :incompatible)
-      check_use(plan, world, user, from, to)
+      check_use(plan, world, Need { user, named: user.needs[at] }, from, to)
     }
     :made_permanent(resource) => {
       ensure(world.resources[resource].permanent_at is none, :out_of_turn)
@@ -140,14 +143,20 @@ fn is_withdrawn(plan: Plan, world: World, resource: ResourceId) -> Bool {
   resource.owner is some(owner) and world.workflows[owner].status is :unwinding(_) | :unwound(_)
 }
 
-// Checks that `user` may rest on `base`, where it would otherwise rest on `usual`.
-fn check_use(plan: Plan, world: World, user: ResourceId, usual: ResourceId, base: ResourceId) {
+fn has_tags_of(plan: Plan, base: ResourceId, named: ResourceId) -> Bool {
+  named.tags.all(tag => base.tags.has(tag))
+}
+
+// Checks that `base` may meet a need, where `usual` would otherwise.
+fn check_use(plan: Plan, world: World, need: Need, usual: ResourceId, base: ResourceId) {
+  user = need.user
   ensure(world.resources[base].borrowers.has(user), :unrecorded_use)
   ensure(base.kind == usual.kind, :incompatible)
   ensure(not world.would_loop(user, base), :rests_on_itself)
   if base == usual { return }
   ensure(is_withdrawn(plan, world, usual), :unrelated_touched)
   ensure(not user.needs.has(base), :incompatible)
+  ensure(has_tags_of(plan, base, need.named), :lacks_tag)
 }
 
 fn check_unwinding(plan: Plan, world: World, workflow: WorkflowId, cause: Cause, now: Time) {
@@ -161,20 +170,29 @@ fn check_unwinding(plan: Plan, world: World, workflow: WorkflowId, cause: Cause,
     :canceled => {
       ensure(status == :running and is_cancel_due(world, workflow, now), :unrelated_touched)
     }
-    :stranded(user, lost) => {
-      is_needed = world.resources[lost].borrowers.has(user)
-        or (user.needs.has(lost) and world.resources[user].presence == :absent)
-      ensure(user.owner == workflow and is_needed, :unrelated_touched)
-      ensure(is_withdrawn(plan, world, lost), :unrelated_touched)
-      ensure(not had_substitute(plan, world, user, lost), :substitute_ignored)
-    }
+    :stranded(stranding) => check_stranding(plan, world, workflow, stranding)
   }
+}
+
+fn check_stranding(plan: Plan, world: World, workflow: WorkflowId, stranding: Stranding) {
+  (user, named, lost) = (stranding.need.user, stranding.need.named, stranding.lost)
+  at = user.needs.find(named) else fail Breach.unrelated_touched
+  is_needed = if world.resources[user].presence == :absent {
+    lost == named or world.resources[lost].borrowers.has(user)
+  } else {
+    world.resources[user].rests_on.get(at) == lost
+  }
+
+  ensure(user.owner == workflow and is_needed, :unrelated_touched)
+  ensure(is_withdrawn(plan, world, lost), :unrelated_touched)
+  ensure(not had_substitute(plan, world, stranding), :substitute_ignored)
 }
 
 // A search takes time, so it only has to find what was open from before the failure until now. The
 // audit can't tell when news of a rescue has got around, so it only counts a resource as sound if
 // it always has been.
-fn had_substitute(plan: Plan, world: World, user: ResourceId, lost: ResourceId) -> Bool {
+fn had_substitute(plan: Plan, world: World, stranding: Stranding) -> Bool {
+  (user, named, lost) = (stranding.need.user, stranding.need.named, stranding.lost)
   culprit = lost.owner else panic("only a workflow's resource is withdrawn")
   failed_at = world.workflows[culprit].unwinding_since
   var borrowed = 0
@@ -182,6 +200,7 @@ fn had_substitute(plan: Plan, world: World, user: ResourceId, lost: ResourceId) 
     candidate = ResourceId(at)
     if record.presence != :open or record.opened_at >= failed_at { continue }
     if candidate.kind != lost.kind or user.needs.has(candidate) { continue }
+    if not has_tags_of(plan, candidate, named) { continue }
     must_count = not record.was_ever_unsound
       or (record.permanent_at is some(tick) and tick < failed_at)
       or (world.stacks[candidate].can_carry(world.stacks[user])

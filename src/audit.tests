@@ -1,4 +1,5 @@
 // The other tests lean on the audit, so these show that it notices each kind of wrong run.
+import ./helpers { stranded_by }
 import ./script
 
 const example = script.parse("""
@@ -29,7 +30,7 @@ const built: List<Event> = [
 ]
 
 const withdrawn: List<Event> = [:unwinding(first, :failed), :closed(lan)]
-const stranded = Event.unwinding(second, :stranded(web, lan))
+const stranded = Event.unwinding(second, stranded_by(web, lan))
 
 // Audits the events that follow `built`.
 fn audit(parts: [List<Event>]) -> World {
@@ -80,7 +81,7 @@ const left = ResourceId(1)
 const right = ResourceId(2)
 const bare = ResourceId(3)
 const left_built: List<Event> = [:lent(root, left), :created(left, [root])]
-const left_stranded = Event.unwinding(second, :stranded(left, root))
+const left_stranded = Event.unwinding(second, stranded_by(left, root))
 
 // The services' heights are wiped, since the audit mustn't rely on them.
 fn audit_proxies(before_failure: [Event], after_failure: [Event]) {
@@ -189,7 +190,7 @@ test "a lower resource may be passed over only if it has rested on its user, or 
     :closed(old_server),
   ]
 
-  ending = Event.unwinding(third, :stranded(network, old_server))
+  ending = Event.unwinding(third, stranded_by(network, old_server))
   expect audit_of(plan, events + [ending]) fails :substitute_ignored
   expect audit_of(plan, events + [:earmarked(network, server), ending]) succeeds
 }
@@ -260,6 +261,55 @@ test "a substitute that was borrowed has to be used, unless another loss took it
   expect audit_of(both_lost, events) succeeds
 }
 
+// The first three resources are `lan`, `web` and `spare`, as in `example`.
+fn tagged(tags: Str) -> Plan {
+  script.parse("""
+    service s
+    workflow first on s
+      create network lan on s
+      fail
+    workflow second on s
+      create server web on s using lan
+    workflow third on s
+      create network spare on s
+      fail
+    existing network last on s
+    tag lan eu prod
+    {tags}
+    """)
+}
+
+const last = ResourceId(3)
+const spare_built: List<Event> = built + [:created(spare, [])]
+const onto_spare: List<Event> = [:lent(spare, web), :moved(web, lan, spare)]
+
+test "only a substitute with every tag can stand in, or has to" {
+  (fitting, lacking) = (tagged("tag spare prod eu fast"), tagged("tag spare eu fast"))
+  expect audit_of(fitting, spare_built + withdrawn + onto_spare) succeeds
+  expect audit_of(lacking, spare_built + withdrawn + onto_spare) fails :lacks_tag
+  expect audit_of(fitting, spare_built + withdrawn + [stranded]) fails :substitute_ignored
+  expect audit_of(lacking, spare_built + withdrawn + [stranded]) succeeds
+
+  late: List<Event> = [:created(spare, []), :lent(spare, web), :created(web, [spare])]
+  expect audit_of(lacking, [built[0]] + withdrawn + late) fails :lacks_tag
+}
+
+test "a second rescue goes by the tags of what the step names" {
+  fitting = tagged("tag spare eu prod fast\ntag last eu prod")
+  lacking = tagged("tag spare eu prod fast\ntag last eu fast")
+  before = spare_built + withdrawn + onto_spare + [:unwinding(third, :failed), :closed(spare)]
+  onto_last: List<Event> = [:lent(last, web), :moved(web, spare, last)]
+  expect audit_of(fitting, before + onto_last) succeeds
+  expect audit_of(lacking, before + onto_last) fails :lacks_tag
+
+  stranding = Stranding { need: Need { user: web, named: lan }, lost: spare }
+  ending = Event.unwinding(second, :stranded(stranding))
+  expect audit_of(fitting, before + [ending]) fails :substitute_ignored
+  expect audit_of(lacking, before + [ending]) succeeds
+  misnamed = Event.unwinding(second, stranded_by(web, spare))
+  expect audit_of(fitting, before + [misnamed]) fails :unrelated_touched
+}
+
 test "nothing is done or undone twice" {
   expect audit([[:created(lan, [])]]) fails :out_of_turn
   expect audit([
@@ -300,8 +350,8 @@ test "each need is met, by a resource of its own" {
 }
 
 test "a workflow is only stranded by a loss of its own" {
-  expect audit([withdrawn, [:unwinding(third, :stranded(web, lan))]]) fails :unrelated_touched
-  expect audit([withdrawn, [:unwinding(third, :stranded(disk, lan))]]) fails :unrelated_touched
+  expect audit([withdrawn, [:unwinding(third, stranded_by(web, lan))]]) fails :unrelated_touched
+  expect audit([withdrawn, [:unwinding(third, stranded_by(disk, lan))]]) fails :unrelated_touched
 }
 
 test "a workflow is only disturbed for a reason" {

@@ -1,6 +1,7 @@
 // What several modules' tests share.
 import ./audit
 import ./plan { Plan, ResourceId, WorkflowId }
+import ./protocol { Cause, Need, Stranding }
 import ./world { World }
 
 pub fn resource_named(plan: Plan, name: Str) -> ResourceId {
@@ -9,6 +10,11 @@ pub fn resource_named(plan: Plan, name: Str) -> ResourceId {
 
 pub fn workflow_named(plan: Plan, name: Str) -> WorkflowId {
   WorkflowId(plan.workflows.find_where(each => each.name == name) else panic("no such workflow"))
+}
+
+// `user` has lost what it names, and found no substitute.
+pub fn stranded_by(user: ResourceId, lost: ResourceId) -> Cause {
+  :stranded(Stranding { need: Need { user, named: lost }, lost })
 }
 
 // Equal worlds have the same outline, and few others do, which saves comparing most of them.

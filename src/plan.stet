@@ -35,6 +35,7 @@ pub data ResourcePlan {
   host: ServiceId,
   owner: WorkflowId?,  // This is none for a resource that exists from the start.
   needs: List<ResourceId> = [],
+  tags: Set<Text> = Set(),  // in the order first written
   height: Height = (0, 0),
 }
 
@@ -48,19 +49,20 @@ pub fn WorkflowPlan.created(self) -> List<ResourceId> {
   @steps.filter_map(step => if step is :create(resource) { resource } else { none })
 }
 
-// Whether `user` may be offered `candidate` in place of `lost`. One that isn't sound has to be
+// Whether `user` may be offered `candidate` in place of `named`. One that isn't sound has to be
 // lower, so that resources which have all lost the same base don't move onto one another in turn.
 pub fn Plan.is_substitute(
   self,
   candidate: ResourceId,
-  lost: ResourceId,
+  named: ResourceId,
   user: ResourceId,
   is_sound: Bool,
 ) -> Bool {
-  candidate.kind == lost.kind
+  candidate.kind == named.kind
     and (is_sound or candidate.height < user.height or not @can_move(candidate))
     and candidate != user
     and not user.needs.has(candidate)
+    and candidate.tags.has_all(named.tags)
 }
 
 // Whether some series of rescues might put `candidate` on `user`, which needs its kind. That takes

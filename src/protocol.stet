@@ -53,8 +53,11 @@ pub type Notice =
 
 pub type Message = to_host(ServiceId, Request) | to_workflow(WorkflowId, Notice)
 
+// A search that found no substitute. `lost` is what the step names, or an earlier substitute.
+pub data Stranding { need: Need, lost: ResourceId }
+
 // Why a workflow is unwound.
-pub type Cause = failed | canceled | stranded(user: ResourceId, lost: ResourceId)
+pub type Cause = failed | canceled | stranded(Stranding)
 
 pub type Event =
   | created(ResourceId, rests_on: List<ResourceId>)

@@ -220,7 +220,8 @@ test "a search that takes no time misses nothing, even what's newer than the fai
     expect run.breach is none
     ids = List.filled_by(made.size, at => resource_named(plan, "r{at}"))
     for entry in run.history {
-      :event(:unwinding(_, :stranded(user, lost))) = entry.happening else continue
+      :event(:unwinding(_, :stranded(stranding))) = entry.happening else continue
+      (user, lost) = (stranding.need.user, stranding.lost)
       stranded = made[ids.find(user) else panic("it's in the script")]
       kind = made[ids.find(lost) else panic("it's in the script")].kind
       before = world_before(plan, run, entry.time)

@@ -1,7 +1,7 @@
 // Puts a run into words.
 import unicode
 import ./plan { Plan, ResourceId, WorkflowId }
-import ./protocol { Cause }
+import ./protocol { Cause, Stranding }
 import ./simulation { Run }
 import ./world { World }
 
@@ -46,10 +46,15 @@ pub fn describe_cause(plan: Plan, cause: Cause) -> Text {
   match cause {
     :failed => "it failed"
     :canceled => "it was canceled"
-    :stranded(user, lost) => {
-      "{user.name} needed {withdrawn(plan, lost)}, and no other {lost.kind} could stand in"
-    }
+    :stranded(stranding) => describe_stranding(plan, stranding)
   }
+}
+
+fn describe_stranding(plan: Plan, stranding: Stranding) -> Text {
+  (user, named) = (stranding.need.user, stranding.need.named)
+  tagged = if named.tags.is_empty() { "" } else { " tagged {named.tags.keys().join(", ")}" }
+  "{user.name} needed {withdrawn(plan, stranding.lost)}, "
+    + "and no other {named.kind}{tagged} could stand in"
 }
 
 fn withdrawn(plan: Plan, lost: ResourceId) -> Text {

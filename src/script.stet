@@ -30,7 +30,7 @@ pub fn parse(text: Str) -> Plan fails ScriptError {
   // A line may use a name that's declared further down, so each pass needs the one before it.
   for line in lines { parser.declare(line) }
   for line in lines { parser.define(line) }
-  for line in lines { parser.schedule_cancel(line) }
+  for line in lines { parser.amend(line) }
 
   order = parser.creation_order()
   kinds.assign_heights(edit parser.plan, order)
@@ -80,6 +80,7 @@ table usage(keyword: Str) -> Str? {
   "fail"     => "fail"
   "cancel"   => "cancel WORKFLOW at MS"
   "crash"    => "crash SERVICE at MS for MS"
+  "tag"      => "tag RESOURCE WORD..."
   else       => none
 }
 
@@ -92,6 +93,7 @@ fn Parser.declare(edit self, line: Line) {
     ["create", _, name, "on", _] => @resources.declare(line, name)
     ["create", _, name, "on", _, "using", _, ..] => @resources.declare(line, name)
     ["wait", _] | ["fail"] | ["cancel", _, "at", _] | ["crash", _, "at", _, "for", _] => {}
+    ["tag", _, _, ..] => {}
     else => {
       keyword = line.words[0]
       form = usage(keyword) else fail line.error("a line can't begin with '{keyword}'")
@@ -112,6 +114,7 @@ fn Parser.define(edit self, line: Line) {
       @current = WorkflowId(@plan.workflows.size)
       @plan.workflows.push(WorkflowPlan { name, coordinator: @service(line, service) })
     }
+    ["tag", ..] => {}  // This may stand between a workflow's steps.
     else => {
       @current = none
       @define_setting(line)
@@ -132,10 +135,19 @@ fn Parser.define_setting(edit self, line: Line) {
   }
 }
 
-fn Parser.schedule_cancel(edit self, line: Line) {
-  ["cancel", name, _, time] = line.words else return
-  workflow = WorkflowId(@workflows.find(line, name))
-  @plan.workflows[workflow].cancel_times.push(line.millis(time))
+// Reads the lines that add to a workflow or a resource, once all of those are defined.
+fn Parser.amend(edit self, line: Line) {
+  match line.words {
+    ["cancel", name, _, time] => {
+      workflow = WorkflowId(@workflows.find(line, name))
+      @plan.workflows[workflow].cancel_times.push(line.millis(time))
+    }
+    ["tag", name, ..] => {
+      resource = ResourceId(@resources.find(line, name))
+      @plan.resources[resource].tags.extend(line.words[2..])
+    }
+    else => {}
+  }
 }
 
 fn Parser.service(self, line: Line, name: Str) -> ServiceId {

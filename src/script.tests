@@ -29,6 +29,21 @@ test "a script becomes a plan, and may use a name before it's declared" {
   expect plan.outages == [Outage { service: cloud, start: 10, length: 20 }]
 }
 
+test "tags add up in the order first written, and their lines aren't steps" {
+  plan = parse("""
+    tag web prod eu prod
+    service s
+    workflow app on s
+      tag web fast eu
+      create server web on s
+      tag web EU
+      fail
+    """)
+
+  expect plan.resources[0].tags.keys() == ["prod", "eu", "fast", "EU"]
+  expect plan.workflows[0].steps == [:create(ResourceId(0)), :give_up]
+}
+
 // Parses the lines after two that declare the service s and begin the workflow w.
 fn problem_with(lines: Str) -> Text {
   _ = parse("service s\nworkflow w on s\n{lines}") catch e { return "{e.line_number}: {e.problem}" }
@@ -49,6 +64,8 @@ test problem_with {
   "wait 4294967295"           => "accepted"
   "cancel w at 1\nfail"       => "4: a step has to follow a 'workflow' line or another step"
   "create k a on s using a"   => "3: 'a' waits for itself: a -> a"
+  "create k a on s\ntag a"    => "4: expected 'tag RESOURCE WORD...'"
+  "tag a eu"                  => "3: there's no resource named 'a'"
 }
 
 test "a time that's out of range is refused" {
@@ -70,7 +87,7 @@ test "two workflows may use each other's results, unless each waits for the othe
 test "a damaged script is accepted or refused, and never panics" (position: u16, word: Text) {
   var words: List<Text> = """
     service s \n existing k a on s \n workflow w on s \n create k b on s using a \n wait 1 \n fail
-    cancel w at 1 \n crash s at 1 for 2
+    cancel w at 1 \n crash s at 1 for 2 \n tag a t
     """.split(' ')
     .map(part => "{part}")
   words[Int(position) % words.size] = word

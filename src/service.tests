@@ -1,3 +1,4 @@
+import ./helpers { stranded_by }
 import ./plan { ResourceId }
 import ./protocol { Event }
 import ./script
@@ -45,7 +46,7 @@ test "a dependent with no substitute is undone before what it uses" {
     :waiting(second),
     :unwinding(first, :failed),
     :closed(lan),
-    :unwinding(second, :stranded(web, lan)),
+    :unwinding(second, stranded_by(web, lan)),
     :closed(web),
     :removed(web),
     :unwound(second),

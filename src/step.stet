@@ -4,7 +4,7 @@
 // Once the resource may exist, the step lets go of something only after the host has confirmed that
 // the resource has moved or is gone. That is what puts removals in a safe order.
 import ./plan { Plan, ResourceId, ServiceId }
-import ./protocol { Effects, Message, Need, Reply, Request }
+import ./protocol { Effects, Message, Need, Reply, Request, Stranding }
 
 pub type Stage = planned | borrowing | creating | done | undoing | undone
 
@@ -122,7 +122,7 @@ spec fn has_sent(effects: Effects, request: Request) -> Bool {
 }
 
 // What a reply means for the step's workflow.
-pub type News = done | moved | stranded(lost: ResourceId) | undone
+pub type News = done | moved | stranded(Stranding) | undone
 
 pub fn StepState.new(resource: ResourceId) -> StepState { StepState { resource } }
 
@@ -234,7 +234,9 @@ pub fn StepState.handle(edit self, plan: Plan, reply: Reply, edit effects: Effec
         Search { lost: named, is_held: false }
       }
 
-      if not @ask_next_provider(plan, named, search, edit effects) { return :stranded(search.lost) }
+      if not @ask_next_provider(plan, named, search, edit effects) {
+        return :stranded(Stranding { need: @need(named), lost: search.lost })
+      }
     }
     :evicted(closing) => @evictions.add(closing)
     :created => {

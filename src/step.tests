@@ -50,7 +50,8 @@ test "an evicted step asks each provider in turn, and lets go only after it has 
 test "a step is stranded when the last provider refuses, and keeps its hold" {
   var step = step_after([:granted(lan, lan), :created, :evicted(lan), :refused(lan)])
   var effects = Effects {}
-  expect step.handle(example, :refused(lan), edit effects) == :stranded(lan)
+  expect step.handle(example, :refused(lan), edit effects)
+    == :stranded(Stranding { need: web_on_lan, lost: lan })
   expect effects == Effects {} and step.held() == [lan]
 }
 

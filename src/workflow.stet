@@ -278,10 +278,10 @@ fn Workflow.pass_to_step(
   match news {
     :done => @run_next_step(plan, edit effects)
     :moved => if @stage == :waiting { @promise(plan, edit effects) }
-    :stranded(lost) => {
+    :stranded(stranding) => {
       // Without this step, the proof takes a long search.
       prove (old self).is_stranded_by(plan, resource, reply)
-      @unwind(plan, :stranded(resource, lost), edit effects)
+      @unwind(plan, :stranded(stranding), edit effects)
     }
     :undone => @end_if_undone(edit effects)
   }
