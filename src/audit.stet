@@ -7,6 +7,7 @@ import ./world { World }
 pub table Breach     | message: Str {
   removed_in_use     | "a resource was removed while it had a user"
   lent_when_closed   | "a resource that wasn't open accepted a user"
+  lent_when_full     | "a resource accepted a user that it had no place for"
   unrecorded_use     | "a resource came to rest on one that it hadn't borrowed"
   incompatible       | "a resource came to rest on one of the wrong kind"
   lacks_tag          | "a resource came to rest on one that lacks a tag of what it names"
@@ -58,7 +59,11 @@ fn check_event(plan: Plan, world: World, event: Event, now: Time) {
         check_use(plan, world, Need { user: resource, named }, named, rests_on[at])
       }
     }
-    :lent(resource, _) => ensure(world.resources[resource].presence == :open, :lent_when_closed)
+    :lent(resource, user) => {
+      record = world.resources[resource]
+      ensure(record.presence == :open, :lent_when_closed)
+      ensure(record.kept_for.has(user) or not world.is_full(plan, resource), :lent_when_full)
+    }
     :released(resource, user) => {
       ensure(world.resources[resource].borrowers.has(user), :out_of_turn)
       ensure(not world.resources[resource].dependents.has(user), :unrecorded_use)
@@ -188,9 +193,9 @@ fn check_stranding(plan: Plan, world: World, workflow: WorkflowId, stranding: St
   ensure(not had_substitute(plan, world, stranding), :substitute_ignored)
 }
 
-// A search takes time, so it only has to find what was open from before the failure until now. The
-// audit can't tell when news of a rescue has got around, so it only counts a resource as sound if
-// it always has been.
+// A search takes time, so it only has to find what was open, with a free place, from before the
+// failure until now. The audit can't tell when news of a rescue has got around, so it only counts a
+// resource as sound if it always has been.
 fn had_substitute(plan: Plan, world: World, stranding: Stranding) -> Bool {
   (user, named, lost) = (stranding.need.user, stranding.need.named, stranding.lost)
   culprit = lost.owner else panic("only a workflow's resource is withdrawn")
@@ -206,8 +211,11 @@ fn had_substitute(plan: Plan, world: World, stranding: Stranding) -> Bool {
       or (world.stacks[candidate].can_carry(world.stacks[user])
         and not world.may_have_rested_on(candidate, user))
     if not must_count { continue }
-    if not record.borrowers.has(user) { return true }
-    borrowed += 1
+    if record.borrowers.has(user) {
+      borrowed += 1
+    } else if not world.is_full(plan, candidate) and record.freed_at < failed_at {
+      return true
+    }
   }
 
   // Those that it has borrowed are only spoken for if it has as many other losses to make good.

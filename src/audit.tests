@@ -310,6 +310,47 @@ test "a second rescue goes by the tags of what the step names" {
   expect audit_of(fitting, before + [misnamed]) fails :unrelated_touched
 }
 
+// `spare` has one place, which is kept for `batch` if `is_kept`. The ids are as in `example`.
+fn limited(is_kept: Bool) -> Plan {
+  script.parse("""
+    service s
+    workflow first on s
+      create network lan on s
+      fail
+    workflow second on s
+      create server web on s using lan
+    existing network spare on s
+    limit spare to 1
+    workflow third on s
+      create server batch on s {if is_kept { "using spare" } else { "" }}
+    cancel third at 0
+    """)
+}
+
+const batch = ResourceId(3)
+const taken: List<Event> = [:lent(spare, batch)]
+const left_again: List<Event> = [:released(spare, batch)]
+
+test "a rescue can't take a place that's taken or kept" {
+  rescue = withdrawn + onto_spare
+  expect audit_of(limited(is_kept: false), built + rescue) succeeds
+  expect audit_of(limited(is_kept: true), built + rescue) fails :lent_when_full
+
+  plan = limited(is_kept: each(false, true))
+  expect audit_of(plan, built + taken + rescue) fails :lent_when_full
+  expect audit_of(plan, built + taken + left_again + rescue) succeeds
+}
+
+test "a limited substitute can be passed over only if it has been full since the failure" {
+  plan = limited(is_kept: true)
+  expect audit_of(plan, built + withdrawn + [stranded]) succeeds
+  expect audit_of(plan, built + taken + withdrawn + left_again + [stranded]) succeeds
+  expect audit_of(
+    plan,
+    built + taken + left_again + withdrawn + [stranded],
+  ) fails :substitute_ignored
+}
+
 test "nothing is done or undone twice" {
   expect audit([[:created(lan, [])]]) fails :out_of_turn
   expect audit([

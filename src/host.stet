@@ -91,6 +91,7 @@ spec fn Host.can_lend(self, offer: Offer) -> Bool {
   @resources.get(offer.candidate) is some(record)
     and record.stage == :open
     and not record.users.has(offer.need.user)
+    and not record.is_full()
 }
 
 pub fn Host.new(plan: Plan, service: ServiceId) -> Host {
@@ -98,11 +99,13 @@ pub fn Host.new(plan: Plan, service: ServiceId) -> Host {
 
   // What exists from the start is never withdrawn, so it makes the best substitute.
   for id: ResourceId, each in plan.resources {
-    if each.host == service and each.owner is none { resources[id] = Resource.existing() }
+    if each.host == service and each.owner is none { resources[id] = Resource.existing(each.limit) }
   }
 
   for id: ResourceId, each in plan.resources {
-    if each.host == service and each.owner is not none { resources[id] = Resource.planned() }
+    if each.host == service and each.owner is not none {
+      resources[id] = Resource.planned(each.limit)
+    }
   }
 
   Host { resources }
@@ -270,10 +273,14 @@ fn Host.search(edit self, plan: Plan, need: Need, after: ResourceId?, edit effec
   }
 }
 
-// While it was vetted, the candidate may have closed, or gone to another of the user's needs.
+// While it was vetted, the candidate may have closed, filled, or gone to another of the user's
+// needs.
 fn Host.conclude(edit self, plan: Plan, offer: Offer, is_fit: Bool, edit effects: Effects) {
   record = @resources[offer.candidate]
-  if is_fit and record.stage == :open and not record.users.has(offer.need.user) {
+  if is_fit
+      and record.stage == :open
+      and not record.users.has(offer.need.user)
+      and not record.is_full() {
     @lend(plan, offer.candidate, offer.need, edit effects)
   } else {
     @search(plan, offer.need, offer.candidate, edit effects)
@@ -294,7 +301,8 @@ fn Host.substitute_for(self, plan: Plan, need: Need, after: ResourceId?) -> Reso
     if after is some(last) and id <= last { continue }
     if resource.stage == :open
         and plan.is_substitute(id, need.named, need.user, @seems_sound(id))
-        and not resource.users.has(need.user) {
+        and not resource.users.has(need.user)
+        and not resource.is_full() {
       return id
     }
   }
@@ -312,6 +320,7 @@ spec fn Host.offers(
 ) -> Bool {
   resource.stage == :open
     and not resource.users.has(need.user)
+    and not resource.is_full()
     and not (after is some(last) and id <= last)
     and plan.is_substitute(id, need.named, need.user, @seems_sound(id))
 }

@@ -573,6 +573,105 @@ test "a tag for an unknown resource is refused" with scenarios {
   })
 }
 
+test "a place is kept for a step that names the resource, however late it runs" with scenarios {
+  input = """
+    service net
+    service compute
+    existing network spare on net
+    limit spare to 1
+    workflow network on net
+      create network lan on net
+      wait 10000
+      fail
+    workflow shop on compute
+      create server web on compute using lan
+    workflow late on compute
+      wait 60000
+      create server batch on compute using spare
+    """
+
+  expect_report("--runs 1000", input, same_every_time([
+    ("network", :unwound),
+    ("shop", :unwound),
+    ("late", :finished),
+  ]))
+}
+
+test "a rescue that loses the race for a place searches on" with scenarios {
+  input = """
+    service net
+    service compute
+    service edge
+    workflow first on net
+      create proxy gone on net
+      tag gone public
+      wait 30000
+      fail
+    workflow second on edge
+      create proxy root on edge
+      create proxy small on net using root
+      create proxy large on edge using root
+      wait 120000
+    tag small public
+    tag large public
+    limit small to 1
+    limit large to 2
+    workflow shop on compute
+      create proxy front on compute using gone
+    workflow office on edge
+      create proxy mail on edge using gone
+    workflow partners on net
+      create proxy api on net using gone
+    crash edge at 30100 for 500
+    """
+
+  expect_report("--runs 1000", input, same_every_time([
+    ("first", :unwound),
+    ("second", :finished),
+    ("shop", :rescued),
+    ("office", :rescued),
+    ("partners", :rescued),
+  ]))
+}
+
+test "the report counts the places taken on each limited resource that's standing" with scenarios {
+  input = """
+    service net
+    workflow network on net
+      create network lan on net
+      limit lan to 1
+      fail
+    existing network tiny on net
+    existing network spare on net
+    workflow shop on net
+      create server web on net using lan
+    limit spare to 4294967295
+    limit tiny to 0
+    """
+
+  places = "\n\nPlaces\n  tiny   0 of 0 taken\n  spare  1 of 4,294,967,295 taken\n\n0 packets"
+  with_tool(() => {
+    expect run_command("-", input: input).stdout.contains("using spare{places}")
+  })
+}
+
+test "a limit below the number of steps that name the resource is refused" with scenarios {
+  input = """
+    service net
+    existing network spare on net
+    limit spare to 1
+    workflow shop on net
+      create server web on net using spare
+    workflow office on net
+      create server mail on net using spare
+    """
+
+  with_tool(() => {
+    expect run_command("-", input: input)
+      == refusal("line 3: 'spare' is named by 2 steps, so its limit can't be 1")
+  })
+}
+
 test "a script may come from standard input, and its names can't control the terminal"
     with scenarios {
   with_tool(() => {

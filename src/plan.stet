@@ -36,8 +36,16 @@ pub data ResourcePlan {
   owner: WorkflowId?,  // This is none for a resource that exists from the start.
   needs: List<ResourceId> = [],
   tags: Set<Text> = Set(),  // in the order first written
+  limit: Limit? = none,
   height: Height = (0, 0),
 }
+
+// How many direct users a resource may have. A place is kept for each step that names it.
+pub data Limit { places: Places, kept_for: Set<ResourceId> } where kept_for.size <= places
+
+pub const max_places = 4_294_967_295
+
+pub type Places = Int where 0 <= it <= max_places
 
 // A resource is higher than those that it needs. The pair is the layer of its kind, and then its
 // depth within that layer, which only matters where kinds rest on one another in a loop.

@@ -31,6 +31,7 @@ pub fn summary(plan: Plan, run: Run) -> Text {
   section("Workflows", outcomes)
     + section("Removed, in this order", removed)
     + section("Still standing", standing)
+    + section("Places", places(plan, run.world))
     + statistics(run)
 }
 
@@ -96,6 +97,18 @@ fn resource_row(plan: Plan, world: World, id: ResourceId) -> List<Text> {
   bases = world.resources[id].rests_on
   using = if bases.is_empty() { "" } else { "using {names(plan, bases)}" }
   [id.name, id.kind, "on {id.host.name}", using]
+}
+
+fn places(plan: Plan, world: World) -> List<List<Text>> {
+  var rows = List<List<Text>>()
+  for id: ResourceId, resource in plan.resources {
+    if resource.limit is some(limit) and world.exists(id) {
+      taken = world.resources[id].borrowers.size
+      rows.push([resource.name, "{taken.with_commas()} of {limit.places.with_commas()} taken"])
+    }
+  }
+
+  rows
 }
 
 fn statistics(run: Run) -> Text {

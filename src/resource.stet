@@ -1,5 +1,5 @@
 // The life of one resource, as its host records it. These rules hold for calls in any order.
-import ./plan { ResourceId }
+import ./plan { Limit, Places, ResourceId }
 
 pub type Stage =
   | planned  // not created yet
@@ -11,7 +11,13 @@ pub type Stage =
 pub type Resource {
   pub readonly stage: Stage = :planned,
   pub readonly users: Set<ResourceId> = Set(),
+  pub readonly places: Places? = none,             // This is none if it has no limit.
+  pub readonly kept_for: Set<ResourceId> = Set(),  // steps that name it, and are yet to borrow it
 }
+  // It never has more users than places, and there's always room for those that it keeps one for.
+  claim if @places is some(places) { @users.size + @kept_for.size <= places }
+  claim every method { @places == old @places }
+
   // Whatever has a user exists.
   claim @users.is_empty() or @stage is :open | :closing
 
@@ -25,11 +31,21 @@ spec fn is_next(before: Stage, after: Stage) -> Bool {
   (before, after) is (:planned, :open | :skipped) | (:open, :closing) | (:closing, :removed)
 }
 
-pub fn Resource.planned() -> Resource { Resource {} }
+pub fn Resource.planned(limit: Limit?) -> Resource {
+  given = limit else return Resource {}
+  Resource { places: given.places, kept_for: given.kept_for }
+}
 
-pub fn Resource.existing() -> Resource { Resource { stage: :open } }
+pub fn Resource.existing(limit: Limit?) -> Resource {
+  Resource { ..Resource.planned(limit), stage: :open }
+}
 
 pub fn Resource.exists(self) -> Bool { @stage is :open | :closing }
+
+// Whether every place is taken or kept.
+pub fn Resource.is_full(self) -> Bool {
+  @places is some(places) and @users.size + @kept_for.size >= places
+}
 
 // Returns false if it's too late, since the undo came first.
 pub fn Resource.create(edit self) -> Bool {
@@ -44,11 +60,12 @@ pub fn Resource.create(edit self) -> Bool {
 
 // Returns whether the user was accepted.
 pub fn Resource.lend(edit self, user: ResourceId) -> Bool {
-  claim result == (old @stage == :open)
+  claim result == (old @stage == :open and ((old @kept_for).has(user) or not (old self).is_full()))
   claim @stage == old @stage
   claim @users.has_all(old @users) and (not result or @users.has(user))
 
   if @stage != :open { return false }
+  if not @kept_for.swap_remove(user) and @is_full() { return false }
   @users.add(user)
   true
 }

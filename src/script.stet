@@ -1,8 +1,8 @@
 // Reads a script into a Plan. README.md describes the language.
 import graph
 import ./kinds
-import ./plan { Millis, Outage, Plan, ResourceId, ResourcePlan, ServiceId, ServicePlan, Step }
-import ./plan { WorkflowId, WorkflowPlan }
+import ./plan { Limit, Millis, Outage, Places, Plan, ResourceId, ResourcePlan, ServiceId }
+import ./plan { ServicePlan, Step, WorkflowId, WorkflowPlan, max_places }
 
 pub data ScriptError { line_number: Int, problem: Text }
 
@@ -16,7 +16,8 @@ type Parser {
   workflows: Names = Names { noun: "workflow" },
   resources: Names = Names { noun: "resource" },
   plan: Plan = Plan {},
-  current: WorkflowId? = none,  // the workflow that the next step belongs to
+  users: Map<ResourceId, List<ResourceId>> = Map(),  // the steps that name each resource
+  current: WorkflowId? = none,                       // the workflow that the next step belongs to
 }
 
 pub fn parse(text: Str) -> Plan fails ScriptError {
@@ -59,6 +60,11 @@ fn Line.millis(self, word: Str) -> Millis {
   fail @error("expected milliseconds from 0 to {Millis.max_value()}, but found '{word}'")
 }
 
+fn Line.places(self, word: Str) -> Places {
+  if word.parse_digits(10) is some(number) and Places.of(number) is some(places) { return places }
+  fail @error("expected a limit from 0 to {max_places}, but found '{word}'")
+}
+
 fn Names.declare(edit self, line: Line, name: Str) {
   if @lines.get(name) is some(first) {
     fail line.error("the {@noun} '{name}' is already declared on line {first}")
@@ -81,6 +87,7 @@ table usage(keyword: Str) -> Str? {
   "cancel"   => "cancel WORKFLOW at MS"
   "crash"    => "crash SERVICE at MS for MS"
   "tag"      => "tag RESOURCE WORD..."
+  "limit"    => "limit RESOURCE to N"
   else       => none
 }
 
@@ -93,7 +100,7 @@ fn Parser.declare(edit self, line: Line) {
     ["create", _, name, "on", _] => @resources.declare(line, name)
     ["create", _, name, "on", _, "using", _, ..] => @resources.declare(line, name)
     ["wait", _] | ["fail"] | ["cancel", _, "at", _] | ["crash", _, "at", _, "for", _] => {}
-    ["tag", _, _, ..] => {}
+    ["tag", _, _, ..] | ["limit", _, "to", _] => {}
     else => {
       keyword = line.words[0]
       form = usage(keyword) else fail line.error("a line can't begin with '{keyword}'")
@@ -114,7 +121,7 @@ fn Parser.define(edit self, line: Line) {
       @current = WorkflowId(@plan.workflows.size)
       @plan.workflows.push(WorkflowPlan { name, coordinator: @service(line, service) })
     }
-    ["tag", ..] => {}  // This may stand between a workflow's steps.
+    ["tag" | "limit", ..] => {}  // These may stand between a workflow's steps.
     else => {
       @current = none
       @define_setting(line)
@@ -146,8 +153,25 @@ fn Parser.amend(edit self, line: Line) {
       resource = ResourceId(@resources.find(line, name))
       @plan.resources[resource].tags.extend(line.words[2..])
     }
+    ["limit", name, _, places] => @set_limit(line, name, line.places(places))
     else => {}
   }
+}
+
+fn Parser.set_limit(edit self, line: Line, name: Str, places: Places) {
+  id = ResourceId(@resources.find(line, name))
+  edit resource = @plan.resources[id]
+  if resource.limit is not none { fail line.error("'{name}' already has a limit") }
+
+  kept_for = Set.of(@users.get(id) else [])
+  if kept_for.size > places {
+    fail line.error(
+      "'{name}' is named by {kept_for.size.with_noun("step")}, "
+        + "so its limit can't be {places.with_commas()}"
+    )
+  }
+
+  resource.limit = Limit { places, kept_for }
 }
 
 fn Parser.service(self, line: Line, name: Str) -> ServiceId {
@@ -168,6 +192,10 @@ fn Parser.add_resource(edit self, line: Line, owner: WorkflowId?) {
         fail line.error("'{used}' is listed twice")
       }
     }
+  }
+
+  for need in needs {
+    @users.get_or_insert(need, []).push(ResourceId(@plan.resources.size))
   }
 
   host = @service(line, service)

@@ -68,6 +68,24 @@ test problem_with {
   "tag a eu"                  => "3: there's no resource named 'a'"
 }
 
+// `a` is named by two steps, one of which never runs. The given lines begin at line 7.
+fn problem_with_limit(lines: Str) -> Text {
+  problem_with("create k a on s\ncreate k b on s using a\nfail\ncreate k c on s using a\n{lines}")
+}
+
+test problem_with_limit {
+  "limit a to 2\nwait 1"       => "accepted"
+  "limit a to 4294967295"      => "accepted"
+  "limit b to 0"               => "accepted"
+  "limit a 2"                  => "7: expected 'limit RESOURCE to N'"
+  "limit a to 2 3"             => "7: expected 'limit RESOURCE to N'"
+  "limit a to -1"              => "7: expected a limit from 0 to 4294967295, but found '-1'"
+  "limit a to 4294967296"      => "7: expected a limit from 0 to 4294967295, but found '4294967296'"
+  "limit d to 2"               => "7: there's no resource named 'd'"
+  "limit a to 2\nlimit a to 2" => "8: 'a' already has a limit"
+  "limit a to 1"               => "7: 'a' is named by 2 steps, so its limit can't be 1"
+}
+
 test "a time that's out of range is refused" {
   expect problem_with("wait 4294967296").starts_with("3: expected milliseconds")
 }
@@ -87,7 +105,7 @@ test "two workflows may use each other's results, unless each waits for the othe
 test "a damaged script is accepted or refused, and never panics" (position: u16, word: Text) {
   var words: List<Text> = """
     service s \n existing k a on s \n workflow w on s \n create k b on s using a \n wait 1 \n fail
-    cancel w at 1 \n crash s at 1 for 2 \n tag a t
+    cancel w at 1 \n crash s at 1 for 2 \n tag a t \n limit a to 1
     """.split(' ')
     .map(part => "{part}")
   words[Int(position) % words.size] = word

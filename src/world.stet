@@ -12,7 +12,9 @@ pub data ResourceRecord {
   rests_on: List<ResourceId> = [],      // what meets each of its needs now
   dependents: Set<ResourceId> = Set(),  // the existing resources that rest on it
   borrowers: Set<ResourceId> = Set(),   // the users that its host has recorded
+  kept_for: Set<ResourceId> = Set(),    // those that its host still has to keep a place for
   opened_at: Int = 0,
+  freed_at: Int = 0,               // when it last ceased to be full
   permanent_at: Int? = none,       // when its host heard that its workflow had finished
   was_ever_unsound: Bool = false,  // It has been closed, or has rested on what was ever unsound.
 }
@@ -35,16 +37,28 @@ pub type World {
   pub readonly stacks: SideTable<ResourceId, Stack>,
   pub readonly removals: List<ResourceId> = [],    // in order
   sought: SideTable<ResourceId, Set<ResourceId>>,  // all that was ever lent to each, or earmarked
-  // This orders each `opened_at` and `permanent_at` against each `unwinding_since`.
+  // This orders each `opened_at`, `freed_at` and `permanent_at` against each `unwinding_since`.
   ticks: Int = 0,
   is_in_order: Bool = true,  // Every use so far has passed `Stack.can_carry`.
 }
 
 pub fn World.new(plan: Plan) -> World {
-  World {
-    resources: SideTable.filled_by(plan.resources, resource => {
+  var resources: SideTable<ResourceId, ResourceRecord> = SideTable.filled_by(
+    plan.resources,
+    resource => {
       ResourceRecord { presence: if resource.owner is none { :open } else { :absent } }
-    }),
+    },
+  )
+
+  // This goes by the steps themselves, and not by the list that the hosts are given.
+  for user: ResourceId, resource in plan.resources {
+    for named in resource.needs {
+      if named.limit is not none { resources[named].kept_for.add(user) }
+    }
+  }
+
+  World {
+    resources,
     workflows: SideTable.filled_by(plan.workflows, workflow => {
       WorkflowRecord { first_cancel: workflow.cancel_times.min() }
     }),
@@ -55,6 +69,11 @@ pub fn World.new(plan: Plan) -> World {
 
 pub fn World.exists(self, resource: ResourceId) -> Bool {
   @resources[resource].presence is :open | :closing
+}
+
+pub fn World.is_full(self, plan: Plan, resource: ResourceId) -> Bool {
+  record = @resources[resource]
+  resource.limit is some(limit) and record.borrowers.size + record.kept_for.size >= limit.places
 }
 
 // Whether `user` would rest on itself, if it were put on `base`.
@@ -112,11 +131,15 @@ pub fn World.apply(edit self, plan: Plan, event: Event, now: Time) {
     }
     :lent(resource, user) => {
       @resources[resource].borrowers.add(user)
+      @resources[resource].kept_for.swap_remove(user)
       @sought[user].add(resource)
     }
     :earmarked(candidate, user) => @sought[user].add(candidate)
     :passed_over(_, _, _) => {}
-    :released(resource, user) => @resources[resource].borrowers.swap_remove(user)
+    :released(resource, user) => {
+      if @is_full(plan, resource) { @resources[resource].freed_at = @ticks }
+      @resources[resource].borrowers.swap_remove(user)
+    }
     :moved(user, from, to) => {
       at = @resources[user].rests_on.find(from) else panic("the audit checks each move")
       @resources[user].rests_on[at] = to
