@@ -20,7 +20,7 @@ pub table Breach     | message: Str {
   finished_early     | "a workflow finished while one that it rests on could still fail"
   cancel_lost        | "a workflow carried on after it was canceled"
   never_ended        | "a workflow never ended"
-  left_behind        | "a resource or a hold was left behind"
+  left_behind        | "a resource, a hold or a kept place was left behind"
 }
 
 // Adds the event to the world, unless it breaks a rule.
@@ -37,6 +37,7 @@ pub fn check_end(world: World) fails Breach {
 
   for resource in world.resources.items {
     ensure(resource.borrowers == resource.dependents, :left_behind)
+    ensure(resource.kept_for.is_empty() or resource.presence != :open, :left_behind)
   }
 }
 
@@ -62,11 +63,18 @@ fn check_event(plan: Plan, world: World, event: Event, now: Time) {
     :lent(resource, user) => {
       record = world.resources[resource]
       ensure(record.presence == :open, :lent_when_closed)
-      ensure(record.kept_for.has(user) or not world.is_full(plan, resource), :lent_when_full)
+      if resource.limit is not none and not record.kept_for.has(user) {
+        ensure(not world.is_full(plan, resource), :lent_when_full)
+        ensure(not user.needs.has(resource), :out_of_turn)  // It has given its place up.
+      }
     }
     :released(resource, user) => {
       ensure(world.resources[resource].borrowers.has(user), :out_of_turn)
       ensure(not world.resources[resource].dependents.has(user), :unrecorded_use)
+    }
+    :freed_place(resource, user) => {
+      ensure(world.resources[resource].kept_for.has(user), :out_of_turn)
+      ensure(is_withdrawn(plan, world, user), :unrelated_touched)
     }
     :moved(user, from, to) => {
       at = world.resources[user].rests_on.find(from) else fail Breach.out_of_turn

@@ -351,6 +351,24 @@ test "a limited substitute can be passed over only if it has been full since the
   ) fails :substitute_ignored
 }
 
+test "a kept place is freed once, only for an unwound step, and isn't taken again or left behind" {
+  plan = limited(is_kept: true)
+  canceled: List<Event> = [:unwinding(third, :canceled), :unwound(third)]
+  freed: List<Event> = [:freed_place(spare, batch)]
+  expect audit_of(plan, built + canceled + freed + withdrawn + onto_spare) succeeds
+  expect audit_of(plan, built + canceled + freed + withdrawn + [stranded]) fails :substitute_ignored
+  expect audit_of(plan, built + canceled + withdrawn + freed + [stranded]) succeeds
+  expect audit_of(plan, freed) fails :unrelated_touched
+  expect audit_of(plan, canceled + freed + each(freed, taken)) fails :out_of_turn
+
+  var world = World.new(plan)
+  ending: List<Event> = [withdrawn[0], stranded, :unwound(first), :unwound(second)]
+  for event in canceled + ending { world.apply(plan, event, now: 0) }
+  expect check_end(world) fails :left_behind
+  world.apply(plan, freed[0], now: 0)
+  expect check_end(world) succeeds
+}
+
 test "nothing is done or undone twice" {
   expect audit([[:created(lan, [])]]) fails :out_of_turn
   expect audit([

@@ -140,3 +140,7 @@ test "workflows that rely on each other end the same way, wherever a crash falls
   expect endings(both) == ["FF"]
   expect endings("{both}\nfail") == ["UU"]
 }
+
+test "a canceled workflow leaves no place taken or kept, wherever a crash falls" {
+  expect endings("{app}\nexisting network lan on s\nlimit lan to 1\ncancel app at 0") == ["F", "U"]
+}

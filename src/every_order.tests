@@ -163,3 +163,32 @@ test "a taller resource rescues a dependent, if it's created in time" {
     """)
     == ["UFF", "UUF"]
 }
+
+const one_place = "existing network spare on s\nlimit spare to 1"
+
+test "of two rescues that race for one place, just one gets it" {
+  set_time_limit(120s)
+  expect endings("""
+    {network}
+    fail
+    {app}
+    workflow office on s
+    create server mail on s using lan
+    {one_place}
+    """)
+    == ["UFU", "UUF"]
+}
+
+test "a kept place goes to a rescue only if its own workflow is unwound in time" {
+  set_time_limit(120s)
+  expect endings("""
+    {network}
+    fail
+    {app}
+    workflow late on t
+    create server batch on t using spare
+    cancel late at 0
+    {one_place}
+    """)
+    == ["UFU", "UUF", "UUU"]
+}

@@ -211,6 +211,9 @@ pub fn Host.handle(edit self, plan: Plan, request: Request, edit effects: Effect
       effects.report(:released(resource, user))
       @remove_if_unused(plan, resource, edit effects)
     }
+    :free_place(need) => if @resources[need.named].free_place(need.user) {
+      effects.report(:freed_place(need.named, need.user))
+    }
     :create(resource, rests_on) => @create(plan, resource, rests_on, edit effects)
     :move(need, from, to) => if @resources[need.user].exists() {  // An undo may have overtaken it.
       @footings.move(need.user, from, to)
@@ -250,7 +253,9 @@ fn Host.borrow(edit self, plan: Plan, need: Need, edit effects: Effects) {
 }
 
 fn Host.lend(edit self, plan: Plan, resource: ResourceId, need: Need, edit effects: Effects) {
-  if @resources[resource].lend(need.user) {
+  // A step's place may be freed before its borrow is answered, and it mustn't take another then.
+  is_wanted = resource != need.named or @resources[resource].awaits(need.user)
+  if is_wanted and @resources[resource].lend(need.user) {
     effects.report(:lent(resource, need.user))
     effects.reply(plan, need.user, :granted(need.named, resource))
     @footings.warn_if_unsound(plan, resource, need.user, edit effects)

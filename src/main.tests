@@ -597,6 +597,77 @@ test "a place is kept for a step that names the resource, however late it runs" 
   ]))
 }
 
+test "an unwound workflow's place comes free, whether it was kept, asked for or taken"
+    with scenarios {
+  input = """
+    service net
+    service compute
+    service edge
+    existing network spare on edge
+    limit spare to 3
+    workflow network on net
+      create network lan on net
+      wait 120000
+      fail
+    workflow quitter on compute
+      wait 5000
+      create server draft on compute using spare
+    workflow hasty on compute
+      create server sketch on net using spare
+      wait 5000
+    workflow tester on net
+      create server trial on compute using spare
+      fail
+    workflow shop on compute
+      create server web on compute using lan
+    workflow office on edge
+      create server mail on net using lan
+    workflow partners on net
+      create server api on edge using lan
+    cancel quitter at 1000
+    cancel hasty at 5
+    crash edge at 900 for 2000
+    """
+
+  expect_report("--runs 1000", input, same_every_time([
+    ("network", :unwound),
+    ("quitter", :unwound),
+    ("hasty", :unwound),
+    ("tester", :unwound),
+    ("shop", :rescued),
+    ("office", :rescued),
+    ("partners", :rescued),
+  ]))
+}
+
+// If `draft` were lent `spare`, it couldn't hand it back until after the outage.
+test "a step that was undone while it waited for a resource takes no place on it" with scenarios {
+  input = """
+    service net
+    service compute
+    workflow backup on net
+      wait 2000
+      create network spare on net
+    limit spare to 1
+    workflow quitter on compute
+      create server draft on compute using spare
+    cancel quitter at 1000
+    crash compute at 1500 for 9000
+    workflow network on net
+      create network lan on net
+      wait 3000
+      fail
+    workflow shop on net
+      create server web on net using lan
+    """
+
+  with_tool(() => {
+    output = run_command("- --trace {no_faults}", input: input).stdout
+    expect output.contains("1000 ms   net      frees the place on spare that it kept for draft\n")
+    expect output.contains("rescued   web uses spare in place of lan")
+  })
+}
+
 test "a rescue that loses the race for a place searches on" with scenarios {
   input = """
     service net

@@ -19,16 +19,17 @@ pub data SurveyId { host: ServiceId, candidate: ResourceId, concern: Concern }
 // What a resource's host knows of its soundness. The version goes up at each change.
 pub data Standing { is_sound: Bool, version: Int }
 
-// To a host. The first six are from a step, the next from a workflow, and the rest from a host.
+// To a host. The first seven are from a step, the next from a workflow, and the rest from a host.
 pub type Request =
   | borrow(Need)           // answered by granted or refused
   | find_substitute(Need)  // answered by granted or refused
   | release(resource: ResourceId, user: ResourceId)
+  | free_place(Need)  // The step is being undone, so no place need be kept for it.
   | create(ResourceId, rests_on: List<ResourceId>)  // answered by created
-  | move(Need, from: ResourceId, to: ResourceId)    // answered by moved
-  | undo(ResourceId)                                // answered by undone
-  | make_permanent(ResourceId)                      // Its workflow has finished.
-  | vet(Offer)                                      // answered by vetted
+  | move(Need, from: ResourceId, to: ResourceId)  // answered by moved
+  | undo(ResourceId)  // answered by undone
+  | make_permanent(ResourceId)  // Its workflow has finished.
+  | vet(Offer)  // answered by vetted
   | vetted(Offer, is_fit: Bool)
   | ask_bases(SurveyId, ResourceId)     // answered by bases
   | bases(SurveyId, List<ResourceId>?)  // A survey for soundness gets none if that's lacking.
@@ -63,6 +64,7 @@ pub type Event =
   | created(ResourceId, rests_on: List<ResourceId>)
   | lent(resource: ResourceId, user: ResourceId)
   | released(resource: ResourceId, user: ResourceId)
+  | freed_place(resource: ResourceId, user: ResourceId)
   | moved(user: ResourceId, from: ResourceId, to: ResourceId)
   | made_permanent(ResourceId)
   | earmarked(candidate: ResourceId, user: ResourceId)

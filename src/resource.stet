@@ -47,6 +47,9 @@ pub fn Resource.is_full(self) -> Bool {
   @places is some(places) and @users.size + @kept_for.size >= places
 }
 
+// Whether a step that names the resource may still borrow it.
+pub fn Resource.awaits(self, user: ResourceId) -> Bool { @places is none or @kept_for.has(user) }
+
 // Returns false if it's too late, since the undo came first.
 pub fn Resource.create(edit self) -> Bool {
   claim result == (old @stage == :planned)
@@ -78,6 +81,9 @@ pub fn Resource.release(edit self, user: ResourceId) {
 
   @users.swap_remove(user)
 }
+
+// Returns whether a place was still kept for the user.
+pub fn Resource.free_place(edit self, user: ResourceId) -> Bool { @kept_for.swap_remove(user) }
 
 // Begins the undo. Returns false if it had begun already.
 pub fn Resource.withdraw(edit self) -> Bool {

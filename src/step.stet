@@ -80,6 +80,7 @@ pub spec fn StepState.may_send(self, message: Message) -> Bool {
       resource == @resource and @stage == :creating and every base in bases { @holds(base) }
     }
     :move(need, from, to) => need.user == @resource and @links.get(need.named) == :moving(from, to)
+    :free_place(need) => need.user == @resource and @stage == :undoing
     :undo(resource) => resource == @resource and @stage == :undoing
     else => false
   }
@@ -147,7 +148,8 @@ pub fn StepState.begin(edit self, plan: Plan, edit effects: Effects) {
   @advance(plan, edit effects)
 }
 
-// A step that never began is undone too, so that nobody waits for its resource any longer.
+// A step that never began is undone too, so that nobody waits for its resource any longer, or keeps
+// a place for it.
 pub fn StepState.undo(edit self, plan: Plan, edit effects: Effects) {
   require not @is_called_off()
   claim every message in effects.messages {
@@ -158,6 +160,9 @@ pub fn StepState.undo(edit self, plan: Plan, edit effects: Effects) {
 
   @stage = :undoing
   effects.ask_host(plan, @resource, :undo(@resource))
+  for named in plan.resources[@resource].needs {
+    if named.limit is not none { effects.ask_host(plan, named, :free_place(@need(named))) }
+  }
 }
 
 pub fn StepState.handle(edit self, plan: Plan, reply: Reply, edit effects: Effects) -> News? {

@@ -25,6 +25,8 @@ fn describe(plan: Plan, event: Event) -> Text {
     :created(resource, bases) => "creates {resource.name} on {names(plan, bases)}"
     :lent(resource, user) => "records that {user.name} uses {resource.name}"
     :released(resource, user) => "records that {user.name} has left {resource.name}"
+    :freed_place(resource, user) =>
+      "frees the place on {resource.name} that it kept for {user.name}"
     :moved(user, from, to) => "moves {user.name} from {from.name} to {to.name}"
     :made_permanent(resource) => "records that {resource.name} is there for good"
     :earmarked(candidate, user) => "earmarks {candidate.name} for {user.name}"

@@ -299,6 +299,7 @@ fn Workflow.unwind(edit self, plan: Plan, cause: Cause, edit effects: Effects) {
   claim every message in effects.messages {
     (old effects.messages).has(message)
       or (message is :to_host(_, :undo(resource)) and @steps.has(resource))
+      or (message is :to_host(_, :free_place(need)) and @steps.has(need.user))
   }
 
   @stage = :unwinding

@@ -140,6 +140,10 @@ pub fn World.apply(edit self, plan: Plan, event: Event, now: Time) {
       if @is_full(plan, resource) { @resources[resource].freed_at = @ticks }
       @resources[resource].borrowers.swap_remove(user)
     }
+    :freed_place(resource, user) => {
+      if @is_full(plan, resource) { @resources[resource].freed_at = @ticks }
+      @resources[resource].kept_for.swap_remove(user)
+    }
     :moved(user, from, to) => {
       at = @resources[user].rests_on.find(from) else panic("the audit checks each move")
       @resources[user].rests_on[at] = to
