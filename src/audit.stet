@@ -14,6 +14,7 @@ pub table Breach     | message: Str {
   rests_on_itself    | "a resource came to rest on itself, directly or through others"
   substitute_ignored | "a workflow was unwound although a substitute was open"
   sound_passed_over  | "a sound substitute was passed over"
+  false_reason       | "a reason named a resource that wasn't a full substitute"
   out_of_turn        | "a step or a workflow did something twice, or out of turn"
   unrelated_touched  | "a workflow was disturbed for no reason"
   finish_undone      | "a finished workflow, or something that it rests on, was undone"
@@ -199,6 +200,15 @@ fn check_stranding(plan: Plan, world: World, workflow: WorkflowId, stranding: St
   ensure(user.owner == workflow and is_needed, :unrelated_touched)
   ensure(is_withdrawn(plan, world, lost), :unrelated_touched)
   ensure(not had_substitute(plan, world, stranding), :substitute_ignored)
+  if stranding.first_full is some(full) {
+    ensure(full.kind == named.kind and has_tags_of(plan, full, named), :false_reason)
+    ensure(world.was_full_since(plan, full, withdrawn_at(plan, world, lost)), :false_reason)
+  }
+}
+
+fn withdrawn_at(plan: Plan, world: World, lost: ResourceId) -> Int {
+  culprit = lost.owner else panic("only a workflow's resource is withdrawn")
+  world.workflows[culprit].unwinding_since
 }
 
 // A search takes time, so it only has to find what was open, with a free place, from before the
@@ -206,8 +216,7 @@ fn check_stranding(plan: Plan, world: World, workflow: WorkflowId, stranding: St
 // resource as sound if it always has been.
 fn had_substitute(plan: Plan, world: World, stranding: Stranding) -> Bool {
   (user, named, lost) = (stranding.need.user, stranding.need.named, stranding.lost)
-  culprit = lost.owner else panic("only a workflow's resource is withdrawn")
-  failed_at = world.workflows[culprit].unwinding_since
+  failed_at = withdrawn_at(plan, world, lost)
   var borrowed = 0
   for at, record in world.resources.items {
     candidate = ResourceId(at)
@@ -221,7 +230,7 @@ fn had_substitute(plan: Plan, world: World, stranding: Stranding) -> Bool {
     if not must_count { continue }
     if record.borrowers.has(user) {
       borrowed += 1
-    } else if not world.is_full(plan, candidate) and record.freed_at < failed_at {
+    } else if not world.was_full_since(plan, candidate, failed_at) {
       return true
     }
   }

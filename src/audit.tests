@@ -369,6 +369,23 @@ test "a kept place is freed once, only for an unwound step, and isn't taken agai
   expect check_end(world) succeeds
 }
 
+test "a reason can only blame a compatible resource that has been full since the failure" {
+  need = Need { user: web, named: lan }
+  blame: List<Event> = [
+    :unwinding(second, :stranded(Stranding { need, lost: lan, first_full: spare })),
+  ]
+  expect audit_of(limited(is_kept: true), built + taken + withdrawn + left_again + blame) succeeds
+  expect audit_of(
+    tagged("tag spare eu prod\nlimit spare to 0"),
+    spare_built + withdrawn + blame,
+  ) succeeds
+  expect audit_of(
+    tagged("tag spare eu\nlimit spare to 0"),
+    spare_built + withdrawn + blame,
+  ) fails :false_reason
+  expect audit([withdrawn, [:created(spare, [])], blame]) fails :false_reason
+}
+
 test "nothing is done or undone twice" {
   expect audit([[:created(lan, [])]]) fails :out_of_turn
   expect audit([

@@ -21,6 +21,10 @@ pub type Host {
     }
   }
 
+// How far a search has got on this host. Those that are vetted come in the script's order, so it
+// goes on `after` the last of them.
+type Search { need: Need, after: ResourceId? = none, first_full: ResourceId? = none }
+
 // What has been withdrawn gains no users and never opens again, and what's gone stays gone.
 spec fn stays_withdrawn(before: Resource, after: Resource) -> Bool {
   match before.stage {
@@ -38,7 +42,7 @@ spec fn Host.bears_out(self, message: Message) -> Bool {
     :created => @stage_of(step) == :open
     :undone => @stage_of(step) is some(:removed | :skipped)
     :evicted(base) => @stage_of(base) is some(:closing | :removed)
-    :moved(_) | :refused(_) => true
+    :moved(_) | :refused(_, _) => true
   }
 }
 
@@ -65,26 +69,27 @@ spec fn has_replied(effects: Effects, step: ResourceId, reply: Reply) -> Bool {
   }
 }
 
-// Whether one of the substitutes on offer has been lent or sent to be vetted, or else there's none,
-// and the search has been refused.
-spec fn Host.has_searched(
-  self,
-  plan: Plan,
-  need: Need,
-  after: ResourceId?,
-  effects: Effects,
-) -> Bool {
-  if any id, record in @resources { @offers(plan, need, after, id, record) } {
-    any id, record in @resources {
-      @offers(plan, need, after, id, record)
-        and (has_replied(effects, need.user, :granted(need.named, id))
-          or any message in effects.messages {
-            message is :to_host(_, :vet(offer)) and offer == Offer { need, candidate: id }
-          })
-    }
-  } else {
-    has_replied(effects, need.user, :refused(need.named))
+// Whether a substitute on offer has been lent or sent to be vetted, or else none has room, and the
+// search has been refused. Those that are full are on offer until the first has been noted.
+spec fn Host.has_searched(self, plan: Plan, search: Search, effects: Effects) -> Bool {
+  need = search.need
+  has_offered = any id, record in @resources {
+    @offers(plan, search, id, record)
+      and ((not record.is_full() and has_replied(effects, need.user, :granted(need.named, id)))
+        or any message in effects.messages {
+          message is :to_host(_, :vet(offer)) and offer.need == need and offer.candidate == id
+        })
   }
+
+  has_offered
+    or ((every id, record in @resources {
+      record.is_full() or not @offers(plan, search, id, record)
+    })
+      and any message in effects.messages {
+        message is :to_workflow(_, :for_step(user, :refused(named, _)))
+          and user == need.user
+          and named == need.named
+      })
 }
 
 spec fn Host.can_lend(self, offer: Offer) -> Bool {
@@ -92,6 +97,7 @@ spec fn Host.can_lend(self, offer: Offer) -> Bool {
     and record.stage == :open
     and not record.users.has(offer.need.user)
     and not record.is_full()
+    and not offer.is_full
 }
 
 pub fn Host.new(plan: Plan, service: ServiceId) -> Host {
@@ -131,13 +137,13 @@ pub fn Host.handle(edit self, plan: Plan, request: Request, edit effects: Effect
     match (old self).stage_of(need.named) {
       some(:open) => has_replied(effects, need.user, :granted(need.named, need.named))
       some(:planned) => effects == old effects and @early_users[need.named].has(need.user)
-      else => has_replied(effects, need.user, :refused(need.named))
+      else => has_replied(effects, need.user, :refused(need.named, none))
     }
   }
 
   // Only a search is refused while what the step names hasn't been withdrawn.
   claim every message in effects.messages {
-    if message is :to_workflow(_, :for_step(_, :refused(named))) {
+    if message is :to_workflow(_, :for_step(_, :refused(named, _))) {
       (old effects.messages).has(message)
         or request is :find_substitute(_) | :vetted(_, _)
         or @stage_of(named) is some(:closing | :removed | :skipped)
@@ -168,7 +174,9 @@ pub fn Host.handle(edit self, plan: Plan, request: Request, edit effects: Effect
   }
 
   // A search is refused only if there's no substitute on offer here.
-  claim if request is :find_substitute(need) { (old self).has_searched(plan, need, none, effects) }
+  claim if request is :find_substitute(need) {
+    (old self).has_searched(plan, Search { need }, effects)
+  }
 
   // One that's found fit is lent if it still can be, and one that's passed over doesn't end the
   // search.
@@ -176,7 +184,7 @@ pub fn Host.handle(edit self, plan: Plan, request: Request, edit effects: Effect
     if is_fit and (old self).can_lend(offer) {
       has_replied(effects, offer.need.user, :granted(offer.need.named, offer.candidate))
     } else {
-      (old self).has_searched(plan, offer.need, offer.candidate, effects)
+      (old self).has_searched(plan, Search { need: offer.need, after: offer.candidate }, effects)
     }
   }
 
@@ -187,7 +195,10 @@ pub fn Host.handle(edit self, plan: Plan, request: Request, edit effects: Effect
         or candidate == named
         or @permanent.has(candidate)
         or not plan.may_come_to_rest_on(candidate, user)
-        or request == :vetted(Offer { need: Need { user, named }, candidate }, true)
+        or (request is :vetted(offer, true)
+          and offer.need == Need { user, named }
+          and offer.candidate == candidate
+          and not offer.is_full)
     }
   }
 
@@ -205,7 +216,7 @@ pub fn Host.handle(edit self, plan: Plan, request: Request, edit effects: Effect
 
   match request {
     :borrow(need) => @borrow(plan, need, edit effects)
-    :find_substitute(need) => @search(plan, need, none, edit effects)
+    :find_substitute(need) => @search(plan, Search { need }, edit effects)
     :release(resource, user) => {
       @resources[resource].release(user)
       effects.report(:released(resource, user))
@@ -260,54 +271,72 @@ fn Host.lend(edit self, plan: Plan, resource: ResourceId, need: Need, edit effec
     effects.reply(plan, need.user, :granted(need.named, resource))
     @footings.warn_if_unsound(plan, resource, need.user, edit effects)
   } else {
-    effects.reply(plan, need.user, :refused(need.named))
+    effects.reply(plan, need.user, :refused(need.named, none))
   }
 }
 
-// Those that are vetted come in the script's order, so a search goes on `after` the last of them.
-fn Host.search(edit self, plan: Plan, need: Need, after: ResourceId?, edit effects: Effects) {
-  candidate = @substitute_for(plan, need, after) else {
-    effects.reply(plan, need.user, :refused(need.named))
+fn Host.search(edit self, plan: Plan, begun: Search, edit effects: Effects) {
+  var search = begun
+  var found = @substitute_for(plan, search)
+  if found is some(first)
+      and @resources[first].is_full()
+      and not @must_vet(plan, first, search.need) {
+    search.first_full = first
+    found = @substitute_for(plan, search)
+  }
+
+  (need, first_full) = (search.need, search.first_full)
+  candidate = found else {
+    effects.reply(plan, need.user, :refused(need.named, first_full))
     return
   }
 
-  if plan.may_come_to_rest_on(candidate, need.user) and not @permanent.has(candidate) {
-    effects.ask_host(plan, need.user, :vet(Offer { need, candidate }))
+  if @must_vet(plan, candidate, need) {
+    is_full = @resources[candidate].is_full()
+    effects.ask_host(plan, need.user, :vet(Offer { need, candidate, is_full, first_full }))
   } else {
     @lend(plan, candidate, need, edit effects)
   }
+}
+
+fn Host.must_vet(self, plan: Plan, candidate: ResourceId, need: Need) -> Bool {
+  plan.may_come_to_rest_on(candidate, need.user) and not @permanent.has(candidate)
 }
 
 // While it was vetted, the candidate may have closed, filled, or gone to another of the user's
 // needs.
 fn Host.conclude(edit self, plan: Plan, offer: Offer, is_fit: Bool, edit effects: Effects) {
   record = @resources[offer.candidate]
-  if is_fit
-      and record.stage == :open
-      and not record.users.has(offer.need.user)
-      and not record.is_full() {
-    @lend(plan, offer.candidate, offer.need, edit effects)
-  } else {
-    @search(plan, offer.need, offer.candidate, edit effects)
+  var search = Search { need: offer.need, after: offer.candidate, first_full: offer.first_full }
+  if is_fit and record.stage == :open and not record.users.has(offer.need.user) {
+    if not offer.is_full and not record.is_full() {
+      return @lend(plan, offer.candidate, offer.need, edit effects)
+    }
+
+    search.first_full = offer.first_full else offer.candidate
   }
+
+  @search(plan, search, edit effects)
 }
 
 // A resource that the user already has doesn't count, so two lost networks need two substitutes.
-fn Host.substitute_for(self, plan: Plan, need: Need, after: ResourceId?) -> ResourceId? {
+// One that's full only counts until the search has one to give as its reason.
+fn Host.substitute_for(self, plan: Plan, search: Search) -> ResourceId? {
   claim if result is some(found) {
-    @resources.get(found) is some(resource) and @offers(plan, need, after, found, resource)
+    @resources.get(found) is some(resource) and @offers(plan, search, found, resource)
   }
 
   claim if result is none {
-    every id, resource in @resources { not @offers(plan, need, after, id, resource) }
+    every id, resource in @resources { not @offers(plan, search, id, resource) }
   }
 
+  need = search.need
   for id, resource in @resources {
-    if after is some(last) and id <= last { continue }
+    if search.after is some(last) and id <= last { continue }
     if resource.stage == :open
         and plan.is_substitute(id, need.named, need.user, @seems_sound(id))
         and not resource.users.has(need.user)
-        and not resource.is_full() {
+        and (search.first_full is none or not resource.is_full()) {
       return id
     }
   }
@@ -315,19 +344,12 @@ fn Host.substitute_for(self, plan: Plan, need: Need, after: ResourceId?) -> Reso
   none
 }
 
-spec fn Host.offers(
-  self,
-  plan: Plan,
-  need: Need,
-  after: ResourceId?,
-  id: ResourceId,
-  resource: Resource,
-) -> Bool {
+spec fn Host.offers(self, plan: Plan, search: Search, id: ResourceId, resource: Resource) -> Bool {
   resource.stage == :open
-    and not resource.users.has(need.user)
-    and not resource.is_full()
-    and not (after is some(last) and id <= last)
-    and plan.is_substitute(id, need.named, need.user, @seems_sound(id))
+    and not resource.users.has(search.need.user)
+    and not (resource.is_full() and search.first_full is not none)
+    and not (search.after is some(last) and id <= last)
+    and plan.is_substitute(id, search.need.named, search.need.user, @seems_sound(id))
 }
 
 // For an open resource, as far as this host has heard.
@@ -402,7 +424,7 @@ fn Host.answer_early_users(edit self, plan: Plan, resource: ResourceId, edit eff
       or (message is :to_workflow(_, :for_step(_, :granted(named, lent)))
         and lent == named
         and @bears_out(message))
-      or (message is :to_workflow(_, :for_step(_, :refused(named)))
+      or (message is :to_workflow(_, :for_step(_, :refused(named, _)))
         and named == resource
         and @stage_of(resource) != :open)
   }

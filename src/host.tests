@@ -39,7 +39,7 @@ test "an undo evicts the users, refuses new ones, and ends when the last has lef
   expect host.answer(:undo(lan))
     == Effects { messages: [to(web, :evicted(lan))], events: [:closed(lan)] }
   expect host.answer(:borrow(Need { user: other, named: lan }))
-    == Effects { messages: [to(other, :refused(lan))] }
+    == Effects { messages: [to(other, :refused(lan, none))] }
   expect host.answer(:release(lan, web))
     == Effects { messages: [to(lan, :undone)], events: [:released(lan, web), :removed(lan)] }
   expect host.answer(:undo(lan)) == Effects {}
@@ -53,13 +53,14 @@ test "an early user is answered when the resource is created" {
 
 test "an undo that overtakes its create refuses the early users, and the create does nothing" {
   var host = host_after([:borrow(web_on_lan)])
-  expect host.answer(:undo(lan)) == Effects { messages: [to(lan, :undone), to(web, :refused(lan))] }
+  expect host.answer(:undo(lan))
+    == Effects { messages: [to(lan, :undone), to(web, :refused(lan, none))] }
   expect host.answer(:create(lan, [])) == Effects {}
 }
 
 test "a search offers what exists from the start first, and nothing twice to one user" {
   var host = host_after([:create(lan, []), :create(other, [])])
-  for reply in [Reply.granted(lan, spare), :granted(lan, other), :refused(lan)] {
+  for reply in [Reply.granted(lan, spare), :granted(lan, other), :refused(lan, none)] {
     expect host.answer(:find_substitute(web_on_lan)).messages == [to(web, reply)]
   }
 }
@@ -118,17 +119,17 @@ fn rescue_of_low() -> Request {
 test "a taller resource isn't offered while the latest news is that it's unsound" {
   var host = host_of_proxies()
   need = Need { user: proxy("front"), named: proxy("other") }
-  expect host.substitute_for(proxies, need, none) == proxy("low")
+  expect host.substitute_for(proxies, Search { need }) == proxy("low")
 
   warning = news("high", "low", is_sound: false, version: 1)
   expect host.tells(news("low", "root", is_sound: false, version: 1)) == [warning]
-  expect host.substitute_for(proxies, need, none) is none
+  expect host.substitute_for(proxies, Search { need }) is none
 
   all_clear = news("high", "low", is_sound: true, version: 2)
   expect host.tells(rescue_of_low()) == [all_clear]
   _ = host.tells(all_clear)
   _ = host.tells(warning)
-  expect host.substitute_for(proxies, need, proxy("low")) == proxy("high")
+  expect host.substitute_for(proxies, Search { need, after: proxy("low") }) == proxy("high")
 }
 
 test "a new user is warned too, and hears of the rescue even if it has left" {
@@ -146,4 +147,15 @@ test "nothing is vetted for a resource that has been withdrawn" {
   need = Need { user: proxy("front"), named: proxy("other") }
   _ = host.tells(:undo(need.user))
   expect host.tells(:vet(Offer { need, candidate: proxy("low") })) == []
+}
+
+test "an offer that was full isn't lent even if a place has come free, since it has no earmark" {
+  var host = host_of_proxies(), effects = Effects {}
+  need = Need { user: proxy("front"), named: proxy("other") }
+  host.handle(
+    proxies,
+    :vetted(Offer { need, candidate: proxy("high"), is_full: true }, true),
+    edit effects,
+  )
+  expect effects.messages == [to(need.user, :refused(need.named, proxy("high")))]
 }

@@ -705,6 +705,180 @@ test "a rescue that loses the race for a place searches on" with scenarios {
   ]))
 }
 
+test "rescues take the free places in order, and a reason names the first that was full"
+    with scenarios {
+  input = """
+    service net
+    existing network spare on net
+    existing network reserve on net
+    limit reserve to 1
+    limit spare to 2
+    workflow watch on net
+      create monitor probe on net using spare
+    workflow first on net
+      create network lan1 on net
+      wait 10000
+      fail
+    workflow second on net
+      create network lan2 on net
+      limit lan2 to 1
+      wait 20000
+      fail
+    workflow third on net
+      create network lan3 on net
+      limit lan3 to 1
+      wait 30000
+      fail
+    workflow shop on net
+      create server web on net using lan1
+    workflow office on net
+      create server mail on net using lan2
+    workflow partners on net
+      create server api on net using lan3
+    """
+
+  expected = """
+    Workflows
+      watch     finished
+      first     unwound   it failed
+      second    unwound   it failed
+      third     unwound   it failed
+      shop      rescued   web uses spare in place of lan1, which first withdrew
+      office    rescued   mail uses reserve in place of lan2, which second withdrew
+      partners  unwound   api needed lan3, which third withdrew, and no other network could stand in (spare was full)
+
+    Removed, in this order
+      lan1  network  on net
+      lan2  network  on net
+      api   server   on net
+      lan3  network  on net
+
+    Still standing
+      spare    network  on net
+      reserve  network  on net
+      probe    monitor  on net  using spare
+      web      server   on net  using spare
+      mail     server   on net  using reserve
+
+    Places
+      spare    2 of 2 taken
+      reserve  1 of 1 taken
+
+    0 packets sent: 0 lost, 0 repeated, 0 out of order. 0 crashes.
+    """
+
+  expect_report("--crashes 0", input, expected)
+}
+
+test "a second rescue needs only the named tags, and a step that's yet to run needs a place"
+    with scenarios {
+  input = """
+    service net
+    existing network far on net
+    limit far to 0
+    workflow network on net
+      create network lan on net
+      tag lan eu
+      wait 10000
+      fail
+    workflow backup on net
+      create network spare on net
+      tag spare eu fast
+      wait 20000
+      fail
+    workflow fallback on net
+      create network last on net
+      tag last eu prod
+      limit last to 1
+    workflow transit on net
+      create network wan on net
+      tag wan eu prod
+      wait 30000
+      fail
+    workflow shop on net
+      create server web on net using lan
+    workflow partners on net
+      wait 40000
+      create server api on net using wan
+    existing volume pool on net
+    limit pool to 5000
+    """
+
+  expected = """
+    Workflows
+      network   unwound   it failed
+      backup    unwound   it failed
+      fallback  finished
+      transit   unwound   it failed
+      shop      rescued   web uses last in place of lan, which network withdrew
+      partners  unwound   api needed wan, which transit withdrew, and no other network tagged eu, prod could stand in (last was full)
+
+    Removed, in this order
+      lan    network  on net
+      spare  network  on net
+      wan    network  on net
+
+    Still standing
+      far   network  on net
+      last  network  on net
+      web   server   on net  using last
+      pool  volume   on net
+
+    Places
+      far   0 of 0 taken
+      last  1 of 1 taken
+      pool  0 of 5,000 taken
+
+    0 packets sent: 0 lost, 0 repeated, 0 out of order. 0 crashes.
+    """
+
+  expect_report("--crashes 0", input, expected)
+}
+
+// `front` loses `gone`. Every other proxy is full, and `sibling` has lost `gone` too.
+fn expect_blame(others: Str, ending: Str) {
+  input = """
+    service net
+    service edge
+    workflow first on net
+      create proxy gone on net
+      wait 10000
+      fail
+    workflow shop on edge
+      create proxy front on edge using gone
+      create proxy sibling on net using gone
+    limit front to 0
+    limit sibling to 0
+    {others}
+    """
+
+  with_tool(() => {
+    expect run_command("- --seed {each(1..=5)}", input: input).stdout
+      .contains("and no other proxy could stand in{ending}\n")
+  })
+}
+
+test "a reason doesn't blame a full resource that couldn't have stood in anyway" with scenarios {
+  expect_blame("", "")
+}
+
+test "a reason names the first that was full, whichever service has it" with scenarios {
+  others = """
+    existing proxy ground on edge
+    workflow second on net
+      create proxy root on edge
+      create proxy tall on net using root
+      create proxy later on net
+      wait 60000
+    limit ground to 0
+    limit root to 1
+    limit tall to 0
+    limit later to 0
+    """
+
+  expect_blame(others, " (tall was full)")
+}
+
 test "the report counts the places taken on each limited resource that's standing" with scenarios {
   input = """
     service net

@@ -7,8 +7,14 @@ import ./promises { Promise }
 // One of the things that `user` rests on, identified by the resource that the script names for it.
 pub data Need { user: ResourceId, named: ResourceId }
 
-// A substitute that its host would lend, if the user's host finds it fit.
-pub data Offer { need: Need, candidate: ResourceId }
+// A substitute that its host would lend, if the user's host finds it fit. One that's full is never
+// lent, and is only vetted so that a reason doesn't blame lack of room where more wouldn't help.
+pub data Offer {
+  need: Need,
+  candidate: ResourceId,
+  is_full: Bool = false,
+  first_full: ResourceId? = none,  // the first that this host has passed over for lack of room
+}
 
 // What a survey of the resources beneath a candidate looks for.
 pub type Concern = soundness | loops
@@ -38,7 +44,7 @@ pub type Request =
 // From a host to a step.
 pub type Reply =
   | granted(named: ResourceId, resource: ResourceId)
-  | refused(named: ResourceId)
+  | refused(named: ResourceId, first_full: ResourceId?)
   | created
   | moved(named: ResourceId)
   | undone
@@ -55,7 +61,7 @@ pub type Notice =
 pub type Message = to_host(ServiceId, Request) | to_workflow(WorkflowId, Notice)
 
 // A search that found no substitute. `lost` is what the step names, or an earlier substitute.
-pub data Stranding { need: Need, lost: ResourceId }
+pub data Stranding { need: Need, lost: ResourceId, first_full: ResourceId? = none }
 
 // Why a workflow is unwound.
 pub type Cause = failed | canceled | stranded(Stranding)

@@ -54,8 +54,9 @@ pub fn describe_cause(plan: Plan, cause: Cause) -> Text {
 fn describe_stranding(plan: Plan, stranding: Stranding) -> Text {
   (user, named) = (stranding.need.user, stranding.need.named)
   tagged = if named.tags.is_empty() { "" } else { " tagged {named.tags.keys().join(", ")}" }
+  full = if stranding.first_full is some(first) { " ({first.name} was full)" } else { "" }
   "{user.name} needed {withdrawn(plan, stranding.lost)}, "
-    + "and no other {named.kind}{tagged} could stand in"
+    + "and no other {named.kind}{tagged} could stand in{full}"
 }
 
 fn withdrawn(plan: Plan, lost: ResourceId) -> Text {

@@ -16,7 +16,12 @@ type Link =
   | moving(from: ResourceId, to: ResourceId)
 
 // `lost` isn't held if it was withdrawn before the step could borrow it.
-type Search { lost: ResourceId, is_held: Bool, providers_asked: Size = 0 }
+type Search {
+  lost: ResourceId,
+  is_held: Bool,
+  providers_asked: Size = 0,
+  first_full: ResourceId? = none,  // the first that any of them passed over for lack of room
+}
 
 pub type StepState {
   pub readonly resource: ResourceId,
@@ -97,7 +102,7 @@ spec fn StepState.providers_asked(self, named: ResourceId) -> Int {
 }
 
 pub spec fn StepState.is_last_refusal(self, plan: Plan, reply: Reply) -> Bool {
-  reply is :refused(named) and @providers_asked(named) >= providers_of(plan, named).size
+  reply is :refused(named, _) and @providers_asked(named) >= providers_of(plan, named).size
 }
 
 spec fn providers_of(plan: Plan, named: ResourceId) -> [ServiceId] {
@@ -218,7 +223,12 @@ pub fn StepState.handle(edit self, plan: Plan, reply: Reply, edit effects: Effec
   // A search skips no provider: it begins with the first, and goes on to the next at each refusal.
   claim every named, link in @links {
     if link is :searching(_) and (old @links).get(named) != link {
-      position = if reply == :refused(named) { (old self).providers_asked(named) } else { 0 }
+      position = if reply is :refused(refused, _) and refused == named {
+        (old self).providers_asked(named)
+      } else {
+        0
+      }
+
       @has_asked(plan, named, position, effects)
     }
   }
@@ -232,15 +242,19 @@ pub fn StepState.handle(edit self, plan: Plan, reply: Reply, edit effects: Effec
   var news: News? = none
   match reply {
     :granted(named, granted) => @accept(plan, named, granted, edit effects)
-    :refused(named) => {
+    :refused(named, first_full) => {
       search = if @links[named] is :searching(begun) {
-        begun
+        Search { ..begun, first_full: begun.first_full else first_full }
       } else {
         Search { lost: named, is_held: false }
       }
 
       if not @ask_next_provider(plan, named, search, edit effects) {
-        return :stranded(Stranding { need: @need(named), lost: search.lost })
+        return :stranded(Stranding {
+          need: @need(named),
+          lost: search.lost,
+          first_full: search.first_full,
+        })
       }
     }
     :evicted(closing) => @evictions.add(closing)
@@ -283,7 +297,7 @@ fn StepState.is_called_off(self) -> Bool { @stage is :undoing | :undone }
 fn StepState.expects(self, reply: Reply) -> Bool {
   match reply {
     :granted(named, granted) => @is_asking(named) and not @has_borrowed(granted)
-    :refused(named) => @is_asking(named)
+    :refused(named, _) => @is_asking(named)
     :created => @stage == :creating or @is_called_off()
     :moved(_) | :undone | :evicted(_) => true
   }
@@ -404,7 +418,7 @@ fn StepState.wind_down(edit self, plan: Plan, reply: Reply, edit effects: Effect
       @links[named] = :holding(to)
       @release(plan, from, edit effects)
     }
-    :refused(_) | :created | :evicted(_) => {}
+    :refused(_, _) | :created | :evicted(_) => {}
   }
 
   none

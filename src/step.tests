@@ -41,22 +41,22 @@ test "a resource is created once all that it needs is borrowed" {
 test "an evicted step asks each provider in turn, and lets go only after it has moved" {
   var step = step_after([:granted(lan, lan), :created])
   expect step.sends(:evicted(lan)) == [east(:find_substitute(web_on_lan))]
-  expect step.sends(:refused(lan)) == [west(:find_substitute(web_on_lan))]
+  expect step.sends(:refused(lan, none)) == [west(:find_substitute(web_on_lan))]
   expect step.sends(:granted(lan, spare)) == [east(:move(web_on_lan, lan, spare))]
   expect step.sends(:moved(lan)) == [east(:release(lan, web))]
   expect step.held() == [spare]
 }
 
 test "a step is stranded when the last provider refuses, and keeps its hold" {
-  var step = step_after([:granted(lan, lan), :created, :evicted(lan), :refused(lan)])
+  var step = step_after([:granted(lan, lan), :created, :evicted(lan), :refused(lan, none)])
   var effects = Effects {}
-  expect step.handle(example, :refused(lan), edit effects)
+  expect step.handle(example, :refused(lan, none), edit effects)
     == :stranded(Stranding { need: web_on_lan, lost: lan })
   expect effects == Effects {} and step.held() == [lan]
 }
 
 test "a step that's refused what it names is created on a substitute" {
-  var step = step_after([:refused(lan), :refused(lan)])
+  var step = step_after([:refused(lan, none), :refused(lan, none)])
   expect step.sends(:granted(lan, spare)) == [east(:create(web, [spare]))]
 }
 
@@ -90,7 +90,7 @@ test "a grant that comes after the undo is handed back" {
 
 test "a step stops at a reply that it didn't ask for, or at a second loan of what it holds" {
   var step = step_after([:granted(lan, lan), :created])
-  expect not step.expects(each(Reply.granted(lan, spare), :refused(lan), :created))
+  expect not step.expects(each(Reply.granted(lan, spare), :refused(lan, none), :created))
 
   _ = step.sends(:evicted(lan))
   expect step.expects(:granted(lan, spare)) and not step.expects(:granted(lan, lan))

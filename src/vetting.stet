@@ -55,11 +55,14 @@ pub fn Vetting.new() -> Vetting { Vetting {} }
 pub fn Vetting.begin(edit self, plan: Plan, offer: Offer, edit effects: Effects) {
   claim effects.only_confers(old effects)
 
-  // An offer is found fit at once only if it needs no survey, and even then it's earmarked.
+  // An offer is found fit at once only if it needs no survey, and even then it's earmarked, unless
+  // it's too full to be lent.
   claim every message in effects.messages {
     if message is :to_host(_, :vetted(vetted, _)) {
       (old effects.messages).has(message)
-        or (vetted == offer and @needs_no_survey(plan, offer) and @has_earmarked(offer))
+        or (vetted == offer
+          and @needs_no_survey(plan, offer)
+          and (offer.is_full or @has_earmarked(offer)))
     }
   }
 
@@ -143,8 +146,12 @@ pub fn Vetting.drop_earmarks(edit self, user: ResourceId) { @earmarks.swap_remov
 
 fn Vetting.earmark(edit self, plan: Plan, offer: Offer, edit effects: Effects) {
   user = offer.need.user
-  @earmarks.get_or_insert(user, Map())[offer.need.named] = offer.candidate
-  effects.report(:earmarked(offer.candidate, user))
+
+  // The user won't move onto one that's full, so that mustn't get in the way of other rescues.
+  if not offer.is_full {
+    @earmarks.get_or_insert(user, Map())[offer.need.named] = offer.candidate
+    effects.report(:earmarked(offer.candidate, user))
+  }
 
   if offer.candidate.height < user.height and not @surveyed.has(user) {
     give_verdict(plan, offer, true, edit effects)

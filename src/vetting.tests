@@ -181,3 +181,29 @@ test "of two moves onto lower resources that would make a loop, at most one goes
   earlier = "web on vpn, db on disk"
   expect found == ["disk on web, {earlier}", "vpn on db, {earlier}", earlier]
 }
+
+test "of two rescues that would make a loop, one onto what's full never gets in the other's way" {
+  expect outcomes("""
+    create network old_lan on s
+    create network base on s
+    create server old_box on s using base
+    create vpc cloud on s using old_box
+    create network spare on s using cloud
+    create server web on s using old_lan base
+    limit spare to 0
+    """)
+    == ["cloud on web"]
+}
+
+test "two rescues that are vetted for one place both find one, in any order" {
+  expect outcomes("""
+    create proxy old on s
+    create proxy root on s
+    create proxy small on s using root
+    create proxy large on s using root
+    create proxy front on s using old root
+    create proxy mail on s using old root
+    limit small to 1
+    """)
+    == ["front on large, mail on small", "front on small, mail on large"]
+}

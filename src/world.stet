@@ -76,6 +76,10 @@ pub fn World.is_full(self, plan: Plan, resource: ResourceId) -> Bool {
   resource.limit is some(limit) and record.borrowers.size + record.kept_for.size >= limit.places
 }
 
+pub fn World.was_full_since(self, plan: Plan, resource: ResourceId, tick: Int) -> Bool {
+  @is_full(plan, resource) or @resources[resource].freed_at >= tick
+}
+
 // Whether `user` would rest on itself, if it were put on `base`.
 pub fn World.would_loop(self, user: ResourceId, base: ResourceId) -> Bool {
   // These two tests of the stacks only save time.
