@@ -71,18 +71,36 @@ fn run_with_faults(plan: Plan, edit rng: random.Rng) -> Run {
   simulation.simulate_plan(plan, faults, rng.below(1_000_000))
 }
 
+fn script_with_mishaps(made: [Made], edit rng: random.Rng) -> Text {
+  script_of(made, (workflow, is_last) => {
+    match rng.below(12) {
+      0..=3 => "wait {rng.below(400)}"
+      4 => "fail"
+      5..=7 if is_last => "cancel w{workflow} at {rng.below(800)}"
+      8 if is_last => "crash s{rng.below(3)} at {rng.below(800)} for {rng.below(400)}"
+      else => ""
+    }
+  })
+}
+
 test "no rule is broken, whenever workflows fail or are canceled" (seed: Int) {
   var rng = random.new(seed)
   for _ in 0..10 {
-    text = script_of(random_resources(edit rng, is_layered: false), (workflow, is_last) => {
-      match rng.below(12) {
-        0..=3 => "wait {rng.below(400)}"
-        4 => "fail"
-        5..=7 if is_last => "cancel w{workflow} at {rng.below(800)}"
-        8 if is_last => "crash s{rng.below(3)} at {rng.below(800)} for {rng.below(400)}"
-        else => ""
-      }
-    })
+    text = script_with_mishaps(random_resources(edit rng, is_layered: false), edit rng)
+    expect run_with_faults(script.parse(text), edit rng).breach is none
+  }
+}
+
+test "no rule is broken when rescues race for tagged resources with few places" (seed: Int) {
+  var rng = random.new(seed)
+  for _ in 0..20 {
+    made = random_resources(edit rng, is_layered: false)
+    var text = script_with_mishaps(made, edit rng)
+    for at in 0..made.size {
+      if rng.chance(0.4) { text += "tag r{at} t{rng.below(2)} t{rng.below(2)}\n" }
+      named_by = made.count(user => user.needs.has(at))
+      if rng.chance(0.7) { text += "limit r{at} to {named_by + rng.below(2)}\n" }
+    }
 
     expect run_with_faults(script.parse(text), edit rng).breach is none
   }
