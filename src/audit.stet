@@ -222,12 +222,11 @@ fn had_substitute(plan: Plan, world: World, stranding: Stranding) -> Bool {
     candidate = ResourceId(at)
     if record.presence != :open or record.opened_at >= failed_at { continue }
     if candidate.kind != lost.kind or user.needs.has(candidate) { continue }
-    if not has_tags_of(plan, candidate, named) { continue }
     must_count = not record.was_ever_unsound
       or (record.permanent_at is some(tick) and tick < failed_at)
       or (world.stacks[candidate].can_carry(world.stacks[user])
         and not world.may_have_rested_on(candidate, user))
-    if not must_count { continue }
+    if not must_count or not has_tags_of(plan, candidate, named) { continue }
     if record.borrowers.has(user) {
       borrowed += 1
     } else if not world.was_full_since(plan, candidate, failed_at) {

@@ -29,14 +29,15 @@ pub data WorkflowPlan {
 
 pub type Step = create(ResourceId) | wait(Millis) | give_up
 
+// A search may read thousands of these, so the boxes keep them small.
 pub data ResourcePlan {
   name: Text,
   kind: Text,
   host: ServiceId,
   owner: WorkflowId?,  // This is none for a resource that exists from the start.
   needs: List<ResourceId> = [],
-  tags: Set<Text> = Set(),  // in the order first written
-  limit: Limit? = none,
+  tags: Box<Set<Text>> = Box.of(Set()),  // in the order first written
+  limit: Box<Limit>? = none,
   height: Height = (0, 0),
 }
 

@@ -8,11 +8,13 @@ pub type Stage =
   | removed
   | skipped  // undone before it was created, so it never will be
 
+// `kept_for` has the steps that name a limited resource and are yet to borrow it. It's boxed
+// because a search may read thousands of these records.
 pub type Resource {
   pub readonly stage: Stage = :planned,
   pub readonly users: Set<ResourceId> = Set(),
-  pub readonly places: Places? = none,             // This is none if it has no limit.
-  pub readonly kept_for: Set<ResourceId> = Set(),  // steps that name it, and are yet to borrow it
+  pub readonly places: Places? = none,  // This is none if it has no limit.
+  pub readonly kept_for: Box<Set<ResourceId>> = Box.of(Set()),
 }
   // It never has more users than places, and there's always room for those that it keeps one for.
   claim if @places is some(places) { @users.size + @kept_for.size <= places }
@@ -31,12 +33,12 @@ spec fn is_next(before: Stage, after: Stage) -> Bool {
   (before, after) is (:planned, :open | :skipped) | (:open, :closing) | (:closing, :removed)
 }
 
-pub fn Resource.planned(limit: Limit?) -> Resource {
+pub fn Resource.planned(limit: Box<Limit>?) -> Resource {
   given = limit else return Resource {}
-  Resource { places: given.places, kept_for: given.kept_for }
+  Resource { places: given.places, kept_for: Box.of(given.kept_for) }
 }
 
-pub fn Resource.existing(limit: Limit?) -> Resource {
+pub fn Resource.existing(limit: Box<Limit>?) -> Resource {
   Resource { ..Resource.planned(limit), stage: :open }
 }
 

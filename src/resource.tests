@@ -24,7 +24,7 @@ test "a create that arrives after its undo does nothing" {
 
 test "a kept place goes only to its own step, and a place that's left comes free" {
   mail = ResourceId(3)
-  var network = Resource.existing(Limit { places: 2, kept_for: Set.of([web]) })
+  var network = Resource.existing(Box.of(Limit { places: 2, kept_for: Set.of([web]) }))
   expect network.lend(db) and network.is_full()
   expect not network.lend(mail)
   expect network.lend(web) and network.is_full()

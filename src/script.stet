@@ -171,7 +171,7 @@ fn Parser.set_limit(edit self, line: Line, name: Str, places: Places) {
     )
   }
 
-  resource.limit = Limit { places, kept_for }
+  resource.limit = Box.of(Limit { places, kept_for })
 }
 
 fn Parser.service(self, line: Line, name: Str) -> ServiceId {
