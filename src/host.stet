@@ -2,9 +2,7 @@
 // and when one is undone, it evicts those users and waits for the last of them to leave.
 import ./footings { Footings }
 import ./plan { Plan, ResourceId, ServiceId }
-import ./protocol {
-  Concern, Effects, Event, Message, Need, Offer, Reply, Request, is_between_hosts,
-}
+import ./protocol { Concern, Effects, Event, Message, Need, Offer, Reply, Request, is_conferring }
 import ./resource { Resource }
 import ./vetting { Vetting }
 
@@ -34,9 +32,26 @@ spec fn stays_withdrawn(before: Resource, after: Resource) -> Bool {
   }
 }
 
+// Whether the limit is the same, and the only change to what's kept is that steps have taken
+// theirs.
+spec fn keeps_places(before: Resource, after: Resource) -> Bool {
+  after.places == before.places
+    and before.kept_for.has_all(after.kept_for)
+    and every user in before.kept_for { after.kept_for.has(user) or after.users.has(user) }
+}
+
+spec fn Host.keeps_users_and_places(self, earlier: Host) -> Bool {
+  every id, before in earlier.resources {
+    @resources.get(id) is some(after)
+      and after.users.has_all(before.users)
+      and keeps_places(before, after)
+  }
+}
+
 // Whether the records bear out a reply. Steps let go of what they hold on the strength of these.
 spec fn Host.bears_out(self, message: Message) -> Bool {
-  :to_workflow(_, :for_step(step, reply)) = message else return is_between_hosts(message)
+  if message is :to_host(_, :vet(_)) { return true }
+  :to_workflow(_, :for_step(step, reply)) = message else return is_conferring(message)
   match reply {
     :granted(_, base) => @resources.get(base) is some(record) and record.users.has(step)
     :created => @stage_of(step) == :open
@@ -52,6 +67,7 @@ spec fn is_change(before: Host, after: Host, event: Event) -> Bool {
     :created(id, _) => before.stage_of(id) == :planned and after.stage_of(id) == :open
     :lent(id, user) => after.stage_of(id) == :open and after.resources[id].users.has(user)
     :released(id, user) => after.resources.get(id) is some(record) and not record.users.has(user)
+    :freed_place(id, user) => before.keeps_place(id, user) and not after.keeps_place(id, user)
     :moved(user, _, _) => after.stage_of(user) is some(:open | :closing)
     :made_permanent(id) => after.permanent.has(id)
     :earmarked(_, _) | :passed_over(_, _, _) => true  // These change no resource.
@@ -62,6 +78,10 @@ spec fn is_change(before: Host, after: Host, event: Event) -> Bool {
 }
 
 spec fn Host.stage_of(self, id: ResourceId) -> resource.Stage? { @resources.get(id)?.stage }
+
+spec fn Host.keeps_place(self, id: ResourceId, user: ResourceId) -> Bool {
+  @resources.get(id) is some(record) and record.kept_for.has(user)
+}
 
 spec fn has_replied(effects: Effects, step: ResourceId, reply: Reply) -> Bool {
   any message in effects.messages {
@@ -81,15 +101,25 @@ spec fn Host.has_searched(self, plan: Plan, search: Search, effects: Effects) ->
         })
   }
 
-  has_offered
-    or ((every id, record in @resources {
-      record.is_full() or not @offers(plan, search, id, record)
-    })
-      and any message in effects.messages {
-        message is :to_workflow(_, :for_step(user, :refused(named, _)))
-          and user == need.user
-          and named == need.named
-      })
+  has_room = any id, record in @resources {
+    @offers(plan, search, id, record) and not record.is_full()
+  }
+
+  has_refused = any message in effects.messages {
+    message is :to_workflow(_, :for_step(user, :refused(named, _))) and need == Need { user, named }
+  }
+
+  has_offered or (has_refused and not has_room)
+}
+
+// Whether a refusal names what the search had noted already, or else one on offer that's full, or
+// else nothing is on offer.
+spec fn Host.may_blame(self, plan: Plan, search: Search, first_full: ResourceId?) -> Bool {
+  if search.first_full is not none { return first_full == search.first_full }
+  full = first_full
+    else return every id, record in @resources { not @offers(plan, search, id, record) }
+
+  @resources.get(full) is some(record) and record.is_full() and @offers(plan, search, full, record)
 }
 
 spec fn Host.can_lend(self, offer: Offer) -> Bool {
@@ -100,7 +130,21 @@ spec fn Host.can_lend(self, offer: Offer) -> Bool {
     and not offer.is_full
 }
 
+spec fn has_planned_limit(plan: Plan, id: ResourceId, record: Resource) -> Bool {
+  planned = plan.resources.get(Int(id)) else return false
+  limit = planned.limit else return record.places is none
+  record.places == limit.places and record.kept_for.has_all(limit.kept_for)
+}
+
+spec fn has_tags_of(plan: Plan, candidate: ResourceId, named: ResourceId) -> Bool {
+  plan.resources.get(Int(candidate)) is some(offered)
+    and plan.resources.get(Int(named)) is some(wanted)
+    and every tag in wanted.tags { offered.tags.has(tag) }
+}
+
 pub fn Host.new(plan: Plan, service: ServiceId) -> Host {
+  claim every id, record in result.resources { has_planned_limit(plan, id, record) }
+
   var resources = Map<ResourceId, Resource>()
 
   // What exists from the start is never withdrawn, so it makes the best substitute.
@@ -132,21 +176,36 @@ pub fn Host.handle(edit self, plan: Plan, request: Request, edit effects: Effect
     }
   }
 
-  // A step is lent what it names if that's open, and is kept waiting if it's yet to be created.
+  // A limit never changes, and a place is kept just until its own step takes it or frees it.
+  claim every id, before in old @resources {
+    if request is :free_place(need) and need.named == id {
+      @resources[id].places == before.places and every user: ResourceId {
+        @keeps_place(id, user) == (before.kept_for.has(user) and user != need.user)
+      }
+    } else {
+      keeps_places(before, @resources[id])
+    }
+  }
+
+  // A step is lent what it names if that's open, however full, unless it has freed its place. It's
+  // kept waiting if that's yet to be created.
   claim if request is :borrow(need) {
     match (old self).stage_of(need.named) {
-      some(:open) => has_replied(effects, need.user, :granted(need.named, need.named))
+      some(:open) if (old @resources)[need.named].awaits(need.user) => {
+        has_replied(effects, need.user, :granted(need.named, need.named))
+      }
       some(:planned) => effects == old effects and @early_users[need.named].has(need.user)
       else => has_replied(effects, need.user, :refused(need.named, none))
     }
   }
 
-  // Only a search is refused while what the step names hasn't been withdrawn.
+  // Only a search is refused, unless what the step names is withdrawn or its place has been freed.
   claim every message in effects.messages {
-    if message is :to_workflow(_, :for_step(_, :refused(named, _))) {
+    if message is :to_workflow(_, :for_step(user, :refused(named, _))) {
       (old effects.messages).has(message)
         or request is :find_substitute(_) | :vetted(_, _)
         or @stage_of(named) is some(:closing | :removed | :skipped)
+        or (@resources.get(named) is some(record) and not record.awaits(user))
     }
   }
 
@@ -173,7 +232,23 @@ pub fn Host.handle(edit self, plan: Plan, request: Request, edit effects: Effect
     }
   }
 
-  // A search is refused only if there's no substitute on offer here.
+  // A substitute is lent or offered only if it has every tag of what was named. One that has been
+  // vetted was offered before.
+  claim every message in effects.messages {
+    (old effects.messages).has(message) or match message {
+      :to_host(_, :vet(offer)) => has_tags_of(plan, offer.candidate, offer.need.named)
+      :to_workflow(_, :for_step(_, :granted(named, lent))) => {
+        lent == named
+          or has_tags_of(plan, lent, named)
+          or (request is :vetted(offer, _)
+            and offer.need.named == named
+            and offer.candidate == lent)
+      }
+      else => true
+    }
+  }
+
+  // A search is refused only if no substitute that's on offer here has a free place.
   claim if request is :find_substitute(need) {
     (old self).has_searched(plan, Search { need }, effects)
   }
@@ -259,14 +334,21 @@ fn Host.borrow(edit self, plan: Plan, need: Need, edit effects: Effects) {
   if @resources[need.named].stage == :planned {
     @early_users.get_or_insert(need.named, []).push(need.user)
   } else {
+    @lend_named(plan, need, edit effects)
+  }
+}
+
+// A step's place may be freed before its borrow is answered, and it mustn't take another then.
+fn Host.lend_named(edit self, plan: Plan, need: Need, edit effects: Effects) {
+  if @resources[need.named].awaits(need.user) {
     @lend(plan, need.named, need, edit effects)
+  } else {
+    effects.reply(plan, need.user, :refused(need.named, none))
   }
 }
 
 fn Host.lend(edit self, plan: Plan, resource: ResourceId, need: Need, edit effects: Effects) {
-  // A step's place may be freed before its borrow is answered, and it mustn't take another then.
-  is_wanted = resource != need.named or @resources[resource].awaits(need.user)
-  if is_wanted and @resources[resource].lend(need.user) {
+  if @resources[resource].lend(need.user) {
     effects.report(:lent(resource, need.user))
     effects.reply(plan, need.user, :granted(need.named, resource))
     @footings.warn_if_unsound(plan, resource, need.user, edit effects)
@@ -276,6 +358,27 @@ fn Host.lend(edit self, plan: Plan, resource: ResourceId, need: Need, edit effec
 }
 
 fn Host.search(edit self, plan: Plan, begun: Search, edit effects: Effects) {
+  claim (old self).has_searched(plan, begun, effects)
+  claim every id: ResourceId { @stage_of(id) == (old self).stage_of(id) }
+  claim @keeps_users_and_places(old self)
+  claim every event in effects.events {
+    (old effects.events).has(event) or is_change(self, self, event)
+  }
+
+  claim every message in effects.messages {
+    (old effects.messages).has(message) or match message {
+      :to_host(_, :vet(offer)) => has_tags_of(plan, offer.candidate, offer.need.named)
+      :to_workflow(_, :for_step(user, :granted(named, lent))) => {
+        @bears_out(message)
+          and has_tags_of(plan, lent, named)
+          and (@permanent.has(lent) or not plan.may_come_to_rest_on(lent, user))
+      }
+      :to_workflow(_, :for_step(_, :refused(_, first_full))) => @may_blame(plan, begun, first_full)
+      else => is_conferring(message)
+    }
+  }
+
+  // One that's full is noted and passed over at once, unless it has to be vetted first.
   var search = begun
   var found = @substitute_for(plan, search)
   if found is some(first)
@@ -402,6 +505,31 @@ fn Host.create(
 }
 
 fn Host.undo(edit self, plan: Plan, resource: ResourceId, edit effects: Effects) {
+  claim every id: ResourceId { id == resource or @stage_of(id) == (old self).stage_of(id) }
+  claim @keeps_users_and_places(old self)
+  claim every message in effects.messages {
+    (old effects.messages).has(message)
+      or (@bears_out(message)
+        and (is_conferring(message)
+          or message is :to_workflow(_, :for_step(_, :evicted(_) | :undone))
+          or (message is :to_workflow(_, :for_step(_, :refused(named, _)))
+            and @stage_of(named) == :skipped)))
+  }
+
+  claim every event in effects.events {
+    (old effects.events).has(event) or is_change(old self, self, event)
+  }
+
+  claim if (old self).stage_of(resource) == :open {
+    every user in (old @resources)[resource].users {
+      has_replied(effects, user, :evicted(resource))
+    }
+  }
+
+  claim if @stage_of(resource) == :removed and (old self).stage_of(resource) != :removed {
+    effects.events.has(:removed(resource)) and has_replied(effects, resource, :undone)
+  }
+
   if not @resources[resource].withdraw() { return }
 
   if @resources[resource].stage == :skipped {
@@ -417,16 +545,17 @@ fn Host.undo(edit self, plan: Plan, resource: ResourceId, edit effects: Effects)
 
 fn Host.answer_early_users(edit self, plan: Plan, resource: ResourceId, edit effects: Effects) {
   claim every id: ResourceId { @stage_of(id) == (old self).stage_of(id) }
-  claim every id, before in old @resources { @resources[id].users.has_all(before.users) }
+  claim @keeps_users_and_places(old self)
   claim every message in effects.messages {
     (old effects.messages).has(message)
-      or is_between_hosts(message)
+      or is_conferring(message)
       or (message is :to_workflow(_, :for_step(_, :granted(named, lent)))
         and lent == named
-        and @bears_out(message))
-      or (message is :to_workflow(_, :for_step(_, :refused(named, _)))
         and named == resource
-        and @stage_of(resource) != :open)
+        and @bears_out(message))
+      or (message is :to_workflow(_, :for_step(user, :refused(named, _)))
+        and named == resource
+        and (@stage_of(resource) != :open or not @resources[resource].awaits(user)))
   }
 
   claim every event in effects.events {
@@ -435,7 +564,7 @@ fn Host.answer_early_users(edit self, plan: Plan, resource: ResourceId, edit eff
 
   users = @early_users.swap_remove(resource) else return
   for user in users {
-    @lend(plan, resource, Need { user, named: resource }, edit effects)
+    @lend_named(plan, Need { user, named: resource }, edit effects)
   }
 }
 

@@ -90,15 +90,16 @@ pub data Effects {
   events: List<Event> = [],
 }
 
-pub spec fn is_between_hosts(message: Message) -> Bool {
-  message is :to_host(_, :vet(_) | :vetted(_, _) | :ask_bases(_, _) | :bases(_, _) | :news(_, _, _))
+// What hosts say to each other about substitutes, short of offering one.
+pub spec fn is_conferring(message: Message) -> Bool {
+  message is :to_host(_, :vetted(_, _) | :ask_bases(_, _) | :bases(_, _) | :news(_, _, _))
 }
 
 // Whether all that's new since `earlier` is the hosts' own talk about substitutes.
 pub spec fn Effects.only_confers(self, earlier: Effects) -> Bool {
   (every message in earlier.messages { @messages.has(message) })
     and (every event in earlier.events { @events.has(event) })
-    and (every message in @messages { earlier.messages.has(message) or is_between_hosts(message) })
+    and (every message in @messages { earlier.messages.has(message) or is_conferring(message) })
     and every event in @events {
       earlier.events.has(event) or event is :earmarked(_, _) | :passed_over(_, _, _)
     }

@@ -18,7 +18,9 @@ pub type Resource {
 }
   // It never has more users than places, and there's always room for those that it keeps one for.
   claim if @places is some(places) { @users.size + @kept_for.size <= places }
-  claim every method { @places == old @places }
+  claim every method {
+    @places == old @places and (old @kept_for).has_all(@kept_for)
+  }
 
   // Whatever has a user exists.
   claim @users.is_empty() or @stage is :open | :closing
@@ -46,17 +48,23 @@ pub fn Resource.exists(self) -> Bool { @stage is :open | :closing }
 
 // Whether every place is taken or kept.
 pub fn Resource.is_full(self) -> Bool {
+  claim result == (@places is some(places) and places - @users.size == @kept_for.size)
+
   @places is some(places) and @users.size + @kept_for.size >= places
 }
 
 // Whether a step that names the resource may still borrow it.
-pub fn Resource.awaits(self, user: ResourceId) -> Bool { @places is none or @kept_for.has(user) }
+pub fn Resource.awaits(self, user: ResourceId) -> Bool {
+  claim result or (@places is not none and not @kept_for.has(user))
+
+  @places is none or @kept_for.has(user)
+}
 
 // Returns false if it's too late, since the undo came first.
 pub fn Resource.create(edit self) -> Bool {
   claim result == (old @stage == :planned)
   claim @stage == if result { :open } else { old @stage }
-  claim @users == old @users
+  claim identical(self, Resource { ..old self, stage: @stage })
 
   if @stage != :planned { return false }
   @stage = :open
@@ -68,6 +76,9 @@ pub fn Resource.lend(edit self, user: ResourceId) -> Bool {
   claim result == (old @stage == :open and ((old @kept_for).has(user) or not (old self).is_full()))
   claim @stage == old @stage
   claim @users.has_all(old @users) and (not result or @users.has(user))
+  claim every other: ResourceId {
+    @kept_for.has(other) == ((old @kept_for).has(other) and not (result and other == user))
+  }
 
   if @stage != :open { return false }
   if not @kept_for.swap_remove(user) and @is_full() { return false }
@@ -76,7 +87,7 @@ pub fn Resource.lend(edit self, user: ResourceId) -> Bool {
 }
 
 pub fn Resource.release(edit self, user: ResourceId) {
-  claim @stage == old @stage
+  claim identical(self, Resource { ..old self, users: @users })
   claim every other: ResourceId {
     @users.has(other) == (other != user and (old @users).has(other))
   }
@@ -91,7 +102,7 @@ pub fn Resource.free_place(edit self, user: ResourceId) -> Bool { @kept_for.swap
 pub fn Resource.withdraw(edit self) -> Bool {
   claim result == (old @stage is :planned | :open)
   claim @stage is :closing | :removed | :skipped
-  claim @users == old @users
+  claim identical(self, Resource { ..old self, stage: @stage })
 
   match @stage {
     :planned => @stage = :skipped
@@ -106,7 +117,7 @@ pub fn Resource.withdraw(edit self) -> Bool {
 pub fn Resource.remove_if_unused(edit self) -> Bool {
   claim result == (old @stage == :closing and (old @users).is_empty())
   claim @stage == if result { :removed } else { old @stage }
-  claim @users == old @users
+  claim identical(self, Resource { ..old self, stage: @stage })
 
   if @stage != :closing or not @users.is_empty() { return false }
   @stage = :removed

@@ -161,7 +161,21 @@ pub fn StepState.undo(edit self, plan: Plan, edit effects: Effects) {
     (old effects.messages).has(message) or @may_send(message)
   }
 
+  claim every message in effects.messages {
+    (old effects.messages).has(message) or message is :to_host(_, :undo(_) | :free_place(_))
+  }
+
   claim @is_undoing(old self)
+
+  // The host of each limited resource that it names is told, however far the step had got.
+  claim every named in plan.resources[@resource].needs {
+    if plan.resources[named].limit is not none {
+      effects.messages.has(:to_host(plan.resources[named].host, :free_place(Need {
+        user: @resource,
+        named,
+      })))
+    }
+  }
 
   @stage = :undoing
   effects.ask_host(plan, @resource, :undo(@resource))
@@ -212,9 +226,9 @@ pub fn StepState.handle(edit self, plan: Plan, reply: Reply, edit effects: Effec
     }
   }
 
-  // No reply makes it ask for an undo.
+  // No reply makes it ask for an undo, or give up a place that's kept for it.
   claim every message in effects.messages {
-    (old effects.messages).has(message) or message is not :to_host(_, :undo(_))
+    (old effects.messages).has(message) or message is not :to_host(_, :undo(_) | :free_place(_))
   }
 
   // It's stranded only when the last provider refuses.

@@ -2,7 +2,7 @@
 // wait until nothing that it relies on can fail, or else undo them all.
 import ./plan { Millis, Plan, ResourceId, Time, WorkflowId }
 import ./promises { Promise, Promises }
-import ./protocol { Cause, Effects, Notice, Reply }
+import ./protocol { Cause, Effects, Need, Notice, Reply }
 import ./step { StepState }
 
 pub type Stage =
@@ -106,8 +106,8 @@ spec fn sends_no_release(earlier: Effects, effects: Effects) -> Bool {
   }
 }
 
-// Whether, since `earlier`, it has asked to undo only its own resources and only as it began to
-// unwind, and to make permanent only its own and only once it has finished.
+// Whether, since `earlier`, it has asked to undo only its own resources, or to free their places,
+// and only as it began to unwind, and to make permanent only its own and only once it has finished.
 spec fn Workflow.tells_hosts_truly(
   self,
   before: Stage,
@@ -116,7 +116,7 @@ spec fn Workflow.tells_hosts_truly(
 ) -> Bool {
   every message in effects.messages {
     earlier.messages.has(message) or match message {
-      :to_host(_, :undo(resource)) => {
+      :to_host(_, :undo(resource) | :free_place(Need { user: resource, .. })) => {
         @steps.has(resource) and before is :running | :waiting and @stage is :unwinding | :unwound
       }
       :to_host(_, :make_permanent(resource)) => @steps.has(resource) and @stage == :finished
@@ -180,7 +180,8 @@ pub fn Workflow.handle(edit self, plan: Plan, notice: Notice, now: Time, edit ef
   // It adds no release to its steps' own, and makes none of them forget a hold.
   claim @keeps_holds(old self, notice) and @releases_safely(old effects, effects)
 
-  // It withdraws its resources only as it begins to unwind, and never again.
+  // It withdraws its resources, and frees their places, only as it begins to unwind, and never
+  // again.
   claim @tells_hosts_truly(old @stage, old effects, effects)
 
   // While it waits, and when it finishes, its own promise is up to date.
