@@ -879,6 +879,35 @@ test "a reason names the first that was full, whichever service has it" with sce
   expect_blame(others, " (tall was full)")
 }
 
+test "a rescue that loses every race names the first place that it lost" with scenarios {
+  input = """
+    service net
+    workflow first on net
+      create proxy gone on net
+      wait 30000
+      fail
+    workflow second on net
+      create proxy root on net
+      create proxy small on net using root
+      create proxy large on net using root
+      wait 120000
+    limit small to 1
+    limit large to 1
+    workflow shop on net
+      create proxy front on net using gone root
+      create proxy mail on net using gone root
+      create proxy api on net using gone root
+    tag gone public
+    tag small public
+    tag large public
+    """
+
+  with_tool(() => {
+    expect run_command("- --crashes 0", input: input).stdout
+      .contains("and no other proxy tagged public could stand in (small was full)\n")
+  })
+}
+
 test "the report counts the places taken on each limited resource that's standing" with scenarios {
   input = """
     service net
