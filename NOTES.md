@@ -47,7 +47,8 @@ None. The owner has decided these:
 - For soundness, a resource is withdrawn from when its host closes it, which may be a little after its
   workflow has begun to unwind.
 - Where kinds rest on one another in a loop, a rescue may wait for any service that hosts something
-  beneath the substitute, if that service is down.
+  beneath the substitute, if that service is down. That goes for a full one too, since a reason says
+  "was full" only of one that passes the checks for soundness and loops.
 - A step whose resource is withdrawn before it can be used, or is never created, looks for a
   substitute too. A workflow counts as rescued if it finishes with any substitute.
 - A workflow's steps are undone in the order of their dependencies. Those that don't use each other

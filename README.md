@@ -42,14 +42,20 @@ rule, 2 for a wrong script or option, and 3 if the output couldn't be written. A
 | `fail` | A step that fails, so the workflow is unwound |
 | `cancel WORKFLOW at MS` | Unwinds the workflow, even if its service is down, unless its last step is done by then |
 | `crash SERVICE at MS for MS` | Takes a service down, and restarts it from its journal |
+| `tag RESOURCE WORD...` | Adds tags, which any substitute for the resource has to have too |
+| `limit RESOURCE to N` | Gives the resource N places for direct users, from 0 to 4294967295 |
 
-`#` begins a comment, indentation is ignored, and a name can be used above its declaration.
+`#` begins a comment, indentation is ignored, and a name can be used above its declaration. A `tag` or
+a `limit` can stand anywhere, even between a workflow's steps.
 
 ## Substitutes
 A resource is *sound* if it exists, and neither it nor anything that it now rests on, directly or through
 others, has been withdrawn. One that was rescued is sound again once news of its move has got around.
 
-A resource of the right kind that's sound throughout a search can stand in, whether or not its workflow
+A substitute has to be *compatible*: of the same kind as what the step names, and with all of its tags,
+even in a second rescue. If it has a limit, it also needs a free place.
+
+Such a resource can stand in if it's sound throughout a search, whether or not its workflow
 has finished. One that isn't sound, but hasn't been withdrawn itself, can stand in too. But where kinds
 rest on one another in a loop, as a proxy may on a proxy, it then has to be *lower* than its user: to have
 a shorter stack of those kinds beneath it in the script. So these can still be passed over:
@@ -59,18 +65,42 @@ a shorter stack of those kinds beneath it in the script. So these can still be p
 - In a loop of kinds, one that's no lower than its user and isn't sound, even if it's about to be rescued,
   or has been but the news is still on its way.
 - One that rests on its user, or would if another rescue that's under way went ahead. At most one of two
-  such rescues does, and it may be that neither does.
+  such rescues does, and it may be that neither does. A rescue that has lost the race for a place may
+  still count as under way until its search ends.
 
 A search goes on past each of these, and `--trace` shows those that were checked and turned down.
 
+## Places
+Each direct user of a limited resource takes a place, from when the host records it until the host records
+that it has left. A place is kept from the start for each step that names the resource, so a script with
+too low a limit is refused. If that step's workflow is unwound, the place comes free once the host hears.
+
+A rescue needs a place that's neither taken nor kept, and the first that the host records gets it. The
+others search on. If one is stranded, its reason names the first that it passed over for lack of room:
+
+    partners  unwound  api needed wan, which transit withdrew, and no other network tagged eu, prod could stand in (spare was full)
+
+The report's "Places" counts those taken on each limited resource that's still standing.
+
+Nobody waits for a place or gives one up, and each lost resource is searched for by itself. So a workflow
+can be unwound although another sharing of the places would have saved it. These can be missed:
+- **A place that comes free after the search has been past it,** even one whose holder was already being
+  unwound, or that was kept for a step that was never going to run.
+- **A swap.** A rescue that could have gone anywhere may take the last place on the only resource with the
+  tags that another needs. In the same way, a step that has lost two resources may use for one of them the
+  only substitute that fits the other.
+- **Room for one whole workflow.** Two workflows that each need two places may get one each, and both be
+  unwound.
+
 ## How it works
 - **A host** (src/host.stet) records each resource's users. Asked to undo one, it closes it to new
-  users, evicts the present ones, and removes it when the last has left.
-- **A step** (src/step.stet) that's evicted asks each service for an open resource of the same kind.
+  users, evicts the present ones, and removes it when the last has left. It also counts the places.
+- **A step** (src/step.stet) that's evicted asks each service for a compatible resource with room.
   It leaves the old one only once it has moved, or been removed itself.
 - **Vetting** (src/vetting.stet) keeps resources from resting on each other, where kinds form a loop.
   Before a substitute is lent, the user's host asks what it rests on, host by host. Hosts remember what
   has turned out to be unsound until it's rescued (src/footings.stet), and don't offer it meanwhile.
+  One that's full is vetted too, before a reason may name it.
 - **A workflow** (src/workflow.stet) is unwound if a step finds no substitute, which evicts its own
   users in turn. After its last step, it finishes once all that it relies on have promised not to
   fail (src/promises.stet), so workflows that rely on each other can finish too. Where kinds form a
@@ -84,8 +114,11 @@ as long. With 5,000 separate failures in one chain of a single kind, it can take
 A dense tangle costs far more: 1,000 workflows that all rely on one another take 2 seconds and 300 MB,
 and with 20 needs each, 12 seconds and 1 GB.
 
+Rescuing 10,000 servers onto 100 spares of 100 places takes about 2 seconds. Where kinds form a loop and
+each spare has to be vetted, it takes 5 to 15.
+
 ## What's proved, and what's tested
-The rules are the nine in NOTES.md. Each proof is about one host, step, workflow or node, whatever it's
+The rules are the eleven in NOTES.md. Each proof is about one host, step, workflow or node, whatever it's
 sent and in any order, for the calls that don't panic. **That the parts together keep the rules isn't
 proved.** It's checked on every run, and tested.
 
@@ -105,9 +138,10 @@ proved.** It's checked on every run, and tested.
 **Substitutes, and who is unwound (rules 3 and 5)**
 - Only a cancel, its own `fail` or a stranded step unwinds a workflow. A step is stranded only once it
   has asked each listed provider in turn, and every service that hosts the kind is listed.
-- A host lends a step what it names if that's open, and refuses only if it has been withdrawn. It refuses
-  a search only if it has nothing more to offer, going by what it has heard of soundness. It lends a
-  substitute that's found fit if it still can, and otherwise goes on to later ones. That what it has
+- A host lends a step what it names if that's open, however full. It refuses only if that has been
+  withdrawn, or has a limit and no place kept for the step. It refuses a search only if it has nothing
+  more to offer that has a free place, going by what it has heard of soundness. It lends a substitute
+  that's found fit if it had room and still can, and otherwise goes on to later ones. That what it has
   heard is true, and that vetting finds every sound substitute fit, are only audited and tested.
 - A host takes a resource to be permanent just when it has been told so, and a workflow says that only
   of its own resources, once it has finished. That it does say so is only tested.
@@ -122,6 +156,16 @@ proved.** It's checked on every run, and tested.
   that hasn't found the user. The exception is a lower resource, for a user that no such survey has been
   past. That hosts answer surveys truly, that a late offer waits for the next survey, and that all this
   rules out every loop, are only audited and tested.
+
+**Places and tags (rules 10 and 11)**
+- A resource's users and kept places together never exceed its limit. A host begins with the limits and
+  kept places in the parsed script, and keeps each place just until its step takes it or frees it. That
+  the parser reads the limits and tags rightly, and finds every step that names a resource, is only tested.
+- A workflow frees only its own steps' places, and only as it begins to unwind. A step that's undone asks
+  to free its place on each limited resource that it names. That no place is left at the end is only audited.
+- A host lends a substitute, or sends it to be vetted, only if it has every tag of what the step names. The
+  exception is the offer that a verdict brings back: that this is the one it sent is only audited.
+- Which full resource a reason names is only audited and tested.
 
 **Finishing (rule 6)**
 - A workflow has no promise to give while it's running. While it waits, and when it finishes, its own
@@ -148,24 +192,28 @@ proved.** It's checked on every run, and tested.
   step. That it's told the right time, and gets a message after a restart, is only tested.
 
 ### Checked on every run
-- An audit (src/audit.stet) checks the services' events against all nine rules, and stops at the first
+- An audit (src/audit.stet) checks the services' events against all eleven rules, and stops at the first
   breach. It shares only the parsed script and the graph library with them, and measures stacks for
   itself (src/stacks.stet). It also stops at what could have done harm: a finish while anything beneath
   can still fail, or a step out of order. It can't report a run that never ends.
 - The audit only expects a search to find what was there before the failure. That's whatever has always
   been sound, what was permanent by then, and any lower resource, unless the run's loans and earmarks,
-  taken together, put that on its user. It doesn't check the order of preference.
+  taken together, put that on its user. It has to be compatible, and to have had a free place ever since.
+  The audit doesn't check the order of preference, or that a reason names the first that was full.
 - A service panics rather than unwind a finished workflow, or finish one that it has begun to unwind. It
   also panics at a reply that a live step didn't ask for, a second loan of what a step holds, or being
   sent a workflow's own promise, or an answer to no survey. The proofs above rely on those checks.
 - Working out heights panics if the graph library puts resources or kinds in a wrong order.
 
 ### Only tested
-- Eleven small scripts are run with their messages in every order. Five tiny ones are run on whole nodes
+- Thirteen small scripts are run with their messages in every order. Six tiny ones are run on whole nodes
   in every order, with a restart compared in every state, and one lost acknowledgment anywhere.
-- In six scripts, rescues race each other on one host, in every order, to make a loop or to block another.
+- In eight scripts, rescues race each other on one host, in every order, to make a loop, to block another or
+  to take a place.
 - Random scripts, with and without loops of kinds, are run with random faults. They're compared with
   models of what may stand in and of who should be unwound, and with the times of their cancels.
   The first sound substitute in the order of preference has to be taken, even if it was once rescued.
   Without faults, a search has to find even what was created after the failure.
+- Random scripts with tags and limits are run with random faults too. In those where no rescues race, each
+  rescue, reason and count of places is compared with a model.
 - The audit is tried on wrong runs. The parser, the simulated network and the report have examples.
