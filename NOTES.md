@@ -1,7 +1,12 @@
 # Notes
 
 ## Open questions
-None. The owner has decided these:
+- **Is it acceptable that a cancel can be too late for an unfinished workflow in a loop?** Workflows that
+  rely on each other can't all finish in the same instant. Once the first has, unwinding another would
+  break rule 6, which outranks the ticket. So that cancel is reported as too late. It takes cancels for two
+  workflows of one loop, since the one with the earliest cancel finishes first.
+
+The owner has decided these:
 
 - **Each service is asked once in a search,** in turn, so a substitute that appears on one that has
   refused is missed, even if an outage then holds the search up.
@@ -26,8 +31,10 @@ None. The owner has decided these:
 6. Finished means finished: such a workflow is never unwound, and nor is anything that it rests on.
 7. Whatever crashes, and in whatever order messages come, every workflow ends, and an unwound one
    leaves no resource and no hold behind, and no place taken or kept.
-8. If I cancel a workflow before its last step is done, it's unwound, whatever crashes and whatever
-   else is running. A run in which such a cancel is lost never ends with "Every rule held."
+8. If I cancel a workflow before it has finished, it's unwound, whatever crashes and whatever else is
+   running, unless one that's in a loop with it has finished by then. My cancel is never silently lost:
+   the workflow is unwound, or the report says that the cancel came too late. A run in which a cancel
+   is lost never ends with "Every rule held."
 9. No resource ever rests on itself, directly or through others, whatever crashes and however many
    rescues are under way at once.
 10. No resource ever has more users than its limit, and no rescue takes a place that's kept for someone
@@ -56,9 +63,9 @@ None. The owner has decided these:
 - A cancel counts from the time that the script gives it, even if the workflow's service is down
   then. After the restart the workflow begins no further step, though a `create` that it had already
   asked for may still be done, and then undone.
-- The last step is done when the timeline says "has run every step". After that, others may finish on
-  the workflow's word, so a cancel is reported as too late, even if the workflow is still waiting.
-- If a cancel and the end of a step fall in the same millisecond, either may come first.
+- A workflow has finished when the timeline says "finishes". In a script with a cancel, that's only after
+  all that it rests on have finished, apart from those in a loop with it, so it waits for their services.
+- If a cancel falls in the same millisecond as the end of a step, or as a finish, either may come first.
 - If several things would unwind a workflow, the report gives the first that it heard of. It's taken
   to have heard of a cancel at the cancel's own time.
 - A script whose steps wait for each other in a loop is refused.
