@@ -72,6 +72,12 @@ test "workflows that rely on each other finish together, or are unwound together
   expect endings_of("{both}\nfail").count(event => event is :unwound(_)) == 2
 }
 
+test "in a loop, the workflow with the earliest cancel finishes first" {
+  both = "{makes_lan}\ncreate monitor probe on s using web\n{uses_lan}\ncancel second at 500"
+  expect endings_of(both)[..2] == [:finished(second), :finished(first)]
+  expect endings_of("{both}\ncancel first at 400")[..2] == [:finished(first), :finished(second)]
+}
+
 test "a workflow that creates nothing still ends" {
   expect endings_of("workflow first on s\nworkflow second on s\nfail")
     == [:finished(first), :unwinding(second, :failed), :unwound(second)]

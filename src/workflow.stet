@@ -209,7 +209,7 @@ pub fn Workflow.handle(edit self, plan: Plan, notice: Notice, now: Time, edit ef
     }
     :ask_promise(asker) => {
       @askers.push(asker)
-      @tell(asker, edit effects)
+      @tell(plan, asker, edit effects)
     }
     :promise(promise) => {
       if promise.from == @id { panic("a workflow never asks for its own promise") }
@@ -386,14 +386,14 @@ fn Workflow.gather(edit self, plan: Plan, promise: Promise, edit effects: Effect
     if @asked.add(other) { effects.notify(other, :ask_promise(@id)) }
   }
 
-  @share_progress(edit effects)
+  @share_progress(plan, edit effects)
   if not @promises.is_complete() { return }
 
   @stage = :finished
   effects.report(:finished(@id))
   @shared = @new_promise([])
   for asker in @askers {
-    if asker > @id { @tell(asker, edit effects) }
+    if asker.rank > @id.rank { @tell(plan, asker, edit effects) }
   }
 
   for resource, _ in @steps {
@@ -406,10 +406,10 @@ fn Workflow.gather(edit self, plan: Plan, promise: Promise, edit effects: Effect
 // Promises the earlier askers that this workflow relies on just those that it hasn't heard from.
 //
 // If everyone gathered every promise, a chain of n workflows would send n * n of them. So a
-// workflow shares nothing until it has heard from all that are later in the script, and it makes
+// workflow shares nothing until it has heard from all that rank later, and it makes
 // later ones wait until it has finished. That can't deadlock: news passes down from the last
 // workflow of a group to the first, which can then finish, and so on up.
-fn Workflow.share_progress(edit self, edit effects: Effects) {
+fn Workflow.share_progress(edit self, plan: Plan, edit effects: Effects) {
   require @stage == :waiting
   claim identical(self, Workflow { ..old self, shared: @shared, version: @version })
   claim every message in effects.messages {
@@ -418,7 +418,7 @@ fn Workflow.share_progress(edit self, edit effects: Effects) {
 
   claim @promises_soundly(old @shared, old effects, effects)
 
-  if not @promises.missing.all(other => other < @id) { return }
+  if not @promises.missing.all(other => other.rank < @id.rank) { return }
 
   // A new promise sets off more of them, so the old one stays unless it names a workflow that no
   // longer matters, and so may never finish.
@@ -427,15 +427,15 @@ fn Workflow.share_progress(edit self, edit effects: Effects) {
   }
 
   @shared = @new_promise(@promises.missing.keys())
-  for asker in @askers { @tell(asker, edit effects) }
+  for asker in @askers { @tell(plan, asker, edit effects) }
 }
 
-fn Workflow.tell(self, asker: WorkflowId, edit effects: Effects) {
+fn Workflow.tell(self, plan: Plan, asker: WorkflowId, edit effects: Effects) {
   claim every message in effects.messages {
     (old effects.messages).has(message)
       or (message is :to_workflow(_, :promise(sent)) and sent == @shared)
   }
 
   promise = @shared else return
-  if @stage == :finished or asker < @id { effects.notify(asker, :promise(promise)) }
+  if @stage == :finished or asker.rank < @id.rank { effects.notify(asker, :promise(promise)) }
 }
