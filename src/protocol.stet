@@ -56,6 +56,7 @@ pub type Notice =
   | wake
   | cancel
   | ask_promise(asker: WorkflowId)
+  | follow(follower: WorkflowId)  // answered by a promise, but only once it has finished
   | promise(Promise)
 
 pub type Message = to_host(ServiceId, Request) | to_workflow(WorkflowId, Notice)

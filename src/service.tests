@@ -78,6 +78,20 @@ test "in a loop, the workflow with the earliest cancel finishes first" {
   expect endings_of("{both}\ncancel first at 400")[..2] == [:finished(first), :finished(second)]
 }
 
+test "with a cancel in the script, a loop that a rescue makes still finishes" {
+  found = endings_of("""
+    {makes_lan}
+    fail
+    {uses_lan}
+    workflow third on s
+    create network spare on s
+    create app blog on s using web
+    cancel {each("second", "third")} at 500
+    """)
+
+  expect found.count(event => event is :finished(_)) == 2
+}
+
 test "a workflow that creates nothing still ends" {
   expect endings_of("workflow first on s\nworkflow second on s\nfail")
     == [:finished(first), :unwinding(second, :failed), :unwound(second)]

@@ -35,6 +35,32 @@ test "a resource stays while the service of its user is down, through overlappin
   expect happenings[1].0 == 1000
 }
 
+test "with a cancel in the script, a dependent waits for its provider's service, in any order" {
+  var workflows: List<Text> = [
+    "workflow network on net\ncreate network lan on net\nwait 100",
+    "workflow app on compute\ncreate server web on net using lan",
+    "workflow site on net\ncreate app blog on net using web",
+  ]
+
+  workflows.swap(0, each(0..3))
+  workflows.swap(1, each(1..3))
+  plan = script.parse("""
+    service net
+    service compute
+    {workflows.join("\n")}
+    cancel {each("network", "app", "site")} at 9000
+    crash compute at 50 for 950
+    """)
+
+  run = simulate_plan(plan, Faults {}, 1)
+  finishes = run.history.filter_map(entry => match entry.happening {
+    :event(:finished(id)) => some("{plan.workflows[id].name} {entry.time >= 1000}")
+    else => none
+  })
+
+  expect finishes == ["network false", "app true", "site true"]
+}
+
 test "a seed always gives the same run" (seed: Int) {
   plan = script.parse(chain)
   expect simulate_plan(plan, rough, seed) == simulate_plan(plan, rough, seed)

@@ -23,6 +23,8 @@ pub type Workflow {
   shared: Promise? = none,  // the latest that it has given to others
   asked: Set<WorkflowId> = Set(),
   askers: List<WorkflowId> = [],
+  followers: List<WorkflowId> = [],
+  gathers_early: Bool,  // It asks for the promises of those that haven't finished.
 }
   claim every resource, step in @steps { step.resource == resource }
   claim @promises.owner == @id
@@ -144,7 +146,13 @@ pub fn Workflow.start(plan: Plan, id: WorkflowId, edit effects: Effects) -> Work
   for time in id.cancel_times { effects.notify_after(time, id, :cancel) }
 
   steps = Map.of(plan.workflows[id].created(), resource => (resource, StepState.new(resource)))
-  Workflow { id, steps, promises: Promises.new(id), first_cancel: id.cancel_times.min() }
+  Workflow {
+    id,
+    steps,
+    promises: Promises.new(id),
+    first_cancel: id.cancel_times.min(),
+    gathers_early: not plan.has_cancels,
+  }
 }
 
 pub fn Workflow.handle(edit self, plan: Plan, notice: Notice, now: Time, edit effects: Effects) {
@@ -210,6 +218,11 @@ pub fn Workflow.handle(edit self, plan: Plan, notice: Notice, now: Time, edit ef
     :ask_promise(asker) => {
       @askers.push(asker)
       @tell(plan, asker, edit effects)
+      if @begin_gathering_early(edit effects) { @share_progress(plan, edit effects) }
+    }
+    :follow(follower) => {
+      @followers.push(follower)
+      if @stage == :finished { @tell(plan, follower, edit effects) }
     }
     :promise(promise) => {
       if promise.from == @id { panic("a workflow never asks for its own promise") }
@@ -333,7 +346,41 @@ fn Workflow.promise(edit self, plan: Plan, edit effects: Effects) {
   claim @promises_soundly(old @shared, old effects, effects)
   claim @has_same_news_as(old self)
 
-  @gather(plan, @new_promise(@owners_of_held(plan)), edit effects)
+  owners = @owners_of_held(plan)
+  if owners.any(owner => owner != @id and owner.layer >= @id.layer) {
+    _ = @begin_gathering_early(edit effects)
+  }
+
+  @gather(plan, @new_promise(owners), edit effects)
+}
+
+// A promise gets in the way of a cancel, and only a loop needs one. So in a script with cancels, a
+// workflow just follows those that it relies on, until there's a sign of a loop. Every loop has a
+// member that relies on one in no lower a layer, and its asking spreads to the rest.
+//
+// Returns whether the workflow was only following until now.
+fn Workflow.begin_gathering_early(edit self, edit effects: Effects) -> Bool {
+  if @gathers_early { return false }
+  @gathers_early = true
+  if @stage != :waiting { return false }
+
+  @asked = Set()
+  @ask(@promises.missing.keys().filter(other => other != @id), edit effects)
+  true
+}
+
+fn Workflow.ask(edit self, others: [WorkflowId], edit effects: Effects) {
+  claim identical(self, Workflow { ..old self, asked: @asked })
+  claim every event in old effects.events { effects.events.has(event) }
+  claim every message in effects.messages {
+    (old effects.messages).has(message) or message is :to_workflow(_, :ask_promise(_) | :follow(_))
+  }
+
+  for other in others {
+    if @asked.add(other) {
+      effects.notify(other, if @gathers_early { :ask_promise(@id) } else { :follow(@id) })
+    }
+  }
 }
 
 fn Workflow.owners_of_held(self, plan: Plan) -> List<WorkflowId> {
@@ -378,15 +425,8 @@ fn Workflow.gather(edit self, plan: Plan, promise: Promise, edit effects: Effect
     @promises.latest.get(@id) == promise
   }
 
-  for other in @promises.record(promise) {
-    invariant every message in effects.messages {
-      (old effects.messages).has(message) or message is :to_workflow(_, :ask_promise(_))
-    }
-
-    if @asked.add(other) { effects.notify(other, :ask_promise(@id)) }
-  }
-
-  @share_progress(plan, edit effects)
+  @ask(@promises.record(promise), edit effects)
+  if @gathers_early { @share_progress(plan, edit effects) }
   if not @promises.is_complete() { return }
 
   @stage = :finished
@@ -395,6 +435,8 @@ fn Workflow.gather(edit self, plan: Plan, promise: Promise, edit effects: Effect
   for asker in @askers {
     if asker.rank > @id.rank { @tell(plan, asker, edit effects) }
   }
+
+  for follower in @followers { @tell(plan, follower, edit effects) }
 
   for resource, _ in @steps {
     if plan.resources[resource].may_be_too_high() {
