@@ -110,14 +110,7 @@ fn check_event(plan: Plan, world: World, event: Event, now: Time) {
       ensure(plan.workflows[workflow].created().all(each => world.exists(each)), :out_of_turn)
       check_no_cancel_before(world, workflow, now)
     }
-    :finished(workflow) => {
-      ensure(world.workflows[workflow].status == :waiting, :out_of_turn)
-      for each in world.foundations(plan, workflow) {
-        status = world.workflows[each].status
-        ensure(status is not :unwinding(_) | :unwound(_), :finish_undone)
-        ensure(status != :running, :finished_early)
-      }
-    }
+    :finished(workflow) => check_finish(plan, world, workflow)
     :unwinding(workflow, cause) => check_unwinding(plan, world, workflow, cause, now)
     :unwound(workflow) => {
       ensure(world.workflows[workflow].status is :unwinding(_), :out_of_turn)
@@ -171,6 +164,21 @@ fn check_use(plan: Plan, world: World, need: Need, usual: ResourceId, base: Reso
   ensure(is_withdrawn(plan, world, usual), :unrelated_touched)
   ensure(not user.needs.has(base), :incompatible)
   ensure(has_tags_of(plan, base, need.named), :lacks_tag)
+}
+
+fn check_finish(plan: Plan, world: World, workflow: WorkflowId) {
+  ensure(world.workflows[workflow].status == :waiting, :out_of_turn)
+  foundations = world.foundations(plan, workflow)
+  for each in foundations {
+    status = world.workflows[each].status
+    ensure(status is not :unwinding(_) | :unwound(_), :finish_undone)
+    ensure(status != :running, :finished_early)
+  }
+
+  // Only in a loop may it finish ahead of one that's to be canceled.
+  cancelable = foundations.filter(each => world.workflows[each].first_cancel is not none)
+  if cancelable.is_empty() { return }
+  ensure(world.dependents_among(plan, workflow, foundations).has_all(cancelable), :finished_early)
 }
 
 fn check_unwinding(plan: Plan, world: World, workflow: WorkflowId, cause: Cause, now: Time) {

@@ -530,8 +530,8 @@ test "a workflow can't finish on what's withdrawn, before or after" {
   expect observe(example, edit world, stranded, now: 0) fails :finish_undone
 }
 
-test "a workflow can't finish while one that it rests on through another is running" {
-  chain = script.parse("""
+fn chain_with(rest: Str) -> Plan {
+  script.parse("""
     service s
     workflow first on s
       create network lan on s
@@ -539,17 +539,58 @@ test "a workflow can't finish while one that it rests on through another is runn
       create server web on s using lan
     workflow third on s
       create app blog on s using web
-    cancel first at 0
+    {rest}
     """)
+}
 
-  blog = ResourceId(2)
-  before = built + [:lent(web, blog), :created(blog, [web]), :waiting(third)]
+const blog = ResourceId(2)
+const chain_built: List<Event> = built + [:lent(web, blog), :created(blog, [web]), :waiting(third)]
+
+test "a workflow can't finish while one that it rests on through another is running" {
+  (chain, before) = (chain_with("cancel first at 0"), chain_built)
   expect audit_of(chain, before + [:finished(third)]) fails :finished_early
-  expect audit_of(chain, before + [:waiting(first), :finished(third)]) succeeds
+  expect audit_of(chain_with(""), before + [:waiting(first), :finished(third)]) succeeds
   expect audit_of(
     chain,
     before + [:unwinding(first, :canceled), :finished(third)],
   ) fails :finish_undone
+}
+
+// Audits the events that follow once `first` and `second`, which rely on each other, are waiting.
+fn audit_loop(cancels: Str, events: [(Time, Event)]) -> World {
+  plan = script.parse("""
+    service s
+    workflow first on s
+      create network lan on s
+      create monitor probe on s using web
+    workflow second on s
+      create server web on s using lan
+    {cancels}
+    """)
+
+  (probe, server) = (ResourceId(1), ResourceId(2))
+  building: List<Event> = [
+    :created(lan, []),
+    :lent(lan, server),
+    :created(server, [lan]),
+    :lent(server, probe),
+    :created(probe, [server]),
+    :waiting(first),
+    :waiting(second),
+  ]
+
+  var world = World.new(plan)
+  for event in building { observe(plan, edit world, event, now: 0) }
+  for (time, event) in events { observe(plan, edit world, event, time) }
+  world
+}
+
+test "only in a loop can a workflow finish ahead of one beneath it that's to be canceled" {
+  chain = chain_with("cancel {each("first", "second")} at 100")
+  before = chain_built + [:waiting(first)]
+  expect audit_of(chain, before + [:finished(third)]) fails :finished_early
+  expect audit_of(chain, before + [:finished(first), :finished(second), :finished(third)]) succeeds
+  expect audit_loop("cancel second at 100", [(0, :finished(first))]) succeeds
 }
 
 test "every workflow has to end, with nothing left behind" {

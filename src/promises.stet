@@ -105,6 +105,22 @@ pub fn Promises.is_complete(self) -> Bool {
   @missing.is_empty()
 }
 
+// Only a workflow that has finished tells others that it relies on nobody.
+pub fn Promises.has_finished(self, other: WorkflowId) -> Bool {
+  @latest.get(other) is some(promise) and promise.relies_on.is_empty()
+}
+
+// Whether another member's promise names one that has since finished. A promise only names those of
+// a lower rank than its maker. So in a complete group where none is outdated, every member that's
+// yet to finish leads back to the owner, and is in a loop with it.
+pub fn Promises.has_outdated(self) -> Bool {
+  @group.any(member => {
+    member != @owner
+      and @latest.get(member) is some(promise)
+      and promise.relies_on.any(other => @has_finished(other))
+  })
+}
+
 // Returns the workflows whose promises this one shows to be missing.
 pub fn Promises.record(edit self, promise: Promise) -> List<WorkflowId> {
   // No promise is made up.

@@ -26,6 +26,17 @@ test "a newer promise drops whoever is no longer relied on, and an older one is 
   expect promises.is_complete()
 }
 
+test "a promise that names a finished workflow is outdated, unless it's the owner's" {
+  var promises = Promises.new(a)
+  _ = promises.record(first(a, [b, c]))
+  _ = promises.record(first(c, [a, b]))
+  expect not promises.has_outdated()
+  _ = promises.record(first(b, []))
+  expect promises.is_complete() and promises.has_outdated()
+  _ = promises.record(numbered(2, c, [a]))
+  expect promises.is_complete() and not promises.has_outdated()
+}
+
 type Few = Int where 0 <= it <= 3
 
 test "the group is complete just when all that the newest promises lead to have promised" (

@@ -61,6 +61,33 @@ test "with a cancel in the script, a dependent waits for its provider's service,
   expect finishes == ["network false", "app true", "site true"]
 }
 
+// Their asking spreads to `app`, which gives `left` its promise before the outage.
+test "a loop doesn't finish ahead of a workflow beneath it that's to be canceled" {
+  plan = script.parse("""
+    service net
+    service compute
+    workflow network on net
+      create network lan on net
+      wait 100
+    workflow app on compute
+      create server web on net using lan
+    workflow left on net
+      create bucket logs on net using web
+      create monitor probe on net using blog
+    workflow right on net
+      create app blog on net using logs
+    cancel left at 7000
+    cancel network at 8000
+    cancel app at 9000
+    crash compute at 50 for 950
+    """)
+
+  run = simulate_plan(plan, Faults {}, 1)
+  finishes = run.history.filter(entry => entry.happening is :event(:finished(_)))
+  expect run.breach is none
+    and finishes.map(entry => entry.time >= 1000) == [false, true, true, true]
+}
+
 test "a seed always gives the same run" (seed: Int) {
   plan = script.parse(chain)
   expect simulate_plan(plan, rough, seed) == simulate_plan(plan, rough, seed)

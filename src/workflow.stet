@@ -427,7 +427,7 @@ fn Workflow.gather(edit self, plan: Plan, promise: Promise, edit effects: Effect
 
   @ask(@promises.record(promise), edit effects)
   if @gathers_early { @share_progress(plan, edit effects) }
-  if not @promises.is_complete() { return }
+  if not @promises.is_complete() or @awaits_newer_promise(plan) { return }
 
   @stage = :finished
   effects.report(:finished(@id))
@@ -443,6 +443,12 @@ fn Workflow.gather(edit self, plan: Plan, promise: Promise, edit effects: Effect
       effects.ask_host(plan, resource, :make_permanent(resource))
     }
   }
+}
+
+// Finishing on the word of one that's yet to finish makes it too late to cancel that one. So in a
+// script with cancels, it's only done in a loop, where somebody has to go first.
+fn Workflow.awaits_newer_promise(self, plan: Plan) -> Bool {
+  plan.has_cancels and @promises.has_outdated()
 }
 
 // Promises the earlier askers that this workflow relies on just those that it hasn't heard from.
@@ -463,10 +469,12 @@ fn Workflow.share_progress(edit self, plan: Plan, edit effects: Effects) {
   if not @promises.missing.all(other => other.rank < @id.rank) { return }
 
   // A new promise sets off more of them, so the old one stays unless it names a workflow that no
-  // longer matters, and so may never finish.
-  if @shared is some(shared) and shared.relies_on.all(other => @promises.group.has(other)) {
-    return
-  }
+  // longer matters, and so may never finish, or the askers may be waiting for a newer one.
+  is_still_good = @shared is some(shared) and shared.relies_on.all(other => {
+    @promises.group.has(other) and not (plan.has_cancels and @promises.has_finished(other))
+  })
+
+  if is_still_good or @awaits_newer_promise(plan) { return }
 
   @shared = @new_promise(@promises.missing.keys())
   for asker in @askers { @tell(plan, asker, edit effects) }

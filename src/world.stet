@@ -119,6 +119,20 @@ pub fn World.foundations(self, plan: Plan, workflow: WorkflowId) -> Set<Workflow
   })
 }
 
+// A workflow and all that rest on it, directly or through others, without leaving `among`.
+pub fn World.dependents_among(
+  self,
+  plan: Plan,
+  workflow: WorkflowId,
+  among: Set<WorkflowId>,
+) -> Set<WorkflowId> {
+  graph.reachable([workflow], base => {
+    users =
+      plan.workflows[base].created().flat_map(resource => @resources[resource].dependents.keys())
+    users.filter_map(user => user.owner).filter(owner => among.has(owner))
+  })
+}
+
 // The event has to have passed the audit.
 pub fn World.apply(edit self, plan: Plan, event: Event, now: Time) {
   match event {
