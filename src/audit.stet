@@ -34,6 +34,9 @@ pub fn observe(plan: Plan, edit world: World, event: Event, now: Time) fails Bre
 pub fn check_end(world: World) fails Breach {
   for workflow in world.workflows.items {
     ensure(workflow.status is :finished | :unwound(_), :never_ended)
+    if workflow.status == :finished and workflow.first_cancel is not none {
+      ensure(workflow.was_canceled_too_late, :cancel_lost)
+    }
   }
 
   for resource in world.resources.items {
@@ -110,15 +113,20 @@ fn check_event(plan: Plan, world: World, event: Event, now: Time) {
       ensure(plan.workflows[workflow].created().all(each => world.exists(each)), :out_of_turn)
       check_no_cancel_before(world, workflow, now)
     }
-    :finished(workflow) => check_finish(plan, world, workflow)
+    :finished(workflow) => check_finish(plan, world, workflow, now)
     :unwinding(workflow, cause) => check_unwinding(plan, world, workflow, cause, now)
     :unwound(workflow) => {
       ensure(world.workflows[workflow].status is :unwinding(_), :out_of_turn)
       ensure(not plan.workflows[workflow].created().any(each => world.exists(each)), :left_behind)
     }
+    :cancel_deferred(workflow) => {
+      ensure(world.workflows[workflow].status == :waiting, :out_of_turn)
+      ensure(is_cancel_due(world, workflow, now), :out_of_turn)
+    }
     :canceled_too_late(workflow) => {
       ensure(world.workflows[workflow].status is :waiting | :finished, :out_of_turn)
       ensure(is_cancel_due(world, workflow, now), :out_of_turn)
+      ensure(world.workflows[workflow].is_beneath_finished, :cancel_lost)
     }
   }
 }
@@ -166,13 +174,14 @@ fn check_use(plan: Plan, world: World, need: Need, usual: ResourceId, base: Reso
   ensure(has_tags_of(plan, base, need.named), :lacks_tag)
 }
 
-fn check_finish(plan: Plan, world: World, workflow: WorkflowId) {
+fn check_finish(plan: Plan, world: World, workflow: WorkflowId, now: Time) {
   ensure(world.workflows[workflow].status == :waiting, :out_of_turn)
   foundations = world.foundations(plan, workflow)
   for each in foundations {
     status = world.workflows[each].status
     ensure(status is not :unwinding(_) | :unwound(_), :finish_undone)
     ensure(status != :running, :finished_early)
+    if not world.workflows[each].is_beneath_finished { check_no_cancel_before(world, each, now) }
   }
 
   // Only in a loop may it finish ahead of one that's to be canceled.
@@ -183,15 +192,13 @@ fn check_finish(plan: Plan, world: World, workflow: WorkflowId) {
 
 fn check_unwinding(plan: Plan, world: World, workflow: WorkflowId, cause: Cause, now: Time) {
   status = world.workflows[workflow].status
-  ensure(status != :finished, :finish_undone)
+  ensure(not world.workflows[workflow].is_beneath_finished, :finish_undone)
   ensure(status is :running | :waiting, :out_of_turn)
-  if status == :running and cause != :canceled { check_no_cancel_before(world, workflow, now) }
+  if cause != :canceled { check_no_cancel_before(world, workflow, now) }
 
   match cause {
     :failed => ensure(is_its_turn(plan, world, workflow, :give_up, now), :unrelated_touched)
-    :canceled => {
-      ensure(status == :running and is_cancel_due(world, workflow, now), :unrelated_touched)
-    }
+    :canceled => ensure(is_cancel_due(world, workflow, now), :unrelated_touched)
     :stranded(stranding) => check_stranding(plan, world, workflow, stranding)
   }
 }

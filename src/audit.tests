@@ -505,6 +505,13 @@ test "a canceled workflow can't go on to fail, or be stranded" {
   stranding = [(0, withdrawn[0]), (90, stranded)]
   expect audit_timed(90, stranding) succeeds
   expect audit_timed(89, stranding) fails :cancel_lost
+
+  // The same goes for one that's waiting.
+  var plan = copy example
+  plan.workflows[second].cancel_times.push(89)
+  var world = World.new(plan)
+  for event in built + withdrawn { observe(plan, edit world, event, now: 0) }
+  expect observe(plan, edit world, stranded, now: 90) fails :cancel_lost
 }
 
 test "a create may land after a cancel, but only if it could have been asked for before it" {
@@ -525,7 +532,8 @@ test "a workflow can't finish on what's withdrawn, before or after" {
   // The audit wouldn't let it finish here, so this goes around it.
   var world = audit([])
   world.apply(example, :finished(second), now: 0)
-  observe(example, edit world, withdrawn[0], now: 0)
+  expect observe(example, edit world, withdrawn[0], now: 0) fails :finish_undone
+  world.apply(example, withdrawn[0], now: 0)
   expect observe(example, edit world, withdrawn[1], now: 0) fails :finish_undone
   expect observe(example, edit world, stranded, now: 0) fails :finish_undone
 }
@@ -591,6 +599,29 @@ test "only in a loop can a workflow finish ahead of one beneath it that's to be 
   expect audit_of(chain, before + [:finished(third)]) fails :finished_early
   expect audit_of(chain, before + [:finished(first), :finished(second), :finished(third)]) succeeds
   expect audit_loop("cancel second at 100", [(0, :finished(first))]) succeeds
+}
+
+test "a waiting workflow is unwound by a cancel that's due, and can't finish after it" {
+  cancels = "cancel second at 100"
+  expect audit_loop(cancels, [(99, :unwinding(second, :canceled))]) fails :unrelated_touched
+  expect audit_loop(cancels, [(99, :cancel_deferred(second))]) fails :out_of_turn
+  expect audit_loop(cancels, [(each(100, 101), :unwinding(second, :canceled))]) succeeds
+  expect audit_loop(cancels, [(100, :canceled_too_late(second))]) fails :cancel_lost
+
+  finish = Event.finished(each(first, second))
+  expect audit_loop(cancels, [(100, finish)]) succeeds
+  expect audit_loop(cancels, [(101, finish)]) fails :cancel_lost
+}
+
+test "a cancel that a loop has made too late can't unwind, and has to be reported" {
+  cancels = "cancel second at 100"
+  begun: List<(Time, Event)> = [(50, :finished(first))]
+  expect audit_loop(cancels, begun + [(100, :unwinding(second, :canceled))]) fails :finish_undone
+
+  ended: List<(Time, Event)> = [(200, :finished(second))]
+  refused: List<(Time, Event)> = [(150, :canceled_too_late(second))]
+  expect check_end(audit_loop(cancels, begun + ended)) fails :cancel_lost
+  expect check_end(audit_loop(cancels, begun + refused + ended)) succeeds
 }
 
 test "every workflow has to end, with nothing left behind" {

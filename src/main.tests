@@ -115,7 +115,7 @@ test "a workflow that was canceled in an outage begins no further step" with sce
   )
 }
 
-test "a cancel in an outage is too late if the last step was done before it" with scenarios {
+test "a cancel in an outage is too late if the workflow finished before it" with scenarios {
   expect_ending("wait 500", crash_at: 900, "finished  a cancel came after its last step, too late")
 }
 
@@ -965,7 +965,7 @@ test "a trace lists each event before the report" with scenarios {
       fail
     workflow app on t
       create server web on t using lan
-    cancel app at 10
+    cancel app at 200
     crash t at 50 for 70
     """
 
@@ -976,7 +976,6 @@ test "a trace lists each event before the report" with scenarios {
       0 ms    s  records that web uses lan
       0 ms    t  creates web on lan
       0 ms    t  has run every step of app
-      10 ms   t  refuses to cancel app: it's too late
       50 ms   t  crashes
       100 ms  s  begins to unwind network: it failed
       100 ms  s  closes lan to new users
@@ -987,6 +986,7 @@ test "a trace lists each event before the report" with scenarios {
       123 ms  s  records that web has left lan
       123 ms  s  removes lan
       123 ms  s  has unwound network
+      200 ms  t  refuses to cancel app: it's too late
 
     Workflows
     """

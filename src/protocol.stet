@@ -58,6 +58,8 @@ pub type Notice =
   | ask_promise(asker: WorkflowId)
   | follow(follower: WorkflowId)  // answered by a promise, but only once it has finished
   | promise(Promise)
+  | let_go(holder: WorkflowId)  // It has ended, and nobody has finished on its copy of the promise.
+  | relied_on                   // One that had the promise has finished on it.
 
 pub type Message = to_host(ServiceId, Request) | to_workflow(WorkflowId, Notice)
 
@@ -82,6 +84,7 @@ pub type Event =
   | finished(WorkflowId)
   | unwinding(WorkflowId, Cause)
   | unwound(WorkflowId)
+  | cancel_deferred(WorkflowId)
   | canceled_too_late(WorkflowId)
 
 // All that comes of handling a message.

@@ -61,9 +61,11 @@ test "a dependent with a substitute finishes" {
     == [:unwinding(first, :canceled), :finished(second), :unwound(first)]
 }
 
-test "a cancel is too late for a workflow that has promised" {
+test "a cancel unwinds a workflow that's waiting, and is too late for one that has finished" {
   expect endings_of("{makes_lan}\n{uses_lan}\ncancel second at 50")
-    == [:canceled_too_late(second), :finished(first), :finished(second)]
+    == [:unwinding(second, :canceled), :unwound(second), :finished(first)]
+  expect endings_of("{makes_lan}\n{uses_lan}\ncancel second at 150")
+    == [:finished(first), :finished(second), :canceled_too_late(second)]
 }
 
 test "workflows that rely on each other finish together, or are unwound together" {

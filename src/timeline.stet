@@ -40,6 +40,8 @@ fn describe(plan: Plan, event: Event) -> Text {
     :finished(workflow) => "finishes {workflow.name}"
     :unwinding(workflow, cause) => "begins to unwind {workflow.name}: {describe_cause(plan, cause)}"
     :unwound(workflow) => "has unwound {workflow.name}"
+    :cancel_deferred(workflow) =>
+      "holds the cancel of {workflow.name} until it hears whether a dependent has finished"
     :canceled_too_late(workflow) => "refuses to cancel {workflow.name}: it's too late"
   }
 }

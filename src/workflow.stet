@@ -7,10 +7,19 @@ import ./step { StepState }
 
 pub type Stage =
   | running
-  | waiting  // Its steps are done and it has promised, so only another's failure can unwind it.
+  | waiting  // Its steps are done, so only a cancel or another's failure can unwind it.
   | finished
   | unwinding
   | unwound
+
+// A cancel mustn't unwind a workflow if another has finished on its promise. So it waits until each
+// holder of that promise has ended, and said which. Those rank earlier, so their own cancels are
+// due too, and the first of them waits for nobody.
+type Cancel =
+  | not_due
+  | due       // It now gives no promise, and doesn't finish.
+  | deferred  // The same, and the cancel's own message has come, which is owed an answer.
+  | too_late  // A finished workflow rests on it.
 
 pub type Workflow {
   id: WorkflowId,
@@ -18,13 +27,15 @@ pub type Workflow {
   promises: Promises,
   first_cancel: Millis?,  // the earliest time at which the script cancels it
   pub readonly stage: Stage = :running,
+  cancel: Cancel = :not_due,
   next_step: Size = 0,
   version: Int = 0,         // of its latest promise
   shared: Promise? = none,  // the latest that it has given to others
   asked: Set<WorkflowId> = Set(),
   askers: List<WorkflowId> = [],
   followers: List<WorkflowId> = [],
-  gathers_early: Bool,  // It asks for the promises of those that haven't finished.
+  holders: Set<WorkflowId> = Set(),  // if it has a cancel, those that may finish on its promise
+  gathers_early: Bool,               // It asks for the promises of those that haven't finished.
 }
   claim every resource, step in @steps { step.resource == resource }
   claim @promises.owner == @id
@@ -205,20 +216,28 @@ pub fn Workflow.handle(edit self, plan: Plan, notice: Notice, now: Time, edit ef
   }
 
   // After a restart, anything may come ahead of a cancel that fell due in the outage.
-  if @stage == :running and @is_canceled_before(now) { @unwind(plan, :canceled, edit effects) }
+  if @stage is :running | :waiting { @heed_cancel(plan, notice, now, edit effects) }
 
   match notice {
     :for_step(resource, reply) => @pass_to_step(plan, resource, reply, edit effects)
     :wake => if @stage == :running { @run_next_step(plan, edit effects) }
-    :cancel => match @stage {
-      :running => @unwind(plan, :canceled, edit effects)
-      :waiting | :finished => effects.report(:canceled_too_late(@id))
-      :unwinding | :unwound => {}
+    :cancel => if @stage == :finished or @cancel == :too_late {
+      effects.report(:canceled_too_late(@id))
+    } else if @stage == :waiting {
+      @cancel = :deferred
+      effects.report(:cancel_deferred(@id))
+    }
+    :let_go(_) => {}
+    :relied_on => {
+      if @stage is not :waiting | :finished { panic("nobody finishes on what could be unwound") }
+      if @cancel == :deferred { effects.report(:canceled_too_late(@id)) }
+      @cancel = :too_late
+      if @stage == :waiting { @advance(plan, edit effects) }
     }
     :ask_promise(asker) => {
       @askers.push(asker)
       @tell(plan, asker, edit effects)
-      if @begin_gathering_early(edit effects) { @share_progress(plan, edit effects) }
+      if @begin_gathering_early(edit effects) { @advance(plan, edit effects) }
     }
     :follow(follower) => {
       @followers.push(follower)
@@ -226,10 +245,32 @@ pub fn Workflow.handle(edit self, plan: Plan, notice: Notice, now: Time, edit ef
     }
     :promise(promise) => {
       if promise.from == @id { panic("a workflow never asks for its own promise") }
-      if @stage == :waiting { @gather(plan, promise, edit effects) }
+      if @stage == :waiting {
+        @gather(plan, promise, edit effects)
+      } else {
+        @account_for(plan, promise, edit effects)
+      }
     }
   }
 }
+
+// Unwinds the workflow if a cancel is due, and nobody can have finished on its promise.
+fn Workflow.heed_cancel(edit self, plan: Plan, notice: Notice, now: Time, edit effects: Effects) {
+  require @stage is :running | :waiting
+
+  match notice {
+    :let_go(holder) => @holders.swap_remove(holder)
+    // Once its steps are done, hosts only write about a rescue. So something beneath it has been
+    // withdrawn, and nobody can finish on what it has promised so far.
+    :for_step(_, _) => @holders.clear()
+    else => {}
+  }
+
+  if @cancel == :not_due and (notice is :cancel or @is_canceled_before(now)) { @cancel = :due }
+  if @is_being_canceled() and @holders.is_empty() { @unwind(plan, :canceled, edit effects) }
+}
+
+fn Workflow.is_being_canceled(self) -> Bool { @cancel is :due | :deferred }
 
 fn Workflow.is_canceled_before(self, now: Time) -> Bool {
   @first_cancel is some(time) and time < now
@@ -319,6 +360,7 @@ fn Workflow.unwind(edit self, plan: Plan, cause: Cause, edit effects: Effects) {
   @stage = :unwinding
   effects.report(:unwinding(@id, cause))
   for _, edit step in @steps { step.undo(plan, edit effects) }
+  for _, promise in @promises.latest { @account_for(plan, promise, edit effects) }
   @end_if_undone(edit effects)
 }
 
@@ -426,17 +468,25 @@ fn Workflow.gather(edit self, plan: Plan, promise: Promise, edit effects: Effect
   }
 
   @ask(@promises.record(promise), edit effects)
-  if @gathers_early { @share_progress(plan, edit effects) }
+  @advance(plan, edit effects)
+}
+
+fn Workflow.advance(edit self, plan: Plan, edit effects: Effects) {
+  require @stage == :waiting
+
+  if @is_being_canceled() { return }
+  if @gathers_early and @cancel != :too_late { @share_progress(plan, edit effects) }
   if not @promises.is_complete() or @awaits_newer_promise(plan) { return }
 
   @stage = :finished
   effects.report(:finished(@id))
   @shared = @new_promise([])
-  for asker in @askers {
-    if asker.rank > @id.rank { @tell(plan, asker, edit effects) }
+  for asker in copy @askers {
+    if asker.rank > @id.rank or @cancel == :too_late { @tell(plan, asker, edit effects) }
   }
 
-  for follower in @followers { @tell(plan, follower, edit effects) }
+  for follower in copy @followers { @tell(plan, follower, edit effects) }
+  for _, promise in @promises.latest { @account_for(plan, promise, edit effects) }
 
   for resource, _ in @steps {
     if plan.resources[resource].may_be_too_high() {
@@ -448,7 +498,14 @@ fn Workflow.gather(edit self, plan: Plan, promise: Promise, edit effects: Effect
 // Finishing on the word of one that's yet to finish makes it too late to cancel that one. So in a
 // script with cancels, it's only done in a loop, where somebody has to go first.
 fn Workflow.awaits_newer_promise(self, plan: Plan) -> Bool {
-  plan.has_cancels and @promises.has_outdated()
+  plan.has_cancels and @cancel != :too_late and @promises.has_outdated()
+}
+
+// Once its own end is decided, tells the maker of a promise whether that can still be canceled.
+fn Workflow.account_for(self, plan: Plan, promise: Promise, edit effects: Effects) {
+  if not plan.has_cancels or promise.from == @id or promise.relies_on.is_empty() { return }
+  is_relied_on = @stage == :finished and @promises.group.has(promise.from)
+  effects.notify(promise.from, if is_relied_on { :relied_on } else { :let_go(@id) })
 }
 
 // Promises the earlier askers that this workflow relies on just those that it hasn't heard from.
@@ -477,15 +534,20 @@ fn Workflow.share_progress(edit self, plan: Plan, edit effects: Effects) {
   if is_still_good or @awaits_newer_promise(plan) { return }
 
   @shared = @new_promise(@promises.missing.keys())
-  for asker in @askers { @tell(plan, asker, edit effects) }
+  for asker in copy @askers { @tell(plan, asker, edit effects) }
 }
 
-fn Workflow.tell(self, plan: Plan, asker: WorkflowId, edit effects: Effects) {
+fn Workflow.tell(edit self, plan: Plan, asker: WorkflowId, edit effects: Effects) {
   claim every message in effects.messages {
     (old effects.messages).has(message)
       or (message is :to_workflow(_, :promise(sent)) and sent == @shared)
   }
 
   promise = @shared else return
-  if @stage == :finished or asker.rank < @id.rank { effects.notify(asker, :promise(promise)) }
+  if @stage != :finished {
+    if asker.rank > @id.rank or @is_being_canceled() { return }
+    if @first_cancel is not none { @holders.add(asker) }
+  }
+
+  effects.notify(asker, :promise(promise))
 }

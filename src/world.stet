@@ -28,7 +28,7 @@ pub data WorkflowRecord {
   created_at: Time = 0,  // when that was
   unwinding_since: Int = 0,
   was_canceled_too_late: Bool = false,
-  is_beneath_finished: Bool = false,
+  is_beneath_finished: Bool = false,  // It has finished, or one that rests on it has.
 }
 
 pub type World {
@@ -195,6 +195,7 @@ pub fn World.apply(edit self, plan: Plan, event: Event, now: Time) {
       :unwinding(cause) = @workflows[workflow].status else panic("the audit checks each ending")
       @workflows[workflow].status = :unwound(cause)
     }
+    :cancel_deferred(_) => {}
     :canceled_too_late(workflow) => @workflows[workflow].was_canceled_too_late = true
   }
 }
