@@ -136,6 +136,268 @@ test "no seed loses a cancel, to the script's crash or to random ones" with scen
   expect_report(options, input, always_unwound)
 }
 
+test "a cancel unwinds a workflow that's only waiting" with scenarios {
+  input = """
+    service net
+    workflow network on net
+      create network lan on net
+      wait 600000
+    workflow shop on net
+      create server web on net using lan
+    cancel shop at 30000
+    """
+
+  report = """
+    Workflows
+      network  finished
+      shop     unwound   it was canceled
+
+    Removed, in this order
+      web  server  on net
+
+    Still standing
+      lan  network  on net
+
+    0 packets sent: 0 lost, 0 repeated, 0 out of order. 0 crashes.
+    """
+
+  expect_report("--crashes 0", input, report)
+}
+
+test "the users of a canceled, waiting workflow are rescued or unwound" with scenarios {
+  input = """
+    service net
+    existing server standby on net
+    workflow network on net
+      create network lan on net
+      wait 600000
+    workflow shop on net
+      create server web on net using lan
+      create database db on net using web
+    workflow storefront on net
+      create balancer front on net using web
+    workflow reports on net
+      create job nightly on net using db
+    workflow office on net
+      create printer press on net using lan
+    cancel shop at 30000
+    """
+
+  report = """
+    Workflows
+      network     finished
+      shop        unwound   it was canceled
+      storefront  rescued   front uses standby in place of web, which shop withdrew
+      reports     unwound   nightly needed db, which shop withdrew, and no other database could stand in
+      office      finished
+
+    Removed, in this order
+      nightly  job       on net
+      db       database  on net
+      web      server    on net
+
+    Still standing
+      standby  server    on net
+      lan      network   on net
+      front    balancer  on net  using standby
+      press    printer   on net  using lan
+
+    0 packets sent: 0 lost, 0 repeated, 0 out of order. 0 crashes.
+    """
+
+  expect_report("--crashes 0", input, report)
+}
+
+test "a waiting workflow is canceled though its users come first in the script" with scenarios {
+  input = """
+    service net
+    service compute
+    service storage
+    existing server standby on storage
+    workflow storefront on net
+      create balancer front on net using web
+    workflow reports on storage
+      create job nightly on compute using db
+    workflow shop on compute
+      create server web on compute using lan
+      create database db on storage using web
+    workflow network on net
+      create network lan on net
+      wait 600000
+    cancel shop at 30000
+    """
+
+  outcomes = """
+    Outcomes of 1,000 runs
+      workflow    finished  rescued  unwound
+      storefront  0         1,000    0
+      reports     0         0        1,000
+      shop        0         0        1,000
+      network     1,000     0        0
+
+    """
+
+  expect_report("--runs 1000", input, outcomes)
+}
+
+test "a cancel in an outage counts for a waiting workflow that couldn't finish in it"
+    with scenarios {
+  input = """
+    service net
+    service compute
+    workflow network on net
+      create network lan on net
+      wait 40000
+    workflow shop on compute
+      create server web on compute using lan
+    workflow office on compute
+      create server mail on compute using lan
+    workflow partners on compute
+      create server api on compute using lan
+    cancel shop at 30000
+    cancel office at 60000
+    cancel partners at 200000
+    crash compute at 20000 for 60000
+    """
+
+  expect_report("--runs 1000", input, same_every_time([
+    ("network", :finished),
+    ("shop", :unwound),
+    ("office", :unwound),
+    ("partners", :finished),
+  ]))
+}
+
+test "canceling a rescued workflow frees the place that it took" with scenarios {
+  input = """
+    service net
+    existing network spare on net
+    limit spare to 1
+    workflow storage on net
+      create volume disk on net
+      wait 600000
+    workflow network on net
+      create network lan1 on net
+      tag lan1 old
+      wait 10000
+      fail
+    workflow transit on net
+      create network lan2 on net
+      tag lan2 new
+      wait 50000
+      fail
+    tag spare old new
+    workflow trial on net
+      create server draft on net using lan1 disk
+    workflow shop on net
+      create server web on net using lan2
+    cancel trial at 30000
+    """
+
+  report = """
+    Workflows
+      storage  finished
+      network  unwound   it failed
+      transit  unwound   it failed
+      trial    unwound   it was canceled
+      shop     rescued   web uses spare in place of lan2, which transit withdrew
+
+    Removed, in this order
+      lan1   network  on net
+      draft  server   on net
+      lan2   network  on net
+
+    Still standing
+      spare  network  on net
+      disk   volume   on net
+      web    server   on net  using spare
+
+    Places
+      spare  1 of 1 taken
+
+    0 packets sent: 0 lost, 0 repeated, 0 out of order. 0 crashes.
+    """
+
+  expect_report("--crashes 0", input, report)
+}
+
+test "only the first cancel counts, and none after a finish or another reason" with scenarios {
+  input = """
+    service net
+    workflow network on net
+      create network lan on net
+      wait 20000
+    workflow storage on net
+      create volume disk on net
+      wait 15000
+      fail
+    workflow shop on net
+      create server web on net using lan
+    workflow office on net
+      create server mail on net using lan
+    workflow data on net
+      create database db on net using disk
+    cancel shop at 30000
+    cancel shop at 10000
+    cancel office at 30000
+    cancel data at 30000
+    """
+
+  report = """
+    Workflows
+      network  finished
+      storage  unwound   it failed
+      shop     unwound   it was canceled
+      office   finished  a cancel came after its last step, too late
+      data     unwound   db needed disk, which storage withdrew, and no other volume could stand in
+
+    Removed, in this order
+      web   server    on net
+      db    database  on net
+      disk  volume    on net
+
+    Still standing
+      lan   network  on net
+      mail  server   on net  using lan
+
+    0 packets sent: 0 lost, 0 repeated, 0 out of order. 0 crashes.
+    """
+
+  expect_report("--crashes 0", input, report)
+}
+
+test "canceling a workflow in the middle of its rescue leaves no place taken" with scenarios {
+  input = """
+    service net
+    service compute
+    service edge
+    existing network spare on edge
+    limit spare to 1
+    workflow network on net
+      create network lan on net
+      wait 20000
+      fail
+    workflow transit on net
+      wait 100000
+      create network wan on net
+      wait 20000
+      fail
+    workflow trial on compute
+      create server draft on compute using lan
+    workflow shop on compute
+      create server web on compute using wan
+    crash edge at 19000 for 40000
+    cancel trial at 30000
+    """
+
+  expect_report("--runs 1000", input, same_every_time([
+    ("network", :unwound),
+    ("transit", :unwound),
+    ("trial", :unwound),
+    ("shop", :rescued),
+  ]))
+}
+
 test "a cancel in an outage rescues or unwinds dependents as usual" with scenarios {
   input = """
     service net
