@@ -33,8 +33,15 @@ fn Explorer.reach(edit self, take state: State, effects: Effects) {
   }
 }
 
-// Returns each way that the workflows can end.
-fn endings(workflows: Str) -> List<Text> {
+// An eviction doesn't count, since it may race with a cancel or a promise.
+fn is_for_a_step(message: Message) -> Bool {
+  :to_workflow(_, notice) = message else return true
+  notice is :for_step(_, _) and notice is not :for_step(_, :evicted(_))
+}
+
+// Returns each way that the workflows can end. If `has_prompt_steps`, what's for a step or a host
+// is never held up.
+fn endings(workflows: Str, has_prompt_steps: Bool = false) -> List<Text> {
   plan = script.parse("service s\nservice t\n{workflows}")
   has_cancels = plan.workflows.any(workflow => not workflow.cancel_times.is_empty())
   var explorer = Explorer { plan }, start = Effects {}, found = Set<Text>()
@@ -44,9 +51,16 @@ fn endings(workflows: Str) -> List<Text> {
   while explorer.to_visit.pop() is some(state) {
     if state.in_flight.is_empty() { found.add(ending_of(state.world)) }
 
-    if has_cancels and state.now == 0 { explorer.reach(State { ..state, now: 1 }, Effects {}) }
+    prompt = state.in_flight.find_where(each => {
+      has_prompt_steps and is_for_a_step(explorer.messages.key_at(each))
+    })
+
+    if has_cancels and state.now == 0 and prompt is none {
+      explorer.reach(State { ..state, now: 1 }, Effects {})
+    }
 
     for at in 0..state.in_flight.size {
+      if prompt is some(only) and at != only { continue }
       var next = copy state, effects = Effects {}
       message = explorer.messages.key_at(next.in_flight.remove(at))
       next.services[Int(service.recipient(plan, message))].handle(
@@ -191,4 +205,56 @@ test "a kept place goes to a rescue only if its own workflow is unwound in time"
     {one_place}
     """)
     == ["UFU", "UUF", "UUU"]
+}
+
+test "a canceled dependent is unwound alone, unless it has finished" {
+  expect endings("{app}\n{network}\ncancel app at 0") == ["FF", "UF"]
+}
+
+// These have too many orders, unless steps and hosts are prompt.
+test "a loop with cancels finishes whole or not at all, and only after what it rests on" {
+  set_time_limit(120s)
+  workflows = """
+    {network}
+    wait 0
+    {app}
+    create job sync on t using blog
+    workflow site on s
+    create app blog on s using web
+    cancel network at 0
+    cancel site at 0
+    cancel app at 0
+    """
+
+  expect endings(workflows, has_prompt_steps: true) == ["FFF", "FUU", "UUU"]
+}
+
+test "a ring with cancels finishes whole or not at all, whichever way it runs" {
+  set_time_limit(120s)
+  var workflows = "cancel w0 at 0\ncancel w1 at 0\n{each("", "cancel w2 at 0")}\n"
+  turn = each(1, 2)
+  for at in 0..3 {
+    workflows += "workflow w{at} on s\ncreate disk{at} d{at} on s\n"
+    workflows += "create server r{at} on t using d{(at + turn) % 3}\n"
+  }
+
+  expect endings(workflows, has_prompt_steps: true) == ["FFF", "UUU"]
+}
+
+test "a workflow in a loop may be canceled at any point of its rescue" {
+  set_time_limit(120s)
+  workflows = """
+    {network}
+    wait 0
+    {app}
+    create job sync on t using blog
+    workflow site on s
+    create app blog on s using web
+    existing network spare on s
+    cancel network at 0
+    cancel site at 0
+    cancel app at 0
+    """
+
+  expect endings(workflows, has_prompt_steps: true) == ["FFF", "FUU", "UFF", "UUU"]
 }

@@ -398,6 +398,73 @@ test "canceling a workflow in the middle of its rescue leaves no place taken" wi
   ]))
 }
 
+// `shop` and `office` rely on each other, and can finish once `network` has, at 40000 ms. Only
+// `office` is on `edge`.
+fn loop_script(is_shop_first: Bool, rest: Str) -> Text {
+  shop = "workflow shop on net\ncreate server web on net using lan\ncreate job sync on net using db"
+  office = "workflow office on edge\ncreate database db on net using web"
+  """
+    service net
+    service edge
+    workflow network on net
+      create network lan on net
+      wait 40000
+    {if is_shop_first { "{shop}\n{office}" } else { "{office}\n{shop}" }}
+    {rest}
+    """
+}
+
+test "a cancel in a loop counts through an outage, whichever comes first in the script"
+    with scenarios {
+  is_shop_first = each(true, false)
+  (first, second) = if is_shop_first { ("shop", "office") } else { ("office", "shop") }
+  input = loop_script(is_shop_first, "crash edge at 20000 for 60000\ncancel office at 60000")
+  expect_report("--runs 1000", input, same_every_time([
+    ("network", :finished),
+    (first, :unwound),
+    (second, :unwound),
+  ]))
+}
+
+// The timeline's lines about the ends of `shop` and `office`, and the report's, with single spaces.
+fn expect_loop_ending(rest: Str, expected: [Text]) {
+  with_tool(() => {
+    output =
+      run_command("- --trace {no_faults}", input: loop_script(each(true, false), rest)).stdout
+    lines = output.lines().map(line => line.words().list().join(" "))
+    about_loop = lines.filter(line => line.contains("shop") or line.contains("office"))
+    expect about_loop.filter(line => line.contains("cancel") or line.contains("finishes")).sorted()
+      == expected.sorted()
+    expect output.ends_with("Every rule held.\n")
+  })
+}
+
+// After the outage, what `shop` has said is next sent at 89354 ms.
+test "a cancel is too late once a workflow in a loop with its own has finished" with scenarios {
+  expect_loop_ending(
+    "crash edge at 20000 for 60000\ncancel shop at 50000\ncancel office at 60000",
+    [
+      "40000 ms net finishes shop",
+      "50000 ms net refuses to cancel shop: it's too late",
+      "80000 ms edge holds the cancel of office until it hears whether a dependent has finished",
+      "89354 ms edge refuses to cancel office: it's too late",
+      "89354 ms edge finishes office",
+      "shop finished a cancel came after its last step, too late",
+      "office finished a cancel came after its last step, too late",
+    ],
+  )
+}
+
+test "a cancel in a loop waits to hear that the others haven't finished" with scenarios {
+  expect_loop_ending("crash net at 20000 for 60000\ncancel shop at 25000\ncancel office at 30000", [
+    "30000 ms edge holds the cancel of office until it hears whether a dependent has finished",
+    "80000 ms net begins to unwind shop: it was canceled",
+    "80000 ms edge begins to unwind office: it was canceled",
+    "shop unwound it was canceled",
+    "office unwound it was canceled",
+  ])
+}
+
 test "a cancel in an outage rescues or unwinds dependents as usual" with scenarios {
   input = """
     service net

@@ -110,12 +110,28 @@ fn time_of(run: Run, is_wanted: fn(Event) -> Bool) -> Time? {
   run.history.first_where(entry => entry.happening is :event(event) and is_wanted(event))?.time
 }
 
+// A workflow and all that it rests on at the end of a run.
+fn resting_on(plan: Plan, run: Run, top: WorkflowId) -> Set<WorkflowId> {
+  graph.reachable([top], user => {
+    bases = plan.workflows[user].created().flat_map(made => copy run.world.resources[made].rests_on)
+    bases.filter_map(base => base.owner)
+  })
+}
+
 // Judges a workflow by the timeline and the time of its first cancel, without the audit's help.
 fn expect_cancel_counts(plan: Plan, run: Run, id: WorkflowId, canceled_at: Time) {
   record = run.world.workflows[id]
-  if time_of(run, event => event == :waiting(id)) is some(done_at) {
-    expect done_at <= canceled_at
-    expect record.status != :finished or record.was_canceled_too_late
+  if time_of(run, event => event == :waiting(id)) is some(done_at) { expect done_at <= canceled_at }
+  if record.status == :finished {
+    // It had finished by then, or else one in a loop with it had, whose cancel is no later.
+    expect record.was_canceled_too_late
+    expect resting_on(plan, run, id).any(other => {
+      resting_on(plan, run, other).has(id)
+        and other.cancel_times.min() is some(its_cancel)
+        and time_of(run, event => event == :finished(other)) is some(time)
+        and time <= its_cancel <= canceled_at
+    })
+
     return
   }
 
@@ -136,7 +152,7 @@ fn expect_cancel_counts(plan: Plan, run: Run, id: WorkflowId, canceled_at: Time)
 }
 
 // The times are multiples of 50 ms, so that they often tie.
-test "a cancel before the last step stops its workflow, whatever is down or running" (seed: Int) {
+test "a cancel before the finish stops its workflow, whatever is down or running" (seed: Int) {
   var rng = random.new(seed)
   for _ in 0..10 {
     var text = script_of(random_resources(edit rng, is_layered: false), (_, _) => {
@@ -152,12 +168,39 @@ test "a cancel before the last step stops its workflow, whatever is down or runn
       text += "crash s{rng.below(3)} at {50 * rng.below(16)} for {50 * rng.below(12)}\n"
     }
 
-    plan = script.parse(text)
-    run = run_with_faults(plan, edit rng)
-    expect run.breach is none
-    for id: WorkflowId, workflow in plan.workflows {
-      if workflow.cancel_times.min() is some(first) { expect_cancel_counts(plan, run, id, first) }
+    expect_cancels_count(text, edit rng)
+  }
+}
+
+// All is built by 100000 ms, when a workflow or two run their last steps. Cancels and crashes fall
+// while the news of that gets around.
+test "a cancel that races with the finish counts, or is reported as too late" (seed: Int) {
+  var rng = random.new(seed)
+  for _ in 0..20 {
+    slow = [rng.below(workflow_count), rng.below(workflow_count)]
+    var text = script_of(random_resources(edit rng, is_layered: false), (workflow, is_last) => {
+      if not is_last or not slow.has(workflow) { return "" }
+      "wait {if rng.below(4) == 0 { "50000\nfail" } else { "100000" }}"
+    })
+
+    for _ in 0..rng.between(1, workflow_count) {
+      text += "cancel w{rng.below(workflow_count)} at {100000 + 50 * rng.below(40)}\n"
     }
+
+    for _ in 0..2 {
+      text += "crash s{rng.below(3)} at {100000 + 50 * rng.below(20)} for {50 * rng.below(40)}\n"
+    }
+
+    expect_cancels_count(text, edit rng)
+  }
+}
+
+fn expect_cancels_count(text: Str, edit rng: random.Rng) {
+  plan = script.parse(text)
+  run = run_with_faults(plan, edit rng)
+  expect run.breach is none
+  for id: WorkflowId, workflow in plan.workflows {
+    if workflow.cancel_times.min() is some(first) { expect_cancel_counts(plan, run, id, first) }
   }
 }
 
