@@ -55,7 +55,7 @@ pub type Notice =
   | for_step(ResourceId, Reply)  // A step is identified by the resource that it creates.
   | wake
   | cancel
-  | ask_promise(asker: WorkflowId)
+  | ask_promise(asker: WorkflowId, may_span_layers: Bool)
   | follow(follower: WorkflowId)  // answered by a promise, but only once it has finished
   | promise(Promise)
   | let_go(holder: WorkflowId)  // It has ended, and nobody has finished on its copy of the promise.

@@ -61,7 +61,7 @@ test "with a cancel in the script, a dependent waits for its provider's service,
   expect finishes == ["network false", "app true", "site true"]
 }
 
-// Their asking spreads to `app`, which gives `left` its promise before the outage.
+// A rescue makes the loop, so `app` is asked too, and gives `left` its promise before the outage.
 test "a loop doesn't finish ahead of a workflow beneath it that's to be canceled" {
   plan = script.parse("""
     service net
@@ -71,9 +71,13 @@ test "a loop doesn't finish ahead of a workflow beneath it that's to be canceled
       wait 100
     workflow app on compute
       create server web on net using lan
+    workflow doomed on net
+      create app first on net
+      wait 10
+      fail
     workflow left on net
       create bucket logs on net using web
-      create monitor probe on net using blog
+      create monitor probe on net using first
     workflow right on net
       create app blog on net using logs
     cancel left at 7000

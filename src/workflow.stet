@@ -35,7 +35,7 @@ pub type Workflow {
   askers: List<WorkflowId> = [],
   followers: List<WorkflowId> = [],
   holders: Set<WorkflowId> = Set(),  // if it has a cancel, those that may finish on its promise
-  gathers_early: Bool,               // It asks for the promises of those that haven't finished.
+  may_span_layers: Bool = false,     // It may be in a loop with those of other layers.
 }
   claim every resource, step in @steps { step.resource == resource }
   claim @promises.owner == @id
@@ -157,13 +157,7 @@ pub fn Workflow.start(plan: Plan, id: WorkflowId, edit effects: Effects) -> Work
   for time in id.cancel_times { effects.notify_after(time, id, :cancel) }
 
   steps = Map.of(plan.workflows[id].created(), resource => (resource, StepState.new(resource)))
-  Workflow {
-    id,
-    steps,
-    promises: Promises.new(id),
-    first_cancel: id.cancel_times.min(),
-    gathers_early: not plan.has_cancels,
-  }
+  Workflow { id, steps, promises: Promises.new(id), first_cancel: id.cancel_times.min() }
 }
 
 pub fn Workflow.handle(edit self, plan: Plan, notice: Notice, now: Time, edit effects: Effects) {
@@ -178,7 +172,7 @@ pub fn Workflow.handle(edit self, plan: Plan, notice: Notice, now: Time, edit ef
   }
 
   // It isn't unwound by an eviction alone, or by another workflow's asking or promising.
-  claim if notice is :for_step(_, :evicted(_)) | :ask_promise(_) | :promise(_) {
+  claim if notice is :for_step(_, :evicted(_)) | :ask_promise(_, _) | :promise(_) {
     @stage == old @stage
       or @stage == :finished
       or (old @stage == :running and @is_canceled_before(now))
@@ -234,10 +228,13 @@ pub fn Workflow.handle(edit self, plan: Plan, notice: Notice, now: Time, edit ef
       @cancel = :too_late
       if @stage == :waiting { @advance(plan, edit effects) }
     }
-    :ask_promise(asker) => {
+    :ask_promise(asker, may_span_layers) => {
       @askers.push(asker)
       @tell(plan, asker, edit effects)
-      if @begin_gathering_early(edit effects) { @advance(plan, edit effects) }
+      if may_span_layers and not @may_span_layers and @stage is :running | :waiting {
+        @span_layers(plan, edit effects)
+        if @stage == :waiting { @advance(plan, edit effects) }
+      }
     }
     :follow(follower) => {
       @followers.push(follower)
@@ -389,38 +386,42 @@ fn Workflow.promise(edit self, plan: Plan, edit effects: Effects) {
   claim @has_same_news_as(old self)
 
   owners = @owners_of_held(plan)
-  if owners.any(owner => owner != @id and owner.layer >= @id.layer) {
-    _ = @begin_gathering_early(edit effects)
+  if not @may_span_layers and owners.any(owner => owner.layer > @id.layer) {
+    @span_layers(plan, edit effects)
   }
 
   @gather(plan, @new_promise(owners), edit effects)
 }
 
-// A promise gets in the way of a cancel, and only a loop needs one. So in a script with cancels, a
-// workflow just follows those that it relies on, until there's a sign of a loop. Every loop has a
-// member that relies on one in no lower a layer, and its asking spreads to the rest.
-//
-// Returns whether the workflow was only following until now.
-fn Workflow.begin_gathering_early(edit self, edit effects: Effects) -> Bool {
-  if @gathers_early { return false }
-  @gathers_early = true
-  if @stage != :waiting { return false }
-
-  @asked = Set()
-  @ask(@promises.missing.keys().filter(other => other != @id), edit effects)
-  true
+// A promise gets in the way of a cancel, and only a loop needs one. So a workflow just follows
+// those that it can't be in a loop with. A loop keeps to one layer, unless a rescue has put a
+// member on a higher one. That member then says so as it asks, and the word spreads to the rest.
+fn Workflow.may_loop_with(self, plan: Plan, other: WorkflowId) -> Bool {
+  @may_span_layers or other.layer == @id.layer
 }
 
-fn Workflow.ask(edit self, others: [WorkflowId], edit effects: Effects) {
+fn Workflow.span_layers(edit self, plan: Plan, edit effects: Effects) {
+  @may_span_layers = true
+  @asked = Set()
+  others =
+    @promises.group.keys().filter(other => other != @id and not @promises.has_finished(other))
+  @ask(plan, others, edit effects)
+}
+
+fn Workflow.ask(edit self, plan: Plan, others: [WorkflowId], edit effects: Effects) {
   claim identical(self, Workflow { ..old self, asked: @asked })
   claim every event in old effects.events { effects.events.has(event) }
   claim every message in effects.messages {
-    (old effects.messages).has(message) or message is :to_workflow(_, :ask_promise(_) | :follow(_))
+    (old effects.messages).has(message)
+      or message is :to_workflow(_, :ask_promise(_, _) | :follow(_))
   }
 
   for other in others {
-    if @asked.add(other) {
-      effects.notify(other, if @gathers_early { :ask_promise(@id) } else { :follow(@id) })
+    if not @asked.add(other) { continue }
+    if @may_loop_with(plan, other) {
+      effects.notify(other, :ask_promise(@id, @may_span_layers))
+    } else {
+      effects.notify(other, :follow(@id))
     }
   }
 }
@@ -467,7 +468,7 @@ fn Workflow.gather(edit self, plan: Plan, promise: Promise, edit effects: Effect
     @promises.latest.get(@id) == promise
   }
 
-  @ask(@promises.record(promise), edit effects)
+  @ask(plan, @promises.record(promise), edit effects)
   @advance(plan, edit effects)
 }
 
@@ -475,7 +476,7 @@ fn Workflow.advance(edit self, plan: Plan, edit effects: Effects) {
   require @stage == :waiting
 
   if @is_being_canceled() { return }
-  if @gathers_early and @cancel != :too_late { @share_progress(plan, edit effects) }
+  if @cancel != :too_late { @share_progress(plan, edit effects) }
   if not @promises.is_complete() or @awaits_newer_promise(plan) { return }
 
   @stage = :finished
@@ -523,7 +524,9 @@ fn Workflow.share_progress(edit self, plan: Plan, edit effects: Effects) {
 
   claim @promises_soundly(old @shared, old effects, effects)
 
-  if not @promises.missing.all(other => other.rank < @id.rank) { return }
+  if not @promises.missing.all(other => other.rank < @id.rank and @may_loop_with(plan, other)) {
+    return
+  }
 
   // A new promise sets off more of them, so the old one stays unless it names a workflow that no
   // longer matters, and so may never finish, or the askers may be waiting for a newer one.
