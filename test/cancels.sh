@@ -1,0 +1,42 @@
+#!/bin/sh
+# Cancels waiting workflows in large scripts through the built program, $PROGRAM, with the default
+# faults. Each takes seconds, and some would take minutes if promises were given outside loops.
+set -eu
+
+# Writes a script in which w0 waits until 100000000 ms, and every workflow from `first` on is canceled
+# at about `time`. A tangle also rests on 50 workflows that finish one by one.
+generate() {
+  awk -v shape="$1" -v n="$2" -v first="$3" -v time="$4" 'BEGIN {
+    print "service s0\nservice s1\nservice s2"
+    for (i = 0; i < n; i++) {
+      print "workflow w" i " on s" i % 3
+      on = " on s" (i + 1) % 3
+      using = " using d" (i + 1) % n
+      if (shape == "tangle") using = using " x" i % 50 ((i * 37) % n == (i + 1) % n ? "" : " d" (i * 37) % n)
+      if (shape == "ring" || shape == "tangle") print "create disk" i " d" i on "\ncreate job r" i on using
+      else if (i == 0) print "create network r0" on
+      else print "create server" i " r" i on " using r" (i - 1 < n / 2 ? i - 1 : n / 2)
+      if (i == 0) print "wait 100000000"
+      if (i >= first) print "cancel w" i " at " time + (i * 7919) % 1000
+    }
+    for (i = 0; shape == "tangle" && i < 50; i++) {
+      print "workflow v" i " on s0\ncreate bucket x" i " on s0\nwait " 100000000 + i * 100000
+      print "cancel v" i " at 190000000"
+    }
+  }'
+}
+
+expect_count() {
+  generate "$1" "$2" "$3" "$4" | timeout 120 "$PROGRAM" - > out
+  count=$(grep -c "$5" out) || true
+  test "$count" -eq "$6" || { echo "$1 $3 $4: expected $6 of '$5', but got $count"; exit 1; }
+}
+
+# Half of a comb is a chain, and the rest are all on top of that.
+expect_count comb 10000 5001 50000000 'it was canceled' 4999
+expect_count comb 10000 1 50000000 ' unwound ' 9999
+expect_count comb 10000 5001 200000000 'too late' 4999
+
+expect_count ring 10000 1 50000000 ' unwound ' 10000
+expect_count ring 10000 0 200000000 'too late' 10000
+expect_count tangle 1000 0 200000000 'too late' 1050
