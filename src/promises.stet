@@ -5,6 +5,8 @@
 // so none ever is. That holds even if workflows rely on each other in a loop, and however old the
 // promises are, since a resource only moves after the workflow that it relied on has failed. In the
 // same way, a group that lacks some promises can only fail through the members that it lacks.
+//
+// A cancel may also unwind the maker of a promise, but only once every holder has let go of it.
 import ./plan { WorkflowId }
 
 // A workflow promises again, with a higher version, whenever what it relies on has changed. The

@@ -42,8 +42,13 @@ pub type Workflow {
   claim if @stage == :finished { @promises.missing.is_empty() }
   claim if @promises.latest.get(@id) is some(own) { own.version <= @version }
 
-  // It gives no promise while it could still fail by itself, or be canceled.
-  claim if @stage == :running { @shared is none }
+  // It gives no promise while it could still fail by itself.
+  claim if @stage == :running {
+    @shared is none and @holders.is_empty() and @cancel == :not_due
+  }
+
+  // It doesn't finish with a cancel unanswered.
+  claim if @stage == :finished { @cancel is :not_due | :too_late }
   claim every method { may_follow(old @stage, @stage) }
   claim every method { @first_cancel == old @first_cancel }
 
@@ -85,6 +90,49 @@ spec fn Workflow.promises_soundly(
         earlier.messages.has(message) or promise == shared or @promises.backs(promise)
       }
     }
+}
+
+// Whether, since `earlier`, it has counted as a holder everyone that it has given a promise that a
+// cancel could break, and has only given a true account of the promises that it holds itself.
+spec fn Workflow.accounts_truly(self, earlier: Effects, effects: Effects) -> Bool {
+  every message in effects.messages {
+    earlier.messages.has(message) or match message {
+      :to_workflow(to, :promise(_)) => {
+        @cancel is :not_due | :too_late
+          and (@stage == :finished or @first_cancel is none or @holders.has(to))
+      }
+      :to_workflow(to, :relied_on) => @stage == :finished and @promises.group.has(to)
+      :to_workflow(to, :let_go(holder)) => {
+        holder == @id
+          and (@stage is :unwinding | :unwound
+            or (@stage == :finished and not @promises.group.has(to)))
+      }
+      else => true
+    }
+  }
+}
+
+// Whether its cancel stands as it did `before`, and it has forgotten no holder.
+spec fn Workflow.keeps_cancel(self, before: Workflow) -> Bool {
+  @cancel == before.cancel and @holders.has_all(before.holders)
+}
+
+// Whether a cancel is due when `notice` comes, and isn't known to be too late.
+spec fn Workflow.faces_cancel(self, notice: Notice, now: Time) -> Bool {
+  @stage is :running | :waiting and match @cancel {
+    :not_due => notice is :cancel or (@first_cancel is some(time) and time < now)
+    :due | :deferred => true
+    :too_late => false
+  }
+}
+
+// Whether `notice` shows that nobody will finish on what `holder` has been promised.
+spec fn frees_from(notice: Notice, holder: WorkflowId) -> Bool {
+  notice == :let_go(holder) or notice is :for_step(_, _)
+}
+
+spec fn Workflow.must_yield_to_cancel(self, notice: Notice, now: Time) -> Bool {
+  @faces_cancel(notice, now) and every holder in @holders { frees_from(notice, holder) }
 }
 
 spec fn Workflow.has_same_news_as(self, before: Workflow) -> Bool {
@@ -166,26 +214,40 @@ pub fn Workflow.handle(edit self, plan: Plan, notice: Notice, now: Time, edit ef
     @stage is :unwinding | :unwound and @next_step == old @next_step
   }
 
-  // A cancel stops a workflow that's running, and never breaks a promise.
-  claim if notice is :cancel {
-    if old @stage == :running { @stage is :unwinding | :unwound } else { @stage == old @stage }
+  // A cancel stops a workflow that's running. If it's waiting, it doesn't finish any more, unless
+  // it hears that another has finished on its promise.
+  claim if notice is :cancel and old @stage == :running { @stage is :unwinding | :unwound }
+  claim if (old self).faces_cancel(notice, now) and notice is not :relied_on {
+    @stage is :unwinding | :unwound or (@stage == :waiting and @cancel is :due | :deferred)
   }
+
+  claim if @cancel == :too_late { old @cancel == :too_late or notice is :relied_on }
+
+  // A cancel unwinds it, is reported as too late, or is still owed one of those answers.
+  claim if notice is :cancel or old @cancel == :deferred {
+    @stage is :unwinding | :unwound
+      or effects.events.has(:canceled_too_late(@id))
+      or (@stage == :waiting and @cancel == :deferred)
+  }
+
+  // It forgets no holder that may still finish on its promise.
+  claim every holder in old @holders { @holders.has(holder) or frees_from(notice, holder) }
+  claim @accounts_truly(old effects, effects)
 
   // It isn't unwound by an eviction alone, or by another workflow's asking or promising.
   claim if notice is :for_step(_, :evicted(_)) | :ask_promise(_, _) | :promise(_) {
-    @stage == old @stage
-      or @stage == :finished
-      or (old @stage == :running and @is_canceled_before(now))
+    @stage == old @stage or @stage == :finished or (old self).must_yield_to_cancel(notice, now)
   }
 
-  // An overdue cancel is given as the reason, whatever else the message would have led to.
-  claim if old @stage == :running and @is_canceled_before(now) {
-    effects.events.has(:unwinding(@id, :canceled))
+  // With no holder left, a cancel that's due unwinds it, and is given as the reason, whatever else
+  // the message would have led to.
+  claim if (old self).must_yield_to_cancel(notice, now) {
+    @stage is :unwinding | :unwound and effects.events.has(:unwinding(@id, :canceled))
   }
 
   // Only a cancel, its own `fail` or the refusal that strands a step unwinds it.
   claim if old @stage is :running | :waiting and @stage is :unwinding | :unwound {
-    (old @stage == :running and (notice is :cancel or @is_canceled_before(now)))
+    (old self).must_yield_to_cancel(notice, now)
       or (old self).is_about_to_fail(plan)
       or (notice is :for_step(resource, reply) and (old self).is_stranded_by(plan, resource, reply))
   }
@@ -221,7 +283,7 @@ pub fn Workflow.handle(edit self, plan: Plan, notice: Notice, now: Time, edit ef
       @cancel = :deferred
       effects.report(:cancel_deferred(@id))
     }
-    :let_go(_) => {}
+    :let_go(_) => {}  // `heed_cancel` has dealt with it.
     :relied_on => {
       if @stage is not :waiting | :finished { panic("nobody finishes on what could be unwound") }
       if @cancel == :deferred { effects.report(:canceled_too_late(@id)) }
@@ -242,10 +304,10 @@ pub fn Workflow.handle(edit self, plan: Plan, notice: Notice, now: Time, edit ef
     }
     :promise(promise) => {
       if promise.from == @id { panic("a workflow never asks for its own promise") }
-      if @stage == :waiting {
-        @gather(plan, promise, edit effects)
-      } else {
-        @account_for(plan, promise, edit effects)
+      match @stage {
+        :running => panic("a workflow asks for no promise until its steps are done")
+        :waiting => @gather(plan, promise, edit effects)
+        :finished | :unwinding | :unwound => @account_for(plan, promise, edit effects)
       }
     }
   }
@@ -263,8 +325,10 @@ fn Workflow.heed_cancel(edit self, plan: Plan, notice: Notice, now: Time, edit e
     else => {}
   }
 
-  if @cancel == :not_due and (notice is :cancel or @is_canceled_before(now)) { @cancel = :due }
-  if @is_being_canceled() and @holders.is_empty() { @unwind(plan, :canceled, edit effects) }
+  falls_due = @cancel == :not_due and (notice is :cancel or @is_canceled_before(now))
+  if not falls_due and not @is_being_canceled() { return }
+  if @holders.is_empty() { @unwind(plan, :canceled, edit effects) }
+  if falls_due { @cancel = :due }
 }
 
 fn Workflow.is_being_canceled(self) -> Bool { @cancel is :due | :deferred }
@@ -286,6 +350,7 @@ fn Workflow.run_next_step(edit self, plan: Plan, edit effects: Effects) {
 
   claim if @stage is :waiting | :finished { @names_its_bases(plan) }
   claim @promises_soundly(old @shared, old effects, effects)
+  claim @keeps_cancel(old self) and @accounts_truly(old effects, effects)
   claim @has_same_news_as(old self)
 
   step = plan.workflows[@id].steps.get(@next_step) else {
@@ -324,6 +389,7 @@ fn Workflow.pass_to_step(
   }
 
   claim @promises_soundly(old @shared, old effects, effects)
+  claim @keeps_cancel(old self) and @accounts_truly(old effects, effects)
   claim @has_same_news_as(old self)
 
   news = @steps[resource].handle(plan, reply, edit effects) else return
@@ -352,6 +418,7 @@ fn Workflow.unwind(edit self, plan: Plan, cause: Cause, edit effects: Effects) {
     (old effects.messages).has(message)
       or (message is :to_host(_, :undo(resource)) and @steps.has(resource))
       or (message is :to_host(_, :free_place(need)) and @steps.has(need.user))
+      or (message is :to_workflow(_, :let_go(holder)) and holder == @id)
   }
 
   @stage = :unwinding
@@ -383,6 +450,7 @@ fn Workflow.promise(edit self, plan: Plan, edit effects: Effects) {
   claim identical(@steps, old @steps) and sends_no_release(old effects, effects)
   claim @tells_hosts_truly(old @stage, old effects, effects)
   claim @promises_soundly(old @shared, old effects, effects)
+  claim @keeps_cancel(old self) and @accounts_truly(old effects, effects)
   claim @has_same_news_as(old self)
 
   owners = @owners_of_held(plan)
@@ -458,6 +526,7 @@ fn Workflow.gather(edit self, plan: Plan, promise: Promise, edit effects: Effect
   claim sends_no_release(old effects, effects)
   claim @tells_hosts_truly(old @stage, old effects, effects)
   claim @promises_soundly(old @shared, old effects, effects)
+  claim @keeps_cancel(old self) and @accounts_truly(old effects, effects)
   claim every from, kept in @promises.latest {
     kept == promise or (old @promises.latest).get(from) == kept
   }
@@ -474,6 +543,13 @@ fn Workflow.gather(edit self, plan: Plan, promise: Promise, edit effects: Effect
 
 fn Workflow.advance(edit self, plan: Plan, edit effects: Effects) {
   require @stage == :waiting
+  claim @id == old @id and @next_step == old @next_step and @stage is :waiting | :finished
+  claim identical(@steps, old @steps) and identical(@promises, old @promises)
+  claim every event in old effects.events { effects.events.has(event) }
+  claim sends_no_release(old effects, effects)
+  claim @tells_hosts_truly(old @stage, old effects, effects)
+  claim @promises_soundly(old @shared, old effects, effects)
+  claim @keeps_cancel(old self) and @accounts_truly(old effects, effects)
 
   if @is_being_canceled() { return }
   if @cancel != :too_late { @share_progress(plan, edit effects) }
@@ -512,17 +588,24 @@ fn Workflow.account_for(self, plan: Plan, promise: Promise, edit effects: Effect
 // Promises the earlier askers that this workflow relies on just those that it hasn't heard from.
 //
 // If everyone gathered every promise, a chain of n workflows would send n * n of them. So a
-// workflow shares nothing until it has heard from all that rank later, and it makes
-// later ones wait until it has finished. That can't deadlock: news passes down from the last
-// workflow of a group to the first, which can then finish, and so on up.
+// workflow shares nothing until it has heard from all that rank later, and it makes later ones wait
+// until it has finished. That can't deadlock: news passes down from the last workflow of a group to
+// the first, which can then finish, and so on up.
 fn Workflow.share_progress(edit self, plan: Plan, edit effects: Effects) {
   require @stage == :waiting
-  claim identical(self, Workflow { ..old self, shared: @shared, version: @version })
+  claim identical(self, Workflow {
+    ..old self,
+    shared: @shared,
+    version: @version,
+    holders: @holders,
+  })
+
   claim every message in effects.messages {
     (old effects.messages).has(message) or message is :to_workflow(_, _)
   }
 
   claim @promises_soundly(old @shared, old effects, effects)
+  claim @keeps_cancel(old self) and @accounts_truly(old effects, effects)
 
   if not @promises.missing.all(other => other.rank < @id.rank and @may_loop_with(plan, other)) {
     return
@@ -541,6 +624,8 @@ fn Workflow.share_progress(edit self, plan: Plan, edit effects: Effects) {
 }
 
 fn Workflow.tell(edit self, plan: Plan, asker: WorkflowId, edit effects: Effects) {
+  claim identical(self, Workflow { ..old self, holders: @holders })
+  claim @keeps_cancel(old self) and @accounts_truly(old effects, effects)
   claim every message in effects.messages {
     (old effects.messages).has(message)
       or (message is :to_workflow(_, :promise(sent)) and sent == @shared)
