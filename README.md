@@ -40,13 +40,33 @@ rule, 2 for a wrong script or option, and 3 if the output couldn't be written. A
 | `create KIND NAME on SERVICE [using RESOURCE...]` | A step, which waits until what it uses exists |
 | `wait MS` | A step that takes that many simulated milliseconds |
 | `fail` | A step that fails, so the workflow is unwound |
-| `cancel WORKFLOW at MS` | Unwinds the workflow, even if its service is down, unless its last step is done by then |
+| `cancel WORKFLOW at MS` | Unwinds the workflow, even if its service is down, unless it has finished by then. See "Cancels" |
 | `crash SERVICE at MS for MS` | Takes a service down, and restarts it from its journal |
 | `tag RESOURCE WORD...` | Adds tags, which any substitute for the resource has to have too |
 | `limit RESOURCE to N` | Gives the resource N places for direct users, from 0 to 4294967295 |
 
 `#` begins a comment, indentation is ignored, and a name can be used above its declaration. A `tag` or
 a `limit` can stand anywhere, even between a workflow's steps.
+
+## Cancels
+A cancel unwinds a workflow that's running, or that has run its last step and is only waiting, even if it
+has been rescued or is being rescued. Its reason is `it was canceled`, its users are rescued or unwound as
+usual, and its places come free. A cancel counts from the time that the script gives it, even if the service
+is down then. One for a workflow that's already being unwound changes nothing.
+
+**A cancel is too late** in just two cases, and the report then says `a cancel came after its last step, too late`:
+- **The workflow has finished,** which is when the timeline says "finishes". In the same millisecond, either
+  may come first.
+- **One that's in a loop with it has finished.** Workflows that rest on each other can't all finish in the same
+  instant, and what a finished one rests on is never undone. The one with the earliest cancel goes first, so
+  this only happens if the script also has a cancel for another in the loop, at the same time or earlier.
+
+To tell whether that has happened, a workflow may have to hear from dependents that were canceled no later.
+If their service is down, its unwinding waits, and `--trace` says that it "holds the cancel". That takes a loop
+in the script, or a rescue onto another workflow's resource.
+
+In a script with any cancel, a workflow finishes only after all that it rests on have, apart from those in a
+loop with it, in whatever order the script lists them. So it also waits for their services.
 
 ## Substitutes
 A resource is *sound* if it exists, and neither it nor anything that it now rests on, directly or through
@@ -106,6 +126,8 @@ can be unwound although another sharing of the places would have saved it. These
   fail (src/promises.stet), so workflows that rely on each other can finish too. Where kinds form a
   loop, it then tells the hosts, since what can no longer move is safe to offer to anyone. It looks at
   the clock before it handles any message, so nothing can overtake a cancel whose time has passed.
+  Until it finishes, a workflow that's to be canceled only gives its promise to those that are canceled no
+  later (src/finishing.stet). Its cancel waits until they've let go of that, or one has finished on it.
 - **A node** (src/node.stet) journals each message and resends until it's acknowledged. A crash loses
   all but the journal. Creating or removing a resource is taken to be atomic with its journal entry.
 
@@ -113,6 +135,10 @@ A chain, a ring or a star of 10,000 workflows takes a few seconds, and twice as 
 as long. With 5,000 separate failures in one chain of a single kind, it can take a minute or more.
 A dense tangle costs far more: 1,000 workflows that all rely on one another take 2 seconds and 300 MB,
 and with 20 needs each, 12 seconds and 1 GB.
+
+With cancels that come too late, a tangle takes up to twice as long. If 1,000 workflows are rescued onto a
+chain of 1,000, and all have cancels, theirs first and then the chain's from the bottom up, it can take a
+minute or more.
 
 Rescuing 10,000 servers onto 100 spares of 100 places takes about 2 seconds. Where kinds form a loop and
 each spare has to be vetted, it takes 5 to 15.
@@ -174,7 +200,8 @@ proved.** It's checked on every run, and tested.
   others names all those that it's still missing.
 - A promise means "I'm unwound only if one of these is unwound first". If those that a workflow holds
   are kept, then so is what it tells others, and with none missing it's never unwound, even in a loop.
-  That a workflow keeps its own promise takes hosts and steps together, and is only audited.
+  That a workflow keeps its own promise, for as long as anyone could finish on it, takes hosts and steps
+  together, and is only audited.
 
 **Crashes and endings (rule 7)**
 - After each packet and each restart, a node is exactly what its journal replays to, times included.
@@ -187,9 +214,17 @@ proved.** It's checked on every run, and tested.
   could come to rest on its resource. That every run ends isn't proved.
 
 **Cancels (rule 8)**
-- A cancel unwinds only a workflow that's running. One that's still running after a cancel's time begins
-  to unwind at its next message, whatever that is, gives the cancel as its reason, and begins no further
-  step. That it's told the right time, and gets a message after a restart, is only tested.
+- A workflow that's still running after a cancel's time begins to unwind at its next message, whatever that
+  is, gives the cancel as its reason, and begins no further step. That it's told the right time, and gets a
+  message after a restart, is only tested.
+- One that's waiting then gives no more promises and doesn't finish, unless it's told that another has
+  finished on its promise. The cancel unwinds it just when each that was given its promise has let go, or
+  a host has written to it about a rescue. That nobody can have finished on it by then is only audited.
+- A workflow says that it has finished on a promise only if it has, and lets go of one only once it's being
+  unwound, or has finished without it. That every holder does answer is only tested.
+- Once a cancel's message has come, the workflow is being unwound, or has reported it as too late, or is
+  waiting and still owes one of those. It never finishes while it owes one. That a cancel is too late only
+  in the two cases above is only audited, and which of a loop goes first is only tested.
 
 ### Checked on every run
 - An audit (src/audit.stet) checks the services' events against all eleven rules, and stops at the first
@@ -202,17 +237,20 @@ proved.** It's checked on every run, and tested.
   The audit doesn't check the order of preference, or that a reason names the first that was full.
 - A service panics rather than unwind a finished workflow, or finish one that it has begun to unwind. It
   also panics at a reply that a live step didn't ask for, a second loan of what a step holds, or being
-  sent a workflow's own promise, or an answer to no survey. The proofs above rely on those checks.
+  sent a workflow's own promise, a promise before its steps are done, or an answer to no survey. So does
+  one that hears that another has finished on it while it's running or unwinding. The proofs above rely on
+  those checks.
 - Working out heights panics if the graph library puts resources or kinds in a wrong order.
 
 ### Only tested
-- Thirteen small scripts are run with their messages in every order. Six tiny ones are run on whole nodes
-  in every order, with a restart compared in every state, and one lost acknowledgment anywhere.
+- Fourteen small scripts are run with their messages in every order. Six loops of workflows are run with
+  their cancels, promises and evictions in every order. Six tiny scripts are run on whole nodes in every
+  order, with a restart compared in every state, and one lost acknowledgment anywhere.
 - In eight scripts, rescues race each other on one host, in every order, to make a loop, to block another or
   to take a place.
 - Random scripts, with and without loops of kinds, are run with random faults. They're compared with
-  models of what may stand in and of who should be unwound, and with the times of their cancels.
-  The first sound substitute in the order of preference has to be taken, even if it was once rescued.
+  models of what may stand in and of who should be unwound, and with the times of their cancels and
+  finishes. The first sound substitute in the order of preference has to be taken, even if it was once rescued.
   Without faults, a search has to find even what was created after the failure.
 - Random scripts with tags and limits are run with random faults too. In those where no rescues race, each
   rescue, reason and count of places is compared with a model.

@@ -1,5 +1,5 @@
 # Each workflow builds on the other's result, so they finish together or not at all. The cancel
-# races with the last step of `platform`, so the ending depends on the seed.
+# races with the finish of `platform`, so the ending depends on the seed.
 service east
 service west
 
