@@ -218,7 +218,7 @@ pub fn Workflow.handle(edit self, plan: Plan, notice: Notice, now: Time, edit ef
   // it hears that another has finished on its promise.
   claim if notice is :cancel and old @stage == :running { @stage is :unwinding | :unwound }
   claim if (old self).faces_cancel(notice, now) and notice is not :relied_on {
-    @stage is :unwinding | :unwound or (@stage == :waiting and @cancel is :due | :deferred)
+    @stage != :finished and @cancel is :due | :deferred
   }
 
   claim if @cancel == :too_late { old @cancel == :too_late or notice is :relied_on }
