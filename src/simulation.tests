@@ -92,6 +92,37 @@ test "a loop doesn't finish ahead of a workflow beneath it that's to be canceled
     and finishes.map(entry => entry.time >= 1000) == [false, true, true, true]
 }
 
+// `left` asks for the promise of `app` at 10 ms, and gets it before or after its own cancel.
+test "a workflow that's unwound lets go of a promise, so that its maker can be canceled on time" {
+  plan = script.parse("""
+    service net
+    service compute
+    workflow network on net
+      create network lan on compute
+      wait 100
+    workflow app on compute
+      create server web on compute using lan
+      wait {each(0, 40)}
+    workflow doomed on compute
+      create app first on compute
+      wait 10
+      fail
+    workflow left on compute
+      create bucket logs on compute using web
+      create monitor probe on compute using first
+    workflow right on compute
+      create app blog on compute using logs
+    cancel left at 30
+    cancel network at 60
+    cancel app at 70
+    crash net at 50 for 950
+    """)
+
+  run = simulate_plan(plan, Faults {}, 1)
+  canceled = run.history.filter(entry => entry.happening is :event(:unwinding(_, :canceled)))
+  expect run.breach is none and canceled.map(entry => entry.time) == [30, 70, 1000]
+}
+
 test "a seed always gives the same run" (seed: Int) {
   plan = script.parse(chain)
   expect simulate_plan(plan, rough, seed) == simulate_plan(plan, rough, seed)
