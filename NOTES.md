@@ -63,8 +63,6 @@ The owner has decided these:
 - A cancel counts from the time that the script gives it, even if the workflow's service is down
   then. After the restart the workflow begins no further step, though a `create` that it had already
   asked for may still be done, and then undone.
-- A workflow has finished when the timeline says "finishes". In a script with a cancel, that's only after
-  all that it rests on have finished, apart from those in a loop with it, so it waits for their services.
 - If a cancel falls in the same millisecond as the end of a step, or as a finish, either may come first.
 - If several things would unwind a workflow, the report gives the first that it heard of. It's taken
   to have heard of a cancel at the cancel's own time.
