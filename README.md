@@ -146,7 +146,11 @@ each spare has to be vetted, it takes 5 to 15.
 ## What's proved, and what's tested
 The rules are the eleven in NOTES.md. Each proof is about one host, step, workflow or node, whatever it's
 sent and in any order, for the calls that don't panic. **That the parts together keep the rules isn't
-proved.** It's checked on every run, and tested.
+proved.** It's checked on every run, and tested. **That every run ends is only tested.**
+
+Below, *audited* means checked on every run. A resource is *withdrawn* once its undo has begun, and
+*permanent* once its workflow has finished. A step *holds* a resource from when it's lent it until it
+releases it.
 
 ### Proved
 **Safe removal (rules 1, 2 and 4)**
@@ -154,77 +158,87 @@ proved.** It's checked on every run, and tested.
 - A resource is withdrawn only by its own undo. It then gains no users, never opens again, and once
   it's gone it stays gone, so it can't be removed twice.
 - A workflow asks to undo only its own resources, and only as it begins to unwind.
-- A step only puts its resource on what it holds, and never releases what it still holds. Once it has
-  asked for the resource, it gives up a hold only when told that the resource has moved off it, or is
-  gone. Its workflow sends no other release.
-- A host grants only what it has recorded, confirms an undo only when the resource is gone for good,
+- A step only puts its resource on what it holds. Once it has asked for the resource, it releases
+  something only when told that the resource has moved off it, or is gone.
+- A host lends only what it has recorded, confirms an undo only when the resource is gone for good,
   and confirms only the move that it was asked for. The events that it reports agree with its records.
-  That a create or a move reports the right bases is only audited.
+  That they say rightly what a resource rests on is only audited.
 
 **Substitutes, and who is unwound (rules 3 and 5)**
-- Only a cancel, its own `fail` or a stranded step unwinds a workflow. A step is stranded only once it
-  has asked each listed provider in turn, and every service that hosts the kind is listed.
-- A host lends a step what it names if that's open, however full. It refuses only if that has been
-  withdrawn, or has a limit and no place kept for the step. It refuses a search only if it has nothing
-  more to offer that has a free place, going by what it has heard of soundness. It lends a substitute
-  that's found fit if it had room and still can, and otherwise goes on to later ones. That what it has
-  heard is true, and that vetting finds every sound substitute fit, are only audited and tested.
+- Only a cancel, its own `fail` or a step that finds no substitute unwinds a workflow. The step first asks
+  every service that hosts the kind.
+- A host lends a step what it names, however full that is. It refuses only if that has been withdrawn, or
+  has a limit and no place kept for the step.
+- A host refuses a search only if it has nothing more to offer that has a free place. It lends a
+  substitute that passes vetting if that had room when it was picked and can still be lent, and otherwise
+  tries the next.
 - A host takes a resource to be permanent just when it has been told so, and a workflow says that only
   of its own resources, once it has finished. That it does say so is only tested.
-- In every script that's accepted, each resource is higher than all that it needs, and its stack is
-  counted no taller than it is. Which kinds form a loop, and the rule that decides what's offered
-  (`Plan.is_substitute`), are only tested.
+- Each resource counts as higher than all that it needs, and its stack as no taller than it is.
+
+**Which resources count as substitutes isn't proved.** The rule for that (`Plan.is_substitute`), what a
+host has heard of soundness, and that every sound substitute passes vetting are only audited and tested.
 
 **Loops of resources (rule 9)**
-- A host lends a substitute that could come to rest on its user only once it has been found fit, unless
-  it's permanent. Which ones could (`Plan.may_come_to_rest_on`) is only tested.
-- An offer is found fit only by a survey that has had as many answers as it has found resources, and
-  that hasn't found the user. The exception is a lower resource, for a user that no such survey has been
-  past. That hosts answer surveys truly, that a late offer waits for the next survey, and that all this
-  rules out every loop, are only audited and tested.
+- A substitute that could come to rest on its user is lent only after vetting, unless it's permanent.
+- Vetting asks what the substitute rests on. It passes the substitute only when it has an answer for each
+  resource that it has found, and none of those is the user. It may skip that for one that's lower than its
+  user, unless another vetting has already looked at that user.
+
+**That this rules out every loop isn't proved.** Which kinds form a loop, which substitutes need vetting,
+and that the answers are true and fresh are only audited and tested.
 
 **Places and tags (rules 10 and 11)**
-- A resource's users and kept places together never exceed its limit. A host begins with the limits and
-  kept places in the parsed script, and keeps each place just until its step takes it or frees it. That
-  the parser reads the limits and tags rightly, and finds every step that names a resource, is only tested.
+- A resource's users and kept places together never exceed its limit. A host keeps each place just until
+  its step takes it or frees it. That the parser reads the limits and tags rightly, and finds every step
+  that names a resource, is only tested.
 - A workflow frees only its own steps' places, and only as it begins to unwind. A step that's undone asks
   to free its place on each limited resource that it names. That no place is left at the end is only audited.
-- A host lends a substitute, or sends it to be vetted, only if it has every tag of what the step names. The
-  exception is the offer that a verdict brings back: that this is the one it sent is only audited.
-- Which full resource a reason names is only audited and tested.
+- A host picks a substitute only if it has every tag of what the step names. That the one lent after
+  vetting is the one that was picked is only audited.
+
+Which full resource a reason names is only audited and tested.
 
 **Finishing (rule 6)**
-- A workflow has no promise to give while it's running. While it waits, and when it finishes, its own
-  promise names the owner of everything that its steps know their resources to rest on.
-- It has finished only if it holds a promise from each workflow that its own leads to. What it tells
-  others names all those that it's still missing.
-- A promise means "I'm unwound only if one of these is unwound first". If those that a workflow holds
-  are kept, then so is what it tells others, and with none missing it's never unwound, even in a loop.
-  That a workflow keeps its own promise, for as long as anyone could finish on it, takes hosts and steps
-  together, and is only audited.
+
+A *promise* is a workflow's word that it'll be unwound only if one of those that it lists is unwound first.
+- A workflow gives no promise while it's running. After its last step, it keeps a list of the workflows
+  whose resources its steps know that they rest on.
+- It finishes only with a promise from each of those, from each that their promises list, and so on.
+- A promise that it makes lists all those that it hasn't heard from by then.
+- If the promises that a workflow has gathered are kept, its own included, then so are those that it makes
+  from them. With none missing, it's then never unwound, even in a loop.
+
+**That promises are kept isn't proved.** A cancel may break one that nobody can finish on any more. That
+nobody ever finishes on a broken one is only audited.
 
 **Crashes and endings (rule 7)**
 - After each packet and each restart, a node is exactly what its journal replays to, times included.
   That the simulation hands it the right journal is only tested.
 - A node handles a message once, however often it comes. What's in its outbox stays there until it's
-  acknowledged, and gets a timer when it's posted, after each try and after a restart. That every
-  message reaches the outbox, and goes to the right service, is only tested.
-- A host tells every user when a resource closes, and reports every removal. A step holds or has
-  released all that it was lent. Even as it's undone, it lets go of a base that it has left, if that
-  could come to rest on its resource. That every run ends isn't proved.
+  acknowledged, and always has another try set, even after a restart. That every message reaches the
+  outbox, and goes to the right service, is only tested.
+- A host tells every user when a resource is withdrawn, and reports every removal.
+- A step holds or has released all that it was lent. Even as it's undone, it releases what it has moved
+  off, if that could come to rest on its own resource.
 
 **Cancels (rule 8)**
 - A workflow that's still running after a cancel's time begins to unwind at its next message, whatever that
-  is, gives the cancel as its reason, and begins no further step. That it's told the right time, and gets a
-  message after a restart, is only tested.
-- One that's waiting then gives no more promises and doesn't finish, unless it's told that another has
-  finished on its promise. The cancel unwinds it just when each that was given its promise has let go, or
-  a host has written to it about a rescue. That nobody can have finished on it by then is only audited.
+  is, gives the cancel as its reason, and begins no further step.
+- After that time, one that's only waiting gives no more promises and doesn't finish, unless it's told that
+  another has finished on its promise.
+- While it waits, it lists each workflow that it gives a promise to as a *holder*. It drops one only when that
+  lets go of the promise, or when a host writes about a rescue. The cancel unwinds it just when no holder is left.
 - A workflow says that it has finished on a promise only if it has, and lets go of one only once it's being
-  unwound, or has finished without it. That every holder does answer is only tested.
+  unwound, or has finished without it.
 - Once a cancel's message has come, the workflow is being unwound, or has reported it as too late, or is
-  waiting and still owes one of those. It never finishes while it owes one. That a cancel is too late only
-  in the two cases above is only audited, and which of a loop goes first is only tested.
+  still waiting to do one of those. It can't finish while the cancel is unanswered.
+
+**That a waiting workflow's cancel is ever answered isn't proved.** That takes an empty list of holders, or
+word that one has finished. That nobody else is listed, that each holder answers, and that it's then
+dropped from the list are only audited and tested. So are these: that a cancel comes at the script's time, or
+after the restart, and that it's too late only in the two cases under "Cancels". Which of a loop finishes
+first is only tested.
 
 ### Checked on every run
 - An audit (src/audit.stet) checks the services' events against all eleven rules, and stops at the first
