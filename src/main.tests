@@ -784,6 +784,64 @@ test "a lower resource stands in while it's being rescued itself" with scenarios
 
 // With some seeds, `upper` crashes before it hears that `top` has left `mid`. Then `low` moves onto
 // `top`, which can only go once `low` has, and `low` only once nothing holds `mid`.
+// `mid` is rescued at about 1000 ms, and `backup` then builds on it. `main` is withdrawn much
+// later.
+fn expect_rescue_by_backup(options: Str, backup_steps: Str, rest: Str) {
+  input = """
+    service a
+    service b
+    service c
+    existing proxy spare on c
+    workflow old on a
+      create proxy base on a
+      wait 1000
+      fail
+    workflow middle on a
+      create proxy mid on a using base
+    workflow top on b
+      create proxy edge on b using mid
+    workflow backup on a
+      {backup_steps}
+      wait 3600000
+    workflow primary on a
+      create proxy main on a
+      wait 600000
+      fail
+    workflow shop on a
+      create proxy front on a using main
+    tag base us
+    tag edge us
+    tag spare us
+    tag main eu
+    {rest}
+    """
+
+  expect_report("--runs 1000 {options}", input, same_every_time([
+    ("old", :unwound),
+    ("middle", :rescued),
+    ("top", :finished),
+    ("backup", :finished),
+    ("primary", :unwound),
+    ("shop", :rescued),
+  ]))
+}
+
+const standby = "create proxy standby on b using mid"
+const early_outages = "crash c at 900 for 2000\ncrash b at 2000 for 5000"
+
+test "what's created on a rescued resource can stand in, though the news came late" with scenarios {
+  expect_rescue_by_backup("", "wait 6000\n{standby}", "tag standby eu\n{early_outages}")
+}
+
+test "what's created in the midst of a rescue can stand in" with scenarios {
+  expect_rescue_by_backup("--crashes 0", "wait 1150\n{standby}", "tag standby eu")
+}
+
+test "what rests on a rescued resource through another can stand in" with scenarios {
+  steps = "wait 6000\n{standby}\ncreate proxy upper on a using standby"
+  expect_rescue_by_backup("", steps, "tag upper eu\n{early_outages}")
+}
+
 test "a workflow that's canceled just after a move doesn't hold up the rest for ever"
     with scenarios {
   input = """
