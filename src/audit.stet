@@ -227,8 +227,8 @@ fn withdrawn_at(plan: Plan, world: World, lost: ResourceId) -> Int {
 }
 
 // A search takes time, so it only has to find what was open, with a free place, from before the
-// failure until now. The audit can't tell when news of a rescue has got around, so it only counts a
-// resource as sound if it always has been.
+// failure until now. One that was rescued, or rests on one that was, only counts as sound from the
+// next lull.
 fn had_substitute(plan: Plan, world: World, stranding: Stranding) -> Bool {
   (user, named, lost) = (stranding.need.user, stranding.need.named, stranding.lost)
   failed_at = withdrawn_at(plan, world, lost)
@@ -237,7 +237,7 @@ fn had_substitute(plan: Plan, world: World, stranding: Stranding) -> Bool {
     candidate = ResourceId(at)
     if record.presence != :open or record.opened_at >= failed_at { continue }
     if candidate.kind != lost.kind or user.needs.has(candidate) { continue }
-    must_count = not record.was_ever_unsound
+    must_count = (record.sound_since is some(tick) and tick < failed_at)
       or (record.permanent_at is some(tick) and tick < failed_at)
       or (world.stacks[candidate].can_carry(world.stacks[user])
         and not world.may_have_rested_on(candidate, user))

@@ -155,6 +155,32 @@ test "a taller resource can't be passed over, unless something beneath it has be
   expect audit_of(tunnel, cloud_built + gateway_closed + vpn_built + stranding) succeeds
 }
 
+// Audits `tunnel`, with a lull after each part.
+fn audit_with_lulls(parts: [List<Event>]) {
+  var world = World.new(tunnel)
+  for part in parts {
+    for event in part { observe(tunnel, edit world, event, now: 0) }
+    world.note_lull()
+  }
+}
+
+test "what rests on a rescued resource counts again from the next lull, whenever it was created" {
+  rescue: List<Event> = [:lent(metal, cloud), :moved(cloud, gateway, metal)]
+  history = cloud_built + match each(0..3) {
+    0 => vpn_built + gateway_closed + rescue
+    1 => gateway_closed + vpn_built + rescue
+    else => gateway_closed + rescue + vpn_built
+  }
+
+  expect audit_with_lulls([history, withdrawn, [stranded]]) fails :substitute_ignored
+  expect audit_with_lulls([history + withdrawn, [stranded]]) succeeds
+  expect audit_with_lulls([
+    cloud_built + vpn_built + gateway_closed,
+    withdrawn,
+    [stranded],
+  ]) succeeds
+}
+
 test "a resource can't move onto a lower one that rests on it through others" {
   events = cloud_built + vpn_built + withdrawn + [:lent(vpn, web), :moved(web, lan, vpn)]
   expect audit_of(

@@ -466,3 +466,48 @@ test "the first sound resource in the order of preference stands in, whatever el
     expect run.world.resources[resource_named(plan, "top")].rests_on == best
   }
 }
+
+// Each proxy rests on earlier ones, and is created at about the time that `base` is withdrawn. Only
+// `spare` can replace that, but the others are looked at first. Much later, each is the only
+// substitute for one that's lost.
+test "all that rests on a rescued resource can stand in, whenever it was created" (seed: Int) {
+  var rng = random.new(seed)
+  for _ in 0..10 {
+    var text = """
+      service s0
+      service s1
+      service s2
+      existing proxy spare on s2
+      workflow old on s0
+        create proxy base on s0
+        wait 1000
+        fail
+      workflow first on s0
+        create proxy r0 on s{rng.below(2)} using base
+      workflow second on s1
+        create proxy r1 on s{rng.below(2)} using r0
+      """
+
+    count = rng.between(3, 8)
+    for at in 2..count {
+      bases = rng.sample(List.filled_by(at, below => "r{below}"), rng.between(1, 2))
+      text += "\nworkflow w{at} on s{rng.below(3)}\nwait {rng.between(900, 2000)}"
+      text += "\ncreate proxy r{at} on s{rng.below(3)} using {bases.join(" ")}\nwait 90000000"
+      text += "\nworkflow doomed{at} on s0\ncreate proxy lost{at} on s0\nwait 10000000\nfail"
+      text += "\nworkflow user{at} on s1\ncreate proxy top{at} on s2 using lost{at}"
+      text += "\ntag lost{at} t{at}\ntag r{at} t{at}"
+    }
+
+    for service in 0..3 {
+      text += "\ncrash s{service} at {rng.between(900, 2000)} for {rng.below(500)}"
+    }
+
+    plan = script.parse(text + "\ntag base us\ntag r1 us\ntag spare us")
+    run = run_with_faults(plan, edit rng)
+    expect run.breach is none
+    for at in 2..count {
+      top = run.world.resources[resource_named(plan, "top{at}")]
+      expect top.rests_on == [resource_named(plan, "r{at}")]
+    }
+  }
+}

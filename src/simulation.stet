@@ -57,6 +57,7 @@ type Simulation {
   agenda: Heap<Scheduled> = Heap(),
   scheduled: Int = 0,
   newest_arrival: Map<(ServiceId, ServiceId), Int> = Map(),
+  underway: Set<(ServiceId, Int)> = Set(),  // the messages yet to be handled, by sender and serial
 }
 
 // A random crash lasts up to this many milliseconds.
@@ -136,6 +137,8 @@ fn Simulation.arrive(edit self, plan: Plan, packet: Packet, sent_as: Int) fails 
     audit.observe(plan, edit @run.world, event, @now)
   }
 
+  @watch_for_lull(packet, output)
+
   // This is the worst moment for a crash: the work is done, and nobody has been told. A crash just
   // before the packet is journaled would look like a lost packet.
   if @crashes_left > 0 and @rng.chance(@crash_chance) {
@@ -144,6 +147,17 @@ fn Simulation.arrive(edit self, plan: Plan, packet: Packet, sent_as: Int) fails 
   } else {
     @emit(id, output)
   }
+}
+
+// Each new message has a timer. One that's set for later is only a reminder.
+fn Simulation.watch_for_lull(edit self, handled: Packet, output: Output) {
+  if handled.body is :acknowledgment { return }
+  @underway.swap_remove((handled.from, handled.serial))
+  for timer in output.timers {
+    if timer.due == @now { @underway.add((handled.to, timer.serial)) }
+  }
+
+  if @underway.is_empty() { @run.world.note_lull() }
 }
 
 fn Simulation.emit(edit self, id: ServiceId, take output: Output) {

@@ -17,6 +17,7 @@ pub data ResourceRecord {
   freed_at: Int = 0,               // when it last ceased to be full
   permanent_at: Int? = none,       // when its host heard that its workflow had finished
   was_ever_unsound: Bool = false,  // It has been closed, or has rested on what was ever unsound.
+  sound_since: Int? = 0,           // After a rescue, this is none until the news has got around.
 }
 
 pub type Status = running | waiting | finished | unwinding(Cause) | unwound(Cause)
@@ -37,7 +38,8 @@ pub type World {
   pub readonly stacks: SideTable<ResourceId, Stack>,
   pub readonly removals: List<ResourceId> = [],    // in order
   sought: SideTable<ResourceId, Set<ResourceId>>,  // all that was ever lent to each, or earmarked
-  // This orders each `opened_at`, `freed_at` and `permanent_at` against each `unwinding_since`.
+  rescued: List<ResourceId> = [],                  // those that have moved since the last lull
+  // This orders the times in each resource's record against each `unwinding_since`.
   ticks: Int = 0,
   is_in_order: Bool = true,  // Every use so far has passed `Stack.can_carry`.
 }
@@ -167,10 +169,12 @@ pub fn World.apply(edit self, plan: Plan, event: Event, now: Time) {
       @resources[user].rests_on[at] = to
       @resources[from].dependents.swap_remove(user)
       @put_on(to, user)
+      @rescued.push(user)
     }
     :made_permanent(resource) => @resources[resource].permanent_at = @ticks
     :closed(resource) => {
       @resources[resource].presence = :closing
+      @mark_ever_unsound(resource)
       @mark_unsound(resource)
     }
     :removed(resource) => {
@@ -200,14 +204,37 @@ pub fn World.apply(edit self, plan: Plan, event: Event, now: Time) {
   }
 }
 
+// No message is on its way, so the news of every rescue so far has got around.
+pub fn World.note_lull(edit self) {
+  while @rescued.pop() is some(resource) {
+    record = @resources[resource]
+    if record.presence == :open
+        and record.sound_since is none
+        and record.rests_on.all(base => @resources[base].sound_since is not none) {
+      @rescued.extend(record.dependents.keys())
+      @resources[resource].sound_since = @ticks
+    }
+  }
+}
+
 fn World.put_on(edit self, base: ResourceId, user: ResourceId) {
   @resources[base].dependents.add(user)
   if not @stacks[base].can_carry(@stacks[user]) { @is_in_order = false }
-  if @resources[base].was_ever_unsound { @mark_unsound(user) }
+  if @resources[base].was_ever_unsound { @mark_ever_unsound(user) }
+  if @resources[base].sound_since is none { @mark_unsound(user) }
+}
+
+fn World.mark_unsound(edit self, resource: ResourceId) {
+  if @resources[resource].sound_since is none { return }
+  above = graph.reachable([resource], base => {
+    @resources[base].dependents.keys().filter(user => @resources[user].sound_since is not none)
+  })
+
+  for each in above { @resources[each].sound_since = none }
 }
 
 // Whatever is above a marked resource is marked already, so a run visits each only once.
-fn World.mark_unsound(edit self, resource: ResourceId) {
+fn World.mark_ever_unsound(edit self, resource: ResourceId) {
   above = graph.reachable([resource], base => {
     @resources[base].dependents.keys().filter(user => not @resources[user].was_ever_unsound)
   })
