@@ -25,7 +25,8 @@ The owner has decided these:
 3. My workflow isn't unwound for someone else's failure while a sound, compatible substitute has a free
    place throughout the search, or one of the others that README.md says may stand in does. A run that
    passes over one that has been sound, and has had a free place, since before anything failed never
-   ends with "Every rule held."
+   ends with "Every rule held." Once the news of a rescue has got around, everything sound that rests on
+   the rescued resource can stand in, whenever it was created, and whatever crashed.
 4. No step is done twice, or undone twice.
 5. A workflow that neither failed, nor was canceled, nor relied on what was withdrawn, is untouched.
 6. Finished means finished: such a workflow is never unwound, and nor is anything that it rests on.

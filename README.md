@@ -70,7 +70,8 @@ loop with it, in whatever order the script lists them. So it also waits for thei
 
 ## Substitutes
 A resource is *sound* if it exists, and neither it nor anything that it now rests on, directly or through
-others, has been withdrawn. One that was rescued is sound again once news of its move has got around.
+others, has been withdrawn. One that was rescued is sound again once news of its move has got around, and so is
+all that rests on it, whenever that was created.
 
 A substitute has to be *compatible*: of the same kind as what the step names, and with all of its tags,
 even in a second rescue. If it has a limit, it also needs a free place.
@@ -245,9 +246,10 @@ first is only tested.
   breach. It shares only the parsed script and the graph library with them, and measures stacks for
   itself (src/stacks.stet). It also stops at what could have done harm: a finish while anything beneath
   can still fail, or a step out of order. It can't report a run that never ends.
-- The audit only expects a search to find what was there before the failure. That's whatever has always
-  been sound, what was permanent by then, and any lower resource, unless the run's loans and earmarks,
+- The audit only expects a search to find what was there before the failure. That's whatever has been
+  sound since then, what was permanent by then, and any lower resource, unless the run's loans and earmarks,
   taken together, put that on its user. It has to be compatible, and to have had a free place ever since.
+  The news of a rescue is taken to have got around at the next moment when no message is on its way.
   The audit doesn't check the order of preference, or that a reason names the first that was full.
 - A service panics rather than unwind a finished workflow, or finish one that it has begun to unwind. It
   also panics at a reply that a live step didn't ask for, a second loan of what a step holds, or being
@@ -265,7 +267,8 @@ first is only tested.
 - Random scripts, with and without loops of kinds, are run with random faults. They're compared with
   models of what may stand in and of who should be unwound, and with the times of their cancels and
   finishes. The first sound substitute in the order of preference has to be taken, even if it was once rescued.
-  Without faults, a search has to find even what was created after the failure.
+  So does all that's built on a resource during its rescue. Without faults, a search has to find even what was
+  created after the failure.
 - Random scripts with tags and limits are run with random faults too. In those where no rescues race, each
   rescue, reason and count of places is compared with a model.
 - The audit is tried on wrong runs. The parser, the simulated network and the report have examples.

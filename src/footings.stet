@@ -5,7 +5,7 @@
 // The news begins when a survey reaches a resource that has closed, and passes up to all that rest
 // on it. So a run in which nothing taller is offered has none.
 import bitset { BitSet }
-import ./plan { Plan, ResourceId }
+import ./plan { Plan, ResourceId, ServiceId }
 import ./protocol { Effects, Standing }
 import ./resource { Resource }
 
@@ -13,21 +13,31 @@ import ./resource { Resource }
 // may test every resource, so that takes just a bit.
 pub type Footings {
   pub readonly bases: Map<ResourceId, List<ResourceId>> = Map(),  // of each that has been created
+  dependents: Map<ResourceId, Set<ResourceId>> = Map(),           // the same, by base
   versions: Map<ResourceId, Int> = Map(),
   unsound: BitSet = BitSet.new(),
-  warned: Map<ResourceId, Set<ResourceId>> = Map(),  // who has been told that each is unsound
+  warned: Map<ResourceId, Set<ServiceId>> = Map(),  // who has been told that each is unsound
 }
 
 pub fn Footings.new() -> Footings { Footings {} }
 
 pub fn Footings.place(edit self, resource: ResourceId, bases: [ResourceId]) {
   @bases[resource] = bases
+  for base in bases { @dependents.get_or_insert(base, Set()).add(resource) }
 }
 
 pub fn Footings.move(edit self, resource: ResourceId, from: ResourceId, to: ResourceId) {
   for edit base in @bases[resource] {
     if base == from { base = to }
   }
+
+  @dependents[from].swap_remove(resource)
+  @dependents.get_or_insert(to, Set()).add(resource)
+}
+
+// The host's own resources that rest directly on `base`.
+pub fn Footings.resting_on(self, base: ResourceId) -> List<ResourceId> {
+  @dependents.get(base)?.keys() else []
 }
 
 // News may overtake older news.
@@ -37,7 +47,7 @@ pub fn Footings.hear(edit self, resource: ResourceId, standing: Standing) {
   if standing.is_sound { @unsound.remove(Int(resource)) } else { @unsound.add(Int(resource)) }
 }
 
-// Each user of a base gets its own news, but the first to come is enough for all.
+// A base of the host's own counts as soon as it's reviewed, ahead of the news.
 pub fn Footings.seems_sound(self, resource: ResourceId) -> Bool {
   @versions.is_empty() or (not @unsound.has(Int(resource)) and @has_sound_bases(resource))
 }
@@ -61,9 +71,9 @@ pub fn Footings.review(
   if not is_sound {
     for user in record.users { @warn_if_unsound(plan, resource, user, edit effects) }
   } else if @warned.swap_remove(resource) is some(warned) {
-    // Even if a user has left, its host still believes the warning.
-    for user in warned {
-      effects.ask_host(plan, user, :news(user, resource, standing))
+    // Even if its users have left, a host still believes the warning.
+    for host in warned {
+      effects.messages.push(:to_host(host, :news(resource, standing)))
     }
   }
 
@@ -80,9 +90,9 @@ pub fn Footings.warn_if_unsound(
   claim effects.only_confers(old effects)
 
   standing = @standing_of(resource)
-  if standing.is_sound { return }
-  @warned.get_or_insert(resource, Set()).add(user)
-  effects.ask_host(plan, user, :news(user, resource, standing))
+  if not standing.is_sound and @warned.get_or_insert(resource, Set()).add(user.host) {
+    effects.ask_host(plan, user, :news(resource, standing))
+  }
 }
 
 fn Footings.has_sound_bases(self, resource: ResourceId) -> Bool {

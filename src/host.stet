@@ -323,9 +323,9 @@ pub fn Host.handle(edit self, plan: Plan, request: Request, edit effects: Effect
       effects.messages.push(:to_host(survey.host, :bases(survey, answer)))
     }
     :bases(survey, answer) => @vetting.record(plan, survey, answer, edit effects)
-    :news(user, base, standing) => {
+    :news(base, standing) => {
       @footings.hear(base, standing)
-      @review_if_open(plan, user, edit effects)
+      for user in @footings.resting_on(base) { @review_if_open(plan, user, edit effects) }
     }
   }
 }

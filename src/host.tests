@@ -81,7 +81,7 @@ const proxies = script.parse("""
     create proxy high on s using low
     create proxy other on s
     create proxy front on s using other
-    create proxy late on s using low
+    create proxy late on t using low
   service t
   existing proxy ground on t
   """)
@@ -108,8 +108,8 @@ fn host_of_proxies() -> Host {
   host
 }
 
-fn news(user: Str, base: Str, is_sound: Bool, version: Int) -> Request {
-  :news(proxy(user), proxy(base), Standing { is_sound, version })
+fn news(base: Str, is_sound: Bool, version: Int) -> Request {
+  :news(proxy(base), Standing { is_sound, version })
 }
 
 fn rescue_of_low() -> Request {
@@ -121,25 +121,27 @@ test "a taller resource isn't offered while the latest news is that it's unsound
   need = Need { user: proxy("front"), named: proxy("other") }
   expect host.substitute_for(proxies, Search { need }) == proxy("low")
 
-  warning = news("high", "low", is_sound: false, version: 1)
-  expect host.tells(news("low", "root", is_sound: false, version: 1)) == [warning]
+  warning = news("low", is_sound: false, version: 1)
+  expect host.tells(news("root", is_sound: false, version: 1)) == [warning]
   expect host.substitute_for(proxies, Search { need }) is none
 
-  all_clear = news("high", "low", is_sound: true, version: 2)
+  all_clear = news("low", is_sound: true, version: 2)
   expect host.tells(rescue_of_low()) == [all_clear]
   _ = host.tells(all_clear)
   _ = host.tells(warning)
   expect host.substitute_for(proxies, Search { need, after: proxy("low") }) == proxy("high")
 }
 
-test "a new user is warned too, and hears of the rescue even if it has left" {
+test "a new user's host is warned too, and hears of the rescue even if that has left" {
   var host = host_of_proxies()
-  _ = host.tells(news("low", "root", is_sound: false, version: 1))
+  _ = host.tells(news("root", is_sound: false, version: 1))
   expect host.tells(:borrow(Need { user: proxy("late"), named: proxy("low") }))
-    == [news("late", "low", is_sound: false, version: 1)]
+    == [news("low", is_sound: false, version: 1)]
 
   _ = host.tells(:release(proxy("low"), proxy("late")))
-  expect host.tells(rescue_of_low()).has(news("late", "low", is_sound: true, version: 2))
+  var effects = Effects {}
+  host.handle(proxies, rescue_of_low(), edit effects)
+  expect effects.messages.has(:to_host(ServiceId(1), news("low", is_sound: true, version: 2)))
 }
 
 test "nothing is vetted for a resource that has been withdrawn" {

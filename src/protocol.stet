@@ -39,7 +39,7 @@ pub type Request =
   | vetted(Offer, is_fit: Bool)
   | ask_bases(SurveyId, ResourceId)     // answered by bases
   | bases(SurveyId, List<ResourceId>?)  // A survey for soundness gets none if that's lacking.
-  | news(user: ResourceId, base: ResourceId, Standing)
+  | news(base: ResourceId, Standing)    // for all of the host's resources that rest on it
 
 // From a host to a step.
 pub type Reply =
@@ -96,7 +96,7 @@ pub data Effects {
 
 // What hosts say to each other about substitutes, short of offering one.
 pub spec fn is_conferring(message: Message) -> Bool {
-  message is :to_host(_, :vetted(_, _) | :ask_bases(_, _) | :bases(_, _) | :news(_, _, _))
+  message is :to_host(_, :vetted(_, _) | :ask_bases(_, _) | :bases(_, _) | :news(_, _))
 }
 
 // Whether all that's new since `earlier` is the hosts' own talk about substitutes.
