@@ -426,6 +426,38 @@ test "a cancel in a loop counts through an outage, whichever comes first in the 
   ]))
 }
 
+// Two rescues put `alpha` and `beta` on each other. `alpha` is down when they could finish.
+test "of a loop whose cancels tie, the first by name goes first, in either order" with scenarios {
+  alpha = "workflow alpha on sa\ncreate volume adisk on sc\ncreate server aweb on sc using lan"
+  beta = "workflow beta on sb\ncreate network bnet on sc\ncreate database bdb on sc using disk key"
+  is_alpha_first = each(true, false)
+  input = """
+    service sa
+    service sb
+    service sc
+    workflow old on sc
+      create network lan on sc
+      create volume disk on sc
+      wait 1000
+      fail
+    workflow slow on sc
+      create secret key on sc
+      wait 4000
+    {if is_alpha_first { "{alpha}\n{beta}" } else { "{beta}\n{alpha}" }}
+    crash sa at 3000 for 10000
+    cancel alpha at 6000
+    cancel beta at 6000
+    """
+
+  (first, second) = if is_alpha_first { ("alpha", "beta") } else { ("beta", "alpha") }
+  expect_report("--runs 1000", input, same_every_time([
+    ("old", :unwound),
+    ("slow", :finished),
+    (first, :unwound),
+    (second, :unwound),
+  ]))
+}
+
 // The timeline's lines about the ends of `shop` and `office`, and the report's, with single spaces.
 fn expect_loop_ending(rest: Str, expected: [Text]) {
   with_tool(() => {
