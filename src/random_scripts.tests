@@ -200,7 +200,81 @@ fn expect_cancels_count(text: Str, edit rng: random.Rng) {
   run = run_with_faults(plan, edit rng)
   expect run.breach is none
   for id: WorkflowId, workflow in plan.workflows {
-    if workflow.cancel_times.min() is some(first) { expect_cancel_counts(plan, run, id, first) }
+    first = workflow.cancel_times.min() else continue
+    expect_cancel_counts(plan, run, id, first)
+    expect_goes_first(plan, run, id, first)
+  }
+}
+
+// If it's the first of its loop to finish, no other has an earlier cancel, or the same one and an
+// earlier name. Otherwise the first is one that has.
+fn expect_goes_first(plan: Plan, run: Run, id: WorkflowId, canceled_at: Time) {
+  if run.world.workflows[id].status != :finished { return }
+  beneath = resting_on(plan, run, id)
+  finishes = run.history.filter_map(entry => match entry.happening {
+    :event(:finished(other)) if beneath.has(other) => some(other)
+    else => none
+  })
+
+  expect finishes.first_where(other => resting_on(plan, run, other).has(id)) is some(first)
+    and first.cancel_times.min() is some(its_cancel)
+    and (Int(its_cancel), first.name) <= (canceled_at, id.name)
+}
+
+// Workflows in a random order, whose jobs use one another's disks. Some of the jobs only get there
+// by a rescue, at about 1000 ms, and some of the disks have spares. The rest happens from 10000 ms.
+fn script_of_loops(edit rng: random.Rng) -> Text {
+  everyone = List.filled_by(rng.between(2, 9), at => at)
+  rescue_chance = F64(rng.below(3)) / 2.0
+  var doomed = "workflow doomed on s0\n", parts = List<Text>()
+  for at in everyone {
+    doomed += "create disk{at} old{at} on s0\n"
+    used = rng.sample(everyone, min(rng.between(1, 3), everyone.size))
+    names = used.map(other => "{if rng.chance(rescue_chance) { "old" } else { "d" }}{other}")
+    var part = "workflow w{at} on s{rng.below(3)}\ncreate disk{at} d{at} on s{rng.below(2)}\n"
+    part += "create job j{at} on s{rng.below(3)} using {names.join(" ")}\n"
+    if rng.chance(0.3) { part += "wait {10000 + 200 * rng.below(5)}\n" }
+    if rng.chance(0.6) {
+      part += "cancel w{at} at {10000 + 400 * rng.below(4).pow(2)}\n"
+    }
+
+    if rng.chance(0.7) { part += "existing disk{at} spare{at} on s2\n" }
+    parts.push(part)
+  }
+
+  parts.push(doomed + "wait 1000\nfail\n")
+  rng.shuffle(edit parts)
+  "service s0\nservice s1\nservice s2\n{parts.join("")}"
+}
+
+test "a loop's first to finish goes by cancels and names, in any order of the workflows" (
+  seed: Int,
+) {
+  var rng = random.new(seed)
+  for _ in 0..20 {
+    outage = "crash s{rng.below(3)} at {10000 + 50 * rng.below(30)} for {50 * rng.below(30)}"
+    expect_cancels_count(script_of_loops(edit rng) + outage, edit rng)
+  }
+}
+
+test "with no faults, a workflow finishes as soon as all that it rests on are done" (seed: Int) {
+  var rng = random.new(seed)
+  for _ in 0..20 {
+    plan = script.parse(script_of_loops(edit rng))
+    run = simulation.simulate_plan(plan, Faults {}, 1)
+    expect run.breach is none
+    for id: WorkflowId, _ in plan.workflows {
+      finished_at = time_of(run, event => event == :finished(id)) else continue
+      beneath = resting_on(plan, run, id)
+      last_change = run.history.last_where(entry => match entry.happening {
+        :event(:waiting(other)) => beneath.has(other)
+        :event(:moved(user, _, _)) =>
+          plan.resources[user].owner is some(other) and beneath.has(other)
+        else => false
+      })
+
+      expect last_change?.time == finished_at
+    }
   }
 }
 
