@@ -1,17 +1,18 @@
 # Notes
 
 ## Open questions
-- **Is it acceptable that a cancel can be too late for an unfinished workflow in a loop?** Workflows that
-  rely on each other can't all finish in the same instant. Once the first has, unwinding another would
-  break rule 6, which outranks the ticket. So that cancel is reported as too late. It takes cancels for two
-  workflows of one loop, since the one with the earliest cancel finishes first.
+None.
 
 The owner has decided these:
 
 - **Each service is asked once in a search,** in turn, so a substitute that appears on one that has
   refused is missed, even if an outage then holds the search up.
 - **A finished workflow is never undone.** A workflow that has run its last step waits until nothing
-  that it relies on can fail any more, and only then finishes.
+  that it relies on can fail any more, and only then finishes. Once one of a loop has finished, a cancel
+  for another is too late.
+- **A workflow whose cancel is held keeps its places** until it's unwound.
+- **A substitute that's only about to be rescued may be missed.**
+- **The order of preference stays,** even where it moves a resource again and again.
 - **Compatible means of the same kind, and with every tag of what the step names,** on any service. A
   substitute may belong to an unfinished workflow. One that's yet to be created isn't waited for, and
   what the user has or names doesn't count.
@@ -42,6 +43,8 @@ The owner has decided these:
     else, whatever crashes and however messages are reordered. A step never waits or fails for lack of
     room on what it names.
 11. My resource never rests on a substitute that lacks a tag of what I named, even in a second rescue.
+12. The order of the workflows in the script never decides which of a loop finishes first, if one of
+    them has a cancel.
 
 ## Other rules that a user would notice
 - Services are asked for a substitute in the order that they're declared. Each offers what exists

@@ -58,12 +58,17 @@ is down then. One for a workflow that's already being unwound changes nothing.
 - **The workflow has finished,** which is when the timeline says "finishes". In the same millisecond, either
   may come first.
 - **One that's in a loop with it has finished.** Workflows that rest on each other can't all finish in the same
-  instant, and what a finished one rests on is never undone. The one with the earliest cancel goes first, so
-  this only happens if the script also has a cancel for another in the loop, at the same time or earlier.
+  instant, and what a finished one rests on is never undone. This only happens if the script also has a cancel
+  for another in the loop, at the same time or earlier.
+
+**In a loop, the workflow with the earliest cancel finishes first. If cancels tie, it's the one whose name comes
+first,** byte by byte: `alpha` before `beta`, `Zeta` before `alpha`, and `w10` before `w2`. That holds in any
+order of the workflows, whether the script or a rescue made the loop.
 
 To tell whether that has happened, a workflow may have to hear from dependents that were canceled no later.
 If their service is down, its unwinding waits, and `--trace` says that it "holds the cancel". That takes a loop
-in the script, or a rescue onto another workflow's resource.
+in the script, or a rescue onto another workflow's resource. **A workflow whose cancel is held keeps its places
+until it's unwound,** so another's rescue may find them taken.
 
 In a script with any cancel, a workflow finishes only after all that it rests on have, apart from those in a
 loop with it, in whatever order the script lists them. So it also waits for their services.
@@ -145,7 +150,7 @@ Rescuing 10,000 servers onto 100 spares of 100 places takes about 2 seconds. Whe
 each spare has to be vetted, it takes 5 to 15.
 
 ## What's proved, and what's tested
-The rules are the eleven in NOTES.md. Each proof is about one host, step, workflow or node, whatever it's
+The rules are the twelve in NOTES.md. Each proof is about one host, step, workflow or node, whatever it's
 sent and in any order, for the calls that don't panic. **That the parts together keep the rules isn't
 proved.** It's checked on every run, and tested. **That every run ends is only tested.**
 
@@ -239,10 +244,10 @@ nobody ever finishes on a broken one is only audited.
 word that one has finished. That nobody else is listed, that each holder answers, and that it's then
 dropped from the list are only audited and tested. So are these: that a cancel comes at the script's time, or
 after the restart, and that it's too late only in the two cases under "Cancels". Which of a loop finishes
-first is only tested.
+first (rule 12) is only tested.
 
 ### Checked on every run
-- An audit (src/audit.stet) checks the services' events against all eleven rules, and stops at the first
+- An audit (src/audit.stet) checks the services' events against the first eleven rules, and stops at the first
   breach. It shares only the parsed script and the graph library with them, and measures stacks for
   itself (src/stacks.stet). It also stops at what could have done harm: a finish while anything beneath
   can still fail, or a step out of order. It can't report a run that never ends.

@@ -1,17 +1,20 @@
-// Works out the order in which a plan's workflows give their promises, and so may finish.
+// Works out the order in which a plan's workflows give their promises, and so may finish. It goes
+// by their names wherever it has a choice, so that the script's order makes no difference.
 import graph
 import ./plan { Plan, WorkflowId }
 
 // With no cancel to heed, the script's order will do. Otherwise the earliest to be canceled ranks
-// first, so that in a loop it's the one that decides. The rest come before those that they rely on,
-// which spares promises. Ties go by name, so that the script's order makes no difference.
+// first, so that in a loop it's the one that decides. Those with no cancel come before those that
+// they rely on, which spares promises.
 pub fn assign_ranks(edit plan: Plan) {
   var order = List.filled_by(plan.workflows.size, at => WorkflowId(at))
   plan.has_cancels = plan.workflows.any(workflow => not workflow.cancel_times.is_empty())
   if plan.has_cancels {
+    order.sort_by(id => id.name[..])
     assign_layers(edit plan, order)
-    order.sort_by(id => {
-      (id.cancel_times.min().map(time => Int(time)) else Int.max_value(), -id.layer, id.name[..])
+    order.sort_by(id => match id.cancel_times.min() {
+      some(time) => (Int(time), 0)
+      none => (Int.max_value(), -id.layer)
     })
   }
 
@@ -20,10 +23,10 @@ pub fn assign_ranks(edit plan: Plan) {
 
 fn assign_layers(edit plan: Plan, workflows: [WorkflowId]) {
   var relies_on = List<(WorkflowId, WorkflowId)>()
-  for resource in plan.resources {
-    for need in resource.needs {
-      if resource.owner is some(user) and need.owner is some(owner) {
-        relies_on.push((user, owner))
+  for user in workflows {
+    for resource in plan.workflows[user].created() {
+      for need in resource.needs {
+        if need.owner is some(owner) { relies_on.push((user, owner)) }
       }
     }
   }

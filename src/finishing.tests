@@ -29,3 +29,8 @@ test "the earliest to be canceled ranks first, and the rest before those that th
     == "right site left network"
   expect ranking("cancel right at 5\ncancel left at 5") == "left right site network"
 }
+
+test "cancels that tie go by name, whoever relies on whom" {
+  expect ranking("cancel site at 5\ncancel network at 5\ncancel left at 5")
+    == "left network site right"
+}
