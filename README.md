@@ -142,9 +142,7 @@ as long. With 5,000 separate failures in one chain of a single kind, it can take
 A dense tangle costs far more: 1,000 workflows that all rely on one another take 2 seconds and 300 MB,
 and with 20 needs each, 12 seconds and 1 GB.
 
-With cancels that come too late, a tangle takes up to twice as long. If 1,000 workflows are rescued onto a
-chain of 1,000, and all have cancels, theirs first and then the chain's from the bottom up, it can take a
-minute or more.
+With cancels that come too late, a tangle takes up to twice as long.
 
 Rescuing 10,000 servers onto 100 spares of 100 places takes about 2 seconds. Where kinds form a loop and
 each spare has to be vetted, it takes 5 to 15.

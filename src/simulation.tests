@@ -61,7 +61,8 @@ test "with a cancel in the script, a dependent waits for its provider's service,
   expect finishes == ["network false", "app true", "site true"]
 }
 
-// A rescue makes the loop, so `app` is asked too, and gives `left` its promise before the outage.
+// Rescues make the loop and put `app` on `network`, so `app` gives `left` its promise before the
+// outage.
 test "a loop doesn't finish ahead of a workflow beneath it that's to be canceled" {
   plan = script.parse("""
     service net
@@ -70,8 +71,9 @@ test "a loop doesn't finish ahead of a workflow beneath it that's to be canceled
       create network lan on net
       wait 100
     workflow app on compute
-      create server web on net using lan
+      create server web on net using old
     workflow doomed on net
+      create network old on net
       create app first on net
       wait 10
       fail
@@ -101,9 +103,10 @@ test "a workflow that's unwound lets go of a promise, so that its maker can be c
       create network lan on compute
       wait 100
     workflow app on compute
-      create server web on compute using lan
+      create server web on compute using old
       wait {each(0, 40)}
     workflow doomed on compute
+      create network old on compute
       create app first on compute
       wait 10
       fail

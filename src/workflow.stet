@@ -35,7 +35,8 @@ pub type Workflow {
   askers: List<WorkflowId> = [],
   followers: List<WorkflowId> = [],
   holders: Set<WorkflowId> = Set(),  // if it has a cancel, those that may finish on its promise
-  may_span_layers: Bool = false,     // It may be in a loop with those of other layers.
+  may_span_layers: Bool = false,     // It has taken a detour, or is beneath one that has.
+  is_above_detour: Bool = false,     // It has taken a detour, or is above one that has.
 }
   claim every resource, step in @steps { step.resource == resource }
   claim @promises.owner == @id
@@ -292,11 +293,16 @@ pub fn Workflow.handle(edit self, plan: Plan, notice: Notice, now: Time, edit ef
     }
     :ask_promise(asker, may_span_layers) => {
       @askers.push(asker)
+      if @is_above_detour { effects.notify(asker, :detour) }
       @tell(plan, asker, edit effects)
       if may_span_layers and not @may_span_layers and @stage is :running | :waiting {
         @span_layers(plan, edit effects)
         if @stage == :waiting { @advance(plan, edit effects) }
       }
+    }
+    :detour => {
+      @note_detour(edit effects)
+      if @stage == :waiting { @advance(plan, edit effects) }
     }
     :follow(follower) => {
       @followers.push(follower)
@@ -454,18 +460,26 @@ fn Workflow.promise(edit self, plan: Plan, edit effects: Effects) {
   claim @has_same_news_as(old self)
 
   owners = @owners_of_held(plan)
-  if not @may_span_layers and owners.any(owner => owner.layer > @id.layer) {
-    @span_layers(plan, edit effects)
+  if owners.any(owner => owner.layer > @id.layer) {
+    @note_detour(edit effects)
+    if not @may_span_layers { @span_layers(plan, edit effects) }
   }
 
   @gather(plan, @new_promise(owners), edit effects)
 }
 
 // A promise gets in the way of a cancel, and only a loop needs one. So a workflow just follows
-// those that it can't be in a loop with. A loop keeps to one layer, unless a rescue has put a
-// member on a higher one. That member then says so as it asks, and the word spreads to the rest.
+// those that it can't be in a loop with. A loop keeps to one layer, unless a member has taken a
+// detour: a rescue onto a higher layer. The word of that spreads down with the asks, and up with
+// the answers, so that it reaches each of the loop from both sides.
 fn Workflow.may_loop_with(self, plan: Plan, other: WorkflowId) -> Bool {
-  @may_span_layers or other.layer == @id.layer
+  other.layer == @id.layer or (@may_span_layers and @is_above_detour)
+}
+
+fn Workflow.note_detour(edit self, edit effects: Effects) {
+  if @is_above_detour { return }
+  @is_above_detour = true
+  for asker in @askers { effects.notify(asker, :detour) }
 }
 
 fn Workflow.span_layers(edit self, plan: Plan, edit effects: Effects) {
@@ -486,7 +500,7 @@ fn Workflow.ask(edit self, plan: Plan, others: [WorkflowId], edit effects: Effec
 
   for other in others {
     if not @asked.add(other) { continue }
-    if @may_loop_with(plan, other) {
+    if @may_span_layers or other.layer == @id.layer {
       effects.notify(other, :ask_promise(@id, @may_span_layers))
     } else {
       effects.notify(other, :follow(@id))

@@ -40,3 +40,15 @@ expect_count comb 10000 5001 200000000 'too late' 4999
 expect_count ring 10000 1 50000000 ' unwound ' 10000
 expect_count ring 10000 0 200000000 'too late' 10000
 expect_count tangle 1000 0 200000000 'too late' 1050
+
+# 2,000 workflows are rescued onto a chain of 2,000, and all the cancels tie. The chain is in no loop,
+# so it gives them no promises, though its names come later, from the bottom up.
+awk -v n=2000 'BEGIN {
+  print "service s0\nservice s1\nworkflow doomed on s0\ncreate k" n " old on s0\nwait 1000000\nfail"
+  for (i = 1; i <= n; i++) {
+    print "workflow a" i " on s0\ncreate app x" i " on s1 using old\ncancel a" i " at 90000000"
+    print "workflow c" 10000 + i " on s1\ncreate k" i " r" i " on s1" (i == 1 ? "\nwait 5000000" : " using r" i - 1)
+    print "cancel c" 10000 + i " at 90000000"
+  }
+}' | timeout 120 "$PROGRAM" - > out
+test "$(grep -c 'too late' out)" -eq 4000
