@@ -497,6 +497,35 @@ test "a cancel in a loop waits to hear that the others haven't finished" with sc
   ])
 }
 
+test "a fleet finishes though it's listed below the sites that use it" with scenarios {
+  input = """
+    service a
+    service b
+    workflow net0 on a
+      create network lan0 on a
+      wait 600000
+    workflow net1 on a
+      create network lan1 on a
+      wait 600100
+    workflow net2 on a
+      create network lan2 on a
+      wait 600200
+    workflow site0 on a
+      create app x0 on a using r0
+    workflow site1 on a
+      create app x1 on a using r1
+    workflow site2 on a
+      create app x2 on a using r2
+    workflow fleet on b
+      create server r0 on b using lan0
+      create server r1 on b using lan1
+      create server r2 on b using lan2
+    """
+
+  names: List<Str> = ["net0", "net1", "net2", "site0", "site1", "site2", "fleet"]
+  expect_report("--runs 1000", input, same_every_time(names.map(name => (name, Outcome.finished))))
+}
+
 test "a cancel in an outage rescues or unwinds dependents as usual" with scenarios {
   input = """
     service net

@@ -1,0 +1,52 @@
+#!/bin/sh
+# Runs scripts in which one workflow is tied to 2,000 others through the built program, $PROGRAM, with
+# the default faults. Each takes under a second, and would take minutes if all 2,000 were promised
+# its list of them.
+set -eu
+
+# `fleet` has a server on each of the networks, and each site is on one of the servers.
+fleet() {
+  awk -v order="$1" -v n=2000 'BEGIN {
+    print "service a\nservice b"
+    for (part = 1; part <= 3; part++) {
+      kind = substr(order, part, 1)
+      if (kind == "f") print "workflow fleet on b"
+      for (i = 0; i < n; i++) {
+        if (kind == "n") print "workflow net" i " on a\ncreate network lan" i " on a\nwait " 600000 + 100 * i
+        if (kind == "s") print "workflow site" i " on a\ncreate app x" i " on a using r" i
+        if (kind == "f") print "create server r" i " on b using lan" i
+      }
+    }
+  }'
+}
+
+# The servers are on the hub's network, and its balancer is on them. It's listed before server `place`.
+hub() {
+  awk -v name="$1" -v place="$2" -v n=2000 'BEGIN {
+    print "service a\nservice b"
+    for (i = 0; i <= n; i++) {
+      if (i == place) {
+        printf "workflow %s on a\ncreate network lan on a\ncreate balancer lb on a using", name
+        for (j = 0; j < n; j++) printf " r" j
+        print ""
+      }
+      if (i < n) print "workflow w" i " on b\ncreate server r" i " on b using lan"
+    }
+  }'
+}
+
+expect_count() {
+  timeout 20 "$PROGRAM" - > out || { echo "$1: exit code $?"; exit 1; }
+  count=$(grep -c "$2" out) || true
+  test "$count" -eq "$3" || { echo "$1: expected $3 of '$2', but got $count"; exit 1; }
+}
+
+for order in nsf nfs snf sfn fns fsn; do
+  fleet "$order" | expect_count "fleet in the order $order" ' finished$' 4001
+done
+
+for name in hub x; do
+  for place in 0 1000 2000; do
+    hub "$name" "$place" | expect_count "$name at $place" ' finished$' 2001
+  done
+done
