@@ -1,0 +1,80 @@
+// Counts the work of finishing, in random shapes of a few hundred workflows. Whatever their names
+// and their order, it has to be in proportion to the script.
+import random
+import ./plan { Plan, ServiceId }
+import ./protocol { Effects, Message }
+import ./script
+import ./service { Service }
+
+const width = 100
+
+// Workflows in tiers, each of one or of `width`, where each tier uses the one before. In a loop,
+// the first also uses the last. Two wide tiers are joined one to one. The first tier is slow.
+fn script_of_tiers(edit rng: random.Rng) -> Text {
+  sizes = List.filled_by(rng.between(2, 5), _ => if rng.chance(0.5) { 1 } else { width })
+  is_loop = rng.chance(0.7)
+  var parts = List<Text>()
+  for tier, size in sizes {
+    prefix = "{rng.below(1000)}t{tier}"
+    below = (tier - 1).floor_mod(sizes.size)
+    for at in 0..size {
+      used = List
+        .filled_by(sizes[below], other => other)
+        .filter(other => { size != sizes[below] or other == at })
+
+      var part = "workflow {prefix}w{at} on s\ncreate disk{tier} d{tier}_{at} on s\n"
+      if tier > 0 or is_loop {
+        names = used.map(other => "d{below}_{other}")
+        part += "create job j{tier}_{at} on s using {names.join(" ")}\n"
+      }
+
+      if tier == 0 { part += "wait {1000 + at}\n" }
+      parts.push(part)
+    }
+  }
+
+  if rng.chance(0.5) { rng.shuffle(edit parts) } else if rng.chance(0.5) { parts.reverse() }
+  "service s\n{parts.join("")}"
+}
+
+// A promise counts for each workflow that it names, since its holder has to go through them.
+fn cost_of(message: Message) -> Int {
+  match message {
+    :to_workflow(_, :for_step(_, _) | :wake | :cancel) | :to_host(_, _) => 0
+    :to_workflow(_, :promise(promise)) => 1 + promise.relies_on.size
+    :to_workflow(_, _) => 1
+  }
+}
+
+// Messages arrive in order, and reminders when all else is quiet. The clock stands still.
+fn cost_of_finishing(plan: Plan) -> Int {
+  var effects = Effects {}, cost = 0, finished = 0
+  var service = Service.start(plan, ServiceId(0), edit effects)
+  loop {
+    for message in replace(edit effects.messages, []) {
+      cost += cost_of(message)
+      service.handle(plan, message, now: 0, edit effects)
+    }
+
+    if not effects.messages.is_empty() { continue }
+    soonest = effects.reminders.find_min_by(((delay, _)) => delay) else break
+    effects.messages.push(effects.reminders.remove(soonest).1)
+  }
+
+  for event in effects.events {
+    if event is :finished(_) { finished += 1 }
+  }
+
+  expect finished == plan.workflows.size
+  cost
+}
+
+fn expect_cheap(text: Str) {
+  plan = script.parse(text)
+  expect cost_of_finishing(plan) <= 15 * plan.resources.sum(resource => resource.needs.size)
+}
+
+test "finishing costs in proportion to the script, whatever its names and order" (seed: Int) {
+  var rng = random.new(seed)
+  for _ in 0..5 { expect_cheap(script_of_tiers(edit rng)) }
+}
