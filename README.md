@@ -70,8 +70,9 @@ If their service is down, its unwinding waits, and `--trace` says that it "holds
 in the script, or a rescue onto another workflow's resource. **A workflow whose cancel is held keeps its places
 until it's unwound,** so another's rescue may find them taken.
 
-In a script with any cancel, a workflow finishes only after all that it rests on have, apart from those in a
-loop with it, in whatever order the script lists them. So it also waits for their services.
+A workflow finishes only after those that it rests on have, in whatever order the script lists them, so it also
+waits for their services. The exception is a loop: once one member has finished, none can be unwound, and
+the rest of the loop and those above it needn't wait for every member.
 
 ## Substitutes
 A resource is *sound* if it exists, and neither it nor anything that it now rests on, directly or through

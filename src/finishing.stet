@@ -3,20 +3,16 @@
 import graph
 import ./plan { Plan, WorkflowId }
 
-// With no cancel to heed, the script's order will do. Otherwise the earliest to be canceled ranks
-// first, so that in a loop it's the one that decides. Those with no cancel come before those that
-// they rely on, which spares promises.
+// The earliest to be canceled ranks first, so that in a loop it's the one that decides. Those with
+// no cancel come before those that they rely on, which spares promises.
 pub fn assign_ranks(edit plan: Plan) {
   var order = List.filled_by(plan.workflows.size, at => WorkflowId(at))
-  plan.has_cancels = plan.workflows.any(workflow => not workflow.cancel_times.is_empty())
-  if plan.has_cancels {
-    order.sort_by(id => id.name[..])
-    assign_layers(edit plan, order)
-    order.sort_by(id => match id.cancel_times.min() {
-      some(time) => (Int(time), 0)
-      none => (Int.max_value(), -id.layer)
-    })
-  }
+  order.sort_by(id => id.name[..])
+  assign_layers(edit plan, order)
+  order.sort_by(id => match id.cancel_times.min() {
+    some(time) => (Int(time), 0)
+    none => (Int.max_value(), -id.layer)
+  })
 
   for rank, id in order { plan.workflows[id].rank = rank }
 }

@@ -19,8 +19,8 @@ fn ranking(cancels: Str) -> Text {
   plan.workflows.sorted_by(each => each.rank).map(each => each.name).join(" ")
 }
 
-test "with no cancel, workflows rank in the script's order" {
-  expect ranking("") == "network right left site"
+test "with no cancel, workflows rank before those that they rely on, and then by name" {
+  expect ranking("") == "site left right network"
 }
 
 test "the earliest to be canceled ranks first, and the rest before those that they rely on" {

@@ -16,7 +16,6 @@ pub data Plan {
   resources: List<ResourcePlan> = [],
   outages: List<Outage> = [],
   hosts_by_kind: Map<Text, List<ServiceId>> = Map(),
-  has_cancels: Bool = false,
 }
 
 pub data ServicePlan { name: Text }
@@ -27,7 +26,7 @@ pub data WorkflowPlan {
   steps: List<Step> = [],
   cancel_times: List<Millis> = [],
   rank: Int = 0,   // Until it finishes, it only gives its promise to those of a lower rank.
-  layer: Int = 0,  // If the plan has cancels, it's above those whose resources it names, bar loops.
+  layer: Int = 0,  // It's above those whose resources it names, bar loops.
 }
 
 pub type Step = create(ResourceId) | wait(Millis) | give_up

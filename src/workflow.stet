@@ -313,7 +313,7 @@ pub fn Workflow.handle(edit self, plan: Plan, notice: Notice, now: Time, edit ef
       match @stage {
         :running => panic("a workflow asks for no promise until its steps are done")
         :waiting => @gather(plan, promise, edit effects)
-        :finished | :unwinding | :unwound => @account_for(plan, promise, edit effects)
+        :finished | :unwinding | :unwound => @account_for(promise, edit effects)
       }
     }
   }
@@ -430,7 +430,7 @@ fn Workflow.unwind(edit self, plan: Plan, cause: Cause, edit effects: Effects) {
   @stage = :unwinding
   effects.report(:unwinding(@id, cause))
   for _, edit step in @steps { step.undo(plan, edit effects) }
-  for _, promise in @promises.latest { @account_for(plan, promise, edit effects) }
+  for _, promise in @promises.latest { @account_for(promise, edit effects) }
   @end_if_undone(edit effects)
 }
 
@@ -567,7 +567,7 @@ fn Workflow.advance(edit self, plan: Plan, edit effects: Effects) {
 
   if @is_being_canceled() { return }
   if @cancel != :too_late { @share_progress(plan, edit effects) }
-  if not @promises.is_complete() or @awaits_newer_promise(plan) { return }
+  if not @promises.is_complete() or @awaits_newer_promise() { return }
 
   @stage = :finished
   effects.report(:finished(@id))
@@ -577,7 +577,7 @@ fn Workflow.advance(edit self, plan: Plan, edit effects: Effects) {
   }
 
   for follower in copy @followers { @tell(plan, follower, edit effects) }
-  for _, promise in @promises.latest { @account_for(plan, promise, edit effects) }
+  for _, promise in @promises.latest { @account_for(promise, edit effects) }
 
   for resource, _ in @steps {
     if plan.resources[resource].may_be_too_high() {
@@ -586,15 +586,13 @@ fn Workflow.advance(edit self, plan: Plan, edit effects: Effects) {
   }
 }
 
-// Finishing on the word of one that's yet to finish makes it too late to cancel that one. So in a
-// script with cancels, it's only done in a loop, where somebody has to go first.
-fn Workflow.awaits_newer_promise(self, plan: Plan) -> Bool {
-  plan.has_cancels and @cancel != :too_late and @promises.has_outdated()
-}
+// Finishing on the word of one that's yet to finish makes it too late to cancel that one. So it's
+// only done in a loop, where somebody has to go first.
+fn Workflow.awaits_newer_promise(self) -> Bool { @cancel != :too_late and @promises.has_outdated() }
 
 // Once its own end is decided, tells the maker of a promise whether that can still be canceled.
-fn Workflow.account_for(self, plan: Plan, promise: Promise, edit effects: Effects) {
-  if not plan.has_cancels or promise.from == @id or promise.relies_on.is_empty() { return }
+fn Workflow.account_for(self, promise: Promise, edit effects: Effects) {
+  if promise.from == @id or promise.relies_on.is_empty() { return }
   is_relied_on = @stage == :finished and @promises.group.has(promise.from)
   effects.notify(promise.from, if is_relied_on { :relied_on } else { :let_go(@id) })
 }
@@ -628,10 +626,10 @@ fn Workflow.share_progress(edit self, plan: Plan, edit effects: Effects) {
   // A new promise sets off more of them, so the old one stays unless it names a workflow that no
   // longer matters, and so may never finish, or the askers may be waiting for a newer one.
   is_still_good = @shared is some(shared) and shared.relies_on.all(other => {
-    @promises.group.has(other) and not (plan.has_cancels and @promises.has_finished(other))
+    @promises.group.has(other) and not @promises.has_finished(other)
   })
 
-  if is_still_good or @awaits_newer_promise(plan) { return }
+  if is_still_good or @awaits_newer_promise() { return }
 
   @shared = @new_promise(@promises.missing.keys())
   for asker in copy @askers { @tell(plan, asker, edit effects) }
