@@ -526,6 +526,28 @@ test "a fleet finishes though it's listed below the sites that use it" with scen
   expect_report("--runs 1000", input, same_every_time(names.map(name => (name, Outcome.finished))))
 }
 
+test "late cancels leave a hub and its servers finished" with scenarios {
+  input = """
+    service a
+    service b
+    workflow hub on a
+      create network lan on a
+      create balancer lb on a using r0 r1 r2
+    workflow w0 on b
+      create server r0 on b using lan
+    workflow w1 on b
+      create server r1 on b using lan
+    workflow w2 on b
+      create server r2 on b using lan
+    cancel w0 at 600000
+    cancel w1 at 600000
+    cancel w2 at 600000
+    """
+
+  names: List<Str> = ["hub", "w0", "w1", "w2"]
+  expect_report("--runs 1000", input, same_every_time(names.map(name => (name, Outcome.finished))))
+}
+
 test "a cancel in an outage rescues or unwinds dependents as usual" with scenarios {
   input = """
     service net

@@ -50,3 +50,20 @@ for name in hub x; do
     hub "$name" "$place" | expect_count "$name at $place" ' finished$' 2001
   done
 done
+
+# Cancels every `step`th server's workflow, at times that are scattered over `spread` ms.
+cancels() {
+  awk -v step="$1" -v spread="$2" -v n=2000 'BEGIN {
+    for (i = 0; i < n; i += step) print "cancel w" i " at " 600000 + (i * 7919) % spread
+  }'
+}
+
+for spread in 1 100000; do
+  { hub hub 0; cancels 1 $spread; } | expect_count "late cancels over $spread ms" 'too late' 2000
+  { hub hub 0; cancels 2 $spread; echo "cancel hub at 650000"; } |
+    expect_count "some late cancels over $spread ms" 'too late' 1001
+
+  # The last server's workflow is slow, so these come in time.
+  { hub hub 0; echo "wait 9000000"; cancels 1 $spread; } |
+    expect_count "cancels over $spread ms" ' unwound ' 2001
+done
