@@ -78,3 +78,18 @@ test "finishing costs in proportion to the script, whatever its names and order"
   var rng = random.new(seed)
   for _ in 0..5 { expect_cheap(script_of_tiers(edit rng)) }
 }
+
+test "finishing costs in proportion to the script, whichever workflows have cancels" (seed: Int) {
+  var rng = random.new(seed)
+  for _ in 0..5 {
+    var text = script_of_tiers(edit rng)
+    (share, spread) = (F64(rng.between(1, 3)) / 3.0, if rng.chance(0.5) { 1 } else { 1000 })
+    for workflow in script.parse(text).workflows {
+      if rng.chance(share) {
+        text += "cancel {workflow.name} at {9000 + rng.below(spread)}\n"
+      }
+    }
+
+    expect_cheap(text)
+  }
+}
