@@ -258,3 +258,24 @@ test "a workflow in a loop may be canceled at any point of its rescue" {
 
   expect endings(workflows, has_prompt_steps: true) == ["FFF", "FUU", "UFF", "UUU"]
 }
+
+// `switch` ranks last, so it holds `right` back, unless `left` is unwound and replaced.
+test "a hub and the workflows around it end well, whichever are canceled" {
+  set_time_limit(120s)
+  has_spare = each(false, true)
+  workflows = """
+    workflow switch on s
+    create network lan on s
+    create balancer front on s using web mail
+    workflow left on t
+    create server web on t using lan
+    workflow right on t
+    create server mail on t using lan
+    cancel left at 0
+    cancel right at 0
+    {if has_spare { "existing server spare on s" } else { "cancel switch at 0" }}
+    """
+
+  expect endings(workflows, has_prompt_steps: true).join(" ")
+    == if has_spare { "FFF FFU FUF UUU" } else { "FFF UUU" }
+}

@@ -7,6 +7,7 @@
 // same way, a group that lacks some promises can only fail through the members that it lacks.
 //
 // A cancel may also unwind the maker of a promise, but only once every holder has let go of it.
+import graph
 import ./plan { WorkflowId }
 
 // A workflow promises again, with a higher version, whenever what it relies on has changed. The
@@ -107,20 +108,38 @@ pub fn Promises.is_complete(self) -> Bool {
   @missing.is_empty()
 }
 
-// Only a workflow that has finished tells others that it relies on nobody.
+// Only a workflow that has finished, or that a finished one rests on, tells others that it relies
+// on nobody.
 pub fn Promises.has_finished(self, other: WorkflowId) -> Bool {
   @latest.get(other) is some(promise) and promise.relies_on.is_empty()
 }
 
-// Whether another member's promise names one that has since finished. A promise only names those of
-// a lower rank than its maker. So in a complete group where none is outdated, every member that's
-// yet to finish leads back to the owner, and is in a loop with it.
+// Those that the owner's own promise names, and that are yet to finish.
+pub fn Promises.unfinished_bases(self) -> List<WorkflowId> {
+  @latest[@owner].relies_on.filter(other => other != @owner and not @has_finished(other))
+}
+
+// Whether another member's promise names one that has since finished. It may then stand for some
+// that are in no loop any more.
 pub fn Promises.has_outdated(self) -> Bool {
   @group.any(member => {
     member != @owner
       and @latest.get(member) is some(promise)
       and promise.relies_on.any(other => @has_finished(other))
   })
+}
+
+// Whether a member that's yet to finish leads neither back to the owner nor to one that's missing,
+// and so can't be in a loop with the owner.
+pub fn Promises.has_dead_end(self) -> Bool {
+  var named_by = Map<WorkflowId, List<WorkflowId>>()
+  for member in @group {
+    promise = @latest.get(member) else continue
+    for other in promise.relies_on { named_by.get_or_insert(other, []).push(member) }
+  }
+
+  may_lead_back = graph.reachable(@missing.keys() + [@owner], each => named_by.get(each) else [])
+  @group.any(member => not may_lead_back.has(member) and not @has_finished(member))
 }
 
 // Returns the workflows whose promises this one shows to be missing.

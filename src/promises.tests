@@ -37,6 +37,19 @@ test "a promise that names a finished workflow is outdated, unless it's the owne
   expect promises.is_complete() and not promises.has_outdated()
 }
 
+test "a member is a dead end if it leads neither to the owner nor to one that's missing" {
+  var promises = Promises.new(a)
+  _ = promises.record(first(a, [a, b]))
+  _ = promises.record(first(b, [c]))
+  expect not promises.has_dead_end()
+  _ = promises.record(first(c, [b]))
+  expect promises.is_complete() and promises.has_dead_end()
+  _ = promises.record(numbered(2, c, [a, b]))
+  expect not promises.has_dead_end() and promises.unfinished_bases() == [b]
+  _ = promises.record(numbered(2, b, []))
+  expect not promises.has_dead_end() and promises.unfinished_bases() == []
+}
+
 type Few = Int where 0 <= it <= 3
 
 test "the group is complete just when all that the newest promises lead to have promised" (

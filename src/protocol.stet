@@ -56,6 +56,7 @@ pub type Notice =
   | wake
   | cancel
   | ask_promise(asker: WorkflowId, may_span_layers: Bool)
+  | held_back(by: WorkflowId)  // It won't get the promise that it asked for yet.
   | detour  // One that it asked, or something beneath that, was rescued onto a higher layer.
   | follow(follower: WorkflowId)  // answered by a promise, but only once it has finished
   | promise(Promise)

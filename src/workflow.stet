@@ -21,6 +21,9 @@ type Cancel =
   | deferred  // The same, and the cancel's own message has come, which is owed an answer.
   | too_late  // A finished workflow rests on it.
 
+// What one that has asked for the workflow's promise has been told.
+type Answer = nothing | held_back | promised
+
 pub type Workflow {
   id: WorkflowId,
   steps: Map<ResourceId, StepState>,
@@ -32,11 +35,12 @@ pub type Workflow {
   version: Int = 0,         // of its latest promise
   shared: Promise? = none,  // the latest that it has given to others
   asked: Set<WorkflowId> = Set(),
-  askers: List<WorkflowId> = [],
+  askers: Map<WorkflowId, Answer> = Map(),
   followers: List<WorkflowId> = [],
   holders: Set<WorkflowId> = Set(),  // if it has a cancel, those that may finish on its promise
   may_span_layers: Bool = false,     // It has taken a detour, or is beneath one that has.
   is_above_detour: Bool = false,     // It has taken a detour, or is above one that has.
+  held_back_by: WorkflowId? = none,  // the last to refuse it a promise that it was missing
 }
   claim every resource, step in @steps { step.resource == resource }
   claim @promises.owner == @id
@@ -284,21 +288,31 @@ pub fn Workflow.handle(edit self, plan: Plan, notice: Notice, now: Time, edit ef
       @cancel = :deferred
       effects.report(:cancel_deferred(@id))
     }
-    :let_go(_) => {}  // `heed_cancel` has dealt with it.
+    :let_go(holder) => @askers.swap_remove(holder)  // `heed_cancel` has done the rest.
     :relied_on => {
       if @stage is not :waiting | :finished { panic("nobody finishes on what could be unwound") }
+      if @cancel == :too_late { return }
       if @cancel == :deferred { effects.report(:canceled_too_late(@id)) }
       @cancel = :too_late
-      if @stage == :waiting { @advance(plan, edit effects) }
+      if @stage == :waiting {
+        @share(plan, [], edit effects)  // Nothing can unwind it now.
+        @advance(plan, edit effects)
+      }
     }
     :ask_promise(asker, may_span_layers) => {
-      @askers.push(asker)
+      if @askers.get(asker) != :promised { @askers[asker] = :nothing }
       if @is_above_detour { effects.notify(asker, :detour) }
       @tell(plan, asker, edit effects)
       if may_span_layers and not @may_span_layers and @stage is :running | :waiting {
         @span_layers(plan, edit effects)
         if @stage == :waiting { @advance(plan, edit effects) }
       }
+    }
+    :held_back(by) => if not @promises.missing.has(by) {
+      @asked.swap_remove(by)  // It won't say so again, unless it's asked again.
+    } else if @stage == :waiting {
+      @held_back_by = by
+      @advance(plan, edit effects)
     }
     :detour => {
       @note_detour(edit effects)
@@ -479,7 +493,7 @@ fn Workflow.may_loop_with(self, plan: Plan, other: WorkflowId) -> Bool {
 fn Workflow.note_detour(edit self, edit effects: Effects) {
   if @is_above_detour { return }
   @is_above_detour = true
-  for asker in @askers { effects.notify(asker, :detour) }
+  for asker, _ in @askers { effects.notify(asker, :detour) }
 }
 
 fn Workflow.span_layers(edit self, plan: Plan, edit effects: Effects) {
@@ -551,9 +565,19 @@ fn Workflow.gather(edit self, plan: Plan, promise: Promise, edit effects: Effect
     @promises.latest.get(@id) == promise
   }
 
-  @ask(plan, @promises.record(promise), edit effects)
+  // While it's held back it can't finish, so it asks only those that it uses itself.
+  was_held_back = @is_held_back()
+  found_missing = @promises.record(promise)
+  if not was_held_back and not @is_held_back() {
+    @ask(plan, found_missing, edit effects)
+  } else if promise.from == @id or not @is_held_back() {
+    @ask(plan, @promises.missing.keys(), edit effects)
+  }
+
   @advance(plan, edit effects)
 }
+
+fn Workflow.is_held_back(self) -> Bool { @held_back_by is some(by) and @promises.missing.has(by) }
 
 fn Workflow.advance(edit self, plan: Plan, edit effects: Effects) {
   require @stage == :waiting
@@ -566,14 +590,18 @@ fn Workflow.advance(edit self, plan: Plan, edit effects: Effects) {
   claim @keeps_cancel(old self) and @accounts_truly(old effects, effects)
 
   if @is_being_canceled() { return }
-  if @cancel != :too_late { @share_progress(plan, edit effects) }
-  if not @promises.is_complete() or @awaits_newer_promise() { return }
+  if not @promises.is_complete() {
+    if @cancel != :too_late { @share_progress(plan, edit effects) }
+    return
+  }
+
+  if @awaits_newer_promise() { return }
 
   @stage = :finished
   effects.report(:finished(@id))
   @shared = @new_promise([])
-  for asker in copy @askers {
-    if asker.rank > @id.rank or @cancel == :too_late { @tell(plan, asker, edit effects) }
+  for asker in @askers.keys() {
+    if asker.rank > @id.rank or @cancel != :too_late { @tell(plan, asker, edit effects) }
   }
 
   for follower in copy @followers { @tell(plan, follower, edit effects) }
@@ -588,7 +616,9 @@ fn Workflow.advance(edit self, plan: Plan, edit effects: Effects) {
 
 // Finishing on the word of one that's yet to finish makes it too late to cancel that one. So it's
 // only done in a loop, where somebody has to go first.
-fn Workflow.awaits_newer_promise(self) -> Bool { @cancel != :too_late and @promises.has_outdated() }
+fn Workflow.awaits_newer_promise(self) -> Bool {
+  @cancel != :too_late and (@promises.has_outdated() or @promises.has_dead_end())
+}
 
 // Once its own end is decided, tells the maker of a promise whether that can still be canceled.
 fn Workflow.account_for(self, promise: Promise, edit effects: Effects) {
@@ -603,6 +633,10 @@ fn Workflow.account_for(self, promise: Promise, edit effects: Effects) {
 // workflow shares nothing until it has heard from all that rank later, and it makes later ones wait
 // until it has finished. That can't deadlock: news passes down from the last workflow of a group to
 // the first, which can then finish, and so on up.
+//
+// One that's held back can't hear from them all, so it promises just what it uses itself, and
+// leaves the rest to the asker. It keeps to that, so that without a rescue its promises only get
+// shorter.
 fn Workflow.share_progress(edit self, plan: Plan, edit effects: Effects) {
   require @stage == :waiting
   claim identical(self, Workflow {
@@ -619,9 +653,12 @@ fn Workflow.share_progress(edit self, plan: Plan, edit effects: Effects) {
   claim @promises_soundly(old @shared, old effects, effects)
   claim @keeps_cancel(old self) and @accounts_truly(old effects, effects)
 
-  if not @promises.missing.all(other => other.rank < @id.rank and @may_loop_with(plan, other)) {
-    return
-  }
+  is_plain = @held_back_by is not none
+  is_ready = @promises.missing.all(other => {
+    (is_plain or other.rank < @id.rank) and @may_loop_with(plan, other)
+  })
+
+  if not is_ready { return }
 
   // A new promise sets off more of them, so the old one stays unless it names a workflow that no
   // longer matters, and so may never finish, or the askers may be waiting for a newer one.
@@ -631,8 +668,20 @@ fn Workflow.share_progress(edit self, plan: Plan, edit effects: Effects) {
 
   if is_still_good or @awaits_newer_promise() { return }
 
-  @shared = @new_promise(@promises.missing.keys())
-  for asker in copy @askers { @tell(plan, asker, edit effects) }
+  relies_on = if is_plain { @promises.unfinished_bases() } else { @promises.missing.keys() }
+  @share(plan, relies_on.sorted_by(other => other.rank), edit effects)
+}
+
+fn Workflow.share(edit self, plan: Plan, take relies_on: List<WorkflowId>, edit effects: Effects) {
+  @shared = @new_promise(relies_on)
+  for asker in @askers.keys() { @tell(plan, asker, edit effects) }
+}
+
+// A hub's promise would have each of its n askers ask n others. But one that ranks after any of
+// those can't be the first of a loop to finish, so it can do without. It waits until it would be
+// first, or until nothing can unwind the hub. `promise` names the earliest in rank first.
+fn must_hold_back(plan: Plan, promise: Promise, asker: WorkflowId) -> Bool {
+  promise.relies_on.size > 1 and promise.relies_on[0].rank < asker.rank
 }
 
 fn Workflow.tell(edit self, plan: Plan, asker: WorkflowId, edit effects: Effects) {
@@ -646,6 +695,16 @@ fn Workflow.tell(edit self, plan: Plan, asker: WorkflowId, edit effects: Effects
   promise = @shared else return
   if @stage != :finished {
     if asker.rank > @id.rank or @is_being_canceled() { return }
+
+    // One that has had a promise needs every newer one.
+    edit answer = @askers[asker]
+    if answer != :promised and must_hold_back(plan, promise, asker) {
+      if answer == :nothing { effects.notify(asker, :held_back(@id)) }
+      answer = :held_back
+      return
+    }
+
+    answer = :promised
     if @first_cancel is not none { @holders.add(asker) }
   }
 
