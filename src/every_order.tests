@@ -260,22 +260,24 @@ test "a workflow in a loop may be canceled at any point of its rescue" {
 }
 
 // `switch` ranks last, so it holds `right` back, unless `left` is unwound and replaced.
-test "a hub and the workflows around it end well, whichever are canceled" {
-  set_time_limit(120s)
-  has_spare = each(false, true)
-  workflows = """
-    workflow switch on s
-    create network lan on s
-    create balancer front on s using web mail
-    workflow left on t
-    create server web on t using lan
-    workflow right on t
-    create server mail on t using lan
-    cancel left at 0
-    cancel right at 0
-    {if has_spare { "existing server spare on s" } else { "cancel switch at 0" }}
-    """
+const hub = """
+  workflow switch on s
+  create network lan on s
+  create balancer front on s using web mail
+  workflow left on t
+  create server web on t using lan
+  workflow right on t
+  create server mail on t using lan
+  cancel left at 0
+  """
 
-  expect endings(workflows, has_prompt_steps: true).join(" ")
-    == if has_spare { "FFF FFU FUF UUU" } else { "FFF UUU" }
+test "a hub with cancels finishes whole or not at all" {
+  set_time_limit(120s)
+  expect endings("{hub}\ncancel right at 0\ncancel switch at 0", has_prompt_steps: true)
+    == ["FFF", "UUU"]
+}
+
+test "the next around a hub finishes first, if the first is canceled and replaced" {
+  set_time_limit(120s)
+  expect endings("{hub}\nexisting server spare on s", has_prompt_steps: true) == ["FFF", "FUF"]
 }

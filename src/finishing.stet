@@ -14,20 +14,27 @@ pub fn assign_ranks(edit plan: Plan) {
     none => (Int.max_value(), -id.layer)
   })
 
-  for rank, id in order { plan.workflows[id].rank = rank }
+  var firsts = Map<Int, Int>()
+  for rank, id in order {
+    plan.workflows[id].rank = rank
+    plan.workflows[id].first_in_layer = firsts.get_or_insert(id.layer, rank)
+  }
 }
 
 fn assign_layers(edit plan: Plan, workflows: [WorkflowId]) {
   var relies_on = List<(WorkflowId, WorkflowId)>()
   for user in workflows {
-    for resource in plan.workflows[user].created() {
-      for need in resource.needs {
-        if need.owner is some(owner) { relies_on.push((user, owner)) }
-      }
-    }
+    for base in plan.named_owners(user) { relies_on.push((user, base)) }
   }
 
   for layer, members in graph.strongly_connected_components(workflows, relies_on) {
     for id in members { plan.workflows[id].layer = layer }
+  }
+
+  var used = Set<WorkflowId>()
+  for (user, base) in relies_on {
+    if user.layer == base.layer and not used.add(base) {
+      plan.workflows[base].has_many_users = true
+    }
   }
 }

@@ -57,7 +57,7 @@ pub type Notice =
   | cancel
   | ask_promise(asker: WorkflowId, may_span_layers: Bool)
   | held_back(by: WorkflowId)  // It won't get the promise that it asked for yet.
-  | detour  // One that it asked, or something beneath that, was rescued onto a higher layer.
+  | detour  // One beneath it was rescued onto a higher layer, or off a workflow in its own.
   | follow(follower: WorkflowId)  // answered by a promise, but only once it has finished
   | promise(Promise)
   | let_go(holder: WorkflowId)  // It has ended, and nobody has finished on its copy of the promise.

@@ -33,13 +33,13 @@ pub type Workflow {
   cancel: Cancel = :not_due,
   next_step: Size = 0,
   version: Int = 0,         // of its latest promise
-  shared: Promise? = none,  // the latest that it has given to others
+  shared: Promise? = none,  // the latest that it has given to others, with its names by rank
   asked: Set<WorkflowId> = Set(),
   askers: Map<WorkflowId, Answer> = Map(),
   followers: List<WorkflowId> = [],
   holders: Set<WorkflowId> = Set(),  // if it has a cancel, those that may finish on its promise
-  may_span_layers: Bool = false,     // It has taken a detour, or is beneath one that has.
-  is_above_detour: Bool = false,     // It has taken a detour, or is above one that has.
+  may_span_layers: Bool = false,     // It, or one above it, was rescued onto a higher layer.
+  is_above_detour: Bool = false,     // It, or one beneath it, has made a detour.
   held_back_by: WorkflowId? = none,  // the last to refuse it a promise that it was missing
 }
   claim every resource, step in @steps { step.resource == resource }
@@ -315,7 +315,7 @@ pub fn Workflow.handle(edit self, plan: Plan, notice: Notice, now: Time, edit ef
       @advance(plan, edit effects)
     }
     :detour => {
-      @note_detour(edit effects)
+      @note_detour(plan, edit effects)
       if @stage == :waiting { @advance(plan, edit effects) }
     }
     :follow(follower) => {
@@ -474,26 +474,32 @@ fn Workflow.promise(edit self, plan: Plan, edit effects: Effects) {
   claim @has_same_news_as(old self)
 
   owners = @owners_of_held(plan)
-  if owners.any(owner => owner.layer > @id.layer) {
-    @note_detour(edit effects)
-    if not @may_span_layers { @span_layers(plan, edit effects) }
-  }
+  has_gone_up = owners.any(owner => owner.layer > @id.layer)
+  if has_gone_up or @has_left_own_layer(plan, Set.of(owners)) { @note_detour(plan, edit effects) }
+  if has_gone_up and not @may_span_layers { @span_layers(plan, edit effects) }
 
   @gather(plan, @new_promise(owners), edit effects)
 }
 
-// A promise gets in the way of a cancel, and only a loop needs one. So a workflow just follows
-// those that it can't be in a loop with. A loop keeps to one layer, unless a member has taken a
-// detour: a rescue onto a higher layer. The word of that spreads down with the asks, and up with
-// the answers, so that it reaches each of the loop from both sides.
+fn Workflow.has_left_own_layer(self, plan: Plan, owners: Set<WorkflowId>) -> Bool {
+  plan.named_owners(@id).any(named => named.layer == @id.layer and not owners.has(named))
+}
+
+// A promise gets in the way of a cancel, and only a loop needs one. So a workflow just waits for
+// those that it can't be in a loop with. A loop keeps to one layer, unless a rescue has put a
+// member on a higher one. The word of that spreads down with the asks, and up as a `detour`, so
+// that it reaches each of the loop from both sides.
 fn Workflow.may_loop_with(self, plan: Plan, other: WorkflowId) -> Bool {
   other.layer == @id.layer or (@may_span_layers and @is_above_detour)
 }
 
-fn Workflow.note_detour(edit self, edit effects: Effects) {
+fn Workflow.note_detour(edit self, plan: Plan, edit effects: Effects) {
   if @is_above_detour { return }
   @is_above_detour = true
-  for asker, _ in @askers { effects.notify(asker, :detour) }
+  for asker, answer in copy @askers {
+    effects.notify(asker, :detour)
+    if answer == :held_back and @stage == :waiting { @tell(plan, asker, edit effects) }
+  }
 }
 
 fn Workflow.span_layers(edit self, plan: Plan, edit effects: Effects) {
@@ -677,11 +683,13 @@ fn Workflow.share(edit self, plan: Plan, take relies_on: List<WorkflowId>, edit 
   for asker in @askers.keys() { @tell(plan, asker, edit effects) }
 }
 
-// A hub's promise would have each of its n askers ask n others. But one that ranks after any of
-// those can't be the first of a loop to finish, so it can do without. It waits until it would be
-// first, or until nothing can unwind the hub. `promise` names the earliest in rank first.
-fn must_hold_back(plan: Plan, promise: Promise, asker: WorkflowId) -> Bool {
-  promise.relies_on.size > 1 and promise.relies_on[0].rank < asker.rank
+// A hub's promise would have each of its n askers ask n others. But an asker can't be the first of
+// a loop to finish if the hub rests on one of a lower rank, so it can do without. That goes for
+// those that the promise names, and until a detour, for the whole of the hub's layer.
+fn Workflow.must_hold_back(self, plan: Plan, promise: Promise, asker: WorkflowId) -> Bool {
+  earliest = promise.relies_on.first() else return false
+  (promise.relies_on.size > 1 or @id.has_many_users)
+    and (earliest.rank < asker.rank or (not @is_above_detour and @id.first_in_layer < asker.rank))
 }
 
 fn Workflow.tell(edit self, plan: Plan, asker: WorkflowId, edit effects: Effects) {
@@ -697,14 +705,14 @@ fn Workflow.tell(edit self, plan: Plan, asker: WorkflowId, edit effects: Effects
     if asker.rank > @id.rank or @is_being_canceled() { return }
 
     // One that has had a promise needs every newer one.
-    edit answer = @askers[asker]
-    if answer != :promised and must_hold_back(plan, promise, asker) {
+    answer = @askers[asker]
+    if answer != :promised and @must_hold_back(plan, promise, asker) {
       if answer == :nothing { effects.notify(asker, :held_back(@id)) }
-      answer = :held_back
+      @askers[asker] = :held_back
       return
     }
 
-    answer = :promised
+    @askers[asker] = :promised
     if @first_cancel is not none { @holders.add(asker) }
   }
 
