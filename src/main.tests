@@ -867,6 +867,18 @@ test "a lower resource stands in while it's being rescued itself" with scenarios
 
 // With some seeds, `upper` crashes before it hears that `top` has left `mid`. Then `low` moves onto
 // `top`, which can only go once `low` has, and `low` only once nothing holds `mid`.
+test "a chain in which every second workflow fails is unwound whole" with scenarios {
+  var input = "service s0\nservice s1\nservice s2\n"
+  for at in reverse 0..6 {
+    input += "workflow w{at} on s{at % 3}\ncreate server r{at} on s{(at + 1) % 3}"
+    if at > 0 { input += " using r{at - 1}" }
+    input += if at % 2 == 0 { "\nwait 100000000\nfail\n" } else { "\n" }
+  }
+
+  names: List<Str> = ["w5", "w4", "w3", "w2", "w1", "w0"]
+  expect_report("--runs 1000", input, same_every_time(names.map(name => (name, Outcome.unwound))))
+}
+
 // `mid` is rescued at about 1000 ms, and `backup` then builds on it. `main` is withdrawn much
 // later.
 fn expect_rescue_by_backup(options: Str, backup_steps: Str, rest: Str) {

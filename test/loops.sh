@@ -14,7 +14,7 @@ generate() {
       using = " using r" (shape == "star" || (shape == "tower" && i > n / 2) ? 0 : i - 1)
       if (i == 0 || (shape == "tower" && i == 1)) using = ""
       print "create proxy r" i " on s" (i + 1) % 3 using
-      if (i == 0 || shape == "all") print "wait 100000000\nfail"
+      if (i == 0 || shape == "all" || (shape == "alternate" && i % 2 == 0)) print "wait 100000000\nfail"
       else if (using == "") print "wait 200000000"
     }
     print last
@@ -38,3 +38,8 @@ expect_count tower "" rescued 4999
 
 # Each workflow of a chain fails just after its search has begun, which has to end that search.
 expect_count all "" unwound 10000
+
+# Every second one fails. The packets stand in for the memory, since each message is journaled.
+expect_count alternate "" unwound 10000
+packets=$(awk '/ packets sent/ { gsub(",", "", $1); print $1 }' out)
+test "$packets" -lt 1000000 || { echo "alternate: $packets packets"; exit 1; }
