@@ -1,10 +1,11 @@
-// Counts the work of finishing, in random shapes of a few hundred workflows. Whatever their names
-// and their order, it has to be in proportion to the script.
+// Counts the work that a run takes, in random shapes of up to a thousand workflows. It has to be in
+// proportion to the script.
 import random
 import ./plan { Plan, ServiceId }
 import ./protocol { Effects, Message }
 import ./script
 import ./service { Service }
+import ./simulation { Faults }
 
 const width = 100
 
@@ -92,4 +93,21 @@ test "finishing costs in proportion to the script, whichever workflows have canc
 
     expect_cheap(text)
   }
+}
+
+// A chain is listed from the top down, so that each search is first offered all that's above its
+// user.
+test "unwinding a chain costs in proportion to it, whichever of its workflows fail" (seed: Int) {
+  var rng = random.new(seed)
+  (length, share) = (2000, F64(rng.between(1, 7)) / 10.0)
+  var text = "service s0\nservice s1\nservice s2\n"
+  for at in reverse 1..length {
+    text += "workflow w{at} on s{rng.below(3)}\n"
+    text += "create proxy r{at} on s{rng.below(3)} using r{at - 1}\n"
+    if rng.chance(share) { text += "wait {1000000 + rng.below(200)}\nfail\n" }
+  }
+
+  plan = script.parse(text + "workflow w0 on s0\ncreate proxy r0 on s0\nwait 1000000\nfail")
+  run = simulation.simulate_plan(plan, Faults { max_delay: 20, loss: 10 }, rng.below(1000))
+  expect run.breach is none and run.traffic.sent <= 60 * length
 }
