@@ -80,19 +80,23 @@ pub fn Footings.review(
   is_sound
 }
 
+// Returns the standing. The user's host may believe that, since it will hear if a warning is
+// lifted.
 pub fn Footings.warn_if_unsound(
   edit self,
   plan: Plan,
   resource: ResourceId,
   user: ResourceId,
   edit effects: Effects,
-) {
+) -> ignorable Standing {
   claim effects.only_confers(old effects)
 
   standing = @standing_of(resource)
   if not standing.is_sound and @warned.get_or_insert(resource, Set()).add(user.host) {
     effects.ask_host(plan, user, :news(resource, standing))
   }
+
+  standing
 }
 
 fn Footings.has_sound_bases(self, resource: ResourceId) -> Bool {

@@ -11,6 +11,7 @@ pub type Host {
   early_users: Map<ResourceId, List<ResourceId>> = Map(),  // those who wait for a planned resource
   permanent: Set<ResourceId> = Set(),  // those whose workflows have said that they've finished
   footings: Footings = Footings.new(),
+  unannounced: List<ResourceId> = [],  // those that have closed since the last `announce_closures`
   vetting: Vetting = Vetting.new(),
 }
   claim every method {
@@ -18,6 +19,8 @@ pub type Host {
       @resources.has(id) and stays_withdrawn(before, @resources[id])
     }
   }
+
+const few_closures = 16
 
 // How far a search has got on this host. Those that are vetted come in the script's order, so it
 // goes on `after` the last of them.
@@ -315,6 +318,7 @@ pub fn Host.handle(edit self, plan: Plan, request: Request, edit effects: Effect
     }
     // A step that's being undone needs no answer, so its search ends here.
     :vet(offer) => if @resources[offer.need.user].stage is :planned | :open {
+      @footings.hear(offer.candidate, offer.standing)
       @vetting.begin(plan, offer, edit effects)
     }
     :vetted(offer, is_fit) => @conclude(plan, offer, is_fit, edit effects)
@@ -396,7 +400,9 @@ fn Host.search(edit self, plan: Plan, begun: Search, edit effects: Effects) {
 
   if @must_vet(plan, candidate, need) {
     is_full = @resources[candidate].is_full()
-    effects.ask_host(plan, need.user, :vet(Offer { need, candidate, is_full, first_full }))
+    standing = @footings.warn_if_unsound(plan, candidate, need.user, edit effects)
+    offer = Offer { need, candidate, standing, is_full, first_full }
+    effects.ask_host(plan, need.user, :vet(offer))
   } else {
     @lend(plan, candidate, need, edit effects)
   }
@@ -480,11 +486,23 @@ fn Host.answer_survey(
     :soundness => if @footings.review(plan, resource, @resources[resource], edit effects) {
       bases
     } else {
+      @announce_closures(plan, edit effects)
       none
     }
     :loops => {
       (bases + @vetting.let_past(resource)).filter(base => base.height.0 == resource.height.0)
     }
+  }
+}
+
+// Surveys find closed resources one at a time, while every search waits its turn at each. That does
+// for a few. Where there are more, the first survey that fails sets off the news of them all.
+fn Host.announce_closures(edit self, plan: Plan, edit effects: Effects) {
+  claim effects.only_confers(old effects)
+
+  if @unannounced.size <= few_closures { return }
+  for closed in replace(edit @unannounced, []) {
+    @footings.review(plan, closed, @resources[closed], edit effects)
   }
 }
 
@@ -539,6 +557,7 @@ fn Host.undo(edit self, plan: Plan, resource: ResourceId, edit effects: Effects)
   }
 
   effects.report(:closed(resource))
+  @unannounced.push(resource)
   for user in @resources[resource].users { effects.reply(plan, user, :evicted(resource)) }
   @remove_if_unused(plan, resource, edit effects)
 }

@@ -144,6 +144,21 @@ test "a new user's host is warned too, and hears of the rescue even if that has 
   expect effects.messages.has(:to_host(ServiceId(1), news("low", is_sound: true, version: 2)))
 }
 
+test "a move onto what isn't sound sends no all-clear, even if it overtakes the warning" {
+  var host = host_of_proxies()
+  _ = host.tells(news("root", is_sound: false, version: 1))
+  (need, candidate) = (Need { user: proxy("low"), named: proxy("root") }, proxy("ground"))
+  _ = host.tells(:vet(Offer {
+    need,
+    candidate,
+    standing: Standing { is_sound: false, version: 1 },
+  }))
+
+  expect host.tells(rescue_of_low()) == []
+  expect host.tells(news("ground", is_sound: true, version: 2))
+    == [news("low", is_sound: true, version: 2)]
+}
+
 test "nothing is vetted for a resource that has been withdrawn" {
   var host = host_of_proxies()
   need = Need { user: proxy("front"), named: proxy("other") }

@@ -9,9 +9,14 @@ pub data Need { user: ResourceId, named: ResourceId }
 
 // A substitute that its host would lend, if the user's host finds it fit. One that's full is never
 // lent, and is only vetted so that a reason doesn't blame lack of room where more wouldn't help.
+//
+// Its standing comes with it, so that a move can't overtake a warning. The user would then seem
+// sound for a moment, and that news and its correction would each pass up through all that's above
+// it.
 pub data Offer {
   need: Need,
   candidate: ResourceId,
+  standing: Standing = Standing { is_sound: true, version: 0 },
   is_full: Bool = false,
   first_full: ResourceId? = none,  // the first that this host has passed over for lack of room
 }
