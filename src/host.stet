@@ -329,7 +329,7 @@ pub fn Host.handle(edit self, plan: Plan, request: Request, edit effects: Effect
     :bases(survey, answer) => @vetting.record(plan, survey, answer, edit effects)
     :news(base, standing) => {
       @footings.hear(base, standing)
-      for user in @footings.resting_on(base) { @review_if_open(plan, user, edit effects) }
+      @review_users(plan, base, edit effects)
     }
   }
 }
@@ -469,6 +469,12 @@ fn Host.seems_sound(self, resource: ResourceId) -> Bool {
 fn Host.review_if_open(edit self, plan: Plan, resource: ResourceId, edit effects: Effects) {
   record = @resources[resource]
   if record.stage == :open { @footings.review(plan, resource, record, edit effects) }
+}
+
+fn Host.review_users(edit self, plan: Plan, base: ResourceId, edit effects: Effects) {
+  claim effects.only_confers(old effects)
+
+  for user in @footings.resting_on(base) { @review_if_open(plan, user, edit effects) }
 }
 
 // Where a survey has to look next. It can leave out what never changes, and a loop of resources

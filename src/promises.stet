@@ -51,9 +51,17 @@ spec fn fails_before(failures: Failures, workflow: WorkflowId, time: Int) -> Boo
 
 // Whether the owner can safely make this promise, on the strength of those that it has gathered.
 pub spec fn Promises.backs(self, summary: Promise) -> Bool {
-  summary.from == @owner
-    and not @missing.has(@owner)
-    and every other in @missing { summary.relies_on.has(other) }
+  summary.from == @owner and (@names_all_missing(summary) or @names_own_bases(summary))
+}
+
+spec fn Promises.names_all_missing(self, summary: Promise) -> Bool {
+  not @missing.has(@owner) and every other in @missing { summary.relies_on.has(other) }
+}
+
+spec fn Promises.names_own_bases(self, summary: Promise) -> Bool {
+  @latest.get(@owner) is some(own) and every other in own.relies_on {
+    other == @owner or @has_finished(other) or summary.relies_on.has(other)
+  }
 }
 
 // Such a promise is kept whenever those that were gathered are.
@@ -61,7 +69,7 @@ pub proof fn summary_is_kept(promises: Promises, summary: Promise, failures: Fai
   require promises.backs(summary), every _, each in promises.latest { each.is_kept(failures) }
   claim summary.is_kept(failures)
 
-  if failures.get(promises.owner) is some(time) {
+  if promises.names_all_missing(summary) and failures.get(promises.owner) is some(time) {
     failure_comes_from_missing(promises, failures, promises.owner, time)
   }
 }

@@ -81,18 +81,25 @@ spec fn owner_of(plan: Plan, resource: ResourceId) -> WorkflowId? {
   plan.resources.get(Int(resource))?.owner
 }
 
+// Whether the promise is backed by those that it has gathered, or by word that a finished workflow
+// rests on it.
+spec fn Workflow.may_promise(self, promise: Promise) -> Bool {
+  @promises.backs(promise)
+    or (@cancel == :too_late and promise.from == @id and promise.relies_on.is_empty())
+}
+
 // Whether it shares, and has sent since `earlier`, no promise but the one that it had `shared`, and
-// summaries that are backed by those that it has gathered.
+// those that it may make.
 spec fn Workflow.promises_soundly(
   self,
   shared: Promise?,
   earlier: Effects,
   effects: Effects,
 ) -> Bool {
-  (@shared == shared or (@shared is some(summary) and @promises.backs(summary)))
+  (@shared == shared or (@shared is some(summary) and @may_promise(summary)))
     and every message in effects.messages {
       if message is :to_workflow(_, :promise(promise)) {
-        earlier.messages.has(message) or promise == shared or @promises.backs(promise)
+        earlier.messages.has(message) or promise == shared or @may_promise(promise)
       }
     }
 }
@@ -494,6 +501,13 @@ fn Workflow.may_loop_with(self, plan: Plan, other: WorkflowId) -> Bool {
 }
 
 fn Workflow.note_detour(edit self, plan: Plan, edit effects: Effects) {
+  claim @keeps_cancel(old self) and @accounts_truly(old effects, effects)
+  claim every message in effects.messages {
+    (old effects.messages).has(message)
+      or message is :to_workflow(_, :detour | :held_back(_))
+      or (message is :to_workflow(_, :promise(sent)) and sent == @shared)
+  }
+
   if @is_above_detour { return }
   @is_above_detour = true
   for asker, answer in copy @askers {
@@ -649,6 +663,7 @@ fn Workflow.share_progress(edit self, plan: Plan, edit effects: Effects) {
     ..old self,
     shared: @shared,
     version: @version,
+    askers: @askers,
     holders: @holders,
   })
 
@@ -679,6 +694,8 @@ fn Workflow.share_progress(edit self, plan: Plan, edit effects: Effects) {
 }
 
 fn Workflow.share(edit self, plan: Plan, take relies_on: List<WorkflowId>, edit effects: Effects) {
+  require @stage == :waiting
+
   @shared = @new_promise(relies_on)
   for asker in @askers.keys() { @tell(plan, asker, edit effects) }
 }
@@ -693,10 +710,11 @@ fn Workflow.must_hold_back(self, plan: Plan, promise: Promise, asker: WorkflowId
 }
 
 fn Workflow.tell(edit self, plan: Plan, asker: WorkflowId, edit effects: Effects) {
-  claim identical(self, Workflow { ..old self, holders: @holders })
+  claim identical(self, Workflow { ..old self, askers: @askers, holders: @holders })
   claim @keeps_cancel(old self) and @accounts_truly(old effects, effects)
   claim every message in effects.messages {
     (old effects.messages).has(message)
+      or message is :to_workflow(_, :held_back(_))
       or (message is :to_workflow(_, :promise(sent)) and sent == @shared)
   }
 
