@@ -22,19 +22,22 @@ pub fn assign_ranks(edit plan: Plan) {
 }
 
 fn assign_layers(edit plan: Plan, workflows: [WorkflowId]) {
-  var relies_on = List<(WorkflowId, WorkflowId)>()
+  var relies_on = Set<(WorkflowId, WorkflowId)>()
   for user in workflows {
-    for base in plan.named_owners(user) { relies_on.push((user, base)) }
+    for resource in plan.workflows[user].created() {
+      for need in resource.needs {
+        if need.owner is some(owner) and owner != user { relies_on.add((user, owner)) }
+      }
+    }
   }
 
-  for layer, members in graph.strongly_connected_components(workflows, relies_on) {
+  for layer, members in graph.strongly_connected_components(workflows, relies_on.keys()) {
     for id in members { plan.workflows[id].layer = layer }
   }
 
-  var used = Set<WorkflowId>()
   for (user, base) in relies_on {
-    if user.layer == base.layer and not used.add(base) {
-      plan.workflows[base].has_many_users = true
-    }
+    if user.layer != base.layer { continue }
+    plan.workflows[user].bases_in_layer.push(base)
+    plan.workflows[base].users_in_layer += 1
   }
 }

@@ -28,7 +28,8 @@ pub data WorkflowPlan {
   rank: Int = 0,  // Until it finishes, it only gives its promise to those of a lower rank.
   layer: Int = 0,  // It's above those whose resources it names, bar loops.
   first_in_layer: Int = 0,  // the lowest rank there
-  has_many_users: Bool = false,  // Several others in its layer name its resources.
+  bases_in_layer: List<WorkflowId> = [],  // the others there whose resources it names
+  users_in_layer: Int = 0,  // how many others there name its resources
 }
 
 pub type Step = create(ResourceId) | wait(Millis) | give_up
@@ -60,19 +61,6 @@ pub data Outage { service: ServiceId, start: Millis, length: Millis }
 
 pub fn WorkflowPlan.created(self) -> List<ResourceId> {
   @steps.filter_map(step => if step is :create(resource) { resource } else { none })
-}
-
-// The other workflows whose resources this one's steps name.
-pub fn Plan.named_owners(self, workflow: WorkflowId) -> Set<WorkflowId> {
-  var owners = Set<WorkflowId>()
-  for step in workflow.steps {
-    :create(resource) = step else continue
-    for need in resource.needs {
-      if need.owner is some(owner) and owner != workflow { owners.add(owner) }
-    }
-  }
-
-  owners
 }
 
 // Whether `user` may be offered `candidate` in place of `named`. One that isn't sound has to be

@@ -31,7 +31,7 @@ pub data Run {
 }
 
 type Action =
-  | arrive(Packet, sent_as: Int)
+  | arrive(Box<Packet>, sent_as: Int)
   | fire(ServiceId, boot: Int, Timer)
   | crash(ServiceId, length: Int)
   | restart(ServiceId)
@@ -167,7 +167,7 @@ fn Simulation.emit(edit self, id: ServiceId, take output: Output) {
 
 fn Simulation.transmit(edit self, take packet: Packet) {
   if packet.from == packet.to {  // This doesn't cross the network.
-    @schedule(@now, :arrive(packet, 0))
+    @schedule(@now, :arrive(Box.of(packet), 0))
     return
   }
 
@@ -187,7 +187,7 @@ fn Simulation.transmit(edit self, take packet: Packet) {
 
 fn Simulation.deliver_later(edit self, take packet: Packet) {
   delay = @rng.between(0, @faults.max_delay)
-  @schedule(@now + delay, :arrive(packet, @run.traffic.sent))
+  @schedule(@now + delay, :arrive(Box.of(packet), @run.traffic.sent))
 }
 
 fn Simulation.crash(edit self, id: ServiceId, length: Int) {

@@ -482,14 +482,14 @@ fn Workflow.promise(edit self, plan: Plan, edit effects: Effects) {
 
   owners = @owners_of_held(plan)
   has_gone_up = owners.any(owner => owner.layer > @id.layer)
-  if has_gone_up or @has_left_own_layer(plan, Set.of(owners)) { @note_detour(plan, edit effects) }
+  if has_gone_up or @has_left_own_layer(plan, owners) { @note_detour(plan, edit effects) }
   if has_gone_up and not @may_span_layers { @span_layers(plan, edit effects) }
 
   @gather(plan, @new_promise(owners), edit effects)
 }
 
-fn Workflow.has_left_own_layer(self, plan: Plan, owners: Set<WorkflowId>) -> Bool {
-  plan.named_owners(@id).any(named => named.layer == @id.layer and not owners.has(named))
+fn Workflow.has_left_own_layer(self, plan: Plan, owners: [WorkflowId]) -> Bool {
+  not @id.bases_in_layer.is_empty() and not Set.of(owners).has_all(Set.of(@id.bases_in_layer))
 }
 
 // A promise gets in the way of a cancel, and only a loop needs one. So a workflow just waits for
@@ -705,7 +705,7 @@ fn Workflow.share(edit self, plan: Plan, take relies_on: List<WorkflowId>, edit 
 // those that the promise names, and until a detour, for the whole of the hub's layer.
 fn Workflow.must_hold_back(self, plan: Plan, promise: Promise, asker: WorkflowId) -> Bool {
   earliest = promise.relies_on.first() else return false
-  (promise.relies_on.size > 1 or @id.has_many_users)
+  (promise.relies_on.size > 1 or @id.users_in_layer > 1)
     and (earliest.rank < asker.rank or (not @is_above_detour and @id.first_in_layer < asker.rank))
 }
 
