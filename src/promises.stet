@@ -150,8 +150,7 @@ pub fn Promises.has_dead_end(self) -> Bool {
   @group.any(member => not may_lead_back.has(member) and not @has_finished(member))
 }
 
-// Returns the workflows whose promises this one shows to be missing.
-pub fn Promises.record(edit self, promise: Promise) -> List<WorkflowId> {
+pub fn Promises.record(edit self, promise: Promise) {
   // No promise is made up.
   claim every from, kept in @latest {
     (from == promise.from and kept == promise) or (old @latest).get(from) == kept
@@ -169,7 +168,7 @@ pub fn Promises.record(edit self, promise: Promise) -> List<WorkflowId> {
 
   var start = promise.from
   if @latest.get(promise.from) is some(earlier) {
-    if promise.version <= earlier.version { return [] }
+    if promise.version <= earlier.version { return }
 
     // Some members may no longer matter, and those will never promise, so begin the group again.
     start = @owner
@@ -178,9 +177,9 @@ pub fn Promises.record(edit self, promise: Promise) -> List<WorkflowId> {
   }
 
   @latest[promise.from] = promise
-  if not @missing.swap_remove(start) { return [] }
+  if not @missing.swap_remove(start) { return }
 
-  var found_missing = List<WorkflowId>(), to_visit: List<WorkflowId> = [start]
+  var to_visit: List<WorkflowId> = [start]
   while to_visit.pop() is some(member) {
     invariant @group.has(@owner)
     invariant every each in @group {
@@ -189,7 +188,6 @@ pub fn Promises.record(edit self, promise: Promise) -> List<WorkflowId> {
 
     known = @latest.get(member) else {
       @missing.add(member)
-      found_missing.push(member)
       continue
     }
 
@@ -206,6 +204,4 @@ pub fn Promises.record(edit self, promise: Promise) -> List<WorkflowId> {
       if @group.add(other) { to_visit.push(other) }
     }
   }
-
-  found_missing
 }

@@ -10,43 +10,45 @@ fn first(from: WorkflowId, relies_on: [WorkflowId]) -> Promise { numbered(1, fro
 
 test "workflows that rely on each other in a loop can finish once all have promised" {
   var promises = Promises.new(a)
-  expect promises.record(first(a, [b])) == [b]
-  expect promises.record(first(b, [c])) == [c]
-  expect not promises.is_complete()
-  expect promises.record(first(c, [a])) == [] and promises.is_complete()
+  promises.record(first(a, [b]))
+  expect promises.missing.keys() == [b]
+  promises.record(first(b, [c]))
+  expect promises.missing.keys() == [c] and not promises.is_complete()
+  promises.record(first(c, [a]))
+  expect promises.is_complete()
 }
 
 test "a newer promise drops whoever is no longer relied on, and an older one is ignored" {
   var promises = Promises.new(a)
-  _ = promises.record(first(a, [b]))
-  _ = promises.record(first(b, [c]))
-  _ = promises.record(numbered(3, b, []))
+  promises.record(first(a, [b]))
+  promises.record(first(b, [c]))
+  promises.record(numbered(3, b, []))
   expect promises.is_complete()
-  _ = promises.record(numbered(2, b, [c]))
+  promises.record(numbered(2, b, [c]))
   expect promises.is_complete()
 }
 
 test "a promise that names a finished workflow is outdated, unless it's the owner's" {
   var promises = Promises.new(a)
-  _ = promises.record(first(a, [b, c]))
-  _ = promises.record(first(c, [a, b]))
+  promises.record(first(a, [b, c]))
+  promises.record(first(c, [a, b]))
   expect not promises.has_outdated()
-  _ = promises.record(first(b, []))
+  promises.record(first(b, []))
   expect promises.is_complete() and promises.has_outdated()
-  _ = promises.record(numbered(2, c, [a]))
+  promises.record(numbered(2, c, [a]))
   expect promises.is_complete() and not promises.has_outdated()
 }
 
 test "a member is a dead end if it leads neither to the owner nor to one that's missing" {
   var promises = Promises.new(a)
-  _ = promises.record(first(a, [a, b]))
-  _ = promises.record(first(b, [c]))
+  promises.record(first(a, [a, b]))
+  promises.record(first(b, [c]))
   expect not promises.has_dead_end()
-  _ = promises.record(first(c, [b]))
+  promises.record(first(c, [b]))
   expect promises.is_complete() and promises.has_dead_end()
-  _ = promises.record(numbered(2, c, [a, b]))
+  promises.record(numbered(2, c, [a, b]))
   expect not promises.has_dead_end() and promises.unfinished_bases() == [b]
-  _ = promises.record(numbered(2, b, []))
+  promises.record(numbered(2, b, []))
   expect not promises.has_dead_end() and promises.unfinished_bases() == []
 }
 
@@ -55,11 +57,10 @@ type Few = Int where 0 <= it <= 3
 test "the group is complete just when all that the newest promises lead to have promised" (
   arrivals: List<(Few, Few, List<Few>)>,
 ) {
-  var promises = Promises.new(a), newest = Map<Int, (Int, List<Few>)>(), named = Set.of([0])
+  var promises = Promises.new(a), newest = Map<Int, (Int, List<Few>)>()
   for (from, version, others) in arrivals {
     relies_on = others.map(other => WorkflowId(other))
-    missing = promises.record(numbered(version, WorkflowId(from), relies_on))
-    named.extend(missing.map(workflow => Int(workflow)))
+    promises.record(numbered(version, WorkflowId(from), relies_on))
     if not newest.has(from) or newest[from].0 < version { newest[from] = (version, others) }
 
     var reached = Set.of([0])
@@ -72,6 +73,7 @@ test "the group is complete just when all that the newest promises lead to have 
     }
 
     expect promises.is_complete() == reached.all(workflow => newest.has(workflow))
-    expect reached.all(workflow => newest.has(workflow) or named.has(workflow))
+    expect Set.of(promises.missing.map(workflow => Int(workflow)))
+      == reached.filter(workflow => not newest.has(workflow))
   }
 }

@@ -224,12 +224,18 @@ fn expect_goes_first(plan: Plan, run: Run, id: WorkflowId, canceled_at: Time) {
 // Workflows in a random order, whose jobs use one another's disks. Some of the jobs only get there
 // by a rescue, at about 1000 ms, and some of the disks have spares. The rest happens from 10000 ms.
 fn script_of_loops(edit rng: random.Rng) -> Text {
-  everyone = List.filled_by(rng.between(2, 9), at => at)
+  everyone = List.filled_by(rng.between(2, 12), at => at)
   rescue_chance = F64(rng.below(3)) / 2.0
   var doomed = "workflow doomed on s0\n", parts = List<Text>()
   for at in everyone {
     doomed += "create disk{at} old{at} on s0\n"
-    used = rng.sample(everyone, min(rng.between(1, 3), everyone.size))
+    is_hub = rng.chance(0.15)
+    used = if is_hub {
+      everyone
+    } else {
+      rng.sample(everyone, min(rng.between(1, 3), everyone.size))
+    }
+
     names = used.map(other => "{if rng.chance(rescue_chance) { "old" } else { "d" }}{other}")
     var part = "workflow w{at} on s{rng.below(3)}\ncreate disk{at} d{at} on s{rng.below(2)}\n"
     part += "create job j{at} on s{rng.below(3)} using {names.join(" ")}\n"

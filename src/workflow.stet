@@ -21,6 +21,8 @@ type Cancel =
   | deferred  // The same, and the cancel's own message has come, which is owed an answer.
   | too_late  // A finished workflow rests on it.
 
+const few_asks = 4
+
 // What one that has asked for the workflow's promise has been told.
 type Answer = nothing | held_back | promised
 
@@ -40,7 +42,7 @@ pub type Workflow {
   holders: Set<WorkflowId> = Set(),  // if it has a cancel, those that may finish on its promise
   may_span_layers: Bool = false,     // It, or one above it, was rescued onto a higher layer.
   is_above_detour: Bool = false,     // It, or one beneath it, has made a detour.
-  held_back_by: WorkflowId? = none,  // the last to refuse it a promise that it was missing
+  held_back_by: WorkflowId? = none,  // While this one is missing, it asks only those that it uses.
 }
   claim every resource, step in @steps { step.resource == resource }
   claim @promises.owner == @id
@@ -306,15 +308,7 @@ pub fn Workflow.handle(edit self, plan: Plan, notice: Notice, now: Time, edit ef
         @advance(plan, edit effects)
       }
     }
-    :ask_promise(asker, may_span_layers) => {
-      if @askers.get(asker) != :promised { @askers[asker] = :nothing }
-      if @is_above_detour { effects.notify(asker, :detour) }
-      @tell(plan, asker, edit effects)
-      if may_span_layers and not @may_span_layers and @stage is :running | :waiting {
-        @span_layers(plan, edit effects)
-        if @stage == :waiting { @advance(plan, edit effects) }
-      }
-    }
+    :ask_promise(asker, may_span_layers) => @answer(plan, asker, may_span_layers, edit effects)
     :held_back(by) => if not @promises.missing.has(by) {
       @asked.swap_remove(by)  // It won't say so again, unless it's asked again.
     } else if @stage == :waiting {
@@ -337,6 +331,31 @@ pub fn Workflow.handle(edit self, plan: Plan, notice: Notice, now: Time, edit ef
         :finished | :unwinding | :unwound => @account_for(promise, edit effects)
       }
     }
+  }
+}
+
+fn Workflow.answer(
+  edit self,
+  plan: Plan,
+  asker: WorkflowId,
+  may_span_layers: Bool,
+  edit effects: Effects,
+) {
+  claim @next_step == old @next_step and (@stage == old @stage or @stage == :finished)
+  claim @stage == old @stage or (old @stage == :waiting and not @is_being_canceled())
+  claim identical(@steps, old @steps) and identical(@promises, old @promises)
+  claim every event in old effects.events { effects.events.has(event) }
+  claim sends_no_release(old effects, effects)
+  claim @tells_hosts_truly(old @stage, old effects, effects)
+  claim @promises_soundly(old @shared, old effects, effects)
+  claim @keeps_cancel(old self) and @accounts_truly(old effects, effects)
+
+  if @askers.get(asker) != :promised { @askers[asker] = :nothing }
+  if @is_above_detour { effects.notify(asker, :detour) }
+  @tell(plan, asker, edit effects)
+  if may_span_layers and not @may_span_layers and @stage is :running | :waiting {
+    @span_layers(plan, edit effects)
+    if @stage == :waiting { @advance(plan, edit effects) }
   }
 }
 
@@ -585,19 +604,34 @@ fn Workflow.gather(edit self, plan: Plan, promise: Promise, edit effects: Effect
     @promises.latest.get(@id) == promise
   }
 
-  // While it's held back it can't finish, so it asks only those that it uses itself.
-  was_held_back = @is_held_back()
-  found_missing = @promises.record(promise)
-  if not was_held_back and not @is_held_back() {
-    @ask(plan, found_missing, edit effects)
-  } else if promise.from == @id or not @is_held_back() {
+  @promises.record(promise)
+  if promise.from == @id {
     @ask(plan, @promises.missing.keys(), edit effects)
+  } else if not @is_held_back() {
+    @ask_further(plan, edit effects)
   }
 
   @advance(plan, edit effects)
 }
 
-fn Workflow.is_held_back(self) -> Bool { @held_back_by is some(by) and @promises.missing.has(by) }
+// Asks those that others' promises have named, a few more at each answer. If there are many, and it
+// can't finish before one of them anyway, it waits for that one instead.
+fn Workflow.ask_further(edit self, plan: Plan, edit effects: Effects) {
+  missing = @promises.missing.keys()
+  unasked = missing.filter(other => not @asked.has(other))
+  if unasked.size > few_asks
+      and missing.first_where(other => other.rank < @id.rank) is some(first) {
+    @held_back_by = first
+    @ask(plan, [first], edit effects)
+  } else {
+    @ask(plan, unasked.first_items(few_asks), edit effects)
+  }
+}
+
+// Once another has finished on its promise, all that it uses will say that they're safe unasked.
+fn Workflow.is_held_back(self) -> Bool {
+  @held_back_by is some(by) and (@promises.missing.has(by) or @cancel == :too_late)
+}
 
 fn Workflow.advance(edit self, plan: Plan, edit effects: Effects) {
   require @stage == :waiting
@@ -674,20 +708,20 @@ fn Workflow.share_progress(edit self, plan: Plan, edit effects: Effects) {
   claim @promises_soundly(old @shared, old effects, effects)
   claim @keeps_cancel(old self) and @accounts_truly(old effects, effects)
 
-  is_plain = @held_back_by is not none
-  is_ready = @promises.missing.all(other => {
-    (is_plain or other.rank < @id.rank) and @may_loop_with(plan, other)
-  })
-
-  if not is_ready { return }
-
   // A new promise sets off more of them, so the old one stays unless it names a workflow that no
   // longer matters, and so may never finish, or the askers may be waiting for a newer one.
   is_still_good = @shared is some(shared) and shared.relies_on.all(other => {
     @promises.group.has(other) and not @promises.has_finished(other)
   })
 
-  if is_still_good or @awaits_newer_promise() { return }
+  if is_still_good { return }
+
+  is_plain = @held_back_by is not none
+  is_ready = @promises.missing.all(other => {
+    (is_plain or other.rank < @id.rank) and @may_loop_with(plan, other)
+  })
+
+  if not is_ready or @awaits_newer_promise() { return }
 
   relies_on = if is_plain { @promises.unfinished_bases() } else { @promises.missing.keys() }
   @share(plan, relies_on.sorted_by(other => other.rank), edit effects)
@@ -695,6 +729,21 @@ fn Workflow.share_progress(edit self, plan: Plan, edit effects: Effects) {
 
 fn Workflow.share(edit self, plan: Plan, take relies_on: List<WorkflowId>, edit effects: Effects) {
   require @stage == :waiting
+  claim identical(self, Workflow {
+    ..old self,
+    shared: @shared,
+    version: @version,
+    askers: @askers,
+    holders: @holders,
+  })
+
+  claim @keeps_cancel(old self) and @accounts_truly(old effects, effects)
+  claim @shared is some(made) and made.from == @id and made.relies_on == Frozen.of(relies_on)
+  claim every message in effects.messages {
+    (old effects.messages).has(message)
+      or message is :to_workflow(_, :held_back(_))
+      or (message is :to_workflow(_, :promise(sent)) and sent == @shared)
+  }
 
   @shared = @new_promise(relies_on)
   for asker in @askers.keys() { @tell(plan, asker, edit effects) }

@@ -67,3 +67,15 @@ for spread in 1 100000; do
   { hub hub 0; echo "wait 9000000"; cancels 1 $spread; } |
     expect_count "cancels over $spread ms" ' unwound ' 2001
 done
+
+# The hub is on apps that are on the servers, and only a rescue puts those on its network.
+awk -v n=500 'BEGIN {
+  print "service a\nservice b\nworkflow doomed on b\ncreate network old on b\nwait 100000\nfail"
+  printf "workflow hub on a\ncreate network lan on a\ncreate balancer lb on a using"
+  for (i = 0; i < n; i++) printf " x" i
+  print ""
+  for (i = 0; i < n; i++) {
+    print "workflow w" i " on b\ncreate server r" i " on b using old\ncancel w" i " at 600000"
+    print "workflow v" i " on b\ncreate app x" i " on b using r" i "\ncancel v" i " at 700000"
+  }
+}' | expect_count "a hub that a rescue makes" 'too late' 1000
