@@ -3,7 +3,8 @@
 // all the rest of the chain vetted, one by one. No loop is ruled out by this, so news may be late.
 //
 // The news begins when a survey reaches a resource that has closed, and passes up to all that rest
-// on it. So a run in which nothing taller is offered has none.
+// on it. So a run in which nothing taller is offered has none. A host that hears it reviews every
+// one of its resources on that base, so none is left doubting what has been rescued.
 import bitset { BitSet }
 import ./plan { Plan, ResourceId, ServiceId }
 import ./protocol { Effects, Standing }

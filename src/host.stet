@@ -20,7 +20,7 @@ pub type Host {
     }
   }
 
-const few_closures = 16
+const few_closures = 16  // the most that are left for surveys to find one by one
 
 // How far a search has got on this host. Those that are vetted come in the script's order, so it
 // goes on `after` the last of them.

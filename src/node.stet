@@ -17,7 +17,12 @@ pub type Journal { entries: List<(Time, Packet)> = [] }
 // Asks for a call of `send_when_due`.
 pub data Timer { due: Time, serial: Int }
 
-pub data Output { packets: List<Packet> = [], timers: List<Timer> = [], events: List<Event> = [] }
+pub data Output {
+  packets: List<Packet> = [],
+  timers: List<Timer> = [],
+  events: List<Event> = [],
+  more_underway: Int = 0,  // the messages begun, less those handled, apart from reminders
+}
 
 type Unacknowledged { message: Message, first_due: Time }
 
@@ -190,7 +195,9 @@ fn Node.apply(edit self, plan: Plan, packet: Packet, now: Time) -> Output {
       var effects = Effects {}
       @handled.add((packet.from, packet.serial))
       @service.handle(plan, message, now, edit effects)
-      @queue(effects, now)
+      is_reminder = message is :to_workflow(_, :wake | :cancel)
+      more_underway = effects.messages.size - (if is_reminder { 0 } else { 1 })
+      Output { ..@queue(effects, now), more_underway }
     }
     :acknowledgment => {
       @outbox.swap_remove(packet.serial)

@@ -57,7 +57,7 @@ type Simulation {
   agenda: Heap<Scheduled> = Heap(),
   scheduled: Int = 0,
   newest_arrival: Map<(ServiceId, ServiceId), Int> = Map(),
-  underway: Set<(ServiceId, Int)> = Set(),  // the messages yet to be handled, by sender and serial
+  underway: Int = 0,  // how many messages are yet to be handled, apart from reminders
 }
 
 // A random crash lasts up to this many milliseconds.
@@ -137,7 +137,8 @@ fn Simulation.arrive(edit self, plan: Plan, packet: Packet, sent_as: Int) fails 
     audit.observe(plan, edit @run.world, event, @now)
   }
 
-  @watch_for_lull(packet, output)
+  @underway += output.more_underway
+  if @underway == 0 { @run.world.note_lull() }
 
   // This is the worst moment for a crash: the work is done, and nobody has been told. A crash just
   // before the packet is journaled would look like a lost packet.
@@ -147,17 +148,6 @@ fn Simulation.arrive(edit self, plan: Plan, packet: Packet, sent_as: Int) fails 
   } else {
     @emit(id, output)
   }
-}
-
-// Each new message has a timer. One that's set for later is only a reminder.
-fn Simulation.watch_for_lull(edit self, handled: Packet, output: Output) {
-  if handled.body is :acknowledgment { return }
-  @underway.swap_remove((handled.from, handled.serial))
-  for timer in output.timers {
-    if timer.due == @now { @underway.add((handled.to, timer.serial)) }
-  }
-
-  if @underway.is_empty() { @run.world.note_lull() }
 }
 
 fn Simulation.emit(edit self, id: ServiceId, take output: Output) {

@@ -126,6 +126,13 @@ test "a workflow that's unwound lets go of a promise, so that its maker can be c
   expect run.breach is none and canceled.map(entry => entry.time) == [30, 70, 1000]
 }
 
+test "every message that's counted as underway is counted off again, through any faults" (
+  seed: Int,
+) {
+  plan = script.parse("{chain}\nwait 0\ncancel app at 50")
+  expect run_to_end(plan, rough, seed, crash_chance: 0.1).underway == 0
+}
+
 test "a seed always gives the same run" (seed: Int) {
   plan = script.parse(chain)
   expect simulate_plan(plan, rough, seed) == simulate_plan(plan, rough, seed)

@@ -21,7 +21,7 @@ type Cancel =
   | deferred  // The same, and the cancel's own message has come, which is owed an answer.
   | too_late  // A finished workflow rests on it.
 
-const few_asks = 4
+const few_asks = 4  // for each promise that comes
 
 // What one that has asked for the workflow's promise has been told.
 type Answer = nothing | held_back | promised
@@ -42,7 +42,7 @@ pub type Workflow {
   holders: Set<WorkflowId> = Set(),  // if it has a cancel, those that may finish on its promise
   may_span_layers: Bool = false,     // It, or one above it, was rescued onto a higher layer.
   is_above_detour: Bool = false,     // It, or one beneath it, has made a detour.
-  held_back_by: WorkflowId? = none,  // While this one is missing, it asks only those that it uses.
+  held_back_by: WorkflowId? = none,  // the latest that it has stopped asking to wait for
 }
   claim every resource, step in @steps { step.resource == resource }
   claim @promises.owner == @id
@@ -628,7 +628,7 @@ fn Workflow.ask_further(edit self, plan: Plan, edit effects: Effects) {
   }
 }
 
-// Once another has finished on its promise, all that it uses will say that they're safe unasked.
+// Once another has finished on its promise, all that it uses will say that they're safe.
 fn Workflow.is_held_back(self) -> Bool {
   @held_back_by is some(by) and (@promises.missing.has(by) or @cancel == :too_late)
 }
