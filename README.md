@@ -65,14 +65,14 @@ is down then. One for a workflow that's already being unwound changes nothing.
 first,** byte by byte: `alpha` before `beta`, `Zeta` before `alpha`, and `w10` before `w2`. That holds in any
 order of the workflows, whether the script or a rescue made the loop.
 
-To tell whether that has happened, a workflow may have to hear from dependents that were canceled no later.
+To tell whether its cancel is too late, a workflow may have to hear from dependents that were canceled no later.
 If their service is down, its unwinding waits, and `--trace` says that it "holds the cancel". That takes a loop
 in the script, or a rescue onto another workflow's resource. **A workflow whose cancel is held keeps its places
 until it's unwound,** so another's rescue may find them taken.
 
 A workflow finishes only after those that it rests on have, in whatever order the script lists them, so it also
-waits for their services. The exception is a loop: once one member has finished, none can be unwound, and
-the rest of the loop and those above it needn't wait for every member.
+waits for their services. The exception is a loop: its first to finish may wait for the service of any member.
+After that none of them can be unwound, so the rest, and those above them, needn't wait for every member.
 
 ## Substitutes
 A resource is *sound* if it exists, and neither it nor anything that it now rests on, directly or through
@@ -135,18 +135,36 @@ can be unwound although another sharing of the places would have saved it. These
   the clock before it handles any message, so nothing can overtake a cancel whose time has passed.
   Until it finishes, a workflow that's to be canceled only gives its promise to those that are canceled no
   later (src/finishing.stet). Its cancel waits until they've let go of that, or one has finished on it.
+  A hub, which has many users or many bases in its loop, holds its promise back from those that can't be the
+  loop's first to finish.
 - **A node** (src/node.stet) journals each message and resends until it's acknowledged. A crash loses
   all but the journal. Creating or removing a resource is taken to be atomic with its journal entry.
 
-A chain, a ring or a star of 10,000 workflows takes a few seconds, and twice as many can take five times
-as long. With 5,000 separate failures in one chain of a single kind, it can take a minute or more.
-A dense tangle costs far more: 1,000 workflows that all rely on one another take 2 seconds and 300 MB,
-and with 20 needs each, 12 seconds and 1 GB.
+## Time and memory
+With the default options, on one core:
 
-With cancels that come too late, a tangle takes up to twice as long.
+| Script | Time | Memory |
+|-|-|-|
+| A chain, a ring or a star of 10,000 workflows | under 1 s | 160 MB |
+| The same chain, if its bottom fails. Twice as many take five times as long | 3 s | 160 MB |
+| The same chain, listed from the top down, if every second workflow fails at once | 2.5 s | 220 MB |
+| A hub on 2,000 servers that are on its network, in any order and with any cancels | under 0.5 s | 50 MB |
+| The same with 10,000 | 4 s | 180 MB |
+| A fleet of 2,000 servers, with a network beneath each and a site on each, in any order | 0.1 s | 50 MB |
+| 1,000 workflows that all rely on one another, with 20 needs each | 0.5 s | 90 MB |
+| Rescuing 10,000 servers onto 100 spares of 100 places | 2 s | 150 MB |
+| The same, where kinds form a loop and each spare has to be vetted | 4 s | 450 MB |
 
-Rescuing 10,000 servers onto 100 spares of 100 places takes about 2 seconds. Where kinds form a loop and
-each spare has to be vetted, it takes 5 to 15.
+These shapes are slow, and twice the size takes at least four times the time and about four times the memory.
+In the first two, the order of preference moves each resource again and again.
+
+| Script | Time | Memory |
+|-|-|-|
+| 1,000 networks under 1,000 servers fail one by one, in the order of preference | 45 s | 1.4 GB |
+| A chain of 4,000, listed from the bottom up, in which every second workflow fails at once | 25 s | 2.7 GB |
+| A hub's 2,000 servers are canceled one by one and replaced by spares, while the one with the last cancel is still running | 30 s | 3.5 GB |
+| A hub on 2,000 apps, each on a server that's rescued onto the hub's network, if all but the hub have cancels | 13 s | 600 MB |
+| 1,000 workflows are rescued onto a chain of 1,000 whose bottom was rescued too, and all have cancels, theirs first and then the chain's from the bottom up | 70 s | 1.8 GB |
 
 ## What's proved, and what's tested
 The rules are the twelve in NOTES.md. Each proof is about one host, step, workflow or node, whatever it's
@@ -210,12 +228,15 @@ A *promise* is a workflow's word that it'll be unwound only if one of those that
 - A workflow gives no promise while it's running. After its last step, it keeps a list of the workflows
   whose resources its steps know that they rest on.
 - It finishes only with a promise from each of those, from each that their promises list, and so on.
-- A promise that it makes lists all those that it hasn't heard from by then.
+- A promise that it makes lists all those that it hasn't heard from by then, or else all the others on its
+  own list that haven't said that they're safe. The exception is once it's told that another has finished on
+  its promise, when it may say that it's safe itself.
 - If the promises that a workflow has gathered are kept, its own included, then so are those that it makes
-  from them. With none missing, it's then never unwound, even in a loop.
+  from them, that exception apart. With none missing, it's then never unwound, even in a loop.
 
 **That promises are kept isn't proved.** A cancel may break one that nobody can finish on any more. That
-nobody ever finishes on a broken one is only audited.
+nobody ever finishes on a broken one is only audited. That one whose promise is held back still finishes is
+only audited and tested.
 
 **Crashes and endings (rule 7)**
 - After each packet and each restart, a node is exactly what its journal replays to, times included.
@@ -264,7 +285,7 @@ first (rule 12) is only tested.
 
 ### Only tested
 - Fourteen small scripts are run with their messages in every order. Six loops of workflows are run with
-  their cancels, promises and evictions in every order. Six tiny scripts are run on whole nodes in every
+  their cancels, promises and evictions in every order, and so are two hubs. Six tiny scripts are run on whole nodes in every
   order, with a restart compared in every state, and one lost acknowledgment anywhere.
 - In eight scripts, rescues race each other on one host, in every order, to make a loop, to block another or
   to take a place.
@@ -275,4 +296,8 @@ first (rule 12) is only tested.
   created after the failure.
 - Random scripts with tags and limits are run with random faults too. In those where no rescues race, each
   rescue, reason and count of places is compared with a model.
+- Random loops of workflows, made by the script or by rescues and listed in any order, are checked for who
+  finishes first. Without faults, each has to finish as soon as all that it rests on are done.
+- In random tiers of workflows, and random failing chains listed from the top, the messages that finishing or
+  unwinding takes have to be in proportion to the script. The scripts in test/ run the large quick shapes.
 - The audit is tried on wrong runs. The parser, the simulated network and the report have examples.
