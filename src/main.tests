@@ -1541,6 +1541,247 @@ test "the help gives one lower limit for --runs" with scenarios {
   })
 }
 
+test "a trace follows a cancel from the provider to its dependent, and back" with scenarios {
+  input = """
+    service net
+    workflow network on net
+      create network lan on net
+      wait 5000
+    workflow shop on net
+      wait 100
+      create server web on net using lan  # There's no other network.
+    cancel network at 2000
+    """
+
+  expected = """
+    Timeline
+      0 ms     net  creates lan
+      100 ms   net  records that web uses lan
+      100 ms   net  creates web on lan
+      100 ms   net  has run every step of shop
+      2000 ms  net  begins to unwind network: it was canceled
+      2000 ms  net  closes lan to new users
+      2000 ms  net  begins to unwind shop: web needed lan, which network withdrew, and no other network could stand in
+      2000 ms  net  closes web to new users
+      2000 ms  net  removes web
+      2000 ms  net  has unwound shop
+      2000 ms  net  records that web has left lan
+      2000 ms  net  removes lan
+      2000 ms  net  has unwound network
+
+    Workflows
+      network  unwound  it was canceled
+      shop     unwound  web needed lan, which network withdrew, and no other network could stand in
+
+    Removed, in this order
+      web  server   on net
+      lan  network  on net
+
+    {no_traffic}
+    """
+
+  expect_report("--trace --crashes 0", input, expected)
+}
+
+test "what exists from the start is offered first, and tags match letter for letter"
+    with scenarios {
+  input = """
+    service net
+    workflow backup on net
+      create network built on net
+    existing network shouting on net
+    existing network spare on net
+    workflow first on net
+      create network lan on net
+      wait 10000
+      fail
+    workflow second on net
+      create network wan on net
+      wait 20000
+      fail
+    workflow shop on net
+      create server web on net using lan wan
+    tag lan eu
+    tag wan eu
+    tag built eu
+    tag shouting EU
+    tag spare eu
+    """
+
+  expected = """
+    Workflows
+      backup  finished
+      first   unwound   it failed
+      second  unwound   it failed
+      shop    rescued   web uses spare in place of lan, which first withdrew; web uses built in place of wan, which second withdrew
+
+    Removed, in this order
+      lan  network  on net
+      wan  network  on net
+
+    Still standing
+      built     network  on net
+      shouting  network  on net
+      spare     network  on net
+      web       server   on net  using spare, built
+
+    {no_traffic}
+    """
+
+  expect_report("--crashes 0", input, expected)
+}
+
+test "a place is kept for a step that comes after a fail, until the failure" with scenarios {
+  input = """
+    service net
+    service compute
+    existing network spare on net
+    limit spare to 1
+    workflow trial on compute
+      wait 60000
+      fail
+      create server draft on compute using spare
+    workflow first on net
+      create network lan on net
+      wait 30000
+      fail
+    workflow second on net
+      wait 70000
+      create network wan on net
+      wait 20000
+      fail
+    workflow shop on compute
+      create server web on compute using lan
+    workflow office on compute
+      create server mail on compute using wan
+    """
+
+  expect_report("--runs 1000", input, same_every_time([
+    ("trial", :unwound),
+    ("first", :unwound),
+    ("second", :unwound),
+    ("shop", :unwound),
+    ("office", :rescued),
+  ]))
+}
+
+test "names break a tie of cancels byte by byte" with scenarios {
+  input = """
+    service net
+    service edge
+    workflow network on net
+      create network lan on net
+      wait 40000
+    workflow w2 on edge
+      create database db on net using web
+    workflow w10 on net
+      create server web on net using lan
+      create job sync on net using db
+    workflow alpha on net
+      create mailer post on net using lan
+      create monitor probe on net using logs
+    workflow Zeta on edge
+      create bucket logs on net using post
+    crash edge at 20000 for 60000
+    cancel w2 at 50000
+    cancel w10 at 50000
+    cancel alpha at 50000
+    cancel Zeta at 50000
+    """
+
+  expect_report("--runs 1000", input, same_every_time([
+    ("network", :finished),
+    ("w2", :finished),
+    ("w10", :finished),
+    ("alpha", :unwound),
+    ("Zeta", :unwound),
+  ]))
+}
+
+test "a workflow whose cancel is held keeps its places" with scenarios {
+  input = """
+    service sa
+    service sb
+    existing queue pool on sb
+    limit pool to 1
+    workflow alpha on sa
+      create volume adisk on sb
+      create server aweb on sb using bnet key
+    workflow beta on sb
+      create network bnet on sb
+      create database bdb on sb using adisk pool
+    workflow slow on sb
+      create secret key on sb
+      wait 40000
+    workflow broker on sb
+      create queue q on sb
+      wait 80000
+      fail
+    workflow mail on sb
+      create job k on sb using q
+    crash sa at 30000 for 100000
+    cancel alpha at 60000
+    cancel beta at 60000
+    """
+
+  expect_report("--runs 1000", input, same_every_time([
+    ("alpha", :unwound),
+    ("beta", :unwound),
+    ("slow", :finished),
+    ("broker", :unwound),
+    ("mail", :unwound),
+  ]))
+}
+
+test "a step whose resource is never created looks for a substitute" with scenarios {
+  input = """
+    service net
+    existing network spare on net
+    workflow network on net
+      wait 1000
+      fail
+      create network lan on net
+    workflow shop on net
+      create server web on net using lan
+    """
+
+  expected = """
+    Workflows
+      network  unwound  it failed
+      shop     rescued  web uses spare in place of lan, which network withdrew
+
+    Still standing
+      spare  network  on net
+      web    server   on net  using spare
+
+    {no_traffic}
+    """
+
+  expect_report("--crashes 0", input, expected)
+}
+
+test "a script whose steps wait for each other is refused" with scenarios {
+  input = """
+    service net
+    workflow shop on net
+      create server web on net using db
+    workflow data on net
+      create database db on net using web
+    """
+
+  with_tool(() => {
+    expect run_command("-", input: input)
+      == refusal("line 3: 'web' waits for itself: web -> db -> web")
+  })
+}
+
+test "a trace of many runs is refused" with scenarios {
+  with_tool(() => {
+    expect run_command("- --trace --runs 10", input: "service net\nworkflow shop on net\n")
+      == refusal("--trace shows one run, so it can't go with --runs (see --help)")
+  })
+}
+
 // The nodes are told that only the first service has networks, so they miss the spare one.
 fn misleading_plan() -> Plan {
   var plan = script.parse("""
