@@ -74,13 +74,17 @@ pub proof fn summary_is_kept(promises: Promises, summary: Promise, failures: Fai
   }
 }
 
-// With none missing, the owner is never unwound, unless a promise is broken.
+// With none missing, no member is ever unwound, unless a promise is broken. So the owner may
+// finish, and any member that it tells of that may say that it's safe.
 pub proof fn complete_means_safe(promises: Promises, failures: Failures) {
   require promises.missing.is_empty(), every _, each in promises.latest { each.is_kept(failures) }
   claim not failures.has(promises.owner)
+  claim every member in promises.group { not failures.has(member) }
 
-  if failures.get(promises.owner) is some(time) {
-    failure_comes_from_missing(promises, failures, promises.owner, time)
+  prove every member in promises.group { not failures.has(member) } by {
+    if failures.get(member) is some(time) {
+      failure_comes_from_missing(promises, failures, member, time)
+    }
   }
 }
 
