@@ -60,7 +60,7 @@ spec fn Promises.names_all_missing(self, summary: Promise) -> Bool {
 
 spec fn Promises.names_own_bases(self, summary: Promise) -> Bool {
   @latest.get(@owner) is some(own) and every other in own.relies_on {
-    other == @owner or @has_finished(other) or summary.relies_on.has(other)
+    other == @owner or @is_known_safe(other) or summary.relies_on.has(other)
   }
 }
 
@@ -120,28 +120,28 @@ pub fn Promises.is_complete(self) -> Bool {
   @missing.is_empty()
 }
 
-// Only a workflow that has finished, or that a finished one rests on, tells others that it relies
-// on nobody.
-pub fn Promises.has_finished(self, other: WorkflowId) -> Bool {
+// Whether `other` has said that it's safe, by a promise that names nobody. It says so once it has
+// finished, or once another has finished on its promise.
+pub fn Promises.is_known_safe(self, other: WorkflowId) -> Bool {
   @latest.get(other) is some(promise) and promise.relies_on.is_empty()
 }
 
-// Those that the owner's own promise names, and that are yet to finish.
-pub fn Promises.unfinished_bases(self) -> List<WorkflowId> {
-  @latest[@owner].relies_on.filter(other => other != @owner and not @has_finished(other))
+// Those that the owner's own promise names, and that haven't said that they're safe.
+pub fn Promises.bases_at_risk(self) -> List<WorkflowId> {
+  @latest[@owner].relies_on.filter(other => other != @owner and not @is_known_safe(other))
 }
 
-// Whether another member's promise names one that has since finished. It may then stand for some
-// that are in no loop any more.
+// Whether another member's promise names one that's since known to be safe. It may then stand for
+// some that are in no loop any more.
 pub fn Promises.has_outdated(self) -> Bool {
   @group.any(member => {
     member != @owner
       and @latest.get(member) is some(promise)
-      and promise.relies_on.any(other => @has_finished(other))
+      and promise.relies_on.any(other => @is_known_safe(other))
   })
 }
 
-// Whether a member that's yet to finish leads neither back to the owner nor to one that's missing,
+// Whether a member that's still at risk leads neither back to the owner nor to one that's missing,
 // and so can't be in a loop with the owner.
 pub fn Promises.has_dead_end(self) -> Bool {
   var named_by = Map<WorkflowId, List<WorkflowId>>()
@@ -151,7 +151,7 @@ pub fn Promises.has_dead_end(self) -> Bool {
   }
 
   may_lead_back = graph.reachable(@missing.keys() + [@owner], each => named_by.get(each) else [])
-  @group.any(member => not may_lead_back.has(member) and not @has_finished(member))
+  @group.any(member => not may_lead_back.has(member) and not @is_known_safe(member))
 }
 
 pub fn Promises.record(edit self, promise: Promise) {

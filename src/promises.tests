@@ -28,7 +28,7 @@ test "a newer promise drops whoever is no longer relied on, and an older one is 
   expect promises.is_complete()
 }
 
-test "a promise that names a finished workflow is outdated, unless it's the owner's" {
+test "a promise that names a safe workflow is outdated, unless it's the owner's" {
   var promises = Promises.new(a)
   promises.record(first(a, [b, c]))
   promises.record(first(c, [a, b]))
@@ -47,9 +47,9 @@ test "a member is a dead end if it leads neither to the owner nor to one that's 
   promises.record(first(c, [b]))
   expect promises.is_complete() and promises.has_dead_end()
   promises.record(numbered(2, c, [a, b]))
-  expect not promises.has_dead_end() and promises.unfinished_bases() == [b]
+  expect not promises.has_dead_end() and promises.bases_at_risk() == [b]
   promises.record(numbered(2, b, []))
-  expect not promises.has_dead_end() and promises.unfinished_bases() == []
+  expect not promises.has_dead_end() and promises.bases_at_risk() == []
 }
 
 type Few = Int where 0 <= it <= 3

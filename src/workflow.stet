@@ -21,7 +21,11 @@ type Cancel =
   | deferred  // The same, and the cancel's own message has come, which is owed an answer.
   | too_late  // A finished workflow rests on it.
 
-const few_asks = 4  // for each promise that comes
+// How many more promises a workflow asks for at each answer. It's more than one so that the asks
+// under way multiply, and a long list takes few round trips. It's small so that few are wasted if
+// an answer holds the workflow back. Any small number would do, but another changes the packets
+// sent.
+const asks_per_answer = 4
 
 // What one that has asked for the workflow's promise has been told.
 type Answer = nothing | held_back | promised
@@ -42,7 +46,7 @@ pub type Workflow {
   holders: Set<WorkflowId> = Set(),  // if it has a cancel, those that may finish on its promise
   may_span_layers: Bool = false,     // It, or one above it, was rescued onto a higher layer.
   is_above_detour: Bool = false,     // It, or one beneath it, has made a detour.
-  held_back_by: WorkflowId? = none,  // the latest that it has stopped asking to wait for
+  paused_for: WorkflowId? = none,    // the latest that it has stopped asking to wait for
 }
   claim every resource, step in @steps { step.resource == resource }
   claim @promises.owner == @id
@@ -304,37 +308,37 @@ pub fn Workflow.handle(edit self, plan: Plan, notice: Notice, now: Time, edit ef
       if @cancel == :deferred { effects.report(:canceled_too_late(@id)) }
       @cancel = :too_late
       if @stage == :waiting {
-        @share(plan, [], edit effects)  // Nothing can unwind it now.
-        @advance(plan, edit effects)
+        @replace_given_promise(plan, [], edit effects)  // Nothing can unwind it now.
+        @finish_or_promise(plan, edit effects)
       }
     }
-    :ask_promise(asker, may_span_layers) => @answer(plan, asker, may_span_layers, edit effects)
+    :ask_promise(asker, may_span_layers) => @answer_ask(plan, asker, may_span_layers, edit effects)
     :held_back(by) => if not @promises.missing.has(by) {
       @asked.swap_remove(by)  // It won't say so again, unless it's asked again.
     } else if @stage == :waiting {
-      @held_back_by = by
-      @advance(plan, edit effects)
+      @paused_for = by
+      @finish_or_promise(plan, edit effects)
     }
     :detour => {
       @note_detour(plan, edit effects)
-      if @stage == :waiting { @advance(plan, edit effects) }
+      if @stage == :waiting { @finish_or_promise(plan, edit effects) }
     }
     :follow(follower) => {
       @followers.push(follower)
-      if @stage == :finished { @tell(plan, follower, edit effects) }
+      if @stage == :finished { @give_or_hold_back(plan, follower, edit effects) }
     }
     :promise(promise) => {
       if promise.from == @id { panic("a workflow never asks for its own promise") }
       match @stage {
         :running => panic("a workflow asks for no promise until its steps are done")
         :waiting => @gather(plan, promise, edit effects)
-        :finished | :unwinding | :unwound => @account_for(promise, edit effects)
+        :finished | :unwinding | :unwound => @tell_maker_of(promise, edit effects)
       }
     }
   }
 }
 
-fn Workflow.answer(
+fn Workflow.answer_ask(
   edit self,
   plan: Plan,
   asker: WorkflowId,
@@ -352,10 +356,10 @@ fn Workflow.answer(
 
   if @askers.get(asker) != :promised { @askers[asker] = :nothing }
   if @is_above_detour { effects.notify(asker, :detour) }
-  @tell(plan, asker, edit effects)
+  @give_or_hold_back(plan, asker, edit effects)
   if may_span_layers and not @may_span_layers and @stage is :running | :waiting {
     @span_layers(plan, edit effects)
-    if @stage == :waiting { @advance(plan, edit effects) }
+    if @stage == :waiting { @finish_or_promise(plan, edit effects) }
   }
 }
 
@@ -402,7 +406,7 @@ fn Workflow.run_next_step(edit self, plan: Plan, edit effects: Effects) {
   step = plan.workflows[@id].steps.get(@next_step) else {
     @stage = :waiting
     effects.report(:waiting(@id))
-    @promise(plan, edit effects)
+    @renew_own_promise(plan, edit effects)
     return
   }
 
@@ -441,7 +445,7 @@ fn Workflow.pass_to_step(
   news = @steps[resource].handle(plan, reply, edit effects) else return
   match news {
     :done => @run_next_step(plan, edit effects)
-    :moved => if @stage == :waiting { @promise(plan, edit effects) }
+    :moved => if @stage == :waiting { @renew_own_promise(plan, edit effects) }
     :stranded(stranding) => {
       // Without this step, the proof takes a long search.
       prove (old self).is_stranded_by(plan, resource, reply)
@@ -470,7 +474,7 @@ fn Workflow.unwind(edit self, plan: Plan, cause: Cause, edit effects: Effects) {
   @stage = :unwinding
   effects.report(:unwinding(@id, cause))
   for _, edit step in @steps { step.undo(plan, edit effects) }
-  for _, promise in @promises.latest { @account_for(promise, edit effects) }
+  for _, promise in @promises.latest { @tell_maker_of(promise, edit effects) }
   @end_if_undone(edit effects)
 }
 
@@ -489,7 +493,7 @@ fn Workflow.new_promise(edit self, take relies_on: List<WorkflowId>) -> Promise 
 }
 
 // The workflow's own gathering begins from the owners of what it holds now.
-fn Workflow.promise(edit self, plan: Plan, edit effects: Effects) {
+fn Workflow.renew_own_promise(edit self, plan: Plan, edit effects: Effects) {
   require @stage == :waiting
   claim @stage is :waiting | :finished and @names_its_bases(plan)
   claim every event in old effects.events { effects.events.has(event) }
@@ -531,7 +535,7 @@ fn Workflow.note_detour(edit self, plan: Plan, edit effects: Effects) {
   @is_above_detour = true
   for asker, answer in copy @askers {
     effects.notify(asker, :detour)
-    if answer == :held_back and @stage == :waiting { @tell(plan, asker, edit effects) }
+    if answer == :held_back and @stage == :waiting { @give_or_hold_back(plan, asker, edit effects) }
   }
 }
 
@@ -539,7 +543,7 @@ fn Workflow.span_layers(edit self, plan: Plan, edit effects: Effects) {
   @may_span_layers = true
   @asked = Set()
   others =
-    @promises.group.keys().filter(other => other != @id and not @promises.has_finished(other))
+    @promises.group.keys().filter(other => other != @id and not @promises.is_known_safe(other))
   @ask(plan, others, edit effects)
 }
 
@@ -607,11 +611,11 @@ fn Workflow.gather(edit self, plan: Plan, promise: Promise, edit effects: Effect
   @promises.record(promise)
   if promise.from == @id {
     @ask(plan, @promises.missing.keys(), edit effects)
-  } else if not @is_held_back() {
+  } else if not @is_paused() {
     @ask_further(plan, edit effects)
   }
 
-  @advance(plan, edit effects)
+  @finish_or_promise(plan, edit effects)
 }
 
 // Asks those that others' promises have named, a few more at each answer. If there are many, and it
@@ -619,21 +623,23 @@ fn Workflow.gather(edit self, plan: Plan, promise: Promise, edit effects: Effect
 fn Workflow.ask_further(edit self, plan: Plan, edit effects: Effects) {
   missing = @promises.missing.keys()
   unasked = missing.filter(other => not @asked.has(other))
-  if unasked.size > few_asks
+  if unasked.size > asks_per_answer
       and missing.first_where(other => other.rank < @id.rank) is some(first) {
-    @held_back_by = first
+    @paused_for = first
     @ask(plan, [first], edit effects)
   } else {
-    @ask(plan, unasked.first_items(few_asks), edit effects)
+    @ask(plan, unasked.first_items(asks_per_answer), edit effects)
   }
 }
 
+fn Workflow.has_ever_paused(self) -> Bool { @paused_for is not none }
+
 // Once another has finished on its promise, all that it uses will say that they're safe.
-fn Workflow.is_held_back(self) -> Bool {
-  @held_back_by is some(by) and (@promises.missing.has(by) or @cancel == :too_late)
+fn Workflow.is_paused(self) -> Bool {
+  @paused_for is some(by) and (@promises.missing.has(by) or @cancel == :too_late)
 }
 
-fn Workflow.advance(edit self, plan: Plan, edit effects: Effects) {
+fn Workflow.finish_or_promise(edit self, plan: Plan, edit effects: Effects) {
   require @stage == :waiting
   claim @id == old @id and @next_step == old @next_step and @stage is :waiting | :finished
   claim identical(@steps, old @steps) and identical(@promises, old @promises)
@@ -645,7 +651,7 @@ fn Workflow.advance(edit self, plan: Plan, edit effects: Effects) {
 
   if @is_being_canceled() { return }
   if not @promises.is_complete() {
-    if @cancel != :too_late { @share_progress(plan, edit effects) }
+    if @cancel != :too_late { @promise_if_ready(plan, edit effects) }
     return
   }
 
@@ -655,11 +661,13 @@ fn Workflow.advance(edit self, plan: Plan, edit effects: Effects) {
   effects.report(:finished(@id))
   @shared = @new_promise([])
   for asker in @askers.keys() {
-    if asker.rank > @id.rank or @cancel != :too_late { @tell(plan, asker, edit effects) }
+    if asker.rank > @id.rank or @cancel != :too_late {
+      @give_or_hold_back(plan, asker, edit effects)
+    }
   }
 
-  for follower in copy @followers { @tell(plan, follower, edit effects) }
-  for _, promise in @promises.latest { @account_for(promise, edit effects) }
+  for follower in copy @followers { @give_or_hold_back(plan, follower, edit effects) }
+  for _, promise in @promises.latest { @tell_maker_of(promise, edit effects) }
 
   for resource, _ in @steps {
     if plan.resources[resource].may_be_too_high() {
@@ -675,7 +683,7 @@ fn Workflow.awaits_newer_promise(self) -> Bool {
 }
 
 // Once its own end is decided, tells the maker of a promise whether that can still be canceled.
-fn Workflow.account_for(self, promise: Promise, edit effects: Effects) {
+fn Workflow.tell_maker_of(self, promise: Promise, edit effects: Effects) {
   if promise.from == @id or promise.relies_on.is_empty() { return }
   is_relied_on = @stage == :finished and @promises.group.has(promise.from)
   effects.notify(promise.from, if is_relied_on { :relied_on } else { :let_go(@id) })
@@ -688,10 +696,10 @@ fn Workflow.account_for(self, promise: Promise, edit effects: Effects) {
 // until it has finished. That can't deadlock: news passes down from the last workflow of a group to
 // the first, which can then finish, and so on up.
 //
-// One that's held back can't hear from them all, so it promises just what it uses itself, and
+// One that has paused can't hear from them all, so it promises just what it uses itself, and
 // leaves the rest to the asker. It keeps to that, so that without a rescue its promises only get
 // shorter.
-fn Workflow.share_progress(edit self, plan: Plan, edit effects: Effects) {
+fn Workflow.promise_if_ready(edit self, plan: Plan, edit effects: Effects) {
   require @stage == :waiting
   claim identical(self, Workflow {
     ..old self,
@@ -711,23 +719,27 @@ fn Workflow.share_progress(edit self, plan: Plan, edit effects: Effects) {
   // A new promise sets off more of them, so the old one stays unless it names a workflow that no
   // longer matters, and so may never finish, or the askers may be waiting for a newer one.
   is_still_good = @shared is some(shared) and shared.relies_on.all(other => {
-    @promises.group.has(other) and not @promises.has_finished(other)
+    @promises.group.has(other) and not @promises.is_known_safe(other)
   })
 
   if is_still_good { return }
 
-  is_plain = @held_back_by is not none
   is_ready = @promises.missing.all(other => {
-    (is_plain or other.rank < @id.rank) and @may_loop_with(plan, other)
+    (@has_ever_paused() or other.rank < @id.rank) and @may_loop_with(plan, other)
   })
 
   if not is_ready or @awaits_newer_promise() { return }
 
-  relies_on = if is_plain { @promises.unfinished_bases() } else { @promises.missing.keys() }
-  @share(plan, relies_on.sorted_by(other => other.rank), edit effects)
+  relies_on = if @has_ever_paused() { @promises.bases_at_risk() } else { @promises.missing.keys() }
+  @replace_given_promise(plan, relies_on.sorted_by(other => other.rank), edit effects)
 }
 
-fn Workflow.share(edit self, plan: Plan, take relies_on: List<WorkflowId>, edit effects: Effects) {
+fn Workflow.replace_given_promise(
+  edit self,
+  plan: Plan,
+  take relies_on: List<WorkflowId>,
+  edit effects: Effects,
+) {
   require @stage == :waiting
   claim identical(self, Workflow {
     ..old self,
@@ -746,7 +758,7 @@ fn Workflow.share(edit self, plan: Plan, take relies_on: List<WorkflowId>, edit 
   }
 
   @shared = @new_promise(relies_on)
-  for asker in @askers.keys() { @tell(plan, asker, edit effects) }
+  for asker in @askers.keys() { @give_or_hold_back(plan, asker, edit effects) }
 }
 
 // A hub's promise would have each of its n askers ask n others. But an asker can't be the first of
@@ -758,7 +770,7 @@ fn Workflow.must_hold_back(self, plan: Plan, promise: Promise, asker: WorkflowId
     and (earliest.rank < asker.rank or (not @is_above_detour and @id.first_in_layer < asker.rank))
 }
 
-fn Workflow.tell(edit self, plan: Plan, asker: WorkflowId, edit effects: Effects) {
+fn Workflow.give_or_hold_back(edit self, plan: Plan, asker: WorkflowId, edit effects: Effects) {
   claim identical(self, Workflow { ..old self, askers: @askers, holders: @holders })
   claim @keeps_cancel(old self) and @accounts_truly(old effects, effects)
   claim every message in effects.messages {
