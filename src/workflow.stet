@@ -1,6 +1,7 @@
 // The rules that a service follows for a workflow that it coordinates: run the steps in order, then
 // wait until nothing that it relies on can fail, or else undo them all.
-import ./plan { Millis, Plan, ResourceId, Time, WorkflowId }
+import ./cancel { Cancel }
+import ./plan { Plan, ResourceId, Time, WorkflowId }
 import ./promises { Promise, Promises }
 import ./protocol { Cause, Effects, Need, Notice, Reply }
 import ./step { StepState }
@@ -11,15 +12,6 @@ pub type Stage =
   | finished
   | unwinding
   | unwound
-
-// A cancel mustn't unwind a workflow if another has finished on its promise. So it waits until each
-// holder of that promise has ended, and said which. Those rank earlier, so their own cancels are
-// due too, and the first of them waits for nobody.
-type Cancel =
-  | not_due
-  | due       // It now gives no promise, and doesn't finish.
-  | deferred  // The same, and the cancel's own message has come, which is owed an answer.
-  | too_late  // A finished workflow rests on it.
 
 // How many more promises a workflow asks for at each answer. It's more than one so that the asks
 // under way multiply, and a long list takes few round trips. It's small so that few are wasted if
@@ -34,19 +26,18 @@ pub type Workflow {
   id: WorkflowId,
   steps: Map<ResourceId, StepState>,
   promises: Promises,
-  first_cancel: Millis?,  // the earliest time at which the script cancels it
   pub readonly stage: Stage = :running,
-  cancel: Cancel = :not_due,
+  cancel: Cancel,
+  is_locked_in: Bool = false,  // Another has finished on its promise, so nothing can unwind it.
   next_step: Size = 0,
   version: Int = 0,         // of its latest promise
   shared: Promise? = none,  // the latest that it has given to others, with its names by rank
   asked: Set<WorkflowId> = Set(),
   askers: Map<WorkflowId, Answer> = Map(),
   followers: List<WorkflowId> = [],
-  holders: Set<WorkflowId> = Set(),  // if it has a cancel, those that may finish on its promise
-  may_span_layers: Bool = false,     // It, or one above it, was rescued onto a higher layer.
-  is_above_detour: Bool = false,     // It, or one beneath it, has made a detour.
-  paused_for: WorkflowId? = none,    // the latest that it has stopped asking to wait for
+  may_span_layers: Bool = false,   // It, or one above it, was rescued onto a higher layer.
+  is_above_detour: Bool = false,   // It, or one beneath it, has made a detour.
+  paused_for: WorkflowId? = none,  // the latest that it has stopped asking to wait for
 }
   claim every resource, step in @steps { step.resource == resource }
   claim @promises.owner == @id
@@ -55,13 +46,13 @@ pub type Workflow {
 
   // It gives no promise while it could still fail by itself.
   claim if @stage == :running {
-    @shared is none and @holders.is_empty() and @cancel == :not_due
+    @shared is none and @cancel.holders.is_empty() and @cancel.stage == :idle and not @is_locked_in
   }
 
   // It doesn't finish with a cancel unanswered.
-  claim if @stage == :finished { @cancel is :not_due | :too_late }
+  claim if @stage == :finished or @is_locked_in { @cancel.stage == :idle }
   claim every method { may_follow(old @stage, @stage) }
-  claim every method { @first_cancel == old @first_cancel }
+  claim every method { @cancel.earliest == old @cancel.earliest }
 
 // A finished workflow stays finished, and one that has begun to unwind never finishes.
 spec fn may_follow(before: Stage, after: Stage) -> Bool {
@@ -91,7 +82,7 @@ spec fn owner_of(plan: Plan, resource: ResourceId) -> WorkflowId? {
 // rests on it.
 spec fn Workflow.may_promise(self, promise: Promise) -> Bool {
   @promises.backs(promise)
-    or (@cancel == :too_late and promise.from == @id and promise.relies_on.is_empty())
+    or (@is_locked_in and promise.from == @id and promise.relies_on.is_empty())
 }
 
 // Whether it shares, and has sent since `earlier`, no promise but the one that it had `shared`, and
@@ -116,8 +107,8 @@ spec fn Workflow.accounts_truly(self, earlier: Effects, effects: Effects) -> Boo
   every message in effects.messages {
     earlier.messages.has(message) or match message {
       :to_workflow(to, :promise(_)) => {
-        @cancel is :not_due | :too_late
-          and (@stage == :finished or @first_cancel is none or @holders.has(to))
+        @cancel.stage == :idle
+          and (@stage == :finished or @cancel.earliest is none or @cancel.holders.has(to))
       }
       :to_workflow(to, :relied_on) => @stage == :finished and @promises.group.has(to)
       :to_workflow(to, :let_go(holder)) => {
@@ -132,15 +123,16 @@ spec fn Workflow.accounts_truly(self, earlier: Effects, effects: Effects) -> Boo
 
 // Whether its cancel stands as it did `before`, and it has forgotten no holder.
 spec fn Workflow.keeps_cancel(self, before: Workflow) -> Bool {
-  @cancel == before.cancel and @holders.has_all(before.holders)
+  @cancel.stage == before.cancel.stage
+    and @is_locked_in == before.is_locked_in
+    and @cancel.holders.has_all(before.cancel.holders)
 }
 
 // Whether a cancel is due when `notice` comes, and isn't known to be too late.
 spec fn Workflow.faces_cancel(self, notice: Notice, now: Time) -> Bool {
-  @stage is :running | :waiting and match @cancel {
-    :not_due => notice is :cancel or (@first_cancel is some(time) and time < now)
+  @stage is :running | :waiting and not @is_locked_in and match @cancel.stage {
+    :idle => notice is :cancel or (@cancel.earliest is some(time) and time < now)
     :due | :deferred => true
-    :too_late => false
   }
 }
 
@@ -150,7 +142,7 @@ spec fn frees_from(notice: Notice, holder: WorkflowId) -> Bool {
 }
 
 spec fn Workflow.must_yield_to_cancel(self, notice: Notice, now: Time) -> Bool {
-  @faces_cancel(notice, now) and every holder in @holders { frees_from(notice, holder) }
+  @faces_cancel(notice, now) and every holder in @cancel.holders { frees_from(notice, holder) }
 }
 
 spec fn Workflow.has_same_news_as(self, before: Workflow) -> Bool {
@@ -216,19 +208,19 @@ spec fn Workflow.is_stranded_by(self, plan: Plan, resource: ResourceId, reply: R
 
 pub fn Workflow.start(plan: Plan, id: WorkflowId, edit effects: Effects) -> Workflow {
   claim every now: Time {
-    result.is_canceled_before(now) == any time in plan.workflows[id].cancel_times { time < now }
+    result.cancel.is_before(now) == any time in plan.workflows[id].cancel_times { time < now }
   }
 
   effects.notify(id, :wake)
   for time in id.cancel_times { effects.notify_after(time, id, :cancel) }
 
   steps = Map.of(plan.workflows[id].created(), resource => (resource, StepState.new(resource)))
-  Workflow { id, steps, promises: Promises.new(id), first_cancel: id.cancel_times.min() }
+  Workflow { id, steps, promises: Promises.new(id), cancel: Cancel.new(id.cancel_times) }
 }
 
 pub fn Workflow.handle(edit self, plan: Plan, notice: Notice, now: Time, edit effects: Effects) {
   // Once a cancel's time has passed, a running workflow gets no further, whatever it hears first.
-  claim if old @stage == :running and @is_canceled_before(now) {
+  claim if old @stage == :running and @cancel.is_before(now) {
     @stage is :unwinding | :unwound and @next_step == old @next_step
   }
 
@@ -236,20 +228,23 @@ pub fn Workflow.handle(edit self, plan: Plan, notice: Notice, now: Time, edit ef
   // it hears that another has finished on its promise.
   claim if notice is :cancel and old @stage == :running { @stage is :unwinding | :unwound }
   claim if (old self).faces_cancel(notice, now) and notice is not :relied_on {
-    @stage != :finished and @cancel is :due | :deferred
+    @stage != :finished and @cancel.stage is :due | :deferred
   }
 
-  claim if @cancel == :too_late { old @cancel == :too_late or notice is :relied_on }
+  claim if @is_locked_in { old @is_locked_in or notice is :relied_on }
 
   // A cancel unwinds it, is reported as too late, or is still owed one of those answers.
-  claim if notice is :cancel or old @cancel == :deferred {
+  claim if notice is :cancel or old @cancel.stage == :deferred {
     @stage is :unwinding | :unwound
       or effects.events.has(:canceled_too_late(@id))
-      or (@stage == :waiting and @cancel == :deferred)
+      or (@stage == :waiting and @cancel.stage == :deferred)
   }
 
   // It forgets no holder that may still finish on its promise.
-  claim every holder in old @holders { @holders.has(holder) or frees_from(notice, holder) }
+  claim every holder in old @cancel.holders {
+    @cancel.holders.has(holder) or frees_from(notice, holder)
+  }
+
   claim @accounts_truly(old effects, effects)
 
   // It isn't unwound by an eviction alone, or by another workflow's asking or promising.
@@ -289,29 +284,14 @@ pub fn Workflow.handle(edit self, plan: Plan, notice: Notice, now: Time, edit ef
     from == @id or (old @promises.latest).get(from) == kept or notice == :promise(kept)
   }
 
-  // After a restart, anything may come ahead of a cancel that fell due in the outage.
   if @stage is :running | :waiting { @heed_cancel(plan, notice, now, edit effects) }
 
   match notice {
     :for_step(resource, reply) => @pass_to_step(plan, resource, reply, edit effects)
     :wake => if @stage == :running { @run_next_step(plan, edit effects) }
-    :cancel => if @stage == :finished or @cancel == :too_late {
-      effects.report(:canceled_too_late(@id))
-    } else if @stage == :waiting {
-      @cancel = :deferred
-      effects.report(:cancel_deferred(@id))
-    }
+    :cancel => @answer_cancel(edit effects)
     :let_go(holder) => @askers.swap_remove(holder)  // `heed_cancel` has done the rest.
-    :relied_on => {
-      if @stage is not :waiting | :finished { panic("nobody finishes on what could be unwound") }
-      if @cancel == :too_late { return }
-      if @cancel == :deferred { effects.report(:canceled_too_late(@id)) }
-      @cancel = :too_late
-      if @stage == :waiting {
-        @replace_given_promise(plan, [], edit effects)  // Nothing can unwind it now.
-        @finish_or_promise(plan, edit effects)
-      }
-    }
+    :relied_on => @lock_in(plan, edit effects)
     :ask_promise(asker, may_span_layers) => @answer_ask(plan, asker, may_span_layers, edit effects)
     :held_back(by) => if not @promises.missing.has(by) {
       @asked.swap_remove(by)  // It won't say so again, unless it's asked again.
@@ -346,7 +326,7 @@ fn Workflow.answer_ask(
   edit effects: Effects,
 ) {
   claim @next_step == old @next_step and (@stage == old @stage or @stage == :finished)
-  claim @stage == old @stage or (old @stage == :waiting and not @is_being_canceled())
+  claim @stage == old @stage or (old @stage == :waiting and not @cancel.is_pending())
   claim identical(@steps, old @steps) and identical(@promises, old @promises)
   claim every event in old effects.events { effects.events.has(event) }
   claim sends_no_release(old effects, effects)
@@ -367,24 +347,32 @@ fn Workflow.answer_ask(
 fn Workflow.heed_cancel(edit self, plan: Plan, notice: Notice, now: Time, edit effects: Effects) {
   require @stage is :running | :waiting
 
-  match notice {
-    :let_go(holder) => @holders.swap_remove(holder)
-    // Once its steps are done, hosts only write about a rescue. So something beneath it has been
-    // withdrawn, and nobody can finish on what it has promised so far.
-    :for_step(_, _) => @holders.clear()
-    else => {}
-  }
-
-  falls_due = @cancel == :not_due and (notice is :cancel or @is_canceled_before(now))
-  if not falls_due and not @is_being_canceled() { return }
-  if @holders.is_empty() { @unwind(plan, :canceled, edit effects) }
-  if falls_due { @cancel = :due }
+  @cancel.drop_holders(notice)
+  if @is_locked_in or not @cancel.is_due(notice, now) { return }
+  if @cancel.holders.is_empty() { @unwind(plan, :canceled, edit effects) }
+  @cancel.mark_due()
 }
 
-fn Workflow.is_being_canceled(self) -> Bool { @cancel is :due | :deferred }
+// If the cancel could unwind the workflow, `heed_cancel` has done that already.
+fn Workflow.answer_cancel(edit self, edit effects: Effects) {
+  if @stage == :finished or @is_locked_in {
+    effects.report(:canceled_too_late(@id))
+  } else if @stage == :waiting {
+    @cancel.defer()
+    effects.report(:cancel_deferred(@id))
+  }
+}
 
-fn Workflow.is_canceled_before(self, now: Time) -> Bool {
-  @first_cancel is some(time) and time < now
+// Another has finished on its promise, so any cancel is too late, and it can say that it's safe.
+fn Workflow.lock_in(edit self, plan: Plan, edit effects: Effects) {
+  if @stage is not :waiting | :finished { panic("nobody finishes on what could be unwound") }
+  if @is_locked_in { return }
+  if @cancel.dismiss() { effects.report(:canceled_too_late(@id)) }
+  @is_locked_in = true
+  if @stage == :waiting {
+    @replace_given_promise(plan, [], edit effects)
+    @finish_or_promise(plan, edit effects)
+  }
 }
 
 fn Workflow.run_next_step(edit self, plan: Plan, edit effects: Effects) {
@@ -636,7 +624,7 @@ fn Workflow.has_ever_paused(self) -> Bool { @paused_for is not none }
 
 // Once another has finished on its promise, all that it uses will say that they're safe.
 fn Workflow.is_paused(self) -> Bool {
-  @paused_for is some(by) and (@promises.missing.has(by) or @cancel == :too_late)
+  @paused_for is some(by) and (@promises.missing.has(by) or @is_locked_in)
 }
 
 fn Workflow.finish_or_promise(edit self, plan: Plan, edit effects: Effects) {
@@ -649,9 +637,9 @@ fn Workflow.finish_or_promise(edit self, plan: Plan, edit effects: Effects) {
   claim @promises_soundly(old @shared, old effects, effects)
   claim @keeps_cancel(old self) and @accounts_truly(old effects, effects)
 
-  if @is_being_canceled() { return }
+  if @cancel.is_pending() { return }
   if not @promises.is_complete() {
-    if @cancel != :too_late { @promise_if_ready(plan, edit effects) }
+    if not @is_locked_in { @promise_if_ready(plan, edit effects) }
     return
   }
 
@@ -661,9 +649,7 @@ fn Workflow.finish_or_promise(edit self, plan: Plan, edit effects: Effects) {
   effects.report(:finished(@id))
   @shared = @new_promise([])
   for asker in @askers.keys() {
-    if asker.rank > @id.rank or @cancel != :too_late {
-      @give_or_hold_back(plan, asker, edit effects)
-    }
+    if asker.rank > @id.rank or not @is_locked_in { @give_or_hold_back(plan, asker, edit effects) }
   }
 
   for follower in copy @followers { @give_or_hold_back(plan, follower, edit effects) }
@@ -679,7 +665,7 @@ fn Workflow.finish_or_promise(edit self, plan: Plan, edit effects: Effects) {
 // Finishing on the word of one that's yet to finish makes it too late to cancel that one. So it's
 // only done in a loop, where somebody has to go first.
 fn Workflow.awaits_newer_promise(self) -> Bool {
-  @cancel != :too_late and (@promises.has_outdated() or @promises.has_dead_end())
+  not @is_locked_in and (@promises.has_outdated() or @promises.has_dead_end())
 }
 
 // Once its own end is decided, tells the maker of a promise whether that can still be canceled.
@@ -706,7 +692,7 @@ fn Workflow.promise_if_ready(edit self, plan: Plan, edit effects: Effects) {
     shared: @shared,
     version: @version,
     askers: @askers,
-    holders: @holders,
+    cancel: @cancel,
   })
 
   claim every message in effects.messages {
@@ -746,7 +732,7 @@ fn Workflow.replace_given_promise(
     shared: @shared,
     version: @version,
     askers: @askers,
-    holders: @holders,
+    cancel: @cancel,
   })
 
   claim @keeps_cancel(old self) and @accounts_truly(old effects, effects)
@@ -771,7 +757,7 @@ fn Workflow.must_hold_back(self, plan: Plan, promise: Promise, asker: WorkflowId
 }
 
 fn Workflow.give_or_hold_back(edit self, plan: Plan, asker: WorkflowId, edit effects: Effects) {
-  claim identical(self, Workflow { ..old self, askers: @askers, holders: @holders })
+  claim identical(self, Workflow { ..old self, askers: @askers, cancel: @cancel })
   claim @keeps_cancel(old self) and @accounts_truly(old effects, effects)
   claim every message in effects.messages {
     (old effects.messages).has(message)
@@ -781,7 +767,7 @@ fn Workflow.give_or_hold_back(edit self, plan: Plan, asker: WorkflowId, edit eff
 
   promise = @shared else return
   if @stage != :finished {
-    if asker.rank > @id.rank or @is_being_canceled() { return }
+    if asker.rank > @id.rank or @cancel.is_pending() { return }
 
     // One that has had a promise needs every newer one.
     answer = @askers[asker]
@@ -792,7 +778,7 @@ fn Workflow.give_or_hold_back(edit self, plan: Plan, asker: WorkflowId, edit eff
     }
 
     @askers[asker] = :promised
-    if @first_cancel is not none { @holders.add(asker) }
+    @cancel.add_holder(asker)
   }
 
   effects.notify(asker, :promise(promise))
