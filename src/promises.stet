@@ -107,6 +107,15 @@ proof fn failure_comes_from_missing(
   }
 }
 
+// The promise that replaces `earlier`, if there was one.
+pub fn Promise.after(
+  earlier: Promise?,
+  from: WorkflowId,
+  take relies_on: List<WorkflowId>,
+) -> Promise {
+  Promise { from, version: (earlier?.version else 0) + 1, relies_on: Frozen.of(relies_on) }
+}
+
 pub fn Promises.new(owner: WorkflowId) -> Promises {
   Promises { owner, latest: Map(), group: Set.of([owner]), missing: Set.of([owner]) }
 }

@@ -1,6 +1,7 @@
 // The rules that a service follows for a workflow that it coordinates: run the steps in order, then
 // wait until nothing that it relies on can fail, or else undo them all.
 import ./cancel { Cancel }
+import ./giving { Giving }
 import ./plan { Plan, ResourceId, Time, WorkflowId }
 import ./promises { Promise, Promises }
 import ./protocol { Cause, Effects, Need, Notice, Reply }
@@ -19,34 +20,29 @@ pub type Stage =
 // sent.
 const asks_per_answer = 4
 
-// What one that has asked for the workflow's promise has been told.
-type Answer = nothing | held_back | promised
-
 pub type Workflow {
   id: WorkflowId,
   steps: Map<ResourceId, StepState>,
   promises: Promises,
+  giving: Giving,
   pub readonly stage: Stage = :running,
   cancel: Cancel,
   is_locked_in: Bool = false,  // Another has finished on its promise, so nothing can unwind it.
   next_step: Size = 0,
-  version: Int = 0,         // of its latest promise
-  shared: Promise? = none,  // the latest that it has given to others, with its names by rank
   asked: Set<WorkflowId> = Set(),
-  askers: Map<WorkflowId, Answer> = Map(),
-  followers: List<WorkflowId> = [],
   may_span_layers: Bool = false,   // It, or one above it, was rescued onto a higher layer.
-  is_above_detour: Bool = false,   // It, or one beneath it, has made a detour.
   paused_for: WorkflowId? = none,  // the latest that it has stopped asking to wait for
 }
   claim every resource, step in @steps { step.resource == resource }
-  claim @promises.owner == @id
+  claim @promises.owner == @id and @giving.maker == @id
   claim if @stage == :finished { @promises.missing.is_empty() }
-  claim if @promises.latest.get(@id) is some(own) { own.version <= @version }
 
   // It gives no promise while it could still fail by itself.
   claim if @stage == :running {
-    @shared is none and @cancel.holders.is_empty() and @cancel.stage == :idle and not @is_locked_in
+    @giving.latest is none
+      and @cancel.holders.is_empty()
+      and @cancel.stage == :idle
+      and not @is_locked_in
   }
 
   // It doesn't finish with a cancel unanswered.
@@ -93,7 +89,7 @@ spec fn Workflow.promises_soundly(
   earlier: Effects,
   effects: Effects,
 ) -> Bool {
-  (@shared == shared or (@shared is some(summary) and @may_promise(summary)))
+  (@giving.latest == shared or (@giving.latest is some(summary) and @may_promise(summary)))
     and every message in effects.messages {
       if message is :to_workflow(_, :promise(promise)) {
         earlier.messages.has(message) or promise == shared or @may_promise(promise)
@@ -215,7 +211,13 @@ pub fn Workflow.start(plan: Plan, id: WorkflowId, edit effects: Effects) -> Work
   for time in id.cancel_times { effects.notify_after(time, id, :cancel) }
 
   steps = Map.of(plan.workflows[id].created(), resource => (resource, StepState.new(resource)))
-  Workflow { id, steps, promises: Promises.new(id), cancel: Cancel.new(id.cancel_times) }
+  Workflow {
+    id,
+    steps,
+    promises: Promises.new(id),
+    giving: Giving.new(id),
+    cancel: Cancel.new(id.cancel_times),
+  }
 }
 
 pub fn Workflow.handle(edit self, plan: Plan, notice: Notice, now: Time, edit effects: Effects) {
@@ -277,7 +279,7 @@ pub fn Workflow.handle(edit self, plan: Plan, notice: Notice, now: Time, edit ef
     if @stage is :waiting | :finished { @names_its_bases(plan) }
   }
 
-  claim @promises_soundly(old @shared, old effects, effects)
+  claim @promises_soundly(old @giving.latest, old effects, effects)
 
   // What it has gathered from others is what they sent.
   claim every from, kept in @promises.latest {
@@ -290,7 +292,7 @@ pub fn Workflow.handle(edit self, plan: Plan, notice: Notice, now: Time, edit ef
     :for_step(resource, reply) => @pass_to_step(plan, resource, reply, edit effects)
     :wake => if @stage == :running { @run_next_step(plan, edit effects) }
     :cancel => @answer_cancel(edit effects)
-    :let_go(holder) => @askers.swap_remove(holder)  // `heed_cancel` has done the rest.
+    :let_go(holder) => @giving.drop_asker(holder)  // `heed_cancel` has done the rest.
     :relied_on => @lock_in(plan, edit effects)
     :ask_promise(asker, may_span_layers) => @answer_ask(plan, asker, may_span_layers, edit effects)
     :held_back(by) => if not @promises.missing.has(by) {
@@ -300,12 +302,12 @@ pub fn Workflow.handle(edit self, plan: Plan, notice: Notice, now: Time, edit ef
       @finish_or_promise(plan, edit effects)
     }
     :detour => {
-      @note_detour(plan, edit effects)
+      @giving.note_detour(plan, @stage == :waiting, edit @cancel, edit effects)
       if @stage == :waiting { @finish_or_promise(plan, edit effects) }
     }
     :follow(follower) => {
-      @followers.push(follower)
-      if @stage == :finished { @give_or_hold_back(plan, follower, edit effects) }
+      @giving.add_follower(follower)
+      if @stage == :finished { @giving.give_after_finish(follower, edit effects) }
     }
     :promise(promise) => {
       if promise.from == @id { panic("a workflow never asks for its own promise") }
@@ -331,12 +333,16 @@ fn Workflow.answer_ask(
   claim every event in old effects.events { effects.events.has(event) }
   claim sends_no_release(old effects, effects)
   claim @tells_hosts_truly(old @stage, old effects, effects)
-  claim @promises_soundly(old @shared, old effects, effects)
+  claim @promises_soundly(old @giving.latest, old effects, effects)
   claim @keeps_cancel(old self) and @accounts_truly(old effects, effects)
 
-  if @askers.get(asker) != :promised { @askers[asker] = :nothing }
-  if @is_above_detour { effects.notify(asker, :detour) }
-  @give_or_hold_back(plan, asker, edit effects)
+  @giving.add_asker(asker, edit effects)
+  if @stage == :finished {
+    @giving.give_after_finish(asker, edit effects)
+  } else {
+    @giving.give_or_hold_back(plan, asker, edit @cancel, edit effects)
+  }
+
   if may_span_layers and not @may_span_layers and @stage is :running | :waiting {
     @span_layers(plan, edit effects)
     if @stage == :waiting { @finish_or_promise(plan, edit effects) }
@@ -370,7 +376,7 @@ fn Workflow.lock_in(edit self, plan: Plan, edit effects: Effects) {
   if @cancel.dismiss() { effects.report(:canceled_too_late(@id)) }
   @is_locked_in = true
   if @stage == :waiting {
-    @replace_given_promise(plan, [], edit effects)
+    @giving.replace_promise(plan, [], edit @cancel, edit effects)
     @finish_or_promise(plan, edit effects)
   }
 }
@@ -387,7 +393,7 @@ fn Workflow.run_next_step(edit self, plan: Plan, edit effects: Effects) {
   }
 
   claim if @stage is :waiting | :finished { @names_its_bases(plan) }
-  claim @promises_soundly(old @shared, old effects, effects)
+  claim @promises_soundly(old @giving.latest, old effects, effects)
   claim @keeps_cancel(old self) and @accounts_truly(old effects, effects)
   claim @has_same_news_as(old self)
 
@@ -426,7 +432,7 @@ fn Workflow.pass_to_step(
     if @stage is :waiting | :finished { @names_its_bases(plan) }
   }
 
-  claim @promises_soundly(old @shared, old effects, effects)
+  claim @promises_soundly(old @giving.latest, old effects, effects)
   claim @keeps_cancel(old self) and @accounts_truly(old effects, effects)
   claim @has_same_news_as(old self)
 
@@ -475,11 +481,6 @@ fn Workflow.end_if_undone(edit self, edit effects: Effects) {
   }
 }
 
-fn Workflow.new_promise(edit self, take relies_on: List<WorkflowId>) -> Promise {
-  @version += 1
-  Promise { from: @id, version: @version, relies_on: Frozen.of(relies_on) }
-}
-
 // The workflow's own gathering begins from the owners of what it holds now.
 fn Workflow.renew_own_promise(edit self, plan: Plan, edit effects: Effects) {
   require @stage == :waiting
@@ -487,16 +488,19 @@ fn Workflow.renew_own_promise(edit self, plan: Plan, edit effects: Effects) {
   claim every event in old effects.events { effects.events.has(event) }
   claim identical(@steps, old @steps) and sends_no_release(old effects, effects)
   claim @tells_hosts_truly(old @stage, old effects, effects)
-  claim @promises_soundly(old @shared, old effects, effects)
+  claim @promises_soundly(old @giving.latest, old effects, effects)
   claim @keeps_cancel(old self) and @accounts_truly(old effects, effects)
   claim @has_same_news_as(old self)
 
   owners = @owners_of_held(plan)
   has_gone_up = owners.any(owner => owner.layer > @id.layer)
-  if has_gone_up or @has_left_own_layer(plan, owners) { @note_detour(plan, edit effects) }
+  if has_gone_up or @has_left_own_layer(plan, owners) {
+    @giving.note_detour(plan, is_waiting: true, edit @cancel, edit effects)
+  }
+
   if has_gone_up and not @may_span_layers { @span_layers(plan, edit effects) }
 
-  @gather(plan, @new_promise(owners), edit effects)
+  @gather(plan, Promise.after(@promises.latest.get(@id), @id, owners), edit effects)
 }
 
 fn Workflow.has_left_own_layer(self, plan: Plan, owners: [WorkflowId]) -> Bool {
@@ -508,23 +512,7 @@ fn Workflow.has_left_own_layer(self, plan: Plan, owners: [WorkflowId]) -> Bool {
 // member on a higher one. The word of that spreads down with the asks, and up as a `detour`, so
 // that it reaches each of the loop from both sides.
 fn Workflow.may_loop_with(self, plan: Plan, other: WorkflowId) -> Bool {
-  other.layer == @id.layer or (@may_span_layers and @is_above_detour)
-}
-
-fn Workflow.note_detour(edit self, plan: Plan, edit effects: Effects) {
-  claim @keeps_cancel(old self) and @accounts_truly(old effects, effects)
-  claim every message in effects.messages {
-    (old effects.messages).has(message)
-      or message is :to_workflow(_, :detour | :held_back(_))
-      or (message is :to_workflow(_, :promise(sent)) and sent == @shared)
-  }
-
-  if @is_above_detour { return }
-  @is_above_detour = true
-  for asker, answer in copy @askers {
-    effects.notify(asker, :detour)
-    if answer == :held_back and @stage == :waiting { @give_or_hold_back(plan, asker, edit effects) }
-  }
+  other.layer == @id.layer or (@may_span_layers and @giving.is_above_detour)
 }
 
 fn Workflow.span_layers(edit self, plan: Plan, edit effects: Effects) {
@@ -580,11 +568,10 @@ fn Workflow.owners_of_held(self, plan: Plan) -> List<WorkflowId> {
 
 fn Workflow.gather(edit self, plan: Plan, promise: Promise, edit effects: Effects) {
   require @stage == :waiting
-  proved require promise.from != @id or promise.version <= @version
   claim @id == old @id and identical(@steps, old @steps) and @stage is :waiting | :finished
   claim sends_no_release(old effects, effects)
   claim @tells_hosts_truly(old @stage, old effects, effects)
-  claim @promises_soundly(old @shared, old effects, effects)
+  claim @promises_soundly(old @giving.latest, old effects, effects)
   claim @keeps_cancel(old self) and @accounts_truly(old effects, effects)
   claim every from, kept in @promises.latest {
     kept == promise or (old @promises.latest).get(from) == kept
@@ -634,7 +621,7 @@ fn Workflow.finish_or_promise(edit self, plan: Plan, edit effects: Effects) {
   claim every event in old effects.events { effects.events.has(event) }
   claim sends_no_release(old effects, effects)
   claim @tells_hosts_truly(old @stage, old effects, effects)
-  claim @promises_soundly(old @shared, old effects, effects)
+  claim @promises_soundly(old @giving.latest, old effects, effects)
   claim @keeps_cancel(old self) and @accounts_truly(old effects, effects)
 
   if @cancel.is_pending() { return }
@@ -647,12 +634,7 @@ fn Workflow.finish_or_promise(edit self, plan: Plan, edit effects: Effects) {
 
   @stage = :finished
   effects.report(:finished(@id))
-  @shared = @new_promise([])
-  for asker in @askers.keys() {
-    if asker.rank > @id.rank or not @is_locked_in { @give_or_hold_back(plan, asker, edit effects) }
-  }
-
-  for follower in copy @followers { @give_or_hold_back(plan, follower, edit effects) }
+  @giving.announce_finish(plan, @is_locked_in, edit effects)
   for _, promise in @promises.latest { @tell_maker_of(promise, edit effects) }
 
   for resource, _ in @steps {
@@ -687,24 +669,17 @@ fn Workflow.tell_maker_of(self, promise: Promise, edit effects: Effects) {
 // shorter.
 fn Workflow.promise_if_ready(edit self, plan: Plan, edit effects: Effects) {
   require @stage == :waiting
-  claim identical(self, Workflow {
-    ..old self,
-    shared: @shared,
-    version: @version,
-    askers: @askers,
-    cancel: @cancel,
-  })
-
+  claim identical(self, Workflow { ..old self, giving: @giving, cancel: @cancel })
   claim every message in effects.messages {
     (old effects.messages).has(message) or message is :to_workflow(_, _)
   }
 
-  claim @promises_soundly(old @shared, old effects, effects)
+  claim @promises_soundly(old @giving.latest, old effects, effects)
   claim @keeps_cancel(old self) and @accounts_truly(old effects, effects)
 
   // A new promise sets off more of them, so the old one stays unless it names a workflow that no
   // longer matters, and so may never finish, or the askers may be waiting for a newer one.
-  is_still_good = @shared is some(shared) and shared.relies_on.all(other => {
+  is_still_good = @giving.latest is some(shared) and shared.relies_on.all(other => {
     @promises.group.has(other) and not @promises.is_known_safe(other)
   })
 
@@ -717,69 +692,10 @@ fn Workflow.promise_if_ready(edit self, plan: Plan, edit effects: Effects) {
   if not is_ready or @awaits_newer_promise() { return }
 
   relies_on = if @has_ever_paused() { @promises.bases_at_risk() } else { @promises.missing.keys() }
-  @replace_given_promise(plan, relies_on.sorted_by(other => other.rank), edit effects)
-}
-
-fn Workflow.replace_given_promise(
-  edit self,
-  plan: Plan,
-  take relies_on: List<WorkflowId>,
-  edit effects: Effects,
-) {
-  require @stage == :waiting
-  claim identical(self, Workflow {
-    ..old self,
-    shared: @shared,
-    version: @version,
-    askers: @askers,
-    cancel: @cancel,
-  })
-
-  claim @keeps_cancel(old self) and @accounts_truly(old effects, effects)
-  claim @shared is some(made) and made.from == @id and made.relies_on == Frozen.of(relies_on)
-  claim every message in effects.messages {
-    (old effects.messages).has(message)
-      or message is :to_workflow(_, :held_back(_))
-      or (message is :to_workflow(_, :promise(sent)) and sent == @shared)
-  }
-
-  @shared = @new_promise(relies_on)
-  for asker in @askers.keys() { @give_or_hold_back(plan, asker, edit effects) }
-}
-
-// A hub's promise would have each of its n askers ask n others. But an asker can't be the first of
-// a loop to finish if the hub rests on one of a lower rank, so it can do without. That goes for
-// those that the promise names, and until a detour, for the whole of the hub's layer.
-fn Workflow.must_hold_back(self, plan: Plan, promise: Promise, asker: WorkflowId) -> Bool {
-  earliest = promise.relies_on.first() else return false
-  (promise.relies_on.size > 1 or @id.users_in_layer > 1)
-    and (earliest.rank < asker.rank or (not @is_above_detour and @id.first_in_layer < asker.rank))
-}
-
-fn Workflow.give_or_hold_back(edit self, plan: Plan, asker: WorkflowId, edit effects: Effects) {
-  claim identical(self, Workflow { ..old self, askers: @askers, cancel: @cancel })
-  claim @keeps_cancel(old self) and @accounts_truly(old effects, effects)
-  claim every message in effects.messages {
-    (old effects.messages).has(message)
-      or message is :to_workflow(_, :held_back(_))
-      or (message is :to_workflow(_, :promise(sent)) and sent == @shared)
-  }
-
-  promise = @shared else return
-  if @stage != :finished {
-    if asker.rank > @id.rank or @cancel.is_pending() { return }
-
-    // One that has had a promise needs every newer one.
-    answer = @askers[asker]
-    if answer != :promised and @must_hold_back(plan, promise, asker) {
-      if answer == :nothing { effects.notify(asker, :held_back(@id)) }
-      @askers[asker] = :held_back
-      return
-    }
-
-    @askers[asker] = :promised
-    @cancel.add_holder(asker)
-  }
-
-  effects.notify(asker, :promise(promise))
+  @giving.replace_promise(
+    plan,
+    relies_on.sorted_by(other => other.rank),
+    edit @cancel,
+    edit effects,
+  )
 }
