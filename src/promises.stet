@@ -140,9 +140,18 @@ pub fn Promises.bases_at_risk(self) -> List<WorkflowId> {
   @latest[@owner].relies_on.filter(other => other != @owner and not @is_known_safe(other))
 }
 
+// Whether every workflow that a promise names is still a member, and still at risk.
+pub fn Promises.has_use_for_all(self, named: [WorkflowId]) -> Bool {
+  named.all(other => @group.has(other) and not @is_known_safe(other))
+}
+
+// Finishing on the word of one that's yet to finish makes it too late to cancel that one. So it's
+// only done in a loop, where somebody has to go first, and any other member has to say more.
+pub fn Promises.awaits_newer(self) -> Bool { @has_outdated() or @has_dead_end() }
+
 // Whether another member's promise names one that's since known to be safe. It may then stand for
 // some that are in no loop any more.
-pub fn Promises.has_outdated(self) -> Bool {
+fn Promises.has_outdated(self) -> Bool {
   @group.any(member => {
     member != @owner
       and @latest.get(member) is some(promise)
@@ -152,7 +161,7 @@ pub fn Promises.has_outdated(self) -> Bool {
 
 // Whether a member that's still at risk leads neither back to the owner nor to one that's missing,
 // and so can't be in a loop with the owner.
-pub fn Promises.has_dead_end(self) -> Bool {
+fn Promises.has_dead_end(self) -> Bool {
   var named_by = Map<WorkflowId, List<WorkflowId>>()
   for member in @group {
     promise = @latest.get(member) else continue

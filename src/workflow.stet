@@ -1,9 +1,10 @@
 // The rules that a service follows for a workflow that it coordinates: run the steps in order, then
 // wait until nothing that it relies on can fail, or else undo them all.
+import ./asking { Asking }
 import ./cancel { Cancel }
 import ./giving { Giving }
 import ./plan { Plan, ResourceId, Time, WorkflowId }
-import ./promises { Promise, Promises }
+import ./promises { Promise }
 import ./protocol { Cause, Effects, Need, Notice, Reply }
 import ./step { StepState }
 
@@ -14,28 +15,19 @@ pub type Stage =
   | unwinding
   | unwound
 
-// How many more promises a workflow asks for at each answer. It's more than one so that the asks
-// under way multiply, and a long list takes few round trips. It's small so that few are wasted if
-// an answer holds the workflow back. Any small number would do, but another changes the packets
-// sent.
-const asks_per_answer = 4
-
 pub type Workflow {
   id: WorkflowId,
   steps: Map<ResourceId, StepState>,
-  promises: Promises,
+  asking: Asking,
   giving: Giving,
   pub readonly stage: Stage = :running,
   cancel: Cancel,
   is_locked_in: Bool = false,  // Another has finished on its promise, so nothing can unwind it.
   next_step: Size = 0,
-  asked: Set<WorkflowId> = Set(),
-  may_span_layers: Bool = false,   // It, or one above it, was rescued onto a higher layer.
-  paused_for: WorkflowId? = none,  // the latest that it has stopped asking to wait for
 }
   claim every resource, step in @steps { step.resource == resource }
-  claim @promises.owner == @id and @giving.maker == @id
-  claim if @stage == :finished { @promises.missing.is_empty() }
+  claim @asking.promises.owner == @id and @giving.maker == @id
+  claim if @stage == :finished { @asking.promises.missing.is_empty() }
 
   // It gives no promise while it could still fail by itself.
   claim if @stage == :running {
@@ -62,7 +54,7 @@ spec fn may_follow(before: Stage, after: Stage) -> Bool {
 
 // Whether its own promise names the owner of everything that its resources rest on.
 spec fn Workflow.names_its_bases(self, plan: Plan) -> Bool {
-  own = @promises.latest.get(@id) else return false
+  own = @asking.promises.latest.get(@id) else return false
   every _, step in @steps {
     every base: ResourceId {
       if step.rests_on(base) and owner_of(plan, base) is some(owner) { own.relies_on.has(owner) }
@@ -77,7 +69,7 @@ spec fn owner_of(plan: Plan, resource: ResourceId) -> WorkflowId? {
 // Whether the promise is backed by those that it has gathered, or by word that a finished workflow
 // rests on it.
 spec fn Workflow.may_promise(self, promise: Promise) -> Bool {
-  @promises.backs(promise)
+  @asking.promises.backs(promise)
     or (@is_locked_in and promise.from == @id and promise.relies_on.is_empty())
 }
 
@@ -106,11 +98,11 @@ spec fn Workflow.accounts_truly(self, earlier: Effects, effects: Effects) -> Boo
         @cancel.stage == :idle
           and (@stage == :finished or @cancel.earliest is none or @cancel.holders.has(to))
       }
-      :to_workflow(to, :relied_on) => @stage == :finished and @promises.group.has(to)
+      :to_workflow(to, :relied_on) => @stage == :finished and @asking.promises.group.has(to)
       :to_workflow(to, :let_go(holder)) => {
         holder == @id
           and (@stage is :unwinding | :unwound
-            or (@stage == :finished and not @promises.group.has(to)))
+            or (@stage == :finished and not @asking.promises.group.has(to)))
       }
       else => true
     }
@@ -142,7 +134,9 @@ spec fn Workflow.must_yield_to_cancel(self, notice: Notice, now: Time) -> Bool {
 }
 
 spec fn Workflow.has_same_news_as(self, before: Workflow) -> Bool {
-  every from, kept in @promises.latest { from == @id or before.promises.latest.get(from) == kept }
+  every from, kept in @asking.promises.latest {
+    from == @id or before.asking.promises.latest.get(from) == kept
+  }
 }
 
 // Whether the steps that have asked for their resources still hold all that they did `before`,
@@ -214,7 +208,7 @@ pub fn Workflow.start(plan: Plan, id: WorkflowId, edit effects: Effects) -> Work
   Workflow {
     id,
     steps,
-    promises: Promises.new(id),
+    asking: Asking.new(id),
     giving: Giving.new(id),
     cancel: Cancel.new(id.cancel_times),
   }
@@ -282,8 +276,8 @@ pub fn Workflow.handle(edit self, plan: Plan, notice: Notice, now: Time, edit ef
   claim @promises_soundly(old @giving.latest, old effects, effects)
 
   // What it has gathered from others is what they sent.
-  claim every from, kept in @promises.latest {
-    from == @id or (old @promises.latest).get(from) == kept or notice == :promise(kept)
+  claim every from, kept in @asking.promises.latest {
+    from == @id or (old @asking.promises.latest).get(from) == kept or notice == :promise(kept)
   }
 
   if @stage is :running | :waiting { @heed_cancel(plan, notice, now, edit effects) }
@@ -295,10 +289,10 @@ pub fn Workflow.handle(edit self, plan: Plan, notice: Notice, now: Time, edit ef
     :let_go(holder) => @giving.drop_asker(holder)  // `heed_cancel` has done the rest.
     :relied_on => @lock_in(plan, edit effects)
     :ask_promise(asker, may_span_layers) => @answer_ask(plan, asker, may_span_layers, edit effects)
-    :held_back(by) => if not @promises.missing.has(by) {
-      @asked.swap_remove(by)  // It won't say so again, unless it's asked again.
+    :held_back(by) => if not @asking.promises.missing.has(by) {
+      @asking.forget_ask(by)  // It won't say so again, unless it's asked again.
     } else if @stage == :waiting {
-      @paused_for = by
+      @asking.pause_for(by)
       @finish_or_promise(plan, edit effects)
     }
     :detour => {
@@ -313,8 +307,12 @@ pub fn Workflow.handle(edit self, plan: Plan, notice: Notice, now: Time, edit ef
       if promise.from == @id { panic("a workflow never asks for its own promise") }
       match @stage {
         :running => panic("a workflow asks for no promise until its steps are done")
-        :waiting => @gather(plan, promise, edit effects)
-        :finished | :unwinding | :unwound => @tell_maker_of(promise, edit effects)
+        :waiting => {
+          @asking.gather(plan, promise, @is_locked_in, edit effects)
+          @finish_or_promise(plan, edit effects)
+        }
+        :finished | :unwinding | :unwound =>
+          @asking.account_for(promise, @stage == :finished, edit effects)
       }
     }
   }
@@ -329,7 +327,7 @@ fn Workflow.answer_ask(
 ) {
   claim @next_step == old @next_step and (@stage == old @stage or @stage == :finished)
   claim @stage == old @stage or (old @stage == :waiting and not @cancel.is_pending())
-  claim identical(@steps, old @steps) and identical(@promises, old @promises)
+  claim identical(@steps, old @steps) and identical(@asking.promises, old @asking.promises)
   claim every event in old effects.events { effects.events.has(event) }
   claim sends_no_release(old effects, effects)
   claim @tells_hosts_truly(old @stage, old effects, effects)
@@ -343,8 +341,8 @@ fn Workflow.answer_ask(
     @giving.give_or_hold_back(plan, asker, edit @cancel, edit effects)
   }
 
-  if may_span_layers and not @may_span_layers and @stage is :running | :waiting {
-    @span_layers(plan, edit effects)
+  if may_span_layers and not @asking.may_span_layers and @stage is :running | :waiting {
+    @asking.span_layers(plan, edit effects)
     if @stage == :waiting { @finish_or_promise(plan, edit effects) }
   }
 }
@@ -468,7 +466,7 @@ fn Workflow.unwind(edit self, plan: Plan, cause: Cause, edit effects: Effects) {
   @stage = :unwinding
   effects.report(:unwinding(@id, cause))
   for _, edit step in @steps { step.undo(plan, edit effects) }
-  for _, promise in @promises.latest { @tell_maker_of(promise, edit effects) }
+  @asking.account_for_all(has_finished: false, edit effects)
   @end_if_undone(edit effects)
 }
 
@@ -498,47 +496,14 @@ fn Workflow.renew_own_promise(edit self, plan: Plan, edit effects: Effects) {
     @giving.note_detour(plan, is_waiting: true, edit @cancel, edit effects)
   }
 
-  if has_gone_up and not @may_span_layers { @span_layers(plan, edit effects) }
+  if has_gone_up and not @asking.may_span_layers { @asking.span_layers(plan, edit effects) }
 
-  @gather(plan, Promise.after(@promises.latest.get(@id), @id, owners), edit effects)
+  @asking.rely_on(plan, owners, edit effects)
+  @finish_or_promise(plan, edit effects)
 }
 
 fn Workflow.has_left_own_layer(self, plan: Plan, owners: [WorkflowId]) -> Bool {
   not @id.bases_in_layer.is_empty() and not Set.of(owners).has_all(Set.of(@id.bases_in_layer))
-}
-
-// A promise gets in the way of a cancel, and only a loop needs one. So a workflow just waits for
-// those that it can't be in a loop with. A loop keeps to one layer, unless a rescue has put a
-// member on a higher one. The word of that spreads down with the asks, and up as a `detour`, so
-// that it reaches each of the loop from both sides.
-fn Workflow.may_loop_with(self, plan: Plan, other: WorkflowId) -> Bool {
-  other.layer == @id.layer or (@may_span_layers and @giving.is_above_detour)
-}
-
-fn Workflow.span_layers(edit self, plan: Plan, edit effects: Effects) {
-  @may_span_layers = true
-  @asked = Set()
-  others =
-    @promises.group.keys().filter(other => other != @id and not @promises.is_known_safe(other))
-  @ask(plan, others, edit effects)
-}
-
-fn Workflow.ask(edit self, plan: Plan, others: [WorkflowId], edit effects: Effects) {
-  claim identical(self, Workflow { ..old self, asked: @asked })
-  claim every event in old effects.events { effects.events.has(event) }
-  claim every message in effects.messages {
-    (old effects.messages).has(message)
-      or message is :to_workflow(_, :ask_promise(_, _) | :follow(_))
-  }
-
-  for other in others {
-    if not @asked.add(other) { continue }
-    if @may_span_layers or other.layer == @id.layer {
-      effects.notify(other, :ask_promise(@id, @may_span_layers))
-    } else {
-      effects.notify(other, :follow(@id))
-    }
-  }
 }
 
 fn Workflow.owners_of_held(self, plan: Plan) -> List<WorkflowId> {
@@ -566,58 +531,10 @@ fn Workflow.owners_of_held(self, plan: Plan) -> List<WorkflowId> {
   owners.into_list()
 }
 
-fn Workflow.gather(edit self, plan: Plan, promise: Promise, edit effects: Effects) {
-  require @stage == :waiting
-  claim @id == old @id and identical(@steps, old @steps) and @stage is :waiting | :finished
-  claim sends_no_release(old effects, effects)
-  claim @tells_hosts_truly(old @stage, old effects, effects)
-  claim @promises_soundly(old @giving.latest, old effects, effects)
-  claim @keeps_cancel(old self) and @accounts_truly(old effects, effects)
-  claim every from, kept in @promises.latest {
-    kept == promise or (old @promises.latest).get(from) == kept
-  }
-
-  claim if promise.from != @id {
-    @promises.latest.get(@id) == (old @promises.latest).get(@id)
-  } else if not ((old @promises.latest).get(@id) is some(own) and promise.version <= own.version) {
-    @promises.latest.get(@id) == promise
-  }
-
-  @promises.record(promise)
-  if promise.from == @id {
-    @ask(plan, @promises.missing.keys(), edit effects)
-  } else if not @is_paused() {
-    @ask_further(plan, edit effects)
-  }
-
-  @finish_or_promise(plan, edit effects)
-}
-
-// Asks those that others' promises have named, a few more at each answer. If there are many, and it
-// can't finish before one of them anyway, it waits for that one instead.
-fn Workflow.ask_further(edit self, plan: Plan, edit effects: Effects) {
-  missing = @promises.missing.keys()
-  unasked = missing.filter(other => not @asked.has(other))
-  if unasked.size > asks_per_answer
-      and missing.first_where(other => other.rank < @id.rank) is some(first) {
-    @paused_for = first
-    @ask(plan, [first], edit effects)
-  } else {
-    @ask(plan, unasked.first_items(asks_per_answer), edit effects)
-  }
-}
-
-fn Workflow.has_ever_paused(self) -> Bool { @paused_for is not none }
-
-// Once another has finished on its promise, all that it uses will say that they're safe.
-fn Workflow.is_paused(self) -> Bool {
-  @paused_for is some(by) and (@promises.missing.has(by) or @is_locked_in)
-}
-
 fn Workflow.finish_or_promise(edit self, plan: Plan, edit effects: Effects) {
   require @stage == :waiting
   claim @id == old @id and @next_step == old @next_step and @stage is :waiting | :finished
-  claim identical(@steps, old @steps) and identical(@promises, old @promises)
+  claim identical(@steps, old @steps) and identical(@asking.promises, old @asking.promises)
   claim every event in old effects.events { effects.events.has(event) }
   claim sends_no_release(old effects, effects)
   claim @tells_hosts_truly(old @stage, old effects, effects)
@@ -625,17 +542,17 @@ fn Workflow.finish_or_promise(edit self, plan: Plan, edit effects: Effects) {
   claim @keeps_cancel(old self) and @accounts_truly(old effects, effects)
 
   if @cancel.is_pending() { return }
-  if not @promises.is_complete() {
+  if not @asking.promises.is_complete() {
     if not @is_locked_in { @promise_if_ready(plan, edit effects) }
     return
   }
 
-  if @awaits_newer_promise() { return }
+  if not @is_locked_in and @asking.promises.awaits_newer() { return }
 
   @stage = :finished
   effects.report(:finished(@id))
   @giving.announce_finish(plan, @is_locked_in, edit effects)
-  for _, promise in @promises.latest { @tell_maker_of(promise, edit effects) }
+  @asking.account_for_all(has_finished: true, edit effects)
 
   for resource, _ in @steps {
     if plan.resources[resource].may_be_too_high() {
@@ -644,29 +561,12 @@ fn Workflow.finish_or_promise(edit self, plan: Plan, edit effects: Effects) {
   }
 }
 
-// Finishing on the word of one that's yet to finish makes it too late to cancel that one. So it's
-// only done in a loop, where somebody has to go first.
-fn Workflow.awaits_newer_promise(self) -> Bool {
-  not @is_locked_in and (@promises.has_outdated() or @promises.has_dead_end())
-}
-
-// Once its own end is decided, tells the maker of a promise whether that can still be canceled.
-fn Workflow.tell_maker_of(self, promise: Promise, edit effects: Effects) {
-  if promise.from == @id or promise.relies_on.is_empty() { return }
-  is_relied_on = @stage == :finished and @promises.group.has(promise.from)
-  effects.notify(promise.from, if is_relied_on { :relied_on } else { :let_go(@id) })
-}
-
 // Promises the earlier askers that this workflow relies on just those that it hasn't heard from.
 //
 // If everyone gathered every promise, a chain of n workflows would send n * n of them. So a
 // workflow shares nothing until it has heard from all that rank later, and it makes later ones wait
 // until it has finished. That can't deadlock: news passes down from the last workflow of a group to
 // the first, which can then finish, and so on up.
-//
-// One that has paused can't hear from them all, so it promises just what it uses itself, and
-// leaves the rest to the asker. It keeps to that, so that without a rescue its promises only get
-// shorter.
 fn Workflow.promise_if_ready(edit self, plan: Plan, edit effects: Effects) {
   require @stage == :waiting
   claim identical(self, Workflow { ..old self, giving: @giving, cancel: @cancel })
@@ -679,23 +579,7 @@ fn Workflow.promise_if_ready(edit self, plan: Plan, edit effects: Effects) {
 
   // A new promise sets off more of them, so the old one stays unless it names a workflow that no
   // longer matters, and so may never finish, or the askers may be waiting for a newer one.
-  is_still_good = @giving.latest is some(shared) and shared.relies_on.all(other => {
-    @promises.group.has(other) and not @promises.is_known_safe(other)
-  })
-
-  if is_still_good { return }
-
-  is_ready = @promises.missing.all(other => {
-    (@has_ever_paused() or other.rank < @id.rank) and @may_loop_with(plan, other)
-  })
-
-  if not is_ready or @awaits_newer_promise() { return }
-
-  relies_on = if @has_ever_paused() { @promises.bases_at_risk() } else { @promises.missing.keys() }
-  @giving.replace_promise(
-    plan,
-    relies_on.sorted_by(other => other.rank),
-    edit @cancel,
-    edit effects,
-  )
+  if @giving.latest is some(given) and @asking.promises.has_use_for_all(given.relies_on) { return }
+  relies_on = @asking.summary(plan, @giving.is_above_detour) else return
+  @giving.replace_promise(plan, relies_on, edit @cancel, edit effects)
 }
