@@ -1,5 +1,8 @@
 // The rules that a service follows for a workflow that it coordinates: run the steps in order, then
-// wait until nothing that it relies on can fail, or else undo them all.
+// wait until nothing that it relies on can fail, or else undo them all. The waiting is in
+// exchange.stet.
+part exchange
+
 import ./asking { Asking }
 import ./cancel { Cancel }
 import ./giving { Giving }
@@ -17,13 +20,13 @@ pub type Stage =
 
 pub type Workflow {
   id: WorkflowId,
+  pub readonly stage: Stage = :running,
   steps: Map<ResourceId, StepState>,
+  next_step: Size = 0,
+  cancel: Cancel,
   asking: Asking,
   giving: Giving,
-  pub readonly stage: Stage = :running,
-  cancel: Cancel,
   is_locked_in: Bool = false,  // Another has finished on its promise, so nothing can unwind it.
-  next_step: Size = 0,
 }
   claim every resource, step in @steps { step.resource == resource }
   claim @asking.promises.owner == @id and @giving.maker == @id
@@ -52,63 +55,6 @@ spec fn may_follow(before: Stage, after: Stage) -> Bool {
   }
 }
 
-// Whether its own promise names the owner of everything that its resources rest on.
-spec fn Workflow.names_its_bases(self, plan: Plan) -> Bool {
-  own = @asking.promises.latest.get(@id) else return false
-  every _, step in @steps {
-    every base: ResourceId {
-      if step.rests_on(base) and owner_of(plan, base) is some(owner) { own.relies_on.has(owner) }
-    }
-  }
-}
-
-spec fn owner_of(plan: Plan, resource: ResourceId) -> WorkflowId? {
-  plan.resources.get(Int(resource))?.owner
-}
-
-// Whether the promise is backed by those that it has gathered, or by word that a finished workflow
-// rests on it.
-spec fn Workflow.may_promise(self, promise: Promise) -> Bool {
-  @asking.promises.backs(promise)
-    or (@is_locked_in and promise.from == @id and promise.relies_on.is_empty())
-}
-
-// Whether it shares, and has sent since `earlier`, no promise but the one that it had `shared`, and
-// those that it may make.
-spec fn Workflow.promises_soundly(
-  self,
-  shared: Promise?,
-  earlier: Effects,
-  effects: Effects,
-) -> Bool {
-  (@giving.latest == shared or (@giving.latest is some(summary) and @may_promise(summary)))
-    and every message in effects.messages {
-      if message is :to_workflow(_, :promise(promise)) {
-        earlier.messages.has(message) or promise == shared or @may_promise(promise)
-      }
-    }
-}
-
-// Whether, since `earlier`, it has counted as a holder everyone that it has given a promise that a
-// cancel could break, and has only given a true account of the promises that it holds itself.
-spec fn Workflow.accounts_truly(self, earlier: Effects, effects: Effects) -> Bool {
-  every message in effects.messages {
-    earlier.messages.has(message) or match message {
-      :to_workflow(to, :promise(_)) => {
-        @cancel.stage == :idle
-          and (@stage == :finished or @cancel.earliest is none or @cancel.holders.has(to))
-      }
-      :to_workflow(to, :relied_on) => @stage == :finished and @asking.promises.group.has(to)
-      :to_workflow(to, :let_go(holder)) => {
-        holder == @id
-          and (@stage is :unwinding | :unwound
-            or (@stage == :finished and not @asking.promises.group.has(to)))
-      }
-      else => true
-    }
-  }
-}
-
 // Whether its cancel stands as it did `before`, and it has forgotten no holder.
 spec fn Workflow.keeps_cancel(self, before: Workflow) -> Bool {
   @cancel.stage == before.cancel.stage
@@ -131,12 +77,6 @@ spec fn frees_from(notice: Notice, holder: WorkflowId) -> Bool {
 
 spec fn Workflow.must_yield_to_cancel(self, notice: Notice, now: Time) -> Bool {
   @faces_cancel(notice, now) and every holder in @cancel.holders { frees_from(notice, holder) }
-}
-
-spec fn Workflow.has_same_news_as(self, before: Workflow) -> Bool {
-  every from, kept in @asking.promises.latest {
-    from == @id or before.asking.promises.latest.get(from) == kept
-  }
 }
 
 // Whether the steps that have asked for their resources still hold all that they did `before`,
@@ -286,64 +226,13 @@ pub fn Workflow.handle(edit self, plan: Plan, notice: Notice, now: Time, edit ef
     :for_step(resource, reply) => @pass_to_step(plan, resource, reply, edit effects)
     :wake => if @stage == :running { @run_next_step(plan, edit effects) }
     :cancel => @answer_cancel(edit effects)
+    :ask_promise(asker, may_span_layers) => @answer_ask(plan, asker, may_span_layers, edit effects)
+    :follow(follower) => @answer_follow(follower, edit effects)
+    :promise(promise) => @take_promise(plan, promise, edit effects)
+    :held_back(by) => @note_held_back(plan, by, edit effects)
+    :detour => @note_detour(plan, edit effects)
     :let_go(holder) => @giving.drop_asker(holder)  // `heed_cancel` has done the rest.
     :relied_on => @lock_in(plan, edit effects)
-    :ask_promise(asker, may_span_layers) => @answer_ask(plan, asker, may_span_layers, edit effects)
-    :held_back(by) => if not @asking.promises.missing.has(by) {
-      @asking.forget_ask(by)  // It won't say so again, unless it's asked again.
-    } else if @stage == :waiting {
-      @asking.pause_for(by)
-      @finish_or_promise(plan, edit effects)
-    }
-    :detour => {
-      @giving.note_detour(plan, @stage == :waiting, edit @cancel, edit effects)
-      if @stage == :waiting { @finish_or_promise(plan, edit effects) }
-    }
-    :follow(follower) => {
-      @giving.add_follower(follower)
-      if @stage == :finished { @giving.give_after_finish(follower, edit effects) }
-    }
-    :promise(promise) => {
-      if promise.from == @id { panic("a workflow never asks for its own promise") }
-      match @stage {
-        :running => panic("a workflow asks for no promise until its steps are done")
-        :waiting => {
-          @asking.gather(plan, promise, @is_locked_in, edit effects)
-          @finish_or_promise(plan, edit effects)
-        }
-        :finished | :unwinding | :unwound =>
-          @asking.account_for(promise, @stage == :finished, edit effects)
-      }
-    }
-  }
-}
-
-fn Workflow.answer_ask(
-  edit self,
-  plan: Plan,
-  asker: WorkflowId,
-  may_span_layers: Bool,
-  edit effects: Effects,
-) {
-  claim @next_step == old @next_step and (@stage == old @stage or @stage == :finished)
-  claim @stage == old @stage or (old @stage == :waiting and not @cancel.is_pending())
-  claim identical(@steps, old @steps) and identical(@asking.promises, old @asking.promises)
-  claim every event in old effects.events { effects.events.has(event) }
-  claim sends_no_release(old effects, effects)
-  claim @tells_hosts_truly(old @stage, old effects, effects)
-  claim @promises_soundly(old @giving.latest, old effects, effects)
-  claim @keeps_cancel(old self) and @accounts_truly(old effects, effects)
-
-  @giving.add_asker(asker, edit effects)
-  if @stage == :finished {
-    @giving.give_after_finish(asker, edit effects)
-  } else {
-    @giving.give_or_hold_back(plan, asker, edit @cancel, edit effects)
-  }
-
-  if may_span_layers and not @asking.may_span_layers and @stage is :running | :waiting {
-    @asking.span_layers(plan, edit effects)
-    if @stage == :waiting { @finish_or_promise(plan, edit effects) }
   }
 }
 
@@ -364,18 +253,6 @@ fn Workflow.answer_cancel(edit self, edit effects: Effects) {
   } else if @stage == :waiting {
     @cancel.defer()
     effects.report(:cancel_deferred(@id))
-  }
-}
-
-// Another has finished on its promise, so any cancel is too late, and it can say that it's safe.
-fn Workflow.lock_in(edit self, plan: Plan, edit effects: Effects) {
-  if @stage is not :waiting | :finished { panic("nobody finishes on what could be unwound") }
-  if @is_locked_in { return }
-  if @cancel.dismiss() { effects.report(:canceled_too_late(@id)) }
-  @is_locked_in = true
-  if @stage == :waiting {
-    @giving.replace_promise(plan, [], edit @cancel, edit effects)
-    @finish_or_promise(plan, edit effects)
   }
 }
 
@@ -477,109 +354,4 @@ fn Workflow.end_if_undone(edit self, edit effects: Effects) {
     @stage = :unwound
     effects.report(:unwound(@id))
   }
-}
-
-// The workflow's own gathering begins from the owners of what it holds now.
-fn Workflow.renew_own_promise(edit self, plan: Plan, edit effects: Effects) {
-  require @stage == :waiting
-  claim @stage is :waiting | :finished and @names_its_bases(plan)
-  claim every event in old effects.events { effects.events.has(event) }
-  claim identical(@steps, old @steps) and sends_no_release(old effects, effects)
-  claim @tells_hosts_truly(old @stage, old effects, effects)
-  claim @promises_soundly(old @giving.latest, old effects, effects)
-  claim @keeps_cancel(old self) and @accounts_truly(old effects, effects)
-  claim @has_same_news_as(old self)
-
-  owners = @owners_of_held(plan)
-  has_gone_up = owners.any(owner => owner.layer > @id.layer)
-  if has_gone_up or @has_left_own_layer(plan, owners) {
-    @giving.note_detour(plan, is_waiting: true, edit @cancel, edit effects)
-  }
-
-  if has_gone_up and not @asking.may_span_layers { @asking.span_layers(plan, edit effects) }
-
-  @asking.rely_on(plan, owners, edit effects)
-  @finish_or_promise(plan, edit effects)
-}
-
-fn Workflow.has_left_own_layer(self, plan: Plan, owners: [WorkflowId]) -> Bool {
-  not @id.bases_in_layer.is_empty() and not Set.of(owners).has_all(Set.of(@id.bases_in_layer))
-}
-
-fn Workflow.owners_of_held(self, plan: Plan) -> List<WorkflowId> {
-  claim every _, step in @steps {
-    every base: ResourceId {
-      if step.holds(base) and owner_of(plan, base) is some(owner) { result.has(owner) }
-    }
-  }
-
-  var owners = Set<WorkflowId>()
-  for _, step in @steps {
-    invariant every id, each in @steps {
-      every base: ResourceId {
-        if not _rest.has(id) and each.holds(base) and owner_of(plan, base) is some(owner) {
-          owners.has(owner)
-        }
-      }
-    }
-
-    for held in step.held() {
-      if held.owner is some(owner) { owners.add(owner) }
-    }
-  }
-
-  owners.into_list()
-}
-
-fn Workflow.finish_or_promise(edit self, plan: Plan, edit effects: Effects) {
-  require @stage == :waiting
-  claim @id == old @id and @next_step == old @next_step and @stage is :waiting | :finished
-  claim identical(@steps, old @steps) and identical(@asking.promises, old @asking.promises)
-  claim every event in old effects.events { effects.events.has(event) }
-  claim sends_no_release(old effects, effects)
-  claim @tells_hosts_truly(old @stage, old effects, effects)
-  claim @promises_soundly(old @giving.latest, old effects, effects)
-  claim @keeps_cancel(old self) and @accounts_truly(old effects, effects)
-
-  if @cancel.is_pending() { return }
-  if not @asking.promises.is_complete() {
-    if not @is_locked_in { @promise_if_ready(plan, edit effects) }
-    return
-  }
-
-  if not @is_locked_in and @asking.promises.awaits_newer() { return }
-
-  @stage = :finished
-  effects.report(:finished(@id))
-  @giving.announce_finish(plan, @is_locked_in, edit effects)
-  @asking.account_for_all(has_finished: true, edit effects)
-
-  for resource, _ in @steps {
-    if plan.resources[resource].may_be_too_high() {
-      effects.ask_host(plan, resource, :make_permanent(resource))
-    }
-  }
-}
-
-// Promises the earlier askers that this workflow relies on just those that it hasn't heard from.
-//
-// If everyone gathered every promise, a chain of n workflows would send n * n of them. So a
-// workflow shares nothing until it has heard from all that rank later, and it makes later ones wait
-// until it has finished. That can't deadlock: news passes down from the last workflow of a group to
-// the first, which can then finish, and so on up.
-fn Workflow.promise_if_ready(edit self, plan: Plan, edit effects: Effects) {
-  require @stage == :waiting
-  claim identical(self, Workflow { ..old self, giving: @giving, cancel: @cancel })
-  claim every message in effects.messages {
-    (old effects.messages).has(message) or message is :to_workflow(_, _)
-  }
-
-  claim @promises_soundly(old @giving.latest, old effects, effects)
-  claim @keeps_cancel(old self) and @accounts_truly(old effects, effects)
-
-  // A new promise sets off more of them, so the old one stays unless it names a workflow that no
-  // longer matters, and so may never finish, or the askers may be waiting for a newer one.
-  if @giving.latest is some(given) and @asking.promises.has_use_for_all(given.relies_on) { return }
-  relies_on = @asking.summary(plan, @giving.is_above_detour) else return
-  @giving.replace_promise(plan, relies_on, edit @cancel, edit effects)
 }
