@@ -143,5 +143,14 @@ pub fn Asking.account_for(self, promise: Promise, has_finished: Bool, edit effec
 }
 
 pub fn Asking.account_for_all(self, has_finished: Bool, edit effects: Effects) {
+  claim every message in effects.messages {
+    (old effects.messages).has(message) or match message {
+      :to_workflow(to, :relied_on) => has_finished and @promises.group.has(to)
+      :to_workflow(to, :let_go(holder)) =>
+        holder == @promises.owner and not (has_finished and @promises.group.has(to))
+      else => false
+    }
+  }
+
   for _, promise in @promises.latest { @account_for(promise, has_finished, edit effects) }
 }

@@ -50,18 +50,18 @@ spec fn Workflow.may_promise(self, promise: Promise) -> Bool {
     or (@is_locked_in and promise.from == @id and promise.relies_on.is_empty())
 }
 
-// Whether it shares, and has sent since `earlier`, no promise but the one that it had `shared`, and
+// Whether it gives, and has sent since `earlier`, no promise but the one that it had `given`, and
 // those that it may make.
 spec fn Workflow.promises_soundly(
   self,
-  shared: Promise?,
+  given: Promise?,
   earlier: Effects,
   effects: Effects,
 ) -> Bool {
-  (@giving.latest == shared or (@giving.latest is some(summary) and @may_promise(summary)))
+  (@giving.latest == given or (@giving.latest is some(summary) and @may_promise(summary)))
     and every message in effects.messages {
       if message is :to_workflow(_, :promise(promise)) {
-        earlier.messages.has(message) or promise == shared or @may_promise(promise)
+        earlier.messages.has(message) or promise == given or @may_promise(promise)
       }
     }
 }
@@ -95,13 +95,9 @@ spec fn Workflow.has_same_news_as(self, before: Workflow) -> Bool {
 // The workflow's own gathering begins from the owners of what it holds now.
 fn Workflow.renew_own_promise(edit self, plan: Plan, edit effects: Effects) {
   require @stage == :waiting
-  claim @stage is :waiting | :finished and @names_its_bases(plan)
-  claim every event in old effects.events { effects.events.has(event) }
+  claim @stage is :waiting | :finished and @names_its_bases(plan) and @has_same_news_as(old self)
   claim identical(@steps, old @steps) and sends_no_release(old effects, effects)
-  claim @tells_hosts_truly(old @stage, old effects, effects)
-  claim @promises_soundly(old @giving.latest, old effects, effects)
-  claim @keeps_cancel(old self) and @accounts_truly(old effects, effects)
-  claim @has_same_news_as(old self)
+  claim @speaks_truly(old self, old effects, effects)
 
   owners = @owners_of_held(plan)
   has_gone_up = owners.any(owner => owner.layer > @id.layer)
@@ -156,15 +152,6 @@ fn Workflow.answer_ask(
   may_span_layers: Bool,
   edit effects: Effects,
 ) {
-  claim @next_step == old @next_step and (@stage == old @stage or @stage == :finished)
-  claim @stage == old @stage or (old @stage == :waiting and not @cancel.is_pending())
-  claim identical(@steps, old @steps) and identical(@asking.promises, old @asking.promises)
-  claim every event in old effects.events { effects.events.has(event) }
-  claim sends_no_release(old effects, effects)
-  claim @tells_hosts_truly(old @stage, old effects, effects)
-  claim @promises_soundly(old @giving.latest, old effects, effects)
-  claim @keeps_cancel(old self) and @accounts_truly(old effects, effects)
-
   @giving.add_asker(asker, edit effects)
   if @stage == :finished {
     @giving.give_after_finish(asker, edit effects)
@@ -219,13 +206,9 @@ fn Workflow.lock_in(edit self, plan: Plan, edit effects: Effects) {
 
 fn Workflow.finish_or_promise(edit self, plan: Plan, edit effects: Effects) {
   require @stage == :waiting
-  claim @id == old @id and @next_step == old @next_step and @stage is :waiting | :finished
-  claim identical(@steps, old @steps) and identical(@asking.promises, old @asking.promises)
-  claim every event in old effects.events { effects.events.has(event) }
-  claim sends_no_release(old effects, effects)
-  claim @tells_hosts_truly(old @stage, old effects, effects)
-  claim @promises_soundly(old @giving.latest, old effects, effects)
-  claim @keeps_cancel(old self) and @accounts_truly(old effects, effects)
+  claim identical(self, Workflow { ..old self, stage: @stage, cancel: @cancel, giving: @giving })
+  claim @stage is :waiting | :finished and sends_no_release(old effects, effects)
+  claim @speaks_truly(old self, old effects, effects)
 
   if @cancel.is_pending() { return }
   if @asking.promises.is_complete() {
@@ -254,13 +237,6 @@ fn Workflow.finish(edit self, plan: Plan, edit effects: Effects) {
 
 fn Workflow.promise_if_ready(edit self, plan: Plan, edit effects: Effects) {
   require @stage == :waiting
-  claim identical(self, Workflow { ..old self, giving: @giving, cancel: @cancel })
-  claim every message in effects.messages {
-    (old effects.messages).has(message) or message is :to_workflow(_, _)
-  }
-
-  claim @promises_soundly(old @giving.latest, old effects, effects)
-  claim @keeps_cancel(old self) and @accounts_truly(old effects, effects)
 
   // A new promise sets off more of them, so the old one stays unless it names a workflow that no
   // longer matters, and so may never finish, or the askers may be waiting for a newer one.

@@ -127,6 +127,12 @@ pub fn Giving.note_detour(
 
 // Tells everyone that the maker is safe. If it was locked in, the earlier askers know that already.
 pub fn Giving.announce_finish(edit self, plan: Plan, is_locked_in: Bool, edit effects: Effects) {
+  claim @latest is some(made) and made.from == @maker and made.relies_on.is_empty()
+  claim every message in effects.messages {
+    (old effects.messages).has(message)
+      or (message is :to_workflow(_, :promise(sent)) and sent == @latest)
+  }
+
   @latest = Promise.after(@latest, @maker, [])
   for asker in @askers.keys() {
     if asker.rank > @maker.rank or not is_locked_in { @give_after_finish(asker, edit effects) }

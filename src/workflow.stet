@@ -55,11 +55,16 @@ spec fn may_follow(before: Stage, after: Stage) -> Bool {
   }
 }
 
-// Whether its cancel stands as it did `before`, and it has forgotten no holder.
-spec fn Workflow.keeps_cancel(self, before: Workflow) -> Bool {
+// What the helpers of `handle` keep to, once it has heeded the cancel. That stands as it did
+// `before`, no holder and no event is forgotten, and all that's been said since `earlier` is true.
+spec fn Workflow.speaks_truly(self, before: Workflow, earlier: Effects, effects: Effects) -> Bool {
   @cancel.stage == before.cancel.stage
     and @is_locked_in == before.is_locked_in
     and @cancel.holders.has_all(before.cancel.holders)
+    and (every event in earlier.events { effects.events.has(event) })
+    and @tells_hosts_truly(before.stage, earlier, effects)
+    and @promises_soundly(before.giving.latest, earlier, effects)
+    and @accounts_truly(earlier, effects)
 }
 
 // Whether a cancel is due when `notice` comes, and isn't known to be too late.
@@ -259,17 +264,14 @@ fn Workflow.answer_cancel(edit self, edit effects: Effects) {
 fn Workflow.run_next_step(edit self, plan: Plan, edit effects: Effects) {
   require @stage == :running
   claim if @stage is :unwinding | :unwound { (old self).is_about_to_fail(plan) }
-  claim every event in old effects.events { effects.events.has(event) }
   claim sends_no_release(old effects, effects)
-  claim @tells_hosts_truly(old @stage, old effects, effects)
   claim every resource, step in old @steps {
     @steps.get(resource) is some(now)
       and (step.stage == :planned or every base: ResourceId { now.holds(base) == step.holds(base) })
   }
 
   claim if @stage is :waiting | :finished { @names_its_bases(plan) }
-  claim @promises_soundly(old @giving.latest, old effects, effects)
-  claim @keeps_cancel(old self) and @accounts_truly(old effects, effects)
+  claim @speaks_truly(old self, old effects, effects)
   claim @has_same_news_as(old self)
 
   step = plan.workflows[@id].steps.get(@next_step) else {
@@ -295,20 +297,17 @@ fn Workflow.pass_to_step(
   edit effects: Effects,
 ) {
   claim if reply is :evicted(_) { @stage == old @stage }
-  claim every event in old effects.events { effects.events.has(event) }
   claim if old @stage is :running | :waiting and @stage is :unwinding | :unwound {
     (old self).is_about_to_fail(plan) or (old self).is_stranded_by(plan, resource, reply)
   }
 
   claim @keeps_holds(old self, :for_step(resource, reply))
   claim @releases_safely(old effects, effects)
-  claim @tells_hosts_truly(old @stage, old effects, effects)
   claim if old @stage == :running or (old @stage == :waiting and (old self).names_its_bases(plan)) {
     if @stage is :waiting | :finished { @names_its_bases(plan) }
   }
 
-  claim @promises_soundly(old @giving.latest, old effects, effects)
-  claim @keeps_cancel(old self) and @accounts_truly(old effects, effects)
+  claim @speaks_truly(old self, old effects, effects)
   claim @has_same_news_as(old self)
 
   news = @steps[resource].handle(plan, reply, edit effects) else return
