@@ -19,6 +19,40 @@ fn refusal(message: Str) -> CommandResult {
   CommandResult { exit_code: 2, stderr: "unwind: {message}\n" }
 }
 
+// Expects a script's whole report, up to the verdict.
+fn expect_report(options: Str, input: Str, report: Str) {
+  with_tool(() => {
+    expect run_command("- {options}", input: input)
+      == CommandResult { stdout: "{report}\nEvery rule held.\n" }
+  })
+}
+
+// The same for a script on one service, with no crashes, up to the line about packets.
+fn expect_quiet_report(input: Str, report: Str, options: Str = "") {
+  no_traffic = "0 packets sent: 0 lost, 0 repeated, 0 out of order. 0 crashes."
+  expect_report("--crashes 0 {options}", input, "{report}\n\n{no_traffic}")
+}
+
+// Expects each workflow to end the same way in all of 1,000 runs.
+fn expect_every_time(input: Str, endings: [(Str, Outcome)], options: Str = "") {
+  var width = "workflow".size
+  for (workflow, _) in endings { width = max(width, workflow.size) }
+
+  var report = "Outcomes of 1,000 runs\n  {"workflow".pad_end(width)}  finished  rescued  unwound\n"
+  for (workflow, outcome) in endings {
+    counts = match outcome {
+      :finished => "1,000     0        0"
+      :rescued => "0         1,000    0"
+      :unwound => "0         0        1,000"
+      :unsettled => panic("every workflow ends")
+    }
+
+    report += "  {workflow.pad_end(width)}  {counts}\n"
+  }
+
+  expect_report("--runs 1000 {options}", input, report)
+}
+
 const provisioning_outcomes = """
   Workflows
     network     unwound   it failed
@@ -69,14 +103,6 @@ test "a cancel is reported, whether or not it's in time" with scenarios {
   })
 }
 
-// Expects a script's whole report, up to the verdict.
-fn expect_report(options: Str, input: Str, report: Str) {
-  with_tool(() => {
-    expect run_command("- {options}", input: input)
-      == CommandResult { stdout: "{report}\nEvery rule held.\n" }
-  })
-}
-
 // In these, `app` shares its service with an unrelated workflow, and is canceled in an outage.
 fn expect_ending(steps: Str, crash_at: Int, ending: Str) {
   input = """
@@ -119,21 +145,14 @@ test "a cancel in an outage is too late if the workflow finished before it" with
   expect_ending("wait 500", crash_at: 900, "finished  a cancel came after its last step, too late")
 }
 
-const always_unwound = """
-  Outcomes of 1,000 runs
-    workflow  finished  rescued  unwound
-    app       0         0        1,000
-
-  """
-
 test "no seed loses a cancel, to the script's crash or to random ones" with scenarios {
   (options, rest) = each(
-    ("--runs 1000", "wait 5000\ncancel app at 1000\ncrash compute at 900 for 6000"),
-    ("--runs 1000 --crashes 10", "wait 100\ncancel app at 90"),
+    ("", "wait 5000\ncancel app at 1000\ncrash compute at 900 for 6000"),
+    ("--crashes 10", "wait 100\ncancel app at 90"),
   )
 
   input = "service net\nservice compute\nworkflow app on compute\ncreate server web on net\n{rest}"
-  expect_report(options, input, always_unwound)
+  expect_every_time(input, [("app", :unwound)], options)
 }
 
 test "a cancel unwinds a workflow that's only waiting" with scenarios {
@@ -147,7 +166,7 @@ test "a cancel unwinds a workflow that's only waiting" with scenarios {
     cancel shop at 30000
     """
 
-  report = """
+  expected = """
     Workflows
       network  finished
       shop     unwound   it was canceled
@@ -157,11 +176,9 @@ test "a cancel unwinds a workflow that's only waiting" with scenarios {
 
     Still standing
       lan  network  on net
-
-    0 packets sent: 0 lost, 0 repeated, 0 out of order. 0 crashes.
     """
 
-  expect_report("--crashes 0", input, report)
+  expect_quiet_report(input, expected)
 }
 
 test "the users of a canceled, waiting workflow are rescued or unwound" with scenarios {
@@ -183,7 +200,7 @@ test "the users of a canceled, waiting workflow are rescued or unwound" with sce
     cancel shop at 30000
     """
 
-  report = """
+  expected = """
     Workflows
       network     finished
       shop        unwound   it was canceled
@@ -201,11 +218,9 @@ test "the users of a canceled, waiting workflow are rescued or unwound" with sce
       lan      network   on net
       front    balancer  on net  using standby
       press    printer   on net  using lan
-
-    0 packets sent: 0 lost, 0 repeated, 0 out of order. 0 crashes.
     """
 
-  expect_report("--crashes 0", input, report)
+  expect_quiet_report(input, expected)
 }
 
 test "a waiting workflow is canceled though its users come first in the script" with scenarios {
@@ -227,17 +242,12 @@ test "a waiting workflow is canceled though its users come first in the script" 
     cancel shop at 30000
     """
 
-  outcomes = """
-    Outcomes of 1,000 runs
-      workflow    finished  rescued  unwound
-      storefront  0         1,000    0
-      reports     0         0        1,000
-      shop        0         0        1,000
-      network     1,000     0        0
-
-    """
-
-  expect_report("--runs 1000", input, outcomes)
+  expect_every_time(input, [
+    ("storefront", :rescued),
+    ("reports", :unwound),
+    ("shop", :unwound),
+    ("network", :finished),
+  ])
 }
 
 test "a cancel in an outage counts for a waiting workflow that couldn't finish in it"
@@ -260,12 +270,12 @@ test "a cancel in an outage counts for a waiting workflow that couldn't finish i
     crash compute at 20000 for 60000
     """
 
-  expect_report("--runs 1000", input, same_every_time([
+  expect_every_time(input, [
     ("network", :finished),
     ("shop", :unwound),
     ("office", :unwound),
     ("partners", :finished),
-  ]))
+  ])
 }
 
 test "canceling a rescued workflow frees the place that it took" with scenarios {
@@ -294,7 +304,7 @@ test "canceling a rescued workflow frees the place that it took" with scenarios 
     cancel trial at 30000
     """
 
-  report = """
+  expected = """
     Workflows
       storage  finished
       network  unwound   it failed
@@ -314,11 +324,9 @@ test "canceling a rescued workflow frees the place that it took" with scenarios 
 
     Places
       spare  1 of 1 taken
-
-    0 packets sent: 0 lost, 0 repeated, 0 out of order. 0 crashes.
     """
 
-  expect_report("--crashes 0", input, report)
+  expect_quiet_report(input, expected)
 }
 
 test "only the first cancel counts, and none after a finish or another reason" with scenarios {
@@ -343,7 +351,7 @@ test "only the first cancel counts, and none after a finish or another reason" w
     cancel data at 30000
     """
 
-  report = """
+  expected = """
     Workflows
       network  finished
       storage  unwound   it failed
@@ -359,11 +367,9 @@ test "only the first cancel counts, and none after a finish or another reason" w
     Still standing
       lan   network  on net
       mail  server   on net  using lan
-
-    0 packets sent: 0 lost, 0 repeated, 0 out of order. 0 crashes.
     """
 
-  expect_report("--crashes 0", input, report)
+  expect_quiet_report(input, expected)
 }
 
 test "canceling a workflow in the middle of its rescue leaves no place taken" with scenarios {
@@ -390,12 +396,12 @@ test "canceling a workflow in the middle of its rescue leaves no place taken" wi
     cancel trial at 30000
     """
 
-  expect_report("--runs 1000", input, same_every_time([
+  expect_every_time(input, [
     ("network", :unwound),
     ("transit", :unwound),
     ("trial", :unwound),
     ("shop", :rescued),
-  ]))
+  ])
 }
 
 // `shop` and `office` rely on each other, and can finish once `network` has, at 40000 ms. Only
@@ -419,11 +425,7 @@ test "a cancel in a loop counts through an outage, whichever comes first in the 
   is_shop_first = each(true, false)
   (first, second) = if is_shop_first { ("shop", "office") } else { ("office", "shop") }
   input = loop_script(is_shop_first, "crash edge at 20000 for 60000\ncancel office at 60000")
-  expect_report("--runs 1000", input, same_every_time([
-    ("network", :finished),
-    (first, :unwound),
-    (second, :unwound),
-  ]))
+  expect_every_time(input, [("network", :finished), (first, :unwound), (second, :unwound)])
 }
 
 // Two rescues put `alpha` and `beta` on each other. `alpha` is down when they could finish.
@@ -450,12 +452,12 @@ test "of a loop whose cancels tie, the first by name goes first, in either order
     """
 
   (first, second) = if is_alpha_first { ("alpha", "beta") } else { ("beta", "alpha") }
-  expect_report("--runs 1000", input, same_every_time([
+  expect_every_time(input, [
     ("old", :unwound),
     ("slow", :finished),
     (first, :unwound),
     (second, :unwound),
-  ]))
+  ])
 }
 
 // The timeline's lines about the ends of `shop` and `office`, and the report's, with single spaces.
@@ -523,7 +525,7 @@ test "a fleet finishes though it's listed below the sites that use it" with scen
     """
 
   names: List<Str> = ["net0", "net1", "net2", "site0", "site1", "site2", "fleet"]
-  expect_report("--runs 1000", input, same_every_time(names.map(name => (name, Outcome.finished))))
+  expect_every_time(input, names.map(name => (name, Outcome.finished)))
 }
 
 test "late cancels leave a hub and its servers finished" with scenarios {
@@ -545,7 +547,7 @@ test "late cancels leave a hub and its servers finished" with scenarios {
     """
 
   names: List<Str> = ["hub", "w0", "w1", "w2"]
-  expect_report("--runs 1000", input, same_every_time(names.map(name => (name, Outcome.finished))))
+  expect_every_time(input, names.map(name => (name, Outcome.finished)))
 }
 
 test "a cancel in an outage rescues or unwinds dependents as usual" with scenarios {
@@ -567,17 +569,12 @@ test "a cancel in an outage rescues or unwinds dependents as usual" with scenari
     crash net at 1900 for 3000
     """
 
-  outcomes = """
-    Outcomes of 1,000 runs
-      workflow  finished  rescued  unwound
-      network   0         0        1,000
-      shop      0         1,000    0
-      database  0         0        1,000
-      logging   1,000     0        0
-
-    """
-
-  expect_report("--runs 1000", input, outcomes)
+  expect_every_time(input, [
+    ("network", :unwound),
+    ("shop", :rescued),
+    ("database", :unwound),
+    ("logging", :finished),
+  ])
 }
 
 // `shop` loses `lan`. Each of these tests adds another network, which owes nothing to `web`.
@@ -629,23 +626,6 @@ test "an unrelated workflow doesn't stop a rescue by a finished one" with scenar
     """)
 }
 
-// The report of 1,000 runs in which each workflow always ends the same way.
-fn same_every_time(endings: [(Str, Outcome)]) -> Text {
-  var text = "Outcomes of 1,000 runs\n  workflow  finished  rescued  unwound\n"
-  for (workflow, outcome) in endings {
-    counts = match outcome {
-      :finished => "1,000     0        0"
-      :rescued => "0         1,000    0"
-      :unwound => "0         0        1,000"
-      :unsettled => panic("every workflow ends")
-    }
-
-    text += "  {workflow.pad_end(10)}{counts}\n"
-  }
-
-  text
-}
-
 // `lab` shares nothing with the others, but closes a loop of kinds.
 fn shop_beside_lab(service: Str, first_step: Str) -> Text {
   """
@@ -668,19 +648,13 @@ fn shop_beside_lab(service: Str, first_step: Str) -> Text {
     """
 }
 
-const no_traffic = "0 packets sent: 0 lost, 0 repeated, 0 out of order. 0 crashes."
-
 test "an unfinished, sound network stands in, before or after its user is created" with scenarios {
-  expect_report(
-    "--runs 1000",
-    shop_beside_lab("compute", each("", "wait 20000")),
-    same_every_time([
-      ("network", :unwound),
-      ("backup", :finished),
-      ("shop", :rescued),
-      ("lab", :finished),
-    ]),
-  )
+  expect_every_time(shop_beside_lab("compute", each("", "wait 20000")), [
+    ("network", :unwound),
+    ("backup", :finished),
+    ("shop", :rescued),
+    ("lab", :finished),
+  ])
 }
 
 test "a rescue by a taller resource is reported like any other" with scenarios {
@@ -700,11 +674,9 @@ test "a rescue by a taller resource is reported like any other" with scenarios {
       web      server   on net  using spare
       box      server   on net
       sandbox  vpc      on net  using box
-
-    {no_traffic}
     """
 
-  expect_report("--crashes 0", shop_beside_lab("net", ""), expected)
+  expect_quiet_report(shop_beside_lab("net", ""), expected)
 }
 
 test "a sound proxy stands in, though it rests on one that its user names" with scenarios {
@@ -735,11 +707,9 @@ test "a sound proxy stands in, though it rests on one that its user names" with 
       root   proxy  on net
       tall   proxy  on net  using root
       front  proxy  on net  using tall, root
-
-    {no_traffic}
     """
 
-  expect_report("--crashes 0", input, expected)
+  expect_quiet_report(input, expected)
 }
 
 // `web` moves onto `spare`, which rests on `cloud`. Then `cloud` needs a server, and `web` is
@@ -786,11 +756,9 @@ test "a lower resource is passed over once it has come to rest on its user" with
 
     Still standing
       base  network  on net
-
-    {no_traffic}
     """
 
-  expect_report("--crashes 0", input, expected)
+  expect_quiet_report(input, expected)
 }
 
 test "a search goes on after it has passed one over" with scenarios {
@@ -807,13 +775,13 @@ test "a search goes on after it has passed one over" with scenarios {
       create server web on compute using lan base
     """
 
-  expect_report("--runs 1000", input, same_every_time([
+  expect_every_time(input, [
     ("core", :finished),
     ("network", :unwound),
     ("hardware", :unwound),
     ("backup", :rescued),
     ("shop", :rescued),
-  ]))
+  ])
 }
 
 test "two resources that each need the other's kind don't rescue each other" with scenarios {
@@ -831,11 +799,7 @@ test "two resources that each need the other's kind don't rescue each other" wit
       create network vpn on net using old
     """
 
-  expect_report("--runs 1000", input, same_every_time([
-    ("network", :unwound),
-    ("shop", :unwound),
-    ("tunnel", :unwound),
-  ]))
+  expect_every_time(input, [("network", :unwound), ("shop", :unwound), ("tunnel", :unwound)])
 }
 
 test "a lower resource stands in while it's being rescued itself" with scenarios {
@@ -857,16 +821,14 @@ test "a lower resource stands in while it's being rescued itself" with scenarios
       create vpc sandbox on net using box
     """
 
-  expect_report("--runs 1000", input, same_every_time([
+  expect_every_time(input, [
     ("network", :unwound),
     ("backup", :rescued),
     ("shop", :rescued),
     ("lab", :finished),
-  ]))
+  ])
 }
 
-// With some seeds, `upper` crashes before it hears that `top` has left `mid`. Then `low` moves onto
-// `top`, which can only go once `low` has, and `low` only once nothing holds `mid`.
 test "a chain in which every second workflow fails is unwound whole" with scenarios {
   var input = "service s0\nservice s1\nservice s2\n"
   for at in reverse 0..6 {
@@ -876,7 +838,7 @@ test "a chain in which every second workflow fails is unwound whole" with scenar
   }
 
   names: List<Str> = ["w5", "w4", "w3", "w2", "w1", "w0"]
-  expect_report("--runs 1000", input, same_every_time(names.map(name => (name, Outcome.unwound))))
+  expect_every_time(input, names.map(name => (name, Outcome.unwound)))
 }
 
 // `mid` is rescued at about 1000 ms, and `backup` then builds on it. `main` is withdrawn much
@@ -911,14 +873,16 @@ fn expect_rescue_by_backup(options: Str, backup_steps: Str, rest: Str) {
     {rest}
     """
 
-  expect_report("--runs 1000 {options}", input, same_every_time([
+  endings: List<(Str, Outcome)> = [
     ("old", :unwound),
     ("middle", :rescued),
     ("top", :finished),
     ("backup", :finished),
     ("primary", :unwound),
     ("shop", :rescued),
-  ]))
+  ]
+
+  expect_every_time(input, endings, options)
 }
 
 const standby = "create proxy standby on b using mid"
@@ -937,6 +901,8 @@ test "what rests on a rescued resource through another can stand in" with scenar
   expect_rescue_by_backup("", steps, "tag upper eu\n{early_outages}")
 }
 
+// With some seeds, `upper` crashes before it hears that `top` has left `mid`. Then `low` moves onto
+// `top`, which can only go once `low` has, and `low` only once nothing holds `mid`.
 test "a workflow that's canceled just after a move doesn't hold up the rest for ever"
     with scenarios {
   input = """
@@ -960,12 +926,12 @@ test "a workflow that's canceled just after a move doesn't hold up the rest for 
     cancel upper at 4000
     """
 
-  expect_report("--runs 1000", input, same_every_time([
+  expect_every_time(input, [
     ("base", :unwound),
     ("lower", :unwound),
     ("middle", :unwound),
     ("upper", :unwound),
-  ]))
+  ])
 }
 
 test "a substitute has every tag of what was named, and a reason gives those tags" with scenarios {
@@ -1014,11 +980,9 @@ test "a substitute has every tag of what was named, and a reason gives those tag
       near  network  on net
       tape  volume   on net
       web   server   on net  using near
-
-    0 packets sent: 0 lost, 0 repeated, 0 out of order. 0 crashes.
     """
 
-  expect_report("--crashes 0", input, expected)
+  expect_quiet_report(input, expected)
 }
 
 test "after a rescue, a reason still gives the tags of what the step names" with scenarios {
@@ -1072,11 +1036,7 @@ test "a place is kept for a step that names the resource, however late it runs" 
       create server batch on compute using spare
     """
 
-  expect_report("--runs 1000", input, same_every_time([
-    ("network", :unwound),
-    ("shop", :unwound),
-    ("late", :finished),
-  ]))
+  expect_every_time(input, [("network", :unwound), ("shop", :unwound), ("late", :finished)])
 }
 
 test "an unwound workflow's place comes free, whether it was kept, asked for or taken"
@@ -1111,7 +1071,7 @@ test "an unwound workflow's place comes free, whether it was kept, asked for or 
     crash edge at 900 for 2000
     """
 
-  expect_report("--runs 1000", input, same_every_time([
+  expect_every_time(input, [
     ("network", :unwound),
     ("quitter", :unwound),
     ("hasty", :unwound),
@@ -1119,7 +1079,7 @@ test "an unwound workflow's place comes free, whether it was kept, asked for or 
     ("shop", :rescued),
     ("office", :rescued),
     ("partners", :rescued),
-  ]))
+  ])
 }
 
 // If `draft` were lent `spare`, it couldn't hand it back until after the outage.
@@ -1178,13 +1138,13 @@ test "a rescue that loses the race for a place searches on" with scenarios {
     crash edge at 30100 for 500
     """
 
-  expect_report("--runs 1000", input, same_every_time([
+  expect_every_time(input, [
     ("first", :unwound),
     ("second", :finished),
     ("shop", :rescued),
     ("office", :rescued),
     ("partners", :rescued),
-  ]))
+  ])
 }
 
 test "rescues take the free places in order, and a reason names the first that was full"
@@ -1245,11 +1205,9 @@ test "rescues take the free places in order, and a reason names the first that w
     Places
       spare    2 of 2 taken
       reserve  1 of 1 taken
-
-    0 packets sent: 0 lost, 0 repeated, 0 out of order. 0 crashes.
     """
 
-  expect_report("--crashes 0", input, expected)
+  expect_quiet_report(input, expected)
 }
 
 test "a second rescue needs only the named tags, and a step that's yet to run needs a place"
@@ -1310,11 +1268,9 @@ test "a second rescue needs only the named tags, and a step that's yet to run ne
       far   0 of 0 taken
       last  1 of 1 taken
       pool  0 of 5,000 taken
-
-    0 packets sent: 0 lost, 0 repeated, 0 out of order. 0 crashes.
     """
 
-  expect_report("--crashes 0", input, expected)
+  expect_quiet_report(input, expected)
 }
 
 // `front` loses `gone`. Every other proxy is full, and `sibling` has lost `gone` too.
@@ -1576,11 +1532,9 @@ test "a trace follows a cancel from the provider to its dependent, and back" wit
     Removed, in this order
       web  server   on net
       lan  network  on net
-
-    {no_traffic}
     """
 
-  expect_report("--trace --crashes 0", input, expected)
+  expect_quiet_report(input, expected, "--trace")
 }
 
 test "what exists from the start is offered first, and tags match letter for letter"
@@ -1624,11 +1578,9 @@ test "what exists from the start is offered first, and tags match letter for let
       shouting  network  on net
       spare     network  on net
       web       server   on net  using spare, built
-
-    {no_traffic}
     """
 
-  expect_report("--crashes 0", input, expected)
+  expect_quiet_report(input, expected)
 }
 
 test "a place is kept for a step that comes after a fail, until the failure" with scenarios {
@@ -1656,13 +1608,13 @@ test "a place is kept for a step that comes after a fail, until the failure" wit
       create server mail on compute using wan
     """
 
-  expect_report("--runs 1000", input, same_every_time([
+  expect_every_time(input, [
     ("trial", :unwound),
     ("first", :unwound),
     ("second", :unwound),
     ("shop", :unwound),
     ("office", :rescued),
-  ]))
+  ])
 }
 
 test "names break a tie of cancels byte by byte" with scenarios {
@@ -1689,13 +1641,13 @@ test "names break a tie of cancels byte by byte" with scenarios {
     cancel Zeta at 50000
     """
 
-  expect_report("--runs 1000", input, same_every_time([
+  expect_every_time(input, [
     ("network", :finished),
     ("w2", :finished),
     ("w10", :finished),
     ("alpha", :unwound),
     ("Zeta", :unwound),
-  ]))
+  ])
 }
 
 test "a workflow whose cancel is held keeps its places" with scenarios {
@@ -1724,13 +1676,13 @@ test "a workflow whose cancel is held keeps its places" with scenarios {
     cancel beta at 60000
     """
 
-  expect_report("--runs 1000", input, same_every_time([
+  expect_every_time(input, [
     ("alpha", :unwound),
     ("beta", :unwound),
     ("slow", :finished),
     ("broker", :unwound),
     ("mail", :unwound),
-  ]))
+  ])
 }
 
 test "a step whose resource is never created looks for a substitute" with scenarios {
@@ -1753,11 +1705,9 @@ test "a step whose resource is never created looks for a substitute" with scenar
     Still standing
       spare  network  on net
       web    server   on net  using spare
-
-    {no_traffic}
     """
 
-  expect_report("--crashes 0", input, expected)
+  expect_quiet_report(input, expected)
 }
 
 test "a script whose steps wait for each other is refused" with scenarios {

@@ -80,7 +80,7 @@ test "in a loop, the workflow with the earliest cancel finishes first" {
   expect endings_of("{both}\ncancel first at 400")[..2] == [:finished(first), :finished(second)]
 }
 
-test "with a cancel in the script, a loop that a rescue makes still finishes" {
+test "a loop that a rescue makes finishes, whichever member has a late cancel" {
   found = endings_of("""
     {makes_lan}
     fail

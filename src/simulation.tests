@@ -35,7 +35,7 @@ test "a resource stays while the service of its user is down, through overlappin
   expect happenings[1].0 == 1000
 }
 
-test "with a cancel in the script, a dependent waits for its provider's service, in any order" {
+test "a dependent waits for its provider's service, whatever the order or the late cancel" {
   var workflows: List<Text> = [
     "workflow network on net\ncreate network lan on net\nwait 100",
     "workflow app on compute\ncreate server web on net using lan",
