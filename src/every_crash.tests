@@ -5,6 +5,7 @@
 // those anywhere. As in every_order.tests, cancels are at 0 ms, and the clock may pass that any
 // time.
 import ./audit
+import ./explorer { Explorer }
 import ./helpers { ending_of, outline }
 import ./node { Journal, Node, Output, Packet, Timer }
 import ./plan { Plan, ServiceId, Time }
@@ -23,11 +24,7 @@ type State {
 // Many journals lead to the same state, and the search goes on with the first.
 type Run { state: State, journals: List<Journal> }
 
-type Explorer {
-  plan: Plan,
-  seen: Map<(List<Packet>, Bool, List<Int>), List<State>> = Map(),
-  to_visit: List<Run> = [],
-}
+type Search = Explorer<(List<Packet>, Bool, List<Int>), State, List<Journal>>
 
 fn Run.start(plan: Plan) -> Run {
   var run = Run { state: State { nodes: [], timers: [], world: World.new(plan) }, journals: [] }
@@ -72,31 +69,27 @@ fn Run.deliver(edit self, plan: Plan, packet: Packet) -> List<Packet> {
   output.packets
 }
 
-fn Explorer.reach(edit self, take run: Run) {
-  state = run.state
+fn reach(edit search: Search, plan: Plan, take run: Run) {
   var pending = List<Packet>()
-  for at, timers in state.timers {
-    pending.extend(timers.filter_map(serial => run.fire(@plan, at, serial)))
+  for at, timers in run.state.timers {
+    pending.extend(timers.filter_map(serial => run.fire(plan, at, serial)))
   }
 
-  edit alike =
-    @seen.get_or_insert((pending, state.may_crash, outline(state.world) + [state.now]), [])
-  if alike.has(state) { return }
-  alike.push(state)
-  @to_visit.push(run)
+  key = (pending, run.state.may_crash, outline(run.state.world) + [run.state.now])
+  search.reach(key, take run.state, take run.journals)
 }
 
 // Returns each way that the workflows can end.
 fn endings(workflows: Str) -> List<Text> {
   plan = script.parse("service s\nservice t\n{workflows}")
-  var explorer = Explorer { plan }, found = Set<Text>()
-  explorer.reach(Run.start(plan))
+  var search: Search = Explorer(), found = Set<Text>()
+  reach(edit search, plan, Run.start(plan))
 
-  while explorer.to_visit.pop() is some(run) {
-    state = run.state
+  while search.next() is some((state, journals)) {
+    run = Run { state, journals }
     if state.timers.all(timers => timers.is_empty()) { found.add(ending_of(state.world)) }
     if state.now == 0 {
-      explorer.reach(Run { ..run, state: State { ..state, now: 1 } })
+      reach(edit search, plan, Run { ..run, state: State { ..state, now: 1 } })
     }
 
     for at, timers in state.timers {
@@ -106,11 +99,11 @@ fn endings(workflows: Str) -> List<Text> {
         var next = copy run
         answers = next.deliver(plan, run.fire(plan, at, serial) else panic("its timer is live"))
         if state.may_crash {
-          explorer.reach(Run { ..next, state: State { ..next.state, may_crash: false } })
+          reach(edit search, plan, Run { ..next, state: State { ..next.state, may_crash: false } })
         }
 
         for answer in answers { expect next.deliver(plan, answer).is_empty() }
-        explorer.reach(next)
+        reach(edit search, plan, next)
       }
     }
   }

@@ -2,6 +2,7 @@
 // may be held up, so the scripts need no waits to cover every timing. Cancels are all at 0 ms, and
 // the clock may pass that at any point, as it does when an outage holds one up.
 import ./audit
+import ./explorer { Explorer, put_in_flight }
 import ./helpers { ending_of, outline }
 import ./plan { Plan, ServiceId, Time }
 import ./protocol { Effects, Message }
@@ -11,26 +12,17 @@ import ./world { World }
 
 type State { services: List<Service>, world: World, in_flight: List<Int>, now: Time = 0 }
 
-type Explorer {
+type Search {
   plan: Plan,
-  messages: Set<Message> = Set(),  // A message is known by its position here.
-  seen: Map<List<Int>, List<State>> = Map(),
-  to_visit: List<State> = [],
+  messages: Set<Message> = Set(),
+  explorer: Explorer<List<Int>, State, ()> = Explorer(),
 }
 
-fn Explorer.reach(edit self, take state: State, effects: Effects) {
+fn Search.reach(edit self, take state: State, effects: Effects) {
   for event in effects.events { audit.observe(@plan, edit state.world, event, state.now) }
-  for message in effects.messages + effects.reminders.map(((_, later)) => later) {
-    @messages.add(message)
-    state.in_flight.push(@messages.position(message) else panic("it was just added"))
-  }
-
-  state.in_flight.sort()
-  edit alike = @seen.get_or_insert(state.in_flight + [state.now] + outline(state.world), [])
-  if not alike.has(state) {
-    alike.push(state)
-    @to_visit.push(state)
-  }
+  sent = effects.messages + effects.reminders.map(((_, later)) => later)
+  put_in_flight(sent, edit @messages, edit state.in_flight)
+  @explorer.reach(state.in_flight + [state.now] + outline(state.world), state, ())
 }
 
 // An eviction doesn't count, since it may race with a cancel or a promise.
@@ -44,32 +36,32 @@ fn is_for_a_step(message: Message) -> Bool {
 fn endings(workflows: Str, has_prompt_steps: Bool = false) -> List<Text> {
   plan = script.parse("service s\nservice t\n{workflows}")
   has_cancels = plan.workflows.any(workflow => not workflow.cancel_times.is_empty())
-  var explorer = Explorer { plan }, start = Effects {}, found = Set<Text>()
+  var search = Search { plan }, start = Effects {}, found = Set<Text>()
   services = List.filled_by(2, id => Service.start(plan, ServiceId(id), edit start))
-  explorer.reach(State { services, world: World.new(plan), in_flight: [] }, start)
+  search.reach(State { services, world: World.new(plan), in_flight: [] }, start)
 
-  while explorer.to_visit.pop() is some(state) {
+  while search.explorer.next() is some((state, _)) {
     if state.in_flight.is_empty() { found.add(ending_of(state.world)) }
 
     prompt = state.in_flight.find_where(each => {
-      has_prompt_steps and is_for_a_step(explorer.messages.key_at(each))
+      has_prompt_steps and is_for_a_step(search.messages.key_at(each))
     })
 
     if has_cancels and state.now == 0 and prompt is none {
-      explorer.reach(State { ..state, now: 1 }, Effects {})
+      search.reach(State { ..state, now: 1 }, Effects {})
     }
 
     for at in 0..state.in_flight.size {
       if prompt is some(only) and at != only { continue }
       var next = copy state, effects = Effects {}
-      message = explorer.messages.key_at(next.in_flight.remove(at))
+      message = search.messages.key_at(next.in_flight.remove(at))
       next.services[Int(service.recipient(plan, message))].handle(
         plan,
         message,
         state.now,
         edit effects,
       )
-      explorer.reach(next, effects)
+      search.reach(next, effects)
     }
   }
 

@@ -17,7 +17,7 @@ pub fn stranded_by(user: ResourceId, lost: ResourceId) -> Cause {
   :stranded(Stranding { need: Need { user, named: lost }, lost })
 }
 
-// Equal worlds have the same outline, and few others do, which saves comparing most of them.
+// Part of an Explorer's key. Equal worlds have the same outline, and few others do.
 pub fn outline(world: World) -> List<Int> {
   var numbers = world.removals.map(resource => Int(resource))
   for each in world.resources.items {

@@ -2,6 +2,7 @@
 // would have too many states, so the test plays the steps: each searches when it's evicted, and
 // moves onto what it's granted.
 import graph
+import ./explorer { Explorer, put_in_flight }
 import ./host { Host }
 import ./plan { ServiceId }
 import ./protocol { Request }
@@ -10,25 +11,14 @@ import ./script
 // `bases` is the test's own record of what each resource rests on.
 type State { host: Host, bases: List<List<ResourceId>>, in_flight: List<Int> }
 
-type Explorer {
-  plan: Plan,
-  requests: Set<Request> = Set(),  // A request is known by its position here.
-  seen: Map<(List<Int>, List<List<ResourceId>>), List<State>> = Map(),
-  to_visit: List<State> = [],
+type Search {
+  requests: Set<Request> = Set(),
+  explorer: Explorer<(List<Int>, List<List<ResourceId>>), State, ()> = Explorer(),
 }
 
-fn Explorer.reach(edit self, take state: State, sent: [Request]) {
-  for request in sent {
-    @requests.add(request)
-    state.in_flight.push(@requests.position(request) else panic("it was just added"))
-  }
-
-  state.in_flight.sort()
-  edit alike = @seen.get_or_insert((state.in_flight, state.bases), [])
-  if not alike.has(state) {
-    alike.push(state)
-    @to_visit.push(state)
-  }
+fn Search.reach(edit self, take state: State, sent: [Request]) {
+  put_in_flight(sent, edit @requests, edit state.in_flight)
+  @explorer.reach((state.in_flight, state.bases), state, ())
 }
 
 // Returns the requests that follow from this one.
@@ -71,14 +61,14 @@ fn outcomes(steps: Str) -> List<Text> {
     while pending.pop() is some(request) { pending.extend(start.handle(plan, request)) }
   }
 
-  var explorer = Explorer { plan }, found = Set<Text>()
-  explorer.reach(start, undos)
-  while explorer.to_visit.pop() is some(state) {
+  var search = Search {}, found = Set<Text>()
+  search.reach(start, undos)
+  while search.explorer.next() is some((state, _)) {
     if state.in_flight.is_empty() { found.add(moves_in(plan, state)) }
     for at in 0..state.in_flight.size {
       var next = copy state
-      sent = next.handle(plan, explorer.requests.key_at(next.in_flight.remove(at)))
-      explorer.reach(next, sent)
+      sent = next.handle(plan, search.requests.key_at(next.in_flight.remove(at)))
+      search.reach(next, sent)
     }
   }
 
