@@ -1,10 +1,10 @@
 // Counts the work that a run takes, in random shapes of up to a thousand workflows. It has to be in
 // proportion to the script.
 import random
-import ./plan { Plan, ServiceId }
-import ./protocol { Effects, Message }
+import ./helpers { run_in_order }
+import ./plan { Plan }
+import ./protocol { Message }
 import ./script
-import ./service { Service }
 import ./simulation { Faults }
 
 const width = 100
@@ -47,26 +47,10 @@ fn cost_of(message: Message) -> Int {
   }
 }
 
-// Messages arrive in order, and reminders when all else is quiet. The clock stands still.
 fn cost_of_finishing(plan: Plan) -> Int {
-  var effects = Effects {}, cost = 0, finished = 0
-  var service = Service.start(plan, ServiceId(0), edit effects)
-  loop {
-    for message in replace(edit effects.messages, []) {
-      cost += cost_of(message)
-      service.handle(plan, message, now: 0, edit effects)
-    }
-
-    if not effects.messages.is_empty() { continue }
-    soonest = effects.reminders.find_min_by(((delay, _)) => delay) else break
-    effects.messages.push(effects.reminders.remove(soonest).1)
-  }
-
-  for event in effects.events {
-    if event is :finished(_) { finished += 1 }
-  }
-
-  expect finished == plan.workflows.size
+  var cost = 0
+  events = run_in_order(plan, message => { cost += cost_of(message) })
+  expect events.count(event => event is :finished(_)) == plan.workflows.size
   cost
 }
 

@@ -1,7 +1,8 @@
 // What several modules' tests share.
 import ./audit
-import ./plan { Plan, ResourceId, WorkflowId }
-import ./protocol { Cause, Need, Stranding }
+import ./plan { Plan, ResourceId, ServiceId, WorkflowId }
+import ./protocol { Cause, Effects, Event, Message, Need, Stranding }
+import ./service { Service }
 import ./world { World }
 
 pub fn resource_named(plan: Plan, name: Str) -> ResourceId {
@@ -15,6 +16,24 @@ pub fn workflow_named(plan: Plan, name: Str) -> WorkflowId {
 // `user` has lost what it names, and found no substitute.
 pub fn stranded_by(user: ResourceId, lost: ResourceId) -> Cause {
   :stranded(Stranding { need: Need { user, named: lost }, lost })
+}
+
+// Runs a plan that has one service, and shows each message to `watch`. Messages arrive in order,
+// and reminders when all else is quiet. The clock stands still, so a cancel only counts once it
+// arrives.
+pub fn run_in_order(plan: Plan, watch: fn(Message)) -> List<Event> {
+  var effects = Effects {}
+  var service = Service.start(plan, ServiceId(0), edit effects)
+  loop {
+    for message in replace(edit effects.messages, []) {
+      watch(message)
+      service.handle(plan, message, now: 0, edit effects)
+    }
+
+    if not effects.messages.is_empty() { continue }
+    soonest = effects.reminders.find_min_by(((delay, _)) => delay) else return effects.events
+    effects.messages.push(effects.reminders.remove(soonest).1)
+  }
 }
 
 // Part of an Explorer's key. Equal worlds have the same outline, and few others do.

@@ -1,24 +1,10 @@
-import ./helpers { stranded_by }
+import ./helpers { run_in_order, stranded_by }
 import ./plan { ResourceId }
 import ./protocol { Event }
 import ./script
 
-// Runs workflows on one service, s. Messages arrive in order, and reminders when all else is quiet.
-// The clock stands still, so a cancel only counts once it arrives.
 fn events_of(workflows: Str) -> List<Event> {
-  plan = script.parse("{workflows}\nservice s")
-  var effects = Effects {}
-  var service = Service.start(plan, ServiceId(0), edit effects)
-  loop {
-    message = if not effects.messages.is_empty() {
-      effects.messages.remove(0)
-    } else {
-      soonest = effects.reminders.find_min_by(((delay, _)) => delay) else return effects.events
-      effects.reminders.remove(soonest).1
-    }
-
-    service.handle(plan, message, now: 0, edit effects)
-  }
+  run_in_order(script.parse("{workflows}\nservice s"), _ => {})
 }
 
 fn endings_of(workflows: Str) -> List<Event> {
