@@ -2,6 +2,7 @@
 # Cancels waiting workflows in large scripts through the built program, $PROGRAM, with the default
 # faults. Each takes seconds, and some would take minutes if promises were given outside loops.
 set -eu
+. "$(dirname "$0")/helpers.sh"
 
 # Writes a script in which w0 waits until 100000000 ms, and every workflow from `first` on is canceled
 # at about `time`. A tangle also rests on 50 workflows that finish one by one.
@@ -26,20 +27,14 @@ generate() {
   }'
 }
 
-expect_count() {
-  generate "$1" "$2" "$3" "$4" | timeout 120 "$PROGRAM" - > out
-  count=$(grep -c "$5" out) || true
-  test "$count" -eq "$6" || { echo "$1 $3 $4: expected $6 of '$5', but got $count"; exit 1; }
-}
-
 # Half of a comb is a chain, and the rest are all on top of that.
-expect_count comb 10000 5001 50000000 'it was canceled' 4999
-expect_count comb 10000 1 50000000 ' unwound ' 9999
-expect_count comb 10000 5001 200000000 'too late' 4999
+generate comb 10000 5001 50000000 | expect_run "comb canceled in time from w5001" 'it was canceled' 4999
+generate comb 10000 1 50000000 | expect_run "comb canceled in time from w1" ' unwound ' 9999
+generate comb 10000 5001 200000000 | expect_run "comb canceled late from w5001" 'too late' 4999
 
-expect_count ring 10000 1 50000000 ' unwound ' 10000
-expect_count ring 10000 0 200000000 'too late' 10000
-expect_count tangle 1000 0 200000000 'too late' 1050
+generate ring 10000 1 50000000 | expect_run "ring canceled in time from w1" ' unwound ' 10000
+generate ring 10000 0 200000000 | expect_run "ring canceled late from w0" 'too late' 10000
+generate tangle 1000 0 200000000 | expect_run "tangle canceled late from w0" 'too late' 1050
 
 # 2,000 workflows are rescued onto a chain of 2,000, and all the cancels tie. The chain is in no loop,
 # so it gives them no promises, though its names come later, from the bottom up.
@@ -50,5 +45,4 @@ awk -v n=2000 'BEGIN {
     print "workflow c" 10000 + i " on s1\ncreate k" i " r" i " on s1" (i == 1 ? "\nwait 5000000" : " using r" i - 1)
     print "cancel c" 10000 + i " at 90000000"
   }
-}' | timeout 120 "$PROGRAM" - > out
-test "$(grep -c 'too late' out)" -eq 4000
+}' | expect_run "rescues onto a chain" 'too late' 4000

@@ -3,6 +3,8 @@
 # the default faults. Each takes under a second, and would take minutes if all 2,000 were promised
 # its list of them.
 set -eu
+. "$(dirname "$0")/helpers.sh"
+seconds_allowed=20
 
 # `fleet` has a server on each of the networks, and each site is on one of the servers.
 fleet() {
@@ -35,19 +37,13 @@ hub() {
   }'
 }
 
-expect_count() {
-  timeout 20 "$PROGRAM" - > out || { echo "$1: exit code $?"; exit 1; }
-  count=$(grep -c "$2" out) || true
-  test "$count" -eq "$3" || { echo "$1: expected $3 of '$2', but got $count"; exit 1; }
-}
-
 for order in nsf nfs snf sfn fns fsn; do
-  fleet "$order" | expect_count "fleet in the order $order" ' finished$' 4001
+  fleet "$order" | expect_run "fleet in the order $order" ' finished$' 4001
 done
 
 for name in hub x; do
   for place in 0 1000 2000; do
-    hub "$name" "$place" | expect_count "$name at $place" ' finished$' 2001
+    hub "$name" "$place" | expect_run "$name at $place" ' finished$' 2001
   done
 done
 
@@ -59,13 +55,13 @@ cancels() {
 }
 
 for spread in 1 100000; do
-  { hub hub 0; cancels 1 $spread; } | expect_count "late cancels over $spread ms" 'too late' 2000
+  { hub hub 0; cancels 1 $spread; } | expect_run "late cancels over $spread ms" 'too late' 2000
   { hub hub 0; cancels 2 $spread; echo "cancel hub at 650000"; } |
-    expect_count "some late cancels over $spread ms" 'too late' 1001
+    expect_run "some late cancels over $spread ms" 'too late' 1001
 
   # The last server's workflow is slow, so these come in time.
   { hub hub 0; echo "wait 9000000"; cancels 1 $spread; } |
-    expect_count "cancels over $spread ms" ' unwound ' 2001
+    expect_run "cancels over $spread ms" ' unwound ' 2001
 done
 
 # The hub is on apps that are on the servers, and only a rescue puts those on its network.
@@ -78,4 +74,4 @@ awk -v n=500 'BEGIN {
     print "workflow w" i " on b\ncreate server r" i " on b using old\ncancel w" i " at 600000"
     print "workflow v" i " on b\ncreate app x" i " on b using r" i "\ncancel v" i " at 700000"
   }
-}' | expect_count "a hub that a rescue makes" 'too late' 1000
+}' | expect_run "a hub that a rescue makes" 'too late' 1000

@@ -1,6 +1,7 @@
 #!/bin/sh
 # Runs scripts of 10,000 workflows through the built program, $PROGRAM, with the default faults.
 set -eu
+. "$(dirname "$0")/helpers.sh"
 
 # Writes a script of the given shape. The first workflow waits for the rest, and then runs `last`.
 generate() {
@@ -19,18 +20,13 @@ generate() {
   }'
 }
 
-expect_count() {
-  generate "$1" "$2" | "$PROGRAM" - > out
-  count=$(awk -v outcome="$3" '$2 == outcome' out | wc -l)
-  test "$count" -eq "$4" || { echo "$1 $2: expected $4 $3, but got $count"; exit 1; }
-}
-
 for shape in forward backward ring; do
-  expect_count "$shape" "" finished 10000
-  expect_count "$shape" fail unwound 10000
+  generate "$shape" "" | expect_run "$shape" ' finished$' 10000
+  generate "$shape" fail | expect_run "failing $shape" ' unwound ' 10000
 done
 
-expect_count rescue fail rescued 9999
+generate rescue fail | expect_run rescue ' rescued ' 9999
 
 # The cancel and the end of the wait both fall in an outage.
-expect_count forward "cancel w0 at 99000000\ncrash s0 at 98000000 for 9000000" unwound 10000
+generate forward "cancel w0 at 99000000\ncrash s0 at 98000000 for 9000000" |
+  expect_run "cancel in an outage" ' unwound ' 10000

@@ -2,6 +2,7 @@
 # Runs scripts of 10,000 proxies on proxies through the built program, $PROGRAM, with the default
 # faults. Each takes seconds, and would take hours if every search had every candidate surveyed.
 set -eu
+. "$(dirname "$0")/helpers.sh"
 
 # Writes a script in which r0 fails. Unless the shape is "all", the last workflow comes first, so that
 # the tallest resources are preferred.
@@ -21,25 +22,19 @@ generate() {
   }'
 }
 
-expect_count() {
-  generate "$1" "$2" | timeout 120 "$PROGRAM" - > out
-  count=$(awk -v outcome="$3" '$2 == outcome' out | wc -l)
-  test "$count" -eq "$4" || { echo "$1 $2: expected $4 $3, but got $count"; exit 1; }
-}
-
-expect_count chain "" unwound 10000
-expect_count star "" unwound 10000
+generate chain "" | expect_run chain ' unwound ' 10000
+generate star "" | expect_run star ' unwound ' 10000
 
 # After a long outage, what was lost isn't sent again for up to a minute.
-expect_count star "crash s2 at 99999000 for 1000000" unwound 10000
+generate star "crash s2 at 99999000 for 1000000" | expect_run "star in an outage" ' unwound ' 10000
 
 # Half of them move onto the top of the other half, which is unfinished, so they have to share surveys.
-expect_count tower "" rescued 4999
+generate tower "" | expect_run tower ' rescued ' 4999
 
 # Each workflow of a chain fails just after its search has begun, which has to end that search.
-expect_count all "" unwound 10000
+generate all "" | expect_run all ' unwound ' 10000
 
 # Every second one fails. The packets stand in for the memory, since each message is journaled.
-expect_count alternate "" unwound 10000
+generate alternate "" | expect_run alternate ' unwound ' 10000
 packets=$(awk '/ packets sent/ { gsub(",", "", $1); print $1 }' out)
 test "$packets" -lt 1000000 || { echo "alternate: $packets packets"; exit 1; }

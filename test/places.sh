@@ -2,6 +2,7 @@
 # Rescues 10,000 servers onto 100 spares of 100 places through the built program, $PROGRAM, with the
 # default faults.
 set -eu
+. "$(dirname "$0")/helpers.sh"
 
 # The spares come last, so that each search goes past all the servers. If the shape is "stacked",
 # the spares rest on an unfinished server, so every offer is vetted.
@@ -23,14 +24,9 @@ generate() {
   }'
 }
 
-expect_count() {
-  count=$(grep -c "$1" out) || true
-  test "$count" -eq "$2" || { echo "expected $2 of '$1', but got $count"; exit 1; }
-}
-
 for shape in bare stacked; do
-  generate "$shape" 10001 | timeout 120 "$PROGRAM" - > out
-  expect_count ' rescued ' 10000
-  expect_count ' 100 of 100 taken$' 100
-  expect_count 'tagged eu, prod could stand in (spare0 was full)$' 1
+  generate "$shape" 10001 | run "$shape"
+  expect_count "$shape" ' rescued ' 10000
+  expect_count "$shape" ' 100 of 100 taken$' 100
+  expect_count "$shape" 'tagged eu, prod could stand in \(spare0 was full\)$' 1
 done
