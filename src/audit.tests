@@ -1,66 +1,30 @@
-// The other tests lean on the audit, so these show that it notices each kind of wrong run.
-import ./helpers { stranded_by }
+// The other tests lean on the audit, so these show that it notices each kind of wrong run. Each is
+// a story about one of the scripts below, in the sentences that replay.tests lists.
+import ./helpers { resource_named, workflow_named }
+import ./replay { replay }
 import ./script
 
-const example = script.parse("""
+// Most of the scripts begin like this, so these pieces of a story suit them all.
+const first_and_second = """
   service s
   workflow first on s
     create network lan on s
     fail
   workflow second on s
     create server web on s using lan
+  """
+
+const built = "create lan; lend lan to web; create web on lan; second waits"
+const withdrawn = "first fails; close lan"
+const stranded = "second is stranded as web lost lan"
+const onto_spare = "lend spare to web; move web from lan to spare"
+
+const example = script.parse("""
+  {first_and_second}
   workflow third on s
     create network spare on s
     create volume disk on s
   """)
-
-const first = WorkflowId(0)
-const second = WorkflowId(1)
-const third = WorkflowId(2)
-const lan = ResourceId(0)
-const web = ResourceId(1)
-const spare = ResourceId(2)
-const disk = ResourceId(3)
-
-const built: List<Event> = [
-  :created(lan, []),
-  :lent(lan, web),
-  :created(web, [lan]),
-  :waiting(second),
-]
-
-const withdrawn: List<Event> = [:unwinding(first, :failed), :closed(lan)]
-const stranded = Event.unwinding(second, stranded_by(web, lan))
-
-// Audits the events that follow `built`.
-fn audit(parts: [List<Event>]) -> World {
-  var world = World.new(example)
-  for event in built { observe(example, edit world, event, now: 0) }
-  for part in parts {
-    for event in part { observe(example, edit world, event, now: 0) }
-  }
-
-  world
-}
-
-test "a resource has to outlast its users, and accept no more while it's closing" {
-  expect audit([withdrawn, [:removed(lan)]]) fails :removed_in_use
-  expect audit([withdrawn, [:released(lan, web)]]) fails :unrecorded_use
-  expect audit([withdrawn, [:lent(lan, disk)]]) fails :lent_when_closed
-}
-
-test "a substitute has to be borrowed, and of the same kind" {
-  expect audit([withdrawn, [:created(spare, []), :moved(web, lan, spare)]]) fails :unrecorded_use
-  expect audit([
-    withdrawn,
-    [:created(spare, []), :created(disk, []), :lent(disk, web), :moved(web, lan, disk)],
-  ]) fails :incompatible
-}
-
-test "a substitute that was open before the failure can't be passed over" {
-  expect audit([[:created(spare, [])], withdrawn, [stranded]]) fails :substitute_ignored
-  expect audit([withdrawn, [:created(spare, []), stranded]]) succeeds
-}
 
 // Proxies rest on proxies here. `bare` has a shorter stack than `left`, and `right` doesn't.
 const proxies = script.parse("""
@@ -76,58 +40,13 @@ const proxies = script.parse("""
     create proxy bare on s
   """)
 
-const root = ResourceId(0)
-const left = ResourceId(1)
-const right = ResourceId(2)
-const bare = ResourceId(3)
-const left_built: List<Event> = [:lent(root, left), :created(left, [root])]
-const left_stranded = Event.unwinding(second, stranded_by(left, root))
+const right_built = "create root; lend root to right; create right on root"
+const left_built = "lend root to left; create left on root"
+const root_closed = "first fails; close root"
 
-// The services' heights are wiped, since the audit mustn't rely on them.
-fn audit_proxies(before_failure: [Event], after_failure: [Event]) {
-  var plan = copy proxies
-  for edit resource in plan.resources { resource.height = (0, 0) }
-
-  var events: List<Event> = [:created(root, []), :lent(root, right), :created(right, [root])]
-  events.extend(before_failure)
-  events.extend([:unwinding(first, :failed), :closed(root)])
-  events.extend(after_failure)
-
-  audit_of(plan, events)
-}
-
-test "where kinds form a loop, only a substitute with a shorter stack can't be passed over" {
-  expect audit_proxies(left_built, [left_stranded]) succeeds
-  expect audit_proxies(left_built + [:created(bare, [])], [left_stranded]) fails :substitute_ignored
-}
-
-test "a resource can't move onto itself, or onto one that has come to rest on it" {
-  left_on_right: List<Event> = [:lent(right, left), :moved(left, root, right)]
-  right_on_left: List<Event> = [:lent(left, right), :moved(right, root, left)]
-  expect audit_proxies(left_built, left_on_right) succeeds
-  expect audit_proxies(left_built, left_on_right + right_on_left) fails :rests_on_itself
-  expect audit_proxies(left_built, [
-    :lent(left, left),
-    :moved(left, root, left),
-  ]) fails :rests_on_itself
-  expect audit_proxies(
-    [],
-    [:lent(right, left), :created(left, [right])] + right_on_left,
-  ) fails :rests_on_itself
-
-  borrowed: List<Event> = [:created(bare, []), :lent(bare, left)]
-  expect audit_proxies(left_built, borrowed + [:moved(left, root, bare)]) succeeds
-  expect audit_proxies([], borrowed + [:created(left, [bare])]) succeeds
-}
-
-// `vpn` is taller than `web`. The first two resources are `lan` and `web`, as in `example`.
+// `vpn` is taller than `web`.
 const tunnel = script.parse("""
-  service s
-  workflow first on s
-    create network lan on s
-    fail
-  workflow second on s
-    create server web on s using lan
+  {first_and_second}
   workflow third on s
     create vpc cloud on s using gateway
     create network vpn on s using cloud
@@ -137,56 +56,178 @@ const tunnel = script.parse("""
   existing server metal on s
   """)
 
-const cloud = ResourceId(2)
-const vpn = ResourceId(3)
-const gateway = ResourceId(4)
-const metal = ResourceId(5)
+const cloud_built = "{built}; create gateway; lend gateway to cloud; create cloud on gateway"
+const vpn_built = "lend cloud to vpn; create vpn on cloud; third waits"
+const gateway_closed = "fourth fails; close gateway"
+const onto_metal = "lend metal to cloud; move cloud from gateway to metal"
+const onto_vpn = "lend vpn to web; move web from lan to vpn"
 
-const cloud_built: List<Event> =
-  built + [:created(gateway, []), :lent(gateway, cloud), :created(cloud, [gateway])]
+const two_networks = script.parse("""
+  service s
+  workflow first on s
+    create network lan on s
+    fail
+  workflow second on s
+    create server web on s using lan wan
+  existing network spare on s
+  existing network wan on s
+  """)
 
-const vpn_built: List<Event> = [:lent(cloud, vpn), :created(vpn, [cloud]), :waiting(third)]
-const gateway_closed: List<Event> = [:unwinding(WorkflowId(3), :failed), :closed(gateway)]
-
-test "a taller resource can't be passed over, unless something beneath it has been withdrawn" {
-  stranding = withdrawn + [stranded]
-  expect audit_of(tunnel, cloud_built + vpn_built + stranding) fails :substitute_ignored
-  expect audit_of(tunnel, cloud_built + vpn_built + gateway_closed + stranding) succeeds
-  expect audit_of(tunnel, cloud_built + gateway_closed + vpn_built + stranding) succeeds
+// The same, but `wan` is withdrawn along with `lan`.
+fn both_lost() -> Plan {
+  var plan = copy two_networks
+  plan.resources[resource_named(two_networks, "wan")].owner = workflow_named(two_networks, "first")
+  plan
 }
 
-// Audits `tunnel`, with a lull after each part.
-fn audit_with_lulls(parts: [List<Event>]) {
-  var world = World.new(tunnel)
-  for part in parts {
-    for event in part { observe(tunnel, edit world, event, now: 0) }
-    world.note_lull()
-  }
+fn tagged(tags: Str) -> Plan {
+  script.parse("""
+    {first_and_second}
+    workflow third on s
+      create network spare on s
+      fail
+    existing network last on s
+    tag lan eu prod
+    {tags}
+    """)
+}
+
+const spare_built = "{built}; create spare"
+
+// `spare` has one place, which is kept for `batch` if `is_kept`.
+fn limited(is_kept: Bool) -> Plan {
+  script.parse("""
+    {first_and_second}
+    existing network spare on s
+    limit spare to 1
+    workflow third on s
+      create server batch on s {if is_kept { "using spare" } else { "" }}
+    cancel third at 0
+    """)
+}
+
+const taken = "lend spare to batch"
+const left_again = "batch leaves spare"
+
+const canceled_twice =
+  script.parse("service s\nworkflow first on s\ncancel first at 300\ncancel first at 100")
+
+fn timed(cancel_at: Time) -> Plan {
+  script.parse("""
+    service s
+    workflow first on s
+      create network lan on s
+      fail
+    workflow second on s
+      wait 20
+      wait 30
+      create server web on s using lan
+      create network spare on s
+      wait 40
+      fail
+    cancel second at {cancel_at}
+    """)
+}
+
+const lan_lent = "create lan; lend lan to web"
+
+fn chain_with(rest: Str) -> Plan {
+  script.parse("""
+    service s
+    workflow first on s
+      create network lan on s
+    workflow second on s
+      create server web on s using lan
+    workflow third on s
+      create app blog on s using web
+    {rest}
+    """)
+}
+
+const chain_built = "{built}; lend web to blog; create blog on web; third waits"
+
+// `first` and `second` rely on each other.
+const looped = script.parse("""
+  service s
+  workflow first on s
+    create network lan on s
+    create monitor probe on s using web
+  workflow second on s
+    create server web on s using lan
+  cancel second at 100
+  """)
+
+const loop_built =
+  "{lan_lent}; create web on lan; lend web to probe; create probe on web; first waits; second waits"
+
+test "a resource has to outlast its users, and accept no more while it's closing" {
+  closing = "{built}; {withdrawn}"
+  expect replay(example, "{closing}; remove lan") fails :removed_in_use
+  expect replay(example, "{closing}; web leaves lan") fails :unrecorded_use
+  expect replay(example, "{closing}; lend lan to disk") fails :lent_when_closed
+}
+
+test "a substitute has to be borrowed, and of the same kind" {
+  before = "{built}; {withdrawn}; create spare"
+  onto_disk = "create disk; lend disk to web; move web from lan to disk"
+  expect replay(example, "{before}; move web from lan to spare") fails :unrecorded_use
+  expect replay(example, "{before}; {onto_disk}") fails :incompatible
+}
+
+test "a substitute that was open before the failure can't be passed over" {
+  expect replay(example, "{spare_built}; {withdrawn}; {stranded}") fails :substitute_ignored
+  expect replay(example, "{built}; {withdrawn}; create spare; {stranded}") succeeds
+}
+
+test "where kinds form a loop, only a substitute with a shorter stack can't be passed over" {
+  before = "{right_built}; {left_built}"
+  ending = "{root_closed}; second is stranded as left lost root"
+  expect replay(proxies, "{before}; {ending}") succeeds
+  expect replay(proxies, "{before}; create bare; {ending}") fails :substitute_ignored
+}
+
+test "a resource can't move onto itself, or onto one that has come to rest on it" {
+  with_left = "{right_built}; {left_built}; {root_closed}"
+  without_left = "{right_built}; {root_closed}"
+  left_on_right = "lend right to left; move left from root to right"
+  right_on_left = "lend left to right; move right from root to left"
+  left_on_left = "lend left to left; move left from root to left"
+  made_on_right = "lend right to left; create left on right"
+  expect replay(proxies, "{with_left}; {left_on_right}") succeeds
+  expect replay(proxies, "{with_left}; {left_on_right}; {right_on_left}") fails :rests_on_itself
+  expect replay(proxies, "{with_left}; {left_on_left}") fails :rests_on_itself
+  expect replay(proxies, "{without_left}; {made_on_right}; {right_on_left}") fails :rests_on_itself
+
+  borrowed = "create bare; lend bare to left"
+  expect replay(proxies, "{with_left}; {borrowed}; move left from root to bare") succeeds
+  expect replay(proxies, "{without_left}; {borrowed}; create left on bare") succeeds
+}
+
+test "a taller resource can't be passed over, unless something beneath it has been withdrawn" {
+  ending = "{withdrawn}; {stranded}"
+  expect replay(tunnel, "{cloud_built}; {vpn_built}; {ending}") fails :substitute_ignored
+  expect replay(tunnel, "{cloud_built}; {vpn_built}; {gateway_closed}; {ending}") succeeds
+  expect replay(tunnel, "{cloud_built}; {gateway_closed}; {vpn_built}; {ending}") succeeds
 }
 
 test "what rests on a rescued resource counts again from the next lull, whenever it was created" {
-  rescue: List<Event> = [:lent(metal, cloud), :moved(cloud, gateway, metal)]
-  history = cloud_built + match each(0..3) {
-    0 => vpn_built + gateway_closed + rescue
-    1 => gateway_closed + vpn_built + rescue
-    else => gateway_closed + rescue + vpn_built
+  rescued = match each(0..3) {
+    0 => "{cloud_built}; {vpn_built}; {gateway_closed}; {onto_metal}"
+    1 => "{cloud_built}; {gateway_closed}; {vpn_built}; {onto_metal}"
+    else => "{cloud_built}; {gateway_closed}; {onto_metal}; {vpn_built}"
   }
 
-  expect audit_with_lulls([history, withdrawn, [stranded]]) fails :substitute_ignored
-  expect audit_with_lulls([history + withdrawn, [stranded]]) succeeds
-  expect audit_with_lulls([
-    cloud_built + vpn_built + gateway_closed,
-    withdrawn,
-    [stranded],
-  ]) succeeds
+  unrescued = "{cloud_built}; {vpn_built}; {gateway_closed}"
+  ending = "{withdrawn}; lull; {stranded}"
+  expect replay(tunnel, "{rescued}; lull; {ending}") fails :substitute_ignored
+  expect replay(tunnel, "{rescued}; {ending}") succeeds
+  expect replay(tunnel, "{unrescued}; lull; {ending}") succeeds
 }
 
 test "a resource can't move onto a lower one that rests on it through others" {
-  events = cloud_built + vpn_built + withdrawn + [:lent(vpn, web), :moved(web, lan, vpn)]
-  expect audit_of(
-    tunnel,
-    events + gateway_closed + [:lent(web, cloud), :moved(cloud, gateway, web)],
-  ) fails :rests_on_itself
+  before = "{cloud_built}; {vpn_built}; {withdrawn}; {onto_vpn}; {gateway_closed}"
+  onto_web = "lend web to cloud; move cloud from gateway to web"
+  expect replay(tunnel, "{before}; {onto_web}") fails :rests_on_itself
 }
 
 test "a lower resource may be passed over only if it has rested on its user, or was about to" {
@@ -202,470 +243,269 @@ test "a lower resource may be passed over only if it has rested on its user, or 
       create network tunnel on s using old
     """)
 
-  (old_server, server, network) = (ResourceId(1), ResourceId(2), ResourceId(3))
-  events: List<Event> = [
-    :created(lan, []),
-    :lent(lan, old_server),
-    :created(old_server, [lan]),
-    :lent(lan, server),
-    :created(server, [lan]),
-    :lent(old_server, network),
-    :created(network, [old_server]),
-    :unwinding(first, :failed),
-    :closed(lan),
-    :closed(old_server),
-  ]
+  before = """
+    create lan; lend lan to old; create old on lan; lend lan to web; create web on lan;
+    lend old to tunnel; create tunnel on old; {withdrawn}; close old
+    """
 
-  ending = Event.unwinding(third, stranded_by(network, old_server))
-  expect audit_of(plan, events + [ending]) fails :substitute_ignored
-  expect audit_of(plan, events + [:earmarked(network, server), ending]) succeeds
+  ending = "third is stranded as tunnel lost old"
+  expect replay(plan, "{before}; {ending}") fails :substitute_ignored
+  expect replay(plan, "{before}; earmark tunnel for web; {ending}") succeeds
 }
 
 test "a host can't turn down what has always been sound, or earmark what doesn't exist yet" {
-  refusal = Event.passed_over(vpn, web, each(:soundness, :loops))
-  events = cloud_built + vpn_built + withdrawn
-  expect audit_of(tunnel, events + [refusal]) fails :sound_passed_over
-  expect audit_of(tunnel, events + gateway_closed + [refusal]) succeeds
-  expect audit_of(tunnel, cloud_built + withdrawn + [:earmarked(vpn, web)]) fails :out_of_turn
+  refusal = "pass over vpn for web on {each("soundness", "loops")}"
+  before = "{cloud_built}; {vpn_built}; {withdrawn}"
+  expect replay(tunnel, "{before}; {refusal}") fails :sound_passed_over
+  expect replay(tunnel, "{before}; {gateway_closed}; {refusal}") succeeds
+  expect replay(tunnel, "{cloud_built}; {withdrawn}; earmark vpn for web") fails :out_of_turn
 }
 
 test "a finished workflow's resource may be of any height, and counts once its host has heard" {
-  waiting =
-    cloud_built + vpn_built + gateway_closed + [:lent(metal, cloud), :moved(cloud, gateway, metal)]
-  finished = waiting + [:finished(third)]
-  heard: List<Event> = [:made_permanent(vpn)]
-  moved: List<Event> = [:lent(vpn, web), :moved(web, lan, vpn)]
-
-  expect audit_of(tunnel, waiting + withdrawn + moved) succeeds
-  expect audit_of(tunnel, finished + heard + withdrawn + moved) succeeds
-  expect audit_of(tunnel, finished + heard + withdrawn + [stranded]) fails :substitute_ignored
-  expect audit_of(tunnel, finished + withdrawn + heard + [stranded]) succeeds
-  expect audit_of(tunnel, waiting + heard) fails :out_of_turn
-  expect audit_of(tunnel, finished + heard + heard) fails :out_of_turn
-}
-
-// The first two resources are `lan` and `web`, as in `example`.
-const two_networks = script.parse("""
-  service s
-  workflow first on s
-    create network lan on s
-    fail
-  workflow second on s
-    create server web on s using lan wan
-  existing network spare on s
-  existing network wan on s
-  """)
-
-const wan = ResourceId(3)
-
-fn audit_of(plan: Plan, events: [Event]) {
-  var world = World.new(plan)
-  for event in events { observe(plan, edit world, event, now: 0) }
+  waiting = "{cloud_built}; {vpn_built}; {gateway_closed}; {onto_metal}"
+  finished = "{waiting}; third finishes"
+  heard = "make vpn permanent"
+  expect replay(tunnel, "{waiting}; {withdrawn}; {onto_vpn}") succeeds
+  expect replay(tunnel, "{finished}; {heard}; {withdrawn}; {onto_vpn}") succeeds
+  expect replay(tunnel, "{finished}; {heard}; {withdrawn}; {stranded}") fails :substitute_ignored
+  expect replay(tunnel, "{finished}; {withdrawn}; {heard}; {stranded}") succeeds
+  expect replay(tunnel, "{waiting}; {heard}") fails :out_of_turn
+  expect replay(tunnel, "{finished}; {heard}; {heard}") fails :out_of_turn
 }
 
 test "what a step names already is no substitute" {
-  before: List<Event> = [:created(lan, []), :lent(wan, web), :lent(spare, web)]
-  expect audit_of(two_networks, before + withdrawn + [:created(web, [spare, wan])]) succeeds
-  expect audit_of(
-    two_networks,
-    before + withdrawn + [:created(web, [wan, spare])],
-  ) fails :incompatible
+  before = "create lan; lend wan to web; lend spare to web; {withdrawn}"
+  expect replay(two_networks, "{before}; create web on spare wan") succeeds
+  expect replay(two_networks, "{before}; create web on wan spare") fails :incompatible
 }
 
 test "a substitute that was borrowed has to be used, unless another loss took it" {
-  expect audit([
-    [:created(spare, [])],
-    withdrawn,
-    [:lent(spare, web), stranded],
-  ]) fails :substitute_ignored
-
-  events: List<Event> = [:created(lan, []), :unwinding(first, :failed), :lent(spare, web), stranded]
-  expect audit_of(two_networks, events) fails :substitute_ignored
-
-  var both_lost = copy two_networks
-  both_lost.resources[wan].owner = first
-  expect audit_of(both_lost, events) succeeds
+  ending = "lend spare to web; {stranded}"
+  expect replay(example, "{spare_built}; {withdrawn}; {ending}") fails :substitute_ignored
+  expect replay(two_networks, "create lan; first fails; {ending}") fails :substitute_ignored
+  expect replay(both_lost(), "create lan; first fails; {ending}") succeeds
 }
-
-// The first three resources are `lan`, `web` and `spare`, as in `example`.
-fn tagged(tags: Str) -> Plan {
-  script.parse("""
-    service s
-    workflow first on s
-      create network lan on s
-      fail
-    workflow second on s
-      create server web on s using lan
-    workflow third on s
-      create network spare on s
-      fail
-    existing network last on s
-    tag lan eu prod
-    {tags}
-    """)
-}
-
-const last = ResourceId(3)
-const spare_built: List<Event> = built + [:created(spare, [])]
-const onto_spare: List<Event> = [:lent(spare, web), :moved(web, lan, spare)]
 
 test "only a substitute with every tag can stand in, or has to" {
   (fitting, lacking) = (tagged("tag spare prod eu fast"), tagged("tag spare eu fast"))
-  expect audit_of(fitting, spare_built + withdrawn + onto_spare) succeeds
-  expect audit_of(lacking, spare_built + withdrawn + onto_spare) fails :lacks_tag
-  expect audit_of(fitting, spare_built + withdrawn + [stranded]) fails :substitute_ignored
-  expect audit_of(lacking, spare_built + withdrawn + [stranded]) succeeds
+  before = "{spare_built}; {withdrawn}"
+  expect replay(fitting, "{before}; {onto_spare}") succeeds
+  expect replay(lacking, "{before}; {onto_spare}") fails :lacks_tag
+  expect replay(fitting, "{before}; {stranded}") fails :substitute_ignored
+  expect replay(lacking, "{before}; {stranded}") succeeds
 
-  late: List<Event> = [:created(spare, []), :lent(spare, web), :created(web, [spare])]
-  expect audit_of(lacking, [built[0]] + withdrawn + late) fails :lacks_tag
+  late = "create spare; lend spare to web; create web on spare"
+  expect replay(lacking, "create lan; {withdrawn}; {late}") fails :lacks_tag
 }
 
 test "a second rescue goes by the tags of what the step names" {
   fitting = tagged("tag spare eu prod fast\ntag last eu prod")
   lacking = tagged("tag spare eu prod fast\ntag last eu fast")
-  before = spare_built + withdrawn + onto_spare + [:unwinding(third, :failed), :closed(spare)]
-  onto_last: List<Event> = [:lent(last, web), :moved(web, spare, last)]
-  expect audit_of(fitting, before + onto_last) succeeds
-  expect audit_of(lacking, before + onto_last) fails :lacks_tag
+  before = "{spare_built}; {withdrawn}; {onto_spare}; third fails; close spare"
+  onto_last = "lend last to web; move web from spare to last"
+  expect replay(fitting, "{before}; {onto_last}") succeeds
+  expect replay(lacking, "{before}; {onto_last}") fails :lacks_tag
 
-  stranding = Stranding { need: Need { user: web, named: lan }, lost: spare }
-  ending = Event.unwinding(second, :stranded(stranding))
-  expect audit_of(fitting, before + [ending]) fails :substitute_ignored
-  expect audit_of(lacking, before + [ending]) succeeds
-  misnamed = Event.unwinding(second, stranded_by(web, spare))
-  expect audit_of(fitting, before + [misnamed]) fails :unrelated_touched
+  ending = "second is stranded as web lost spare in place of lan"
+  misnamed = "second is stranded as web lost spare"
+  expect replay(fitting, "{before}; {ending}") fails :substitute_ignored
+  expect replay(lacking, "{before}; {ending}") succeeds
+  expect replay(fitting, "{before}; {misnamed}") fails :unrelated_touched
 }
-
-// `spare` has one place, which is kept for `batch` if `is_kept`. The ids are as in `example`.
-fn limited(is_kept: Bool) -> Plan {
-  script.parse("""
-    service s
-    workflow first on s
-      create network lan on s
-      fail
-    workflow second on s
-      create server web on s using lan
-    existing network spare on s
-    limit spare to 1
-    workflow third on s
-      create server batch on s {if is_kept { "using spare" } else { "" }}
-    cancel third at 0
-    """)
-}
-
-const batch = ResourceId(3)
-const taken: List<Event> = [:lent(spare, batch)]
-const left_again: List<Event> = [:released(spare, batch)]
 
 test "a rescue can't take a place that's taken or kept" {
-  rescue = withdrawn + onto_spare
-  expect audit_of(limited(is_kept: false), built + rescue) succeeds
-  expect audit_of(limited(is_kept: true), built + rescue) fails :lent_when_full
+  rescue = "{withdrawn}; {onto_spare}"
+  expect replay(limited(is_kept: false), "{built}; {rescue}") succeeds
+  expect replay(limited(is_kept: true), "{built}; {rescue}") fails :lent_when_full
 
   plan = limited(is_kept: each(false, true))
-  expect audit_of(plan, built + taken + rescue) fails :lent_when_full
-  expect audit_of(plan, built + taken + left_again + rescue) succeeds
+  expect replay(plan, "{built}; {taken}; {rescue}") fails :lent_when_full
+  expect replay(plan, "{built}; {taken}; {left_again}; {rescue}") succeeds
 }
 
 test "a limited substitute can be passed over only if it has been full since the failure" {
   plan = limited(is_kept: true)
-  expect audit_of(plan, built + withdrawn + [stranded]) succeeds
-  expect audit_of(plan, built + taken + withdrawn + left_again + [stranded]) succeeds
-  expect audit_of(
-    plan,
-    built + taken + left_again + withdrawn + [stranded],
-  ) fails :substitute_ignored
+  full = "{built}; {taken}"
+  expect replay(plan, "{built}; {withdrawn}; {stranded}") succeeds
+  expect replay(plan, "{full}; {withdrawn}; {left_again}; {stranded}") succeeds
+  expect replay(plan, "{full}; {left_again}; {withdrawn}; {stranded}") fails :substitute_ignored
 }
 
 test "a kept place is freed once, only for an unwound step, and isn't taken again or left behind" {
   plan = limited(is_kept: true)
-  canceled: List<Event> = [:unwinding(third, :canceled), :unwound(third)]
-  freed: List<Event> = [:freed_place(spare, batch)]
-  expect audit_of(plan, built + canceled + freed + withdrawn + onto_spare) succeeds
-  expect audit_of(plan, built + canceled + freed + withdrawn + [stranded]) fails :substitute_ignored
-  expect audit_of(plan, built + canceled + withdrawn + freed + [stranded]) succeeds
-  expect audit_of(plan, freed) fails :unrelated_touched
-  expect audit_of(plan, canceled + freed + each(freed, taken)) fails :out_of_turn
+  canceled = "third is canceled; third is unwound"
+  freed = "free place on spare for batch"
+  before = "{built}; {canceled}"
+  expect replay(plan, "{before}; {freed}; {withdrawn}; {onto_spare}") succeeds
+  expect replay(plan, "{before}; {freed}; {withdrawn}; {stranded}") fails :substitute_ignored
+  expect replay(plan, "{before}; {withdrawn}; {freed}; {stranded}") succeeds
+  expect replay(plan, freed) fails :unrelated_touched
+  expect replay(plan, "{canceled}; {freed}; {each(freed, taken)}") fails :out_of_turn
 
-  var world = World.new(plan)
-  ending: List<Event> = [withdrawn[0], stranded, :unwound(first), :unwound(second)]
-  for event in canceled + ending { world.apply(plan, event, now: 0) }
-  expect check_end(world) fails :left_behind
-  world.apply(plan, freed[0], now: 0)
-  expect check_end(world) succeeds
+  ended = """
+    {canceled}; unaudited first fails; unaudited {stranded};
+    unaudited first is unwound; unaudited second is unwound
+    """
+
+  expect check_end(replay(plan, ended)) fails :left_behind
+  expect check_end(replay(plan, "{ended}; {freed}")) succeeds
 }
 
 test "a reason can only blame a compatible resource that has been full since the failure" {
-  need = Need { user: web, named: lan }
-  blame: List<Event> = [
-    :unwinding(second, :stranded(Stranding { need, lost: lan, first_full: spare })),
-  ]
-  expect audit_of(limited(is_kept: true), built + taken + withdrawn + left_again + blame) succeeds
-  expect audit_of(
-    tagged("tag spare eu prod\nlimit spare to 0"),
-    spare_built + withdrawn + blame,
-  ) succeeds
-  expect audit_of(
-    tagged("tag spare eu\nlimit spare to 0"),
-    spare_built + withdrawn + blame,
-  ) fails :false_reason
-  expect audit([withdrawn, [:created(spare, [])], blame]) fails :false_reason
+  blame = "{stranded} and spare was full"
+  emptied = "{built}; {taken}; {withdrawn}; {left_again}"
+  expect replay(limited(is_kept: true), "{emptied}; {blame}") succeeds
+
+  story = "{spare_built}; {withdrawn}; {blame}"
+  expect replay(tagged("tag spare eu prod\nlimit spare to 0"), story) succeeds
+  expect replay(tagged("tag spare eu\nlimit spare to 0"), story) fails :false_reason
+  expect replay(example, "{built}; {withdrawn}; create spare; {blame}") fails :false_reason
 }
 
 test "nothing is done or undone twice" {
-  expect audit([[:created(lan, [])]]) fails :out_of_turn
-  expect audit([
-    withdrawn,
-    [stranded, :closed(web), :removed(web), :removed(web)],
-  ]) fails :out_of_turn
+  removed = "{built}; {withdrawn}; {stranded}; close web; remove web"
+  expect replay(example, "{built}; create lan") fails :out_of_turn
+  expect replay(example, "{removed}; remove web") fails :out_of_turn
 }
 
 test "no other event comes twice, or out of turn" {
-  expect audit([withdrawn, [:closed(lan)]]) fails :out_of_turn
-  expect audit([withdrawn, [:unwinding(first, :failed)]]) fails :out_of_turn
-  expect audit([[:waiting(second)]]) fails :out_of_turn
-  expect audit([[:finished(third)]]) fails :out_of_turn
-  expect audit([[:unwound(third)]]) fails :out_of_turn
-  expect audit([[:released(lan, disk)]]) fails :out_of_turn
-  expect audit([[:moved(web, spare, disk)]]) fails :out_of_turn
-  expect audit_canceled(:canceled_too_late(first), now: 100) fails :out_of_turn
-  expect audit_of(example, [
-    :created(lan, []),
-    withdrawn[0],
-    stranded,
-    :unwound(second),
-    :created(web, [lan]),
-  ]) fails :out_of_turn
+  expect replay(example, "{built}; {withdrawn}; close lan") fails :out_of_turn
+  expect replay(example, "{built}; {withdrawn}; first fails") fails :out_of_turn
+  expect replay(example, "{built}; second waits") fails :out_of_turn
+  expect replay(example, "{built}; third finishes") fails :out_of_turn
+  expect replay(example, "{built}; third is unwound") fails :out_of_turn
+  expect replay(example, "{built}; disk leaves lan") fails :out_of_turn
+  expect replay(example, "{built}; move web from spare to disk") fails :out_of_turn
+  expect replay(canceled_twice, "at 100; first refuses its cancel") fails :out_of_turn
+
+  unwound = "create lan; first fails; {stranded}; second is unwound"
+  expect replay(example, "{unwound}; create web on lan") fails :out_of_turn
 }
 
 test "each need is met, by a resource of its own" {
-  expect audit_of(example, [:created(lan, []), :created(web, [])]) fails :incompatible
+  expect replay(example, "create lan; create web") fails :incompatible
 
-  var both_lost = copy two_networks
-  both_lost.resources[wan].owner = first
-  before: List<Event> = [:created(lan, []), withdrawn[0], :lent(spare, web), :lent(lan, web)]
-  expect audit_of(both_lost, before + [:created(web, [spare, spare])]) fails :incompatible
-  expect audit_of(
-    both_lost,
-    before + [:created(web, [lan, spare]), :moved(web, lan, spare)],
-  ) fails :incompatible
+  before = "create lan; first fails; lend spare to web; lend lan to web"
+  doubled = "create web on lan spare; move web from lan to spare"
+  expect replay(both_lost(), "{before}; create web on spare spare") fails :incompatible
+  expect replay(both_lost(), "{before}; {doubled}") fails :incompatible
 }
 
 test "a workflow is only stranded by a loss of its own" {
-  expect audit([withdrawn, [:unwinding(third, stranded_by(web, lan))]]) fails :unrelated_touched
-  expect audit([withdrawn, [:unwinding(third, stranded_by(disk, lan))]]) fails :unrelated_touched
+  before = "{built}; {withdrawn}"
+  expect replay(example, "{before}; third is stranded as web lost lan") fails :unrelated_touched
+  expect replay(example, "{before}; third is stranded as disk lost lan") fails :unrelated_touched
 }
 
 test "a workflow is only disturbed for a reason" {
-  expect audit([[:unwinding(third, :failed)]]) fails :unrelated_touched
-  expect audit([[:unwinding(third, :canceled)]]) fails :unrelated_touched
-  expect audit([[stranded]]) fails :unrelated_touched
-  expect audit([withdrawn, [:closed(web)]]) fails :unrelated_touched
-  expect audit([
-    [:created(spare, []), :lent(spare, web), :moved(web, lan, spare)],
-  ]) fails :unrelated_touched
-}
-
-// Audits the first event of a workflow that's canceled at 300 ms and at 100 ms.
-fn audit_canceled(event: Event, now: Time) {
-  plan = script.parse("service s\nworkflow first on s\ncancel first at 300\ncancel first at 100")
-  var world = World.new(plan)
-  observe(plan, edit world, event, now)
+  expect replay(example, "{built}; third fails") fails :unrelated_touched
+  expect replay(example, "{built}; third is canceled") fails :unrelated_touched
+  expect replay(example, "{built}; {stranded}") fails :unrelated_touched
+  expect replay(example, "{built}; {withdrawn}; close web") fails :unrelated_touched
+  expect replay(example, "{spare_built}; {onto_spare}") fails :unrelated_touched
 }
 
 test "a cancel counts from its own time, and either may come first in a tie with the last step" {
-  expect audit_canceled(:unwinding(first, :canceled), now: 99) fails :unrelated_touched
-  expect audit_canceled(:unwinding(first, :canceled), now: each(100, 101)) succeeds
-  expect audit_canceled(:waiting(first), now: each(99, 100)) succeeds
-  expect audit_canceled(:waiting(first), now: each(101, 301)) fails :cancel_lost
+  expect replay(canceled_twice, "at 99; first is canceled") fails :unrelated_touched
+  expect replay(canceled_twice, "at {each(100, 101)}; first is canceled") succeeds
+  expect replay(canceled_twice, "at {each(99, 100)}; first waits") succeeds
+  expect replay(canceled_twice, "at {each(101, 301)}; first waits") fails :cancel_lost
 }
-
-// Audits events with their times. The ids are those of `example`.
-fn audit_timed(cancel_at: Time, events: [(Time, Event)]) {
-  plan = script.parse("""
-    service s
-    workflow first on s
-      create network lan on s
-      fail
-    workflow second on s
-      wait 20
-      wait 30
-      create server web on s using lan
-      create network spare on s
-      wait 40
-      fail
-    cancel second at {cancel_at}
-    """)
-
-  var world = World.new(plan)
-  for event in built[..2] { observe(plan, edit world, event, now: 0) }
-  for (time, event) in events { observe(plan, edit world, event, time) }
-}
-
-const web_created = Event.created(web, [lan])
-const spare_created = Event.created(spare, [])
-const second_failed = Event.unwinding(second, :failed)
 
 test "steps are done in order, and only once the waits before them are over" {
-  expect audit_timed(999, [(50, web_created), (50, spare_created), (90, second_failed)]) succeeds
-  expect audit_timed(999, [(49, web_created)]) fails :out_of_turn
-  expect audit_timed(999, [(50, spare_created)]) fails :out_of_turn
-  expect audit_timed(999, [(50, web_created), (90, second_failed)]) fails :unrelated_touched
-  expect audit_timed(999, [
-    (50, web_created),
-    (60, spare_created),
-    (99, second_failed),
-  ]) fails :unrelated_touched
-  expect audit_timed(999, [
-    (50, web_created),
-    (50, spare_created),
-    (90, :waiting(second)),
-  ]) fails :out_of_turn
+  plan = timed(cancel_at: 999)
+  begun = "{lan_lent}; at 50; create web on lan"
+  expect replay(plan, "{begun}; create spare; at 90; second fails") succeeds
+  expect replay(plan, "{lan_lent}; at 49; create web on lan") fails :out_of_turn
+  expect replay(plan, "{lan_lent}; at 50; create spare") fails :out_of_turn
+  expect replay(plan, "{begun}; at 90; second fails") fails :unrelated_touched
+  expect replay(plan, "{begun}; at 60; create spare; at 99; second fails") fails :unrelated_touched
+  expect replay(plan, "{begun}; create spare; at 90; second waits") fails :out_of_turn
 }
 
 test "a canceled workflow can't go on to fail, or be stranded" {
-  failing = [(50, web_created), (50, spare_created), (90, second_failed)]
-  expect audit_timed(90, failing) succeeds
-  expect audit_timed(89, failing) fails :cancel_lost
+  failing = "{lan_lent}; at 50; create web on lan; create spare; at 90; second fails"
+  expect replay(timed(cancel_at: 90), failing) succeeds
+  expect replay(timed(cancel_at: 89), failing) fails :cancel_lost
 
-  stranding = [(0, withdrawn[0]), (90, stranded)]
-  expect audit_timed(90, stranding) succeeds
-  expect audit_timed(89, stranding) fails :cancel_lost
+  stranding = "{lan_lent}; first fails; at 90; {stranded}"
+  expect replay(timed(cancel_at: 90), stranding) succeeds
+  expect replay(timed(cancel_at: 89), stranding) fails :cancel_lost
 
   // The same goes for one that's waiting.
-  var plan = copy example
-  plan.workflows[second].cancel_times.push(89)
-  var world = World.new(plan)
-  for event in built + withdrawn { observe(plan, edit world, event, now: 0) }
-  expect observe(plan, edit world, stranded, now: 90) fails :cancel_lost
+  plan = script.parse("{first_and_second}\ncancel second at 89")
+  before = "{built}; {withdrawn}"
+  expect replay(plan, before) succeeds
+  expect replay(plan, "{before}; at 90; {stranded}") fails :cancel_lost
 }
 
 test "a create may land after a cancel, but only if it could have been asked for before it" {
-  expect audit_timed(50, [(70, web_created)]) succeeds
-  expect audit_timed(49, [(70, web_created)]) fails :cancel_lost
-  expect audit_timed(70, [(70, web_created), (80, spare_created)]) succeeds
-  expect audit_timed(69, [(70, web_created), (80, spare_created)]) fails :cancel_lost
+  one = "{lan_lent}; at 70; create web on lan"
+  expect replay(timed(cancel_at: 50), one) succeeds
+  expect replay(timed(cancel_at: 49), one) fails :cancel_lost
+  expect replay(timed(cancel_at: 70), "{one}; at 80; create spare") succeeds
+  expect replay(timed(cancel_at: 69), "{one}; at 80; create spare") fails :cancel_lost
 }
 
 test "only a cancel that's due can be too late" {
-  expect audit([[:canceled_too_late(second)]]) fails :out_of_turn
+  expect replay(example, "{built}; second refuses its cancel") fails :out_of_turn
 }
 
 test "a workflow can't finish on what's withdrawn, before or after" {
-  expect audit([[:finished(second)], withdrawn]) fails :finished_early
-  expect audit([withdrawn, [:finished(second)]]) fails :finish_undone
+  expect replay(example, "{built}; second finishes; {withdrawn}") fails :finished_early
+  expect replay(example, "{built}; {withdrawn}; second finishes") fails :finish_undone
 
-  // The audit wouldn't let it finish here, so this goes around it.
-  var world = audit([])
-  world.apply(example, :finished(second), now: 0)
-  expect observe(example, edit world, withdrawn[0], now: 0) fails :finish_undone
-  world.apply(example, withdrawn[0], now: 0)
-  expect observe(example, edit world, withdrawn[1], now: 0) fails :finish_undone
-  expect observe(example, edit world, stranded, now: 0) fails :finish_undone
+  finished = "{built}; unaudited second finishes"
+  expect replay(example, "{finished}; first fails") fails :finish_undone
+  expect replay(example, "{finished}; unaudited first fails; close lan") fails :finish_undone
+  expect replay(example, "{finished}; unaudited first fails; {stranded}") fails :finish_undone
 }
-
-fn chain_with(rest: Str) -> Plan {
-  script.parse("""
-    service s
-    workflow first on s
-      create network lan on s
-    workflow second on s
-      create server web on s using lan
-    workflow third on s
-      create app blog on s using web
-    {rest}
-    """)
-}
-
-const blog = ResourceId(2)
-const chain_built: List<Event> = built + [:lent(web, blog), :created(blog, [web]), :waiting(third)]
 
 test "a workflow can't finish while one that it rests on through another is running" {
-  (chain, before) = (chain_with("cancel first at 0"), chain_built)
-  expect audit_of(chain, before + [:finished(third)]) fails :finished_early
-  expect audit_of(chain_with(""), before + [:waiting(first), :finished(third)]) succeeds
-  expect audit_of(
-    chain,
-    before + [:unwinding(first, :canceled), :finished(third)],
-  ) fails :finish_undone
-}
-
-// Audits the events that follow once `first` and `second`, which rely on each other, are waiting.
-fn audit_loop(cancels: Str, events: [(Time, Event)]) -> World {
-  plan = script.parse("""
-    service s
-    workflow first on s
-      create network lan on s
-      create monitor probe on s using web
-    workflow second on s
-      create server web on s using lan
-    {cancels}
-    """)
-
-  (probe, server) = (ResourceId(1), ResourceId(2))
-  building: List<Event> = [
-    :created(lan, []),
-    :lent(lan, server),
-    :created(server, [lan]),
-    :lent(server, probe),
-    :created(probe, [server]),
-    :waiting(first),
-    :waiting(second),
-  ]
-
-  var world = World.new(plan)
-  for event in building { observe(plan, edit world, event, now: 0) }
-  for (time, event) in events { observe(plan, edit world, event, time) }
-  world
+  chain = chain_with("cancel first at 0")
+  expect replay(chain, "{chain_built}; third finishes") fails :finished_early
+  expect replay(chain_with(""), "{chain_built}; first waits; third finishes") succeeds
+  expect replay(chain, "{chain_built}; first is canceled; third finishes") fails :finish_undone
 }
 
 test "only in a loop can a workflow finish ahead of one beneath it that's to be canceled" {
   chain = chain_with("cancel {each("first", "second")} at 100")
-  before = chain_built + [:waiting(first)]
-  expect audit_of(chain, before + [:finished(third)]) fails :finished_early
-  expect audit_of(chain, before + [:finished(first), :finished(second), :finished(third)]) succeeds
-  expect audit_loop("cancel second at 100", [(0, :finished(first))]) succeeds
+  before = "{chain_built}; first waits"
+  expect replay(chain, "{before}; third finishes") fails :finished_early
+  expect replay(chain, "{before}; first finishes; second finishes; third finishes") succeeds
+  expect replay(looped, "{loop_built}; first finishes") succeeds
 }
 
 test "a waiting workflow is unwound by a cancel that's due, and can't finish after it" {
-  cancels = "cancel second at 100"
-  expect audit_loop(cancels, [(99, :unwinding(second, :canceled))]) fails :unrelated_touched
-  expect audit_loop(cancels, [(99, :cancel_deferred(second))]) fails :out_of_turn
-  expect audit_loop(cancels, [(each(100, 101), :unwinding(second, :canceled))]) succeeds
-  expect audit_loop(cancels, [(100, :canceled_too_late(second))]) fails :cancel_lost
+  expect replay(looped, "{loop_built}; at 99; second is canceled") fails :unrelated_touched
+  expect replay(looped, "{loop_built}; at 99; second holds its cancel") fails :out_of_turn
+  expect replay(looped, "{loop_built}; at {each(100, 101)}; second is canceled") succeeds
+  expect replay(looped, "{loop_built}; at 100; second refuses its cancel") fails :cancel_lost
 
-  finish = Event.finished(each(first, second))
-  expect audit_loop(cancels, [(100, finish)]) succeeds
-  expect audit_loop(cancels, [(101, finish)]) fails :cancel_lost
+  finish = "{each("first", "second")} finishes"
+  expect replay(looped, "{loop_built}; at 100; {finish}") succeeds
+  expect replay(looped, "{loop_built}; at 101; {finish}") fails :cancel_lost
 }
 
 test "a cancel that a loop has made too late can't unwind, and has to be reported" {
-  cancels = "cancel second at 100"
-  begun: List<(Time, Event)> = [(50, :finished(first))]
-  expect audit_loop(cancels, begun + [(100, :unwinding(second, :canceled))]) fails :finish_undone
+  begun = "{loop_built}; at 50; first finishes"
+  expect replay(looped, "{begun}; at 100; second is canceled") fails :finish_undone
 
-  ended: List<(Time, Event)> = [(200, :finished(second))]
-  refused: List<(Time, Event)> = [(150, :canceled_too_late(second))]
-  expect check_end(audit_loop(cancels, begun + ended)) fails :cancel_lost
-  expect check_end(audit_loop(cancels, begun + refused + ended)) succeeds
+  ended = "at 200; second finishes"
+  refused = "at 150; second refuses its cancel"
+  expect check_end(replay(looped, "{begun}; {ended}")) fails :cancel_lost
+  expect check_end(replay(looped, "{begun}; {refused}; {ended}")) succeeds
 }
 
 test "every workflow has to end, with nothing left behind" {
-  expect audit([withdrawn, [:unwound(first)]]) fails :left_behind
-  expect check_end(audit([])) fails :never_ended
+  expect replay(example, "{built}; {withdrawn}; first is unwound") fails :left_behind
+  expect check_end(replay(example, built)) fails :never_ended
 
-  rescued: List<Event> = [
-    :created(spare, []),
-    :created(disk, []),
-    :waiting(third),
-    :finished(third),
-    :lent(spare, web),
-    :moved(web, lan, spare),
-    :finished(second),
-    :released(lan, web),
-    :removed(lan),
-    :unwound(first),
-  ]
-  expect check_end(audit([withdrawn, rescued])) succeeds
-  expect check_end(audit([withdrawn, rescued, [:lent(disk, web)]])) fails :left_behind
+  rescued = """
+    {built}; {withdrawn}; create spare; create disk; third waits; third finishes;
+    {onto_spare}; second finishes; web leaves lan; remove lan; first is unwound
+    """
+
+  expect check_end(replay(example, rescued)) succeeds
+  expect check_end(replay(example, "{rescued}; lend disk to web")) fails :left_behind
 }
