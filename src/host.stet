@@ -11,7 +11,6 @@ pub type Host {
   early_users: Map<ResourceId, List<ResourceId>> = Map(),  // those who wait for a planned resource
   permanent: Set<ResourceId> = Set(),  // those whose workflows have said that they've finished
   footings: Footings = Footings.new(),
-  unannounced: List<ResourceId> = [],  // those that have closed since the last `announce_closures`
   vetting: Vetting = Vetting.new(),
 }
   claim every method {
@@ -19,8 +18,6 @@ pub type Host {
       @resources.has(id) and stays_withdrawn(before, @resources[id])
     }
   }
-
-const few_closures = 16  // the most that are left for surveys to find one by one
 
 // How far a search has got on this host. Those that are vetted come in the script's order, so it
 // goes on `after` the last of them.
@@ -307,7 +304,7 @@ pub fn Host.handle(edit self, plan: Plan, request: Request, edit effects: Effect
     :move(need, from, to) => if @resources[need.user].exists() {  // An undo may have overtaken it.
       @footings.move(need.user, from, to)
       @vetting.drop_earmark(need)
-      @review_if_open(plan, need.user, edit effects)
+      @footings.review_if_open(plan, need.user, @resources[need.user], edit effects)
       effects.report(:moved(need.user, from, to))
       effects.reply(plan, need.user, :moved(need.named))
     }
@@ -323,14 +320,11 @@ pub fn Host.handle(edit self, plan: Plan, request: Request, edit effects: Effect
     }
     :vetted(offer, is_fit) => @conclude(plan, offer, is_fit, edit effects)
     :ask_bases(survey, resource) => {
-      answer = @answer_survey(plan, resource, survey.concern, edit effects)
+      answer = @review_for_survey(plan, resource, survey.concern, edit effects)
       effects.messages.push(:to_host(survey.host, :bases(survey, answer)))
     }
     :bases(survey, answer) => @vetting.record(plan, survey, answer, edit effects)
-    :news(base, standing) => {
-      @footings.hear(base, standing)
-      @review_users(plan, base, edit effects)
-    }
+    :news(base, standing) => @footings.pass_on(plan, base, standing, @resources, edit effects)
   }
 }
 
@@ -400,7 +394,8 @@ fn Host.search(edit self, plan: Plan, begun: Search, edit effects: Effects) {
 
   if @must_vet(plan, candidate, need) {
     is_full = @resources[candidate].is_full()
-    standing = @footings.warn_if_unsound(plan, candidate, need.user, edit effects)
+    @footings.warn_if_unsound(plan, candidate, need.user, edit effects)
+    standing = @footings.standing_of(candidate)
     offer = Offer { need, candidate, standing, is_full, first_full }
     effects.ask_host(plan, need.user, :vet(offer))
   } else {
@@ -466,20 +461,10 @@ fn Host.seems_sound(self, resource: ResourceId) -> Bool {
   @footings.seems_sound(resource) or @permanent.has(resource)
 }
 
-fn Host.review_if_open(edit self, plan: Plan, resource: ResourceId, edit effects: Effects) {
-  record = @resources[resource]
-  if record.stage == :open { @footings.review(plan, resource, record, edit effects) }
-}
-
-fn Host.review_users(edit self, plan: Plan, base: ResourceId, edit effects: Effects) {
-  claim effects.only_confers(old effects)
-
-  for user in @footings.resting_on(base) { @review_if_open(plan, user, edit effects) }
-}
-
-// Where a survey has to look next. It can leave out what never changes, and a loop of resources
-// lies within one layer.
-fn Host.answer_survey(
+// Lets a survey past a resource, which may set off news of its soundness, and returns where the
+// survey has to look next. It can leave out what never changes, and a loop of resources lies within
+// one layer.
+fn Host.review_for_survey(
   edit self,
   plan: Plan,
   resource: ResourceId,
@@ -489,26 +474,13 @@ fn Host.answer_survey(
   if @permanent.has(resource) { return [] }
   bases = @footings.bases[resource].filter(base => base.owner is not none)
   match concern {
-    :soundness => if @footings.review(plan, resource, @resources[resource], edit effects) {
-      bases
-    } else {
-      @announce_closures(plan, edit effects)
-      none
+    :soundness => {
+      @footings.review_and_announce(plan, resource, @resources, edit effects)
+      if @footings.standing_of(resource).is_sound { bases } else { none }
     }
     :loops => {
       (bases + @vetting.let_past(resource)).filter(base => base.height.0 == resource.height.0)
     }
-  }
-}
-
-// Surveys find closed resources one at a time, while every search waits its turn at each. That does
-// for a few. Where there are more, the first survey that fails sets off the news of them all.
-fn Host.announce_closures(edit self, plan: Plan, edit effects: Effects) {
-  claim effects.only_confers(old effects)
-
-  if @unannounced.size <= few_closures { return }
-  for closed in replace(edit @unannounced, []) {
-    @footings.review(plan, closed, @resources[closed], edit effects)
   }
 }
 
@@ -522,7 +494,7 @@ fn Host.create(
   if not @resources[resource].create() { return }
   @footings.place(resource, rests_on)
   @vetting.drop_earmarks(resource)
-  @review_if_open(plan, resource, edit effects)
+  @footings.review_if_open(plan, resource, @resources[resource], edit effects)
   effects.report(:created(resource, rests_on))
   effects.reply(plan, resource, :created)
   @answer_early_users(plan, resource, edit effects)
@@ -563,7 +535,7 @@ fn Host.undo(edit self, plan: Plan, resource: ResourceId, edit effects: Effects)
   }
 
   effects.report(:closed(resource))
-  @unannounced.push(resource)
+  @footings.note_closure(resource)
   for user in @resources[resource].users { effects.reply(plan, user, :evicted(resource)) }
   @remove_if_unused(plan, resource, edit effects)
 }
