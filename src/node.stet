@@ -21,7 +21,9 @@ pub data Output {
   packets: List<Packet> = [],
   timers: List<Timer> = [],
   events: List<Event> = [],
-  more_underway: Int = 0,  // the messages begun, less those handled, apart from reminders
+  // The messages begun, less those handled, apart from reminders. This serves only the audit, which
+  // has to know when none is on its way. No rule of a node depends on it.
+  more_underway: Int = 0,
 }
 
 type Unacknowledged { message: Message, first_due: Time }
@@ -195,8 +197,7 @@ fn Node.apply(edit self, plan: Plan, packet: Packet, now: Time) -> Output {
       var effects = Effects {}
       @handled.add((packet.from, packet.serial))
       @service.handle(plan, message, now, edit effects)
-      is_reminder = message is :to_workflow(_, :wake | :cancel)
-      more_underway = effects.messages.size - (if is_reminder { 0 } else { 1 })
+      more_underway = effects.messages.size - (if message.is_reminder() { 0 } else { 1 })
       Output { ..@queue(effects, now), more_underway }
     }
     :acknowledgment => {

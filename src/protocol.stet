@@ -70,6 +70,9 @@ pub type Notice =
 
 pub type Message = to_host(ServiceId, Request) | to_workflow(WorkflowId, Notice)
 
+// Whether a workflow sends this to itself, to come at a time that the script gives.
+pub fn Message.is_reminder(self) -> Bool { self is :to_workflow(_, :wake | :cancel) }
+
 // A search that found no substitute. `lost` is what the step names, or an earlier substitute.
 pub data Stranding { need: Need, lost: ResourceId, first_full: ResourceId? = none }
 
@@ -131,6 +134,8 @@ pub fn Effects.notify(edit self, workflow: WorkflowId, take notice: Notice) {
 }
 
 pub fn Effects.notify_after(edit self, delay: Millis, workflow: WorkflowId, take notice: Notice) {
+  proved require Message.to_workflow(workflow, notice).is_reminder()
+
   @reminders.push((delay, :to_workflow(workflow, notice)))
 }
 

@@ -57,7 +57,7 @@ type Simulation {
   agenda: Heap<Scheduled> = Heap(),
   scheduled: Int = 0,
   newest_arrival: Map<(ServiceId, ServiceId), Int> = Map(),
-  underway: Int = 0,  // how many messages are yet to be handled, apart from reminders
+  underway: Int = 0,  // for the audit: the messages that are yet to be handled, bar reminders
 }
 
 // A random crash lasts up to this many milliseconds.
