@@ -2,7 +2,7 @@
 // code, so that a mistake there isn't repeated here.
 import ./plan { Plan, ResourceId, Step, Time, WorkflowId }
 import ./protocol { Cause, Event, Need, Stranding }
-import ./world { World }
+import ./world { Era, World }
 
 pub table Breach     | message: Str {
   removed_in_use     | "a resource was removed while it had a user"
@@ -86,7 +86,7 @@ fn check_event(plan: Plan, world: World, event: Event, now: Time) {
       check_use(plan, world, Need { user, named: user.needs[at] }, from, to)
     }
     :made_permanent(resource) => {
-      ensure(world.resources[resource].permanent_at is none, :out_of_turn)
+      ensure(world.resources[resource].permanent_since is none, :out_of_turn)
       ensure(is_finished_work(plan, world, resource), :out_of_turn)
     }
     :earmarked(candidate, _) => ensure(world.resources[candidate].presence != :absent, :out_of_turn)
@@ -217,11 +217,11 @@ fn check_stranding(plan: Plan, world: World, workflow: WorkflowId, stranding: St
   ensure(not had_substitute(plan, world, stranding), :substitute_ignored)
   if stranding.first_full is some(full) {
     ensure(full.kind == named.kind and has_tags_of(plan, full, named), :false_reason)
-    ensure(world.was_full_since(plan, full, withdrawn_at(plan, world, lost)), :false_reason)
+    ensure(world.was_full_since(plan, full, withdrawn_in(plan, world, lost)), :false_reason)
   }
 }
 
-fn withdrawn_at(plan: Plan, world: World, lost: ResourceId) -> Int {
+fn withdrawn_in(plan: Plan, world: World, lost: ResourceId) -> Era {
   culprit = lost.owner else panic("only a workflow's resource is withdrawn")
   world.workflows[culprit].unwinding_since
 }
@@ -231,20 +231,20 @@ fn withdrawn_at(plan: Plan, world: World, lost: ResourceId) -> Int {
 // next lull.
 fn had_substitute(plan: Plan, world: World, stranding: Stranding) -> Bool {
   (user, named, lost) = (stranding.need.user, stranding.need.named, stranding.lost)
-  failed_at = withdrawn_at(plan, world, lost)
+  failed_in = withdrawn_in(plan, world, lost)
   var borrowed = 0
   for at, record in world.resources.items {
     candidate = ResourceId(at)
-    if record.presence != :open or record.opened_at >= failed_at { continue }
+    if record.presence != :open or record.opened_in >= failed_in { continue }
     if candidate.kind != lost.kind or user.needs.has(candidate) { continue }
-    must_count = (record.sound_since is some(tick) and tick < failed_at)
-      or (record.permanent_at is some(tick) and tick < failed_at)
+    must_count = (record.sound_since is some(era) and era < failed_in)
+      or (record.permanent_since is some(era) and era < failed_in)
       or (world.stacks[candidate].can_carry(world.stacks[user])
         and not world.may_have_rested_on(candidate, user))
     if not must_count or not has_tags_of(plan, candidate, named) { continue }
     if record.borrowers.has(user) {
       borrowed += 1
-    } else if not world.was_full_since(plan, candidate, failed_at) {
+    } else if not world.was_full_since(plan, candidate, failed_in) {
       return true
     }
   }

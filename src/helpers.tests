@@ -40,10 +40,13 @@ pub fn run_in_order(plan: Plan, watch: fn(Message)) -> List<Event> {
 pub fn outline(world: World) -> List<Int> {
   var numbers = world.removals.map(resource => Int(resource))
   for each in world.resources.items {
-    numbers.extend([Int(each.presence), each.borrowers.size, each.opened_at])
+    numbers.extend([Int(each.presence), each.borrowers.size, Int(each.opened_in)])
   }
 
-  for each in world.workflows.items { numbers.extend([each.created_at, each.unwinding_since]) }
+  for each in world.workflows.items {
+    numbers.extend([each.last_created_at, Int(each.unwinding_since)])
+  }
+
   numbers
 }
 

@@ -5,6 +5,10 @@ import ./plan { Millis, Plan, ResourceId, Step, Time, WorkflowId }
 import ./protocol { Cause, Event }
 import ./stacks { Stack }
 
+// How many workflows have begun to unwind. The audit has to know what came before a failure, which
+// the clock can't say within a millisecond. So each unwinding begins a new era.
+pub type Era = distinct Int
+
 pub type Presence = absent | open | closing | removed
 
 pub data ResourceRecord {
@@ -13,21 +17,24 @@ pub data ResourceRecord {
   dependents: Set<ResourceId> = Set(),  // the existing resources that rest on it
   borrowers: Set<ResourceId> = Set(),   // the users that its host has recorded
   kept_for: Set<ResourceId> = Set(),    // those that its host still has to keep a place for
-  opened_at: Int = 0,
-  freed_at: Int = 0,               // when it last ceased to be full
-  permanent_at: Int? = none,       // when its host heard that its workflow had finished
+  opened_in: Era = 0,
+  freed_in: Era = 0,               // when it last ceased to be full
+  permanent_since: Era? = none,    // when its host heard that its workflow had finished
+  sound_since: Era? = 0,           // After a rescue, this is none until the news has got around.
   was_ever_unsound: Bool = false,  // It has been closed, or has rested on what was ever unsound.
-  sound_since: Int? = 0,           // After a rescue, this is none until the news has got around.
 }
+
+// The two marks of unsoundness on a resource. One that's unsound now has both.
+type Unsoundness = ever | now
 
 pub type Status = running | waiting | finished | unwinding(Cause) | unwound(Cause)
 
 pub data WorkflowRecord {
   first_cancel: Millis?,
   status: Status = :running,
-  steps_seen: Size = 0,  // up to and including its latest `create`
-  created_at: Time = 0,  // when that was
-  unwinding_since: Int = 0,
+  steps_seen: Size = 0,       // up to and including its latest `create`
+  last_created_at: Time = 0,  // when that was, by the clock
+  unwinding_since: Era = 0,
   was_canceled_too_late: Bool = false,
   is_beneath_finished: Bool = false,  // It has finished, or one that rests on it has.
 }
@@ -39,8 +46,7 @@ pub type World {
   pub readonly removals: List<ResourceId> = [],    // in order
   sought: SideTable<ResourceId, Set<ResourceId>>,  // all that was ever lent to each, or earmarked
   rescued: List<ResourceId> = [],                  // those that have moved since the last lull
-  // This orders the times in each resource's record against each `unwinding_since`.
-  ticks: Int = 0,
+  era: Era = 0,
   is_in_order: Bool = true,  // Every use so far has passed `Stack.can_carry`.
 }
 
@@ -78,8 +84,8 @@ pub fn World.is_full(self, plan: Plan, resource: ResourceId) -> Bool {
   resource.limit is some(limit) and record.borrowers.size + record.kept_for.size >= limit.places
 }
 
-pub fn World.was_full_since(self, plan: Plan, resource: ResourceId, tick: Int) -> Bool {
-  @is_full(plan, resource) or @resources[resource].freed_at >= tick
+pub fn World.was_full_since(self, plan: Plan, resource: ResourceId, era: Era) -> Bool {
+  @is_full(plan, resource) or @resources[resource].freed_in >= era
 }
 
 // Whether `user` would rest on itself, if it were put on `base`.
@@ -103,7 +109,8 @@ pub fn World.may_have_rested_on(self, top: ResourceId, base: ResourceId) -> Bool
 pub data Turn { step: Step?, position: Size, earliest_start: Time }
 
 pub fn World.next_turn(self, plan: Plan, workflow: WorkflowId) -> Turn {
-  var position = @workflows[workflow].steps_seen, earliest_start = @workflows[workflow].created_at
+  var position = @workflows[workflow].steps_seen
+  var earliest_start = @workflows[workflow].last_created_at
   while workflow.steps.get(position) is some(:wait(length)) {
     position += 1
     earliest_start += length
@@ -142,12 +149,12 @@ pub fn World.apply(edit self, plan: Plan, event: Event, now: Time) {
       edit record = @resources[resource]
       record.presence = :open
       record.rests_on = rests_on
-      record.opened_at = @ticks
+      record.opened_in = @era
       for base in rests_on { @put_on(base, resource) }
 
       owner = resource.owner else panic("the audit checks each create")
       @workflows[owner].steps_seen = @next_turn(plan, owner).position + 1
-      @workflows[owner].created_at = now
+      @workflows[owner].last_created_at = now
     }
     :lent(resource, user) => {
       @resources[resource].borrowers.add(user)
@@ -157,11 +164,11 @@ pub fn World.apply(edit self, plan: Plan, event: Event, now: Time) {
     :earmarked(candidate, user) => @sought[user].add(candidate)
     :passed_over(_, _, _) => {}
     :released(resource, user) => {
-      if @is_full(plan, resource) { @resources[resource].freed_at = @ticks }
+      if @is_full(plan, resource) { @resources[resource].freed_in = @era }
       @resources[resource].borrowers.swap_remove(user)
     }
     :freed_place(resource, user) => {
-      if @is_full(plan, resource) { @resources[resource].freed_at = @ticks }
+      if @is_full(plan, resource) { @resources[resource].freed_in = @era }
       @resources[resource].kept_for.swap_remove(user)
     }
     :moved(user, from, to) => {
@@ -171,11 +178,10 @@ pub fn World.apply(edit self, plan: Plan, event: Event, now: Time) {
       @put_on(to, user)
       @rescued.push(user)
     }
-    :made_permanent(resource) => @resources[resource].permanent_at = @ticks
+    :made_permanent(resource) => @resources[resource].permanent_since = @era
     :closed(resource) => {
       @resources[resource].presence = :closing
-      @mark_ever_unsound(resource)
-      @mark_unsound(resource)
+      @mark_unsound(resource, :now)
     }
     :removed(resource) => {
       @resources[resource].presence = :removed
@@ -191,9 +197,9 @@ pub fn World.apply(edit self, plan: Plan, event: Event, now: Time) {
       for each in @foundations(plan, workflow) { @workflows[each].is_beneath_finished = true }
     }
     :unwinding(workflow, cause) => {
-      @ticks += 1
+      @era += 1
       @workflows[workflow].status = :unwinding(cause)
-      @workflows[workflow].unwinding_since = @ticks
+      @workflows[workflow].unwinding_since = @era
     }
     :unwound(workflow) => {
       :unwinding(cause) = @workflows[workflow].status else panic("the audit checks each ending")
@@ -212,7 +218,7 @@ pub fn World.note_lull(edit self) {
         and record.sound_since is none
         and record.rests_on.all(base => @resources[base].sound_since is not none) {
       @rescued.extend(record.dependents.keys())
-      @resources[resource].sound_since = @ticks
+      @resources[resource].sound_since = @era
     }
   }
 }
@@ -220,24 +226,30 @@ pub fn World.note_lull(edit self) {
 fn World.put_on(edit self, base: ResourceId, user: ResourceId) {
   @resources[base].dependents.add(user)
   if not @stacks[base].can_carry(@stacks[user]) { @is_in_order = false }
-  if @resources[base].was_ever_unsound { @mark_ever_unsound(user) }
-  if @resources[base].sound_since is none { @mark_unsound(user) }
+  if @resources[base].is_marked(:now) {
+    @mark_unsound(user, :now)
+  } else if @resources[base].is_marked(:ever) {
+    @mark_unsound(user, :ever)
+  }
 }
 
-fn World.mark_unsound(edit self, resource: ResourceId) {
-  if @resources[resource].sound_since is none { return }
+// Marks a resource, and all that rests on it. Whatever is above a marked resource is marked
+// already, so the search stops at those.
+fn World.mark_unsound(edit self, resource: ResourceId, mark: Unsoundness) {
+  if @resources[resource].is_marked(mark) { return }
   above = graph.reachable([resource], base => {
-    @resources[base].dependents.keys().filter(user => @resources[user].sound_since is not none)
+    @resources[base].dependents.keys().filter(user => not @resources[user].is_marked(mark))
   })
 
-  for each in above { @resources[each].sound_since = none }
+  for each in above {
+    @resources[each].was_ever_unsound = true
+    if mark == :now { @resources[each].sound_since = none }
+  }
 }
 
-// Whatever is above a marked resource is marked already, so a run visits each only once.
-fn World.mark_ever_unsound(edit self, resource: ResourceId) {
-  above = graph.reachable([resource], base => {
-    @resources[base].dependents.keys().filter(user => not @resources[user].was_ever_unsound)
-  })
-
-  for each in above { @resources[each].was_ever_unsound = true }
+fn ResourceRecord.is_marked(self, mark: Unsoundness) -> Bool {
+  match mark {
+    :ever => @was_ever_unsound
+    :now => @sound_since is none
+  }
 }
