@@ -134,7 +134,7 @@ can be unwound although another sharing of the places would have saved it. These
   loop, it then tells the hosts, since what can no longer move is safe to offer to anyone. It looks at
   the clock before it handles any message, so nothing can overtake a cancel whose time has passed.
   Until it finishes, a workflow that's to be canceled only gives its promise to those that are canceled no
-  later (src/finishing.stet). Its cancel waits until they've let go of that, or one has finished on it.
+  later (src/ranks.stet). Its cancel waits until they've let go of that, or one has finished on it.
   A hub, which has many users or many bases in its loop, holds its promise back from those that can't be the
   loop's first to finish.
 - **A node** (src/node.stet) journals each message and resends until it's acknowledged. A crash loses

@@ -26,7 +26,7 @@
 //   the maker in.
 //
 // asking.stet and giving.stet keep the two sides' records, and cancel.stet keeps the holders.
-// Layers and ranks are worked out from the script, in finishing.stet.
+// Layers and ranks are worked out from the script, in ranks.stet.
 part of workflow
 
 // Whether its own promise names the owner of everything that its resources rest on.

@@ -87,7 +87,7 @@ fn Giving.must_hold_back(self, plan: Plan, promise: Promise, asker: WorkflowId) 
   earliest = promise.relies_on.first() else return false
   (promise.relies_on.size > 1 or @maker.users_in_layer > 1)
     and (earliest.rank < asker.rank
-      or (not @is_above_detour and @maker.first_in_layer < asker.rank))
+      or (not @is_above_detour and @maker.lowest_rank_in_layer < asker.rank))
 }
 
 // Makes a newer promise, and answers each asker again.

@@ -25,11 +25,11 @@ pub data WorkflowPlan {
   coordinator: ServiceId,
   steps: List<Step> = [],
   cancel_times: List<Millis> = [],
-  rank: Int = 0,  // Until it finishes, it only gives its promise to those of a lower rank.
-  layer: Int = 0,  // It's above those whose resources it names, bar loops.
-  first_in_layer: Int = 0,  // the lowest rank there
+  rank: Int = 0,   // Until it finishes, it only gives its promise to those of a lower rank.
+  layer: Int = 0,  // It shares this with those in a loop with it. See ranks.stet.
+  lowest_rank_in_layer: Int = 0,
   bases_in_layer: List<WorkflowId> = [],  // the others there whose resources it names
-  users_in_layer: Int = 0,  // how many others there name its resources
+  users_in_layer: Int = 0,                // how many others there name its resources
 }
 
 pub type Step = create(ResourceId) | wait(Millis) | give_up

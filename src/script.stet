@@ -1,6 +1,6 @@
 // Reads a script into a Plan. README.md describes the language.
 import graph
-import ./finishing
+import ./ranks
 import ./kinds
 import ./plan { Limit, Millis, Outage, Places, Plan, ResourceId, ResourcePlan, ServiceId }
 import ./plan { ServicePlan, Step, WorkflowId, WorkflowPlan, max_places }
@@ -35,7 +35,7 @@ pub fn parse(text: Str) -> Plan fails ScriptError {
   for line in lines { parser.amend(line) }
 
   order = parser.creation_order()
-  finishing.assign_ranks(edit parser.plan)
+  ranks.assign_ranks(edit parser.plan)
   kinds.assign_heights(edit parser.plan, order)
   kinds.list_providers(edit parser.plan)
   take parser.plan

@@ -1,5 +1,8 @@
-// Works out the order in which a plan's workflows give their promises, and so may finish. It goes
-// by their names wherever it has a choice, so that the script's order makes no difference.
+// Sorts a plan's workflows into layers, and ranks them, for the exchange of promises. It goes by
+// their names wherever it has a choice, so that the script's order makes no difference.
+//
+// A layer is a loop of workflows that name one another's resources, or one workflow that's in no
+// loop. Layers are numbered so that each is above those whose resources it names.
 import graph
 import ./plan { Plan, WorkflowId }
 
@@ -9,15 +12,17 @@ pub fn assign_ranks(edit plan: Plan) {
   var order = List.filled_by(plan.workflows.size, at => WorkflowId(at))
   order.sort_by(id => id.name[..])
   assign_layers(edit plan, order)
+
+  // Rule 12 rests on this sort being stable: cancels that tie stay in the order of their names.
   order.sort_by(id => match id.cancel_times.min() {
     some(time) => (Int(time), 0)
     none => (Int.max_value(), -id.layer)
   })
 
-  var firsts = Map<Int, Int>()
+  var lowest_ranks = Map<Int, Int>()
   for rank, id in order {
     plan.workflows[id].rank = rank
-    plan.workflows[id].first_in_layer = firsts.get_or_insert(id.layer, rank)
+    plan.workflows[id].lowest_rank_in_layer = lowest_ranks.get_or_insert(id.layer, rank)
   }
 }
 
