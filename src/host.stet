@@ -463,7 +463,7 @@ fn Host.seems_sound(self, resource: ResourceId) -> Bool {
 
 // Lets a survey past a resource, which may set off news of its soundness, and returns where the
 // survey has to look next. It can leave out what never changes, and a loop of resources lies within
-// one layer.
+// one level of kinds.
 fn Host.review_for_survey(
   edit self,
   plan: Plan,
@@ -479,7 +479,9 @@ fn Host.review_for_survey(
       if @footings.standing_of(resource).is_sound { bases } else { none }
     }
     :loops => {
-      (bases + @vetting.let_past(resource)).filter(base => base.height.0 == resource.height.0)
+      (bases + @vetting.let_past(resource)).filter(
+        base => base.height.level == resource.height.level
+      )
     }
   }
 }

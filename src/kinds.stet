@@ -8,10 +8,10 @@ spec fn is_just_above(height: Height, needs: [ResourceId], heights: [Height?]) -
   (every need in needs {
     heights.get(Int(need)) is some(some(below)) and below < height
   })
-    and (height.1 == 0 or any need in needs {
+    and (height.depth == 0 or any need in needs {
       heights.get(Int(need)) is some(some(below))
-        and below.0 == height.0
-        and below.1 + 1 == height.1
+        and below.level == height.level
+        and below.depth + 1 == height.depth
     })
 }
 
@@ -19,7 +19,7 @@ pub spec fn has_right_heights(resources: [ResourcePlan]) -> Bool {
   every resource in resources {
     is_just_above(resource.height, resource.needs, resources.map(each => some(each.height)))
       and every other in resources {
-        other.kind != resource.kind or other.height.0 == resource.height.0
+        other.kind != resource.kind or other.height.level == resource.height.level
       }
   }
 }
@@ -28,18 +28,18 @@ pub spec fn has_right_heights(resources: [ResourcePlan]) -> Bool {
 pub fn assign_heights(edit plan: Plan, order: [ResourceId]) {
   claim has_right_heights(plan.resources)
 
-  layers = layers_of_kinds(plan)
+  levels = levels_of_kinds(plan)
   var heights = List<Height?>.filled(plan.resources.size, none)
   for resource in order {
     invariant every at, each in heights {
       if each is some(height) {
         is_just_above(height, plan.resources[ResourceId(at)].needs, heights)
-          and layers.get(plan.resources[ResourceId(at)].kind) == height.0
+          and levels.get(plan.resources[ResourceId(at)].kind) == height.level
       }
     }
 
     if heights[Int(resource)] is not none { panic("the order has each resource once") }
-    heights[Int(resource)] = height_above(resource.needs, layers[resource.kind], heights)
+    heights[Int(resource)] = height_above(resource.needs, levels[resource.kind], heights)
   }
 
   for at, edit resource in plan.resources {
@@ -47,36 +47,36 @@ pub fn assign_heights(edit plan: Plan, order: [ResourceId]) {
   }
 }
 
-fn height_above(needs: [ResourceId], layer: Int, heights: [Height?]) -> Height {
-  claim result.0 == layer and is_just_above(result, needs, heights)
+fn height_above(needs: [ResourceId], level: Int, heights: [Height?]) -> Height {
+  claim result.level == level and is_just_above(result, needs, heights)
 
   var depth = 0
   for need in needs {
     below = heights[Int(need)] else panic("the order has each resource after its needs")
-    if below.0 > layer {
-      panic("no kind is in a lower layer than one that it rests on")
+    if below.level > level {
+      panic("no kind is on a lower level than one that it rests on")
     }
 
-    if below.0 == layer { depth = max(depth, below.1 + 1) }
+    if below.level == level { depth = max(depth, below.depth + 1) }
   }
 
-  (layer, depth)
+  Height { level, depth }
 }
 
-// A kind is in a higher layer than the kinds that it rests on, and kinds in a loop share a layer.
-fn layers_of_kinds(plan: Plan) -> Map<Text, Int> {
+// A kind is on a higher level than the kinds that it rests on, and kinds in a loop share a level.
+fn levels_of_kinds(plan: Plan) -> Map<Text, Int> {
   kinds = Set.of(plan.resources.map(resource => resource.kind)).into_list()
   var rests_on = List<(Text, Text)>()
   for resource in plan.resources {
     for need in resource.needs { rests_on.push((resource.kind, need.kind)) }
   }
 
-  var layers = Map<Text, Int>()
-  for layer, members in graph.strongly_connected_components(kinds, rests_on) {
-    for kind in members { layers[kind] = layer }
+  var levels = Map<Text, Int>()
+  for level, members in graph.strongly_connected_components(kinds, rests_on) {
+    for kind in members { levels[kind] = level }
   }
 
-  layers
+  levels
 }
 
 // Whether a search for any kind will ask every service that hosts one.

@@ -10,10 +10,10 @@ const stacks = """
   workflow w on s
     create network first on s
     create server web on s using first bare
-    create network layered on t using cloud
+    create network stacked on t using cloud
     create proxy inner on s
     create proxy outer on s using inner
-    create proxy spare on s using layered
+    create proxy spare on s using stacked
     create proxy outermost on s using outer
     create cache left on s
     create cache right on s
@@ -35,7 +35,7 @@ fn substitutes(lost: Str, user: Str) -> Text {
 }
 
 test "any resource of the same kind is a substitute, unless the step names it already" {
-  expect substitutes("first", "web") == "layered"
+  expect substitutes("first", "web") == "stacked"
 }
 
 test "a proxy may move to another proxy, but not to itself or to one that rests on it" {

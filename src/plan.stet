@@ -43,7 +43,7 @@ pub data ResourcePlan {
   needs: List<ResourceId> = [],
   tags: Box<Set<Text>> = Box.of(Set()),  // in the order first written
   limit: Box<Limit>? = none,
-  height: Height = (0, 0),
+  height: Height = Height {},
 }
 
 // How many direct users a resource may have. A place is kept for each step that names it.
@@ -53,9 +53,14 @@ pub const max_places = 4_294_967_295
 
 pub type Places = Int where 0 <= it <= max_places
 
-// A resource is higher than those that it needs. The pair is the layer of its kind, and then its
-// depth within that layer, which only matters where kinds rest on one another in a loop.
-pub type Height = (Int, Int)
+// A resource is higher than those that it needs. Heights compare by level, and then by depth.
+pub data Height {
+  level: Int = 0,  // Its kind is above those that it rests on, and kinds in a loop share a level.
+  // the tallest stack beneath it on that level, which is 0 unless kinds form a loop
+  depth: Int = 0,
+}
+
+Height is Ordered
 
 pub data Outage { service: ServiceId, start: Millis, length: Millis }
 
@@ -82,7 +87,9 @@ pub fn Plan.is_substitute(
 // Whether some series of rescues might put `candidate` on `user`, which needs its kind. That takes
 // a loop of kinds, and a need of the candidate's that leads back into it.
 pub fn Plan.may_come_to_rest_on(self, candidate: ResourceId, user: ResourceId) -> Bool {
-  candidate.height.0 == user.height.0 and candidate.height.1 > 0 and @can_move(candidate)
+  candidate.height.level == user.height.level
+    and candidate.height.depth > 0
+    and @can_move(candidate)
 }
 
 fn Plan.can_move(self, resource: ResourceId) -> Bool {
@@ -90,7 +97,7 @@ fn Plan.can_move(self, resource: ResourceId) -> Bool {
 }
 
 // Any other resource is lower than all that need its kind, so it gains nothing by being permanent.
-pub fn ResourcePlan.may_be_too_high(self) -> Bool { @height.1 > 0 }
+pub fn ResourcePlan.may_be_too_high(self) -> Bool { @height.depth > 0 }
 
 // The services that have resources of this kind in the script, in the order they were declared.
 pub fn Plan.providers(self, kind: Str) -> [ServiceId] { @hosts_by_kind[kind] }

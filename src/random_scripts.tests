@@ -13,8 +13,8 @@ type Made { owner: Int?, kind: Int, needs: List<Int> }
 
 const workflow_count = 6
 
-// Each resource uses earlier ones. If `is_layered`, it only uses those of a lower kind.
-fn random_resources(edit rng: random.Rng, is_layered: Bool) -> List<Made> {
+// Each resource uses earlier ones. Unless `kinds_may_loop`, it only uses those of a lower kind.
+fn random_resources(edit rng: random.Rng, kinds_may_loop: Bool) -> List<Made> {
   var made = List<Made>()
   for _ in 0..rng.between(2, 14) {
     kind = rng.below(3)
@@ -24,7 +24,7 @@ fn random_resources(edit rng: random.Rng, is_layered: Bool) -> List<Made> {
     }
 
     usable =
-      List.filled_by(made.size, at => at).filter(at => not is_layered or made[at].kind < kind)
+      List.filled_by(made.size, at => at).filter(at => kinds_may_loop or made[at].kind < kind)
     made.push(Made {
       owner: rng.below(workflow_count),
       kind,
@@ -86,7 +86,7 @@ fn script_with_mishaps(made: [Made], edit rng: random.Rng) -> Text {
 test "no rule is broken, whenever workflows fail or are canceled" (seed: Int) {
   var rng = random.new(seed)
   for _ in 0..10 {
-    text = script_with_mishaps(random_resources(edit rng, is_layered: false), edit rng)
+    text = script_with_mishaps(random_resources(edit rng, kinds_may_loop: true), edit rng)
     expect run_with_faults(script.parse(text), edit rng).breach is none
   }
 }
@@ -94,7 +94,7 @@ test "no rule is broken, whenever workflows fail or are canceled" (seed: Int) {
 test "no rule is broken when rescues race for tagged resources with few places" (seed: Int) {
   var rng = random.new(seed)
   for _ in 0..20 {
-    made = random_resources(edit rng, is_layered: false)
+    made = random_resources(edit rng, kinds_may_loop: true)
     var text = script_with_mishaps(made, edit rng)
     for at in 0..made.size {
       if rng.chance(0.4) { text += "tag r{at} t{rng.below(2)} t{rng.below(2)}\n" }
@@ -155,7 +155,7 @@ fn expect_cancel_counts(plan: Plan, run: Run, id: WorkflowId, canceled_at: Time)
 test "a cancel before the finish stops its workflow, whatever is down or running" (seed: Int) {
   var rng = random.new(seed)
   for _ in 0..10 {
-    var text = script_of(random_resources(edit rng, is_layered: false), (_, _) => {
+    var text = script_of(random_resources(edit rng, kinds_may_loop: true), (_, _) => {
       match rng.below(12) {
         0..=6 => "wait {50 * rng.below(8)}"
         7 => "wait {50 * rng.below(8)}\nfail"
@@ -178,7 +178,7 @@ test "a cancel that races with the finish counts, or is reported as too late" (s
   var rng = random.new(seed)
   for _ in 0..20 {
     slow = [rng.below(workflow_count), rng.below(workflow_count)]
-    var text = script_of(random_resources(edit rng, is_layered: false), (workflow, is_last) => {
+    var text = script_of(random_resources(edit rng, kinds_may_loop: true), (workflow, is_last) => {
       if not is_last or not slow.has(workflow) { return "" }
       "wait {if rng.below(4) == 0 { "50000\nfail" } else { "100000" }}"
     })
@@ -324,7 +324,7 @@ test "the services and the audit agree with a model on what may stand in, even i
 ) {
   var rng = random.new(seed)
   for _ in 0..10 {
-    made = random_resources(edit rng, is_layered: false)
+    made = random_resources(edit rng, kinds_may_loop: true)
     plan = script.parse(script_of(made, (_, _) => ""))
     ids = List.filled_by(made.size, at => resource_named(plan, "r{at}"))
     measured = stacks.measure(plan)
@@ -352,7 +352,7 @@ test "the services and the audit agree with a model on what may stand in, even i
 test "a search that takes no time misses nothing, even what's newer than the failure" (seed: Int) {
   var rng = random.new(seed)
   for _ in 0..20 {
-    made = random_resources(edit rng, is_layered: false)
+    made = random_resources(edit rng, kinds_may_loop: true)
     plan = script.parse(script_of(made, (_, _) => {
       "wait {rng.below(400)}\n{if rng.below(6) == 0 { "fail" } else { "" }}"
     }))
@@ -448,7 +448,7 @@ test "if all is built before anything fails, just the workflows that a model nam
 ) {
   var rng = random.new(seed)
   for round in 0..30 {
-    made = random_resources(edit rng, is_layered: round < 10)
+    made = random_resources(edit rng, kinds_may_loop: round >= 10)
     failing = Set.of([rng.below(workflow_count), rng.below(workflow_count)])
     text = script_of(made, (workflow, is_last) => {
       if is_last and failing.has(workflow) { "wait 10000000\nfail" } else { "" }
@@ -484,7 +484,7 @@ test "whatever a finished workflow made can stand in, however the kinds rest on 
 ) {
   var rng = random.new(seed)
   for _ in 0..20 {
-    made = random_resources(edit rng, is_layered: false)
+    made = random_resources(edit rng, kinds_may_loop: true)
     text = script_of(made, (_, _) => "") + """
       workflow doomed on s0
         create k{made[rng.below(made.size)].kind} lost on s1
@@ -507,7 +507,7 @@ test "the first sound resource in the order of preference stands in, whatever el
 ) {
   var rng = random.new(seed)
   for _ in 0..20 {
-    made = random_resources(edit rng, is_layered: false)
+    made = random_resources(edit rng, kinds_may_loop: true)
     failing = [rng.below(workflow_count), rng.below(workflow_count)]
     kind = made[rng.below(made.size)].kind
     text = script_of(made, (workflow, is_last) => {

@@ -2,7 +2,7 @@
 // between them. They use the script's own names, so they mean the same whatever its order.
 import ./audit
 import ./helpers { resource_named, workflow_named }
-import ./plan { Plan, ResourceId, Time }
+import ./plan { Height, Plan, ResourceId, Time }
 import ./protocol { Cause, Concern, Event, Need, Stranding }
 import ./world { World }
 
@@ -13,7 +13,7 @@ import ./world { World }
 pub fn replay(given: Plan, story: Str) -> World {
   // The services' heights are wiped, since the audit mustn't rely on them.
   var plan = copy given
-  for edit resource in plan.resources { resource.height = (0, 0) }
+  for edit resource in plan.resources { resource.height = Height {} }
 
   var world = World.new(plan), now: Time = 0
   for sentence in story.split(';') {
