@@ -7,6 +7,8 @@ import ./report { Outcome }
 
 const provisioning: [u8] = embed "../examples/provisioning.txt"
 const mutual: [u8] = embed "../examples/mutual.txt"
+const first_example: [u8] = embed "../examples/first.txt"
+const readme: [u8] = embed "../README.md"
 pub const no_faults = "--delay 0 --loss 0 --repeat 0 --crashes 0"
 
 const provisioning_outcomes = """
@@ -103,6 +105,15 @@ test "the report says who finished, who was rescued and why the rest were unwoun
   with_tool(() => {
     expect run_command("provisioning")
       == CommandResult { stdout: "{provisioning_outcomes}\n\n{rest}\n" }
+  })
+}
+
+test "README.md shows its first script, and the whole of its output" with scenarios {
+  with_tool(() => {
+    shown = readme.replace("\n    ", "\n")
+    result = run_command("-", input: first_example)
+    expect result.exit_code == 0 and shown.contains(first_example)
+    expect shown.contains("$ tmp/main examples/first.txt\n{result.stdout}\n")
   })
 }
 

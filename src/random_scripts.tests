@@ -310,7 +310,7 @@ fn stack_beneath(made: [Made], top: Made) -> Int {
   looped.map(need => 1 + stack_beneath(made, made[need])).max() else 0
 }
 
-// The rule in NOTES.md for what may meet a need of this kind even while it isn't sound, worked out
+// The rule in README.md for what may meet a need of this kind even while it isn't sound, worked out
 // without the plan.
 fn can_supply(made: [Made], base: Made, kind: Int, user: Made) -> Bool {
   base.kind == kind
